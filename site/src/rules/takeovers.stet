@@ -1,0 +1,97 @@
+// Which companies were one employer on a given day.
+import json { Json }
+import time { Date }
+
+pub data Takeover is Json { bought: Text, buyer: Text, date: Date }
+
+// All that belonged to `from` has passed to `to`.
+data Handover { from: Text, to: Text }
+
+fn follow(handovers: [Handover], company: Str) -> Text {
+  last = handovers.last() else return company
+  holder = follow(handovers[..handovers.size - 1], company)
+  if holder == last.from { last.to } else { holder }
+}
+
+// A takeover hands one whole group to another. So the takeovers may come in any order, and the
+// buyer may itself have an owner.
+fn handovers_by(takeovers: [Takeover], day: Date) -> List<Handover> {
+  claim every company: Text { follow(result, company) == owner(takeovers, company, day) }
+
+  last = takeovers.last() else return []
+  var handovers = handovers_by(takeovers[..takeovers.size - 1], day)
+  if last.date <= day {
+    handovers.push(Handover {
+      from: follow(handovers, last.bought),
+      to: follow(handovers, last.buyer),
+    })
+  }
+
+  handovers
+}
+
+// What `owner_on` means. Run as it's written, this would take exponential time.
+pub spec fn owner(takeovers: [Takeover], company: Str, day: Date) -> Str {
+  last = takeovers.last() else return company
+  others = takeovers[..takeovers.size - 1]
+  if last.date <= day and owner(others, company, day) == owner(others, last.bought, day) {
+    owner(others, last.buyer, day)
+  } else {
+    owner(others, company, day)
+  }
+}
+
+// The company at the top of this one's group on that day, which may be the company itself.
+pub fn owner_on(takeovers: [Takeover], company: Str, day: Date) -> Text {
+  claim result == owner(takeovers, company, day)
+
+  follow(handovers_by(takeovers, day), company)
+}
+
+// From the day of a takeover, its two companies have one owner. Chains of any length follow.
+pub proof fn takeovers_are_followed(takeovers: [Takeover], day: Date) {
+  claim every takeover in takeovers {
+    if takeover.date <= day {
+      owner(takeovers, takeover.bought, day) == owner(takeovers, takeover.buyer, day)
+    }
+  }
+
+  if takeovers.size > 0 { takeovers_are_followed(takeovers[..takeovers.size - 1], day) }
+}
+
+// Nothing else joins companies: if no takeover so far leads into or out of a set of them, then a
+// company is in that set just if its owner is.
+pub proof fn only_takeovers_join(takeovers: [Takeover], day: Date, group: Set<Text>) {
+  require every takeover in takeovers {
+    if takeover.date <= day { group.has(takeover.bought) == group.has(takeover.buyer) }
+  }
+
+  claim every company: Text {
+    group.has(owner(takeovers, company, day)) == group.has(company)
+  }
+
+  if takeovers.size > 0 {
+    only_takeovers_join(takeovers[..takeovers.size - 1], day, group)
+  }
+}
+
+// Companies that have been joined stay joined.
+pub proof fn groups_only_grow(takeovers: [Takeover], a: Str, b: Str, day: Date, later: Date) {
+  require day <= later and owner(takeovers, a, day) == owner(takeovers, b, day)
+  claim owner(takeovers, a, later) == owner(takeovers, b, later)
+
+  old_owners_stay_in_the_group(takeovers, takeovers.size, day, later)
+}
+
+proof fn old_owners_stay_in_the_group(takeovers: [Takeover], count: Int, day: Date, later: Date) {
+  require 0 <= count <= takeovers.size and day <= later
+  claim every company: Text {
+    owner(takeovers, owner(takeovers[..count], company, day), later)
+      == owner(takeovers, company, later)
+  }
+
+  takeovers_are_followed(takeovers, later)
+  if count > 0 {
+    old_owners_stay_in_the_group(takeovers, count - 1, day, later)
+  }
+}
