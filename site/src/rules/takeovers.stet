@@ -76,11 +76,16 @@ pub proof fn only_takeovers_join(takeovers: [Takeover], day: Date, group: Set<Te
 }
 
 // Companies that have been joined stay joined.
-pub proof fn groups_only_grow(takeovers: [Takeover], a: Str, b: Str, day: Date, later: Date) {
-  require day <= later and owner(takeovers, a, day) == owner(takeovers, b, day)
-  claim owner(takeovers, a, later) == owner(takeovers, b, later)
-
-  old_owners_stay_in_the_group(takeovers, takeovers.size, day, later)
+pub proof fn groups_only_grow(takeovers: [Takeover], a: Str, b: Str, later: Date) {
+  claim every day: Date {
+    if day <= later and owner(takeovers, a, day) == owner(takeovers, b, day) {
+      owner(takeovers, a, later) == owner(takeovers, b, later)
+    }
+  } by {
+    if day <= later {
+      old_owners_stay_in_the_group(takeovers, takeovers.size, day, later)
+    }
+  }
 }
 
 proof fn old_owners_stay_in_the_group(takeovers: [Takeover], count: Int, day: Date, later: Date) {

@@ -1,0 +1,67 @@
+// What a conflict is. None of this runs: ties.stet is proved to agree with it.
+import time { Date }
+import ./directory { Directory, Job, PersonId }
+import ./period { Period, is_recent }
+import ./takeovers { Takeover, owner }
+
+// The rule, said a day at a time. Two people are in conflict if, on some day that's recent enough
+// for that kind of tie, they had one employer, or worked together, or one mentored the other.
+pub spec fn are_in_conflict(directory: Directory, a: PersonId, b: PersonId, today: Date) -> Bool {
+  shared_an_employer(directory, a, b, today)
+    or shared_work(directory, a, b, today)
+    or shared_mentoring(directory, a, b, today)
+}
+
+pub spec fn shared_an_employer(
+  directory: Directory,
+  a: PersonId,
+  b: PersonId,
+  today: Date,
+) -> Bool {
+  a != b and any first in directory.jobs {
+    any second in directory.jobs {
+      first.person == a
+        and second.person == b
+        and were_recently_colleagues(
+          first, second, directory.takeovers, directory.policy.employer, today,
+        )
+    }
+  }
+}
+
+pub spec fn shared_work(directory: Directory, a: PersonId, b: PersonId, today: Date) -> Bool {
+  a != b and any work in directory.joint_work {
+    work.members.has(a)
+      and work.members.has(b)
+      and has_recent_day(work.period, directory.policy.joint_work, today)
+  }
+}
+
+pub spec fn shared_mentoring(directory: Directory, a: PersonId, b: PersonId, today: Date) -> Bool {
+  a != b and any pair in directory.mentorships {
+    ((pair.mentor == a and pair.mentee == b) or (pair.mentor == b and pair.mentee == a))
+      and has_recent_day(pair.period, directory.policy.mentoring, today)
+  }
+}
+
+pub spec fn were_recently_colleagues(
+  first: Job,
+  second: Job,
+  takeovers: [Takeover],
+  months: Int,
+  today: Date,
+) -> Bool {
+  any day: Date {
+    day <= today
+      and is_recent(day, months, today)
+      and first.period.includes(day)
+      and second.period.includes(day)
+      and owner(takeovers, first.employer, day) == owner(takeovers, second.employer, day)
+  }
+}
+
+spec fn has_recent_day(period: Period, months: Int, today: Date) -> Bool {
+  any day: Date {
+    day <= today and is_recent(day, months, today) and period.includes(day)
+  }
+}

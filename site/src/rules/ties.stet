@@ -1,0 +1,235 @@
+// Finds the ties between people, and says which of them still count.
+import time { Date }
+import ./conflict_rule {
+  are_in_conflict, shared_an_employer, shared_mentoring, shared_work, were_recently_colleagues,
+}
+import ./directory { Directory, Job, JointWork, Mentorship, Months, PersonId, Policy }
+import ./period { Period, is_recent }
+import ./takeovers { Takeover, groups_only_grow, owner, owner_on }
+
+pub table Kind | label: Str {
+  employer     | "Employer"
+  joint_work   | "Joint work"
+  mentoring    | "Mentoring"
+}
+
+pub fn Kind.months(self, policy: Policy) -> Months {
+  match self {
+    :employer => policy.employer
+    :joint_work => policy.joint_work
+    :mentoring => policy.mentoring
+  }
+}
+
+pub type Cause = employer(Job, Job) | joint_work(JointWork) | mentoring(Mentorship)
+
+// A tie that has begun. It may have lapsed since. For two jobs, `period` is their overlap.
+pub data Tie { cause: Cause, period: Period }
+
+pub fn Tie.kind(self) -> Kind {
+  match @cause {
+    :employer(_, _) => :employer
+    :joint_work(_) => :joint_work
+    :mentoring(_) => :mentoring
+  }
+}
+
+// Each of these is tied to each of the others.
+pub fn Tie.people(self) -> List<PersonId> {
+  match @cause {
+    :employer(first, second) => [first.person, second.person]
+    :joint_work(work) => work.members
+    :mentoring(mentorship) => [mentorship.mentor, mentorship.mentee]
+  }
+}
+
+pub fn Tie.joins(self, a: PersonId, b: PersonId) -> Bool {
+  people = @people()
+  a != b and people.has(a) and people.has(b)
+}
+
+pub fn Tie.counts(self, policy: Policy, today: Date) -> Bool {
+  @period.last_day_by(today) is some(last) and is_recent(last, @kind().months(policy), today)
+}
+
+// Companies never part once they're joined, so it's enough to look at the last day of the overlap.
+pub fn employer_tie(first: Job, second: Job, takeovers: [Takeover], today: Date) -> Tie? {
+  claim if result is some(tie) { tie.cause == :employer(first, second) }
+  claim every policy: Policy {
+    (result is some(tie) and tie.counts(policy, today))
+      == were_recently_colleagues(first, second, takeovers, policy.employer, today)
+  }
+
+  shared = try first.period.overlap(second.period)
+  last = try shared.last_day_by(today)
+  proof groups_only_grow(takeovers, first.employer, second.employer, last)
+  if owner_on(takeovers, first.employer, last) != owner_on(takeovers, second.employer, last) {
+    return none
+  }
+
+  Tie { cause: :employer(first, second), period: shared }
+}
+
+pub fn any_counts(ties: [Tie], a: PersonId, b: PersonId, policy: Policy, today: Date) -> Bool {
+  ties.any(tie => tie.joins(a, b) and tie.counts(policy, today))
+}
+
+// Every tie that had begun by `today`, whether or not it still counts.
+pub fn find_ties(directory: Directory, today: Date) -> List<Tie> {
+  claim every a: PersonId {
+    every b: PersonId {
+      any_counts(result, a, b, directory.policy, today) == are_in_conflict(directory, a, b, today)
+    }
+  }
+
+  employer_ties(directory, today) + work_ties(directory, today) + mentoring_ties(directory, today)
+}
+
+fn employer_ties(directory: Directory, today: Date) -> List<Tie> {
+  claim every a: PersonId {
+    every b: PersonId {
+      any_counts(result, a, b, directory.policy, today)
+        == shared_an_employer(directory, a, b, today)
+    }
+  }
+
+  var ties = List<Tie>()
+  for at, job in directory.jobs {
+    invariant every a: PersonId {
+      every b: PersonId {
+        any_counts(ties, a, b, directory.policy, today) == any first in directory.jobs[..at] {
+          any second in directory.jobs { jobs_join(first, second, a, b, directory, today) }
+        }
+      }
+    }
+
+    ties.append(ties_of_job(job, directory, today))
+  }
+
+  ties
+}
+
+// So that a tie is found just once, it belongs to the job of the person whose id is lower.
+fn ties_of_job(first: Job, directory: Directory, today: Date) -> List<Tie> {
+  claim every a: PersonId {
+    every b: PersonId {
+      any_counts(result, a, b, directory.policy, today)
+        == any second in directory.jobs { jobs_join(first, second, a, b, directory, today) }
+    }
+  }
+
+  others = directory.jobs.filter(second => first.person < second.person)
+  others.filter_map(second => employer_tie(first, second, directory.takeovers, today))
+}
+
+spec fn jobs_join(
+  first: Job,
+  second: Job,
+  a: PersonId,
+  b: PersonId,
+  directory: Directory,
+  today: Date,
+) -> Bool {
+  a != b
+    and first.person == min(a, b)
+    and second.person == max(a, b)
+    and were_recently_colleagues(
+      first, second, directory.takeovers, directory.policy.employer, today,
+    )
+}
+
+fn work_ties(directory: Directory, today: Date) -> List<Tie> {
+  claim every a: PersonId {
+    every b: PersonId {
+      any_counts(result, a, b, directory.policy, today) == shared_work(directory, a, b, today)
+    }
+  }
+
+  begun = directory.joint_work.filter(work => work.period.from <= today)
+  begun.map(work => Tie { cause: :joint_work(work), period: work.period })
+}
+
+fn mentoring_ties(directory: Directory, today: Date) -> List<Tie> {
+  claim every a: PersonId {
+    every b: PersonId {
+      any_counts(result, a, b, directory.policy, today) == shared_mentoring(directory, a, b, today)
+    }
+  }
+
+  begun = directory.mentorships.filter(pair => pair.period.from <= today)
+  begun.map(pair => Tie { cause: :mentoring(pair), period: pair.period })
+}
+
+// Each pair of people that one of these ties still joins, in both orders.
+pub fn conflicts(ties: [Tie], policy: Policy, today: Date) -> Set<(PersonId, PersonId)> {
+  claim every a: PersonId {
+    every b: PersonId { result.has((a, b)) == any_counts(ties, a, b, policy, today) }
+  }
+
+  var found = Set<(PersonId, PersonId)>()
+  for at, tie in ties {
+    invariant every a: PersonId {
+      every b: PersonId {
+        found.has((a, b)) == any_counts(ties[..at], a, b, policy, today)
+      }
+    }
+
+    if tie.counts(policy, today) { add_pairs(edit found, tie.people()) }
+  }
+
+  found
+}
+
+fn add_pairs(edit pairs: Set<(PersonId, PersonId)>, people: [PersonId]) {
+  claim every a: PersonId {
+    every b: PersonId {
+      pairs.has((a, b)) == ((old pairs).has((a, b)) or (a != b and people.has(a) and people.has(b)))
+    }
+  }
+
+  for at, first in people {
+    invariant every a: PersonId {
+      every b: PersonId {
+        pairs.has((a, b))
+          == ((old pairs).has((a, b)) or (a != b and people[..at].has(a) and people.has(b)))
+      }
+    }
+
+    spec before = pairs
+    for done, second in people {
+      invariant every a: PersonId {
+        every b: PersonId {
+          pairs.has((a, b))
+            == (before.has((a, b)) or (a != b and a == first and people[..done].has(b)))
+        }
+      }
+
+      if first != second { pairs.add((first, second)) }
+    }
+  }
+}
+
+// No policy, however lenient, lets two people who work for one company today pass as independent.
+pub proof fn present_colleagues_conflict(
+  directory: Directory,
+  first: Job,
+  second: Job,
+  today: Date,
+) {
+  require directory.jobs.has(first) and directory.jobs.has(second)
+  require first.person != second.person and first.employer == second.employer
+  require first.period.includes(today) and second.period.includes(today)
+  claim are_in_conflict(directory, first.person, second.person, today)
+}
+
+// And no takeover makes a tie out of two jobs when one ended before the other began.
+pub proof fn jobs_that_never_met_are_no_tie(
+  first: Job,
+  second: Job,
+  takeovers: [Takeover],
+  today: Date,
+) {
+  require first.period.until is some(left) and left < second.period.from
+  claim employer_tie(first, second, takeovers, today) is none
+  claim employer_tie(second, first, takeovers, today) is none
+}
