@@ -7,6 +7,8 @@ import ./takeovers { Takeover, owner }
 // The rule, said a day at a time. Two people are in conflict if, on some day that's recent enough
 // for that kind of tie, they had one employer, or worked together, or one mentored the other.
 pub spec fn are_in_conflict(directory: Directory, a: PersonId, b: PersonId, today: Date) -> Bool {
+  opaque
+
   shared_an_employer(directory, a, b, today)
     or shared_work(directory, a, b, today)
     or shared_mentoring(directory, a, b, today)

@@ -38,3 +38,7 @@ pub data Directory is Json {
   takeovers: List<Takeover> = [],
   policy: Policy = Policy {},
 }
+
+pub fn Directory.knows(self, id: PersonId, subject: Subject) -> Bool {
+  @people.get(id) is some(person) and person.subjects.has(subject)
+}

@@ -1,0 +1,22 @@
+// Small directories for the rules' tests. People are numbered from 0.
+import ./directory { Directory, JointWork, Person, PersonId, Subject }
+import ./period { date, since }
+
+pub const review_day = date("2027-01-08")
+
+pub fn directory_of(subjects: List<List<Subject>>, tied: [(PersonId, PersonId)]) -> Directory {
+  var directory = Directory {}
+  for id, known in subjects {
+    directory.people[id] = Person { name: "P{id}", subjects: known }
+  }
+
+  for (a, b) in tied {
+    directory.joint_work.push(JointWork {
+      title: "a paper",
+      members: [a, b],
+      period: since("2026-01-01"),
+    })
+  }
+
+  directory
+}

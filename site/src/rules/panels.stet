@@ -1,0 +1,169 @@
+// What a panel is, and the search for all of them.
+import json { Json }
+import time { Date }
+import ./conflict_rule { are_in_conflict }
+import ./directory { Directory, PersonId, Subject }
+
+pub const panel_size = 3
+
+// What the secretary enters about a change.
+pub data Brief is Json {
+  authors: List<PersonId> = [],
+  subjects: List<Subject> = [],
+  // Whether someone who knows none of the subjects may take a seat, if the others cover them.
+  allows_generalists: Bool = false,
+}
+
+// An author who isn't in the directory has declared nothing, so nobody could be cleared.
+pub fn Brief.is_ready(self, directory: Directory) -> Bool {
+  not @authors.is_empty()
+    and not @subjects.is_empty()
+    and @authors.all(id => directory.people.has(id))
+}
+
+pub data Panel { first: PersonId, second: PersonId, third: PersonId }
+
+pub fn Panel.has(self, id: PersonId) -> Bool { id == @first or id == @second or id == @third }
+
+pub fn Panel.members(self) -> List<PersonId> { [@first, @second, @third] }
+
+pub spec fn may_review(directory: Directory, brief: Brief, today: Date, id: PersonId) -> Bool {
+  person = directory.people.get(id) else return false
+  is_expert = any subject in brief.subjects { person.subjects.has(subject) }
+  is_independent = every author in brief.authors {
+    id != author and not are_in_conflict(directory, id, author, today)
+  }
+
+  brief.is_ready(directory)
+    and person.is_available
+    and is_independent
+    and (is_expert or brief.allows_generalists)
+}
+
+// A complete, conflict-free panel, with its members in any order.
+pub spec fn is_panel(directory: Directory, brief: Brief, today: Date, panel: Panel) -> Bool {
+  (a, b, c) = (panel.first, panel.second, panel.third)
+  a != b
+    and a != c
+    and b != c
+    and may_review(directory, brief, today, a)
+    and may_review(directory, brief, today, b)
+    and may_review(directory, brief, today, c)
+    and not are_in_conflict(directory, a, b, today)
+    and not are_in_conflict(directory, a, c, today)
+    and not are_in_conflict(directory, b, c, today)
+    and every subject in brief.subjects {
+      directory.knows(a, subject) or directory.knows(b, subject) or directory.knows(c, subject)
+    }
+}
+
+pub type Conflicts = Set<(PersonId, PersonId)>
+
+pub spec fn lists_conflicts(tied: Conflicts, directory: Directory, today: Date) -> Bool {
+  every a: PersonId {
+    every b: PersonId { tied.has((a, b)) == are_in_conflict(directory, a, b, today) }
+  }
+}
+
+// Why someone can't review this change, whoever else is on the panel.
+pub type Bar = author | tied_to_author | unavailable | not_an_expert
+
+// Conflicts are looked at first, so no amount of expertise gets past one.
+pub fn bar(directory: Directory, brief: Brief, tied: Conflicts, id: PersonId) -> Bar? {
+  if brief.authors.has(id) { return :author }
+  if brief.authors.any(author => tied.has((id, author))) { return :tied_to_author }
+  if directory.people.get(id)?.is_available != true { return :unavailable }
+  is_expert = brief.subjects.any(subject => directory.knows(id, subject))
+  if is_expert or brief.allows_generalists { none } else { :not_an_expert }
+}
+
+// Everyone who could sit on some panel for this change, as far as they alone are concerned.
+pub fn eligible(
+  directory: Directory,
+  brief: Brief,
+  tied: Conflicts,
+  today: Date,
+) -> List<PersonId> {
+  proved require lists_conflicts(tied, directory, today)
+  claim every id: PersonId { result.has(id) == may_review(directory, brief, today, id) }
+
+  if not brief.is_ready(directory) { return [] }
+  directory.people.keys().filter(id => bar(directory, brief, tied, id) is none)
+}
+
+// Every panel, with its members in the order of their ids.
+pub fn find_panels(
+  directory: Directory,
+  brief: Brief,
+  tied: Conflicts,
+  today: Date,
+) -> List<Panel> {
+  proved require lists_conflicts(tied, directory, today)
+  claim every panel: Panel {
+    result.has(panel)
+      == (panel.first < panel.second < panel.third and is_panel(directory, brief, today, panel))
+  }
+
+  trios = independent_trios(eligible(directory, brief, tied, today), tied)
+  trios.filter(trio => covers(directory, trio, brief.subjects))
+}
+
+fn covers(directory: Directory, trio: Panel, subjects: [Subject]) -> Bool {
+  subjects.all(
+    it => directory.knows(trio.first, it)
+      or directory.knows(trio.second, it)
+      or directory.knows(trio.third, it)
+  )
+}
+
+spec fn is_independent_trio(people: [PersonId], tied: Conflicts, trio: Panel) -> Bool {
+  (a, b, c) = (trio.first, trio.second, trio.third)
+  a < b < c
+    and people.has(a)
+    and people.has(b)
+    and people.has(c)
+    and not tied.has((a, b))
+    and not tied.has((a, c))
+    and not tied.has((b, c))
+}
+
+fn independent_trios(people: [PersonId], tied: Conflicts) -> List<Panel> {
+  claim every trio: Panel { result.has(trio) == is_independent_trio(people, tied, trio) }
+
+  var trios = List<Panel>()
+  for at, first in people {
+    invariant every trio: Panel {
+      trios.has(trio) == (people[..at].has(trio.first) and is_independent_trio(people, tied, trio))
+    }
+
+    trios.append(
+      trios_led_by(first, people.filter(id => first < id and not tied.has((first, id))), tied)
+    )
+  }
+
+  trios
+}
+
+fn trios_led_by(first: PersonId, others: [PersonId], tied: Conflicts) -> List<Panel> {
+  claim every trio: Panel {
+    result.has(trio)
+      == (trio.first == first and others.has(trio.second) and ends_well(trio, others, tied))
+  }
+
+  var trios = List<Panel>()
+  for at, second in others {
+    invariant every trio: Panel {
+      trios.has(trio)
+        == (trio.first == first and others[..at].has(trio.second) and ends_well(trio, others, tied))
+    }
+
+    thirds = others.filter(id => second < id and not tied.has((second, id)))
+    trios.append(thirds.map(third => Panel { first, second, third }))
+  }
+
+  trios
+}
+
+spec fn ends_well(trio: Panel, others: [PersonId], tied: Conflicts) -> Bool {
+  others.has(trio.third) and trio.second < trio.third and not tied.has((trio.second, trio.third))
+}
