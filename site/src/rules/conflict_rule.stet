@@ -14,6 +14,14 @@ pub spec fn are_in_conflict(directory: Directory, a: PersonId, b: PersonId, toda
     or shared_mentoring(directory, a, b, today)
 }
 
+pub proof fn conflicts_are_mutual(directory: Directory, today: Date) {
+  claim every a: PersonId {
+    every b: PersonId {
+      are_in_conflict(directory, a, b, today) == are_in_conflict(directory, b, a, today)
+    }
+  }
+}
+
 pub spec fn shared_an_employer(
   directory: Directory,
   a: PersonId,

@@ -1,7 +1,7 @@
 // What a panel is, and the search for all of them.
 import json { Json }
 import time { Date }
-import ./conflict_rule { are_in_conflict }
+import ./conflict_rule { are_in_conflict, conflicts_are_mutual }
 import ./directory { Directory, PersonId, Subject }
 
 pub const panel_size = 3
@@ -57,6 +57,32 @@ pub spec fn is_panel(directory: Directory, brief: Brief, today: Date, panel: Pan
     }
 }
 
+pub proof fn order_is_irrelevant(
+  directory: Directory,
+  brief: Brief,
+  today: Date,
+  panel: Panel,
+  reordered: Panel,
+) {
+  claim if is_panel(directory, brief, today, panel)
+      and reordered.has(panel.first)
+      and reordered.has(panel.second)
+      and reordered.has(panel.third) {
+    is_panel(directory, brief, today, reordered)
+  }
+
+  conflicts_are_mutual(directory, today)
+}
+
+pub spec fn in_order(panel: Panel) -> Panel {
+  (a, b, c) = (panel.first, panel.second, panel.third)
+  Panel {
+    first: min(a, min(b, c)),
+    second: max(min(a, b), min(max(a, b), c)),
+    third: max(a, max(b, c)),
+  }
+}
+
 pub type Conflicts = Set<(PersonId, PersonId)>
 
 pub spec fn lists_conflicts(tied: Conflicts, directory: Directory, today: Date) -> Bool {
@@ -65,11 +91,19 @@ pub spec fn lists_conflicts(tied: Conflicts, directory: Directory, today: Date) 
   }
 }
 
-// Why someone can't review this change, whoever else is on the panel.
-pub type Bar = author | tied_to_author | unavailable | not_an_expert
+// Why someone isn't offered.
+pub type Reason =
+  | tied_to_reviewer
+  | dead_end
+  | panel_is_full
+  | tied_to_author
+  | author
+  | unavailable
+  | not_an_expert
 
+// Why someone can't review this change, whoever else is on the panel.
 // Conflicts are looked at first, so no amount of expertise gets past one.
-pub fn bar(directory: Directory, brief: Brief, tied: Conflicts, id: PersonId) -> Bar? {
+pub fn bar(directory: Directory, brief: Brief, tied: Conflicts, id: PersonId) -> Reason? {
   if brief.authors.has(id) { return :author }
   if brief.authors.any(author => tied.has((id, author))) { return :tied_to_author }
   if directory.people.get(id)?.is_available != true { return :unavailable }

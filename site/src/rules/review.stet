@@ -1,0 +1,150 @@
+// A panel that's being chosen, one seat at a time.
+import time { Date }
+import ./conflict_rule { are_in_conflict, conflicts_are_mutual }
+import ./directory { Directory, PersonId }
+import ./panels {
+  Brief, Conflicts, Panel, Reason, bar, find_panels, in_order, is_panel, lists_conflicts,
+  order_is_irrelevant, panel_size,
+}
+import ./ties { Tie, any_counts, conflicts, find_ties }
+
+pub type Standing = seated | offered | excluded(Reason)
+
+// Other files can only read these fields, so no handler can break the claims.
+pub type Review {
+  pub readonly directory: Directory,
+  pub readonly brief: Brief,
+  pub readonly today: Date,
+  pub readonly ties: List<Tie>,
+  pub readonly tied: Conflicts,
+  pub readonly seated: List<PersonId>,
+  pub readonly panels: List<Panel>,
+}
+  claim lists_conflicts(@tied, @directory, @today)
+  claim every a: PersonId {
+    every b: PersonId {
+      @tied.has((a, b)) == any_counts(@ties, a, b, @directory.policy, @today)
+    }
+  }
+  // The panels are all those that can still be reached, and no others.
+  claim every panel: Panel {
+    @panels.has(panel)
+      == (panel.first < panel.second < panel.third
+        and is_panel(@directory, @brief, @today, panel)
+        and has_all(panel, @seated))
+  }
+  // The secretary is never led into a dead end.
+  claim @seated.is_empty() or not @panels.is_empty()
+  claim every later in 0..@seated.size {
+    every earlier in 0..later { @seated[earlier] != @seated[later] }
+  }
+
+spec fn has_all(panel: Panel, people: [PersonId]) -> Bool {
+  every id in people { panel.has(id) }
+}
+
+// Whether some complete, conflict-free panel has this person and all who are seated.
+spec fn can_complete(review: Review, id: PersonId) -> Bool {
+  any panel: Panel {
+    is_panel(review.directory, review.brief, review.today, panel)
+      and panel.has(id)
+      and has_all(panel, review.seated)
+  }
+}
+
+spec fn conflicts_with_any(review: Review, id: PersonId, others: [PersonId]) -> Bool {
+  any other in others { are_in_conflict(review.directory, id, other, review.today) }
+}
+
+pub fn Review.new(directory: Directory, brief: Brief, today: Date) -> Review {
+  claim identical(result.directory, directory) and result.brief == brief and result.today == today
+  claim result.seated.is_empty()
+
+  ties = find_ties(directory, today)
+  tied = conflicts(ties, directory.policy, today)
+  panels = find_panels(directory, brief, tied, today)
+  Review { directory, brief, today, ties, tied, seated: [], panels }
+}
+
+pub fn Review.is_offered(self, id: PersonId) -> Bool {
+  claim result == (not @seated.has(id) and can_complete(self, id))
+
+  // The list has each panel in just one order.
+  prove every panel: Panel {
+    if is_panel(@directory, @brief, @today, panel) and has_all(panel, @seated) {
+      @panels.has(in_order(panel)) and in_order(panel).has(id) == panel.has(id)
+    }
+  } by {
+    order_is_irrelevant(@directory, @brief, @today, panel, in_order(panel))
+  }
+
+  not @seated.has(id) and @panels.any(panel => panel.has(id))
+}
+
+// Returns false, and changes nothing, unless this person is offered.
+pub fn Review.seat(edit self, id: PersonId) -> Bool {
+  claim result == (old self).is_offered(id)
+  claim @seated == if result { old @seated + [id] } else { old @seated }
+  claim identical(@directory, old @directory) and @brief == old @brief and @today == old @today
+
+  if not @is_offered(id) { return false }
+  @panels = @panels.filter(panel => panel.has(id))
+  @seated.push(id)
+  true
+}
+
+pub fn Review.is_complete(self) -> Bool { @seated.size == panel_size }
+
+pub fn Review.standing(self, id: PersonId) -> Standing {
+  claim (result == :seated) == @seated.has(id)
+  claim (result == :offered) == (not @seated.has(id) and can_complete(self, id))
+
+  // Nobody is said to have a tie that they don't have.
+  claim if result == :excluded(:tied_to_author) { conflicts_with_any(self, id, @brief.authors) }
+  claim if result == :excluded(:tied_to_reviewer) { conflicts_with_any(self, id, @seated) }
+
+  if @seated.has(id) { return :seated }
+  if @is_offered(id) { return :offered }
+  if bar(@directory, @brief, @tied, id) is some(reason) { return :excluded(reason) }
+  if @is_tied_to_any(id, @seated) { return :excluded(:tied_to_reviewer) }
+  :excluded(if @is_complete() { :panel_is_full } else { :dead_end })
+}
+
+pub fn Review.is_tied_to_any(self, id: PersonId, others: [PersonId]) -> Bool {
+  others.any(other => @tied.has((id, other)))
+}
+
+// The evidence for a conflict. There's some whenever there is a conflict.
+pub fn Review.ties_between(self, a: PersonId, b: PersonId) -> List<Tie> {
+  claim result.is_empty() == not are_in_conflict(@directory, a, b, @today)
+
+  @ties.filter(tie => tie.joins(a, b) and tie.counts(@directory.policy, @today))
+}
+
+// Expertise never outweighs a conflict: this says nothing of what anyone knows.
+pub proof fn a_conflict_always_excludes(review: Review, id: PersonId, other: PersonId) {
+  require review.brief.authors.has(other) or review.seated.has(other)
+  require are_in_conflict(review.directory, id, other, review.today) or review.brief.authors.has(id)
+  claim review.standing(id) is :excluded(..)
+
+  conflicts_are_mutual(review.directory, review.today)
+  prove every panel in review.panels { not panel.has(id) }
+  prove if not review.seated.is_empty() { has_all(review.panels[0], review.seated) }
+  prove not review.seated.has(id)
+}
+
+pub proof fn three_seats_make_a_panel(review: Review) {
+  claim review.seated.size <= 3
+  claim if review.seated is [first, second, third] {
+    is_panel(review.directory, review.brief, review.today, Panel { first, second, third })
+  }
+
+  if review.seated is [first, second, third] {
+    seated = Panel { first, second, third }
+    prove review.panels.has(review.panels[0])
+    prove review.panels[0].has(first)
+      and review.panels[0].has(second)
+      and review.panels[0].has(third)
+    order_is_irrelevant(review.directory, review.brief, review.today, review.panels[0], seated)
+  }
+}
