@@ -42,3 +42,7 @@ pub data Directory is Json {
 pub fn Directory.knows(self, id: PersonId, subject: Subject) -> Bool {
   @people.get(id) is some(person) and person.subjects.has(subject)
 }
+
+pub fn Directory.name(self, id: PersonId) -> Text {
+  @people.get(id)?.name else "Someone who has left the directory"
+}

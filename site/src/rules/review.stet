@@ -93,6 +93,8 @@ pub fn Review.seat(edit self, id: PersonId) -> Bool {
   true
 }
 
+pub fn Review.panels_with(self, id: PersonId) -> Int { @panels.count(panel => panel.has(id)) }
+
 pub fn Review.is_complete(self) -> Bool { @seated.size == panel_size }
 
 pub fn Review.standing(self, id: PersonId) -> Standing {

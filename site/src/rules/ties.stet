@@ -52,6 +52,11 @@ pub fn Tie.counts(self, policy: Policy, today: Date) -> Bool {
   @period.last_day_by(today) is some(last) and is_recent(last, @kind().months(policy), today)
 }
 
+// The last day on which it counts, or none if no end is in sight.
+pub fn Tie.counts_through(self, policy: Policy) -> Date? {
+  (try @period.until).plus_months(@kind().months(policy))
+}
+
 // Companies never part once they're joined, so it's enough to look at the last day of the overlap.
 pub fn employer_tie(first: Job, second: Job, takeovers: [Takeover], today: Date) -> Tie? {
   claim if result is some(tie) { tie.cause == :employer(first, second) }

@@ -1,0 +1,52 @@
+// Says why someone is, or isn't, offered.
+import ./rules/dead_ends { DeadEnd }
+import ./rules/directory { Directory, PersonId }
+import ./rules/panels { Reason }
+import ./rules/review { Review }
+import ./wording
+
+pub table heading(reason: Reason) -> Str {
+  :tied_to_reviewer => "Tied to someone you picked"
+  :dead_end         => "Can’t complete a panel"
+  :panel_is_full    => "No seat left"
+  :tied_to_author   => "Tied to an author"
+  :author           => "Authors"
+  :unavailable      => "Not available"
+  :not_an_expert    => "Expert in other subjects"
+}
+
+// The authors, and then the picked reviewers, with whom this person has a conflict.
+pub fn blockers(review: Review, id: PersonId) -> List<PersonId> {
+  (review.brief.authors + review.seated).filter(other => review.tied.has((id, other)))
+}
+
+pub fn verdict(review: Review, id: PersonId) -> Text {
+  match review.standing(id) {
+    :seated => "On the panel."
+    :offered => "In {review.panels_with(id)} of {review.panels.size.with_noun("possible panel", "possible panels")}."
+    :excluded(:author) => "Wrote this change."
+    :excluded(:tied_to_author | :tied_to_reviewer) =>
+      "Tied to {wording.names(review.directory, blockers(review, id))}."
+    :excluded(:unavailable) => "Isn’t taking reviews at present."
+    :excluded(:not_an_expert) => "Knows none of this change’s subjects."
+    :excluded(:panel_is_full) => "Has no conflict, but all three seats are taken."
+    :excluded(:dead_end) => dead_end(review.directory, dead_ends.explain(review, id))
+  }
+}
+
+fn dead_end(directory: Directory, cause: DeadEnd) -> Text {
+  match cause {
+    :last_seat(missing) =>
+      "Would take the last seat and leave {wording.subjects(missing)} uncovered."
+    :no_expert_left(subject, []) =>
+      "Nobody who could join them knows {wording.subjects([subject])}."
+    :no_expert_left(subject, blocked) => "Tied to {wording.names(directory, blocked)}, and nobody else who’s left knows {wording.subjects([subject])}."
+    :too_few_partners([]) => "Nobody who’s left could sit with them."
+    :too_few_partners(partners) =>
+      "Only {wording.names(directory, partners)} could sit with them, and a panel needs three."
+    :too_much_to_cover(missing, 1) => "Would leave one seat for {wording.subjects(missing)}, and nobody who could take it knows that much."
+    :too_much_to_cover(missing, _) =>
+      "No two people who could join them cover {wording.subjects(missing)}."
+    :partners_are_tied(first, second) => "Every pair who could finish the panel is tied, as {wording.names(directory, [first, second])} are."
+  }
+}

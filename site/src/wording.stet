@@ -1,0 +1,56 @@
+// Puts dates, lists and ties into words.
+import time { Date }
+import ./rules/directory { Directory, PersonId, Policy, Subject }
+import ./rules/lineage
+import ./rules/period { Period }
+import ./rules/takeovers { Takeover }
+import ./rules/ties { Tie }
+
+const month_names: List<Text> = [
+  "Jan", "Feb", "Mar", "Apr", "May", "Jun", "Jul", "Aug", "Sep", "Oct", "Nov", "Dec",
+]
+
+pub fn day(date: Date) -> Text { "{date.day} {month_names[date.month - 1]} {date.year}" }
+
+pub fn span(from: Date, until: Date?) -> Text {
+  if until is some(last) { "from {day(from)} to {day(last)}" } else { "since {day(from)}" }
+}
+
+pub fn list(items: [Text]) -> Text {
+  if items.size <= 1 { return items.join("") }
+  "{items[..items.size - 1].join(", ")} and {items[items.size - 1]}"
+}
+
+pub fn names(directory: Directory, people: [PersonId]) -> Text {
+  list(people.map(id => directory.name(id)))
+}
+
+pub fn subjects(wanted: [Subject]) -> Text {
+  list(wanted.map(subject => subject.label.lower_ascii()))
+}
+
+pub fn takeover(sale: Takeover) -> Text { "{sale.buyer} bought {sale.bought} on {day(sale.date)}" }
+
+// What the tie is, with its dates.
+pub fn evidence(directory: Directory, tie: Tie) -> Text {
+  dates = span(lineage.first_day(tie, directory.takeovers), tie.period.until)
+  match tie.cause {
+    :employer(first, second) if first.employer == second.employer =>
+      "Both at {first.employer} {dates}."
+    :employer(first, second) => {
+      chain = lineage.joining_takeovers(directory.takeovers, first.employer, second.employer)
+      "Colleagues at {first.employer} and {second.employer} {dates}: {list(chain.map(takeover))}."
+    }
+    :joint_work(work) => "Together on “{work.title}” {dates}."
+    :mentoring(pair) => {
+      verb = if pair.period.until is none { "has mentored" } else { "mentored" }
+      "{directory.name(pair.mentor)} {verb} {directory.name(pair.mentee)} {dates}."
+    }
+  }
+}
+
+// Whether the tie still counts, and for how long.
+pub fn outlook(tie: Tie, policy: Policy, today: Date) -> Text {
+  last = tie.counts_through(policy) else return "Ongoing"
+  if tie.counts(policy, today) { "Counts through {day(last)}" } else { "Lapsed after {day(last)}" }
+}
