@@ -3,6 +3,7 @@ import ./rules/dead_ends { DeadEnd }
 import ./rules/directory { Directory, PersonId }
 import ./rules/panels { Reason }
 import ./rules/review { Review }
+import ./rules/ties { Tie }
 import ./wording
 
 pub table heading(reason: Reason) -> Str {
@@ -16,14 +17,25 @@ pub table heading(reason: Reason) -> Str {
 }
 
 // The authors, and then the picked reviewers, with whom this person has a conflict.
-pub fn blockers(review: Review, id: PersonId) -> List<PersonId> {
+fn blockers(review: Review, id: PersonId) -> List<PersonId> {
   (review.brief.authors + review.seated).filter(other => review.tied.has((id, other)))
+}
+
+// The ties that rule this person out. An author is out whatever their ties are.
+pub fn blocking_ties(review: Review, id: PersonId) -> List<Tie> {
+  if review.brief.authors.has(id) { return [] }
+  var ties = List<Tie>()
+  for tie in blockers(review, id).flat_map(other => review.ties_between(id, other)) {
+    if not ties.has(tie) { ties.push(tie) }
+  }
+
+  ties
 }
 
 pub fn verdict(review: Review, id: PersonId) -> Text {
   match review.standing(id) {
     :seated => "On the panel."
-    :offered => "In {review.panels_with(id)} of {review.panels.size.with_noun("possible panel", "possible panels")}."
+    :offered => "In {review.panels_with(id)} of {review.panels.size.with_noun("panel", "panels")}."
     :excluded(:author) => "Wrote this change."
     :excluded(:tied_to_author | :tied_to_reviewer) =>
       "Tied to {wording.names(review.directory, blockers(review, id))}."

@@ -4,6 +4,7 @@ import ./rules/directory { Directory, Job, JointWork, Mentorship, Person, Person
 import ./rules/panels { Brief }
 import ./rules/period { Period, between, date, since }
 import ./rules/takeovers { Takeover }
+import ./rules/workspace { Workspace }
 
 pub table Cast | full_name: Str     | subjects: List<Subject> {
   amara        | "Amara Okafor"     | [:cryptography, :protocols]
@@ -124,3 +125,5 @@ pub const sample_changes: List<Change> = [
   change(1, "Image decoder sandbox", [:wren], [:memory_safety, :parsers, :sandboxing]),
   change(2, "Private crash reports", [:amara, :dmitri], [:cryptography, :privacy]),
 ]
+
+pub const sample_workspace = Workspace { directory: sample_directory, changes: sample_changes }

@@ -1,0 +1,15 @@
+.masthead, main {
+  max-width: 86rem;
+  margin-inline: auto;
+  padding: 1rem clamp(0.75rem, 2.5vw, 2rem);
+}
+
+main { padding-block: 0 4rem; }
+
+.masthead { display: flex; flex-wrap: wrap; align-items: center; gap: 0.75rem; }
+.masthead hgroup { flex: 1 1 14rem; display: block; }
+.masthead h1 { margin: 0; font-size: 1.45rem; line-height: 1.2; }
+.masthead p { margin: 0; color: var(--muted-foreground); font-size: 0.85rem; }
+
+.mark { width: 2.5rem; height: 2.5rem; fill: var(--seated); }
+.mark polygon { fill-opacity: 0.15; }

@@ -1,0 +1,47 @@
+// The page's state: what's saved, and the review that's worked out from it.
+import locale
+import storage
+import time { Date }
+import ./rules/changes { Change, with_picks }
+import ./rules/directory { PersonId }
+import ./rules/review { Review }
+import ./sample { sample_workspace }
+
+live saved = storage.slot("reviewer-finder", sample_workspace)
+
+fn local_today() -> Date { locale.local_date(Clock.now()) else time.date(Clock.now()) }
+
+pub var today = local_today()
+
+// Ties begin and lapse overnight, even in a tab that's left open.
+task follow_the_calendar {
+  loop {
+    await sleep(1m)
+    @today = local_today()
+  }
+}
+
+pub live directory = @saved.value.directory
+pub live change = @saved.value.open_change() else Change { id: 0 }
+pub live review_day = @change.review_date else @today
+
+// The search has live values of its own, so that a pick or a new title doesn't run it again.
+live brief = @change.brief
+pub live before_picks = Review(@directory, @brief, @review_day)
+pub live review = with_picks(@before_picks, @change.picks)
+
+pub live everyone: List<PersonId> = {
+  var ids = @directory.people.keys()
+  locale.sort_by(edit ids, id => @directory.name(id))
+  ids
+}
+
+pub fn revise(revised: Change) { @saved.change(it => it.replace_change(revised)) }
+
+pub fn pick(id: PersonId) {
+  if @review.is_offered(id) { keep_picks(@review.seated + [id]) }
+}
+
+pub fn unpick(id: PersonId) { keep_picks(@review.seated.filter(other => other != id)) }
+
+pub fn keep_picks(picks: List<PersonId>) { revise(Change { ..@change, picks }) }

@@ -1,0 +1,85 @@
+// Everyone who isn't seated is in just one of these two lists.
+import avatar { Avatar }
+import ../desk
+import ../reasons
+import ../rules/directory { PersonId }
+import ../rules/panels { Reason }
+import ./parts { Evidence, Expertise }
+
+table seat_name(taken: Int) -> Str {
+  0    => "first"
+  1    => "second"
+  else => "last"
+}
+
+pub view Offered() {
+  // Those who leave the most choice come first.
+  live offered = desk.everyone
+    .filter(id => desk.review.is_offered(id))
+    .sorted_by(id => -desk.review.panels_with(id))
+
+  if not @offered.is_empty() {
+    <section aria-labelledby="offered">
+      <hgroup class="section-title">
+        <h2 id="offered">
+          "{@offered.size} on offer for the {seat_name(desk.review.seated.size)} seat"
+        </h2>
+        <p>"Whoever you pick, the panel can be completed."</p>
+      </hgroup>
+      <ul class="offers">
+        for id in @offered { <Offer id={id}/> }
+      </ul>
+    </section>
+  }
+}
+
+view Offer(id: PersonId) {
+  name = desk.directory.name(id)
+  share = 100 * desk.review.panels_with(id) / max(desk.review.panels.size, 1)
+
+  <li class="offer">
+    <header><Avatar name={name}/><b class="name">{name}</b></header>
+    <Expertise id={id}/>
+    <footer>
+      <div>
+        <small class="verdict">{reasons.verdict(desk.review, id)}</small>
+        <div class="share"><div style.width="{share}%"></div></div>
+      </div>
+      <button class="small pick" aria-label="Pick {name}" on.click={desk.pick(id)}>"Pick"</button>
+    </footer>
+  </li>
+}
+
+pub view RuledOut() {
+  live standings = desk.everyone.map(id => (id, desk.review.standing(id)))
+
+  <section aria-labelledby="ruled-out">
+    <hgroup class="section-title">
+      <h2 id="ruled-out">"{@standings.count(it => it.1 is :excluded(_))} ruled out"</h2>
+      <p>"Expertise never outweighs a conflict."</p>
+    </hgroup>
+    for reason in Reason.all {
+      group = @standings.filter(it => it.1 == :excluded(reason)).map(it => it.0)
+      if group.is_empty() { continue }
+      <section class="group paper {reason.name}">
+        <h3>"{reasons.heading(reason)} " <span class="badge">{group.size}</span></h3>
+        <ul>
+          for id in group { <Exclusion id={id}/> }
+        </ul>
+      </section>
+    }
+  </section>
+}
+
+view Exclusion(id: PersonId) {
+  name = desk.directory.name(id)
+
+  <li class="exclusion">
+    <Avatar name={name}/>
+    <div class="who"><b class="name">{name}</b><Expertise id={id}/></div>
+    <div class="why">
+      <p class="verdict">{reasons.verdict(desk.review, id)}</p>
+      for at, tie in reasons.blocking_ties(desk.review, id) key at { <Evidence tie={tie}/> }
+    </div>
+  </li>
+}

@@ -1,0 +1,12 @@
+.evidence {
+  margin: 0;
+  padding-inline-start: 0.6rem;
+  border-inline-start: 3px solid var(--tie);
+  color: var(--muted-foreground);
+  font-size: 0.82rem;
+  line-height: 1.45;
+}
+
+.evidence b { color: var(--tie); font-weight: 600; white-space: nowrap; }
+.evidence.lapsed { border-color: var(--border); }
+.evidence.lapsed b { color: inherit; }

@@ -1,0 +1,26 @@
+// Small pieces that several screens use.
+import ../desk
+import ../rules/directory { PersonId }
+import ../rules/ties { Tie }
+import ../wording
+
+// What someone knows, with the open change's subjects first and marked.
+pub view Expertise(id: PersonId) {
+  wanted = desk.change.brief.subjects
+  person = desk.directory.people.get(id) else return
+
+  <span class="tags">
+    for subject in person.subjects.sorted_by(it => not wanted.has(it)) {
+      <span class="tag" class.wanted={wanted.has(subject)}>{subject.label}</span>
+    }
+  </span>
+}
+
+pub view Evidence(tie: Tie) {
+  policy = desk.directory.policy
+
+  <p class="evidence tie-{tie.kind().name}" class.lapsed={not tie.counts(policy, desk.review_day)}>
+    "{wording.evidence(desk.directory, tie)} "
+    <b>{wording.outlook(tie, policy, desk.review_day)}</b>
+  </p>
+}

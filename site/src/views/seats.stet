@@ -1,0 +1,55 @@
+import avatar { Avatar }
+import icons { Icon }
+import ../desk
+import ../rules/directory { PersonId }
+import ../rules/panels { panel_size }
+import ../wording
+
+live summary = if desk.review.is_complete() {
+  "Complete, with no conflicts"
+} else {
+  desk.review.panels.size.with_noun("possible panel", "possible panels")
+}
+
+pub view Seats() {
+  <header>
+    <h2>"The panel"</h2>
+    <p id="summary" role="status">{@summary}</p>
+    if not desk.review.seated.is_empty() {
+      <button class="link" on.click={desk.keep_picks([])}>"Start over"</button>
+    }
+  </header>
+  <ol class="seats" tabindex="-1">
+    for id in desk.review.seated { <Seat id={id}/> }
+    for taken in desk.review.seated.size..panel_size {
+      <li class="seat vacant">"Seat {taken + 1}"</li>
+    }
+  </ol>
+  <Coverage/>
+}
+
+view Seat(id: PersonId) {
+  name = desk.directory.name(id)
+
+  <li class="seat taken">
+    <Avatar name={name}/>
+    <b class="name">{name}</b>
+    <button class="ghost icon small leave" aria-label="Unseat {name}" on.click={desk.unpick(id)}>
+      <Icon name={icons.x}/>
+    </button>
+  </li>
+}
+
+view Coverage() {
+  <ul class="tags coverage" aria-label="Coverage">
+    for subject in desk.change.brief.subjects {
+      experts = desk.review.seated.filter(id => desk.directory.knows(id, subject))
+      by = if experts.is_empty() { "nobody yet" } else { wording.names(desk.directory, experts) }
+      <li class="tag" class.covered={not experts.is_empty()}>
+        <Icon name={if experts.is_empty() { icons.circle_dashed } else { icons.check }}/>
+        {subject.label}
+        <span class="sr-only">" ({by})"</span>
+      </li>
+    }
+  </ul>
+}

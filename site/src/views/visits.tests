@@ -1,0 +1,20 @@
+// What the page tests share.
+import test_tabs { BrowserTab, css, open_tab, wait }
+import ../rules/period { date }
+
+// Opens the page at noon on a day for which the tests' answers were worked out.
+pub fn visit(day: Str = "2027-03-01") -> BrowserTab {
+  wait(date(day).start_of_day() + 12h - Clock.now())
+  open_tab("/")
+}
+
+pub fn offered(tab: BrowserTab) -> List<Text> { tab.texts(css(".offer .name")) }
+
+pub fn seated(tab: BrowserTab) -> List<Text> { tab.texts(css(".seat .name")) }
+
+pub fn summary(tab: BrowserTab) -> Text { tab.texts(css("#summary")).join("") }
+
+// The names in one group of those who are ruled out, such as "dead_end".
+pub fn ruled_out(tab: BrowserTab, reason: Str) -> List<Text> {
+  tab.texts(css(".group.{reason} .name"))
+}
