@@ -39,3 +39,5 @@ h2 { font-size: 1.25rem; }
 }
 
 .tag.wanted { background: var(--selected); color: var(--primary-text); }
+
+.notice { margin: 0; padding: 0.6rem 0.8rem; border-radius: 0.6rem; background: var(--warning-soft); }

@@ -1,3 +1,4 @@
+import widgets/dialog
 import ./views/finder { Finder }
 
 view Page() {
@@ -14,4 +15,5 @@ view Page() {
     </hgroup>
   </header>
   <main><Finder/></main>
+  <dialog.ConfirmDialog/>
 }

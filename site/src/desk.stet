@@ -4,6 +4,7 @@ import storage
 import time { Date }
 import ./rules/changes { Change, with_picks }
 import ./rules/directory { PersonId }
+import ./rules/panels { Brief }
 import ./rules/review { Review }
 import ./sample { sample_workspace }
 
@@ -22,6 +23,7 @@ task follow_the_calendar {
 }
 
 pub live directory = @saved.value.directory
+pub live changes = @saved.value.changes
 pub live change = @saved.value.open_change() else Change { id: 0 }
 pub live review_day = @change.review_date else @today
 
@@ -29,6 +31,8 @@ pub live review_day = @change.review_date else @today
 live brief = @change.brief
 pub live before_picks = Review(@directory, @brief, @review_day)
 pub live review = with_picks(@before_picks, @change.picks)
+
+pub live is_ready = @brief.is_ready(@directory)
 
 pub live everyone: List<PersonId> = {
   var ids = @directory.people.keys()
@@ -45,3 +49,11 @@ pub fn pick(id: PersonId) {
 pub fn unpick(id: PersonId) { keep_picks(@review.seated.filter(other => other != id)) }
 
 pub fn keep_picks(picks: List<PersonId>) { revise(Change { ..@change, picks }) }
+
+pub fn set_brief(revised: Brief) { revise(Change { ..@change, brief: revised }) }
+
+pub fn open_change(id: Int) { @saved.change(it => it.open_id = id) }
+
+pub fn start_change() { @saved.change(it => it.start_change()) }
+
+pub fn remove_change(id: Int) { @saved.change(it => it.remove_change(id)) }

@@ -15,3 +15,15 @@ pub fn Workspace.replace_change(edit self, revised: Change) {
     if change.id == revised.id { change = revised }
   }
 }
+
+pub fn Workspace.start_change(edit self) {
+  id = (@changes.map(change => change.id).max() else 0) + 1
+  @changes.push(Change { id })
+  @open_id = id
+}
+
+// There's always a change to work on, so the last one gives way to a blank one.
+pub fn Workspace.remove_change(edit self, id: Int) {
+  @changes.retain(change => change.id != id)
+  if @changes.is_empty() { @start_change() }
+}

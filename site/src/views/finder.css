@@ -14,3 +14,5 @@
     overflow-y: auto;
   }
 }
+
+.set-aside p { margin: 0 0 0.5rem; }

@@ -1,12 +1,45 @@
+import ../desk
+import ../reasons
 import ./candidates { Offered, RuledOut }
+import ./change_form { ChangeForm }
 import ./seats { Seats }
 
 pub view Finder() {
   <div class="finder">
+    <ChangeForm/>
     <aside class="paper" aria-label="The panel"><Seats/></aside>
-    <div class="people">
-      <Offered/>
-      <RuledOut/>
+    <div class="people" tabindex="-1">
+      if desk.is_ready {
+        <SetAside/>
+        <Offered/>
+        <RuledOut/>
+      } else {
+        brief = desk.change.brief
+        <p class="empty">{prompt(not brief.authors.is_empty(), not brief.subjects.is_empty())}</p>
+      }
     </div>
   </div>
+}
+
+table prompt(has_authors: Bool, has_subjects: Bool) -> Str {
+  false | false => "Enter the change’s authors and subjects to see who could review it."
+  false | true  => "Enter the change’s authors, so that their ties can be checked."
+  true  | false => "Choose at least one subject that the panel has to cover."
+  true  | true  => "One of the authors isn’t in the directory, so their ties can’t be checked."
+}
+
+// Picks that were sound when they were made, until the change, the date or the directory changed.
+view SetAside() {
+  live dropped = desk.change.picks.filter(id => not desk.review.seated.has(id))
+
+  if not @dropped.is_empty() {
+    <div class="notice set-aside" role="alert">
+      for id in @dropped {
+        <p>
+          <b>"{desk.directory.name(id)} has been unseated. "</b>{reasons.verdict(desk.review, id)}
+        </p>
+      }
+      <button class="small" on.click={desk.keep_picks(desk.review.seated)}>"Dismiss"</button>
+    </div>
+  }
 }

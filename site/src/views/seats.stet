@@ -7,6 +7,8 @@ import ../wording
 
 live summary = if desk.review.is_complete() {
   "Complete, with no conflicts"
+} else if not desk.is_ready {
+  "Waiting for the change"
 } else {
   desk.review.panels.size.with_noun("possible panel", "possible panels")
 }

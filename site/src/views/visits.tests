@@ -1,11 +1,14 @@
 // What the page tests share.
-import test_tabs { BrowserTab, css, open_tab, wait }
+import tasks
+import test_tabs { BrowserTab, css, open_tab, role }
 import ../rules/period { date }
 
 // Opens the page at noon on a day for which the tests' answers were worked out.
 pub fn visit(day: Str = "2027-03-01") -> BrowserTab {
-  wait(date(day).start_of_day() + 12h - Clock.now())
-  open_tab("/")
+  _ = tasks.sleep(date(day).start_of_day() + 12h - Clock.now())
+  tab = open_tab("/")
+  expect tab.value("Review date") == day
+  tab
 }
 
 pub fn offered(tab: BrowserTab) -> List<Text> { tab.texts(css(".offer .name")) }
@@ -17,4 +20,14 @@ pub fn summary(tab: BrowserTab) -> Text { tab.texts(css("#summary")).join("") }
 // The names in one group of those who are ruled out, such as "dead_end".
 pub fn ruled_out(tab: BrowserTab, reason: Str) -> List<Text> {
   tab.texts(css(".group.{reason} .name"))
+}
+
+pub fn choose_person(tab: BrowserTab, field: Str, name: Str) {
+  tab.type(field, name)
+  tab.click(role(:option, name))
+}
+
+pub fn set_review_date(tab: BrowserTab, day: Str) {
+  tab.type("Review date", day)
+  tab.press("enter")
 }

@@ -1,0 +1,12 @@
+.change { display: grid; grid-template-columns: minmax(0, 1fr); gap: 0.75rem; padding-top: 0.7rem; container-type: inline-size; }
+
+.docket { display: flex; flex-wrap: wrap; gap: 0.25rem; padding-bottom: 0.6rem; border-bottom: 1px solid var(--border); }
+.docket .end { margin-inline-start: auto; }
+.entry { max-width: 100%; height: auto; white-space: normal; }
+.entry[aria-pressed="true"] { background: var(--foreground); color: var(--background); }
+
+.particulars { display: grid; grid-template-columns: minmax(0, 1fr); gap: 0.75rem; align-items: start; }
+
+@container (min-width: 42rem) {
+  .particulars { grid-template-columns: minmax(0, 1fr) minmax(0, 1.9fr) 8.75rem; }
+}

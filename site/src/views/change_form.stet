@@ -1,0 +1,107 @@
+import icons { Icon }
+import widgets/dialog
+import ../desk
+import ../rules/changes { Change }
+import ../rules/panels { Brief }
+import ../wording
+import ./fields { PeopleField, SubjectsField }
+
+action ask_to_delete(id: Int, name: Text) {
+  skip if running
+
+  if await dialog.confirm(
+    "Delete “{name}” and its picks?",
+    accept: "Delete",
+    is_destructive: true,
+  ) {
+    desk.remove_change(id)
+  }
+}
+
+pub view ChangeForm() {
+  <section class="paper change" aria-label="The change">
+    <Docket/>
+    <Fields key={desk.change.id} change={desk.change}/>
+  </section>
+}
+
+view Docket() {
+  <div class="docket" role="group" aria-label="Changes">
+    for change in desk.changes {
+      <button
+        class="ghost small entry"
+        aria-pressed={change.id == desk.change.id}
+        on.click={desk.open_change(change.id)}
+      >
+        {change.name()}
+      </button>
+    }
+    <button
+      class="small end"
+      on.click={
+        desk.start_change()
+        Window.focus("title")
+      }
+    >
+      <Icon name={icons.plus}/>"New change"
+    </button>
+    <button
+      class="ghost icon small"
+      aria-label="Delete this change"
+      on.click={ask_to_delete(desk.change.id, desk.change.name())}
+    >
+      <Icon name={icons.trash}/>
+    </button>
+  </div>
+}
+
+view Fields(change: Change) {
+  brief = change.brief
+
+  <div class="particulars">
+    <label>
+      "Change"
+      <input
+        id="title"
+        placeholder="What it’s called"
+        value={change.title}
+        on.input={desk.revise(Change { ..desk.change, title: value })}
+      />
+    </label>
+    <PeopleField
+      id="authors"
+      label="Authors"
+      chosen={brief.authors}
+      on.change={desk.set_brief(Brief { ..brief, authors: value })}
+    />
+    <label>
+      "Review date"
+      <input
+        type="date"
+        value={desk.review_day}
+        on.change={desk.revise(Change { ..desk.change, review_date: value })}
+      />
+    </label>
+  </div>
+  <SubjectsField
+    label="Subjects"
+    chosen={brief.subjects}
+    on.change={desk.set_brief(Brief { ..brief, subjects: value })}
+  />
+  <label class="muted">
+    <input
+      type="checkbox"
+      checked={brief.allows_generalists}
+      on.change={desk.set_brief(Brief { ..brief, allows_generalists: checked })}
+    />
+    "Allow reviewers who know none of these subjects"
+  </label>
+  if change.review_date is some(day) {
+    <p class="notice dated">
+      "Ties are judged as of {wording.day(day)}. "
+      <button class="link" on.click={desk.revise(Change { ..desk.change, review_date: none })}>
+        "Follow today’s date"
+      </button>
+    </p>
+  }
+}

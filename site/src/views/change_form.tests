@@ -1,0 +1,78 @@
+import test_tabs { css, wait }
+import ./visits { choose_person, offered, ruled_out, seated, set_review_date, summary, visit }
+
+with test_tabs
+
+test "a new change offers nobody until it has authors and subjects" {
+  tab = visit()
+  tab.click("New change")
+  expect tab.is_focused("Change")
+  tab.type("Change", "New ciphers")
+  tab.click("Cryptography")
+  expect offered(tab).is_empty()
+  expect tab.is_visible("Enter the change’s authors, so that their ties can be checked.")
+
+  choose_person(tab, "Authors", "Amara Okafor")
+  expect offered(tab) == ["Hana Kovač", "Kwame Boateng", "Yuki Tanabe"]
+  tab.click("Allow reviewers who know none of these subjects")
+  expect offered(tab).has("Zainab Musa") and not offered(tab).has("Ingrid Halvorsen")
+}
+
+test "each change keeps its own picks" {
+  tab = visit()
+  tab.click("Pick Hana Kovač")
+  tab.click("Image decoder sandbox")
+  expect seated(tab).is_empty() and ruled_out(tab, "author") == ["Wren Calloway"]
+  tab.click("Post-quantum handshake")
+  expect seated(tab) == ["Hana Kovač"]
+}
+
+test "a new author unseats a pick who is tied to them, and the page says why" {
+  tab = visit()
+  tab.click("Pick Wren Calloway")
+  tab.click("Pick Yuki Tanabe")
+  choose_person(tab, "Authors", "Oskar Brandt")
+  expect seated(tab) == ["Yuki Tanabe"]
+  expect tab.texts(css(".set-aside p"))
+    == ["Wren Calloway has been unseated. Tied to Oskar Brandt."]
+  tab.click("Dismiss")
+  expect tab.count(css(".set-aside")) == 0 and seated(tab) == ["Yuki Tanabe"]
+}
+
+test "the review date decides which ties have lapsed" {
+  tab = visit()
+  set_review_date(tab, "2027-06-30")
+  expect not offered(tab).has("Priya Raman")
+  set_review_date(tab, "2027-07-01")
+  tab.click("Pick Priya Raman")
+  tab.click("Follow today’s date")
+  expect seated(tab).is_empty() and summary(tab) == "31 possible panels"
+}
+
+test "a tie lapses overnight in a tab that's left open" {
+  tab = visit(day: "2027-06-30")
+  expect not offered(tab).has("Priya Raman")
+  wait(24h)
+  expect offered(tab).has("Priya Raman")
+}
+
+test "deleting asks first, and deleting the last change leaves a blank one" {
+  tab = visit()
+  tab.click("Delete this change")
+  tab.click("Cancel")
+  for left in reverse 1..=3 {
+    expect tab.count(css(".docket .entry")) == left
+    tab.click("Delete this change")
+    tab.click("Delete")
+  }
+
+  expect tab.texts(css(".docket .entry")) == ["Untitled change"]
+}
+
+test "two tabs can't seat people who are tied to each other" {
+  (first, second) = (visit(), visit())
+  first.click("Pick Yuki Tanabe")
+  expect not offered(second).has("Vusi Dlamini")
+  second.click("Pick Kwame Boateng")
+  expect seated(first) == ["Yuki Tanabe", "Kwame Boateng"]
+}
