@@ -11,7 +11,7 @@
 }
 
 body { background: var(--desk); overflow-wrap: anywhere; }
-h2 { font-size: 1.25rem; }
+h2 { font-family: var(--font-heading); font-size: 1.35rem; }
 [tabindex="-1"]:focus { outline: none; }
 
 .tie-employer { --tie: light-dark(#a35c00, #f0ae52); }

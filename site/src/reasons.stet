@@ -33,6 +33,10 @@ pub fn blocking_ties(review: Review, id: PersonId) -> List<Tie> {
 }
 
 pub fn verdict(review: Review, id: PersonId) -> Text {
+  if not review.brief.is_ready(review.directory) {
+    return "The change needs its authors and subjects first."
+  }
+
   match review.standing(id) {
     :seated => "On the panel."
     :offered => "In {review.panels_with(id)} of {review.panels.size.with_noun("panel", "panels")}."

@@ -4,6 +4,7 @@ import ../desk
 import ../reasons
 import ../rules/directory { PersonId }
 import ../rules/panels { Reason }
+import ../spotlight
 import ./parts { Evidence, Expertise }
 
 table seat_name(taken: Int) -> Str {
@@ -33,11 +34,22 @@ pub view Offered() {
   }
 }
 
+// After a pick, someone else's button is under the pointer, so a double click must count only once.
+fn pick(id: PersonId, click: PointerEvent) {
+  if click.click_count > 1 { return }
+  spotlight.point_at(none)
+  desk.pick(id)
+}
+
 view Offer(id: PersonId) {
   name = desk.directory.name(id)
   share = 100 * desk.review.panels_with(id) / max(desk.review.panels.size, 1)
 
-  <li class="offer">
+  <li
+    class="offer"
+    on.pointerenter={spotlight.point_at(id)}
+    on.pointerleave={spotlight.point_at(none)}
+  >
     <header><Avatar name={name}/><b class="name">{name}</b></header>
     <Expertise id={id}/>
     <footer>
@@ -45,7 +57,7 @@ view Offer(id: PersonId) {
         <small class="verdict">{reasons.verdict(desk.review, id)}</small>
         <div class="share"><div style.width="{share}%"></div></div>
       </div>
-      <button class="small pick" aria-label="Pick {name}" on.click={desk.pick(id)}>"Pick"</button>
+      <button class="small pick" aria-label="Pick {name}" on.click={pick(id, event)}>"Pick"</button>
     </footer>
   </li>
 }
@@ -74,7 +86,11 @@ pub view RuledOut() {
 view Exclusion(id: PersonId) {
   name = desk.directory.name(id)
 
-  <li class="exclusion">
+  <li
+    class="exclusion"
+    on.pointerenter={spotlight.point_at(id)}
+    on.pointerleave={spotlight.point_at(none)}
+  >
     <Avatar name={name}/>
     <div class="who"><b class="name">{name}</b><Expertise id={id}/></div>
     <div class="why">

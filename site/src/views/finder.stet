@@ -3,11 +3,12 @@ import ../reasons
 import ./candidates { Offered, RuledOut }
 import ./change_form { ChangeForm }
 import ./seats { Seats }
+import ./tie_map { TieMap }
 
 pub view Finder() {
   <div class="finder">
     <ChangeForm/>
-    <aside class="paper" aria-label="The panel"><Seats/></aside>
+    <aside class="paper" aria-label="The panel"><Seats/><TieMap/></aside>
     <div class="people" tabindex="-1">
       if desk.is_ready {
         <SetAside/>

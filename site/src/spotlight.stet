@@ -1,0 +1,6 @@
+// Whom the secretary is looking at. None of this is saved.
+import ./rules/directory { PersonId }
+
+pub var pointed_at: PersonId? = none
+
+pub fn point_at(id: PersonId?) { @pointed_at = id }

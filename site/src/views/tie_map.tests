@@ -1,0 +1,52 @@
+import test_tabs { BrowserTab, css }
+import ./visits { seated, visit }
+
+with test_tabs
+
+fn dots(tab: BrowserTab, kind: Str) -> List<Text> { tab.texts(css(".dot.{kind}")).sorted() }
+
+// The center of the dot that has this label, as "x y".
+fn center(tab: BrowserTab, label: Str) -> Text {
+  at = tab.texts(css(".dot")).find_where(it => it == label) else panic("no such dot")
+  circle = css(".dot:nth-of-type({at + 1}) circle")
+  "{tab.attribute(circle, "cx") else ""} {tab.attribute(circle, "cy") else ""}"
+}
+
+fn has_chord(tab: BrowserTab, kind: Str, from: Str, to: Str) -> Bool {
+  tab.count(css(".matters.tie-{kind}[d^='M {center(tab, from)} '][d$=' {center(tab, to)}']")) == 1
+}
+
+test "the map draws the ties that count, and marks the authors' own" {
+  tab = visit()
+  expect dots(tab, "author") == ["Amara", "Tomas"]
+  expect dots(tab, "conflicted") == ["Elias", "Ingrid", "Mateo", "Priya", "Rafael"]
+  expect Kind.all.map(kind => tab.count(css(".chord.tie-{kind.name}"))) == [13, 12, 4]
+  expect tab.count(css(".chord.matters")) == 5
+  expect has_chord(tab, "employer", "Amara", "Ingrid")
+    and has_chord(tab, "employer", "Tomas", "Rafael")
+  expect has_chord(tab, "mentoring", "Amara", "Priya")
+    and not has_chord(tab, "employer", "Amara", "Priya")
+}
+
+test "pointing at someone shows whom picking them would rule out" {
+  tab = visit()
+  tab.hover("Pick Yuki Tanabe")
+  expect dots(tab, "going") == ["Vusi"]
+  expect tab.texts(css(".forecast"))
+    == ["Yuki Tanabe. In 14 of 31 panels. This pick would rule out 1 more."]
+}
+
+test "the triangle's corners are the three who were picked" {
+  tab = visit()
+  for name in ["Yuki Tanabe", "Kwame Boateng", "Greta Mori"] { tab.click("Pick {name}") }
+  points = tab.attribute(css(".triangle"), "points") else ""
+  for label in ["Yuki", "Kwame", "Greta"] {
+    expect points.contains(center(tab, label).replace(" ", ","))
+  }
+}
+
+test "a double click picks one person" {
+  tab = visit()
+  tab.double_click("Pick Noor Siddiqui")
+  expect seated(tab) == ["Noor Siddiqui"]
+}
