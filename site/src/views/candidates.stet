@@ -34,9 +34,8 @@ pub view Offered() {
   }
 }
 
-// After a pick, someone else's button is under the pointer, so a double click must count only once.
-fn pick(id: PersonId, click: PointerEvent) {
-  if click.click_count > 1 { return }
+// The card goes without hearing that the pointer has left it.
+fn pick(id: PersonId) {
   spotlight.point_at(none)
   desk.pick(id)
 }
@@ -57,7 +56,7 @@ view Offer(id: PersonId) {
         <small class="verdict">{reasons.verdict(desk.review, id)}</small>
         <div class="share"><div style.width="{share}%"></div></div>
       </div>
-      <button class="small pick" aria-label="Pick {name}" on.click={pick(id, event)}>"Pick"</button>
+      <button class="small pick" aria-label="Pick {name}" on.click={pick(id)}>"Pick"</button>
     </footer>
   </li>
 }

@@ -36,11 +36,7 @@ view Seat(id: PersonId) {
   <li class="seat taken">
     <Avatar name={name}/>
     <b class="name">{name}</b>
-    <button
-      class="ghost icon small leave"
-      aria-label="Unseat {name}"
-      on.click={if event.click_count <= 1 { desk.unpick(id) }}
-    >
+    <button class="ghost icon small leave" aria-label="Unseat {name}" on.click={desk.unpick(id)}>
       <Icon name={icons.x}/>
     </button>
   </li>
