@@ -1,7 +1,7 @@
 // Says why someone is, or isn't, offered.
 import ./rules/dead_ends { DeadEnd }
 import ./rules/directory { Directory, PersonId }
-import ./rules/panels { Reason }
+import ./rules/panels { Reason, panel_size }
 import ./rules/review { Review }
 import ./rules/ties { Tie }
 import ./wording
@@ -65,4 +65,19 @@ fn dead_end(directory: Directory, cause: DeadEnd) -> Text {
       "No two people who could join them cover {wording.subjects(missing)}."
     :partners_are_tied(first, second) => "Every pair who could finish the panel is tied, as {wording.names(directory, [first, second])} are."
   }
+}
+
+// Why a change has no panel at all.
+pub fn impasse(review: Review) -> Text {
+  eligible = dead_ends.partners_for(review, [])
+  missing = dead_ends.uncovered(review, eligible)
+  if not missing.is_empty() {
+    return "No available expert is independent of the authors for {wording.subjects(missing)}."
+  }
+
+  if eligible.size < panel_size {
+    return "Only {wording.names(review.directory, eligible)} could review it, and a panel needs three."
+  }
+
+  "{eligible.size} people could review it, but any three of them have a tie or miss a subject."
 }

@@ -2,6 +2,7 @@ import ../desk
 import ../reasons
 import ./candidates { Offered, RuledOut }
 import ./change_form { ChangeForm }
+import ./impasse { Impasse }
 import ./seats { Seats }
 import ./tie_map { TieMap }
 
@@ -12,6 +13,7 @@ pub view Finder() {
     <div class="people" tabindex="-1">
       if desk.is_ready {
         <SetAside/>
+        if desk.review.panels.is_empty() { <Impasse/> }
         <Offered/>
         <RuledOut/>
       } else {
