@@ -1,4 +1,5 @@
 import widgets/dialog
+import widgets/toasts
 import ./views/finder { Finder }
 
 view Page() {
@@ -16,4 +17,5 @@ view Page() {
   </header>
   <main><Finder/></main>
   <dialog.ConfirmDialog/>
+  <toasts.ToastList/>
 }

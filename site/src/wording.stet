@@ -2,7 +2,7 @@
 import time { Date }
 import ./rules/directory { Directory, PersonId, Policy, Subject }
 import ./rules/lineage
-import ./rules/period { Period }
+import ./rules/near_misses { NearMiss }
 import ./rules/takeovers { Takeover }
 import ./rules/ties { Tie }
 
@@ -53,4 +53,18 @@ pub fn evidence(directory: Directory, tie: Tie) -> Text {
 pub fn outlook(tie: Tie, policy: Policy, today: Date) -> Text {
   last = tie.counts_through(policy) else return "Ongoing"
   if tie.counts(policy, today) { "Counts through {day(last)}" } else { "Lapsed after {day(last)}" }
+}
+
+pub fn near_miss(miss: NearMiss) -> Text {
+  (own, other) = (miss.own.employer, miss.other.employer)
+  if own == other {
+    return "Both have worked at {own}, but never at the same time."
+  }
+
+  "{own} and {other} are one employer now, but never were while both worked there."
+}
+
+pub fn lapse_periods(policy: Policy) -> Text {
+  "Ties count for {policy.employer.with_noun("month", "months")} after a shared employer, "
+    + "{policy.joint_work} after joint work and {policy.mentoring} after mentoring."
 }

@@ -116,6 +116,9 @@ pub fn Review.is_tied_to_any(self, id: PersonId, others: [PersonId]) -> Bool {
   others.any(other => @tied.has((id, other)))
 }
 
+// These include the ties that have lapsed.
+pub fn Review.ties_of(self, id: PersonId) -> List<Tie> { @ties.filter(tie => tie.people().has(id)) }
+
 // The evidence for a conflict. There's some whenever there is a conflict.
 pub fn Review.ties_between(self, a: PersonId, b: PersonId) -> List<Tie> {
   claim result.is_empty() == not are_in_conflict(@directory, a, b, @today)

@@ -3,6 +3,7 @@ import ../reasons
 import ./candidates { Offered, RuledOut }
 import ./change_form { ChangeForm }
 import ./impasse { Impasse }
+import ./record { Record }
 import ./seats { Seats }
 import ./tie_map { TieMap }
 
@@ -14,6 +15,7 @@ pub view Finder() {
       if desk.is_ready {
         <SetAside/>
         if desk.review.panels.is_empty() { <Impasse/> }
+        if desk.review.is_complete() { <Record/> }
         <Offered/>
         <RuledOut/>
       } else {

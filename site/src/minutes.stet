@@ -1,0 +1,52 @@
+// The record of a complete panel: who covers what, and what was found between each pair.
+import ./rules/directory { PersonId }
+import ./rules/near_misses { near_misses }
+import ./rules/review { Review }
+import ./wording
+
+// The notes are on what was found between two people, and why it doesn't count.
+pub data Clearance { key pair: Text, notes: List<Text> }
+
+// There's one for each reviewer with each author, and one for each pair of reviewers.
+pub fn clearances(review: Review) -> List<Clearance> {
+  var found = List<Clearance>()
+  for at, id in review.seated {
+    for other in review.brief.authors + review.seated[at + 1..] {
+      found.push(Clearance {
+        pair: wording.names(review.directory, [id, other]),
+        notes: notes(review, id, other),
+      })
+    }
+  }
+
+  found
+}
+
+fn notes(review: Review, a: PersonId, b: PersonId) -> List<Text> {
+  directory = review.directory
+  ties = review.ties.filter(tie => tie.joins(a, b)).map(tie => {
+    "{wording.evidence(directory, tie)} {wording.outlook(tie, directory.policy, review.today)}."
+  })
+
+  ties + near_misses(review, a).filter(miss => miss.other.person == b).map(wording.near_miss)
+}
+
+pub fn duty(review: Review, id: PersonId) -> Text {
+  known = review.brief.subjects.filter(subject => review.directory.knows(id, subject))
+  if known.is_empty() { "sits as a generalist" } else { "covers {wording.subjects(known)}" }
+}
+
+pub fn as_text(review: Review, title: Str) -> Text {
+  directory = review.directory
+  var text = "Review panel for “{title}”\n"
+  text += "Written by {wording.names(directory, review.brief.authors)}\n\nReviewers\n"
+  for id in review.seated { text += "- {directory.name(id)} {duty(review, id)}\n" }
+
+  text += "\nDeclared ties, as of {wording.day(review.today)}\n"
+  for clearance in clearances(review) {
+    text += "- {clearance.pair}: no conflict.\n"
+    for note in clearance.notes { text += "  {note}\n" }
+  }
+
+  "{text}\n{wording.lapse_periods(directory.policy)}\n"
+}

@@ -1,0 +1,21 @@
+// Jobs that look like a tie and aren't one. They're shown so that nobody has to wonder.
+import ./directory { Job, PersonId }
+import ./review { Review }
+import ./takeovers { owner_on }
+
+pub data NearMiss { own: Job, other: Job }
+
+// Those who have worked for what's now one of this person's employers, but never as a colleague.
+pub fn near_misses(review: Review, id: PersonId) -> List<NearMiss> {
+  (takeovers, today) = (review.directory.takeovers, review.today)
+  begun = review.directory.jobs.filter(job => job.period.from <= today)
+  colleagues =
+    review.ties_of(id).filter(tie => tie.kind() == :employer).flat_map(tie => tie.people())
+  others = begun.filter(job => job.person != id and not colleagues.has(job.person))
+
+  begun.filter(job => job.person == id).flat_map(own => {
+    group = owner_on(takeovers, own.employer, today)
+    alike = others.filter(other => owner_on(takeovers, other.employer, today) == group)
+    alike.map(other => NearMiss { own, other })
+  })
+}
