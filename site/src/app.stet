@@ -1,5 +1,8 @@
 import widgets/dialog
 import widgets/toasts
+import ./desk
+import ./spotlight
+import ./views/dossier { Dossier }
 import ./views/finder { Finder }
 
 view Page() {
@@ -16,6 +19,7 @@ view Page() {
     </hgroup>
   </header>
   <main><Finder/></main>
+  if spotlight.opened is some(id) and desk.directory.people.has(id) { <Dossier key={id} id={id}/> }
   <dialog.ConfirmDialog/>
   <toasts.ToastList/>
 }

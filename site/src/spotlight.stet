@@ -4,3 +4,11 @@ import ./rules/directory { PersonId }
 pub var pointed_at: PersonId? = none
 
 pub fn point_at(id: PersonId?) { @pointed_at = id }
+
+// The person whose dossier is showing.
+pub var opened: PersonId? = none
+
+pub fn open(id: PersonId?) {
+  @opened = id
+  @pointed_at = none
+}

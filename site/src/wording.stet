@@ -1,5 +1,6 @@
 // Puts dates, lists and ties into words.
 import time { Date }
+import ./rules/declarations { Declaration }
 import ./rules/directory { Directory, PersonId, Policy, Subject }
 import ./rules/lineage
 import ./rules/near_misses { NearMiss }
@@ -67,4 +68,18 @@ pub fn near_miss(miss: NearMiss) -> Text {
 pub fn lapse_periods(policy: Policy) -> Text {
   "Ties count for {policy.employer.with_noun("month", "months")} after a shared employer, "
     + "{policy.joint_work} after joint work and {policy.mentoring} after mentoring."
+}
+
+// A declaration's title, in the dossier of one of the people that it names.
+pub fn declaration(directory: Directory, declared: Declaration, id: PersonId) -> Text {
+  others = names(directory, declared.people().filter(other => other != id))
+  match declared {
+    :employer(job) => job.employer
+    :joint_work(work) => "“{work.title}” with {others}"
+    :mentoring(pair) => if pair.mentor == id {
+      "Mentor to {others}"
+    } else {
+      "Mentored by {others}"
+    }
+  }
 }

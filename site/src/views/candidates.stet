@@ -5,7 +5,7 @@ import ../reasons
 import ../rules/directory { PersonId }
 import ../rules/panels { Reason }
 import ../spotlight
-import ./parts { Evidence, Expertise }
+import ./parts { Evidence, Expertise, Name }
 
 table seat_name(taken: Int) -> Str {
   0    => "first"
@@ -49,7 +49,7 @@ view Offer(id: PersonId) {
     on.pointerenter={spotlight.point_at(id)}
     on.pointerleave={spotlight.point_at(none)}
   >
-    <header><Avatar name={name}/><b class="name">{name}</b></header>
+    <header><Avatar name={name}/><Name id={id}/></header>
     <Expertise id={id}/>
     <footer>
       <div>
@@ -91,7 +91,7 @@ view Exclusion(id: PersonId) {
     on.pointerleave={spotlight.point_at(none)}
   >
     <Avatar name={name}/>
-    <div class="who"><b class="name">{name}</b><Expertise id={id}/></div>
+    <div class="who"><Name id={id}/><Expertise id={id}/></div>
     <div class="why">
       <p class="verdict">{reasons.verdict(desk.review, id)}</p>
       for at, tie in reasons.blocking_ties(desk.review, id) key at { <Evidence tie={tie}/> }

@@ -2,7 +2,13 @@
 import ../desk
 import ../rules/directory { PersonId }
 import ../rules/ties { Tie }
+import ../spotlight
 import ../wording
+
+// A name that opens its dossier.
+pub view Name(id: PersonId) {
+  <button class="plain name" on.click={spotlight.open(id)}>{desk.directory.name(id)}</button>
+}
 
 // What someone knows, with the open change's subjects first and marked.
 pub view Expertise(id: PersonId) {

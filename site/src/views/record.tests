@@ -40,7 +40,7 @@ test "a complete panel has a record of every pair, until a seat is emptied" with
   tab.click("Copy for the minutes")
   expect tab.copied() == expected_minutes
   tab.click("Download")
-  expect tab.downloads().size == 1
+  expect tab.downloads().map(file => file.text()) == [expected_minutes]
 
   tab.click("Unseat Greta Mori")
   expect not tab.is_visible("Copy for the minutes")

@@ -4,6 +4,7 @@ import ../desk
 import ../rules/directory { PersonId }
 import ../rules/panels { panel_size }
 import ../wording
+import ./parts { Name }
 
 live summary = if desk.review.is_complete() {
   "Complete, with no conflicts"
@@ -35,7 +36,7 @@ view Seat(id: PersonId) {
 
   <li class="seat taken">
     <Avatar name={name}/>
-    <b class="name">{name}</b>
+    <Name id={id}/>
     <button class="ghost icon small leave" aria-label="Unseat {name}" on.click={desk.unpick(id)}>
       <Icon name={icons.x}/>
     </button>

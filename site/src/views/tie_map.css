@@ -14,7 +14,7 @@ svg { display: block; width: 100%; max-height: max(19rem, 100dvh - 23rem); overf
 .seated { --edge: var(--seated); --middle: var(--seated); }
 .out { --edge: var(--muted-foreground); --middle: var(--input); }
 
-.dot { transition: opacity 0.2s; }
+.dot { cursor: pointer; transition: opacity 0.2s; }
 .dot circle { fill: var(--middle); stroke: var(--edge); stroke-width: 2.5; transition: r 0.2s, fill 0.2s; }
 .dot text { fill: var(--edge); font-size: 13px; dominant-baseline: central; }
 .dot:is(.author, .seated, .pointed) text { font-weight: 700; }

@@ -77,6 +77,7 @@ view Dot(spot: Spot) {
     class="dot {look(desk.review.standing(spot.id))}"
     class.pointed={spotlight.pointed_at == spot.id}
     class.going={@would_go.has(spot.id)}
+    on.click={spotlight.open(spot.id)}
     on.pointerenter={spotlight.point_at(spot.id)}
     on.pointerleave={spotlight.point_at(none)}
   >

@@ -31,3 +31,5 @@ pub fn set_review_date(tab: BrowserTab, day: Str) {
   tab.type("Review date", day)
   tab.press("enter")
 }
+
+pub fn open_dossier(tab: BrowserTab, name: Str) { tab.click(css("main .name", text: name)) }

@@ -1,0 +1,125 @@
+// One person's declarations, and the ties that follow from them.
+import avatar { Avatar }
+import icons { Icon }
+import widgets/dialog
+import ../axis { Axis }
+import ../desk
+import ../reasons
+import ../rules/declarations
+import ../rules/directory { PersonId }
+import ../rules/lineage
+import ../rules/near_misses { near_misses }
+import ../rules/ties { Tie }
+import ../spotlight
+import ../wording
+import ./parts { Evidence, Expertise, Name }
+import ./timeline { Track, Years }
+
+pub view Dossier(id: PersonId) {
+  live name = desk.directory.name(id)
+  live ties = desk.review.ties_of(id)
+  live counting = @ties.filter(tie => tie.counts(desk.directory.policy, desk.review_day))
+  live axis = Axis.around(
+    desk.review_day,
+    declarations.naming(desk.directory, id).map(it => it.period().from)
+      + @ties.filter_map(tie => tie.counts_through(desk.directory.policy)),
+  )
+
+  <dialog.Sheet side={:right} class="dossier" aria-label={@name} on.close={spotlight.open(none)}>
+    <div class="pages">
+      <div class="title">
+        <Avatar name={@name}/>
+        <div><h2>{@name}</h2><Expertise id={id}/></div>
+        <button class="ghost icon" aria-label="Close" autofocus on.click={spotlight.open(none)}>
+          <Icon name={icons.x}/>
+        </button>
+      </div>
+      <Verdict id={id}/>
+      <Declared id={id} axis={@axis}/>
+      <Ties title="Ties that count" id={id} axis={@axis} ties={@counting}/>
+      <Ties
+        title="Ties that have lapsed"
+        id={id}
+        axis={@axis}
+        ties={@ties.filter(tie => not @counting.has(tie))}
+      />
+      <NearMisses id={id}/>
+      <small class="muted">
+        "Hatching is the time that a tie takes to lapse. The upright line is the review date, {wording.day(desk.review_day)}."
+      </small>
+    </div>
+  </dialog.Sheet>
+}
+
+view Verdict(id: PersonId) {
+  fn pick() {
+    desk.pick(id)
+    spotlight.open(none)
+  }
+
+  <div class="standing" class.out={desk.review.standing(id) is :excluded(_)}>
+    <p><b>"{desk.change.name()}: "</b>{reasons.verdict(desk.review, id)}</p>
+    if desk.review.is_offered(id) {
+      <button class="primary small" on.click={pick()}>"Pick for the panel"</button>
+    }
+  </div>
+}
+
+view Declared(id: PersonId, axis: Axis) {
+  live declared = declarations.naming(desk.directory, id)
+
+  <section class="declared">
+    <h3>"Declarations"</h3>
+    if @declared.is_empty() {
+      <p class="notice">"Nothing has been declared, so no ties can be found."</p>
+    } else {
+      <Years axis={axis}/>
+    }
+    for at, declaration in @declared key at {
+      period = declaration.period()
+      title = wording.declaration(desk.directory, declaration, id)
+      <div class="entry tie-{declaration.kind().name}">
+        <div class="line">
+          <p>
+            <b>{title}</b>" "<span class="muted">{wording.span(period.from, period.until)}</span>
+          </p>
+        </div>
+        <Track axis={axis} from={period.from} until={period.until}/>
+      </div>
+    }
+  </section>
+}
+
+view Ties(title: Str, id: PersonId, axis: Axis, ties: List<Tie>) {
+  if ties.is_empty() { return }
+  <section aria-label={title}>
+    <h3>{title}</h3>
+    <Years axis={axis}/>
+    for at, tie in ties key at {
+      <div class="entry tie-{tie.kind().name}">
+        <div class="row">
+          for other in tie.people() if other != id { <Name id={other}/> }
+        </div>
+        <Evidence tie={tie}/>
+        <Track
+          axis={axis}
+          from={lineage.first_day(tie, desk.directory.takeovers)}
+          until={tie.period.until}
+          counts_through={tie.counts_through(desk.directory.policy)}
+        />
+      </div>
+    }
+  </section>
+}
+
+view NearMisses(id: PersonId) {
+  live misses = near_misses(desk.review, id)
+
+  if @misses.is_empty() { return }
+  <section class="misses">
+    <h3>"Close, but not a tie"</h3>
+    for at, miss in @misses key at {
+      <div><Name id={miss.other.person}/><p class="muted">{wording.near_miss(miss)}</p></div>
+    }
+  </section>
+}
