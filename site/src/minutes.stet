@@ -11,7 +11,7 @@ pub data Clearance { key pair: Text, notes: List<Text> }
 pub fn clearances(review: Review) -> List<Clearance> {
   var found = List<Clearance>()
   for at, id in review.seated {
-    for other in review.brief.authors + review.seated[at + 1..] {
+    for other in copy review.brief.authors + review.seated[at + 1..] {
       found.push(Clearance {
         pair: wording.names(review.directory, [id, other]),
         notes: notes(review, id, other),

@@ -105,11 +105,24 @@ pub fn Review.standing(self, id: PersonId) -> Standing {
   claim if result == :excluded(:tied_to_author) { conflicts_with_any(self, id, @brief.authors) }
   claim if result == :excluded(:tied_to_reviewer) { conflicts_with_any(self, id, @seated) }
 
+  // Nor is a conflict hidden behind a lesser reason.
+  claim if result is :excluded(:dead_end | :panel_is_full | :unavailable | :not_an_expert) {
+    not conflicts_with_any(self, id, @brief.authors) and not conflicts_with_any(self, id, @seated)
+  }
+
   if @seated.has(id) { return :seated }
   if @is_offered(id) { return :offered }
-  if bar(@directory, @brief, @tied, id) is some(reason) { return :excluded(reason) }
-  if @is_tied_to_any(id, @seated) { return :excluded(:tied_to_reviewer) }
-  :excluded(if @is_complete() { :panel_is_full } else { :dead_end })
+  :excluded(@reason_against(id))
+}
+
+// Where there are several reasons, a conflict is the one that's given.
+fn Review.reason_against(self, id: PersonId) -> Reason {
+  match bar(@directory, @brief, @tied, id) {
+    some(reason) if reason is :author | :tied_to_author => reason
+    _ if @is_tied_to_any(id, @seated) => :tied_to_reviewer
+    some(reason) => reason
+    none => if @is_complete() { :panel_is_full } else { :dead_end }
+  }
 }
 
 pub fn Review.is_tied_to_any(self, id: PersonId, others: [PersonId]) -> Bool {

@@ -45,6 +45,7 @@ test "each pick narrows the list, until the panel is complete" {
 
   tab.click("Pick Kwame Boateng")
   expect summary(tab) == "1 possible panel" and offered(tab) == ["Greta Mori"]
+  expect ruled_out(tab, "tied_to_reviewer") == ["Dmitri Volkov", "Vusi Dlamini", "Zainab Musa"]
   expect tab.is_visible("Would take the last seat and leave protocols and memory safety uncovered.")
   expect tab.texts(css(".coverage li")) == [
     "Cryptography (Yuki Tanabe and Kwame Boateng)",

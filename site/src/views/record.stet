@@ -39,7 +39,7 @@ pub view Record() {
         <div>
           <dt><Icon name={icons.check}/>{clearance.pair}</dt>
           <dd>
-            if clearance.notes.is_empty() { "No tie so far." } else { {clearance.notes.join(" ")} }
+            if clearance.notes.is_empty() { "No tie found." } else { {clearance.notes.join(" ")} }
           </dd>
         </div>
       }

@@ -35,7 +35,7 @@ test "a complete panel has a record of every pair, until a seat is emptied" with
   expect tab.is_visible("9 pairs cleared, as of 1 Mar 2027")
   expect tab.texts(css(".duties li"))[1] == "Kwame Boateng covers cryptography"
   expect tab.texts(css(".record dd"))[..2]
-    == ["Both have worked at Halcyon Cloud, but never at the same time.", "No tie so far."]
+    == ["Both have worked at Halcyon Cloud, but never at the same time.", "No tie found."]
 
   tab.click("Copy for the minutes")
   expect tab.copied() == expected_minutes

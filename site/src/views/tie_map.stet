@@ -73,7 +73,9 @@ view Dot(spot: Spot) {
   is_on_left = spot.degrees > 90.0
   reach = ring.radius + 15.0
 
+  // The click is only a shortcut, since every name is also a button in the lists.
   <g
+    role="presentation"
     class="dot {look(desk.review.standing(spot.id))}"
     class.pointed={spotlight.pointed_at == spot.id}
     class.going={@would_go.has(spot.id)}
