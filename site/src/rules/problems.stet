@@ -1,0 +1,84 @@
+// What a workspace has to satisfy. Edits, opened files and saved data all go through this check.
+import ./declarations { Declaration }
+import ./directory { Directory }
+import ./spelling
+import ./takeovers { Takeover, owner_on }
+import ./workspace { Workspace }
+
+pub table Problem       | message: Str {
+  nameless_person       | "Enter the volunteer’s name."
+  name_taken            | "Another volunteer has that name."
+  nameless_company      | "Enter the company’s name."
+  company_spelled_twice | "A company is spelled in two ways."
+  untitled_work         | "Enter what the work was."
+  needs_another_person  | "Choose who else was involved."
+  unknown_person        | "It names someone who isn’t in the directory."
+  author_missing        | "An author has to stay in the directory. Take them off their changes first."
+  already_one_employer  | "Those two are already one employer."
+  bought_twice          | "That company has already been bought. Record the sale of its owner instead."
+  muddled_changes       | "Its changes are missing, or something in them is listed twice."
+  changed_elsewhere     | "That has been changed or removed in another tab."
+}
+
+pub fn find(workspace: Workspace) -> Problem? {
+  directory = workspace.directory
+  if in_names(directory) is some(problem) { return problem }
+  if in_takeovers(directory.takeovers) is some(problem) { return problem }
+  for declared in declarations.all(directory) {
+    if in_declaration(directory, declared) is some(problem) { return problem }
+  }
+
+  in_changes(workspace)
+}
+
+fn in_names(directory: Directory) -> Problem? {
+  people = directory.people.values().map(person => spelling.key_of(person.name))
+  if people.any(name => name.is_empty()) { return :nameless_person }
+  if Set.of(people).size < people.size { return :name_taken }
+
+  companies = spelling.companies(directory).map(name => spelling.key_of(name))
+  if companies.any(name => name.is_empty()) { return :nameless_company }
+  if Set.of(companies).size < companies.size { :company_spelled_twice } else { none }
+}
+
+fn in_takeovers(takeovers: [Takeover]) -> Problem? {
+  last_day = try takeovers.map(it => it.date).max()
+  for at, sale in takeovers {
+    earlier = takeovers[..at]
+    if owner_on(earlier, sale.bought, last_day) == owner_on(earlier, sale.buyer, last_day) {
+      return :already_one_employer
+    }
+
+    if earlier.any(it => it.bought == sale.bought) { return :bought_twice }
+  }
+
+  none
+}
+
+fn in_declaration(directory: Directory, declared: Declaration) -> Problem? {
+  people = declared.people()
+  if declared is :joint_work(work) and work.title.is_blank() { return :untitled_work }
+  if declared.kind() != :employer and (people.size < 2 or repeats(people)) {
+    return :needs_another_person
+  }
+
+  if people.all(id => directory.people.has(id)) { none } else { :unknown_person }
+}
+
+fn in_changes(workspace: Workspace) -> Problem? {
+  (changes, people) = (workspace.changes, workspace.directory.people)
+  if changes.is_empty() or repeats(changes.map(change => change.id)) { return :muddled_changes }
+  for change in changes {
+    subjects = change.brief.subjects.map(subject => Int(subject))
+    if repeats(change.brief.authors) or repeats(subjects) or repeats(change.picks) {
+      return :muddled_changes
+    }
+
+    if not change.brief.authors.all(id => people.has(id)) { return :author_missing }
+    if not change.picks.all(id => people.has(id)) { return :unknown_person }
+  }
+
+  none
+}
+
+fn repeats(numbers: [Int]) -> Bool { Set.of(numbers).size < numbers.size }
