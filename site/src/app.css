@@ -5,6 +5,7 @@
 }
 
 main { padding-block: 0 4rem; }
+main :global([role="tabpanel"]) { margin: 0; padding: 0; }
 
 .masthead { display: flex; flex-wrap: wrap; align-items: center; gap: 0.75rem; }
 .masthead hgroup { flex: 1 1 14rem; display: block; }

@@ -1,9 +1,18 @@
 import widgets/dialog
+import widgets/tabs
 import widgets/toasts
 import ./desk
 import ./spotlight
 import ./views/dossier { Dossier }
 import ./views/finder { Finder }
+import ./views/volunteers { Volunteers }
+
+table Screen | label: Str {
+  finder     | "Find a panel"
+  volunteers | "Volunteers"
+}
+
+var screen = Screen.finder
 
 view Page() {
   <header class="masthead">
@@ -17,8 +26,24 @@ view Page() {
       <h1>"Independent Reviewer Finder"</h1>
       <p>"Three experts, with no recent ties to the authors or to each other."</p>
     </hgroup>
+    <tabs.Tabs
+      id="screens"
+      aria-label="Screens"
+      items={Screen.all}
+      selected={@screen}
+      on.select={@screen = value}
+    >
+      view label(item) { {item.label} }
+    </tabs.Tabs>
   </header>
-  <main><Finder/></main>
+  <main>
+    <tabs.Panel id="screens">
+      match @screen {
+        :finder => <Finder/>
+        :volunteers => <Volunteers/>
+      }
+    </tabs.Panel>
+  </main>
   if spotlight.opened is some(id) and desk.directory.people.has(id) { <Dossier key={id} id={id}/> }
   <dialog.ConfirmDialog/>
   <toasts.ToastList/>

@@ -4,7 +4,9 @@ import storage
 import time { Date }
 import ./rules/changes { Change, with_picks }
 import ./rules/directory { PersonId }
+import ./rules/edits { Edit }
 import ./rules/panels { Brief }
+import ./rules/problems { Problem }
 import ./rules/review { Review }
 import ./sample { sample_workspace }
 
@@ -57,3 +59,6 @@ pub fn open_change(id: Int) { @saved.change(it => it.open_id = id) }
 pub fn start_change() { @saved.change(it => it.start_change()) }
 
 pub fn remove_change(id: Int) { @saved.change(it => it.remove_change(id)) }
+
+// Returns the reason if the edit is refused.
+pub fn amend(wanted: Edit) -> Problem? { @saved.change(it => edits.apply(edit it, wanted)) }

@@ -13,6 +13,7 @@ import ../rules/ties { Tie }
 import ../spotlight
 import ../wording
 import ./parts { Evidence, Expertise, Name }
+import ./person_form { PersonForm }
 import ./timeline { Track, Years }
 
 pub view Dossier(id: PersonId) {
@@ -27,13 +28,7 @@ pub view Dossier(id: PersonId) {
 
   <dialog.Sheet side={:right} class="dossier" aria-label={@name} on.close={spotlight.open(none)}>
     <div class="pages">
-      <div class="title">
-        <Avatar name={@name}/>
-        <div><h2>{@name}</h2><Expertise id={id}/></div>
-        <button class="ghost icon" aria-label="Close" autofocus on.click={spotlight.open(none)}>
-          <Icon name={icons.x}/>
-        </button>
-      </div>
+      <Title id={id}/>
       <Verdict id={id}/>
       <Declared id={id} axis={@axis}/>
       <Ties title="Ties that count" id={id} axis={@axis} ties={@counting}/>
@@ -49,6 +44,24 @@ pub view Dossier(id: PersonId) {
       </small>
     </div>
   </dialog.Sheet>
+}
+
+view Title(id: PersonId) {
+  var is_editing = false
+
+  person = desk.directory.people.get(id) else return
+
+  <div class="title">
+    <Avatar name={person.name}/>
+    <div><h2>{person.name}</h2><Expertise id={id}/></div>
+    <button class="ghost" on.click={@is_editing = true}>"Edit details"</button>
+    <button class="ghost icon" aria-label="Close" autofocus on.click={spotlight.open(none)}>
+      <Icon name={icons.x}/>
+    </button>
+  </div>
+  if @is_editing {
+    <PersonForm id={id} initial={person} on.close={@is_editing = false}/>
+  }
 }
 
 view Verdict(id: PersonId) {

@@ -9,3 +9,7 @@
   background: var(--primary);
   color: var(--primary-foreground);
 }
+
+.form-dialog { width: 32rem; }
+.form-dialog h2 { margin: 0; }
+.removal { margin-inline-end: auto; color: var(--destructive); }

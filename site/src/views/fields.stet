@@ -1,6 +1,7 @@
 // Fields that several forms use.
 import text_search
 import widgets/combobox { MultiSelect, Option }
+import widgets/dialog
 import ../desk
 import ../rules/directory { PersonId, Subject }
 
@@ -39,4 +40,30 @@ pub view SubjectsField(label: Str, chosen: List<Subject>, on.change: List<Subjec
       }
     </div>
   </div>
+}
+
+// A form in a dialog. A stray click outside doesn't close it, so nothing that's typed is lost.
+pub view FormDialog(
+  title: Str,
+  problem: Str?,
+  removal: Str? = none,
+  children: view(),
+  on.save,
+  on.remove,
+  on.close,
+) {
+  <dialog.AlertDialog class="form-dialog" aria-label={title} on.close={on.close()}>
+    <form on.submit={on.save()}>
+      <h2>{title}</h2>
+      children()
+      if problem is some(message) { <p class="alert danger" role="alert">{message}</p> }
+      <footer>
+        if removal is some(label) {
+          <button type="button" class="ghost removal" on.click={on.remove()}>{label}</button>
+        }
+        <button type="button" on.click={on.close()}>"Cancel"</button>
+        <button class="primary">"Save"</button>
+      </footer>
+    </form>
+  </dialog.AlertDialog>
 }

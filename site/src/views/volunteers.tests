@@ -1,0 +1,61 @@
+import test_tabs { becomes_true, css }
+import ./visits { offered, open_dossier, seated, visit }
+
+with test_tabs
+
+test "the directory shows each employer's owner, and how many people each is tied to" {
+  tab = visit()
+  tab.click("Volunteers")
+  tab.type(css("input[type=search]"), "halcyon")
+  expect becomes_true(
+    2s,
+    () => tab.texts(css("tbody .name")) == ["Amara Okafor", "Ingrid Halvorsen"],
+  )
+  expect tab.texts(css("tbody tr > :nth-child(3)"))
+    == ["Halcyon Cloud", "Brightkey (part of Halcyon Cloud)"]
+  expect tab.texts(css("tbody tr > :nth-child(4)")) == ["3", "3"]
+}
+
+test "a new volunteer needs a name of their own, and is then offered" {
+  tab = visit()
+  tab.click("Volunteers")
+  tab.click("Add a volunteer")
+  tab.click("Cryptography")
+  tab.click("Save")
+  expect tab.is_visible("Enter the volunteer’s name.")
+  tab.type("Full name", "yuki tanabe")
+  tab.click("Save")
+  expect tab.is_visible("Another volunteer has that name.")
+
+  tab.type("Full name", " Ada  Quill ")
+  tab.click("Save")
+  expect tab.is_visible("Nothing has been declared, so no ties can be found.")
+  tab.click("Close")
+  tab.click("Find a panel")
+  expect offered(tab).has("Ada Quill")
+}
+
+test "a reviewer who becomes unavailable is unseated" {
+  tab = visit()
+  tab.click("Pick Yuki Tanabe")
+  open_dossier(tab, "Yuki Tanabe")
+  for control in ["Edit details", "Available to review", "Save", "Close"] { tab.click(control) }
+  expect seated(tab).is_empty()
+  expect tab.is_visible("Yuki Tanabe has been unseated. Isn’t taking reviews at present.")
+}
+
+test "a volunteer can be removed, but an author can't" {
+  tab = visit()
+  tab.click("Volunteers")
+  for name in ["Uma Farahani", "Amara Okafor"] {
+    open_dossier(tab, name)
+    for control in ["Edit details", "Remove volunteer", "Remove"] { tab.click(control) }
+  }
+
+  expect tab.is_visible(
+    "An author has to stay in the directory. Take them off their changes first."
+  )
+  tab.click("Cancel")
+  tab.click("Close")
+  expect tab.is_visible("23 volunteers")
+}
