@@ -5,13 +5,14 @@ import widgets/dialog
 import ../axis { Axis }
 import ../desk
 import ../reasons
-import ../rules/declarations
+import ../rules/declarations { Declaration }
 import ../rules/directory { PersonId }
 import ../rules/lineage
 import ../rules/near_misses { near_misses }
-import ../rules/ties { Tie }
+import ../rules/ties { Kind, Tie }
 import ../spotlight
 import ../wording
+import ./declaration_form { DeclarationForm }
 import ./parts { Evidence, Expertise, Name }
 import ./person_form { PersonForm }
 import ./timeline { Track, Years }
@@ -79,6 +80,8 @@ view Verdict(id: PersonId) {
 }
 
 view Declared(id: PersonId, axis: Axis) {
+  var adding: Kind? = none
+  var correcting: Declaration? = none
   live declared = declarations.naming(desk.directory, id)
 
   <section class="declared">
@@ -96,11 +99,34 @@ view Declared(id: PersonId, axis: Axis) {
           <p>
             <b>{title}</b>" "<span class="muted">{wording.span(period.from, period.until)}</span>
           </p>
+          <button
+            class="ghost icon small"
+            aria-label="Correct {title}"
+            on.click={@correcting = declaration}
+          >
+            <Icon name={icons.pencil}/>
+          </button>
         </div>
         <Track axis={axis} from={period.from} until={period.until}/>
       </div>
     }
+    <div class="row">
+      for kind in Kind.all {
+        <button class="small" on.click={@adding = kind}>"Add {kind.label.lower_ascii()}"</button>
+      }
+    </div>
   </section>
+  if @adding is some(kind) {
+    <DeclarationForm id={id} kind={kind} on.close={@adding = none}/>
+  }
+  if @correcting is some(original) {
+    <DeclarationForm
+      id={id}
+      kind={original.kind()}
+      original={original}
+      on.close={@correcting = none}
+    />
+  }
 }
 
 view Ties(title: Str, id: PersonId, axis: Axis, ties: List<Tie>) {

@@ -1,15 +1,24 @@
 // Fields that several forms use.
 import text_search
-import widgets/combobox { MultiSelect, Option }
+import widgets/combobox { Combobox, MultiSelect, Option }
 import widgets/dialog
 import ../desk
 import ../rules/directory { PersonId, Subject }
+import ../rules/spelling
 
 fn option_for(id: PersonId) -> Option { Option { value: "{id}", label: desk.directory.name(id) } }
 
-pub view PeopleField(id: HtmlName, label: Str, chosen: List<PersonId>, on.change: List<PersonId>) {
+pub view PeopleField(
+  id: HtmlName,
+  label: Str,
+  chosen: List<PersonId>,
+  except: PersonId? = none,
+  on.change: List<PersonId>,
+) {
   var typed = ""
-  live matches = desk.everyone.filter(it => text_search.contains(desk.directory.name(it), @typed))
+  live matches = desk.everyone.filter(
+    it => it != except and text_search.contains(desk.directory.name(it), @typed)
+  )
 
   <div class="field">
     <label for={id}>{label}</label>
@@ -27,7 +36,7 @@ pub view PeopleField(id: HtmlName, label: Str, chosen: List<PersonId>, on.change
 
 pub view SubjectsField(label: Str, chosen: List<Subject>, on.change: List<Subject>) {
   <div class="field" role="group" aria-label={label}>
-    <span class="caption">{label}</span>
+    <span>{label}</span>
     <div class="pills">
       for subject in Subject.all {
         <button
@@ -66,4 +75,29 @@ pub view FormDialog(
       </footer>
     </form>
   </dialog.AlertDialog>
+}
+
+// A misspelled company would hide its ties, so this suggests the known ones and flags any other.
+pub view CompanyField(id: HtmlName, label: Str, edit name: Text) {
+  live known = spelling.companies(desk.directory)
+  live is_new = not @name.is_blank() and not @known.has(spelling.company(desk.directory, @name))
+
+  <div class="field">
+    <div class="heading">
+      <label for={id}>{label}</label>
+      if @is_new {
+        <small class="warning">"New here. Check the spelling."</small>
+      }
+    </div>
+    <Combobox
+      id={id}
+      text={@name}
+      options={@known.filter(it => text_search.contains(it, @name))}
+      no_options=""
+      on.input={@name = value}
+      on.pick={@name = value}
+    >
+      view row(company) { {company} }
+    </Combobox>
+  </div>
 }

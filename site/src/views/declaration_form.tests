@@ -1,0 +1,93 @@
+import test_tabs { css }
+import ./visits { choose_person, offered, open_dossier, seated, visit }
+
+with test_tabs
+
+test "a job that's declared after the pick unseats the reviewer" {
+  tab = visit()
+  tab.click("Pick Hana Kovač")
+  open_dossier(tab, "Hana Kovač")
+  tab.click("Add employer")
+  tab.type("Company", "Briteky")
+  expect tab.is_visible("New here. Check the spelling.")
+  tab.type("Company", "brightkey")
+  expect not tab.is_visible("New here. Check the spelling.")
+  tab.type("First day", "2027-02-01")
+  tab.click("Save")
+  tab.click("Close")
+  expect seated(tab).is_empty()
+  expect tab.is_visible("Hana Kovač has been unseated. Tied to Amara Okafor.")
+}
+
+test "a half-filled form says what's missing, and a canceled one leaves no trace" {
+  tab = visit()
+  open_dossier(tab, "Hana Kovač")
+  tab.click("Add joint work")
+  steps = [
+    ("The work", "Key audit", "Enter the first day."),
+    ("First day", "2026-05-01", "Choose who else was involved."),
+    ("Last day, if any", "2026-04-30", "The last day can’t be before the first."),
+  ]
+  for (field, typed, complaint) in steps {
+    tab.type(field, typed)
+    tab.click("Save")
+    expect tab.is_visible(complaint)
+  }
+
+  tab.press("escape")
+  expect tab.count(css(".declared .entry")) == 3
+  tab.click("Add joint work")
+  expect tab.value("The work") == ""
+}
+
+test "work that an author declares rules out their partner" {
+  tab = visit()
+  open_dossier(tab, "Tomas Lindqvist")
+  tab.click("Add joint work")
+  tab.type("The work", "Key audit")
+  choose_person(tab, "With", "Noor Siddiqui")
+  tab.type("First day", "2026-05-01")
+  tab.click("Save")
+  tab.click("Close")
+  expect not offered(tab).has("Noor Siddiqui")
+  expect tab.is_visible("Together on “Key audit” since 1 May 2026. Ongoing")
+}
+
+test "mentoring is recorded the right way round, and stays so when it's saved again" {
+  tab = visit()
+  open_dossier(tab, "Noor Siddiqui")
+  tab.click("Add mentoring")
+  tab.type("Role", "Mentor to")
+  tab.type("The other person", "Amara Okafor")
+  tab.type("First day", "2026-05-01")
+  for control in ["Save", "Correct Mentor to Amara Okafor", "Save", "Close"] { tab.click(control) }
+  expect tab.is_visible("Noor Siddiqui has mentored Amara Okafor since 1 May 2026. Ongoing")
+}
+
+test "correcting or withdrawing a declaration can free someone" {
+  tab = visit()
+  open_dossier(tab, "Ingrid Halvorsen")
+  tab.click("Correct Brightkey")
+  tab.type("Last day, if any", "2025-06-01")
+  tab.click("Save")
+  tab.click("Close")
+  open_dossier(tab, "Rafael Costa")
+  for control in ["Correct Norrvik Telecom", "Withdraw it", "Withdraw", "Close"] {
+    tab.click(control)
+  }
+
+  expect offered(tab).has("Ingrid Halvorsen") and offered(tab).has("Rafael Costa")
+}
+
+test "when two tabs correct one declaration, the second is told" {
+  (first, second) = (visit(), visit())
+  for (tab, day) in [(first, "2025-06-01"), (second, "2026-06-01")] {
+    open_dossier(tab, "Ingrid Halvorsen")
+    tab.click("Correct Brightkey")
+    tab.type("Last day, if any", day)
+  }
+
+  first.click("Save")
+  second.click("Save")
+  expect second.is_visible("That has been changed or removed in another tab.")
+}
