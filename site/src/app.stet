@@ -5,11 +5,13 @@ import ./desk
 import ./spotlight
 import ./views/dossier { Dossier }
 import ./views/finder { Finder }
+import ./views/policy { PolicyScreen }
 import ./views/volunteers { Volunteers }
 
 table Screen | label: Str {
   finder     | "Find a panel"
   volunteers | "Volunteers"
+  policy     | "Rules and records"
 }
 
 var screen = Screen.finder
@@ -41,6 +43,7 @@ view Page() {
       match @screen {
         :finder => <Finder/>
         :volunteers => <Volunteers/>
+        :policy => <PolicyScreen/>
       }
     </tabs.Panel>
   </main>
