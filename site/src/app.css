@@ -14,3 +14,5 @@ main :global([role="tabpanel"]) { margin: 0; padding: 0; }
 
 .mark { width: 2.5rem; height: 2.5rem; fill: var(--seated); }
 .mark polygon { fill-opacity: 0.15; }
+
+.notice { margin-bottom: 1rem; }

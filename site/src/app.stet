@@ -39,6 +39,11 @@ view Page() {
     </tabs.Tabs>
   </header>
   <main>
+    if desk.is_unreadable {
+      <p class="notice" role="alert">
+        "Your saved records couldn’t be read, so this is the sample."
+      </p>
+    }
     <tabs.Panel id="screens">
       match @screen {
         :finder => <Finder/>

@@ -8,9 +8,13 @@ import ./rules/edits { Edit }
 import ./rules/panels { Brief }
 import ./rules/problems { Problem }
 import ./rules/review { Review }
+import ./rules/workspace { Workspace }
 import ./sample { sample_workspace }
 
-live saved = storage.slot("reviewer-finder", sample_workspace)
+live saved = storage.slot("reviewer-finder", sample_workspace, from_text: problems.read_workspace)
+
+pub live workspace = @saved.value
+pub live is_unreadable = @saved.is_unreadable
 
 fn local_today() -> Date { locale.local_date(Clock.now()) else time.date(Clock.now()) }
 
@@ -62,3 +66,5 @@ pub fn remove_change(id: Int) { @saved.change(it => it.remove_change(id)) }
 
 // Returns the reason if the edit is refused.
 pub fn amend(wanted: Edit) -> Problem? { @saved.change(it => edits.apply(edit it, wanted)) }
+
+pub fn replace_workspace(replacement: Workspace) { @saved.set(replacement) }

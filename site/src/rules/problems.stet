@@ -1,4 +1,5 @@
 // What a workspace has to satisfy. Edits, opened files and saved data all go through this check.
+import json
 import ./declarations { Declaration }
 import ./directory { Directory }
 import ./spelling
@@ -29,6 +30,12 @@ pub fn find(workspace: Workspace) -> Problem? {
   }
 
   in_changes(workspace)
+}
+
+// This is strict, since a misspelled field that was skipped would take its ties with it.
+pub fn read_workspace(text: Str) -> Workspace? {
+  workspace = json.decode_strict<Workspace>(text) catch _ { return none }
+  if find(workspace) is none { workspace } else { none }
 }
 
 fn in_names(directory: Directory) -> Problem? {

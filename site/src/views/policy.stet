@@ -1,6 +1,7 @@
 import ../desk
 import ../rules/directory { Months, Policy }
 import ../rules/ties { Kind }
+import ./backup { Backup }
 import ./takeover_list { TakeoverList }
 
 table meaning(kind: Kind) -> Str {
@@ -20,7 +21,7 @@ fn set_months(kind: Kind, months: Months) {
 
 pub view PolicyScreen() {
   <div class="policy">
-    <div class="stack"><LapsePeriods/></div>
+    <div class="stack"><LapsePeriods/><Backup/></div>
     <TakeoverList/>
   </div>
 }

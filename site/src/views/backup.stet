@@ -1,0 +1,66 @@
+import browser
+import json
+import widgets/dialog
+import widgets/toasts
+import ../desk
+import ../rules/changes { Change }
+import ../rules/directory { Directory }
+import ../rules/problems
+import ../rules/workspace { Workspace }
+import ../sample { sample_workspace }
+
+const empty_workspace = Workspace { directory: Directory {}, changes: [Change { id: 0 }] }
+
+var files_read = 0
+
+action replace_all(question: Text, workspace: Workspace) {
+  skip if running
+
+  detail = "This replaces all the volunteers, rules and changes that are saved here."
+  if await dialog.confirm(question, detail: detail, accept: "Replace", is_destructive: true) {
+    desk.replace_workspace(workspace)
+    toasts.show(
+      "The directory now has {desk.directory.people.size.with_noun("volunteer", "volunteers")}."
+    )
+  }
+}
+
+action open_file(file: File) {
+  queue if running
+
+  text = await Files.read_text(file)
+
+  // A new key replaces the field, so that the same file can be chosen again.
+  @files_read += 1
+  match problems.read_workspace(text else "") {
+    some(workspace) => replace_all("Open this backup?", workspace)
+    none =>
+      toasts.show("That file is damaged, or isn’t a backup. Nothing has changed.", kind: :error)
+  }
+}
+
+fn download() {
+  Files.download(File([json.encode(desk.workspace)], "reviewers-{desk.today}.json"))
+}
+
+pub view Backup() {
+  <section class="paper stack">
+    <hgroup class="section-title">
+      <h2>"Your records"</h2>
+      <p>"They’re kept in this browser alone. Everyone in the sample is invented."</p>
+    </hgroup>
+    <div class="row">
+      <button on.click={download()}>"Download a backup"</button>
+      <button class="ghost" on.click={replace_all("Start empty?", empty_workspace)}>
+        "Start empty"
+      </button>
+      <button class="ghost" on.click={replace_all("Restore the sample?", sample_workspace)}>
+        "Restore the sample"
+      </button>
+    </div>
+    <label>
+      "Open a backup"
+      <input type="file" key={@files_read} on.change={for file in event.files { open_file(file) }}/>
+    </label>
+  </section>
+}

@@ -1,0 +1,62 @@
+import test_tabs { BrowserTab }
+import ./visits { offered, seated, visit }
+
+with test_tabs
+
+fn choose_file(tab: BrowserTab, text: Str) {
+  tab.add_file("backup.json", "application/json", text.bytes)
+  tab.type("Open a backup", "backup.json")
+}
+
+test "a backup brings back what starting empty took away" {
+  tab = visit()
+  for control in [
+    "Pick Yuki Tanabe", "Rules and records", "Download a backup", "Start empty", "Replace",
+    "Volunteers",
+  ] {
+    tab.click(control)
+  }
+
+  expect tab.is_visible("Nobody has volunteered yet.")
+  tab.click("Find a panel")
+  expect offered(tab).is_empty()
+
+  tab.click("Rules and records")
+  choose_file(tab, tab.downloads()[0].text())
+  tab.click("Replace")
+  tab.click("Find a panel")
+  expect seated(tab) == ["Yuki Tanabe"] and offered(tab).size == 9
+}
+
+test "a file that's damaged in a way that would hide ties is refused" {
+  sound = json.encode(sample_workspace)
+  tab = visit()
+  tab.click("Rules and records")
+  choose_file(
+    tab,
+    each(
+      sound[..200],
+      sound.replace(`"jobs"`, `"job"`),
+      sound.replace(`"bought":"Brightkey"`, `"bought":"BrightKey"`),
+    ),
+  )
+  expect tab.is_visible("That file is damaged, or isn’t a backup. Nothing has changed.")
+}
+
+test "saved picks can't smuggle a conflict onto the panel" {
+  tab = visit()
+  tab.store(
+    :local,
+    "reviewer-finder",
+    json.encode(sample_workspace).replace(`"picks":[]`, `"picks":[2,5]`),
+  )
+  expect seated(tab) == ["Yuki Tanabe"]
+  expect tab.is_visible("Ingrid Halvorsen has been unseated. Tied to Amara Okafor.")
+}
+
+test "the page says so if its saved records can't be read" {
+  tab = visit()
+  tab.store(:local, "reviewer-finder", "[")
+  tab.reload()
+  expect tab.is_visible("Your saved records couldn’t be read, so this is the sample.")
+}
