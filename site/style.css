@@ -10,7 +10,8 @@
   --conflict: light-dark(#c2362b, #ff8a7e);
 }
 
-body { background: var(--desk); overflow-wrap: anywhere; }
+html, body { background: var(--desk); }
+body { overflow-wrap: anywhere; }
 h2 { font-family: var(--font-heading); font-size: 1.35rem; }
 [tabindex="-1"]:focus { outline: none; }
 
@@ -18,7 +19,13 @@ h2 { font-family: var(--font-heading); font-size: 1.35rem; }
 .tie-joint_work { --tie: light-dark(#2563b8, #7fb2f7); }
 .tie-mentoring { --tie: light-dark(#9440ad, #d79bea); }
 
-.paper { padding: 1rem 1.1rem; border: 1px solid var(--border); border-radius: 0.9rem; background: var(--card); }
+.paper {
+  --background: var(--card);
+  padding: 1rem 1.1rem;
+  border: 1px solid var(--border);
+  border-radius: 0.9rem;
+  background: var(--card);
+}
 
 .section-title { display: flex; flex-flow: row wrap; align-items: baseline; gap: 0 0.75rem; margin-bottom: 0.6rem; }
 .section-title > * { margin: 0; }

@@ -72,7 +72,7 @@ pub fn impasse(review: Review) -> Text {
   eligible = dead_ends.partners_for(review, [])
   missing = dead_ends.uncovered(review, eligible)
   if not missing.is_empty() {
-    return "No available expert is independent of the authors for {wording.subjects(missing)}."
+    return "Nobody who’s available and independent of the authors covers {wording.subjects(missing)}."
   }
 
   if eligible.size < panel_size {

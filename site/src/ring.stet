@@ -47,6 +47,9 @@ pub fn chords(review: Review, placed: [Spot]) -> List<Chord> {
 
 // The point that a chord bends toward. It differs by kind, so that two ties don't hide each other.
 pub fn Chord.bend(self) -> (F64, F64) {
-  pull = 0.36 - 0.09 * F64(Int(@kind))
-  ((@from.x + @to.x) * pull, (@from.y + @to.y) * pull)
+  sideways = 0.06 * F64(Int(@kind))
+  pull = 0.36 - sideways
+  x = (@from.x + @to.x) * pull + (@to.y - @from.y) * sideways
+  y = (@from.y + @to.y) * pull - (@to.x - @from.x) * sideways
+  (x, y)
 }

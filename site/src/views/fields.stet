@@ -24,7 +24,7 @@ pub view PeopleField(
     <label for={id}>{label}</label>
     <MultiSelect
       id={id}
-      placeholder="Type a name"
+      placeholder={if chosen.is_empty() { "Type a name" } else { "Add…" }}
       no_options="Nobody by that name. Add them under Volunteers first."
       chosen={chosen.map(it => option_for(it))}
       options={@matches.map(it => option_for(it))}

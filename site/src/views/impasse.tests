@@ -11,7 +11,7 @@ test "a change with no independent expert gets no panel, but a day to wait for" 
   // Priya is free in July 2027, but is tied to Vusi, so there's no trio until the mixnet study
   // lapses.
   expect tab.texts(css(".impasse p")) == [
-    "No available expert is independent of the authors for cryptography.",
+    "Nobody who’s available and independent of the authors covers cryptography.",
     "By 1 Nov 2028, enough ties will have lapsed for a panel to form.",
   ]
   tab.click("Move the review to that day")

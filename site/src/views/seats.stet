@@ -17,7 +17,7 @@ live summary = if desk.review.is_complete() {
 pub view Seats() {
   <header>
     <h2>"The panel"</h2>
-    <p id="summary" role="status">{@summary}</p>
+    <p id="summary" role="status" class.idle={desk.review.panels.is_empty()}>{@summary}</p>
     if not desk.review.seated.is_empty() {
       <button class="link" on.click={desk.keep_picks([])}>"Start over"</button>
     }

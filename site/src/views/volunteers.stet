@@ -32,7 +32,7 @@ fn entry_for(id: PersonId, person: Person) -> Entry {
     name: person.name,
     subjects: person.subjects.map(subject => subject.label).join(", "),
     employer: if jobs.is_empty() {
-      "None declared"
+      "None at present"
     } else {
       wording.list(jobs.map(job => with_owner(job.employer)))
     },
