@@ -1,0 +1,43 @@
+import ./directory { JointWork, Subject }
+import ./helpers { directory_of, review_day }
+import ./panels { Brief }
+import ./period { Period, between, date, since }
+
+fn work(a: PersonId, b: PersonId, period: Period) -> JointWork {
+  JointWork { title: "a paper", members: [a, b], period }
+}
+
+fn opening(joint_work: List<JointWork>) -> Date? {
+  people = directory_of([[], [:parsers], [:parsers], [:parsers]], [])
+  next_opening(
+    Review(
+      Directory { ..people, joint_work },
+      Brief { authors: [0], subjects: [:parsers] },
+      review_day,
+    )
+  )
+}
+
+const with_author = work(0, 1, between("2024-01-01", "2025-03-31"))
+
+test "the wait ends when the last tie in the way has lapsed" {
+  expect opening([with_author]) == date("2028-04-01")
+  expect opening([work(3, 2, between("2024-01-01", "2026-05-31")), with_author])
+    == date("2029-06-01")
+}
+
+test "waiting doesn't help if a tie has no end, or another will have begun" {
+  expect opening([with_author, work(2, 3, since("2024-01-01"))]) is none
+  expect opening([with_author, work(2, 3, since("2028-01-01"))]) is none
+}
+
+test "a large directory isn't searched again for each tie that lapses" {
+  var directory = directory_of(List.filled_by(80, id => [Subject.all[id % 8]]), [])
+  for n in 0..300 {
+    period = Period { from: date("2026-01-01"), until: date("2026-01-01").plus_days(n) }
+    directory.joint_work.push(work(n % 70, 70 + n / 70, period))
+  }
+
+  expect next_opening(Review(directory, Brief { authors: [0], subjects: Subject.all }, review_day))
+    is none
+}
