@@ -51,8 +51,9 @@ pub fn explain(review: Review, id: PersonId) -> DeadEnd {
 
 fn covering_pair(review: Review, group: [PersonId], partners: [PersonId]) -> (PersonId, PersonId)? {
   for at, first in partners {
+    missing = uncovered(review, copy group + [first])
     for second in partners[at + 1..] {
-      if uncovered(review, group + [first, second]).is_empty() { return (first, second) }
+      if missing.all(subject => review.directory.knows(second, subject)) { return (first, second) }
     }
   }
 
