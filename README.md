@@ -64,4 +64,4 @@ The rules are also compared with a slow, plain model on random directories (rule
 
 In site/src, rules/ has no vars or views. desk.stet has the saved state, the files beside it work out words and layout, and views/ draws them.
 
-The page uses Stet's look, icons, avatars, tabs, dialogs, toasts, comboboxes and data table. It leaves out tree_view, since takeovers are dated events that read best in order; tooltips, since reasons should be in plain sight; and zoomable, since the ring is only an overview of the lists.
+The page uses Stet's look, icons, avatars, tabs, dialogs, toasts, comboboxes, file button and data table. It leaves out tree_view, since takeovers are dated events that read best in order; tooltips, since reasons should be in plain sight; and zoomable, since the ring is only an overview of the lists.

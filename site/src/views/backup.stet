@@ -1,5 +1,6 @@
 import browser
 import json
+import uploads
 import widgets/dialog
 import widgets/toasts
 import ../desk
@@ -10,8 +11,6 @@ import ../rules/workspace { Workspace }
 import ../sample { sample_workspace }
 
 const empty_workspace = Workspace { directory: Directory {}, changes: [Change { id: 0 }] }
-
-var files_read = 0
 
 action replace_all(question: Text, workspace: Workspace) {
   skip if running
@@ -29,9 +28,6 @@ action open_file(file: File) {
   queue if running
 
   text = await Files.read_text(file)
-
-  // A new key replaces the field, so that the same file can be chosen again.
-  @files_read += 1
   match problems.read_workspace(text else "") {
     some(workspace) => replace_all("Open this backup?", workspace)
     none =>
@@ -44,13 +40,20 @@ fn download() {
 }
 
 pub view Backup() {
-  <section class="paper stack">
+  <section class="paper">
     <hgroup class="section-title">
       <h2>"Your records"</h2>
       <p>"They’re kept in this browser alone. Everyone in the sample is invented."</p>
     </hgroup>
     <div class="row">
       <button on.click={download()}>"Download a backup"</button>
+      <uploads.FileButton
+        accept=".json"
+        multiple={false}
+        on.files={for file in value { open_file(file) }}
+      >
+        "Open a backup"
+      </uploads.FileButton>
       <button class="ghost" on.click={replace_all("Start empty?", empty_workspace)}>
         "Start empty"
       </button>
@@ -58,9 +61,5 @@ pub view Backup() {
         "Restore the sample"
       </button>
     </div>
-    <label>
-      "Open a backup"
-      <input type="file" key={@files_read} on.change={for file in event.files { open_file(file) }}/>
-    </label>
   </section>
 }
