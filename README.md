@@ -38,6 +38,7 @@ Some smaller things that you may notice:
 - Nobody is offered until a change has an author and a subject. Authors have to be in the directory, and can't be removed from it.
 - Picks are checked again, in order, whenever anything changes. One that no longer holds is unseated with a notice. It comes back if the cause goes, unless you've dismissed the notice or changed the picks since.
 - Names of companies and people are compared without regard to case or extra spaces. Any other spelling is another company, so the form flags a new one.
+- The search looks at every trio, which suits a council's directory. With 150 volunteers, it takes about a second.
 - The eight subjects are fixed. The page knows only what has been declared.
 
 ## What's proved

@@ -146,9 +146,7 @@ pub proof fn a_conflict_always_excludes(review: Review, id: PersonId, other: Per
   claim review.standing(id) is :excluded(..)
 
   conflicts_are_mutual(review.directory, review.today)
-  prove every panel in review.panels { not panel.has(id) }
   prove if not review.seated.is_empty() { has_all(review.panels[0], review.seated) }
-  prove not review.seated.has(id)
 }
 
 pub proof fn three_seats_make_a_panel(review: Review) {
@@ -160,9 +158,6 @@ pub proof fn three_seats_make_a_panel(review: Review) {
   if review.seated is [first, second, third] {
     seated = Panel { first, second, third }
     prove review.panels.has(review.panels[0])
-    prove review.panels[0].has(first)
-      and review.panels[0].has(second)
-      and review.panels[0].has(third)
     order_is_irrelevant(review.directory, review.brief, review.today, review.panels[0], seated)
   }
 }

@@ -83,6 +83,7 @@ pub proof fn groups_only_grow(takeovers: [Takeover], a: Str, b: Str, later: Date
     }
   } by {
     if day <= later {
+      // Each is still in the group of the owner that they shared.
       old_owners_stay_in_the_group(takeovers, takeovers.size, day, later)
     }
   }
