@@ -1,7 +1,7 @@
 // What a conflict is. None of this runs: ties.stet is proved to agree with it.
 import time { Date }
-import ./directory { Directory, Job, PersonId }
-import ./period { Period, is_recent }
+import ./directory { Directory, Job, Months, PersonId }
+import ./period { Period }
 import ./takeovers { Takeover, owner }
 
 // The rule, said a day at a time. Two people are in conflict if, on some day that's recent enough
@@ -58,20 +58,23 @@ pub spec fn were_recently_colleagues(
   first: Job,
   second: Job,
   takeovers: [Takeover],
-  months: Int,
+  months: Months,
   today: Date,
 ) -> Bool {
   any day: Date {
-    day <= today
-      and is_recent(day, months, today)
+    still_counts(day, months, today)
       and first.period.includes(day)
       and second.period.includes(day)
       and owner(takeovers, first.employer, day) == owner(takeovers, second.employer, day)
   }
 }
 
-spec fn has_recent_day(period: Period, months: Int, today: Date) -> Bool {
-  any day: Date {
-    day <= today and is_recent(day, months, today) and period.includes(day)
-  }
+spec fn has_recent_day(period: Period, months: Months, today: Date) -> Bool {
+  any day: Date { still_counts(day, months, today) and period.includes(day) }
+}
+
+// A day counts from when it comes, through the same date so many months later, or the end of that
+// month if it's too short. This goes by the calendar, and mustn't call the code's `is_recent`.
+pub spec fn still_counts(day: Date, months: Months, today: Date) -> Bool {
+  day <= today and today <= (day.plus_months(months) else today)
 }

@@ -1,11 +1,11 @@
-// Compares the rules with a slow, plain model of the brief, on random directories. The model counts
-// in whole months, so every date here is the first of one. It shares no logic with the rules.
+// Compares the rules with a slow, plain model of the brief, on random directories. The model goes
+// through the calendar a day at a time, and shares no logic with the rules.
 import random
 import time { Date }
 import ./dead_ends
 import ./directory { Directory, Job, JointWork, Mentorship, Person, Policy, Subject }
 import ./panels { Brief }
-import ./period { Period }
+import ./period { Period, is_recent }
 import ./review { Review }
 import ./takeovers { Takeover }
 
@@ -13,16 +13,34 @@ const people = 10
 const months = 24
 const subjects: List<Subject> = [:parsers, :privacy, :protocols]
 
-fn first_of(month: Int) -> Date {
-  Date.of(2025 + month / 12, month % 12 + 1, 1) else panic("every month has a first day")
+fn month_length(year: Int, month: Int) -> Int {
+  is_leap = year % 4 == 0 and (year % 100 != 0 or year % 400 == 0)
+  [31, if is_leap { 29 } else { 28 }, 31, 30, 31, 30, 31, 31, 30, 31, 30, 31][month - 1]
+}
+
+// Months count from January 2027, so the second February is a leap one. A day that the month is too
+// short for becomes its last.
+fn day_in(month: Int, day: Int) -> Date {
+  (year, within) = (2027 + month / 12, month % 12 + 1)
+  Date.of(year, within, min(day, month_length(year, within))) else panic("the month has that day")
+}
+
+fn day_after(day: Date) -> Date { day.plus_days(1) else panic("the calendar goes on") }
+
+// It runs on until every period that ends has ended and lapsed.
+const calendar: List<Date> = day_in(0, 1).through(day_in(months + 14, 31))
+
+// Most are at a month's ends, where they meet each other and where months differ.
+fn random_day(edit rng: random.Rng, month: Int) -> Date {
+  day_in(month, [1, 2, 28, 29, 30, 31, 1 + rng.below(31)][rng.below(7)])
 }
 
 fn random_period(edit rng: random.Rng) -> Period {
-  from = rng.below(months)
-  Period {
-    from: first_of(from),
-    until: if rng.below(3) > 0 { first_of(from + rng.below(9)) } else { none },
-  }
+  month = rng.below(months)
+  from = random_day(edit rng, month)
+  length = rng.below(9)
+  until = max(from, random_day(edit rng, month + length))
+  Period { from, until: if rng.below(3) > 0 { until } else { none } }
 }
 
 fn random_directory(edit rng: random.Rng) -> Directory {
@@ -55,10 +73,11 @@ fn random_directory(edit rng: random.Rng) -> Directory {
       period: random_period(edit rng),
     })
 
+    month = rng.below(months)
     made.takeovers.push(Takeover {
       bought: "C{rng.below(6)}",
       buyer: "C{rng.below(6)}",
-      date: first_of(rng.below(months)),
+      date: random_day(edit rng, month),
     })
   }
 
@@ -84,33 +103,48 @@ fn is_on(period: Period, day: Date) -> Bool {
   not (day < period.from or (period.until is some(end) and end < day))
 }
 
-fn model_tied(directory: Directory, a: Int, b: Int, now: Int) -> Bool {
-  for month in 0..=now {
-    (day, age) = (first_of(month), now - month)
-    jobs = directory.jobs.filter(job => is_on(job.period, day))
-    were_colleagues = jobs.any(
-      x => x.person == a
-        and jobs.any(y => y.person == b and group_of(directory, x.employer, day).has(y.employer))
-    )
-    were_partners = directory.joint_work.any(
-      it => is_on(it.period, day) and it.members.has(a) and it.members.has(b)
-    )
-    mentored = directory.mentorships.any(
-      it => is_on(it.period, day) and [(a, b), (b, a)].has((it.mentor, it.mentee))
-    )
-    if were_colleagues and age <= directory.policy.employer { return true }
-    if were_partners and age <= directory.policy.joint_work { return true }
-    if mentored and age <= directory.policy.mentoring { return true }
-  }
-
-  false
+fn last_counting_day(day: Date, lapse: Int) -> Date {
+  day_in((Int(day.year) - 2027) * 12 + day.month - 1 + lapse, day.day)
 }
 
-fn model_panels(directory: Directory, brief: Brief, now: Int) -> List<List<Int>> {
-  tied = List.filled_by(
-    people,
-    a => List.filled_by(people, b => a != b and model_tied(directory, a, b, now)),
-  )
+fn counting_days(lapse: Int, today: Date) -> List<Date> {
+  calendar.filter(day => day <= today and today <= last_counting_day(day, lapse))
+}
+
+// Whether each person is tied to each other, as `tied[a][b]`.
+fn model_tied(directory: Directory, today: Date) -> List<List<Bool>> {
+  var groups = Set<List<Int>>()
+  for day in counting_days(directory.policy.employer, today) {
+    jobs = directory.jobs.filter(job => is_on(job.period, day))
+    for job in jobs {
+      companies = group_of(directory, job.employer, day)
+      groups.add(jobs.filter(it => companies.has(it.employer)).map(it => it.person))
+    }
+  }
+
+  for day in counting_days(directory.policy.joint_work, today) {
+    for work in directory.joint_work.filter(it => is_on(it.period, day)) {
+      groups.add(work.members)
+    }
+  }
+
+  for day in counting_days(directory.policy.mentoring, today) {
+    for pair in directory.mentorships.filter(it => is_on(it.period, day)) {
+      groups.add([pair.mentor, pair.mentee])
+    }
+  }
+
+  var tied = List.filled(people, List.filled(people, false))
+  for group in groups {
+    for a in group {
+      for b in group { tied[a][b] = a != b }
+    }
+  }
+
+  tied
+}
+
+fn model_panels(directory: Directory, brief: Brief, tied: List<List<Bool>>) -> List<List<Int>> {
   var trios = List<List<Int>>()
   for a in 0..people {
     for b in a + 1..people {
@@ -142,9 +176,10 @@ test "the offers agree with the model after every pick" (seed: u32) {
   var rng = random.new(seed)
   directory = random_directory(edit rng)
   brief = Brief { authors: [0, rng.below(2)], subjects, allows_generalists: rng.below(2) == 0 }
-  now = rng.below(months)
-  var review = Review(directory, brief, first_of(now))
-  var panels = model_panels(directory, brief, now)
+  month = rng.below(months)
+  today = random_day(edit rng, month)
+  var review = Review(directory, brief, today)
+  var panels = model_panels(directory, brief, model_tied(directory, today))
   everyone = directory.people.keys()
   loop {
     offered = everyone.filter(id => not review.seated.has(id) and panels.any(it => it.has(id)))
@@ -158,5 +193,30 @@ test "the offers agree with the model after every pick" (seed: u32) {
     pick = offered[rng.below(offered.size)]
     expect review.seat(pick)
     panels.retain(panel => panel.has(pick))
+  }
+}
+
+test "the ties agree with the model on the day that one lapses, and the day after" (seed: u32) {
+  var rng = random.new(seed)
+  directory = random_directory(edit rng)
+  ends = Review(directory, Brief {}, day_in(months, 1)).ties.filter_map(tie => {
+    last_counting_day(try tie.period.until, tie.kind().months(directory.policy))
+  })
+
+  if ends.is_empty() { return }
+  last = ends[rng.below(ends.size)]
+  for today in [last, day_after(last)] {
+    review = Review(directory, Brief {}, today)
+    found = List.filled_by(people, a => List.filled_by(people, b => review.tied.has((a, b))))
+    expect found == model_tied(directory, today)
+  }
+}
+
+test "each day stays recent through the model's last day, and no longer" {
+  lapse = each(0, 1, 11, 12, 13, 24, 1200)
+  for day in calendar {
+    last = last_counting_day(day, lapse)
+    expect is_recent(day, lapse, last)
+    expect not is_recent(day, lapse, day_after(last))
   }
 }

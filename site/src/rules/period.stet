@@ -36,6 +36,8 @@ pub fn Period.overlap(self, other: Period) -> Period? {
 
 // Whether `today` is no more than so many calendar months after `day`.
 pub fn is_recent(day: Date, months: Int, today: Date) -> Bool {
+  claim if months >= 0 { result == (today <= (day.plus_months(months) else today)) }
+
   elapsed = (Int(today.year) - Int(day.year)) * 12 + Int(today.month) - Int(day.month)
   elapsed < months or (elapsed == months and today.day <= day.day)
 }

@@ -54,6 +54,11 @@ pub fn Tie.counts(self, policy: Policy, today: Date) -> Bool {
 
 // The last day on which it counts, or none if no end is in sight.
 pub fn Tie.counts_through(self, policy: Policy) -> Date? {
+  // The day that's shown to the secretary is the one that the search goes by.
+  claim every today: Date {
+    @counts(policy, today) == (@period.from <= today and today <= (result else today))
+  }
+
   (try @period.until).plus_months(@kind().months(policy))
 }
 
