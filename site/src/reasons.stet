@@ -1,9 +1,10 @@
 // Says why someone is, or isn't, offered.
+import ./rules/conflict_rule { are_in_conflict }
 import ./rules/dead_ends { DeadEnd }
 import ./rules/directory { Directory, PersonId }
 import ./rules/panels { Reason, panel_size }
-import ./rules/review { Review }
-import ./rules/ties { Tie }
+import ./rules/review { Review, a_conflict_always_excludes }
+import ./rules/ties { Tie, is_declared }
 import ./wording
 
 pub table heading(reason: Reason) -> Str {
@@ -18,18 +19,45 @@ pub table heading(reason: Reason) -> Str {
 
 // The authors, and then the picked reviewers, with whom this person has a conflict.
 fn blockers(review: Review, id: PersonId) -> List<PersonId> {
+  claim every other: PersonId {
+    result.has(other)
+      == ((review.brief.authors.has(other) or review.seated.has(other))
+        and are_in_conflict(review.directory, id, other, review.today))
+  }
+
   (review.brief.authors + review.seated).filter(other => review.tied.has((id, other)))
 }
 
 // The ties that rule this person out. An author is out whatever their ties are.
 pub fn blocking_ties(review: Review, id: PersonId) -> List<Tie> {
+  // Someone who's out for a tie is shown evidence, and nobody else is.
+  claim result.is_empty()
+    == (review.standing(id) is not :excluded(:tied_to_author | :tied_to_reviewer))
+  claim every tie in result { is_evidence_against(review, id, tie) }
+
   if review.brief.authors.has(id) { return [] }
+  others = blockers(review, id)
+  found = others.flat_map(other => review.ties_between(id, other))
+  prove every tie in found { is_evidence_against(review, id, tie) }
+  if others.first() is some(other) {
+    proof a_conflict_always_excludes(review, id, other)
+  }
+
   var ties = List<Tie>()
-  for tie in blockers(review, id).flat_map(other => review.ties_between(id, other)) {
+  for at, tie in found {
+    invariant ties.is_empty() == (at == 0)
+    invariant every kept in ties { is_evidence_against(review, id, kept) }
+
     if not ties.has(tie) { ties.push(tie) }
   }
 
   ties
+}
+
+spec fn is_evidence_against(review: Review, id: PersonId, tie: Tie) -> Bool {
+  is_declared(review.directory, tie)
+    and tie.counts(review.directory.policy, review.today)
+    and any other in review.brief.authors + review.seated { tie.joins(id, other) }
 }
 
 pub fn verdict(review: Review, id: PersonId) -> Text {

@@ -16,6 +16,11 @@ pub data Brief is Json {
 
 // An author who isn't in the directory has declared nothing, so nobody could be cleared.
 pub fn Brief.is_ready(self, directory: Directory) -> Bool {
+  claim result
+    == (@authors.size > 0
+      and @subjects.size > 0
+      and every id in @authors { directory.people.get(id) is not none })
+
   not @authors.is_empty()
     and not @subjects.is_empty()
     and @authors.all(id => directory.people.has(id))
@@ -27,17 +32,28 @@ pub fn Panel.has(self, id: PersonId) -> Bool { id == @first or id == @second or 
 
 pub fn Panel.members(self) -> List<PersonId> { [@first, @second, @third] }
 
+pub spec fn is_available(directory: Directory, id: PersonId) -> Bool {
+  directory.people.get(id) is some(person) and person.is_available
+}
+
+pub spec fn is_expert(directory: Directory, brief: Brief, id: PersonId) -> Bool {
+  any subject in brief.subjects { has_subject(directory, id, subject) }
+}
+
+// The code has `Directory.knows` for this, which the rule mustn't share.
+pub spec fn has_subject(directory: Directory, id: PersonId, subject: Subject) -> Bool {
+  directory.people.has(id) and directory.people[id].subjects.has(subject)
+}
+
 pub spec fn may_review(directory: Directory, brief: Brief, today: Date, id: PersonId) -> Bool {
-  person = directory.people.get(id) else return false
-  is_expert = any subject in brief.subjects { person.subjects.has(subject) }
   is_independent = every author in brief.authors {
     id != author and not are_in_conflict(directory, id, author, today)
   }
 
   brief.is_ready(directory)
-    and person.is_available
+    and is_available(directory, id)
     and is_independent
-    and (is_expert or brief.allows_generalists)
+    and (is_expert(directory, brief, id) or brief.allows_generalists)
 }
 
 // A complete, conflict-free panel, with its members in any order.
@@ -53,7 +69,9 @@ pub spec fn is_panel(directory: Directory, brief: Brief, today: Date, panel: Pan
     and not are_in_conflict(directory, a, c, today)
     and not are_in_conflict(directory, b, c, today)
     and every subject in brief.subjects {
-      directory.knows(a, subject) or directory.knows(b, subject) or directory.knows(c, subject)
+      has_subject(directory, a, subject)
+        or has_subject(directory, b, subject)
+        or has_subject(directory, c, subject)
     }
 }
 
@@ -107,8 +125,8 @@ pub fn bar(directory: Directory, brief: Brief, tied: Conflicts, id: PersonId) ->
   if brief.authors.has(id) { return :author }
   if brief.authors.any(author => tied.has((id, author))) { return :tied_to_author }
   if directory.people.get(id)?.is_available != true { return :unavailable }
-  is_expert = brief.subjects.any(subject => directory.knows(id, subject))
-  if is_expert or brief.allows_generalists { none } else { :not_an_expert }
+  knows_any = brief.subjects.any(subject => directory.knows(id, subject))
+  if knows_any or brief.allows_generalists { none } else { :not_an_expert }
 }
 
 // Everyone who could sit on some panel for this change, as far as they alone are concerned.

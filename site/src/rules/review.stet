@@ -3,10 +3,10 @@ import time { Date }
 import ./conflict_rule { are_in_conflict, conflicts_are_mutual }
 import ./directory { Directory, PersonId }
 import ./panels {
-  Brief, Conflicts, Panel, Reason, bar, find_panels, in_order, is_panel, lists_conflicts,
-  order_is_irrelevant, panel_size,
+  Brief, Conflicts, Panel, Reason, bar, find_panels, in_order, is_available, is_expert, is_panel,
+  lists_conflicts, may_review, order_is_irrelevant, panel_size,
 }
-import ./ties { Tie, any_counts, conflicts, find_ties }
+import ./ties { Tie, any_counts, conflicts, find_ties, is_declared }
 
 pub type Standing = seated | offered | excluded(Reason)
 
@@ -26,6 +26,7 @@ pub type Review {
       @tied.has((a, b)) == any_counts(@ties, a, b, @directory.policy, @today)
     }
   }
+  claim every tie in @ties { is_declared(@directory, tie) }
   // The panels are all those that can still be reached, and no others.
   claim every panel: Panel {
     @panels.has(panel)
@@ -105,6 +106,21 @@ pub fn Review.standing(self, id: PersonId) -> Standing {
   claim if result == :excluded(:tied_to_author) { conflicts_with_any(self, id, @brief.authors) }
   claim if result == :excluded(:tied_to_reviewer) { conflicts_with_any(self, id, @seated) }
 
+  // Each of the other reasons is true too.
+  claim (result == :excluded(:author)) == @brief.authors.has(id)
+  claim if result == :excluded(:unavailable) { not is_available(@directory, id) }
+  claim if result == :excluded(:not_an_expert) {
+    not @brief.allows_generalists and not is_expert(@directory, @brief, id)
+  }
+
+  claim if result == :excluded(:panel_is_full) { @seated.size == 3 }
+  claim if result == :excluded(:dead_end) { @seated.size < 3 }
+
+  // Those two blame the panel, so they're kept for people who have nothing else against them.
+  claim if result is :excluded(:dead_end | :panel_is_full) and @brief.is_ready(@directory) {
+    may_review(@directory, @brief, @today, id)
+  }
+
   // Nor is a conflict hidden behind a lesser reason.
   claim if result is :excluded(:dead_end | :panel_is_full | :unavailable | :not_an_expert) {
     not conflicts_with_any(self, id, @brief.authors) and not conflicts_with_any(self, id, @seated)
@@ -135,6 +151,9 @@ pub fn Review.ties_of(self, id: PersonId) -> List<Tie> { @ties.filter(tie => tie
 // The evidence for a conflict. There's some whenever there is a conflict.
 pub fn Review.ties_between(self, a: PersonId, b: PersonId) -> List<Tie> {
   claim result.is_empty() == not are_in_conflict(@directory, a, b, @today)
+  claim every tie in result {
+    is_declared(@directory, tie) and tie.joins(a, b) and tie.counts(@directory.policy, @today)
+  }
 
   @ties.filter(tie => tie.joins(a, b) and tie.counts(@directory.policy, @today))
 }

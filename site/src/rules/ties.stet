@@ -64,7 +64,10 @@ pub fn Tie.counts_through(self, policy: Policy) -> Date? {
 
 // Companies never part once they're joined, so it's enough to look at the last day of the overlap.
 pub fn employer_tie(first: Job, second: Job, takeovers: [Takeover], today: Date) -> Tie? {
-  claim if result is some(tie) { tie.cause == :employer(first, second) }
+  claim if result is some(tie) {
+    tie.cause == :employer(first, second) and first.period.overlap(second.period) == tie.period
+  }
+
   claim every policy: Policy {
     (result is some(tie) and tie.counts(policy, today))
       == were_recently_colleagues(first, second, takeovers, policy.employer, today)
@@ -84,8 +87,20 @@ pub fn any_counts(ties: [Tie], a: PersonId, b: PersonId, policy: Policy, today: 
   ties.any(tie => tie.joins(a, b) and tie.counts(policy, today))
 }
 
+// Whether all that a tie cites has been declared, with these dates.
+pub spec fn is_declared(directory: Directory, tie: Tie) -> Bool {
+  match tie.cause {
+    :employer(first, second) => directory.jobs.has(first)
+      and directory.jobs.has(second)
+      and first.period.overlap(second.period) == tie.period
+    :joint_work(work) => directory.joint_work.has(work) and work.period == tie.period
+    :mentoring(pair) => directory.mentorships.has(pair) and pair.period == tie.period
+  }
+}
+
 // Every tie that had begun by `today`, whether or not it still counts.
 pub fn find_ties(directory: Directory, today: Date) -> List<Tie> {
+  claim every tie in result { is_declared(directory, tie) }
   claim every a: PersonId {
     every b: PersonId {
       any_counts(result, a, b, directory.policy, today) == are_in_conflict(directory, a, b, today)
@@ -96,6 +111,7 @@ pub fn find_ties(directory: Directory, today: Date) -> List<Tie> {
 }
 
 fn employer_ties(directory: Directory, today: Date) -> List<Tie> {
+  claim every tie in result { is_declared(directory, tie) }
   claim every a: PersonId {
     every b: PersonId {
       any_counts(result, a, b, directory.policy, today)
@@ -105,6 +121,7 @@ fn employer_ties(directory: Directory, today: Date) -> List<Tie> {
 
   var ties = List<Tie>()
   for at, job in directory.jobs {
+    invariant every tie in ties { is_declared(directory, tie) }
     invariant every a: PersonId {
       every b: PersonId {
         any_counts(ties, a, b, directory.policy, today) == any first in directory.jobs[..at] {
@@ -121,6 +138,10 @@ fn employer_ties(directory: Directory, today: Date) -> List<Tie> {
 
 // So that a tie is found just once, it belongs to the job of the person whose id is lower.
 fn ties_of_job(first: Job, directory: Directory, today: Date) -> List<Tie> {
+  claim if directory.jobs.has(first) {
+    every tie in result { is_declared(directory, tie) }
+  }
+
   claim every a: PersonId {
     every b: PersonId {
       any_counts(result, a, b, directory.policy, today)
@@ -149,6 +170,7 @@ spec fn jobs_join(
 }
 
 fn work_ties(directory: Directory, today: Date) -> List<Tie> {
+  claim every tie in result { is_declared(directory, tie) }
   claim every a: PersonId {
     every b: PersonId {
       any_counts(result, a, b, directory.policy, today) == shared_work(directory, a, b, today)
@@ -160,6 +182,7 @@ fn work_ties(directory: Directory, today: Date) -> List<Tie> {
 }
 
 fn mentoring_ties(directory: Directory, today: Date) -> List<Tie> {
+  claim every tie in result { is_declared(directory, tie) }
   claim every a: PersonId {
     every b: PersonId {
       any_counts(result, a, b, directory.policy, today) == shared_mentoring(directory, a, b, today)

@@ -69,3 +69,23 @@ test "picks outlast a reload, and can be taken back in any order" {
   tab.click("Start over")
   expect seated(tab).is_empty() and summary(tab) == "31 possible panels"
 }
+
+test "each reason has its own heading and its own words" {
+  tab = visit()
+  for name in ["Yuki Tanabe", "Kwame Boateng", "Greta Mori"] { tab.click("Pick {name}") }
+  for (reason, heading, verdict) in [
+    ("tied_to_reviewer", "Tied to someone you picked 3", "Tied to Yuki Tanabe and Kwame Boateng."),
+    ("panel_is_full", "No seat left 7", "Has no conflict, but all three seats are taken."),
+    ("tied_to_author", "Tied to an author 5", "Tied to Amara Okafor."),
+    ("author", "Authors 2", "Wrote this change."),
+    ("unavailable", "Not available 1", "Isn’t taking reviews at present."),
+    ("not_an_expert", "Expert in other subjects 3", "Knows none of this change’s subjects."),
+  ] {
+    expect tab.texts(css(".group.{reason} h3")) == [heading]
+    expect tab.texts(css(".group.{reason} .verdict"))[0] == verdict
+  }
+
+  tab.click("Unseat Greta Mori")
+  expect tab.texts(css(".group.dead_end h3")) == ["Can’t complete a panel 7"]
+  expect ruled_out(tab, "panel_is_full").is_empty()
+}
