@@ -168,6 +168,17 @@ pub proof fn a_conflict_always_excludes(review: Review, id: PersonId, other: Per
   prove if not review.seated.is_empty() { has_all(review.panels[0], review.seated) }
 }
 
+// This holds from the first pick, and not only once the panel is complete.
+pub proof fn the_seated_are_independent(review: Review) {
+  claim every id in review.seated {
+    may_review(review.directory, review.brief, review.today, id)
+      and not conflicts_with_any(review, id, review.seated)
+  }
+
+  conflicts_are_mutual(review.directory, review.today)
+  prove if not review.seated.is_empty() { has_all(review.panels[0], review.seated) }
+}
+
 pub proof fn three_seats_make_a_panel(review: Review) {
   claim review.seated.size <= 3
   claim if review.seated is [first, second, third] {

@@ -1,6 +1,7 @@
 // Whether a change that has no panel would get one by waiting for ties to lapse.
 import time { Date }
 import ./directory { Directory, PersonId }
+import ./panels { Panel, is_panel }
 import ./review { Review }
 
 // Each try is a whole search. One fails only if a tie that's yet to begin gets in the way.
@@ -8,6 +9,10 @@ const most_tries = 8
 
 // Proposes the days on which some trio's ties will all have lapsed, and lets a real review decide.
 pub fn next_opening(review: Review) -> Date? {
+  claim if result is some(day) {
+    any panel: Panel { is_panel(review.directory, review.brief, day, panel) }
+  }
+
   free_from = lapse_days(review)
   var days = Set<Date>()
   for panel in Review(open_ended(review.directory), review.brief, review.today).panels {
@@ -15,7 +20,15 @@ pub fn next_opening(review: Review) -> Date? {
   }
 
   soonest = days.keys().sorted()[..min(days.size, most_tries)]
-  soonest.first_where(day => not Review(review.directory, review.brief, day).panels.is_empty())
+  soonest.first_where(day => has_panel_on(review, day))
+}
+
+fn has_panel_on(review: Review, day: Date) -> Bool {
+  claim if result {
+    any panel: Panel { is_panel(review.directory, review.brief, day, panel) }
+  }
+
+  Review(review.directory, review.brief, day).panels.first() is not none
 }
 
 // Keeps only the declarations whose ties will never lapse.
