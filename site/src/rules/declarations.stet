@@ -29,7 +29,17 @@ pub fn Declaration.people(self) -> List<PersonId> {
   }
 }
 
+pub spec fn is_recorded(directory: Directory, declared: Declaration) -> Bool {
+  match declared {
+    :employer(job) => directory.jobs.has(job)
+    :joint_work(work) => directory.joint_work.has(work)
+    :mentoring(pair) => directory.mentorships.has(pair)
+  }
+}
+
 pub fn all(directory: Directory) -> List<Declaration> {
+  claim every declared: Declaration { result.has(declared) == is_recorded(directory, declared) }
+
   directory.jobs.map(job => Declaration.employer(job))
     + directory.joint_work.map(work => Declaration.joint_work(work))
     + directory.mentorships.map(pair => Declaration.mentoring(pair))

@@ -2,6 +2,10 @@
 import json
 import ./declarations { Declaration }
 import ./directory { Directory }
+import ./soundness {
+  changes_make_sense, companies_have_one_spelling, declarations_make_sense,
+  each_sale_joins_two_groups, is_sound, makes_sense, people_have_own_names,
+}
 import ./spelling
 import ./takeovers { Takeover, owner_on }
 import ./workspace { Workspace }
@@ -22,26 +26,34 @@ pub table Problem       | message: Str {
 }
 
 pub fn find(workspace: Workspace) -> Problem? {
-  directory = workspace.directory
-  if in_names(directory) is some(problem) { return problem }
-  if in_takeovers(directory.takeovers) is some(problem) { return problem }
-  for declared in declarations.all(directory) {
-    if in_declaration(directory, declared) is some(problem) { return problem }
-  }
+  claim (result is none) == is_sound(workspace)
 
+  directory = workspace.directory
+  if in_people(directory) is some(problem) { return problem }
+  if in_companies(directory) is some(problem) { return problem }
+  if in_takeovers(directory.takeovers) is some(problem) { return problem }
+  if in_declarations(directory) is some(problem) { return problem }
   in_changes(workspace)
 }
 
 // This is strict, since a misspelled field that was skipped would take its ties with it.
 pub fn read_workspace(text: Str) -> Workspace? {
+  claim if result is some(workspace) { is_sound(workspace) }
+
   workspace = json.decode_strict<Workspace>(text) catch _ { return none }
   if find(workspace) is none { workspace } else { none }
 }
 
-fn in_names(directory: Directory) -> Problem? {
+fn in_people(directory: Directory) -> Problem? {
+  claim (result is none) == people_have_own_names(directory)
+
   people = directory.people.values().map(person => spelling.key_of(person.name))
   if people.any(name => name.is_empty()) { return :nameless_person }
-  if Set.of(people).size < people.size { return :name_taken }
+  if Set.of(people).size < people.size { :name_taken } else { none }
+}
+
+fn in_companies(directory: Directory) -> Problem? {
+  claim (result is none) == companies_have_one_spelling(directory)
 
   companies = spelling.companies(directory).map(name => spelling.key_of(name))
   if companies.any(name => name.is_empty()) { return :nameless_company }
@@ -49,6 +61,8 @@ fn in_names(directory: Directory) -> Problem? {
 }
 
 fn in_takeovers(takeovers: [Takeover]) -> Problem? {
+  claim (result is none) == each_sale_joins_two_groups(takeovers)
+
   last_day = try takeovers.map(it => it.date).max()
   for at, sale in takeovers {
     earlier = takeovers[..at]
@@ -62,7 +76,19 @@ fn in_takeovers(takeovers: [Takeover]) -> Problem? {
   none
 }
 
+fn in_declarations(directory: Directory) -> Problem? {
+  claim (result is none) == declarations_make_sense(directory)
+
+  for declared in declarations.all(directory) {
+    if in_declaration(directory, declared) is some(problem) { return problem }
+  }
+
+  none
+}
+
 fn in_declaration(directory: Directory, declared: Declaration) -> Problem? {
+  claim (result is none) == makes_sense(declared, directory)
+
   people = declared.people()
   if declared is :joint_work(work) and work.title.is_blank() { return :untitled_work }
   if declared.kind() != :employer and (people.size < 2 or repeats(people)) {
@@ -73,6 +99,8 @@ fn in_declaration(directory: Directory, declared: Declaration) -> Problem? {
 }
 
 fn in_changes(workspace: Workspace) -> Problem? {
+  claim (result is none) == changes_make_sense(workspace.changes, workspace.directory)
+
   (changes, people) = (workspace.changes, workspace.directory.people)
   if changes.is_empty() or repeats(changes.map(change => change.id)) { return :muddled_changes }
   for change in changes {
@@ -88,4 +116,8 @@ fn in_changes(workspace: Workspace) -> Problem? {
   none
 }
 
-fn repeats(numbers: [Int]) -> Bool { Set.of(numbers).size < numbers.size }
+fn repeats(numbers: [Int]) -> Bool {
+  claim result == not numbers.all_distinct(it => it)
+
+  Set.of(numbers).size < numbers.size
+}

@@ -9,10 +9,27 @@ pub fn tidy(typed: Str) -> Text {
 
 pub fn key_of(name: Str) -> Text { unicode.name_key(tidy(name)) }
 
+pub spec fn names_company(directory: Directory, name: Str) -> Bool {
+  (any job in directory.jobs { job.employer == name })
+    or any sale in directory.takeovers { sale.bought == name or sale.buyer == name }
+}
+
 pub fn companies(directory: Directory) -> List<Text> {
+  claim every name: Text { result.has(name) == names_company(directory, name) }
+  claim result.all_distinct(name => name)
+
   var found = Set<Text>()
-  for job in directory.jobs { found.add(job.employer) }
-  for takeover in directory.takeovers {
+  for at, job in directory.jobs {
+    invariant every name: Text { found.has(name) == any it in directory.jobs[..at] { it.employer == name } }
+    found.add(job.employer)
+  }
+
+  spec employers = found
+  for at, takeover in directory.takeovers {
+    invariant every name: Text {
+      found.has(name) == (employers.has(name) or any it in directory.takeovers[..at] { it.bought == name or it.buyer == name })
+    }
+
     found.add(takeover.bought)
     found.add(takeover.buyer)
   }
@@ -22,5 +39,13 @@ pub fn companies(directory: Directory) -> List<Text> {
 
 // The directory's own spelling, if it already has this company.
 pub fn company(directory: Directory, typed: Str) -> Text {
+  claim if any name: Text {
+    names_company(directory, name) and key_of(name) == key_of(typed)
+  } {
+    names_company(directory, result) and key_of(result) == key_of(typed)
+  } else {
+    result == tidy(typed)
+  }
+
   companies(directory).first_where(name => key_of(name) == key_of(typed)) else tidy(typed)
 }
