@@ -1,7 +1,11 @@
 // The ways to edit the directory. Each is tried on a copy, which is kept only if it has no problem.
-import ./declarations { Declaration }
-import ./directory { Directory, Job, Person, PersonId, Policy }
+import ./declarations { Declaration, is_recorded }
+import ./directory { Directory, Job, JointWork, Person, PersonId, Policy }
+import ./edit_rule {
+  is_as_typed, is_carried_out, is_forgotten, is_left_without, is_replaced, is_without, others_stay,
+}
 import ./problems { Problem }
+import ./soundness { is_sound }
 import ./spelling
 import ./takeovers { Takeover }
 import ./workspace { Workspace }
@@ -20,6 +24,9 @@ pub type Edit =
 // Returns the reason if the edit is refused.
 pub fn apply(edit workspace: Workspace, wanted: Edit) -> Problem? {
   claim result is none or identical(workspace, old workspace)
+  claim if result is none {
+    is_carried_out(old workspace, wanted, workspace) and is_sound(workspace)
+  }
 
   if is_stale(workspace.directory, wanted) { return :changed_elsewhere }
   var draft = copy workspace
@@ -38,6 +45,8 @@ fn is_stale(directory: Directory, wanted: Edit) -> Bool {
 }
 
 fn make(edit workspace: Workspace, wanted: Edit) {
+  claim is_carried_out(old workspace, wanted, workspace)
+
   edit directory = workspace.directory
   match wanted {
     :add_person(person) => directory.people[unused_id(directory)] = person
@@ -64,6 +73,8 @@ fn make(edit workspace: Workspace, wanted: Edit) {
 
 // An id can be used again, since nothing that names a person outlasts them.
 fn unused_id(directory: Directory) -> PersonId {
+  claim not directory.people.has(result)
+
   var id = 0
   while directory.people.has(id) { id += 1 }
 
@@ -72,29 +83,62 @@ fn unused_id(directory: Directory) -> PersonId {
 
 // The others on a piece of joint work stay tied to each other.
 fn forget(edit directory: Directory, id: PersonId) {
+  claim is_forgotten(old directory, id, directory)
+  claim not directory.people.has(id) and others_stay(old directory, id, directory)
+  claim directory.takeovers == old directory.takeovers and directory.policy == old directory.policy
+
   directory.people.retain((other, _) => other != id)
   directory.jobs.retain(job => job.person != id)
   directory.mentorships.retain(pair => pair.mentor != id and pair.mentee != id)
-  for edit work in directory.joint_work { work.members.retain(member => member != id) }
-  directory.joint_work.retain(work => work.members.size >= 2)
+  directory.joint_work = work_without(directory.joint_work, id)
+}
+
+fn work_without(joint_work: [JointWork], id: PersonId) -> List<JointWork> {
+  claim is_left_without(joint_work, id, result)
+
+  rest = joint_work.map(work => JointWork { ..work, members: work.members.filter(it => it != id) })
+  prove every at, work in joint_work { is_without(work, id, rest[at]) }
+  rest.filter(work => work.members.size >= 2)
 }
 
 // Declaring the same thing twice records it once.
-fn declare(edit directory: Directory, declared: Declaration) {
+fn declare(edit directory: Directory, typed: Declaration) {
+  claim is_replaced(old directory, none, typed, directory)
+  claim differ_only_in_declarations(old directory, directory)
+
+  declared = respelled(directory, typed)
   match declared {
-    :employer(typed) => {
-      job = Job { ..typed, employer: spelling.company(directory, typed.employer) }
-      if not directory.jobs.has(job) { directory.jobs.push(job) }
-    }
+    :employer(job) => if not directory.jobs.has(job) { directory.jobs.push(job) }
     :joint_work(work) => if not directory.joint_work.has(work) { directory.joint_work.push(work) }
     :mentoring(pair) => if not directory.mentorships.has(pair) { directory.mentorships.push(pair) }
   }
+
+  prove every it: Declaration {
+    is_recorded(directory, it) == (it == declared or is_recorded(old directory, it))
+  }
+}
+
+fn respelled(directory: Directory, typed: Declaration) -> Declaration {
+  claim is_as_typed(result, typed)
+
+  :employer(job) = typed else return typed
+  :employer(Job { ..job, employer: spelling.company(directory, job.employer) })
 }
 
 fn withdraw(edit directory: Directory, declared: Declaration) {
+  claim every it: Declaration {
+    is_recorded(directory, it) == (is_recorded(old directory, it) and it != declared)
+  }
+
+  claim differ_only_in_declarations(old directory, directory)
+
   match declared {
     :employer(job) => directory.jobs.retain(it => it != job)
     :joint_work(work) => directory.joint_work.retain(it => it != work)
     :mentoring(pair) => directory.mentorships.retain(it => it != pair)
   }
+}
+
+spec fn differ_only_in_declarations(was: Directory, now: Directory) -> Bool {
+  identical(now.people, was.people) and now.takeovers == was.takeovers and now.policy == was.policy
 }

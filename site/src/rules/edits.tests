@@ -1,6 +1,6 @@
 import ../sample { Cast, sample_workspace }
 import ./directory { Mentorship }
-import ./period { date, since }
+import ./period { between, date, since }
 
 fn outcome(wanted: Edit) -> Problem? {
   var workspace = copy sample_workspace
@@ -54,4 +54,49 @@ test "someone who is removed leaves nothing behind, but their partners stay tied
   expect declarations.naming(workspace.directory, Cast.hana.id()).is_empty()
   expect workspace.changes[0].picks.is_empty()
   expect workspace.directory.joint_work[1].members == [Cast.dmitri.id(), Cast.uma.id()]
+}
+
+// The sample's directory after these edits, each of which has to be accepted.
+fn after(wanted: [Edit]) -> Directory {
+  var workspace = copy sample_workspace
+  for each_edit in wanted { expect apply(edit workspace, each_edit) is none }
+  workspace.directory
+}
+
+test "withdrawing a declaration leaves those that resemble it" {
+  (amara, priya, uma) = (Cast.amara.id(), Cast.priya.id(), Cast.uma.id())
+  period = between("2010-01-01", "2011-12-31")
+  sample = sample_workspace.directory
+  lookalikes: List<Declaration> = [
+    :employer(Job { person: amara, employer: "Halcyon Cloud", period }),
+    :employer(Job { ..sample.jobs[1], person: uma }),
+    :employer(Job { ..sample.jobs[1], employer: "Pinewright" }),
+    :joint_work(JointWork { ..sample.joint_work[0], period }),
+    :joint_work(JointWork { ..sample.joint_work[0], members: [amara, uma] }),
+    :joint_work(JointWork { ..sample.joint_work[0], title: "Another rollout" }),
+    :mentoring(Mentorship { mentor: priya, mentee: amara, period }),
+    :mentoring(Mentorship { ..sample.mentorships[0], mentee: uma }),
+    :mentoring(Mentorship { ..sample.mentorships[0], mentor: uma }),
+  ]
+  for declared in lookalikes {
+    expect declarations.all(after([:declare(declared)])).has(declared)
+    expect after([:declare(declared), :withdraw(declared)]) == sample
+  }
+}
+
+test "removing a takeover leaves the buyer's others" {
+  second = Takeover { bought: "Pinewright", buyer: "Halcyon Cloud", date: date("2025-06-02") }
+  expect after([:add_takeover(second), :remove_takeover(second)]) == sample_workspace.directory
+}
+
+test "a mentor can be removed, and so can a mentee" {
+  (gone, mentors_left) = each((Cast.priya, 4), (Cast.saoirse, 5))
+  directory = after([:remove_person(gone.id())])
+  expect directory.mentorships.size == mentors_left and directory.people.size == 23
+}
+
+test "a newcomer takes nobody's place, and inherits nothing from someone who has left" {
+  directory = after([:remove_person(Cast.noor.id()), :add_person(Person { name: "Ada" })])
+  expect directory.people.size == 24 and directory.name(Cast.noor.id()) == "Ada"
+  expect declarations.naming(directory, Cast.noor.id()).is_empty()
 }

@@ -54,8 +54,12 @@ pub spec fn declarations_make_sense(directory: Directory) -> Bool {
 pub spec fn makes_sense(declared: Declaration, directory: Directory) -> Bool {
   match declared {
     :employer(job) => directory.people.has(job.person)
-    :joint_work(work) => not work.title.is_blank() and work.members.size >= 2 and are_listed_once(work.members, directory)
-    :mentoring(pair) => pair.mentor != pair.mentee and directory.people.has(pair.mentor) and directory.people.has(pair.mentee)
+    :joint_work(work) => not work.title.is_blank()
+      and work.members.size >= 2
+      and are_listed_once(work.members, directory)
+    :mentoring(pair) => pair.mentor != pair.mentee
+      and directory.people.has(pair.mentor)
+      and directory.people.has(pair.mentee)
   }
 }
 

@@ -20,14 +20,19 @@ pub fn companies(directory: Directory) -> List<Text> {
 
   var found = Set<Text>()
   for at, job in directory.jobs {
-    invariant every name: Text { found.has(name) == any it in directory.jobs[..at] { it.employer == name } }
+    invariant every name: Text {
+      found.has(name) == any it in directory.jobs[..at] { it.employer == name }
+    }
+
     found.add(job.employer)
   }
 
   spec employers = found
   for at, takeover in directory.takeovers {
     invariant every name: Text {
-      found.has(name) == (employers.has(name) or any it in directory.takeovers[..at] { it.bought == name or it.buyer == name })
+      found.has(name)
+        == (employers.has(name)
+          or any it in directory.takeovers[..at] { it.bought == name or it.buyer == name })
     }
 
     found.add(takeover.bought)

@@ -1,0 +1,118 @@
+// What each edit does, and what it leaves alone. None of this runs: edits.stet is proved to agree.
+import ./changes { Change }
+import ./conflict_rule { are_in_conflict, shared_an_employer, shared_mentoring, shared_work }
+import ./declarations { Declaration, is_recorded }
+import ./directory { Directory, JointWork, PersonId }
+import ./edits { Edit }
+import ./spelling { key_of, tidy }
+import ./takeovers { Takeover }
+import ./workspace { Workspace }
+
+// The edit was made, and nothing else has changed.
+pub spec fn is_carried_out(was: Workspace, wanted: Edit, now: Workspace) -> Bool {
+  people_follow(was.directory, wanted, now.directory)
+    and declarations_follow(was.directory, wanted, now.directory)
+    and takeovers_follow(was.directory.takeovers, wanted, now.directory.takeovers)
+    and now.directory.policy
+      == (if wanted is :set_policy(policy) { policy } else { was.directory.policy })
+    and changes_follow(was.changes, wanted, now.changes)
+    and now.open_id == was.open_id
+}
+
+pub spec fn people_follow(was: Directory, wanted: Edit, now: Directory) -> Bool {
+  match wanted {
+    :add_person(person) => any id: PersonId {
+      not was.people.has(id) and now.people.get(id) == person and others_stay(was, id, now)
+    }
+    :update_person(id, person) => now.people.get(id) == person and others_stay(was, id, now)
+    :remove_person(id) => not now.people.has(id) and others_stay(was, id, now)
+    else => identical(now.people, was.people)
+  }
+}
+
+pub spec fn others_stay(was: Directory, id: PersonId, now: Directory) -> Bool {
+  every other: PersonId {
+    other == id or now.people.get(other) == was.people.get(other)
+  }
+}
+
+pub spec fn declarations_follow(was: Directory, wanted: Edit, now: Directory) -> Bool {
+  match wanted {
+    :declare(typed) => is_replaced(was, none, typed, now)
+    :correct(wrong, typed) => is_replaced(was, wrong, typed, now)
+    :withdraw(wrong) => every it: Declaration {
+      is_recorded(now, it) == (is_recorded(was, it) and it != wrong)
+    }
+    :remove_person(id) => is_forgotten(was, id, now)
+    else => now.jobs == was.jobs
+      and now.joint_work == was.joint_work
+      and now.mentorships == was.mentorships
+  }
+}
+
+pub spec fn is_replaced(
+  was: Directory,
+  wrong: Declaration?,
+  typed: Declaration,
+  now: Directory,
+) -> Bool {
+  any added: Declaration {
+    is_as_typed(added, typed) and every it: Declaration {
+      is_recorded(now, it) == (it == added or (is_recorded(was, it) and wrong != it))
+    }
+  }
+}
+
+// Only the spelling of a company may differ.
+pub spec fn is_as_typed(added: Declaration, typed: Declaration) -> Bool {
+  (:employer(job), :employer(entered)) = (added, typed) else return added == typed
+  job.person == entered.person
+    and job.period == entered.period
+    and is_spelling_of(job.employer, entered.employer)
+}
+
+pub spec fn is_spelling_of(name: Str, typed: Str) -> Bool {
+  name == tidy(typed) or key_of(name) == key_of(typed)
+}
+
+pub spec fn is_forgotten(was: Directory, id: PersonId, now: Directory) -> Bool {
+  now.jobs == was.jobs.filter(job => job.person != id)
+    and now.mentorships == was.mentorships.filter(pair => pair.mentor != id and pair.mentee != id)
+    and is_left_without(was.joint_work, id, now.joint_work)
+}
+
+// A piece of work stays for as long as two people are left on it.
+pub spec fn is_left_without(was: [JointWork], id: PersonId, now: [JointWork]) -> Bool {
+  (every work in was {
+    work.members.count(member => member != id) < 2 or any kept in now { is_without(work, id, kept) }
+  })
+    and every kept in now {
+      kept.members.size >= 2 and any work in was { is_without(work, id, kept) }
+    }
+}
+
+pub spec fn is_without(work: JointWork, id: PersonId, kept: JointWork) -> Bool {
+  kept.title == work.title
+    and kept.period == work.period
+    and kept.members == work.members.filter(member => member != id)
+}
+
+pub spec fn takeovers_follow(was: [Takeover], wanted: Edit, now: [Takeover]) -> Bool {
+  match wanted {
+    :add_takeover(typed) => now.size == was.size + 1
+      and now[..was.size] == was
+      and now[was.size].date == typed.date
+      and is_spelling_of(now[was.size].bought, typed.bought)
+      and is_spelling_of(now[was.size].buyer, typed.buyer)
+    :remove_takeover(wrong) => now == was.filter(sale => sale != wrong)
+    else => now == was
+  }
+}
+
+pub spec fn changes_follow(was: [Change], wanted: Edit, now: [Change]) -> Bool {
+  :remove_person(id) = wanted else return now == was
+  now.size == was.size and every at, change in was {
+    now[at].picks == change.picks.filter(pick => pick != id)
+      and now[at] == Change { ..change, picks: now[at].picks }
+  }
+}
