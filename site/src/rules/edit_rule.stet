@@ -1,6 +1,5 @@
 // What each edit does, and what it leaves alone. None of this runs: edits.stet is proved to agree.
 import ./changes { Change }
-import ./conflict_rule { are_in_conflict, shared_an_employer, shared_mentoring, shared_work }
 import ./declarations { Declaration, is_recorded }
 import ./directory { Directory, JointWork, PersonId }
 import ./edits { Edit }

@@ -4,7 +4,9 @@ import ./directory { Directory, Job, JointWork, Person, PersonId, Policy }
 import ./edit_rule {
   is_as_typed, is_carried_out, is_forgotten, is_left_without, is_replaced, is_without, others_stay,
 }
+import ./kept_ties { edits_keep_other_conflicts, keeps_other_conflicts }
 import ./problems { Problem }
+import ./removals { must_be_accepted, removals_keep_it_sound }
 import ./soundness { is_sound }
 import ./spelling
 import ./takeovers { Takeover }
@@ -28,10 +30,15 @@ pub fn apply(edit workspace: Workspace, wanted: Edit) -> Problem? {
     is_carried_out(old workspace, wanted, workspace) and is_sound(workspace)
   }
 
+  claim keeps_other_conflicts((old workspace).directory, wanted, workspace.directory)
+  claim if is_sound(old workspace) and must_be_accepted(old workspace, wanted) { result is none }
+
   if is_stale(workspace.directory, wanted) { return :changed_elsewhere }
   var draft = copy workspace
   make(edit draft, wanted)
+  proof removals_keep_it_sound(workspace, wanted, draft)
   if problems.find(draft) is some(problem) { return problem }
+  proof edits_keep_other_conflicts(workspace, wanted, draft)
   workspace = draft
   none
 }

@@ -1,3 +1,5 @@
+import json
+import random
 import ../sample { Cast, sample_workspace }
 import ./directory { Mentorship }
 import ./period { between, date, since }
@@ -99,4 +101,46 @@ test "a newcomer takes nobody's place, and inherits nothing from someone who has
   directory = after([:remove_person(Cast.noor.id()), :add_person(Person { name: "Ada" })])
   expect directory.people.size == 24 and directory.name(Cast.noor.id()) == "Ada"
   expect declarations.naming(directory, Cast.noor.id()).is_empty()
+}
+
+fn one_of<T: Copy>(edit rng: random.Rng, choices: [T]) -> T { choices[rng.below(choices.size)] }
+
+// None of these has anything wrong with it. The sample always has some of each thing left to
+// remove.
+fn fair_edit(edit rng: random.Rng, workspace: Workspace, step: Int) -> Edit {
+  directory = workspace.directory
+  authors = workspace.changes.flat_map(change => change.brief.authors)
+  id = one_of(edit rng, directory.people.keys().filter(it => not authors.has(it)))
+  author = one_of(edit rng, authors)
+  company = one_of(edit rng, spelling.companies(directory)).upper_ascii()
+  period = since("2026-01-01")
+  declared: Declaration = match rng.below(3) {
+    0 => :employer(Job { person: id, employer: " {company}", period })
+    1 => :joint_work(JointWork { title: "“Audit” \\ {step}", members: [id, author], period })
+    else => :mentoring(Mentorship { mentor: id, mentee: author, period })
+  }
+
+  recorded = one_of(edit rng, declarations.all(directory))
+  match rng.below(9) {
+    0 => :add_person(Person { name: "Zoë {step}", subjects: [:privacy] })
+    1 => :update_person(id, Person { ..directory.people[id], is_available: false })
+    2 => :remove_person(id)
+    3 => :declare(declared)
+    4 => :correct(recorded, declared)
+    5 => :withdraw(recorded)
+    6 if not directory.takeovers.is_empty() =>
+      :remove_takeover(one_of(edit rng, directory.takeovers))
+    7 => :set_policy(Policy { mentoring: rng.below(1201) })
+    else => sale("Startup {step}", company)
+  }
+}
+
+test "fair edits are accepted in any order, and what they leave can be read back" (seed: u32) {
+  var rng = random.new(seed), workspace = copy sample_workspace
+  for step in 0..12 {
+    wanted = fair_edit(edit rng, workspace, step)
+    expect apply(edit workspace, wanted) is none
+  }
+
+  expect problems.read_workspace(json.encode(workspace)) == workspace
 }

@@ -1,0 +1,36 @@
+// Edits that mustn't be refused, since all that they do is take something away. None of this runs.
+import ./declarations { Declaration, is_recorded }
+import ./edit_rule { is_carried_out }
+import ./edits { Edit }
+import ./soundness {
+  changes_make_sense, companies_have_one_spelling, declarations_make_sense, is_sound, makes_sense,
+  people_have_own_names,
+}
+import ./spelling { names_company }
+import ./workspace { Workspace }
+
+pub spec fn must_be_accepted(workspace: Workspace, wanted: Edit) -> Bool {
+  match wanted {
+    :withdraw(declared) => is_recorded(workspace.directory, declared)
+    :remove_person(id) => every change in workspace.changes { not change.brief.authors.has(id) }
+    else => false
+  }
+}
+
+pub proof fn removals_keep_it_sound(was: Workspace, wanted: Edit, now: Workspace) {
+  require is_carried_out(was, wanted, now)
+  claim if is_sound(was) and must_be_accepted(was, wanted) { is_sound(now) }
+
+  if is_sound(was) and must_be_accepted(was, wanted) {
+    prove people_have_own_names(now.directory)
+    prove every job in now.directory.jobs {
+      is_recorded(now.directory, :employer(job)) and was.directory.jobs.has(job)
+    }
+
+    prove companies_have_one_spelling(now.directory)
+    prove every work in was.directory.joint_work { makes_sense(:joint_work(work), was.directory) }
+    prove every work in now.directory.joint_work { makes_sense(:joint_work(work), now.directory) }
+    prove declarations_make_sense(now.directory)
+    prove changes_make_sense(now.changes, now.directory)
+  }
+}
