@@ -2,12 +2,13 @@
 import locale
 import storage
 import time { Date }
-import ./rules/changes { Change, with_picks }
+import ./rules/changes { Change }
 import ./rules/directory { PersonId }
 import ./rules/edits { Edit }
 import ./rules/panels { Brief }
 import ./rules/problems { Problem }
 import ./rules/review { Review }
+import ./rules/sitting { Sitting }
 import ./rules/workspace { Workspace }
 import ./sample { sample_workspace }
 
@@ -31,12 +32,13 @@ task follow_the_calendar {
 pub live directory = @saved.value.directory
 pub live changes = @saved.value.changes
 pub live change = @saved.value.open_change() else Change { id: 0 }
-pub live review_day = @change.review_date else @today
+pub live review_day = @change.review_day(@today)
 
 // The search has live values of its own, so that a pick or a new title doesn't run it again.
 live brief = @change.brief
 pub live before_picks = Review(@directory, @brief, @review_day)
-pub live review = with_picks(@before_picks, @change.picks)
+pub live sitting = Sitting(@workspace, @today, @before_picks)
+pub live review = @sitting.review
 
 pub live is_ready = @brief.is_ready(@directory)
 

@@ -2,24 +2,17 @@
 import ./rules/directory { PersonId }
 import ./rules/near_misses { near_misses }
 import ./rules/review { Review }
+import ./rules/sitting { ClearedPanel }
 import ./wording
 
 // The notes are on what was found between two people, and why it doesn't count.
 pub data Clearance { key pair: Text, notes: List<Text> }
 
-// There's one for each reviewer with each author, and one for each pair of reviewers.
-pub fn clearances(review: Review) -> List<Clearance> {
-  var found = List<Clearance>()
-  for at, id in review.seated {
-    for other in copy review.brief.authors + review.seated[at + 1..] {
-      found.push(Clearance {
-        pair: wording.names(review.directory, [id, other]),
-        notes: notes(review, id, other),
-      })
-    }
-  }
-
-  found
+pub fn clearances(panel: ClearedPanel) -> List<Clearance> {
+  panel.pairs().map(((a, b)) => Clearance {
+    pair: wording.names(panel.review.directory, [a, b]),
+    notes: notes(panel.review, a, b),
+  })
 }
 
 fn notes(review: Review, a: PersonId, b: PersonId) -> List<Text> {
@@ -36,14 +29,15 @@ pub fn duty(review: Review, id: PersonId) -> Text {
   if known.is_empty() { "sits as a generalist" } else { "covers {wording.subjects(known)}" }
 }
 
-pub fn as_text(review: Review, title: Str) -> Text {
+pub fn as_text(panel: ClearedPanel) -> Text {
+  review = panel.review
   directory = review.directory
-  var text = "Review panel for “{title}”\n"
+  var text = "Review panel for “{panel.title}”\n"
   text += "Written by {wording.names(directory, review.brief.authors)}\n\nReviewers\n"
   for id in review.seated { text += "- {directory.name(id)} {duty(review, id)}\n" }
 
   text += "\nDeclared ties, as of {wording.day(review.today)}\n"
-  for clearance in clearances(review) {
+  for clearance in clearances(panel) {
     text += "- {clearance.pair}: no conflict.\n"
     for note in clearance.notes { text += "  {note}\n" }
   }

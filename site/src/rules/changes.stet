@@ -2,8 +2,8 @@
 import json { Json }
 import time { Date }
 import ./directory { Directory, PersonId }
-import ./panels { Brief }
-import ./review { Review }
+import ./panels { Brief, Panel, is_panel }
+import ./review { Review, has_all }
 
 pub data Change is Json {
   key id: Int,
@@ -18,10 +18,63 @@ pub fn Change.name(self) -> Text {
   if @title.is_blank() { "Untitled change" } else { @title.trim() }
 }
 
+pub fn Change.review_day(self, today: Date) -> Date { @review_date else today }
+
 // Saved picks are never trusted, since anything may have changed after they were made. Each is made
 // again in its turn, and any that would no longer be offered is left out.
 pub fn with_picks(take review: Review, picks: [PersonId]) -> Review {
-  for id in picks { _ = review.seat(id) }
+  claim identical(result.directory, (old review).directory)
+  claim result.brief == (old review).brief and result.today == (old review).today
+  claim result.seated
+    == kept_picks(result.directory, result.brief, result.today, (old review).seated, picks)
+
+  spec start = review
+  for at, id in picks {
+    invariant identical(review.directory, start.directory)
+    invariant review.brief == start.brief and review.today == start.today
+    invariant review.seated
+      == kept_picks(start.directory, start.brief, start.today, start.seated, picks[..at])
+
+    _ = review.seat(id)
+  }
 
   review
+}
+
+// A pick is kept if some complete, conflict-free panel has them and all who were kept before them.
+pub spec fn kept_picks(
+  directory: Directory,
+  brief: Brief,
+  day: Date,
+  seated: [PersonId],
+  picks: [PersonId],
+) -> [PersonId] {
+  // Nobody is seated whom the secretary didn't pick.
+  claim every id in result { seated.has(id) or picks.has(id) }
+
+  last = picks.last() else return seated
+  kept = kept_picks(directory, brief, day, seated, picks[..picks.size - 1])
+  fits = any panel: Panel {
+    is_panel(directory, brief, day, panel) and panel.has(last) and has_all(panel, kept)
+  }
+
+  if fits and not kept.has(last) { kept + [last] } else { kept }
+}
+
+// Nor is a sound choice ever lost, whether it's a whole panel or a part of one.
+pub proof fn sound_picks_are_all_kept(
+  directory: Directory,
+  brief: Brief,
+  day: Date,
+  picks: [PersonId],
+  panel: Panel,
+) {
+  require is_panel(directory, brief, day, panel)
+    and has_all(panel, picks)
+    and picks.all_distinct(id => id)
+  claim kept_picks(directory, brief, day, [], picks) == picks
+
+  if picks.size > 0 {
+    sound_picks_are_all_kept(directory, brief, day, picks[..picks.size - 1], panel)
+  }
 }

@@ -40,8 +40,8 @@ pub type Review {
     every earlier in 0..later { @seated[earlier] != @seated[later] }
   }
 
-spec fn has_all(panel: Panel, people: [PersonId]) -> Bool {
-  every id in people { panel.has(id) }
+pub spec fn has_all(panel: Panel, people: [PersonId]) -> Bool {
+  every id in people { id == panel.first or id == panel.second or id == panel.third }
 }
 
 // Whether some complete, conflict-free panel has this person and all who are seated.

@@ -6,6 +6,12 @@ import ./directory { Directory }
 pub data Workspace is Json { directory: Directory, changes: List<Change>, open_id: Int = 0 }
 
 pub fn Workspace.open_change(self) -> Change? {
+  claim (result is none) == @changes.is_empty()
+  claim if result is some(open) {
+    @changes.has(open)
+      and (open.id == @open_id or every change in @changes { change.id != @open_id })
+  }
+
   if @changes.first_where(change => change.id == @open_id) is some(open) { return open }
   @changes.first()
 }

@@ -15,7 +15,7 @@ pub view Finder() {
       if desk.is_ready {
         <SetAside/>
         if desk.review.panels.is_empty() { <Impasse/> }
-        if desk.review.is_complete() { <Record/> }
+        if desk.sitting.cleared_panel() is some(panel) { <Record panel={panel}/> }
         <Offered/>
         <RuledOut/>
       } else {

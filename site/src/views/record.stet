@@ -1,24 +1,25 @@
 import browser
 import icons { Icon }
 import widgets/toasts
-import ../desk
 import ../minutes
+import ../rules/sitting { ClearedPanel }
 import ../wording
 
-live text = minutes.as_text(desk.review, desk.change.name())
-
-action copy_text() {
+action copy_text(text: Text) {
   skip if running
 
-  if await Clipboard.write(@text) {
+  if await Clipboard.write(text) {
     toasts.show("Copied for the minutes.", kind: :success)
   } else {
     toasts.show("This browser wouldn’t copy it. Try Download.", kind: :error)
   }
 }
 
-pub view Record() {
-  live clearances = minutes.clearances(desk.review)
+pub view Record(panel: ClearedPanel) {
+  live clearances = minutes.clearances(panel)
+  live text = minutes.as_text(panel)
+
+  review = panel.review
 
   <section class="paper record" aria-labelledby="record">
     <header class="row">
@@ -26,14 +27,14 @@ pub view Record() {
       <button class="ghost end" on.click={Files.download(File([@text], "review-panel.txt"))}>
         "Download"
       </button>
-      <button class="primary" on.click={copy_text()}>"Copy for the minutes"</button>
+      <button class="primary" on.click={copy_text(@text)}>"Copy for the minutes"</button>
     </header>
     <ul class="duties">
-      for id in desk.review.seated {
-        <li><b>{desk.directory.name(id)}</b>" {minutes.duty(desk.review, id)}"</li>
+      for id in review.seated {
+        <li><b>{review.directory.name(id)}</b>" {minutes.duty(review, id)}"</li>
       }
     </ul>
-    <h3>"{@clearances.size} pairs cleared, as of {wording.day(desk.review_day)}"</h3>
+    <h3>"{@clearances.size} pairs cleared, as of {wording.day(review.today)}"</h3>
     <dl>
       for clearance in @clearances {
         <div>
@@ -44,6 +45,6 @@ pub view Record() {
         </div>
       }
     </dl>
-    <small class="muted">{wording.lapse_periods(desk.directory.policy)}</small>
+    <small class="muted">{wording.lapse_periods(review.directory.policy)}</small>
   </section>
 }

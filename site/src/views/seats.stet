@@ -6,18 +6,12 @@ import ../rules/panels { panel_size }
 import ../wording
 import ./parts { Name }
 
-live summary = if desk.review.is_complete() {
-  "Complete, with no conflicts"
-} else if not desk.is_ready {
-  "Waiting for the change"
-} else {
-  desk.review.panels.size.with_noun("possible panel", "possible panels")
-}
-
 pub view Seats() {
   <header>
     <h2>"The panel"</h2>
-    <p id="summary" role="status" class.idle={desk.review.panels.is_empty()}>{@summary}</p>
+    <p id="summary" role="status" class.idle={desk.review.panels.is_empty()}>
+      {desk.sitting.summary()}
+    </p>
     if not desk.review.seated.is_empty() {
       <button class="link" on.click={desk.keep_picks([])}>"Start over"</button>
     }

@@ -1,0 +1,122 @@
+// The open change with its picks seated. The page's verdict on a panel comes from here.
+import time { Date }
+import ./changes { Change, kept_picks, with_picks }
+import ./conflict_rule { are_in_conflict }
+import ./directory { Directory, PersonId }
+import ./panels { Brief, Panel, is_panel, may_review }
+import ./review { Review, three_seats_make_a_panel }
+import ./workspace { Workspace }
+
+pub type Sitting { pub readonly change: Change, pub readonly review: Review }
+  claim @review.brief == @change.brief
+  claim @change.review_date is none or @change.review_date == @review.today
+  claim @review.seated
+    == kept_picks(@review.directory, @change.brief, @review.today, [], @change.picks)
+
+// `search` saves looking at every trio again after each pick. It's used only if it was made for
+// this very directory, brief and day, so a wrong one costs time and nothing else.
+pub fn Sitting.new(workspace: Workspace, today: Date, search: Review) -> Sitting {
+  claim workspace.changes.is_empty() or result.change == workspace.open_change()
+  claim result.review.directory == workspace.directory
+  claim result.review.today == (result.change.review_date else today)
+
+  change = workspace.open_change() else Change { id: 0 }
+  day = change.review_day(today)
+  fits = search.seated.is_empty()
+    and search.brief == change.brief
+    and search.today == day
+    and search.directory == workspace.directory
+  start = if fits { search } else { Review(workspace.directory, change.brief, day) }
+  Sitting { change, review: with_picks(start, change.picks) }
+}
+
+spec fn seats_a_panel(review: Review) -> Bool {
+  review.seated is [first, second, third]
+    and is_panel(review.directory, review.brief, review.today, Panel { first, second, third })
+}
+
+pub fn Sitting.summary(self) -> Text {
+  claim (result == "Complete, with no conflicts") == seats_a_panel(@review)
+
+  proof three_seats_make_a_panel(@review)
+  if @review.is_complete() { return "Complete, with no conflicts" }
+  if not @change.brief.is_ready(@review.directory) { return "Waiting for the change" }
+  @review.panels.size.with_noun("possible panel", "possible panels")
+}
+
+// The record for the minutes is made from one of these, and only a Sitting can give one.
+pub type ClearedPanel { pub readonly title: Text, pub readonly review: Review }
+  claim seats_a_panel(@review)
+
+pub fn Sitting.cleared_panel(self) -> ClearedPanel? {
+  claim (result is not none) == seats_a_panel(@review)
+  claim if result is some(panel) {
+    identical(panel.review, @review) and panel.title == @change.name()
+  }
+
+  proof three_seats_make_a_panel(@review)
+  if @review.is_complete() { ClearedPanel { title: @change.name(), review: @review } } else { none }
+}
+
+// The pairs that the record clears: each reviewer with each author, and with each later reviewer.
+pub fn ClearedPanel.pairs(self) -> List<(PersonId, PersonId)> {
+  claim every pair in result {
+    pair.0 != pair.1 and not are_in_conflict(@review.directory, pair.0, pair.1, @review.today)
+  }
+
+  claim every id in @review.seated {
+    every other in @review.brief.authors + @review.seated {
+      id == other or result.has((id, other)) or result.has((other, id))
+    }
+  }
+
+  [first, second, third] = @review.seated else panic("a cleared panel has three seats")
+  authors = @review.brief.authors
+  (authors + [second, third]).map(other => (first, other))
+    + (authors + [third]).map(other => (second, other))
+    + authors.map(other => (third, other))
+}
+
+// From what's saved to what the secretary is told, whatever search was passed in.
+pub proof fn only_a_panel_of_the_open_change_is_cleared(
+  workspace: Workspace,
+  today: Date,
+  search: Review,
+) {
+  claim if workspace.open_change() is some(change)
+      and Sitting(workspace, today, search) returns sitting
+      and (sitting.summary() == "Complete, with no conflicts"
+        or sitting.cleared_panel() is not none) {
+    sitting.review.seated is [first, second, third]
+      and sitting.review.seated.all(id => change.picks.has(id))
+      and is_panel(workspace.directory, change.brief, change.review_date else today, Panel {
+        first,
+        second,
+        third,
+      })
+  } by {
+    equal_directories_agree(Sitting(workspace, today, search).review.directory, workspace.directory)
+  }
+}
+
+// Two directories are equal even if they list their people in different orders.
+proof fn equal_directories_agree(one: Directory, other: Directory) {
+  require one == other
+  claim every brief: Brief {
+    every day: Date {
+      every panel: Panel {
+        is_panel(one, brief, day, panel) == is_panel(other, brief, day, panel)
+      }
+    }
+  } by {
+    prove every a: PersonId {
+      every b: PersonId {
+        are_in_conflict(one, a, b, day) == are_in_conflict(other, a, b, day)
+      }
+    }
+
+    prove every id: PersonId {
+      may_review(one, brief, day, id) == may_review(other, brief, day, id)
+    }
+  }
+}
