@@ -9,9 +9,9 @@ import ./period { Period, is_recent }
 import ./review { Review }
 import ./takeovers { Takeover }
 
-const people = 10
-const months = 24
-const subjects: List<Subject> = [:parsers, :privacy, :protocols]
+pub const people = 10
+pub const months = 24
+pub const subjects: List<Subject> = [:parsers, :privacy, :protocols]
 
 fn month_length(year: Int, month: Int) -> Int {
   is_leap = year % 4 == 0 and (year % 100 != 0 or year % 400 == 0)
@@ -31,7 +31,7 @@ fn day_after(day: Date) -> Date { day.plus_days(1) else panic("the calendar goes
 const calendar: List<Date> = day_in(0, 1).through(day_in(months + 14, 31))
 
 // Most are at a month's ends, where they meet each other and where months differ.
-fn random_day(edit rng: random.Rng, month: Int) -> Date {
+pub fn random_day(edit rng: random.Rng, month: Int) -> Date {
   day_in(month, [1, 2, 28, 29, 30, 31, 1 + rng.below(31)][rng.below(7)])
 }
 
@@ -43,7 +43,7 @@ fn random_period(edit rng: random.Rng) -> Period {
   Period { from, until: if rng.below(3) > 0 { until } else { none } }
 }
 
-fn random_directory(edit rng: random.Rng) -> Directory {
+pub fn random_directory(edit rng: random.Rng) -> Directory {
   var made = Directory {
     policy: Policy { employer: rng.below(6), joint_work: rng.below(6), mentoring: rng.below(6) },
   }
@@ -112,7 +112,7 @@ fn counting_days(lapse: Int, today: Date) -> List<Date> {
 }
 
 // Whether each person is tied to each other, as `tied[a][b]`.
-fn model_tied(directory: Directory, today: Date) -> List<List<Bool>> {
+pub fn model_tied(directory: Directory, today: Date) -> List<List<Bool>> {
   var groups = Set<List<Int>>()
   for day in counting_days(directory.policy.employer, today) {
     jobs = directory.jobs.filter(job => is_on(job.period, day))
@@ -144,7 +144,7 @@ fn model_tied(directory: Directory, today: Date) -> List<List<Bool>> {
   tied
 }
 
-fn model_panels(directory: Directory, brief: Brief, tied: List<List<Bool>>) -> List<List<Int>> {
+pub fn model_panels(directory: Directory, brief: Brief, tied: List<List<Bool>>) -> List<List<Int>> {
   var trios = List<List<Int>>()
   for a in 0..people {
     for b in a + 1..people {

@@ -1,0 +1,120 @@
+// No claim says what a view draws, or what the page passes to the rules. So this saves random
+// records, and compares the screen with the model after every pick.
+import json
+import random
+import test_tabs { BrowserTab, css }
+import ../rules/changes { Change }
+import ../rules/declarations
+import ../rules/directory { Directory }
+import ../rules/edits
+import ../rules/model { model_panels, model_tied, random_day, random_directory }
+import ../rules/panels { Brief }
+import ../rules/period { date }
+import ../rules/workspace { Workspace }
+import ./visits { offered, ruled_out, seated, summary, visit }
+
+with test_tabs
+
+const today = "2027-10-31"
+
+// What the model makes of the open change.
+data Expected {
+  directory: Directory,
+  brief: Brief,
+  tied: List<List<Bool>>,
+  panels: List<List<Int>>,
+  seated: List<Int> = [],
+}
+
+fn Expected.pick(edit self, id: Int) {
+  if @place(id) != "offered" { return }
+  @seated.push(id)
+  @panels.retain(panel => panel.has(id))
+}
+
+fn Expected.place(self, id: Int) -> Str {
+  person = @directory.people[id]
+  if @seated.has(id) { return "seated" }
+  if @panels.any(panel => panel.has(id)) { return "offered" }
+  if @brief.authors.has(id) { return "author" }
+  if @brief.authors.any(author => @tied[id][author]) { return "tied_to_author" }
+  if @seated.any(other => @tied[id][other]) { return "tied_to_reviewer" }
+  if not person.is_available { return "unavailable" }
+  if person.subjects.is_empty() and not @brief.allows_generalists { return "not_an_expert" }
+  if @seated.size == 3 { "panel_is_full" } else { "dead_end" }
+}
+
+fn Expected.all_in(self, place: Str) -> List<Int> {
+  @directory.people.keys().filter(id => @place(id) == place)
+}
+
+fn names(people: [Int]) -> List<Text> { people.map(id => "P{id}") }
+
+fn expect_screen(tab: BrowserTab, expected: Expected) {
+  expect seated(tab) == names(expected.seated)
+  expect offered(tab).sorted() == names(expected.all_in("offered"))
+  for reason in [
+    "author", "tied_to_author", "tied_to_reviewer", "unavailable", "not_an_expert", "panel_is_full",
+    "dead_end",
+  ] {
+    expect ruled_out(tab, reason) == names(expected.all_in(reason))
+  }
+
+  is_complete = expected.seated.size == 3
+  count = expected.panels.size.with_noun("possible panel", "possible panels")
+  expect summary(tab) == if is_complete { "Complete, with no conflicts" } else { count }
+  expect tab.texts(css(".record .duties b"))
+    == if is_complete { names(expected.seated) } else { [] }
+  expect tab.is_visible("No panel is possible") == expected.panels.is_empty()
+}
+
+// The page would refuse some of what the model draws, such as someone who is their own mentor.
+fn sound_workspace(edit rng: random.Rng) -> Workspace {
+  drawn = random_directory(edit rng)
+  var workspace = Workspace {
+    directory: Directory { people: drawn.people, policy: drawn.policy },
+    changes: [Change { id: 0, brief: Brief { authors: [9], subjects: [:parsers] }, picks: [3] }],
+  }
+
+  for declared in declarations.all(drawn) { _ = edits.apply(edit workspace, :declare(declared)) }
+  for sale in drawn.takeovers { _ = edits.apply(edit workspace, :add_takeover(sale)) }
+  workspace
+}
+
+test "the screen agrees with the model, whatever was saved and whoever is picked" (seed: u32) {
+  set_time_limit(120s)
+  var rng = random.new(seed)
+  var workspace = sound_workspace(edit rng), picks = workspace.directory.people.keys()
+  rng.shuffle(edit picks)
+  month = rng.below(model.months)
+  day = random_day(edit rng, month)
+  change = Change {
+    id: 7,
+    brief: Brief {
+      authors: if rng.below(2) == 0 { [0] } else { [0, 1] },
+      subjects: model.subjects,
+      allows_generalists: rng.below(2) == 0,
+    },
+    review_date: if rng.below(2) == 0 { day } else { none },
+    picks: picks[..rng.below(5)],
+  }
+
+  workspace.changes.push(change)
+  workspace.open_id = change.id
+  (directory, brief) = (workspace.directory, change.brief)
+  tied = model_tied(directory, change.review_date else date(today))
+  var expected = Expected { directory, brief, tied, panels: model_panels(directory, brief, tied) }
+  for id in change.picks { expected.pick(id) }
+
+  tab = visit(day: today)
+  tab.store(:local, "reviewer-finder", json.encode(workspace))
+  expect tab.count(css(".set-aside p")) == change.picks.size - expected.seated.size
+  loop {
+    expect_screen(tab, expected)
+    choices = expected.all_in("offered")
+    if choices.is_empty() { break }
+    id = choices[rng.below(choices.size)]
+    tab.click("Pick P{id}")
+    expected.pick(id)
+  }
+}
