@@ -2,6 +2,7 @@
 import locale
 import storage
 import time { Date }
+import widgets/toasts
 import ./rules/changes { Change }
 import ./rules/directory { PersonId }
 import ./rules/edits { Edit }
@@ -48,7 +49,12 @@ pub live everyone: List<PersonId> = {
   ids
 }
 
-pub fn revise(revised: Change) { @saved.change(it => it.replace_change(revised)) }
+pub fn revise(revised: Change) {
+  shown = copy @change
+  if not @saved.change(it => edits.revise(edit it, shown, revised)) {
+    toasts.show(Problem.changed_elsewhere.message)
+  }
+}
 
 pub fn pick(id: PersonId) {
   if @review.is_offered(id) { keep_picks(@review.seated + [id]) }

@@ -2,6 +2,7 @@
 import json { Json }
 import ./changes { Change }
 import ./directory { Directory }
+import ./soundness { is_sound }
 
 pub data Workspace is Json { directory: Directory, changes: List<Change>, open_id: Int = 0 }
 
@@ -16,13 +17,12 @@ pub fn Workspace.open_change(self) -> Change? {
   @changes.first()
 }
 
-pub fn Workspace.replace_change(edit self, revised: Change) {
-  for edit change in @changes {
-    if change.id == revised.id { change = revised }
-  }
-}
-
 pub fn Workspace.start_change(edit self) {
+  claim identical(@directory, old @directory)
+    and @changes == old @changes + [Change { id: @open_id }]
+  claim every change in old @changes { change.id != @open_id }
+  claim if is_sound(old self) { is_sound(self) }
+
   id = (@changes.map(change => change.id).max() else 0) + 1
   @changes.push(Change { id })
   @open_id = id
@@ -30,6 +30,11 @@ pub fn Workspace.start_change(edit self) {
 
 // There's always a change to work on, so the last one gives way to a blank one.
 pub fn Workspace.remove_change(edit self, id: Int) {
+  spec others = (old @changes).filter(change => change.id != id)
+  claim identical(@directory, old @directory)
+  claim @changes == if others.is_empty() { [Change { id: @open_id }] } else { others }
+  claim if is_sound(old self) { is_sound(self) }
+
   @changes.retain(change => change.id != id)
   if @changes.is_empty() { @start_change() }
 }

@@ -1,5 +1,9 @@
 import test_tabs { css, wait }
-import ./visits { choose_person, offered, ruled_out, seated, set_review_date, summary, visit }
+import ../rules/edits
+import ../sample { Cast }
+import ./visits {
+  choose_person, offered, ruled_out, save_elsewhere, seated, set_review_date, summary, visit,
+}
 
 with test_tabs
 
@@ -75,4 +79,27 @@ test "two tabs can't seat people who are tied to each other" {
   expect not offered(second).has("Vusi Dlamini")
   second.click("Pick Kwame Boateng")
   expect seated(first) == ["Yuki Tanabe", "Kwame Boateng"]
+}
+
+test "a pick in a tab that's behind doesn't undo an author who was added in another" {
+  tab = visit()
+  save_elsewhere(tab, (edit it) => it.changes[0].brief.authors.push(Cast.oskar.id()))
+  tab.click("Pick Wren Calloway")
+  expect seated(tab).is_empty() and ruled_out(tab, "tied_to_author").has("Wren Calloway")
+  expect tab.is_visible("That has been changed or removed in another tab.")
+}
+
+test "naming someone whom another tab has removed doesn't make the records unreadable" {
+  tab = visit()
+  save_elsewhere(tab, (edit it) => _ = edits.apply(edit it, :remove_person(Cast.oskar.id())))
+  if each(true, false) {
+    tab.click("Pick Oskar Brandt")
+  } else {
+    choose_person(tab, "Authors", "Oskar Brandt")
+  }
+
+  tab.reload()
+  expect not tab.is_visible("Your saved records couldn’t be read, so this is the sample.")
+  tab.click("Volunteers")
+  expect tab.is_visible("23 volunteers")
 }

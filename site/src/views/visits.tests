@@ -1,7 +1,10 @@
 // What the page tests share.
+import json
 import tasks
 import test_tabs { BrowserTab, css, open_tab, role }
 import ../rules/period { date }
+import ../rules/workspace { Workspace }
+import ../sample { sample_workspace }
 
 // Opens the page at noon on a day for which the tests' answers were worked out.
 pub fn visit(day: Str = "2027-03-01") -> BrowserTab {
@@ -33,3 +36,10 @@ pub fn set_review_date(tab: BrowserTab, day: Str) {
 }
 
 pub fn open_dossier(tab: BrowserTab, name: Str) { tab.click(css("main .name", text: name)) }
+
+// Another tab saves an edit of the sample, and this one hasn't heard of it yet.
+pub fn save_elsewhere(tab: BrowserTab, change: fn(edit Workspace)) {
+  var workspace = copy sample_workspace
+  change(edit workspace)
+  tab.store(:local, "reviewer-finder", json.encode(workspace), is_heard: false)
+}
