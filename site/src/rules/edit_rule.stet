@@ -1,10 +1,11 @@
 // What each edit does, and what it leaves alone. None of this runs: edits.stet is proved to agree.
 import ./changes { Change }
 import ./declarations { Declaration, is_recorded }
-import ./directory { Directory, JointWork, PersonId }
+import ./directory { Directory, JointWork, PersonId, Policy }
 import ./edits { Edit }
 import ./spelling { key_of, tidy }
 import ./takeovers { Takeover }
+import ./ties { Kind }
 import ./workspace { Workspace }
 
 // The edit was made, and nothing else has changed.
@@ -12,8 +13,7 @@ pub spec fn is_carried_out(was: Workspace, wanted: Edit, now: Workspace) -> Bool
   people_follow(was.directory, wanted, now.directory)
     and declarations_follow(was.directory, wanted, now.directory)
     and takeovers_follow(was.directory.takeovers, wanted, now.directory.takeovers)
-    and now.directory.policy
-      == (if wanted is :set_policy(policy) { policy } else { was.directory.policy })
+    and policy_follows(was.directory.policy, wanted, now.directory.policy)
     and changes_follow(was.changes, wanted, now.changes)
     and now.open_id == was.open_id
 }
@@ -106,6 +106,11 @@ pub spec fn takeovers_follow(was: [Takeover], wanted: Edit, now: [Takeover]) -> 
     :remove_takeover(wrong) => now == was.filter(sale => sale != wrong)
     else => now == was
   }
+}
+
+pub spec fn policy_follows(was: Policy, wanted: Edit, now: Policy) -> Bool {
+  :set_months(chosen, months) = wanted else return now == was
+  every kind: Kind { kind.months(now) == if kind == chosen { months } else { kind.months(was) } }
 }
 
 pub spec fn changes_follow(was: [Change], wanted: Edit, now: [Change]) -> Bool {

@@ -1,7 +1,7 @@
 // The ways to edit the directory. Each is tried on a copy, which is kept only if it has no problem.
 import ./changes { Change }
 import ./declarations { Declaration, is_recorded }
-import ./directory { Directory, Job, JointWork, Person, PersonId, Policy }
+import ./directory { Directory, Job, JointWork, Months, Person, PersonId }
 import ./edit_rule {
   is_as_typed, is_carried_out, is_forgotten, is_left_without, is_replaced, is_without, others_stay,
 }
@@ -11,6 +11,7 @@ import ./removals { must_be_accepted, removals_keep_it_sound }
 import ./soundness { changes_make_sense, is_sound }
 import ./spelling
 import ./takeovers { Takeover }
+import ./ties { Kind }
 import ./workspace { Workspace }
 
 pub type Edit =
@@ -22,7 +23,7 @@ pub type Edit =
   | withdraw(Declaration)
   | add_takeover(Takeover)
   | remove_takeover(Takeover)
-  | set_policy(Policy)
+  | set_months(Kind, Months)
 
 // Returns the reason if the edit is refused.
 pub fn apply(edit workspace: Workspace, wanted: Edit) -> Problem? {
@@ -97,7 +98,9 @@ fn make(edit workspace: Workspace, wanted: Edit) {
       directory.takeovers.push(Takeover { bought, buyer, date: sale.date })
     }
     :remove_takeover(sale) => directory.takeovers.retain(it => it != sale)
-    :set_policy(policy) => directory.policy = policy
+    :set_months(:employer, months) => directory.policy.employer = months
+    :set_months(:joint_work, months) => directory.policy.joint_work = months
+    :set_months(:mentoring, months) => directory.policy.mentoring = months
   }
 }
 

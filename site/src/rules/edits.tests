@@ -130,7 +130,7 @@ fn fair_edit(edit rng: random.Rng, workspace: Workspace, step: Int) -> Edit {
     5 => :withdraw(recorded)
     6 if not directory.takeovers.is_empty() =>
       :remove_takeover(one_of(edit rng, directory.takeovers))
-    7 => :set_policy(Policy { mentoring: rng.below(1201) })
+    7 => :set_months(Kind.all[step % 3], rng.below(1201))
     else => sale("Startup {step}", company)
   }
 }

@@ -27,9 +27,7 @@ pub spec fn could_free(was: Directory, wanted: Edit, a: PersonId, b: PersonId) -
     :correct(wrong, _) | :withdraw(wrong) => is_about(wrong, a, b)
     // Only a tie through a job can rest on a takeover.
     :remove_takeover(_) => has_job(was, a) and has_job(was, b)
-    :set_policy(policy) => policy.employer < was.policy.employer
-      or policy.joint_work < was.policy.joint_work
-      or policy.mentoring < was.policy.mentoring
+    :set_months(kind, months) => months < kind.months(was.policy)
   }
 }
 

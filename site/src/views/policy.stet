@@ -1,5 +1,4 @@
 import ../desk
-import ../rules/directory { Months, Policy }
 import ../rules/ties { Kind }
 import ./backup { Backup }
 import ./takeover_list { TakeoverList }
@@ -8,15 +7,6 @@ table meaning(kind: Kind) -> Str {
   :employer   => "Their dates at one employer overlapped, or both work there now."
   :joint_work => "Both are named on one piece of work."
   :mentoring  => "One of them mentored the other."
-}
-
-fn set_months(kind: Kind, months: Months) {
-  policy = desk.directory.policy
-  _ = desk.amend(:set_policy(match kind {
-    :employer => Policy { ..policy, employer: months }
-    :joint_work => Policy { ..policy, joint_work: months }
-    :mentoring => Policy { ..policy, mentoring: months }
-  }))
 }
 
 pub view PolicyScreen() {
@@ -39,7 +29,7 @@ view LapsePeriods() {
           inputmode="numeric"
           aria-label="Months after {kind.label.lower_ascii()}"
           value={kind.months(desk.directory.policy)}
-          on.change={set_months(kind, value)}
+          on.change={_ = desk.amend(:set_months(kind, value))}
         />
         <span>"months"</span>
       </div>

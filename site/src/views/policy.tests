@@ -1,5 +1,5 @@
 import test_tabs { css }
-import ./visits { offered, visit }
+import ./visits { offered, save_elsewhere, visit }
 
 with test_tabs
 
@@ -48,4 +48,15 @@ test "takeovers make and break ties as they're recorded and removed" {
   tab.click("Save")
   tab.click("Find a panel")
   expect offered(tab).has("Ingrid Halvorsen") and not offered(tab).has("Yuki Tanabe")
+}
+
+test "setting one period doesn't undo another that was set in another tab" {
+  tab = visit()
+  tab.click("Rules and records")
+  save_elsewhere(tab, (edit it) => it.directory.policy.mentoring = 120)
+  tab.type("Months after employer", "30")
+  tab.press("enter")
+  tab.reload()
+  tab.click("Rules and records")
+  expect tab.value("Months after employer") == "30" and tab.value("Months after mentoring") == "120"
 }
