@@ -4,10 +4,13 @@ import random
 import time { Date }
 import ./dead_ends
 import ./directory { Directory, Job, JointWork, Mentorship, Person, Policy, Subject }
+import ./lineage
+import ./near_misses { near_misses }
 import ./panels { Brief }
 import ./period { Period, is_recent }
 import ./review { Review }
 import ./takeovers { Takeover }
+import ./waiting
 
 pub const people = 10
 pub const months = 24
@@ -219,4 +222,55 @@ test "each day stays recent through the model's last day, and no longer" {
     expect is_recent(day, lapse, last)
     expect not is_recent(day, lapse, day_after(last))
   }
+}
+
+fn are_colleagues_on(directory: Directory, first: Job, second: Job, day: Date) -> Bool {
+  is_on(first.period, day)
+    and is_on(second.period, day)
+    and group_of(directory, first.employer, day).has(second.employer)
+}
+
+test "a tie between colleagues is dated from their first day as such, and cites takeovers that join them" (
+  seed: u32,
+) {
+  var rng = random.new(seed)
+  directory = random_directory(edit rng)
+  for tie in Review(directory, Brief {}, day_in(months, 1)).ties {
+    :employer(first, second) = tie.cause else continue
+    start = lineage.first_day(tie, directory.takeovers)
+    expect calendar.first_where(day => are_colleagues_on(directory, first, second, day)) == start
+
+    cited = lineage.joining_takeovers(directory.takeovers, first.employer, second.employer)
+    expect cited.all(sale => directory.takeovers.has(sale))
+    expect are_colleagues_on(Directory { takeovers: cited }, first, second, start)
+  }
+}
+
+test "those who are called close, but not a tie, have never been colleagues" (seed: u32) {
+  var rng = random.new(seed)
+  directory = random_directory(edit rng)
+  today = day_in(rng.below(months), 15)
+  for miss in near_misses(Review(directory, Brief {}, today), 0) {
+    expect group_of(directory, miss.own.employer, today).has(miss.other.employer)
+    expect not calendar.any(
+      day => day <= today and are_colleagues_on(directory, miss.own, miss.other, day)
+    )
+  }
+}
+
+test "when no tie is still to begin, the day to wait for is the first that has a panel" (
+  seed: u32,
+) {
+  var rng = random.new(seed)
+  directory = random_directory(edit rng)
+  brief = Brief { authors: [0], subjects, allows_generalists: true }
+  review = Review(directory, brief, day_in(months, 1))
+  if not review.panels.is_empty() { return }
+
+  // From here on ties only lapse, so a day that has a panel is never followed by one that hasn't.
+  ahead = calendar.filter(day => review.today < day)
+  first = ahead.partition_point(
+    day => model_panels(directory, brief, model_tied(directory, day)).is_empty()
+  )
+  expect waiting.next_opening(review) == ahead.get(first)
 }
