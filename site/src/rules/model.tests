@@ -243,6 +243,10 @@ test "a tie between colleagues is dated from their first day as such, and cites 
     cited = lineage.joining_takeovers(directory.takeovers, first.employer, second.employer)
     expect cited.all(sale => directory.takeovers.has(sale))
     expect are_colleagues_on(Directory { takeovers: cited }, first, second, start)
+    for sale in cited {
+      others = Directory { takeovers: cited.filter(it => it != sale) }
+      expect not are_colleagues_on(others, first, second, start)
+    }
   }
 }
 

@@ -28,7 +28,11 @@ pub fn Brief.is_ready(self, directory: Directory) -> Bool {
 
 pub data Panel { first: PersonId, second: PersonId, third: PersonId }
 
-pub fn Panel.has(self, id: PersonId) -> Bool { id == @first or id == @second or id == @third }
+pub fn Panel.has(self, id: PersonId) -> Bool {
+  claim result == @members().has(id)
+
+  id == @first or id == @second or id == @third
+}
 
 pub fn Panel.members(self) -> List<PersonId> { [@first, @second, @third] }
 

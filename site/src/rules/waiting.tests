@@ -26,6 +26,11 @@ test "the wait ends when the last tie in the way has lapsed" {
     == date("2029-06-01")
 }
 
+test "two people who have two ties wait for the later one, whichever is listed first" {
+  longer = work(0, 1, between("2024-01-01", "2026-05-31"))
+  expect opening(each([with_author, longer], [longer, with_author])) == date("2029-06-01")
+}
+
 test "waiting doesn't help if a tie has no end, or another will have begun" {
   expect opening([with_author, work(2, 3, since("2024-01-01"))]) is none
   expect opening([with_author, work(2, 3, since("2028-01-01"))]) is none
