@@ -28,15 +28,7 @@ pub fn with_picks(take review: Review, picks: [PersonId]) -> Review {
   claim result.seated
     == kept_picks(result.directory, result.brief, result.today, (old review).seated, picks)
 
-  spec start = review
-  for at, id in picks {
-    invariant identical(review.directory, start.directory)
-    invariant review.brief == start.brief and review.today == start.today
-    invariant review.seated
-      == kept_picks(start.directory, start.brief, start.today, start.seated, picks[..at])
-
-    _ = review.seat(id)
-  }
+  for id in picks { _ = review.seat(id) }
 
   review
 }

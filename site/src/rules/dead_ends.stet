@@ -216,8 +216,6 @@ proof fn only_tied_pairs_finish(review: Review, id: PersonId) {
   } by {
     the_trio_misses_a_subject(review, id, a, b)
   }
-
-  conflicts_are_mutual(review.directory, review.today)
 }
 
 // If these three covered every subject they'd be a panel, and it would be no dead end.

@@ -145,10 +145,6 @@ fn declare(edit directory: Directory, typed: Declaration) {
     :joint_work(work) => if not directory.joint_work.has(work) { directory.joint_work.push(work) }
     :mentoring(pair) => if not directory.mentorships.has(pair) { directory.mentorships.push(pair) }
   }
-
-  prove every it: Declaration {
-    is_recorded(directory, it) == (it == declared or is_recorded(old directory, it))
-  }
 }
 
 fn respelled(directory: Directory, typed: Declaration) -> Declaration {

@@ -76,7 +76,6 @@ proof fn colleagues_stay_tied(
     shared_an_employer(now.directory, a, b, day)
   } by {
     prove every it in was.directory.jobs { is_recorded(was.directory, :employer(it)) }
-    cases wanted
   }
 }
 
@@ -108,6 +107,5 @@ proof fn mentors_stay_tied(
     shared_mentoring(now.directory, a, b, day)
   } by {
     prove every it in was.directory.mentorships { is_recorded(was.directory, :mentoring(it)) }
-    cases wanted
   }
 }

@@ -22,15 +22,12 @@ pub proof fn removals_keep_it_sound(was: Workspace, wanted: Edit, now: Workspace
   claim if is_sound(was) and must_be_accepted(was, wanted) { is_sound(now) }
 
   if is_sound(was) and must_be_accepted(was, wanted) {
-    prove people_have_own_names(now.directory)
     prove every job in now.directory.jobs {
       is_recorded(now.directory, :employer(job)) and was.directory.jobs.has(job)
     }
 
-    prove companies_have_one_spelling(now.directory)
     prove every work in was.directory.joint_work { makes_sense(:joint_work(work), was.directory) }
     prove every work in now.directory.joint_work { makes_sense(:joint_work(work), now.directory) }
-    prove declarations_make_sense(now.directory)
     prove changes_make_sense(now.changes, now.directory)
   }
 }

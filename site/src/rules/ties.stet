@@ -121,7 +121,6 @@ fn employer_ties(directory: Directory, today: Date) -> List<Tie> {
 
   var ties = List<Tie>()
   for at, job in directory.jobs {
-    invariant every tie in ties { is_declared(directory, tie) }
     invariant every a: PersonId {
       every b: PersonId {
         any_counts(ties, a, b, directory.policy, today) == any first in directory.jobs[..at] {
