@@ -10,8 +10,11 @@ import ./views/volunteers { Volunteers }
 
 // Nothing that a tie could rest on is removed, and no records are replaced, without a yes.
 claim before desk.amend(wanted) {
-  if wanted is :withdraw(_) | :remove_person(_) | :remove_takeover(_) { dialog.confirm returned true }
+  if wanted is :withdraw(_) | :remove_person(_) | :remove_takeover(_) {
+    dialog.confirm returned true
+  }
 }
+
 claim before desk.replace_workspace(_) { dialog.confirm returned true }
 
 table Screen | label: Str {

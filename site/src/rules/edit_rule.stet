@@ -110,7 +110,9 @@ pub spec fn takeovers_follow(was: [Takeover], wanted: Edit, now: [Takeover]) -> 
 
 pub spec fn policy_follows(was: Policy, wanted: Edit, now: Policy) -> Bool {
   :set_months(chosen, months) = wanted else return now == was
-  every kind: Kind { kind.months(now) == if kind == chosen { months } else { kind.months(was) } }
+  every kind: Kind {
+    kind.months(now) == if kind == chosen { months } else { kind.months(was) }
+  }
 }
 
 pub spec fn changes_follow(was: [Change], wanted: Edit, now: [Change]) -> Bool {

@@ -54,7 +54,7 @@ pub fn revise(edit workspace: Workspace, was: Change, now: Change) -> Bool {
     workspace.changes == (old workspace).changes.map(it => if it == was { now } else { it })
   }
 
-  claim identical(workspace.directory, (old workspace).directory)
+  claim identical(workspace, Workspace { ..old workspace, changes: workspace.changes })
   claim if is_sound(old workspace) and (old workspace).changes.has(was) and now.id == was.id {
     result == changes_make_sense([now], workspace.directory)
   }

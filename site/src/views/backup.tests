@@ -60,3 +60,7 @@ test "the page says so if its saved records can't be read" {
   tab.reload()
   expect tab.is_visible("Your saved records couldn’t be read, so this is the sample.")
 }
+
+test "the records that the page starts empty with can be read back" {
+  expect problems.read_workspace(json.encode(empty_workspace)) == empty_workspace
+}
