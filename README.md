@@ -26,10 +26,12 @@ The brief is silent on these, so the page makes a choice.
 
 - Two people are tied if they had one employer on the same day, were named on one piece of work, or one mentored the other. Both working there now is an overlap.
 - Takeovers are followed through any number of steps.
-- A tie counts while it lasts, and through the last day of its lapse period.
+- A tie counts while it lasts, and through the last day of its lapse period. That's the same date so many months on, or the end of that month if it's too short.
 - A panel is three available people who together know every subject. None is an author, or is tied to an author or to another member.
 - Everyone on offer is in at least one such panel with those who are already picked.
 - Expertise never outweighs a conflict, and nothing on the page overrides one.
+- Every exclusion shows a reason, and it's true.
+- An edit changes only what it's about, and the page never saves records that it would refuse to open.
 
 Some smaller things that you may notice:
 
@@ -37,32 +39,63 @@ Some smaller things that you may notice:
 - A tie doesn't pass through a third person, so sharing a mentor isn't one.
 - Nobody is offered until a change has an author and a subject. Authors have to be in the directory, and can't be removed from it.
 - Picks are checked again, in order, whenever anything changes. One that no longer holds is unseated with a notice. It comes back if the cause goes, unless you've dismissed the notice or changed the picks since.
+- If another tab has just altered the open change, a pick or an edit of that change isn't saved. The page says so, and shows the newer version.
 - Names of companies and people are compared without regard to case or extra spaces. Any other spelling is another company, so the form flags a new one.
-- The search looks at every trio, which suits a council's directory. With 150 volunteers, it takes about a second.
+- The search looks at every trio, which suits a council's directory. With 150 volunteers, it takes about a second. If nearly all their trios are panels, picking and typing are slow too.
 - The eight subjects are fixed. The page knows only what has been declared.
 
 ## What's proved
 
-These hold for every directory, policy, change and date. The claims are in site/src/rules.
+These hold for every directory, policy, change and date. The names in brackets are the files, in or above site/src/rules, that have the claims.
 
-- Two people are found to be in conflict exactly when there's a recent enough day on which they had one employer, worked together or were mentor and mentee (conflict_rule, ties). Counting the calendar months in "recent enough" is only tested.
+**Ties**
+
+- Two people are found to be in conflict exactly when there's a day, not yet lapsed, on which they had one employer, worked together or were mentor and mentee (conflict_rule, ties). The rule takes its months from Stet's calendar, and the search counts them separately (period).
+- The day that a tie is said to count through is the last on which it does count (ties).
 - People who both work for a company today are always in conflict, and two jobs that never overlapped never make a tie (ties).
 - Companies have one owner from the day of a takeover, they stay joined, and nothing but takeovers joins them (takeovers).
-- Someone who isn't seated is offered exactly when a complete, conflict-free panel has them and all who are seated. Nobody else can be seated, and three who are seated are such a panel (panels, review).
-- An author, or anyone in conflict with an author or a seated reviewer, is excluded whatever they know (review).
-- Anyone who's excluded for a tie really has one, and there's evidence to show for it. Apart from an author, nobody with such a conflict is given a lesser reason (review).
-- An edit that's refused changes nothing (edits).
+
+**Offers and reasons**
+
+- Someone who isn't seated is offered exactly when a complete, conflict-free panel has them and all who are seated. Nobody else can be seated (panels, review).
+- An author, or anyone in conflict with an author or a seated reviewer, is excluded whatever they know. Apart from an author, nobody with such a conflict is given a lesser reason (review).
+- Whichever reason is given is true: an author, tied to an author, tied to a pick, not available, expert in other subjects, no seat left, or can't complete a panel. Once a change has its authors and subjects, the last two go only to people who have nothing else against them (review).
+- Anyone who's excluded for a tie has evidence to show. Each piece was declared, still counts, and joins them to an author or a pick (reasons).
+- The facts in the explanation of a person's dead end are true (dead_ends). If there's a day to wait for, it has a panel (waiting).
+
+**The verdict**
+
+- Saved picks are seated again in order, and each is kept exactly when some panel has them and those kept before. Picks that all belong to one panel are all kept (changes).
+- The summary is "Complete, with no conflicts" exactly when the three who are seated are a panel for the open change, in the saved directory, on its review date. The record for the minutes can be made just then, and at no other time (sitting).
+- The record clears each reviewer with each author and each other reviewer, and none of those pairs has a conflict (sitting).
+
+**Edits and records**
+
+- An edit that's refused changes nothing. One that's accepted does what was asked, and leaves every other volunteer, declaration, takeover, lapse period and change as it was. Removing a volunteer also takes away what names them (edits, edit_rule).
+- Two people's conflict outlasts every edit, unless it removes one of them, withdraws or corrects a job of theirs or a declaration that names both, shortens a lapse period, or removes a takeover when both have declared jobs (kept_ties).
+- Records pass the check exactly when they're sound: everyone who's named is in the directory, each name has one spelling, no takeover loops or sells a company twice, and so on. Reading a backup or saved text gives only records that pass (problems, soundness).
+- Edits of the directory, and starting, revising and deleting a change, keep the records sound. A revision is saved only over the version that it was made from (edits, workspace).
+- In sound records, withdrawing a declaration and removing someone who isn't an author are never refused (removals).
+- No handler withdraws a declaration, removes a volunteer or a takeover, or replaces the records, unless it has asked and been told yes (app). This one relies on Stet's experimental model of a page.
+
+The search is kept between picks. That it was made for the open change's directory, brief and day is checked at run time before each use, and it's made again if not.
 
 ## What's only tested
 
-- All that's drawn or put into words: the lists and counts, the ring, the timelines and the minutes, and that the page hands the rules the right change and date.
-- The explanation of a dead end, and the day to wait for.
-- Editing, the matching of names, saving and backups.
+The proofs stop at the values that the rules return. These are only tested:
 
-The rules are also compared with a slow, plain model on random directories (rules/model.tests).
+- That the page hands the rules the saved records, today's date and what was typed, and draws what they return: the lists and counts, the ring and the timelines.
+- The words for each reason, for the evidence and for the minutes, and which message a refusal gets.
+- The day on which a tie through takeovers is said to begin, the takeovers that it cites, and "Close, but not a tie".
+- The reason why a change has no panel at all, and that the day to wait for is the first. If a tie is still to begin, the page may miss that day.
+- When two spellings count as one name. The claims on edits and records take that from the code.
+- That the other fair edits are accepted.
+- Writing and reading the JSON, the browser's storage, and what happens between tabs. A browser has no lock, so if two tabs save within a few milliseconds, one save can still be lost.
+
+A slow, plain model goes through the calendar a day at a time. On random directories, it's compared with the rules (rules/model.tests) and with the screen (views/whole_page.tests).
 
 ## The code
 
-In site/src, rules/ has no vars or views. desk.stet has the saved state, the files beside it work out words and layout, and views/ draws them.
+In site/src, rules/ has no vars or views. Its conflict_rule, edit_rule, kept_ties, removals and soundness never run: they state what the code is proved to do, so keep them apart from it. desk.stet has the saved state, the files beside it work out words and layout, and views/ draws them.
 
 The page uses Stet's look, icons, avatars, tabs, dialogs, toasts, comboboxes, file button and data table. It leaves out tree_view, since takeovers are dated events that read best in order; tooltips, since reasons should be in plain sight; and zoomable, since the ring is only an overview of the lists.
