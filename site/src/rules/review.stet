@@ -126,6 +126,8 @@ pub fn Review.standing(self, id: PersonId) -> Standing {
     not conflicts_with_any(self, id, @brief.authors) and not conflicts_with_any(self, id, @seated)
   }
 
+  // Knowing that there are at most three seats saves the prover a long search.
+  proof three_seats_make_a_panel(self)
   if @seated.has(id) { return :seated }
   if @is_offered(id) { return :offered }
   :excluded(@reason_against(id))

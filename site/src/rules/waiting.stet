@@ -28,7 +28,12 @@ fn has_panel_on(review: Review, day: Date) -> Bool {
     any panel: Panel { is_panel(review.directory, review.brief, day, panel) }
   }
 
-  Review(review.directory, review.brief, day).panels.first() is not none
+  panels = Review(review.directory, review.brief, day).panels
+
+  // Naming the panel saves the prover a long search.
+  prove panels.is_empty()
+    or (panels.has(panels[0]) and is_panel(review.directory, review.brief, day, panels[0]))
+  not panels.is_empty()
 }
 
 // Keeps only the declarations whose ties will never lapse.
