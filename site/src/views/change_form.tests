@@ -103,3 +103,14 @@ test "naming someone whom another tab has removed doesn't make the records unrea
   tab.click("Volunteers")
   expect tab.is_visible("23 volunteers")
 }
+
+test "a yes to deleting one change doesn't delete another that has taken its id" {
+  (first, second) = (visit(), visit())
+  for control in ["Private crash reports", "Delete this change"] { first.click(control) }
+  for control in ["Delete this change", "Delete", "New change"] { second.click(control) }
+  second.type("Change", "New ciphers")
+  first.click("Delete")
+  expect second.texts(css(".docket .entry"))
+    == ["Post-quantum handshake", "Image decoder sandbox", "New ciphers"]
+  expect first.is_visible("That has been changed or removed in another tab.")
+}

@@ -1,5 +1,6 @@
 import test_tabs { becomes_true, css }
-import ./visits { offered, open_dossier, seated, visit }
+import ../sample { Cast }
+import ./visits { offered, open_dossier, ruled_out, save_elsewhere, seated, visit }
 
 with test_tabs
 
@@ -58,4 +59,29 @@ test "a volunteer can be removed, but an author can't" {
   tab.click("Cancel")
   tab.click("Close")
   expect tab.is_visible("23 volunteers")
+}
+
+test "details that were left open don't undo what another tab has saved since" {
+  (first, second) = (visit(), visit())
+  for tab in [first, second] {
+    open_dossier(tab, "Yuki Tanabe")
+    tab.click("Edit details")
+  }
+
+  for control in ["Available to review", "Save", "Close"] { second.click(control) }
+  first.type("Full name", "Yuki Tanabe-Reid")
+  first.click("Save")
+  expect ruled_out(second, "unavailable") == ["Bram Visser", "Yuki Tanabe"]
+  expect first.is_visible("That has been changed or removed in another tab.")
+}
+
+test "a yes to removing one volunteer doesn't remove a newcomer who has their id" {
+  tab = visit()
+  open_dossier(tab, "Uma Farahani")
+  for control in ["Edit details", "Remove volunteer"] { tab.click(control) }
+  save_elsewhere(tab, (edit it) => it.directory.people[Cast.uma.id()].name = "Ada Quill")
+  tab.click("Remove")
+  expect tab.is_visible("That has been changed or removed in another tab.")
+  tab.reload()
+  expect ruled_out(tab, "not_an_expert").has("Ada Quill")
 }
