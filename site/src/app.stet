@@ -10,7 +10,7 @@ import ./views/volunteers { Volunteers }
 
 // Nothing that a tie could rest on is removed, and no records are replaced, without a yes.
 claim before desk.amend(wanted) {
-  if wanted is :withdraw(_) | :remove_person(_) | :remove_takeover(_) {
+  if wanted is :withdraw(_) | :remove_person(_, _) | :remove_takeover(_) {
     dialog.confirm returned true
   }
 }

@@ -70,7 +70,11 @@ pub fn open_change(id: Int) { @saved.change(it => it.open_id = id) }
 
 pub fn start_change() { @saved.change(it => it.start_change()) }
 
-pub fn remove_change(id: Int) { @saved.change(it => it.remove_change(id)) }
+pub fn remove_change(shown: Change) {
+  if not @saved.change(it => it.remove_change(shown)) {
+    toasts.show(Problem.changed_elsewhere.message)
+  }
+}
 
 // Returns the reason if the edit is refused.
 pub fn amend(wanted: Edit) -> Problem? { @saved.change(it => edits.apply(edit it, wanted)) }

@@ -18,13 +18,25 @@ pub spec fn is_carried_out(was: Workspace, wanted: Edit, now: Workspace) -> Bool
     and now.open_id == was.open_id
 }
 
+// Whatever record the edit replaces or removes is still as the secretary saw it. There's no `else`,
+// so that a new kind of edit has to say what it could lose.
+pub spec fn loses_only_what_was_shown(directory: Directory, wanted: Edit) -> Bool {
+  match wanted {
+    :update_person(id, shown, _) | :remove_person(id, shown) => directory.people.get(id) == shown
+    :correct(shown, _) | :withdraw(shown) => is_recorded(directory, shown)
+    // A takeover goes only if all of it matches, and a lapse period is one number, typed afresh.
+    :remove_takeover(_) | :set_months(_, _) => true
+    :add_person(_) | :declare(_) | :add_takeover(_) => true
+  }
+}
+
 pub spec fn people_follow(was: Directory, wanted: Edit, now: Directory) -> Bool {
   match wanted {
     :add_person(person) => any id: PersonId {
       not was.people.has(id) and now.people.get(id) == person and others_stay(was, id, now)
     }
-    :update_person(id, person) => now.people.get(id) == person and others_stay(was, id, now)
-    :remove_person(id) => not now.people.has(id) and others_stay(was, id, now)
+    :update_person(id, _, person) => now.people.get(id) == person and others_stay(was, id, now)
+    :remove_person(id, _) => not now.people.has(id) and others_stay(was, id, now)
     else => identical(now.people, was.people)
   }
 }
@@ -42,7 +54,7 @@ pub spec fn declarations_follow(was: Directory, wanted: Edit, now: Directory) ->
     :withdraw(wrong) => every it: Declaration {
       is_recorded(now, it) == (is_recorded(was, it) and it != wrong)
     }
-    :remove_person(id) => is_forgotten(was, id, now)
+    :remove_person(id, _) => is_forgotten(was, id, now)
     else => now.jobs == was.jobs
       and now.joint_work == was.joint_work
       and now.mentorships == was.mentorships
@@ -116,7 +128,7 @@ pub spec fn policy_follows(was: Policy, wanted: Edit, now: Policy) -> Bool {
 }
 
 pub spec fn changes_follow(was: [Change], wanted: Edit, now: [Change]) -> Bool {
-  :remove_person(id) = wanted else return now == was
+  :remove_person(id, _) = wanted else return now == was
   now.size == was.size and every at, change in was {
     now[at].picks == change.picks.filter(pick => pick != id)
       and now[at] == Change { ..change, picks: now[at].picks }

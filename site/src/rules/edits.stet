@@ -3,7 +3,8 @@ import ./changes { Change }
 import ./declarations { Declaration, is_recorded }
 import ./directory { Directory, Job, JointWork, Months, Person, PersonId }
 import ./edit_rule {
-  is_as_typed, is_carried_out, is_forgotten, is_left_without, is_replaced, is_without, others_stay,
+  is_as_typed, is_carried_out, is_forgotten, is_left_without, is_replaced, is_without,
+  loses_only_what_was_shown, others_stay,
 }
 import ./kept_ties { edits_keep_other_conflicts, keeps_other_conflicts }
 import ./problems { Problem }
@@ -14,10 +15,11 @@ import ./takeovers { Takeover }
 import ./ties { Kind }
 import ./workspace { Workspace }
 
+// An edit names all of a record that it replaces or removes, since an id can pass to someone else.
 pub type Edit =
   | add_person(Person)
-  | update_person(PersonId, Person)
-  | remove_person(PersonId)
+  | update_person(id: PersonId, was: Person, now: Person)
+  | remove_person(id: PersonId, was: Person)
   | declare(Declaration)
   | correct(was: Declaration, now: Declaration)
   | withdraw(Declaration)
@@ -32,6 +34,7 @@ pub fn apply(edit workspace: Workspace, wanted: Edit) -> Problem? {
     is_carried_out(old workspace, wanted, workspace) and is_sound(workspace)
   }
 
+  claim if result is none { loses_only_what_was_shown((old workspace).directory, wanted) }
   claim keeps_other_conflicts((old workspace).directory, wanted, workspace.directory)
   claim if is_sound(old workspace) and must_be_accepted(old workspace, wanted) { result is none }
 
@@ -69,7 +72,7 @@ pub fn revise(edit workspace: Workspace, was: Change, now: Change) -> Bool {
 
 fn is_stale(directory: Directory, wanted: Edit) -> Bool {
   match wanted {
-    :update_person(id, _) => not directory.people.has(id)
+    :update_person(id, _, _) => not directory.people.has(id)
     :correct(was, _) | :withdraw(was) => not declarations.all(directory).has(was)
     else => false
   }
@@ -81,8 +84,8 @@ fn make(edit workspace: Workspace, wanted: Edit) {
   edit directory = workspace.directory
   match wanted {
     :add_person(person) => directory.people[unused_id(directory)] = person
-    :update_person(id, person) => directory.people[id] = person
-    :remove_person(id) => {
+    :update_person(id, _, person) => directory.people[id] = person
+    :remove_person(id, _) => {
       forget(edit directory, id)
       for edit change in workspace.changes { change.picks.retain(pick => pick != id) }
     }

@@ -13,6 +13,10 @@ fn sale(bought: Str, buyer: Str) -> Edit {
   :add_takeover(Takeover { bought, buyer, date: date("2026-01-01") })
 }
 
+fn removal(who: Cast) -> Edit {
+  :remove_person(who.id(), sample_workspace.directory.people[who.id()])
+}
+
 fn job_at(employer: Str) -> Declaration {
   :employer(Job { person: Cast.uma.id(), employer, period: since("2026-01-01") })
 }
@@ -38,7 +42,8 @@ test "takeovers can't loop, or sell a company twice" {
 test "people and declarations that make no sense are refused" {
   expect outcome(:add_person(Person { name: "amara okafor" })) == :name_taken
   expect outcome(:add_person(Person { name: " " })) == :nameless_person
-  expect outcome(:update_person(99, Person { name: "Ada" })) == :changed_elsewhere
+  expect outcome(:update_person(99, Person { name: "Ada" }, Person { name: "Ida" }))
+    == :changed_elsewhere
   expect outcome(:correct(job_at("Ash"), job_at("Elm"))) == :changed_elsewhere
 
   own_mentor = Mentorship { mentor: 1, mentee: 1, period: since("2026-01-01") }
@@ -46,13 +51,13 @@ test "people and declarations that make no sense are refused" {
 }
 
 test "an author can't be removed, since their conflicts would go with them" {
-  expect outcome(:remove_person(Cast.amara.id())) == :author_missing
+  expect outcome(removal(:amara)) == :author_missing
 }
 
 test "someone who is removed leaves nothing behind, but their partners stay tied" {
   var workspace = copy sample_workspace
   workspace.changes[0].picks = [Cast.hana.id()]
-  expect apply(edit workspace, :remove_person(Cast.hana.id())) is none
+  expect apply(edit workspace, removal(:hana)) is none
   expect declarations.naming(workspace.directory, Cast.hana.id()).is_empty()
   expect workspace.changes[0].picks.is_empty()
   expect workspace.directory.joint_work[1].members == [Cast.dmitri.id(), Cast.uma.id()]
@@ -93,12 +98,12 @@ test "removing a takeover leaves the buyer's others" {
 
 test "a mentor can be removed, and so can a mentee" {
   (gone, mentors_left) = each((Cast.priya, 4), (Cast.saoirse, 5))
-  directory = after([:remove_person(gone.id())])
+  directory = after([removal(gone)])
   expect directory.mentorships.size == mentors_left and directory.people.size == 23
 }
 
 test "a newcomer takes nobody's place, and inherits nothing from someone who has left" {
-  directory = after([:remove_person(Cast.noor.id()), :add_person(Person { name: "Ada" })])
+  directory = after([removal(:noor), :add_person(Person { name: "Ada" })])
   expect directory.people.size == 24 and directory.name(Cast.noor.id()) == "Ada"
   expect declarations.naming(directory, Cast.noor.id()).is_empty()
 }
@@ -111,6 +116,7 @@ fn fair_edit(edit rng: random.Rng, workspace: Workspace, step: Int) -> Edit {
   directory = workspace.directory
   authors = workspace.changes.flat_map(change => change.brief.authors)
   id = one_of(edit rng, directory.people.keys().filter(it => not authors.has(it)))
+  person = directory.people[id]
   author = one_of(edit rng, authors)
   company = one_of(edit rng, spelling.companies(directory)).upper_ascii()
   period = since("2026-01-01")
@@ -123,8 +129,8 @@ fn fair_edit(edit rng: random.Rng, workspace: Workspace, step: Int) -> Edit {
   recorded = one_of(edit rng, declarations.all(directory))
   match rng.below(9) {
     0 => :add_person(Person { name: "Zoë {step}", subjects: [:privacy] })
-    1 => :update_person(id, Person { ..directory.people[id], is_available: false })
-    2 => :remove_person(id)
+    1 => :update_person(id, person, Person { ..person, is_available: false })
+    2 => :remove_person(id, person)
     3 => :declare(declared)
     4 => :correct(recorded, declared)
     5 => :withdraw(recorded)

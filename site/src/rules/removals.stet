@@ -12,7 +12,8 @@ import ./workspace { Workspace }
 pub spec fn must_be_accepted(workspace: Workspace, wanted: Edit) -> Bool {
   match wanted {
     :withdraw(declared) => is_recorded(workspace.directory, declared)
-    :remove_person(id) => every change in workspace.changes { not change.brief.authors.has(id) }
+    :remove_person(id, shown) => workspace.directory.people.get(id) == shown
+      and every change in workspace.changes { not change.brief.authors.has(id) }
     else => false
   }
 }

@@ -29,12 +29,19 @@ pub fn Workspace.start_change(edit self) {
 }
 
 // There's always a change to work on, so the last one gives way to a blank one.
-pub fn Workspace.remove_change(edit self, id: Int) {
-  spec others = (old @changes).filter(change => change.id != id)
+// Returns false if another tab has altered or deleted it.
+pub fn Workspace.remove_change(edit self, shown: Change) -> Bool {
+  spec others = (old @changes).filter(change => change != shown)
+  claim result == (old @changes).has(shown)
+  claim result or identical(self, old self)
   claim identical(@directory, old @directory)
-  claim @changes == if others.is_empty() { [Change { id: @open_id }] } else { others }
+  claim if result {
+    @changes == if others.is_empty() { [Change { id: @open_id }] } else { others }
+  }
+
   claim if is_sound(old self) { is_sound(self) }
 
-  @changes.retain(change => change.id != id)
+  @changes.retain(change => change.id != shown.id)
   if @changes.is_empty() { @start_change() }
+  true
 }

@@ -6,15 +6,15 @@ import ../rules/panels { Brief }
 import ../wording
 import ./fields { PeopleField, SubjectsField }
 
-action ask_to_delete(id: Int, name: Text) {
+action ask_to_delete(change: Change) {
   skip if running
 
   if await dialog.confirm(
-    "Delete “{name}” and its picks?",
+    "Delete “{change.name()}” and its picks?",
     accept: "Delete",
     is_destructive: true,
   ) {
-    desk.remove_change(id)
+    desk.remove_change(change)
   }
 }
 
@@ -48,7 +48,7 @@ view Docket() {
     <button
       class="ghost icon small"
       aria-label="Delete this change"
-      on.click={ask_to_delete(desk.change.id, desk.change.name())}
+      on.click={ask_to_delete(desk.change)}
     >
       <Icon name={icons.trash}/>
     </button>

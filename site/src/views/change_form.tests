@@ -91,7 +91,11 @@ test "a pick in a tab that's behind doesn't undo an author who was added in anot
 
 test "naming someone whom another tab has removed doesn't make the records unreadable" {
   tab = visit()
-  save_elsewhere(tab, (edit it) => _ = edits.apply(edit it, :remove_person(Cast.oskar.id())))
+  id = Cast.oskar.id()
+  save_elsewhere(
+    tab,
+    (edit it) => _ = edits.apply(edit it, :remove_person(id, copy it.directory.people[id])),
+  )
   if each(true, false) {
     tab.click("Pick Oskar Brandt")
   } else {

@@ -14,7 +14,7 @@ pub view PersonForm(id: PersonId?, initial: Person, on.close) {
   fn save() {
     person = Person { ..@draft, name: spelling.tidy(@draft.name) }
     @problem = desk.amend(
-      if id is some(known) { :update_person(known, person) } else { :add_person(person) }
+      if id is some(known) { :update_person(known, initial, person) } else { :add_person(person) }
     )
     if @problem is not none { return }
     spotlight.open(desk.everyone.first_where(it => desk.directory.name(it) == person.name))
@@ -32,7 +32,7 @@ pub view PersonForm(id: PersonId?, initial: Person, on.close) {
       accept: "Remove",
       is_destructive: true,
     ) {
-      @problem = desk.amend(:remove_person(known))
+      @problem = desk.amend(:remove_person(known, initial))
       if @problem is none { spotlight.open(none) }
     }
   }
