@@ -39,7 +39,7 @@ Some smaller things that you may notice:
 - A tie doesn't pass through a third person, so sharing a mentor isn't one.
 - Nobody is offered until a change has an author and a subject. Authors have to be in the directory, and can't be removed from it.
 - Picks are checked again, in order, whenever anything changes. One that no longer holds is unseated with a notice. It comes back if the cause goes, unless you've dismissed the notice or changed the picks since.
-- If another tab has just altered the open change, a pick or an edit of that change isn't saved. The page says so, and shows the newer version.
+- All tabs show the same open change. If another tab has altered a change, a volunteer or a declaration since you were shown it, your pick, edit or removal isn't saved, and the page says so. Close the form to see the newer version.
 - Names of companies and people are compared without regard to case or extra spaces. Any other spelling is another company, so the form flags a new one.
 - The search looks at every trio, which suits a council's directory. With 150 volunteers, it takes about a second. If nearly all their trios are panels, picking and typing are slow too.
 - The eight subjects are fixed. The page knows only what has been declared.
@@ -74,8 +74,9 @@ These hold for every directory, policy, change and date. The names in brackets a
 - An edit that's refused changes nothing. One that's accepted does what was asked, and leaves every other volunteer, declaration, takeover, lapse period and change as it was. Removing a volunteer also takes away what names them (edits, edit_rule).
 - Two people's conflict outlasts every edit, unless it removes one of them, withdraws or corrects a job of theirs or a declaration that names both, shortens a lapse period, or removes a takeover when both have declared jobs (kept_ties).
 - Records pass the check exactly when they're sound: everyone who's named is in the directory, each name has one spelling, no takeover loops or sells a company twice, and so on. Reading a backup or saved text gives only records that pass (problems, soundness).
-- Edits of the directory, and starting, revising and deleting a change, keep the records sound. A revision is saved only over the version that it was made from (edits, workspace).
-- In sound records, withdrawing a declaration and removing someone who isn't an author are never refused (removals).
+- Edits of the directory, and starting, revising and deleting a change, keep the records sound (edits, workspace).
+- A volunteer, a declaration or a change is replaced or removed only if it's still as the step says it was shown (edits, workspace).
+- In sound records, withdrawing a declaration and removing someone who isn't an author are never refused, unless another tab has altered them (removals).
 - No handler withdraws a declaration, removes a volunteer or a takeover, or replaces the records, unless it has asked and been told yes (app). This one relies on Stet's experimental model of a page.
 
 The search is kept between picks. That it was made for the open change's directory, brief and day is checked at run time before each use, and it's made again if not.

@@ -72,7 +72,7 @@ pub fn revise(edit workspace: Workspace, was: Change, now: Change) -> Bool {
 
 fn is_stale(directory: Directory, wanted: Edit) -> Bool {
   match wanted {
-    :update_person(id, _, _) => not directory.people.has(id)
+    :update_person(id, was, _) | :remove_person(id, was) => directory.people.get(id) != was
     :correct(was, _) | :withdraw(was) => not declarations.all(directory).has(was)
     else => false
   }

@@ -41,7 +41,8 @@ pub fn Workspace.remove_change(edit self, shown: Change) -> Bool {
 
   claim if is_sound(old self) { is_sound(self) }
 
-  @changes.retain(change => change.id != shown.id)
+  if not @changes.has(shown) { return false }
+  @changes.retain(change => change != shown)
   if @changes.is_empty() { @start_change() }
   true
 }

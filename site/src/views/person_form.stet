@@ -8,13 +8,15 @@ import ./fields { FormDialog, SubjectsField }
 
 // With no id, this adds a volunteer, and then opens their dossier for their declarations.
 pub view PersonForm(id: PersonId?, initial: Person, on.close) {
+  // `initial` follows another tab's edits, which the form doesn't show.
+  var shown = initial
   var draft = initial
   var problem: Problem? = none
 
   fn save() {
     person = Person { ..@draft, name: spelling.tidy(@draft.name) }
     @problem = desk.amend(
-      if id is some(known) { :update_person(known, initial, person) } else { :add_person(person) }
+      if id is some(known) { :update_person(known, @shown, person) } else { :add_person(person) }
     )
     if @problem is not none { return }
     spotlight.open(desk.everyone.first_where(it => desk.directory.name(it) == person.name))
@@ -27,12 +29,12 @@ pub view PersonForm(id: PersonId?, initial: Person, on.close) {
     known = id else return
     detail = "Their jobs and mentoring go too, and they’re taken off any joint work or panel."
     if await dialog.confirm(
-      "Remove {initial.name}?",
+      "Remove {@shown.name}?",
       detail: detail,
       accept: "Remove",
       is_destructive: true,
     ) {
-      @problem = desk.amend(:remove_person(known, initial))
+      @problem = desk.amend(:remove_person(known, @shown))
       if @problem is none { spotlight.open(none) }
     }
   }
