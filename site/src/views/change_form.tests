@@ -118,3 +118,12 @@ test "a yes to deleting one change doesn't delete another that has taken its id"
     == ["Post-quantum handshake", "Image decoder sandbox", "New ciphers"]
   expect first.is_visible("That has been changed or removed in another tab.")
 }
+
+test "an author whose name was typed but not chosen is flagged" {
+  tab = visit()
+  tab.type("Authors", "Oskar Brandt")
+  tab.focus("Change")
+  expect tab.is_visible("Not added yet. Choose from the list.")
+  choose_person(tab, "Authors", "Oskar Brandt")
+  expect not tab.is_visible("Not added yet. Choose from the list.")
+}

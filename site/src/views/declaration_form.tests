@@ -91,3 +91,20 @@ test "when two tabs correct one declaration, the second is told" {
   second.click("Save")
   expect second.is_visible("That has been changed or removed in another tab.")
 }
+
+test "joint work isn't saved without a partner whose name was typed but not chosen" {
+  tab = visit()
+  open_dossier(tab, "Tomas Lindqvist")
+  tab.click("Add joint work")
+  tab.type("The work", "Key audit")
+  tab.type("First day", "2026-05-01")
+  choose_person(tab, "With", "Noor Siddiqui")
+  tab.type("With", "Yuki Tanabe")
+  tab.click("Save")
+  expect tab.is_visible("Choose the name that you typed from the list, or clear it.")
+
+  choose_person(tab, "With", "Yuki Tanabe")
+  tab.click("Save")
+  tab.click("Close")
+  expect not offered(tab).has("Noor Siddiqui") and not offered(tab).has("Yuki Tanabe")
+}
