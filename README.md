@@ -38,6 +38,7 @@ Some smaller things that you may notice:
 - Ties are judged on the review date, which is today unless you set it. Whatever begins after that date doesn't count.
 - A tie doesn't pass through a third person, so sharing a mentor isn't one.
 - Nobody is offered until a change has an author and a subject. Authors have to be in the directory, and can't be removed from it.
+- A name that's typed under Authors or With counts only once it's chosen. Until then the field says so, and joint work can't be saved.
 - Picks are checked again, in order, whenever anything changes. One that no longer holds is unseated with a notice. It comes back if the cause goes, unless you've dismissed the notice or changed the picks since.
 - All tabs show the same open change. If another tab has altered a change, a volunteer or a declaration since you were shown it, your pick, edit or removal isn't saved, and the page says so. Close the form to see the newer version.
 - Names of companies and people are compared without regard to case or extra spaces. Any other spelling is another company, so the form flags a new one.

@@ -56,6 +56,8 @@ view Docket() {
 }
 
 view Fields(change: Change) {
+  var typed_author = ""
+
   brief = change.brief
 
   <div class="particulars">
@@ -72,6 +74,7 @@ view Fields(change: Change) {
       id="authors"
       label="Authors"
       chosen={brief.authors}
+      typed={edit @typed_author}
       on.change={desk.set_brief(Brief { ..brief, authors: value })}
     />
     <label>

@@ -13,6 +13,7 @@ import ./fields { CompanyField, FormDialog, PeopleField }
 data Answers {
   name: Text = "",
   partners: List<PersonId> = [],
+  typed_partner: Text = "",
   other: PersonId? = none,
   role: Role = :mentee,
   from: Date? = none,
@@ -25,6 +26,7 @@ table Omission    | message: Str {
   no_start        | "Enter the first day."
   backwards       | "The last day can’t be before the first."
   no_other_person | "Choose the other person."
+  unchosen_name   | "Choose the name that you typed from the list, or clear it."
 }
 
 fn answers_for(declared: Declaration, id: PersonId) -> Answers {
@@ -44,6 +46,7 @@ fn answers_for(declared: Declaration, id: PersonId) -> Answers {
 fn Answers.declaration(self, kind: Kind, id: PersonId) -> Declaration {
   from = @from else fail Omission.no_start
   if (@until else from) < from { fail Omission.backwards }
+  if not @typed_partner.is_blank() { fail Omission.unchosen_name }
   period = Period { from, until: @until }
   match kind {
     :employer => :employer(Job { person: id, employer: @name, period })
@@ -121,6 +124,7 @@ view Particulars(id: PersonId, kind: Kind, edit answers: Answers) {
         label="With"
         except={id}
         chosen={@answers.partners}
+        typed={edit @answers.typed_partner}
         on.change={@answers.partners = value}
       />
     }

@@ -8,20 +8,26 @@ import ../rules/spelling
 
 fn option_for(id: PersonId) -> Option { Option { value: "{id}", label: desk.directory.name(id) } }
 
+// A name counts only once it's chosen, so a form mustn't be saved while `typed` still has one.
 pub view PeopleField(
   id: HtmlName,
   label: Str,
   chosen: List<PersonId>,
+  edit typed: Text,
   except: PersonId? = none,
   on.change: List<PersonId>,
 ) {
-  var typed = ""
   live matches = desk.everyone.filter(
     it => it != except and text_search.contains(desk.directory.name(it), @typed)
   )
 
   <div class="field">
-    <label for={id}>{label}</label>
+    <div class="heading">
+      <label for={id}>{label}</label>
+      if not @typed.is_blank() {
+        <small class="warning">"Not added yet. Choose from the list."</small>
+      }
+    </div>
     <MultiSelect
       id={id}
       placeholder={if chosen.is_empty() { "Type a name" } else { "Add…" }}

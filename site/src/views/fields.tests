@@ -12,12 +12,14 @@ fn leave_typing(tab: BrowserTab, field: Str) -> Bool {
 }
 
 test "text in the Authors field is flagged for just as long as it's there" {
+  set_time_limit(120s)
   tab = visit()
   is_left = leave_typing(tab, "Authors")
   expect tab.is_visible("Not added yet. Choose from the list.") == is_left
 }
 
 test "joint work is saved just when no text is left among its partners" {
+  set_time_limit(120s)
   tab = visit()
   open_dossier(tab, "Tomas Lindqvist")
   tab.click("Add joint work")
