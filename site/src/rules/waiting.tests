@@ -46,3 +46,8 @@ test "a large directory isn't searched again for each tie that lapses" {
   expect next_opening(Review(directory, Brief { authors: [0], subjects: Subject.all }, review_day))
     is none
 }
+
+test "a tie that's still to begin puts the day off until it has lapsed too" {
+  expect opening([with_author, work(2, 3, between("2028-01-01", "2028-02-29"))])
+    == date("2031-03-01")
+}
