@@ -3,6 +3,7 @@
 import random
 import time { Date }
 import ./dead_ends
+import ./declarations
 import ./directory { Directory, Job, JointWork, Mentorship, Person, Policy, Subject }
 import ./lineage
 import ./near_misses { near_misses }
@@ -277,4 +278,37 @@ test "when no tie is still to begin, the day to wait for is the first that has a
     day => model_panels(directory, brief, model_tied(directory, day)).is_empty()
   )
   expect waiting.next_opening(review) == ahead.get(first)
+}
+
+test "from any review date, the day to wait for is the first that has a panel" (seed: u32) {
+  var rng = random.new(seed)
+  var directory = random_directory(edit rng)
+
+  // With few people and many ties, one that begins during the wait is likely to be in the way.
+  for id in 0..people {
+    directory.people[id] = Person { name: "P{id}", subjects, is_available: id < 5 }
+  }
+
+  for _ in 0..10 {
+    members = List.filled_by(2, _ => rng.below(5))
+    period = random_period(edit rng)
+    if period.until is none { continue }
+    directory.joint_work.push(JointWork { title: "a paper", members, period })
+  }
+
+  brief = Brief { authors: [0], subjects }
+  month = rng.below(months)
+  review = Review(directory, brief, random_day(edit rng, month))
+  if not review.panels.is_empty() { return }
+
+  // A panel can only appear on the day after something has stopped counting.
+  lapses = declarations.all(directory).filter_map(it => {
+    day_after(last_counting_day(try it.period().until, it.kind().months(directory.policy)))
+  })
+
+  first = lapses.sorted().first_where(
+    day => review.today < day
+      and not model_panels(directory, brief, model_tied(directory, day)).is_empty()
+  )
+  expect waiting.next_opening(review) == first
 }
