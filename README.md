@@ -89,7 +89,7 @@ The proofs stop at the values that the rules return. These are only tested:
 - That the page hands the rules the saved records, today's date and what was typed, and draws what they return: the lists and counts, the ring and the timelines.
 - The words for each reason, for the evidence and for the minutes, and which message a refusal gets.
 - The day on which a tie through takeovers is said to begin, the takeovers that it cites, and "Close, but not a tie".
-- The reason why a change has no panel at all, and that the day to wait for is the first. If a tie is still to begin, the page may miss that day.
+- The reason why a change has no panel at all, that the day to wait for is the first, and that there's none when the page gives none.
 - When two spellings count as one name. The claims on edits and records take that from the code.
 - That the other fair edits are accepted.
 - Writing and reading the JSON, the browser's storage, and what happens between tabs. A browser has no lock, so if two tabs save within a few milliseconds, one save can still be lost.

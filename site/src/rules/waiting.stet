@@ -1,49 +1,48 @@
 // Whether a change that has no panel would get one by waiting for ties to lapse.
 import time { Date }
-import ./directory { Directory, PersonId }
+import ./directory { Directory, Months, PersonId }
 import ./panels { Panel, is_panel }
+import ./period { Period }
 import ./review { Review }
 
-// Each try is a whole search. One fails only if a tie that's yet to begin gets in the way.
-const most_tries = 8
-
-// Proposes the days on which some trio's ties will all have lapsed, and lets a real review decide.
+// The first day that has a panel. A real review decides, since a tie may begin during the wait.
 pub fn next_opening(review: Review) -> Date? {
   claim if result is some(day) {
     any panel: Panel { is_panel(review.directory, review.brief, day, panel) }
   }
 
-  free_from = lapse_days(review)
-  var days = Set<Date>()
-  for panel in Review(open_ended(review.directory), review.brief, review.today).panels {
-    days.add(day_when_free(review, panel.members(), free_from))
-  }
-
-  soonest = days.keys().sorted()[..min(days.size, most_tries)]
-  soonest.first_where(day => has_panel_on(review, day))
-}
-
-fn has_panel_on(review: Review, day: Date) -> Bool {
-  claim if result {
-    any panel: Panel { is_panel(review.directory, review.brief, day, panel) }
-  }
-
-  panels = Review(review.directory, review.brief, day).panels
+  later = Review(review.directory, review.brief, try earliest_hope(review))
+  if later.panels.is_empty() { return next_opening(later) }
 
   // Naming the panel saves the prover a long search.
-  prove panels.is_empty()
-    or (panels.has(panels[0]) and is_panel(review.directory, review.brief, day, panels[0]))
-  not panels.is_empty()
+  prove later.panels.has(later.panels[0])
+    and is_panel(review.directory, review.brief, later.today, later.panels[0])
+  later.today
+}
+
+// The first day by which some trio's present ties will all have lapsed. No panel can form sooner.
+fn earliest_hope(review: Review) -> Date? {
+  free_from = lapse_days(review)
+  trios = Review(lasting(review.directory), review.brief, review.today).panels
+  trios.map(trio => day_when_free(review, trio.members(), free_from)).min()
 }
 
 // Keeps only the declarations whose ties will never lapse.
-fn open_ended(directory: Directory) -> Directory {
+fn lasting(directory: Directory) -> Directory {
+  policy = directory.policy
   Directory {
     ..directory,
-    jobs: directory.jobs.filter(job => job.period.until is none),
-    joint_work: directory.joint_work.filter(work => work.period.until is none),
-    mentorships: directory.mentorships.filter(pair => pair.period.until is none),
+    jobs: directory.jobs.filter(it => lapse_day(it.period, policy.employer) is none),
+    joint_work: directory.joint_work.filter(it => lapse_day(it.period, policy.joint_work) is none),
+    mentorships: directory.mentorships.filter(it => lapse_day(it.period, policy.mentoring) is none),
   }
+}
+
+// The first day on which it no longer counts. That's none if it has no end, or the calendar ends
+// first.
+fn lapse_day(period: Period, months: Months) -> Date? {
+  last = try (try period.until).plus_months(months)
+  last.plus_days(1)
 }
 
 type LapseDays = Map<(PersonId, PersonId), Date>
@@ -51,8 +50,7 @@ type LapseDays = Map<(PersonId, PersonId), Date>
 fn lapse_days(review: Review) -> LapseDays {
   var days: LapseDays = Map()
   for tie in review.ties {
-    last = tie.counts_through(review.directory.policy) else continue
-    free = last.plus_days(1) else continue
+    free = lapse_day(tie.period, tie.kind().months(review.directory.policy)) else continue
     people = tie.people()
     for pair in people.flat_map(a => people.filter(b => b != a).map(b => (a, b))) {
       days[pair] = max(free, days.get(pair) else free)

@@ -1,7 +1,7 @@
 import ./directory { JointWork, Subject }
 import ./helpers { directory_of, review_day }
 import ./panels { Brief }
-import ./period { Period, between, date, since }
+import ./period { between, date, since }
 
 fn work(a: PersonId, b: PersonId, period: Period) -> JointWork {
   JointWork { title: "a paper", members: [a, b], period }
@@ -50,4 +50,9 @@ test "a large directory isn't searched again for each tie that lapses" {
 test "a tie that's still to begin puts the day off until it has lapsed too" {
   expect opening([with_author, work(2, 3, between("2028-01-01", "2028-02-29"))])
     == date("2031-03-01")
+}
+
+test "a tie that outlasts the calendar is never waited for" {
+  last_day = each("9999-12-31", "9996-12-31")
+  expect opening([with_author, work(2, 3, between("2024-01-01", last_day))]) is none
 }
