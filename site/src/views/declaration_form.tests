@@ -108,3 +108,14 @@ test "joint work isn't saved without a partner whose name was typed but not chos
   tab.click("Close")
   expect not offered(tab).has("Noor Siddiqui") and not offered(tab).has("Yuki Tanabe")
 }
+
+test "a company that's pasted with a character that can't be seen is still that company" {
+  tab = visit()
+  open_dossier(tab, "Hana Kovač")
+  tab.click("Add employer")
+  tab.paste("Company", each("Halcyon Cloud\u{200b}", "Halcyon\u{202f}Cloud"))
+  tab.type("First day", "2027-02-01")
+  tab.click("Save")
+  tab.click("Close")
+  expect not offered(tab).has("Hana Kovač")
+}
