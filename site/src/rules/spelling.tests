@@ -1,0 +1,45 @@
+import ../sample { Cast, sample_workspace }
+import ./directory { Job, Person }
+import ./edits { apply }
+import ./period { date, since }
+import ./takeovers { Takeover }
+
+// The first and last characters of each of Unicode's ranges that have this property.
+fn samples(property: Str) -> List<Text> {
+  ends = unicode.property_ranges(property) else panic("Unicode has that property")
+  ends.filter_map(code => Char.of(u32(code))).map(char => "{char}")
+}
+
+// The ways to write two words that nobody could tell from the plain one.
+fn disguises(first: Str, second: Str) -> List<Text> {
+  samples("White_Space").map(space => "{first}{space}{second}")
+    + samples("Default_Ignorable_Code_Point").flat_map(hidden => [
+      "{hidden}{first} {second}",
+      "{first[..2]}{hidden}{first[2..]} {second}",
+      "{first} {hidden} {second}",
+      "{first} {second}{hidden}",
+    ])
+}
+
+test "a company is recognized in every disguise, wherever it's entered" {
+  for typed in disguises("Cobalt", "Rail") {
+    var workspace = copy sample_workspace
+    job = Job { person: Cast.uma.id(), employer: typed, period: since("2026-01-01") }
+    day = date("2026-01-01")
+    expect apply(edit workspace, :declare(:employer(job))) is none
+    for (bought, buyer) in [("Pinewright", typed[..]), (typed[..], "Kestrel Bank")] {
+      expect apply(edit workspace, :add_takeover(Takeover { bought, buyer, date: day })) is none
+    }
+
+    expect companies(workspace.directory) == companies(sample_workspace.directory)
+  }
+}
+
+test "nobody can be entered again in disguise, and so leave their ties behind" {
+  uma = sample_workspace.directory.people[Cast.uma.id()]
+  for name in disguises("Amara", "Okafor") {
+    var workspace = copy sample_workspace
+    expect apply(edit workspace, :add_person(Person { name })) == :name_taken
+    expect apply(edit workspace, :update_person(Cast.uma.id(), uma, Person { name })) == :name_taken
+  }
+}
