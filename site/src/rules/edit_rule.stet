@@ -3,7 +3,7 @@ import ./changes { Change }
 import ./declarations { Declaration, is_recorded }
 import ./directory { Directory, JointWork, PersonId, Policy }
 import ./edits { Edit }
-import ./spelling { key_of, tidy }
+import ./spelling { key_of, look_of, tidy }
 import ./takeovers { Takeover }
 import ./ties { Kind }
 import ./workspace { Workspace }
@@ -83,7 +83,7 @@ pub spec fn is_as_typed(added: Declaration, typed: Declaration) -> Bool {
 }
 
 pub spec fn is_spelling_of(name: Str, typed: Str) -> Bool {
-  name == tidy(typed) or key_of(name) == key_of(typed)
+  name == tidy(typed) or key_of(name) == key_of(typed) or look_of(name) == look_of(typed)
 }
 
 pub spec fn is_forgotten(was: Directory, id: PersonId, now: Directory) -> Bool {

@@ -10,7 +10,7 @@ import ./kept_ties { edits_keep_other_conflicts, keeps_other_conflicts }
 import ./problems { Problem }
 import ./removals { must_be_accepted, removals_keep_it_sound }
 import ./soundness { changes_make_sense, is_sound }
-import ./spelling
+import ./spelling { look_of }
 import ./takeovers { Takeover }
 import ./ties { Kind }
 import ./workspace { Workspace }
@@ -39,6 +39,7 @@ pub fn apply(edit workspace: Workspace, wanted: Edit) -> Problem? {
   claim if is_sound(old workspace) and must_be_accepted(old workspace, wanted) { result is none }
 
   if is_stale(workspace.directory, wanted) { return :changed_elsewhere }
+  if adds_a_namesake(workspace.directory, wanted) { return :name_taken }
   var draft = copy workspace
   make(edit draft, wanted)
   proof removals_keep_it_sound(workspace, wanted, draft)
@@ -76,6 +77,20 @@ fn is_stale(directory: Directory, wanted: Edit) -> Bool {
     :correct(was, _) | :withdraw(was) => not declarations.all(directory).has(was)
     else => false
   }
+}
+
+// Saved records may have two names that only look alike, but no edit adds another.
+fn adds_a_namesake(directory: Directory, wanted: Edit) -> Bool {
+  match wanted {
+    :add_person(person) => is_taken(directory, person.name)
+    :update_person(_, was, now) =>
+      look_of(now.name) != look_of(was.name) and is_taken(directory, now.name)
+    else => false
+  }
+}
+
+fn is_taken(directory: Directory, name: Str) -> Bool {
+  directory.people.any((_, person) => look_of(person.name) == look_of(name))
 }
 
 fn make(edit workspace: Workspace, wanted: Edit) {

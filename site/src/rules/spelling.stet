@@ -7,7 +7,26 @@ pub fn tidy(typed: Str) -> Text {
   words.filter(word => not word.is_empty()).join(" ")
 }
 
+// Saved records are held to this, so making more names equal here could leave some unreadable.
 pub fn key_of(name: Str) -> Text { unicode.name_key(tidy(name)) }
+
+// What's typed is held to this too. It's the same for names that a reader couldn't tell apart.
+pub fn look_of(name: Str) -> Text {
+  var plain = ""
+  for char in unicode.nfkc(name).chars {
+    if not unicode.is_default_ignorable(char) { plain.push_char(plainest(char)) }
+  }
+
+  key_of(plain)
+}
+
+fn plainest(char: Char) -> Char {
+  match char {
+    '‘' | '’' => '\''
+    '\u{2010}'..='\u{2014}' => '-'
+    else => if char.is_space() { ' ' } else { char }
+  }
+}
 
 pub spec fn names_company(directory: Directory, name: Str) -> Bool {
   (any job in directory.jobs { job.employer == name })
@@ -48,9 +67,15 @@ pub fn company(directory: Directory, typed: Str) -> Text {
     names_company(directory, name) and key_of(name) == key_of(typed)
   } {
     names_company(directory, result) and key_of(result) == key_of(typed)
+  } else if any name: Text {
+    names_company(directory, name) and look_of(name) == look_of(typed)
+  } {
+    names_company(directory, result) and look_of(result) == look_of(typed)
   } else {
     result == tidy(typed)
   }
 
-  companies(directory).first_where(name => key_of(name) == key_of(typed)) else tidy(typed)
+  known = companies(directory)
+  if known.first_where(name => key_of(name) == key_of(typed)) is some(name) { return name }
+  known.first_where(name => look_of(name) == look_of(typed)) else tidy(typed)
 }

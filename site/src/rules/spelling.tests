@@ -1,7 +1,9 @@
+import json
 import ../sample { Cast, sample_workspace }
 import ./directory { Job, Person }
 import ./edits { apply }
 import ./period { date, since }
+import ./problems
 import ./takeovers { Takeover }
 
 // The first and last characters of each of Unicode's ranges that have this property.
@@ -41,5 +43,23 @@ test "nobody can be entered again in disguise, and so leave their ties behind" {
     var workspace = copy sample_workspace
     expect apply(edit workspace, :add_person(Person { name })) == :name_taken
     expect apply(edit workspace, :update_person(Cast.uma.id(), uma, Person { name })) == :name_taken
+  }
+}
+
+test "apostrophes, dashes and ligatures are matched by their look, but letters aren't" {
+  expect look_of("O’Shea–Oﬃce") == look_of("o'shea-office")
+  expect look_of("Kovač") != look_of("Kovac") and look_of("Ash Elm") != look_of("AshElm")
+}
+
+test "saved records that have two names which look alike can still be read and edited" {
+  var workspace = copy sample_workspace
+  twin = Person { name: "Amara\u{202f}Okafor" }
+  workspace.directory.people[99] = twin
+  workspace.directory.jobs[0].employer = "Cobalt\u{202f}Rail"
+  expect problems.read_workspace(json.encode(workspace)) == workspace
+  expect apply(edit workspace, :update_person(99, twin, Person { ..twin, is_available: false }))
+    is none
+  for name in ["Cobalt\u{202f}Rail", "Cobalt Rail"] {
+    expect company(workspace.directory, name) == name
   }
 }
