@@ -64,3 +64,14 @@ test "the page says so if its saved records can't be read" {
 test "the records that the page starts empty with can be read back" {
   expect problems.read_workspace(json.encode(empty_workspace)) == empty_workspace
 }
+
+test "records that can't be read can still be downloaded, after the sample has been saved over them" {
+  damaged = json.encode(sample_workspace).replace(`"jobs"`, `"job"`)
+  tab = visit()
+  tab.store(:local, "reviewer-finder", damaged)
+  for control in ["Image decoder sandbox", "Rules and records", "Download the unreadable records"] {
+    tab.click(control)
+  }
+
+  expect tab.downloads().map(file => file.text()) == [damaged]
+}
