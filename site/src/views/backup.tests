@@ -75,3 +75,27 @@ test "records that can't be read can still be downloaded, after the sample has b
 
   expect tab.downloads().map(file => file.text()) == [damaged]
 }
+
+test "every unreadable text can be had back, whatever is saved after it" {
+  step = each<List<Text>>(
+    [],
+    ["Pick Yuki Tanabe"],
+    ["New change"],
+    ["Rules and records", "Start empty", "Replace"],
+    ["Rules and records", "Restore the sample", "Replace"],
+  )
+  tab = visit()
+  tab.click("Rules and records")
+  expect not tab.is_visible("Download the unreadable records")
+
+  texts: List<Text> = if step.is_empty() { ["[first"] } else { ["[first", "[second"] }
+  for text in texts {
+    tab.store(:local, "reviewer-finder", text)
+    tab.reload()
+    for control in step { tab.click(control) }
+  }
+
+  tab.reload()
+  for control in ["Rules and records", "Download the unreadable records"] { tab.click(control) }
+  expect tab.downloads().map(file => file.text()).sorted() == texts
+}
