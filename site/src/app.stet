@@ -50,7 +50,8 @@ view Page() {
   <main>
     if desk.is_unreadable {
       <p class="notice" role="alert">
-        "Your saved records couldn’t be read, so this is the sample."
+        <b>"Your saved records couldn’t be read, so this is the sample."</b>
+        " You can download them under Rules and records."
       </p>
     }
     <tabs.Panel id="screens">

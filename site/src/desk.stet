@@ -13,10 +13,19 @@ import ./rules/sitting { Sitting }
 import ./rules/workspace { Workspace }
 import ./sample { sample_workspace }
 
-live saved = storage.slot("reviewer-finder", sample_workspace, from_text: problems.read_workspace)
+const saved_key = "reviewer-finder"
+
+live saved = storage.slot(saved_key, sample_workspace, from_text: problems.read_workspace)
 
 pub live workspace = @saved.value
 pub live is_unreadable = @saved.is_unreadable
+
+// Every saved text that couldn't be read. The slot gives each a key of its own at the next save.
+pub fn unreadable_texts() -> List<Text> {
+  var keys = Storage.keys(:local).filter(key => key.starts_with("{saved_key}.unread"))
+  if @is_unreadable { keys.push(saved_key) }
+  keys.filter_map(key => Storage.get(:local, key))
+}
 
 fn local_today() -> Date { locale.local_date(Clock.now()) else time.date(Clock.now()) }
 

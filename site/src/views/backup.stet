@@ -39,7 +39,21 @@ fn download() {
   Files.download(File([json.encode(desk.workspace)], "reviewers-{desk.today}.json"))
 }
 
+fn download_unreadable() {
+  for at, text in desk.unreadable_texts() {
+    Files.download(File([text], "reviewers-unreadable-{at + 1}.json"))
+  }
+}
+
 pub view Backup() {
+  var has_unreadable = not desk.unreadable_texts().is_empty()
+
+  task notice_unreadable {
+    run while desk.is_unreadable
+
+    @has_unreadable = true
+  }
+
   <section class="paper">
     <hgroup class="section-title">
       <h2>"Your records"</h2>
@@ -61,5 +75,13 @@ pub view Backup() {
         "Restore the sample"
       </button>
     </div>
+    if @has_unreadable {
+      <p class="notice">
+        "Some earlier records couldn’t be read. Once they’re mended, they can be opened as a backup. "
+        <button class="link" on.click={download_unreadable()}>
+          "Download the unreadable records"
+        </button>
+      </p>
+    }
   </section>
 }

@@ -82,7 +82,7 @@ test "every unreadable text can be had back, whatever is saved after it" {
     ["Pick Yuki Tanabe"],
     ["New change"],
     ["Rules and records", "Start empty", "Replace"],
-    ["Rules and records", "Restore the sample", "Replace"],
+    ["Rules and records", "Restore the sample", "Replace", "Find a panel", "New change"],
   )
   tab = visit()
   tab.click("Rules and records")
