@@ -50,3 +50,11 @@ test "a double click picks one person" {
   tab.double_click("Pick Noor Siddiqui")
   expect seated(tab) == ["Noor Siddiqui"]
 }
+
+test "the keyboard can find out whom a pick would rule out" {
+  tab = visit()
+  tab.focus("Pick Yuki Tanabe")
+  expect dots(tab, "going") == ["Vusi"]
+  tab.focus("Change")
+  expect dots(tab, "going").is_empty()
+}
