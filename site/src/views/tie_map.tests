@@ -58,3 +58,21 @@ test "the keyboard can find out whom a pick would rule out" {
   tab.focus("Change")
   expect dots(tab, "going").is_empty()
 }
+
+fn spotlit(tab: BrowserTab) -> (List<Text>, List<Text>, Int) {
+  (tab.texts(css("figcaption")), dots(tab, "going"), tab.count(css(".chord.matters")))
+}
+
+test "the focus on any name in the lists shows what pointing at it does" {
+  tab = visit()
+  tab.click("Pick Noor Siddiqui")
+  for name in tab.texts(css(".people .name")) {
+    tab.hover(css(".people .name", text: name))
+    pointed = spotlit(tab)
+    tab.hover(css("h1"))
+    expect spotlit(tab) != pointed
+    tab.focus(css(".people .name", text: name))
+    expect spotlit(tab) == pointed
+    tab.focus("Change")
+  }
+}
