@@ -3,7 +3,7 @@
 A web page for a council's secretary, who needs three security reviewers that cover a change's subjects and have no recent ties to its authors or to each other. It has no server, and keeps its records in the browser. Everyone in the sample directory is invented. It's written in Stet, whose pages are experimental.
 
 1. Under **Find a panel**, enter a change's authors and subjects, or open one of the three samples.
-2. Pick a reviewer. The list narrows to those who can still complete a panel, and everyone else is listed with the reason. Point at someone to see their ties on the ring, or choose their name for a timeline.
+2. Pick a reviewer. The list narrows to those who can still complete a panel, and everyone else is listed with the reason. Point at someone, or tab to them, to see their ties on the ring, or choose their name for a timeline.
 3. After the third pick, copy the record for the minutes. If no panel is possible, the page says why, and looks for a day by which enough ties will have lapsed.
 
 **Volunteers** is where people and their declarations are kept up to date. **Rules and records** has the lapse periods, the takeovers and backups.

@@ -48,6 +48,8 @@ view Offer(id: PersonId) {
     class="offer"
     on.pointerenter={spotlight.point_at(id)}
     on.pointerleave={spotlight.point_at(none)}
+    on.focusin={spotlight.point_at(id)}
+    on.focusout={spotlight.point_at(none)}
   >
     <header><Avatar name={name}/><Name id={id}/></header>
     <Expertise id={id}/>
@@ -89,6 +91,8 @@ view Exclusion(id: PersonId) {
     class="exclusion"
     on.pointerenter={spotlight.point_at(id)}
     on.pointerleave={spotlight.point_at(none)}
+    on.focusin={spotlight.point_at(id)}
+    on.focusout={spotlight.point_at(none)}
   >
     <Avatar name={name}/>
     <div class="who"><Name id={id}/><Expertise id={id}/></div>
