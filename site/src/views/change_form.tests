@@ -1,5 +1,6 @@
 import test_tabs { css, wait }
 import ../rules/edits
+import ../rules/helpers { directory_of }
 import ../sample { Cast }
 import ./visits {
   choose_person, offered, ruled_out, save_elsewhere, seated, set_review_date, summary, visit,
@@ -126,4 +127,21 @@ test "an author whose name was typed but not chosen is flagged" {
   expect tab.is_visible("Not added yet. Choose from the list.")
   choose_person(tab, "Authors", "Oskar Brandt")
   expect not tab.is_visible("Not added yet. Choose from the list.")
+}
+
+// The time limit is the check. With 150 volunteers, all of whose trios are panels, it allows about
+// half a second for a key.
+test "a title can be typed without going through every panel for each person" {
+  set_time_limit(60s)
+  title = "A title that’s long enough for a slow keystroke to add up. ".repeat(2)
+  tab = visit()
+  save_elsewhere(tab, (edit it) => {
+    it.directory = directory_of(List.filled(150, [:parsers]), [])
+    it.changes = [Change { id: 0, brief: Brief { authors: [0], subjects: [:parsers] } }]
+  })
+
+  tab.reload()
+  tab.type("Change", title)
+  expect tab.value("Change") == title and summary(tab) == "540,274 possible panels"
+  expect tab.texts(css(".offer .verdict")) == List.filled(149, "In 10878 of 540,274 panels.")
 }
