@@ -43,7 +43,7 @@ Some smaller things that you may notice:
 - All tabs show the same open change. If another tab has altered a change, a volunteer or a declaration since you were shown it, your pick, edit or removal isn't saved, and the page says so. Close the form to see the newer version.
 - Names of companies and people are compared without regard to case, extra spaces, hidden characters, or the style of a space, an apostrophe or a dash. Any other spelling is another company, so the form flags a new one. If a backup or older records have two names that only look alike, they stay apart until you type one again.
 - If the saved records can't be read, the page shows the sample. They're kept, and can be downloaded under **Rules and records**.
-- The search looks at every trio, which suits a council's directory. With 150 volunteers, it takes about a second. If nearly all their trios are panels, picking and typing are slow too.
+- The search looks at every trio, which suits a council's directory. With 150 volunteers, opening or altering a change takes up to about half a second, and a pick under a tenth.
 - The eight subjects are fixed. The page knows only what has been declared.
 
 ## What's proved

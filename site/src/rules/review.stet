@@ -19,6 +19,8 @@ pub type Review {
   pub readonly tied: Conflicts,
   pub readonly seated: List<PersonId>,
   pub readonly panels: List<Panel>,
+  // Counted once, since there can be half a million panels and every card shows its share.
+  tally: Map<PersonId, Int>,
 }
   claim lists_conflicts(@tied, @directory, @today)
   claim every a: PersonId {
@@ -33,6 +35,9 @@ pub type Review {
       == (panel.first < panel.second < panel.third
         and is_panel(@directory, @brief, @today, panel)
         and has_all(panel, @seated))
+  }
+  claim every id: PersonId {
+    (@tally.get(id) else 0) == @panels.count(panel => panel.has(id))
   }
   // The secretary is never led into a dead end.
   claim @seated.is_empty() or not @panels.is_empty()
@@ -64,7 +69,27 @@ pub fn Review.new(directory: Directory, brief: Brief, today: Date) -> Review {
   ties = find_ties(directory, today)
   tied = conflicts(ties, directory.policy, today)
   panels = find_panels(directory, brief, tied, today)
-  Review { directory, brief, today, ties, tied, seated: [], panels }
+  Review { directory, brief, today, ties, tied, seated: [], tally: tally_of(panels), panels }
+}
+
+fn tally_of(panels: [Panel]) -> Map<PersonId, Int> {
+  proved require every panel in panels { panel.first < panel.second < panel.third }
+  claim every id: PersonId {
+    (result.get(id) else 0) == panels.count(panel => panel.has(id))
+  }
+
+  var tally = Map<PersonId, Int>()
+  for at, panel in panels {
+    invariant every id: PersonId {
+      (tally.get(id) else 0) == panels[..at].count(it => it.has(id))
+    }
+
+    tally.get_or_insert(panel.first, 0) += 1
+    tally.get_or_insert(panel.second, 0) += 1
+    tally.get_or_insert(panel.third, 0) += 1
+  }
+
+  tally
 }
 
 pub fn Review.is_offered(self, id: PersonId) -> Bool {
@@ -79,7 +104,7 @@ pub fn Review.is_offered(self, id: PersonId) -> Bool {
     order_is_irrelevant(@directory, @brief, @today, panel, in_order(panel))
   }
 
-  not @seated.has(id) and @panels.any(panel => panel.has(id))
+  not @seated.has(id) and @panels_with(id) > 0
 }
 
 // Returns false, and changes nothing, unless this person is offered.
@@ -90,11 +115,16 @@ pub fn Review.seat(edit self, id: PersonId) -> Bool {
 
   if not @is_offered(id) { return false }
   @panels = @panels.filter(panel => panel.has(id))
+  @tally = tally_of(@panels)
   @seated.push(id)
   true
 }
 
-pub fn Review.panels_with(self, id: PersonId) -> Int { @panels.count(panel => panel.has(id)) }
+pub fn Review.panels_with(self, id: PersonId) -> Int {
+  claim result == @panels.count(panel => panel.has(id))
+
+  @tally.get(id) else 0
+}
 
 pub fn Review.is_complete(self) -> Bool { @seated.size == panel_size }
 
