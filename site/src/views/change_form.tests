@@ -145,3 +145,10 @@ test "a title can be typed without going through every panel for each person" {
   expect tab.value("Change") == title and summary(tab) == "540,274 possible panels"
   expect tab.texts(css(".offer .verdict")) == List.filled(149, "In 10878 of 540,274 panels.")
 }
+
+test "a change can be started, whatever ids a backup gave the others" {
+  tab = visit()
+  save_elsewhere(tab, (edit it) => it.changes[2].id = Int.max_value())
+  tab.click("New change")
+  expect tab.count(css(".docket .entry")) == 4 and tab.value("Change") == ""
+}
