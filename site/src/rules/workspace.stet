@@ -4,6 +4,8 @@ import ./changes { Change }
 import ./directory { Directory }
 import ./soundness { is_sound }
 
+must only panic explicitly
+
 pub data Workspace is Json { directory: Directory, changes: List<Change>, open_id: Int = 0 }
 
 pub fn Workspace.open_change(self) -> Change? {
