@@ -25,7 +25,9 @@ pub fn Workspace.start_change(edit self) {
   claim every change in old @changes { change.id != @open_id }
   claim if is_sound(old self) { is_sound(self) }
 
-  id = (@changes.map(change => change.id).max() else 0) + 1
+  var id = 0
+  while @changes.any(change => change.id == id) { id += 1 }
+
   @changes.push(Change { id })
   @open_id = id
 }
