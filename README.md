@@ -79,7 +79,7 @@ These hold for every directory, policy, change and date. The names in brackets a
 - Edits of the directory, and starting, revising and deleting a change, keep the records sound (edits, workspace).
 - A volunteer, a declaration or a change is replaced or removed only if it's still as the step says it was shown (edits, workspace).
 - In sound records, withdrawing a declaration and removing someone who isn't an author are never refused, unless another tab has altered them (removals).
-- No handler withdraws a declaration, removes a volunteer or a takeover, or replaces the records, unless it has asked and been told yes (app). This one relies on Stet's experimental model of a page.
+- No handler withdraws a declaration, removes a volunteer or a takeover, deletes a change, or replaces the records, unless it has asked and been told yes (app). That covers desk.stet's functions for these jobs, and not a new one that writes to the saved records by hand. It relies on Stet's experimental model of a page.
 
 The search is kept between picks. That it was made for the open change's directory, brief and day is checked at run time before each use, and it's made again if not.
 

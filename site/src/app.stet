@@ -2,20 +2,28 @@ import widgets/dialog
 import widgets/tabs
 import widgets/toasts
 import ./desk
+import ./rules/edits
+import ./rules/workspace { Workspace }
 import ./spotlight
 import ./views/dossier { Dossier }
 import ./views/finder { Finder }
 import ./views/policy { PolicyScreen }
 import ./views/volunteers { Volunteers }
 
-// Nothing that a tie could rest on is removed, and no records are replaced, without a yes.
+// Nothing that a tie could rest on is removed, no change is deleted and no records are replaced,
+// without a yes.
 claim before desk.amend(wanted) {
   if wanted is :withdraw(_) | :remove_person(_, _) | :remove_takeover(_) {
     dialog.confirm returned true
   }
 }
 
+claim before desk.remove_change(_) { dialog.confirm returned true }
 claim before desk.replace_workspace(_) { dialog.confirm returned true }
+
+// Nor can a handler reach those rules by another way.
+claim never uses edits.apply except [desk.amend]
+claim never uses Workspace.remove_change except [desk.remove_change]
 
 table Screen | label: Str {
   finder     | "Find a panel"
