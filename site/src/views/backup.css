@@ -1,0 +1,1 @@
+.notice { margin-block: 0.75rem 0; }
