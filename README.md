@@ -15,12 +15,16 @@ A web page for a council's secretary, who needs three security reviewers that co
 
 ## Open questions
 
-The brief is silent on these, so the page makes a choice.
+The brief is silent on these, so the page makes a choice. The first three can let through a panel that the council might not call independent.
 
+- **May the review date clear a conflict that exists today?** Here it may, since ties are judged on that date alone. Set to 1 Jun 2025, it seats Ingrid Halvorsen, who is now an author's colleague. A date that's left to go by does the same, and a later one clears ties that haven't yet lapsed. The page and the minutes give the date. The alternative is to refuse a pick who is in conflict either then or today.
+- **Should a tie that's about to begin count?** Here it doesn't. On 30 Sep 2027 the minutes say "No tie found" of Noor Siddiqui and Saoirse Byrne, whom a recorded takeover makes colleagues the next day. The alternative is to note such ties, or count them some months ahead.
+- **May someone who has declared nothing be offered?** Here they may, and only their dossier says so. The alternative is to hold them back until they've confirmed that there's nothing to declare.
 - **Must every reviewer be an expert?** Here each has to know at least one of the change's subjects. A checkbox on the change relaxes that, and never a conflict.
 - **How long do ties last?** 24 months after a shared employer, 36 after joint work and 60 after mentoring. The secretary can change all three.
 - **Does a takeover reach back in time?** Here it doesn't. Someone who left before its day isn't tied to the other company's staff.
-- **Can a company be spun off, or sold twice?** Not here. End its staff's jobs, and enter them again under a new name.
+- **Can a company be spun off, or sold twice?** Not here. End its staff's jobs, and enter them again under a new name. The form's advice, to record the sale of its owner, is only for when the whole group was sold. Otherwise it ties people who aren't colleagues.
+- **Is the browser's plain storage enough?** A browser that's killed can lose the last minute of saves, and if two tabs save within a few milliseconds, one save can be lost. Stet has sturdier storage, but existing records would have to move there, and an older version of the page wouldn't find them.
 
 ## The rules
 
@@ -29,7 +33,7 @@ The brief is silent on these, so the page makes a choice.
 - A tie counts while it lasts, and through the last day of its lapse period. That's the same date so many months on, or the end of that month if it's too short.
 - A panel is three available people who together know every subject. None is an author, or is tied to an author or to another member.
 - Everyone on offer is in at least one such panel with those who are already picked.
-- Expertise never outweighs a conflict, and nothing on the page overrides one.
+- Expertise never outweighs a conflict, and nobody can be seated in spite of one on the review date.
 - Every exclusion shows a reason, and it's true.
 - An edit changes only what it's about, and the page never saves records that it would refuse to open.
 
@@ -41,9 +45,9 @@ Some smaller things that you may notice:
 - A name that's typed under Authors or With counts only once it's chosen. Until then the field says so, and joint work can't be saved.
 - Picks are checked again, in order, whenever anything changes. One that no longer holds is unseated with a notice. It comes back if the cause goes, unless you've dismissed the notice or changed the picks since.
 - All tabs show the same open change. If another tab has altered a change, a volunteer or a declaration since you were shown it, your pick, edit or removal isn't saved, and the page says so. Close the form to see the newer version.
-- Names of companies and people are compared without regard to case, extra spaces, hidden characters, or the style of a space, an apostrophe or a dash. Any other spelling is another company, so the form flags a new one. If a backup or older records have two names that only look alike, they stay apart until you type one again.
+- Names of companies and people are compared without regard to case, extra spaces, hidden characters, or the style of a space, an apostrophe or a dash. Any other spelling is another company, so the form flags a new one. If a backup or older records have two names that only look alike, they stay apart until you correct one to the other.
 - If the saved records can't be read, the page shows the sample. They're kept, and can be downloaded under **Rules and records**.
-- The search looks at every trio, which suits a council's directory. With 150 volunteers, opening or altering a change takes up to about half a second, and a pick under a tenth.
+- The search looks at every trio, which suits a council's directory. With 150 volunteers, opening or altering a change takes about half a second, and a pick a tenth.
 - The eight subjects are fixed. The page knows only what has been declared.
 
 ## What's proved
@@ -54,16 +58,16 @@ These hold for every directory, policy, change and date. The names in brackets a
 
 - Two people are found to be in conflict exactly when there's a day, not yet lapsed, on which they had one employer, worked together or were mentor and mentee (conflict_rule, ties). The rule takes its months from Stet's calendar, and the search counts them separately (period).
 - The day that a tie is said to count through is the last on which it does count (ties).
-- People who both work for a company today are always in conflict, and two jobs that never overlapped never make a tie (ties).
+- People who both work for a company on the review date are in conflict, whatever the lapse period, and two jobs that never overlapped never make a tie (ties).
 - Companies have one owner from the day of a takeover, they stay joined, and nothing but takeovers joins them (takeovers).
 
 **Offers and reasons**
 
-- Someone who isn't seated is offered exactly when a complete, conflict-free panel has them and all who are seated. Nobody else can be seated (panels, review).
+- Someone who isn't seated is offered exactly when a complete, conflict-free panel has them and all who are seated. Nobody else can be seated, and the count of each person's panels is right (panels, review).
 - An author, or anyone in conflict with an author or a seated reviewer, is excluded whatever they know. Apart from an author, nobody with such a conflict is given a lesser reason (review).
 - Whichever reason is given is true: an author, tied to an author, tied to a pick, not available, expert in other subjects, no seat left, or can't complete a panel. Once a change has its authors and subjects, the last two go only to people who have nothing else against them (review).
 - Anyone who's excluded for a tie has evidence to show. Each piece was declared, still counts, and joins them to an author or a pick (reasons).
-- The facts in the explanation of a person's dead end are true (dead_ends). If there's a day to wait for, it has a panel (waiting).
+- The facts in the explanation of a person's dead end are true (dead_ends). If the page gives a day to wait for, it has a panel (waiting).
 
 **The verdict**
 
@@ -87,13 +91,13 @@ The search is kept between picks. That it was made for the open change's directo
 
 The proofs stop at the values that the rules return. These are only tested:
 
-- That the page hands the rules the saved records, today's date and what was typed, and draws what they return: the lists and counts, the ring and the timelines.
+- That the page hands the rules the saved records, today's date, what was typed and the version of a record that it showed, and draws what they return: the lists and counts, the ring and the timelines.
 - The words for each reason, for the evidence and for the minutes, and which message a refusal gets.
 - The day on which a tie through takeovers is said to begin, the takeovers that it cites, and "Close, but not a tie".
 - The reason why a change has no panel at all, that the day to wait for is the first, and that there's none when the page gives none.
 - When two spellings count as one name. The claims on edits and records take that from the code.
 - That the other fair edits are accepted.
-- Writing and reading the JSON, the browser's storage, and what happens between tabs. A browser has no lock, so if two tabs save within a few milliseconds, one save can still be lost.
+- Writing and reading the JSON, the browser's storage, and what happens between tabs.
 
 A slow, plain model goes through the calendar a day at a time. On random directories, it's compared with the rules (rules/model.tests) and with the screen (views/whole_page.tests).
 
