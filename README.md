@@ -44,10 +44,10 @@ Some smaller things that you may notice:
 - Nobody is offered until a change has an author and a subject. Authors have to be in the directory, and can't be removed from it.
 - A name that's typed under Authors or With counts only once it's chosen. Until then the field says so, and joint work can't be saved.
 - Picks are checked again, in order, whenever anything changes. One that no longer holds is unseated with a notice. It comes back if the cause goes, unless you've dismissed the notice or changed the picks since.
-- All tabs show the same open change. If another tab has altered a change, a volunteer or a declaration since you were shown it, your pick, edit or removal isn't saved, and the page says so. Close the form to see the newer version.
+- All tabs show the same open change. If another tab has altered a change, a volunteer or a declaration since you were shown it, your edit or removal of it isn't saved, and the page says so. A pick is an edit of the change. Close the form to see the newer version.
 - Names of companies and people are compared without regard to case, extra spaces, hidden characters, or the style of a space, an apostrophe or a dash. Any other spelling is another company, so the form flags a new one. If a backup or older records have two names that only look alike, they stay apart until you correct one to the other.
 - If the saved records can't be read, the page shows the sample. They're kept, and can be downloaded under **Rules and records**.
-- The search looks at every trio, which suits a council's directory. With 150 volunteers, opening or altering a change takes about half a second, and a pick a tenth.
+- The search looks at every trio, which suits a council's directory. With 150 volunteers and 30 takeovers, opening a change or altering its authors, subjects or date takes about half a second, and a pick a tenth. With 90 takeovers, that half second is five.
 - The eight subjects are fixed. The page knows only what has been declared.
 
 ## What's proved
