@@ -1,5 +1,6 @@
 import test_tabs { css }
-import ./visits { offered, save_elsewhere, visit }
+import ../sample { sample_workspace }
+import ./visits { january_clock, offered, save_elsewhere, saved_records, visit }
 
 with test_tabs
 
@@ -59,4 +60,20 @@ test "setting one period doesn't undo another that was set in another tab" {
   tab.reload()
   tab.click("Rules and records")
   expect tab.value("Months after employer") == "30" and tab.value("Months after mentoring") == "120"
+}
+
+test "a second sale is refused, with advice for a whole group and for one company"
+    with Clock = january_clock() {
+  tab = visit(day: "2027-01-09")
+  for control in ["Rules and records", "Record a takeover"] { tab.click(control) }
+  tab.type("Buyer", "Kestrel Bank")
+  tab.type("Company bought", "Quillon Labs")
+  tab.type("Day of the takeover", "2026-12-01")
+  tab.click("Save")
+  expect tab.texts(css("form .alert")) == [
+    "That company has already been bought. "
+      + "Record the sale of its owner only if the whole group was sold. "
+      + "Otherwise, end its staff’s jobs and enter new ones at the buyer.",
+  ]
+  expect saved_records(tab) == sample_workspace
 }

@@ -1,10 +1,14 @@
 // What the page tests share.
+import clock { FakeClock }
 import json
 import tasks
 import test_tabs { BrowserTab, css, open_tab, role }
 import ../rules/period { date }
 import ../rules/workspace { Workspace }
 import ../sample { sample_workspace }
+
+// A test's own clock starts on 1 Mar 2027, so one that visits an earlier day needs this.
+pub fn january_clock() -> FakeClock { FakeClock { ms: date("2027-01-01").start_of_day().ms() } }
 
 // Opens the page at noon on a day for which the tests' answers were worked out.
 pub fn visit(day: Str = "2027-03-01") -> BrowserTab {
@@ -42,4 +46,9 @@ pub fn save_elsewhere(tab: BrowserTab, change: fn(edit Workspace)) {
   var workspace = copy sample_workspace
   change(edit workspace)
   tab.store(:local, "reviewer-finder", json.encode(workspace), is_heard: false)
+}
+
+pub fn saved_records(tab: BrowserTab) -> Workspace {
+  text = tab.stored(:local, "reviewer-finder") else return sample_workspace
+  json.try_decode<Workspace>(text) else panic("the page saved what can't be read")
 }
