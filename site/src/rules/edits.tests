@@ -2,7 +2,10 @@ import json
 import random
 import ../sample { Cast, sample_workspace }
 import ./directory { Mentorship }
+import ./helpers { review_day }
+import ./panels { Brief }
 import ./period { between, date, since }
+import ./review { Review }
 
 fn outcome(wanted: Edit) -> Problem? {
   var workspace = copy sample_workspace
@@ -149,4 +152,33 @@ test "fair edits are accepted in any order, and what they leave can be read back
   }
 
   expect problems.read_workspace(json.encode(workspace)) == workspace
+}
+
+test "whoever buys a company again, the owner's sale is only advised for a whole group" {
+  directory = sample_workspace.directory
+  for first in directory.takeovers {
+    for buyer in spelling.companies(directory) + ["Fernhill"] {
+      problem = outcome(sale(first.bought, buyer)) else panic("a second sale was accepted")
+      expect problem == :already_one_employer
+        or (problem.message.contains("only if the whole group was sold")
+          and problem.message.contains("end its staff’s jobs and enter new ones at the buyer"))
+    }
+  }
+}
+
+test "moving the staff of a company that's sold on ties them to the buyer's, and ties nobody else" {
+  sample = sample_workspace.directory
+  job = sample.jobs.first_where(it => it.person == Cast.mateo.id()) else panic("Mateo has a job")
+  moved = after([
+    :correct(:employer(job), :employer(Job { ..job, period: between("2020-01-13", "2026-11-30") })),
+    :declare(:employer(Job { ..job, employer: "Kestrel Bank", period: since("2026-12-01") })),
+  ])
+  (was, now) = (Review(sample, Brief {}, review_day), Review(moved, Brief {}, review_day))
+  new_ties = Cast.all
+    .flat_map(a => Cast.all.map(b => (a, b)))
+    .filter(
+      ((a, b)) => a.id() < b.id()
+        and now.tied.has((a.id(), b.id())) != was.tied.has((a.id(), b.id()))
+    )
+  expect new_ties == [(Cast.mateo, Cast.yuki), (Cast.mateo, Cast.dmitri)]
 }
