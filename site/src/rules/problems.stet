@@ -20,7 +20,7 @@ pub table Problem       | message: Str {
   unknown_person        | "It names someone who isn’t in the directory."
   author_missing        | "An author has to stay in the directory. Take them off their changes first."
   already_one_employer  | "Those two are already one employer."
-  bought_twice          | "That company has already been bought. Record the sale of its owner instead."
+  bought_twice          | "That company has already been bought. Record the sale of its owner only if the whole group was sold. Otherwise, end its staff’s jobs and enter new ones at the buyer."
   muddled_changes       | "Its changes are missing, or something in them is listed twice."
   changed_elsewhere     | "That has been changed or removed in another tab."
 }
