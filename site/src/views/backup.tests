@@ -1,5 +1,6 @@
-import test_tabs { BrowserTab }
-import ./visits { offered, seated, visit }
+import test_tabs { BrowserTab, css, in_row }
+import ../sample { Cast }
+import ./visits { january_clock, offered, seated, visit }
 
 with test_tabs
 
@@ -98,4 +99,17 @@ test "every unreadable text can be had back, whatever is saved after it" {
   tab.reload()
   for control in ["Rules and records", "Download the unreadable records"] { tab.click(control) }
   expect tab.downloads().map(file => file.text()).sorted() == texts
+}
+
+test "a backup that lists a subject twice opens, and shows it once" with Clock = january_clock() {
+  var workspace = copy sample_workspace
+  workspace.directory.people[Cast.hana.id()].subjects.push(:cryptography)
+  tab = visit(day: "2027-01-09")
+  tab.click("Rules and records")
+  choose_file(tab, json.encode(workspace))
+  for control in ["Replace", "Find a panel"] { tab.click(control) }
+  expect tab.texts(in_row("Hana Kovač", css(".tag"))) == ["Cryptography", "Memory safety"]
+  expect tab.texts(in_row("Hana Kovač", css(".verdict"))) == ["In 14 of 31 panels."]
+  tab.click("Volunteers")
+  expect tab.texts(in_row("Hana Kovač", css(".tag"))) == ["Cryptography", "Memory safety"]
 }
