@@ -1,5 +1,5 @@
-import ../sample { sample_workspace }
-import ./directory { Job, JointWork, Mentorship }
+import ../sample { Cast, sample_workspace }
+import ./directory { Job, JointWork, Mentorship, Subject }
 import ./period { date, since }
 
 const stranger = 99
@@ -29,6 +29,17 @@ fn problem_after(damage: fn(edit Workspace)) -> Problem? {
 
 test "a sound backup reads back as it was" {
   expect read_workspace(json.encode(sample_workspace)) == sample_workspace
+}
+
+test "a backup opens however often it lists someone's subjects, and keeps the first of each" (
+  listed: List<Subject>,
+  who: Cast,
+) {
+  var written = copy sample_workspace, expected = copy sample_workspace
+  written.directory.people[who.id()].subjects = listed
+  expected.directory.people[who.id()].subjects =
+    Subject.all.filter(it => listed.has(it)).sorted_by(it => listed.find(it) else 0)
+  expect read_workspace(json.encode(written)) == expected
 }
 
 test "a backup is refused if anyone that it names isn't in the directory" {

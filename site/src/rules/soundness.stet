@@ -10,6 +10,7 @@ import ./workspace { Workspace }
 pub spec fn is_sound(workspace: Workspace) -> Bool {
   directory = workspace.directory
   people_have_own_names(directory)
+    and subjects_are_listed_once(directory)
     and companies_have_one_spelling(directory)
     and each_sale_joins_two_groups(directory.takeovers)
     and declarations_make_sense(directory)
@@ -22,6 +23,10 @@ pub spec fn people_have_own_names(directory: Directory) -> Bool {
       id == other_id or key_of(person.name) != key_of(other.name)
     }
   }
+}
+
+pub spec fn subjects_are_listed_once(directory: Directory) -> Bool {
+  every _, person in directory.people { person.subjects.all_distinct(subject => subject) }
 }
 
 // Two spellings of one company would hide the ties between its staff.
