@@ -1,10 +1,11 @@
 // What a workspace has to satisfy. Edits, opened files and saved data all go through this check.
 import json
 import ./declarations { Declaration }
-import ./directory { Directory }
+import ./directory { Directory, Subject }
 import ./soundness {
   changes_make_sense, companies_have_one_spelling, declarations_make_sense,
   each_sale_joins_two_groups, is_sound, makes_sense, people_have_own_names,
+  subjects_are_listed_once,
 }
 import ./spelling
 import ./takeovers { Takeover, owner_on }
@@ -13,6 +14,7 @@ import ./workspace { Workspace }
 pub table Problem       | message: Str {
   nameless_person       | "Enter the volunteer’s name."
   name_taken            | "Another volunteer has that name."
+  subject_listed_twice  | "A volunteer’s subject is listed twice."
   nameless_company      | "Enter the company’s name."
   company_spelled_twice | "A company is spelled in two ways."
   untitled_work         | "Enter what the work was."
@@ -30,6 +32,7 @@ pub fn find(workspace: Workspace) -> Problem? {
 
   directory = workspace.directory
   if in_people(directory) is some(problem) { return problem }
+  if in_subjects(directory) is some(problem) { return problem }
   if in_companies(directory) is some(problem) { return problem }
   if in_takeovers(directory.takeovers) is some(problem) { return problem }
   if in_declarations(directory) is some(problem) { return problem }
@@ -40,8 +43,21 @@ pub fn find(workspace: Workspace) -> Problem? {
 pub fn read_workspace(text: Str) -> Workspace? {
   claim if result is some(workspace) { is_sound(workspace) }
 
-  workspace = json.decode_strict<Workspace>(text) catch _ { return none }
+  var workspace = json.decode_strict<Workspace>(text) catch _ { return none }
+
+  // A subject that's repeated says nothing new, so it's no reason to refuse the records.
+  for _, edit person in workspace.directory.people { person.subjects = once_each(person.subjects) }
+
   if find(workspace) is none { workspace } else { none }
+}
+
+fn once_each(subjects: [Subject]) -> List<Subject> {
+  var kept = List<Subject>()
+  for subject in subjects {
+    if not kept.has(subject) { kept.push(subject) }
+  }
+
+  kept
 }
 
 fn in_people(directory: Directory) -> Problem? {
@@ -50,6 +66,13 @@ fn in_people(directory: Directory) -> Problem? {
   people = directory.people.values().map(person => spelling.key_of(person.name))
   if people.any(name => name.is_empty()) { return :nameless_person }
   if Set.of(people).size < people.size { :name_taken } else { none }
+}
+
+fn in_subjects(directory: Directory) -> Problem? {
+  claim (result is none) == subjects_are_listed_once(directory)
+
+  is_repeated = directory.people.any((_, person) => repeats(person.subjects.map(it => Int(it))))
+  if is_repeated { :subject_listed_twice } else { none }
 }
 
 fn in_companies(directory: Directory) -> Problem? {
