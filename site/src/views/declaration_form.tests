@@ -1,5 +1,8 @@
-import test_tabs { css }
-import ./visits { choose_person, offered, open_dossier, seated, visit }
+import test_tabs { BrowserTab, css }
+import ./visits {
+  add_volunteer, choose_person, january_clock, offered, open_dossier, remove_volunteer,
+  saved_records, seated, visit,
+}
 
 with test_tabs
 
@@ -118,4 +121,35 @@ test "a company that's pasted with a character that can't be seen is still that 
   tab.click("Save")
   tab.click("Close")
   expect not offered(tab).has("Hana Kovač")
+}
+
+// Fills in a form of Hana's that names Uma, and doesn't save it.
+fn begin_with_uma(tab: BrowserTab, kind: Kind) {
+  open_dossier(tab, "Hana Kovač")
+  tab.click("Add {kind.label.lower_ascii()}")
+  tab.type("First day", "2026-01-05")
+  if kind == :joint_work { tab.type("The work", "Parser audit") }
+  choose_partner(tab, kind, "Uma Farahani")
+}
+
+fn choose_partner(tab: BrowserTab, kind: Kind, name: Str) {
+  if kind == :joint_work {
+    choose_person(tab, "With", name)
+  } else {
+    tab.type("The other person", name)
+  }
+}
+
+const refusal = "Someone you chose has since been removed from the directory."
+
+test "a form that names someone who was removed isn't saved for a newcomer"
+    with Clock = january_clock() {
+  (first, second) = (visit(day: "2027-01-09"), visit(day: "2027-01-09"))
+  begin_with_uma(first, each(Kind.joint_work, Kind.mentoring))
+  remove_volunteer(second, "Uma Farahani")
+  add_volunteer(second, "Ada Nowak")
+  before = saved_records(second)
+  first.click("Save")
+  expect saved_records(second) == before
+  expect first.is_visible(refusal)
 }

@@ -41,6 +41,20 @@ pub fn set_review_date(tab: BrowserTab, day: Str) {
 
 pub fn open_dossier(tab: BrowserTab, name: Str) { tab.click(css("main .name", text: name)) }
 
+// These two leave the tab on Volunteers.
+pub fn add_volunteer(tab: BrowserTab, name: Str, subjects: [Str] = []) {
+  for control in ["Volunteers", "Add a volunteer"] { tab.click(control) }
+  tab.type("Full name", name)
+  for subject in subjects { tab.click(subject) }
+  for control in ["Save", "Close"] { tab.click(control) }
+}
+
+pub fn remove_volunteer(tab: BrowserTab, name: Str) {
+  tab.click("Volunteers")
+  open_dossier(tab, name)
+  for control in ["Edit details", "Remove volunteer", "Remove"] { tab.click(control) }
+}
+
 // Another tab saves an edit of the sample, and this one hasn't heard of it yet.
 pub fn save_elsewhere(tab: BrowserTab, change: fn(edit Workspace)) {
   var workspace = copy sample_workspace
