@@ -1,13 +1,8 @@
-import test_tabs { BrowserTab, css, in_row }
+import test_tabs { css, in_row }
 import ../sample { Cast }
-import ./visits { january_clock, offered, seated, visit }
+import ./visits { choose_file, january_clock, offered, seated, visit }
 
 with test_tabs
-
-fn choose_file(tab: BrowserTab, text: Str) {
-  tab.add_file("backup.json", "application/json", text.bytes)
-  tab.type("Open a backup", "backup.json")
-}
 
 test "a backup brings back what starting empty took away" {
   tab = visit()

@@ -1,4 +1,5 @@
 import test_tabs { css, wait }
+import ../rules/directory { Person }
 import ../rules/edits
 import ../rules/helpers { directory_of }
 import ../sample { Cast }
@@ -107,6 +108,25 @@ test "naming someone whom another tab has removed doesn't make the records unrea
   expect not tab.is_visible("Your saved records couldn’t be read, so this is the sample.")
   tab.click("Volunteers")
   expect tab.is_visible("23 volunteers")
+}
+
+test "naming someone whom another tab has removed doesn't name a newcomer" {
+  tab = visit()
+  id = Cast.oskar.id()
+  save_elsewhere(tab, (edit it) => {
+    oskar = copy it.directory.people[id]
+    _ = edits.apply(edit it, :remove_person(id, oskar))
+    _ = edits.apply(edit it, :add_person(Person { ..oskar, name: "Ada Nowak" }))
+  })
+
+  if each(true, false) {
+    tab.click("Pick Oskar Brandt")
+  } else {
+    choose_person(tab, "Authors", "Oskar Brandt")
+  }
+
+  expect seated(tab).is_empty() and ruled_out(tab, "author") == ["Amara Okafor", "Tomas Lindqvist"]
+  expect tab.is_visible("That has been changed or removed in another tab.")
 }
 
 test "a yes to deleting one change doesn't delete another that has taken its id" {

@@ -1,6 +1,9 @@
+import json
 import test_tabs { BrowserTab, css }
+import ../rules/declarations
+import ../sample { Cast, sample_workspace }
 import ./visits {
-  add_volunteer, choose_person, january_clock, offered, open_dossier, remove_volunteer,
+  add_volunteer, choose_file, choose_person, january_clock, offered, open_dossier, remove_volunteer,
   saved_records, seated, visit,
 }
 
@@ -152,4 +155,94 @@ test "a form that names someone who was removed isn't saved for a newcomer"
   first.click("Save")
   expect saved_records(second) == before
   expect first.is_visible(refusal)
+}
+
+// What another tab may do while the form is open, and whether Hana and Uma are there throughout.
+table Meanwhile                     | keeps_both: Bool {
+  rename_uma                        | true
+  replace_zainab                    | true
+  restore_the_sample                | true
+  remove_uma                        | false
+  replace_uma_by_a_namesake         | false
+  remove_uma_and_restore_the_sample | false
+  open_a_backup_with_ada_for_uma    | false
+  open_a_backup_with_ada_for_hana   | false
+}
+
+fn restore_the_sample(tab: BrowserTab) {
+  for control in ["Rules and records", "Restore the sample", "Replace"] { tab.click(control) }
+}
+
+fn open_a_backup_with_ada_for(tab: BrowserTab, who: Cast) {
+  var backup = copy sample_workspace
+  backup.directory.people[who.id()].name = "Ada Nowak"
+  tab.click("Rules and records")
+  choose_file(tab, json.encode(backup))
+  tab.click("Replace")
+}
+
+fn Meanwhile.happen_in(self, tab: BrowserTab) {
+  match self {
+    :rename_uma => {
+      open_dossier(tab, "Uma Farahani")
+      tab.click("Edit details")
+      tab.type("Full name", "Uma Reid")
+      tab.click("Save")
+    }
+    :replace_zainab => {
+      remove_volunteer(tab, "Zainab Musa")
+      add_volunteer(tab, "Ada Nowak")
+    }
+    :restore_the_sample => restore_the_sample(tab)
+    :remove_uma => remove_volunteer(tab, "Uma Farahani")
+    :replace_uma_by_a_namesake => {
+      remove_volunteer(tab, "Uma Farahani")
+      add_volunteer(tab, "Uma Farahani")
+    }
+    :remove_uma_and_restore_the_sample => {
+      remove_volunteer(tab, "Uma Farahani")
+      restore_the_sample(tab)
+    }
+    :open_a_backup_with_ada_for_uma => open_a_backup_with_ada_for(tab, :uma)
+    :open_a_backup_with_ada_for_hana => open_a_backup_with_ada_for(tab, :hana)
+  }
+}
+
+test "a declaration is saved just if all who were chosen have stayed, whatever another tab does" {
+  set_time_limit(120s)
+  meanwhile = Meanwhile.all[each(0..Meanwhile.all.size)]
+  (first, second) = (visit(), visit())
+  begin_with_uma(first, each(Kind.joint_work, Kind.mentoring))
+  meanwhile.happen_in(second)
+  before = declarations.all(saved_records(second).directory)
+  first.click("Save")
+  added = declarations.all(saved_records(second).directory).filter(it => not before.has(it))
+  expect added.map(it => it.people().sorted())
+    == if meanwhile.keeps_both { [[Cast.hana.id(), Cast.uma.id()]] } else { [] }
+  expect first.is_visible(refusal) == not meanwhile.keeps_both
+}
+
+test "after a refusal, the newcomer can be chosen on purpose" {
+  set_time_limit(120s)
+  kind = each(Kind.joint_work, Kind.mentoring)
+  (first, second) = (visit(), visit())
+  begin_with_uma(first, kind)
+  if each(true, false) {
+    remove_volunteer(second, "Uma Farahani")
+    add_volunteer(second, "Ada Nowak")
+  } else {
+    open_a_backup_with_ada_for(second, :uma)
+  }
+
+  first.click("Save")
+  expect first.is_visible(refusal)
+  if kind == :joint_work {
+    first.press_in("With", "backspace")
+  } else {
+    choose_partner(first, kind, "Choose…")
+  }
+
+  choose_partner(first, kind, "Ada Nowak")
+  first.click("Save")
+  expect first.has_text(css(".declared"), "Ada Nowak")
 }

@@ -41,6 +41,11 @@ pub fn set_review_date(tab: BrowserTab, day: Str) {
 
 pub fn open_dossier(tab: BrowserTab, name: Str) { tab.click(css("main .name", text: name)) }
 
+pub fn choose_file(tab: BrowserTab, text: Str) {
+  tab.add_file("backup.json", "application/json", text.bytes)
+  tab.type("Open a backup", "backup.json")
+}
+
 // These two leave the tab on Volunteers.
 pub fn add_volunteer(tab: BrowserTab, name: Str, subjects: [Str] = []) {
   for control in ["Volunteers", "Add a volunteer"] { tab.click(control) }
