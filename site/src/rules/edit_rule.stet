@@ -15,6 +15,7 @@ pub spec fn is_carried_out(was: Workspace, wanted: Edit, now: Workspace) -> Bool
     and takeovers_follow(was.directory.takeovers, wanted, now.directory.takeovers)
     and policy_follows(was.directory.policy, wanted, now.directory.policy)
     and changes_follow(was.changes, wanted, now.changes)
+    and departures_follow(was, wanted, now)
     and now.open_id == was.open_id
 }
 
@@ -38,6 +39,17 @@ pub spec fn people_follow(was: Directory, wanted: Edit, now: Directory) -> Bool 
     :update_person(id, _, person) => now.people.get(id) == person and others_stay(was, id, now)
     :remove_person(id, _) => not now.people.has(id) and others_stay(was, id, now)
     else => identical(now.people, was.people)
+  }
+}
+
+// Each removal is noted, and nobody is given the id of someone who has left.
+pub spec fn departures_follow(was: Workspace, wanted: Edit, now: Workspace) -> Bool {
+  match wanted {
+    :remove_person(id, _) => now.departed == was.departed + [id]
+    :add_person(_) => now.departed == was.departed and every id in was.departed {
+      now.directory.people.has(id) == was.directory.people.has(id)
+    }
+    else => now.departed == was.departed
   }
 }
 

@@ -15,7 +15,7 @@ import ./takeovers { Takeover }
 import ./ties { Kind }
 import ./workspace { Workspace }
 
-// An edit names all of a record that it replaces or removes, since an id can pass to someone else.
+// An edit names all of a record that it replaces or removes, since another tab may have altered it.
 pub type Edit =
   | add_person(Person)
   | update_person(id: PersonId, was: Person, now: Person)
@@ -98,10 +98,11 @@ fn make(edit workspace: Workspace, wanted: Edit) {
 
   edit directory = workspace.directory
   match wanted {
-    :add_person(person) => directory.people[unused_id(directory)] = person
+    :add_person(person) => directory.people[unused_id(directory, workspace.departed)] = person
     :update_person(id, _, person) => directory.people[id] = person
     :remove_person(id, _) => {
       forget(edit directory, id)
+      workspace.departed.push(id)
       for edit change in workspace.changes { change.picks.retain(pick => pick != id) }
     }
     :declare(declared) => declare(edit directory, declared)
@@ -122,12 +123,11 @@ fn make(edit workspace: Workspace, wanted: Edit) {
   }
 }
 
-// An id can be used again, since nothing that names a person outlasts them.
-fn unused_id(directory: Directory) -> PersonId {
-  claim not directory.people.has(result)
+fn unused_id(directory: Directory, departed: [PersonId]) -> PersonId {
+  claim not directory.people.has(result) and not departed.has(result)
 
   var id = 0
-  while directory.people.has(id) { id += 1 }
+  while directory.people.has(id) or departed.has(id) { id += 1 }
 
   id
 }

@@ -107,8 +107,8 @@ test "a mentor can be removed, and so can a mentee" {
 
 test "a newcomer takes nobody's place, and inherits nothing from someone who has left" {
   directory = after([removal(:noor), :add_person(Person { name: "Ada" })])
-  expect directory.people.size == 24 and directory.name(Cast.noor.id()) == "Ada"
-  expect declarations.naming(directory, Cast.noor.id()).is_empty()
+  expect directory.people.size == 24 and directory.name(24) == "Ada"
+  expect not directory.people.has(Cast.noor.id()) and declarations.naming(directory, 24).is_empty()
 }
 
 fn one_of<T: Copy>(edit rng: random.Rng, choices: [T]) -> T { choices[rng.below(choices.size)] }

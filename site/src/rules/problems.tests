@@ -31,6 +31,11 @@ test "a sound backup reads back as it was" {
   expect read_workspace(json.encode(sample_workspace)) == sample_workspace
 }
 
+test "records that were saved before departures were noted still open" {
+  older = json.encode(sample_workspace).replace(`,"departed":[]`, "")
+  expect not older.contains("departed") and read_workspace(older) == sample_workspace
+}
+
 test "a backup opens however often it lists someone's subjects, and keeps the first of each" (
   listed: List<Subject>,
   who: Cast,

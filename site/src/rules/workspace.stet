@@ -1,12 +1,18 @@
 // All that the page saves.
 import json { Json }
 import ./changes { Change }
-import ./directory { Directory }
+import ./directory { Directory, PersonId }
 import ./soundness { is_sound }
 
 must only panic explicitly
 
-pub data Workspace is Json { directory: Directory, changes: List<Change>, open_id: Int = 0 }
+pub data Workspace is Json {
+  directory: Directory,
+  changes: List<Change>,
+  open_id: Int = 0,
+  // An id for each time that someone has left the directory. Another tab may still be showing them.
+  departed: List<PersonId> = [],
+}
 
 pub fn Workspace.open_change(self) -> Change? {
   claim (result is none) == @changes.is_empty()
@@ -23,6 +29,7 @@ pub fn Workspace.start_change(edit self) {
   claim identical(@directory, old @directory)
     and @changes == old @changes + [Change { id: @open_id }]
   claim every change in old @changes { change.id != @open_id }
+  claim @departed == old @departed
   claim if is_sound(old self) { is_sound(self) }
 
   var id = 0
@@ -38,7 +45,7 @@ pub fn Workspace.remove_change(edit self, shown: Change) -> Bool {
   spec others = (old @changes).filter(change => change != shown)
   claim result == (old @changes).has(shown)
   claim result or identical(self, old self)
-  claim identical(@directory, old @directory)
+  claim identical(@directory, old @directory) and @departed == old @departed
   claim if result {
     @changes == if others.is_empty() { [Change { id: @open_id }] } else { others }
   }
