@@ -35,6 +35,7 @@ The brief is silent on these, so the page makes a choice. The first three can le
 - Everyone on offer is in at least one such panel with those who are already picked.
 - Expertise never outweighs a conflict, and nobody can be seated in spite of one on the review date.
 - Every exclusion shows a reason, and it's true.
+- A declaration is saved only for the people whom the secretary chose.
 - An edit changes only what it's about, and the page never saves records that it would refuse to open.
 
 Some smaller things that you may notice:
@@ -45,6 +46,8 @@ Some smaller things that you may notice:
 - A name that's typed under Authors or With counts only once it's chosen. Until then the field says so, and joint work can't be saved.
 - Picks are checked again, in order, whenever anything changes. One that no longer holds is unseated with a notice. It comes back if the cause goes, unless you've dismissed the notice or changed the picks since.
 - All tabs show the same open change. If another tab has altered a change, a volunteer or a declaration since you were shown it, your edit or removal of it isn't saved, and the page says so. A pick is an edit of the change. Close the form to see the newer version.
+- A declaration is refused if anyone that it names has been removed since they were chosen. A newcomer of the same name is someone else, but an edit of someone's details doesn't count. Replacing the records removes everyone who isn't in the new ones with the same id and name.
+- A subject that a backup lists twice for one person is kept once.
 - Names of companies and people are compared without regard to case, extra spaces, hidden characters, or the style of a space, an apostrophe or a dash. Any other spelling is another company, so the form flags a new one. If a backup or older records have two names that only look alike, they stay apart until you correct one to the other.
 - If the saved records can't be read, the page shows the sample. They're kept, and can be downloaded under **Rules and records**.
 - The search looks at every trio, which suits a council's directory. With 150 volunteers and 30 takeovers, opening a change or altering its authors, subjects or date takes about half a second, and a pick a tenth. With 90 takeovers, that half second is five.

@@ -24,6 +24,7 @@ claim before desk.replace_workspace(_) { dialog.confirm returned true }
 // Nor can a handler reach those rules by another way.
 claim never uses edits.apply except [desk.amend]
 claim never uses Workspace.remove_change except [desk.remove_change]
+claim never uses Workspace.replace except [desk.replace_workspace]
 
 table Screen | label: Str {
   finder     | "Find a panel"

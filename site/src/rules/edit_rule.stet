@@ -24,10 +24,22 @@ pub spec fn is_carried_out(was: Workspace, wanted: Edit, now: Workspace) -> Bool
 pub spec fn loses_only_what_was_shown(directory: Directory, wanted: Edit) -> Bool {
   match wanted {
     :update_person(id, shown, _) | :remove_person(id, shown) => directory.people.get(id) == shown
-    :correct(shown, _) | :withdraw(shown) => is_recorded(directory, shown)
+    :correct(shown, _, _) | :withdraw(shown) => is_recorded(directory, shown)
     // A takeover goes only if all of it matches, and a lapse period is one number, typed afresh.
     :remove_takeover(_) | :set_months(_, _) => true
-    :add_person(_) | :declare(_) | :add_takeover(_) => true
+    :add_person(_) | :declare(_, _) | :add_takeover(_) => true
+  }
+}
+
+// Everyone whom a new declaration names was chosen, and hasn't left the directory since.
+pub spec fn names_only_the_chosen(workspace: Workspace, wanted: Edit) -> Bool {
+  match wanted {
+    :declare(declared, chosen) | :correct(_, declared, chosen) => every id in declared.people() {
+      any choice in chosen {
+        choice.id == id and choice.departures == workspace.departed.count(it => it == id)
+      }
+    }
+    else => true
   }
 }
 
@@ -61,8 +73,8 @@ pub spec fn others_stay(was: Directory, id: PersonId, now: Directory) -> Bool {
 
 pub spec fn declarations_follow(was: Directory, wanted: Edit, now: Directory) -> Bool {
   match wanted {
-    :declare(typed) => is_replaced(was, none, typed, now)
-    :correct(wrong, typed) => is_replaced(was, wrong, typed, now)
+    :declare(typed, _) => is_replaced(was, none, typed, now)
+    :correct(wrong, typed, _) => is_replaced(was, wrong, typed, now)
     :withdraw(wrong) => every it: Declaration {
       is_recorded(now, it) == (is_recorded(was, it) and it != wrong)
     }

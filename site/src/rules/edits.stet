@@ -4,7 +4,7 @@ import ./declarations { Declaration, is_recorded }
 import ./directory { Directory, Job, JointWork, Months, Person, PersonId }
 import ./edit_rule {
   is_as_typed, is_carried_out, is_forgotten, is_left_without, is_replaced, is_without,
-  loses_only_what_was_shown, others_stay,
+  loses_only_what_was_shown, names_only_the_chosen, others_stay,
 }
 import ./kept_ties { edits_keep_other_conflicts, keeps_other_conflicts }
 import ./problems { Problem }
@@ -13,15 +13,15 @@ import ./soundness { changes_make_sense, is_sound }
 import ./spelling { look_of }
 import ./takeovers { Takeover }
 import ./ties { Kind }
-import ./workspace { Workspace }
+import ./workspace { Choice, Workspace }
 
 // An edit names all of a record that it replaces or removes, since another tab may have altered it.
 pub type Edit =
   | add_person(Person)
   | update_person(id: PersonId, was: Person, now: Person)
   | remove_person(id: PersonId, was: Person)
-  | declare(Declaration)
-  | correct(was: Declaration, now: Declaration)
+  | declare(declared: Declaration, chosen: List<Choice>)
+  | correct(was: Declaration, now: Declaration, chosen: List<Choice>)
   | withdraw(Declaration)
   | add_takeover(Takeover)
   | remove_takeover(Takeover)
@@ -35,10 +35,12 @@ pub fn apply(edit workspace: Workspace, wanted: Edit) -> Problem? {
   }
 
   claim if result is none { loses_only_what_was_shown((old workspace).directory, wanted) }
+  claim if result is none { names_only_the_chosen(old workspace, wanted) }
   claim keeps_other_conflicts((old workspace).directory, wanted, workspace.directory)
   claim if is_sound(old workspace) and must_be_accepted(old workspace, wanted) { result is none }
 
   if is_stale(workspace.directory, wanted) { return :changed_elsewhere }
+  if names_someone_who_left(workspace, wanted) { return :chosen_person_left }
   if adds_a_namesake(workspace.directory, wanted) { return :name_taken }
   var draft = copy workspace
   make(edit draft, wanted)
@@ -74,9 +76,14 @@ pub fn revise(edit workspace: Workspace, was: Change, now: Change) -> Bool {
 fn is_stale(directory: Directory, wanted: Edit) -> Bool {
   match wanted {
     :update_person(id, was, _) | :remove_person(id, was) => directory.people.get(id) != was
-    :correct(was, _) | :withdraw(was) => not declarations.all(directory).has(was)
+    :correct(was, _, _) | :withdraw(was) => not declarations.all(directory).has(was)
     else => false
   }
+}
+
+fn names_someone_who_left(workspace: Workspace, wanted: Edit) -> Bool {
+  :declare(declared, chosen) | :correct(_, declared, chosen) = wanted else return false
+  declared.people().any(id => not chosen.has(workspace.choose(id)))
 }
 
 // Saved records may have two names that only look alike, but no edit adds another.
@@ -105,8 +112,8 @@ fn make(edit workspace: Workspace, wanted: Edit) {
       workspace.departed.push(id)
       for edit change in workspace.changes { change.picks.retain(pick => pick != id) }
     }
-    :declare(declared) => declare(edit directory, declared)
-    :correct(was, now) => {
+    :declare(declared, _) => declare(edit directory, declared)
+    :correct(was, now, _) => {
       withdraw(edit directory, was)
       declare(edit directory, now)
     }

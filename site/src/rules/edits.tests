@@ -2,7 +2,7 @@ import json
 import random
 import ../sample { Cast, sample_workspace }
 import ./directory { Mentorship }
-import ./helpers { review_day }
+import ./helpers { chosen_in, declaring, review_day }
 import ./panels { Brief }
 import ./period { between, date, since }
 import ./review { Review }
@@ -20,6 +20,10 @@ fn removal(who: Cast) -> Edit {
   :remove_person(who.id(), sample_workspace.directory.people[who.id()])
 }
 
+fn correcting(workspace: Workspace, was: Declaration, now: Declaration) -> Edit {
+  :correct(was, now, chosen_in(workspace, now))
+}
+
 fn job_at(employer: Str) -> Declaration {
   :employer(Job { person: Cast.uma.id(), employer, period: since("2026-01-01") })
 }
@@ -27,7 +31,7 @@ fn job_at(employer: Str) -> Declaration {
 test "a company is recognized however it's typed, and a repeated job is kept once" {
   var workspace = copy sample_workspace
   for typed in [" halcyon  CLOUD ", "Halcyon\u{a0}Cloud"] {
-    expect apply(edit workspace, :declare(job_at(typed))) is none
+    expect apply(edit workspace, declaring(workspace, job_at(typed))) is none
   }
 
   added = workspace.directory.jobs[sample_workspace.directory.jobs.size..]
@@ -47,10 +51,10 @@ test "people and declarations that make no sense are refused" {
   expect outcome(:add_person(Person { name: " " })) == :nameless_person
   expect outcome(:update_person(99, Person { name: "Ada" }, Person { name: "Ida" }))
     == :changed_elsewhere
-  expect outcome(:correct(job_at("Ash"), job_at("Elm"))) == :changed_elsewhere
+  expect outcome(correcting(sample_workspace, job_at("Ash"), job_at("Elm"))) == :changed_elsewhere
 
   own_mentor = Mentorship { mentor: 1, mentee: 1, period: since("2026-01-01") }
-  expect outcome(:declare(:mentoring(own_mentor))) == :needs_another_person
+  expect outcome(declaring(sample_workspace, :mentoring(own_mentor))) == :needs_another_person
 }
 
 test "an author can't be removed, since their conflicts would go with them" {
@@ -89,8 +93,8 @@ test "withdrawing a declaration leaves those that resemble it" {
     :mentoring(Mentorship { ..sample.mentorships[0], mentor: uma }),
   ]
   for declared in lookalikes {
-    expect declarations.all(after([:declare(declared)])).has(declared)
-    expect after([:declare(declared), :withdraw(declared)]) == sample
+    expect declarations.all(after([declaring(sample_workspace, declared)])).has(declared)
+    expect after([declaring(sample_workspace, declared), :withdraw(declared)]) == sample
   }
 }
 
@@ -134,8 +138,8 @@ fn fair_edit(edit rng: random.Rng, workspace: Workspace, step: Int) -> Edit {
     0 => :add_person(Person { name: "Zoë {step}", subjects: [:privacy] })
     1 => :update_person(id, person, Person { ..person, is_available: false })
     2 => :remove_person(id, person)
-    3 => :declare(declared)
-    4 => :correct(recorded, declared)
+    3 => declaring(workspace, declared)
+    4 => correcting(workspace, recorded, declared)
     5 => :withdraw(recorded)
     6 if not directory.takeovers.is_empty() =>
       :remove_takeover(one_of(edit rng, directory.takeovers))
@@ -170,8 +174,16 @@ test "moving the staff of a company that's sold on ties them to the buyer's, and
   sample = sample_workspace.directory
   job = sample.jobs.first_where(it => it.person == Cast.mateo.id()) else panic("Mateo has a job")
   moved = after([
-    :correct(:employer(job), :employer(Job { ..job, period: between("2020-01-13", "2026-11-30") })),
-    :declare(:employer(Job { ..job, employer: "Kestrel Bank", period: since("2026-12-01") })),
+    correcting(
+      sample_workspace,
+      :employer(job),
+      :employer(Job { ..job, period: between("2020-01-13", "2026-11-30") }),
+    ),
+    declaring(sample_workspace, :employer(Job {
+      ..job,
+      employer: "Kestrel Bank",
+      period: since("2026-12-01"),
+    })),
   ])
   (was, now) = (Review(sample, Brief {}, review_day), Review(moved, Brief {}, review_day))
   new_ties = Cast.all
@@ -181,4 +193,17 @@ test "moving the staff of a company that's sold on ties them to the buyer's, and
         and now.tied.has((a.id(), b.id())) != was.tied.has((a.id(), b.id()))
     )
   expect new_ties == [(Cast.mateo, Cast.yuki), (Cast.mateo, Cast.dmitri)]
+}
+
+test "a correction can't name someone who has left either, even if a backup has their id" {
+  (hana, uma) = (Cast.hana.id(), Cast.uma.id())
+  was = sample_workspace.directory.mentorships[1]
+  wanted =
+    correcting(sample_workspace, :mentoring(was), :mentoring(Mentorship { ..was, mentor: uma }))
+  expect was.mentee == hana and outcome(wanted) is none
+
+  var workspace = copy sample_workspace, backup = copy sample_workspace
+  backup.directory.people[uma].name = "Ada Nowak"
+  workspace.replace(backup)
+  expect apply(edit workspace, wanted) == :chosen_person_left
 }

@@ -1,6 +1,9 @@
 // Small directories for the rules' tests. People are numbered from 0.
+import ./declarations { Declaration }
 import ./directory { Directory, JointWork, Person, PersonId, Subject }
+import ./edits { Edit }
 import ./period { date, since }
+import ./workspace { Choice, Workspace }
 
 pub const review_day = date("2027-01-08")
 
@@ -19,4 +22,13 @@ pub fn directory_of(subjects: List<List<Subject>>, tied: [(PersonId, PersonId)])
   }
 
   directory
+}
+
+// All whom it names, as they'd be chosen from these records.
+pub fn chosen_in(workspace: Workspace, declared: Declaration) -> List<Choice> {
+  declared.people().map(id => workspace.choose(id))
+}
+
+pub fn declaring(workspace: Workspace, declared: Declaration) -> Edit {
+  :declare(declared, chosen_in(workspace, declared))
 }

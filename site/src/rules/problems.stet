@@ -20,6 +20,7 @@ pub table Problem       | message: Str {
   untitled_work         | "Enter what the work was."
   needs_another_person  | "Choose who else was involved."
   unknown_person        | "It names someone who isn’t in the directory."
+  chosen_person_left    | "Someone you chose has since been removed from the directory."
   author_missing        | "An author has to stay in the directory. Take them off their changes first."
   already_one_employer  | "Those two are already one employer."
   bought_twice          | "That company has already been bought. Record the sale of its owner only if the whole group was sold. Otherwise, end its staff’s jobs and enter new ones at the buyer."

@@ -2,6 +2,7 @@ import json
 import ../sample { Cast, sample_workspace }
 import ./directory { Job, Person }
 import ./edits { apply }
+import ./helpers { declaring }
 import ./period { date, since }
 import ./problems
 import ./takeovers { Takeover }
@@ -28,7 +29,7 @@ test "a company is recognized in every disguise, wherever it's entered" {
     var workspace = copy sample_workspace
     job = Job { person: Cast.uma.id(), employer: typed, period: since("2026-01-01") }
     day = date("2026-01-01")
-    expect apply(edit workspace, :declare(:employer(job))) is none
+    expect apply(edit workspace, declaring(workspace, :employer(job))) is none
     for (bought, buyer) in [("Pinewright", typed[..]), (typed[..], "Kestrel Bank")] {
       expect apply(edit workspace, :add_takeover(Takeover { bought, buyer, date: day })) is none
     }

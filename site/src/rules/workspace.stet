@@ -14,6 +14,32 @@ pub data Workspace is Json {
   departed: List<PersonId> = [],
 }
 
+// Someone as the secretary chose them. An id alone won't do, since a backup can give it to another.
+pub data Choice { id: PersonId, departures: Int }
+
+// A choice holds for as long as choosing that id again gives an equal one.
+pub fn Workspace.choose(self, id: PersonId) -> Choice {
+  claim result.id == id and result.departures == @departed.count(it => it == id)
+
+  Choice { id, departures: @departed.count(it => it == id) }
+}
+
+// Whoever isn't in the replacement, with the same id and name, has left. Its own departures are
+// from another time or another browser, so they're dropped.
+pub fn Workspace.replace(edit self, replacement: Workspace) {
+  claim identical(self, Workspace { ..replacement, departed: @departed })
+  claim every id: PersonId {
+    has_left = (old @directory).people.get(id) is some(person)
+      and @directory.people.get(id)?.name != person.name
+    (before, after) = ((old self).choose(id).departures, @choose(id).departures)
+    if has_left { after > before } else { after == before }
+  }
+
+  (was, now) = (@directory.people, replacement.directory.people)
+  gone = was.keys().filter(id => was.get(id)?.name != now.get(id)?.name)
+  self = Workspace { ..replacement, departed: @departed + gone }
+}
+
 pub fn Workspace.open_change(self) -> Change? {
   claim (result is none) == @changes.is_empty()
   claim if result is some(open) {

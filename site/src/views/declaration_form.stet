@@ -7,14 +7,16 @@ import ../rules/edits { Edit }
 import ../rules/period { Period }
 import ../rules/spelling
 import ../rules/ties { Kind }
+import ../rules/workspace { Choice }
 import ./fields { CompanyField, FormDialog, PeopleField }
 
 // What the form holds for any kind of declaration. `name` is the company or the work.
 data Answers {
+  person: Choice,
   name: Text = "",
-  partners: List<PersonId> = [],
+  partners: List<Choice> = [],
   typed_partner: Text = "",
-  other: PersonId? = none,
+  other: Choice? = none,
   role: Role = :mentee,
   from: Date? = none,
   until: Date? = none,
@@ -29,21 +31,42 @@ table Omission    | message: Str {
   unchosen_name   | "Choose the name that you typed from the list, or clear it."
 }
 
+fn choose(id: PersonId) -> Choice { desk.workspace.choose(id) }
+
 fn answers_for(declared: Declaration, id: PersonId) -> Answers {
-  dates = Answers { from: declared.period().from, until: declared.period().until }
+  dates = Answers {
+    person: choose(id),
+    from: declared.period().from,
+    until: declared.period().until,
+  }
+
   match declared {
     :employer(job) => Answers { ..dates, name: job.employer }
     :joint_work(work) => Answers {
       ..dates,
       name: work.title,
-      partners: work.members.filter(it => it != id),
+      partners: work.members.filter(it => it != id).map(it => choose(it)),
     }
-    :mentoring(pair) if pair.mentor == id => Answers { ..dates, other: pair.mentee, role: :mentor }
-    :mentoring(pair) => Answers { ..dates, other: pair.mentor }
+    :mentoring(pair) if pair.mentor == id => Answers {
+      ..dates,
+      other: choose(pair.mentee),
+      role: :mentor,
+    }
+    :mentoring(pair) => Answers { ..dates, other: choose(pair.mentor) }
   }
 }
 
-fn Answers.declaration(self, kind: Kind, id: PersonId) -> Declaration {
+// Choosing another partner doesn't renew the earlier choices.
+fn choose_all(ids: [PersonId], earlier: [Choice]) -> List<Choice> {
+  ids.map(id => earlier.first_where(it => it.id == id) else choose(id))
+}
+
+fn Answers.chosen(self) -> List<Choice> {
+  [@person] + if @other is some(other) { [other] } else { @partners }
+}
+
+fn Answers.declaration(self, kind: Kind) -> Declaration {
+  id = @person.id
   from = @from else fail Omission.no_start
   if (@until else from) < from { fail Omission.backwards }
   if not @typed_partner.is_blank() { fail Omission.unchosen_name }
@@ -52,11 +75,11 @@ fn Answers.declaration(self, kind: Kind, id: PersonId) -> Declaration {
     :employer => :employer(Job { person: id, employer: @name, period })
     :joint_work => :joint_work(JointWork {
       title: spelling.tidy(@name),
-      members: (@partners + [id]).sorted(),
+      members: (@partners.map(it => it.id) + [id]).sorted(),
       period,
     })
     :mentoring => {
-      other = @other else fail Omission.no_other_person
+      other = @other?.id else fail Omission.no_other_person
       (mentor, mentee) = if @role == :mentor { (id, other) } else { (other, id) }
       :mentoring(Mentorship { mentor, mentee, period })
     }
@@ -65,7 +88,7 @@ fn Answers.declaration(self, kind: Kind, id: PersonId) -> Declaration {
 
 // Adds a declaration for this person, or corrects the `original`.
 pub view DeclarationForm(id: PersonId, kind: Kind, original: Declaration? = none, on.close) {
-  var answers = original.map(it => answers_for(it, id)) else Answers {}
+  var answers = original.map(it => answers_for(it, id)) else Answers { person: choose(id) }
   var problem: Text? = none
 
   fn finish(wanted: Edit) {
@@ -74,12 +97,19 @@ pub view DeclarationForm(id: PersonId, kind: Kind, original: Declaration? = none
   }
 
   fn save() {
-    declared = @answers.declaration(kind, id) catch omission {
+    declared = @answers.declaration(kind) catch omission {
       @problem = omission.message
       return
     }
 
-    finish(if original is some(was) { :correct(was, declared) } else { :declare(declared) })
+    chosen = @answers.chosen()
+    finish(
+      if original is some(was) {
+        :correct(was, declared, chosen)
+      } else {
+        :declare(declared, chosen)
+      }
+    )
   }
 
   action withdraw() {
@@ -123,9 +153,9 @@ view Particulars(id: PersonId, kind: Kind, edit answers: Answers) {
         id="partners"
         label="With"
         except={id}
-        chosen={@answers.partners}
+        chosen={@answers.partners.map(it => it.id)}
         typed={edit @answers.typed_partner}
-        on.change={@answers.partners = value}
+        on.change={@answers.partners = choose_all(value, @answers.partners)}
       />
     }
     :mentoring => <div class="pair">
@@ -138,8 +168,11 @@ view Particulars(id: PersonId, kind: Kind, edit answers: Answers) {
       </label>
       <label>
         "The other person"
-        <select value={edit @answers.other}>
+        <select value={@answers.other?.id} on.change={@answers.other = value.map(it => choose(it))}>
           <option value="">"Choose…"</option>
+          if @answers.other is some(gone) and not desk.directory.people.has(gone.id) {
+            <option value={gone.id}>{desk.directory.name(gone.id)}</option>
+          }
           for other in desk.everyone if other != id {
             <option value={other}>{desk.directory.name(other)}</option>
           }

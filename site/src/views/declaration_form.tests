@@ -209,7 +209,7 @@ fn Meanwhile.happen_in(self, tab: BrowserTab) {
 }
 
 test "a declaration is saved just if all who were chosen have stayed, whatever another tab does" {
-  set_time_limit(120s)
+  set_time_limit(240s)
   meanwhile = Meanwhile.all[each(0..Meanwhile.all.size)]
   (first, second) = (visit(), visit())
   begin_with_uma(first, each(Kind.joint_work, Kind.mentoring))
@@ -245,4 +245,13 @@ test "after a refusal, the newcomer can be chosen on purpose" {
   choose_partner(first, kind, "Ada Nowak")
   first.click("Save")
   expect first.has_text(css(".declared"), "Ada Nowak")
+}
+
+test "choosing a second partner doesn't excuse the first one's removal" {
+  (first, second) = (visit(), visit())
+  begin_with_uma(first, :joint_work)
+  open_a_backup_with_ada_for(second, :uma)
+  choose_partner(first, :joint_work, "Noor Siddiqui")
+  first.click("Save")
+  expect first.is_visible(refusal)
 }

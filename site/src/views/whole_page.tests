@@ -7,6 +7,7 @@ import ../rules/changes { Change }
 import ../rules/declarations
 import ../rules/directory { Directory }
 import ../rules/edits
+import ../rules/helpers { declaring }
 import ../rules/model { model_panels, model_tied, random_day, random_directory }
 import ../rules/panels { Brief }
 import ../rules/period { date }
@@ -76,7 +77,7 @@ fn sound_workspace(edit rng: random.Rng) -> Workspace {
     changes: [Change { id: 0, brief: Brief { authors: [9], subjects: [:parsers] }, picks: [3] }],
   }
 
-  for declared in declarations.all(drawn) { _ = edits.apply(edit workspace, :declare(declared)) }
+  for declared in declarations.all(drawn) { _ = edits.apply(edit workspace, declaring(workspace, declared)) }
   for sale in drawn.takeovers { _ = edits.apply(edit workspace, :add_takeover(sale)) }
   workspace
 }
