@@ -13,34 +13,26 @@ A web page for a council's secretary, who needs three security reviewers that co
     stet prove          # proves the claims
     stet release        # writes the site to site/dist
 
-## Open questions
-
-The brief is silent on these, so the page makes a choice. The first three can let through a panel that the council might not call independent.
-
-- **May the review date clear a conflict that exists today?** Here it may, since ties are judged on that date alone. Set to 1 Jun 2025, it seats Ingrid Halvorsen, who is now an author's colleague. A date that's left to go by does the same, and a later one clears ties that haven't yet lapsed. The page and the minutes give the date. The alternative is to refuse a pick who is in conflict either then or today.
-- **Should a tie that's about to begin count?** Here it doesn't. On 30 Sep 2027 the minutes say "No tie found" of Noor Siddiqui and Saoirse Byrne, whom a recorded takeover makes colleagues the next day. The alternative is to note such ties, or count them some months ahead.
-- **May someone who has declared nothing be offered?** Here they may, and only their dossier says so. The alternative is to hold them back until they've confirmed that there's nothing to declare.
-- **Must every reviewer be an expert?** Here each has to know at least one of the change's subjects. A checkbox on the change relaxes that, and never a conflict.
-- **How long do ties last?** 24 months after a shared employer, 36 after joint work and 60 after mentoring. The secretary can change all three.
-- **Does a takeover reach back in time?** Here it doesn't. Someone who left before its day isn't tied to the other company's staff.
-- **Can a company be spun off, or sold twice?** Not here. End its staff's jobs, and enter them again under a new name. The form's advice, to record the sale of its owner, is only for when the whole group was sold. Otherwise it ties people who aren't colleagues.
-- **Is the browser's plain storage enough?** A browser that's killed can lose the last minute of saves, and if two tabs save within a few milliseconds, one save can be lost. Stet has sturdier storage, but existing records would have to move there, and an older version of the page wouldn't find them.
-
 ## The rules
 
 - Two people are tied if they had one employer on the same day, were named on one piece of work, or one mentored the other. Both working there now is an overlap.
-- Takeovers are followed through any number of steps.
-- A tie counts while it lasts, and through the last day of its lapse period. That's the same date so many months on, or the end of that month if it's too short.
+- Takeovers are followed through any number of steps. They don't reach back, so someone who left before one isn't tied to the other company's staff.
+- A tie counts while it lasts, and through the last day of its lapse period. That's the same date so many months on, or the end of that month if it's too short. The periods are 24 months after a shared employer, 36 after joint work and 60 after mentoring, and the secretary can change all three.
+- Ties are judged on the review date or today, whichever is later, so no panel is called complete on the strength of a day that has gone by. If the review date is after today, the record says that the review mustn't begin before it.
+- A tie that's still to begin is mentioned, and excludes nobody. Two people have one if they aren't in conflict on the day that's judged, but the records put them in conflict on a later day, however far off. The card of anyone on offer names each author or seated reviewer with whom they have one, and its first day. The record gives that day and the cause.
+- Someone whom no job, joint work or mentoring names is still offered, and their card says "Nothing declared". The record names each such reviewer or author, and says that their ties couldn't be checked.
+- The record never says "No tie found" of a pair who have a tie still to begin, or one of whom has declared nothing.
 - A panel is three available people who together know every subject. None is an author, or is tied to an author or to another member.
+- Every reviewer knows at least one of the change's subjects, unless the change's box is ticked. That never relaxes a conflict.
 - Everyone on offer is in at least one such panel with those who are already picked.
-- Expertise never outweighs a conflict, and nobody can be seated in spite of one on the review date.
+- Expertise never outweighs a conflict, and nobody can be seated in spite of one on the day that's judged.
 - Every exclusion shows a reason, and it's true.
 - A declaration is saved only for the people whom the secretary chose.
 - An edit changes only what it's about, and the page never saves records that it would refuse to open.
 
 Some smaller things that you may notice:
 
-- Ties are judged on the review date, which is today unless you set it. Whatever begins after that date doesn't count.
+- The review date is today unless you set it. Once it has gone by, the field keeps it, and a notice says that ties are judged as of today. A tab that's left open follows the calendar.
 - A tie doesn't pass through a third person, so sharing a mentor isn't one.
 - Nobody is offered until a change has an author and a subject. Authors have to be in the directory, and can't be removed from it.
 - A name that's typed under Authors or With counts only once it's chosen. Until then the field says so, and joint work can't be saved.
@@ -50,6 +42,12 @@ Some smaller things that you may notice:
 - A subject that a backup lists twice for one person is kept once.
 - Names of companies and people are compared without regard to case, extra spaces, hidden characters, or the style of a space, an apostrophe or a dash. Any other spelling is another company, so the form flags a new one. If a backup or older records have two names that only look alike, they stay apart until you correct one to the other.
 - If the saved records can't be read, the page shows the sample. They're kept, and can be downloaded under **Rules and records**.
+
+## Limits
+
+- A company can't be spun off, or sold twice. Record the sale of its owner only if the whole group was sold. Otherwise end its staff's jobs, and enter new ones at the buyer, or under a new name for a spin-off.
+- The records are in the browser's plain storage. A browser that's killed can lose the last minute of saves, and if two tabs save within a few milliseconds, one save can be lost.
+- An older version of the page can't read what this one saves, so reload any open tabs after a release.
 - The search looks at every trio, which suits a council's directory. With 150 volunteers and 30 takeovers, opening a change or altering its authors, subjects or date takes about half a second, and a pick a tenth. With 90 takeovers, that half second is five.
 - The eight subjects are fixed. The page knows only what has been declared.
 
