@@ -29,12 +29,20 @@ pub fn duty(review: Review, id: PersonId) -> Text {
   if known.is_empty() { "sits as a generalist" } else { "covers {wording.subjects(known)}" }
 }
 
+// What the council has to know before it relies on the panel.
+pub fn cautions(panel: ClearedPanel) -> List<Text> {
+  day = panel.not_before else return []
+  ["The review mustn’t begin before {wording.day(day)}."]
+}
+
 pub fn as_text(panel: ClearedPanel) -> Text {
   review = panel.review
   directory = review.directory
   var text = "Review panel for “{panel.title}”\n"
   text += "Written by {wording.names(directory, review.brief.authors)}\n\nReviewers\n"
   for id in review.seated { text += "- {directory.name(id)} {duty(review, id)}\n" }
+
+  for caution in cautions(panel) { text += "\n{caution}\n" }
 
   text += "\nDeclared ties, as of {wording.day(review.today)}\n"
   for clearance in clearances(panel) {

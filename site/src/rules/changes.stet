@@ -9,7 +9,7 @@ pub data Change is Json {
   key id: Int,
   title: Text = "",
   brief: Brief = Brief {},
-  // The day on which ties are judged. If it's none, that's always today.
+  // As the secretary entered it. If it's none, the review is always today.
   review_date: Date? = none,
   picks: List<PersonId> = [],
 }
@@ -18,7 +18,12 @@ pub fn Change.name(self) -> Text {
   if @title.is_blank() { "Untitled change" } else { @title.trim() }
 }
 
-pub fn Change.review_day(self, today: Date) -> Date { @review_date else today }
+// The day on which ties are judged.
+pub fn Change.review_day(self, today: Date) -> Date {
+  if @review_date is some(day) and today < day { day } else { today }
+}
+
+pub fn Change.has_gone_by(self, today: Date) -> Bool { @review_date is some(day) and day < today }
 
 // Saved picks are never trusted, since anything may have changed after they were made. Each is made
 // again in its turn, and any that would no longer be offered is left out.

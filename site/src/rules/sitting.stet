@@ -7,9 +7,9 @@ import ./panels { Brief, Panel, is_panel, may_review }
 import ./review { Review, three_seats_make_a_panel }
 import ./workspace { Workspace }
 
-pub type Sitting { pub readonly change: Change, pub readonly review: Review }
+pub type Sitting { pub readonly change: Change, pub readonly review: Review, today: Date }
   claim @review.brief == @change.brief
-  claim @change.review_date is none or @change.review_date == @review.today
+  claim @review.today == max(@change.review_date else @today, @today)
   claim @review.seated
     == kept_picks(@review.directory, @change.brief, @review.today, [], @change.picks)
 
@@ -18,7 +18,7 @@ pub type Sitting { pub readonly change: Change, pub readonly review: Review }
 pub fn Sitting.new(workspace: Workspace, today: Date, search: Review) -> Sitting {
   claim workspace.changes.is_empty() or result.change == workspace.open_change()
   claim result.review.directory == workspace.directory
-  claim result.review.today == (result.change.review_date else today)
+  claim result.today == today
 
   change = workspace.open_change() else Change { id: 0 }
   day = change.review_day(today)
@@ -27,7 +27,7 @@ pub fn Sitting.new(workspace: Workspace, today: Date, search: Review) -> Sitting
     and search.today == day
     and search.directory == workspace.directory
   start = if fits { search } else { Review(workspace.directory, change.brief, day) }
-  Sitting { change, review: with_picks(start, change.picks) }
+  Sitting { change, review: with_picks(start, change.picks), today }
 }
 
 spec fn seats_a_panel(review: Review) -> Bool {
@@ -45,7 +45,12 @@ pub fn Sitting.summary(self) -> Text {
 }
 
 // The record for the minutes is made from one of these, and only a Sitting can give one.
-pub type ClearedPanel { pub readonly title: Text, pub readonly review: Review }
+pub type ClearedPanel {
+  pub readonly title: Text,
+  pub readonly review: Review,
+  // The day that was judged, if it hasn't come yet.
+  pub readonly not_before: Date?,
+}
   claim seats_a_panel(@review)
 
 pub fn Sitting.cleared_panel(self) -> ClearedPanel? {
@@ -55,7 +60,9 @@ pub fn Sitting.cleared_panel(self) -> ClearedPanel? {
   }
 
   proof three_seats_make_a_panel(@review)
-  if @review.is_complete() { ClearedPanel { title: @change.name(), review: @review } } else { none }
+  if not @review.is_complete() { return none }
+  not_before = if @today < @review.today { some(@review.today) } else { none }
+  ClearedPanel { title: @change.name(), review: @review, not_before }
 }
 
 // The pairs that the record clears: each reviewer with each author, and with each later reviewer.
@@ -89,7 +96,25 @@ pub proof fn only_a_panel_of_the_open_change_is_cleared(
         or sitting.cleared_panel() is not none) {
     sitting.review.seated is [first, second, third]
       and sitting.review.seated.all(id => change.picks.has(id))
-      and is_panel(workspace.directory, change.brief, change.review_date else today, Panel {
+      and is_panel(
+        workspace.directory,
+        change.brief,
+        max(change.review_date else today, today),
+        Panel { first, second, third },
+      )
+  } by {
+    equal_directories_agree(Sitting(workspace, today, search).review.directory, workspace.directory)
+  }
+}
+
+// Whatever the review date, those whom the record clears are a panel today, or else the record
+// gives a later day to wait for, on which they are.
+pub proof fn no_panel_rests_on_a_day_gone_by(workspace: Workspace, today: Date, search: Review) {
+  claim if Sitting(workspace, today, search) returns sitting
+      and sitting.cleared_panel() is some(panel) {
+    (if panel.not_before is some(day) { today < day })
+      and panel.review.seated is [first, second, third]
+      and is_panel(workspace.directory, sitting.change.brief, panel.not_before else today, Panel {
         first,
         second,
         third,

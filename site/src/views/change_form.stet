@@ -81,7 +81,7 @@ view Fields(change: Change) {
       "Review date"
       <input
         type="date"
-        value={desk.review_day}
+        value={change.review_date else desk.today}
         on.change={desk.revise(Change { ..desk.change, review_date: value })}
       />
     </label>
@@ -101,7 +101,11 @@ view Fields(change: Change) {
   </label>
   if change.review_date is some(day) {
     <p class="notice dated">
-      "Ties are judged as of {wording.day(day)}. "
+      if change.has_gone_by(desk.today) {
+        "The review date has gone by, so ties are judged as of today, {wording.day(desk.today)}. "
+      } else {
+        "Ties are judged as of {wording.day(day)}. "
+      }
       <button class="link" on.click={desk.revise(Change { ..desk.change, review_date: none })}>
         "Follow today’s date"
       </button>

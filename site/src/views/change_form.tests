@@ -1,10 +1,11 @@
-import test_tabs { css, wait }
+import test_tabs { css, in_row, wait }
 import ../rules/directory { Person }
 import ../rules/edits
 import ../rules/helpers { directory_of }
 import ../sample { Cast }
 import ./visits {
-  choose_person, offered, ruled_out, save_elsewhere, seated, set_review_date, summary, visit,
+  choose_person, january_clock, offered, open_dossier, ruled_out, save_elsewhere, seated,
+  set_review_date, summary, visit,
 }
 
 with test_tabs
@@ -53,6 +54,54 @@ test "the review date decides which ties have lapsed" {
   tab.click("Pick Priya Raman")
   tab.click("Follow today’s date")
   expect seated(tab).is_empty() and summary(tab) == "31 possible panels"
+}
+
+test "a review date that has gone by clears nobody" with Clock = january_clock() {
+  tab = visit(day: "2027-01-09")
+  with_no_date = offered(tab)
+  set_review_date(tab, "2025-06-01")
+  expect tab.value("Review date") == "2025-06-01"
+  expect tab.texts(css(".dated")) == [
+    "The review date has gone by, so ties are judged as of today, 9 Jan 2027. Follow today’s date",
+  ]
+  expect offered(tab) == with_no_date and with_no_date.size == 11
+  expect summary(tab) == "31 possible panels"
+  expect tab.texts(in_row("Ingrid Halvorsen", css(".verdict"))) == ["Tied to Amara Okafor."]
+
+  for name in ["Noor Siddiqui", "Farid Haddad", "Hana Kovač"] { tab.click("Pick {name}") }
+  expect tab.is_visible("9 pairs cleared, as of 9 Jan 2027")
+  tab.click("Copy for the minutes")
+  minutes = tab.copied() else panic("the record was copied")
+  expect minutes.contains("as of 9 Jan 2027") and not minutes.contains("mustn’t begin")
+
+  tab.click("Volunteers")
+  expect tab.has_text(css("main"), "As of 9 Jan 2027.")
+  open_dossier(tab, "Ingrid Halvorsen")
+  expect tab.has_text(css(".dossier"), "The upright line is today, 9 Jan 2027.")
+}
+
+test "a later review date is a condition until it comes, and counts for nothing once it has gone" {
+  set_time_limit(120s)
+  condition = "The review mustn’t begin before 30 Sep 2027."
+  tab = visit(day: "2027-09-29")
+  set_review_date(tab, "2027-09-30")
+  for name in ["Noor Siddiqui", "Farid Haddad", "Hana Kovač"] { tab.click("Pick {name}") }
+  expect summary(tab) == "Complete, with no conflicts" and tab.is_visible(condition)
+  for control in ["Copy for the minutes", "Download"] { tab.click(control) }
+  minutes = tab.downloads()[0].text()
+  expect minutes.contains("\n{condition}\n") and tab.copied() == minutes
+
+  wait(24h)
+  expect summary(tab) == "Complete, with no conflicts" and not tab.is_visible(condition)
+  expect tab.texts(css(".dated")) == ["Ties are judged as of 30 Sep 2027. Follow today’s date"]
+  tab.click("Download")
+  expect tab.downloads()[1].text() == minutes.replace("\n{condition}\n", "")
+
+  wait(24h)
+  expect tab.texts(css(".set-aside p"))
+    == ["Farid Haddad has been unseated. Tied to Noor Siddiqui."]
+  expect seated(tab) == ["Noor Siddiqui", "Hana Kovač"] and summary(tab) == "8 possible panels"
+  expect tab.count(css(".record")) == 0 and tab.value("Review date") == "2027-09-30"
 }
 
 test "a tie lapses overnight in a tab that's left open" {

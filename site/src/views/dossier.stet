@@ -27,6 +27,8 @@ pub view Dossier(id: PersonId) {
       + @ties.filter_map(tie => tie.counts_through(desk.directory.policy)),
   )
 
+  line = if desk.change.has_gone_by(desk.today) { "today" } else { "the review date" }
+
   <dialog.Sheet side={:right} class="dossier" aria-label={@name} on.close={spotlight.open(none)}>
     <div class="pages">
       <Title id={id}/>
@@ -41,7 +43,7 @@ pub view Dossier(id: PersonId) {
       />
       <NearMisses id={id}/>
       <small class="muted">
-        "Hatching is the time that a tie takes to lapse. The upright line is the review date, {wording.day(desk.review_day)}."
+        "Hatching is the time that a tie takes to lapse. The upright line is {line}, {wording.day(desk.review_day)}."
       </small>
     </div>
   </dialog.Sheet>

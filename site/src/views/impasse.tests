@@ -1,5 +1,5 @@
 import test_tabs { css }
-import ./visits { choose_person, offered, summary, visit }
+import ./visits { choose_person, offered, set_review_date, summary, visit }
 
 with test_tabs
 
@@ -40,4 +40,12 @@ test "a change can have too many subjects for any three people" {
     "16 people could review it, but any three of them have a tie or miss a subject.",
     "The council could recruit another volunteer, or split the change.",
   ]
+}
+
+test "the day to wait for is counted from today, once the review date has gone by" {
+  tab = visit()
+  tab.click("Private crash reports")
+  before = tab.texts(css(".impasse p"))
+  set_review_date(tab, each("2010-01-01", "2024-01-01"))
+  expect tab.texts(css(".impasse p")) == before and before[1].starts_with("By 1 Nov 2028")
 }

@@ -34,6 +34,7 @@ pub view Record(panel: ClearedPanel) {
         <li><b>{review.directory.name(id)}</b>" {minutes.duty(review, id)}"</li>
       }
     </ul>
+    for caution in minutes.cautions(panel) { <p class="notice">{caution}</p> }
     <h3>"{@clearances.size} pairs cleared, as of {wording.day(review.today)}"</h3>
     <dl>
       for clearance in @clearances {

@@ -77,7 +77,10 @@ fn sound_workspace(edit rng: random.Rng) -> Workspace {
     changes: [Change { id: 0, brief: Brief { authors: [9], subjects: [:parsers] }, picks: [3] }],
   }
 
-  for declared in declarations.all(drawn) { _ = edits.apply(edit workspace, declaring(workspace, declared)) }
+  for declared in declarations.all(drawn) {
+    _ = edits.apply(edit workspace, declaring(workspace, declared))
+  }
+
   for sale in drawn.takeovers { _ = edits.apply(edit workspace, :add_takeover(sale)) }
   workspace
 }
@@ -103,7 +106,7 @@ test "the screen agrees with the model, whatever was saved and whoever is picked
   workspace.changes.push(change)
   workspace.open_id = change.id
   (directory, brief) = (workspace.directory, change.brief)
-  tied = model_tied(directory, change.review_date else date(today))
+  tied = model_tied(directory, max(change.review_date else date(today), date(today)))
   var expected = Expected { directory, brief, tied, panels: model_panels(directory, brief, tied) }
   for id in change.picks { expected.pick(id) }
 
