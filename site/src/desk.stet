@@ -1,6 +1,7 @@
 // The page's state: what's saved, and the review that's worked out from it.
 import locale
 import storage
+import tab
 import time { Date }
 import widgets/toasts
 import ./rules/changes { Change }
@@ -31,11 +32,17 @@ fn local_today() -> Date { locale.local_date(Clock.now()) else time.date(Clock.n
 
 pub var today = local_today()
 
-// Ties begin and lapse overnight, even in a tab that's left open.
+pub fn check_the_calendar() { @today = local_today() }
+
+// Ties begin and lapse overnight, even in a tab that's left open. Midnight is on a whole minute in
+// every time zone, but timers stop while a tab or a laptop sleeps.
 task follow_the_calendar {
+  restart on tab.visible
+
   loop {
-    await sleep(1m)
-    @today = local_today()
+    check_the_calendar()
+    now = Clock.now()
+    await sleep(now.round_down(1m) + 1m - now)
   }
 }
 

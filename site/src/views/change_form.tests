@@ -2,6 +2,7 @@ import test_tabs { css, in_row, wait }
 import ../rules/directory { Person }
 import ../rules/edits
 import ../rules/helpers { directory_of }
+import ../rules/period { date }
 import ../sample { Cast }
 import ./visits {
   choose_person, january_clock, offered, open_dossier, ruled_out, save_elsewhere, seated,
@@ -102,6 +103,18 @@ test "a later review date is a condition until it comes, and counts for nothing 
     == ["Farid Haddad has been unseated. Tied to Noor Siddiqui."]
   expect seated(tab) == ["Noor Siddiqui", "Hana Kovač"] and summary(tab) == "8 possible panels"
   expect tab.count(css(".record")) == 0 and tab.value("Review date") == "2027-09-30"
+}
+
+test "a day has gone by from its midnight, whenever the page was opened" {
+  tab = visit(day: "2027-09-30")
+  set_review_date(tab, "2027-09-30")
+  for name in ["Noor Siddiqui", "Farid Haddad", "Hana Kovač"] { tab.click("Pick {name}") }
+  wait(30s)
+  tab.reload()
+  wait(date("2027-10-01").start_of_day() - Clock.now() - 1s)
+  expect summary(tab) == "Complete, with no conflicts"
+  wait(2s)
+  expect summary(tab) == "8 possible panels"
 }
 
 test "a tie lapses overnight in a tab that's left open" {

@@ -1,13 +1,25 @@
 import browser
 import icons { Icon }
 import widgets/toasts
+import ../desk
 import ../minutes
 import ../rules/sitting { ClearedPanel }
 import ../wording
 
-action copy_text(text: Text) {
+// The day may have gone by since the record was drawn. If the panel has too, the page says why.
+fn current_text() -> Text? {
+  desk.check_the_calendar()
+  minutes.as_text(try desk.sitting.cleared_panel())
+}
+
+fn download() {
+  if current_text() is some(text) { Files.download(File([text], "review-panel.txt")) }
+}
+
+action copy_text() {
   skip if running
 
+  text = current_text() else return
   if await Clipboard.write(text) {
     toasts.show("Copied for the minutes.", kind: :success)
   } else {
@@ -17,17 +29,14 @@ action copy_text(text: Text) {
 
 pub view Record(panel: ClearedPanel) {
   live clearances = minutes.clearances(panel)
-  live text = minutes.as_text(panel)
 
   review = panel.review
 
   <section class="paper record" aria-labelledby="record">
     <header class="row">
       <h2 id="record">"An independent panel"</h2>
-      <button class="ghost end" on.click={Files.download(File([@text], "review-panel.txt"))}>
-        "Download"
-      </button>
-      <button class="primary" on.click={copy_text(@text)}>"Copy for the minutes"</button>
+      <button class="ghost end" on.click={download()}>"Download"</button>
+      <button class="primary" on.click={copy_text()}>"Copy for the minutes"</button>
     </header>
     <ul class="duties">
       for id in review.seated {
