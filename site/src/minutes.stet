@@ -1,18 +1,37 @@
 // The record of a complete panel: who covers what, and what was found between each pair.
+import ./rules/declarations { nothing_names }
 import ./rules/directory { PersonId }
 import ./rules/near_misses { near_misses }
 import ./rules/review { Review }
 import ./rules/sitting { ClearedPanel }
 import ./wording
 
-// The notes are on what was found between two people, and why it doesn't count.
-pub data Clearance { key pair: Text, notes: List<Text> }
+pub table Finding | words: Str {
+  clear | "no conflict"
+  unchecked | "not checked"
+}
+
+// The notes are on what was found between two people, and why it doesn't count. If there are none,
+// the page says "No tie found".
+pub data Clearance { key pair: Text, finding: Finding, notes: List<Text> }
 
 pub fn clearances(panel: ClearedPanel) -> List<Clearance> {
-  panel.pairs().map(((a, b)) => Clearance {
-    pair: wording.names(panel.review.directory, [a, b]),
-    notes: notes(panel.review, a, b),
-  })
+  panel.pairs().map(((a, b)) => clearance_of(panel.review, a, b))
+}
+
+fn clearance_of(review: Review, a: PersonId, b: PersonId) -> Clearance {
+  claim (result.finding == :unchecked) == (nothing_names(review.directory, a) or nothing_names(review.directory, b))
+  claim result.finding == :clear or not result.notes.is_empty()
+
+  directory = review.directory
+  pair = wording.names(directory, [a, b])
+  undeclared = [a, b].filter(id => nothing_names(directory, id))
+  if not undeclared.is_empty() {
+    note = "Nothing has been declared for {wording.names(directory, undeclared)}."
+    return Clearance { pair, finding: :unchecked, notes: [note] }
+  }
+
+  Clearance { pair, finding: :clear, notes: notes(review, a, b) }
 }
 
 fn notes(review: Review, a: PersonId, b: PersonId) -> List<Text> {
@@ -31,8 +50,9 @@ pub fn duty(review: Review, id: PersonId) -> Text {
 
 // What the council has to know before it relies on the panel.
 pub fn cautions(panel: ClearedPanel) -> List<Text> {
-  day = panel.not_before else return []
-  ["The review mustn’t begin before {wording.day(day)}."]
+  var found = panel.unchecked().map(id => "{panel.review.directory.name(id)} has declared nothing, so their ties couldn’t be checked.")
+  if panel.not_before is some(day) { found.push("The review mustn’t begin before {wording.day(day)}.") }
+  found
 }
 
 pub fn as_text(panel: ClearedPanel) -> Text {
@@ -46,7 +66,7 @@ pub fn as_text(panel: ClearedPanel) -> Text {
 
   text += "\nDeclared ties, as of {wording.day(review.today)}\n"
   for clearance in clearances(panel) {
-    text += "- {clearance.pair}: no conflict.\n"
+    text += "- {clearance.pair}: {clearance.finding.words}.\n"
     for note in clearance.notes { text += "  {note}\n" }
   }
 

@@ -50,3 +50,12 @@ pub fn naming(directory: Directory, id: PersonId) -> List<Declaration> {
   found = all(directory).filter(it => it.people().has(id))
   found.sorted_by(it => (Int(it.kind()), -Int(it.period().from.day_number())))
 }
+
+// Such a person has no ties on record, which doesn't mean that they have none.
+pub fn nothing_names(directory: Directory, id: PersonId) -> Bool {
+  claim result == every declared: Declaration {
+    not (is_recorded(directory, declared) and declared.people().has(id))
+  }
+
+  not all(directory).any(it => it.people().has(id))
+}

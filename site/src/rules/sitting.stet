@@ -2,6 +2,7 @@
 import time { Date }
 import ./changes { Change, kept_picks, with_picks }
 import ./conflict_rule { are_in_conflict }
+import ./declarations { nothing_names }
 import ./directory { Directory, PersonId }
 import ./panels { Brief, Panel, is_panel, may_review }
 import ./review { Review, three_seats_make_a_panel }
@@ -82,6 +83,16 @@ pub fn ClearedPanel.pairs(self) -> List<(PersonId, PersonId)> {
   (authors + [second, third]).map(other => (first, other))
     + (authors + [third]).map(other => (second, other))
     + authors.map(other => (third, other))
+}
+
+// The reviewers and authors whose ties couldn't be checked.
+pub fn ClearedPanel.unchecked(self) -> List<PersonId> {
+  claim every id: PersonId {
+    result.has(id)
+      == ((@review.seated.has(id) or @review.brief.authors.has(id)) and nothing_names(@review.directory, id))
+  }
+
+  (@review.seated + @review.brief.authors).filter(id => nothing_names(@review.directory, id))
 }
 
 // From what's saved to what the secretary is told, whatever search was passed in.

@@ -2,6 +2,7 @@
 import avatar { Avatar }
 import ../desk
 import ../reasons
+import ../rules/declarations { nothing_names }
 import ../rules/directory { PersonId }
 import ../rules/panels { Reason }
 import ../spotlight
@@ -53,6 +54,7 @@ view Offer(id: PersonId) {
   >
     <header><Avatar name={name}/><Name id={id}/></header>
     <Expertise id={id}/>
+    if nothing_names(desk.directory, id) { <p class="notice caution">"Nothing declared"</p> }
     <footer>
       <div>
         <small class="verdict">{reasons.verdict(desk.review, id)}</small>

@@ -9,3 +9,5 @@ dl div { display: flex; flex-wrap: wrap; gap: 0 1rem; padding-block: 0.4rem; bor
 dt { flex: 0 1 18rem; display: flex; gap: 0.4rem; color: var(--foreground); font-weight: 400; }
 dt :global(svg) { flex: none; margin-top: 0.15rem; color: var(--seated); }
 dd { flex: 1 1 16rem; color: var(--muted-foreground); }
+.uncertain dt :global(svg) { color: var(--warning); }
+.uncertain dd { color: var(--foreground); }

@@ -31,6 +31,8 @@ pub view Record(panel: ClearedPanel) {
   live clearances = minutes.clearances(panel)
 
   review = panel.review
+  cleared = @clearances.count(it => it.finding != :unchecked)
+  share = if cleared < @clearances.size { "{cleared} of {@clearances.size}" } else { "{cleared}" }
 
   <section class="paper record" aria-labelledby="record">
     <header class="row">
@@ -44,11 +46,16 @@ pub view Record(panel: ClearedPanel) {
       }
     </ul>
     for caution in minutes.cautions(panel) { <p class="notice">{caution}</p> }
-    <h3>"{@clearances.size} pairs cleared, as of {wording.day(review.today)}"</h3>
+    <h3>"{share} pairs cleared, as of {wording.day(review.today)}"</h3>
     <dl>
       for clearance in @clearances {
-        <div>
-          <dt><Icon name={icons.check}/>{clearance.pair}</dt>
+        <div class.uncertain={clearance.finding != :clear}>
+          <dt>
+            <Icon
+              name={if clearance.finding == :clear { icons.check } else { icons.triangle_alert }}
+            />
+            {clearance.pair}
+          </dt>
           <dd>
             if clearance.notes.is_empty() { "No tie found." } else { {clearance.notes.join(" ")} }
           </dd>
