@@ -95,6 +95,4 @@ pub fn remove_change(shown: Change) {
 // Returns the reason if the edit is refused.
 pub fn amend(wanted: Edit) -> Problem? { @saved.change(it => edits.apply(edit it, wanted)) }
 
-pub fn replace_workspace(replacement: Workspace) {
-  @saved.change(it => it.replace(replacement))
-}
+pub fn replace_workspace(replacement: Workspace) { @saved.change(it => it.replace(replacement)) }

@@ -7,8 +7,8 @@ import ./rules/sitting { ClearedPanel }
 import ./wording
 
 pub table Finding | words: Str {
-  clear | "no conflict"
-  unchecked | "not checked"
+  clear           | "no conflict"
+  unchecked       | "not checked"
 }
 
 // The notes are on what was found between two people, and why it doesn't count. If there are none,
@@ -20,7 +20,8 @@ pub fn clearances(panel: ClearedPanel) -> List<Clearance> {
 }
 
 fn clearance_of(review: Review, a: PersonId, b: PersonId) -> Clearance {
-  claim (result.finding == :unchecked) == (nothing_names(review.directory, a) or nothing_names(review.directory, b))
+  claim (result.finding == :unchecked)
+    == (nothing_names(review.directory, a) or nothing_names(review.directory, b))
   claim result.finding == :clear or not result.notes.is_empty()
 
   directory = review.directory
@@ -50,8 +51,13 @@ pub fn duty(review: Review, id: PersonId) -> Text {
 
 // What the council has to know before it relies on the panel.
 pub fn cautions(panel: ClearedPanel) -> List<Text> {
-  var found = panel.unchecked().map(id => "{panel.review.directory.name(id)} has declared nothing, so their ties couldn’t be checked.")
-  if panel.not_before is some(day) { found.push("The review mustn’t begin before {wording.day(day)}.") }
+  var found = panel.unchecked().map(
+    id => "{panel.review.directory.name(id)} has declared nothing, so their ties couldn’t be checked."
+  )
+  if panel.not_before is some(day) {
+    found.push("The review mustn’t begin before {wording.day(day)}.")
+  }
+
   found
 }
 

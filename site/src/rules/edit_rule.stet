@@ -58,9 +58,8 @@ pub spec fn people_follow(was: Directory, wanted: Edit, now: Directory) -> Bool 
 pub spec fn departures_follow(was: Workspace, wanted: Edit, now: Workspace) -> Bool {
   match wanted {
     :remove_person(id, _) => now.departed == was.departed + [id]
-    :add_person(_) => now.departed == was.departed and every id in was.departed {
-      now.directory.people.has(id) == was.directory.people.has(id)
-    }
+    :add_person(_) => now.departed == was.departed
+      and every id in was.departed { now.directory.people.has(id) == was.directory.people.has(id) }
     else => now.departed == was.departed
   }
 }

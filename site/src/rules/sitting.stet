@@ -89,7 +89,8 @@ pub fn ClearedPanel.pairs(self) -> List<(PersonId, PersonId)> {
 pub fn ClearedPanel.unchecked(self) -> List<PersonId> {
   claim every id: PersonId {
     result.has(id)
-      == ((@review.seated.has(id) or @review.brief.authors.has(id)) and nothing_names(@review.directory, id))
+      == ((@review.seated.has(id) or @review.brief.authors.has(id))
+        and nothing_names(@review.directory, id))
   }
 
   (@review.seated + @review.brief.authors).filter(id => nothing_names(@review.directory, id))
