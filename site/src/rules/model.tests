@@ -2,6 +2,7 @@
 // through the calendar a day at a time, and shares no logic with the rules.
 import random
 import time { Date }
+import ./coming_ties { coming_tie }
 import ./dead_ends
 import ./declarations
 import ./directory { Directory, Job, JointWork, Mentorship, Person, Policy, Subject }
@@ -146,6 +147,24 @@ pub fn model_tied(directory: Directory, today: Date) -> List<List<Bool>> {
   }
 
   tied
+}
+
+// The first day of conflict for each pair who have none today, as `coming[a][b]`. With no time to
+// lapse, the model ties people on just the days when they're together.
+pub fn model_coming(directory: Directory, today: Date) -> List<List<Date?>> {
+  tied_today = model_tied(directory, today)
+  instant = Directory { ..directory, policy: Policy { employer: 0, joint_work: 0, mentoring: 0 } }
+  var coming = List<List<Date?>>.filled(people, List<Date?>.filled(people, none))
+  for day in calendar.filter(it => today < it) {
+    tied = model_tied(instant, day)
+    for a in 0..people {
+      for b in 0..people {
+        if tied[a][b] and not tied_today[a][b] and coming[a][b] is none { coming[a][b] = day }
+      }
+    }
+  }
+
+  coming
 }
 
 pub fn model_panels(directory: Directory, brief: Brief, tied: List<List<Bool>>) -> List<List<Int>> {
@@ -311,4 +330,16 @@ test "from any review date, the day to wait for is the first that has a panel" (
       and not model_panels(directory, brief, model_tied(directory, day)).is_empty()
   )
   expect waiting.next_opening(review) == first
+}
+
+test "a coming tie is found for just those whom the model ties later, with its first day" (
+  seed: u32,
+) {
+  var rng = random.new(seed)
+  directory = random_directory(edit rng)
+  month = rng.below(months)
+  review = Review(directory, Brief {}, random_day(edit rng, month))
+  found =
+    List.filled_by(people, a => List.filled_by(people, b => coming_tie(review, a, b)?.first_day))
+  expect found == model_coming(directory, review.today)
 }

@@ -48,6 +48,77 @@ pub fn owner_on(takeovers: [Takeover], company: Str, day: Date) -> Text {
   follow(handovers_by(takeovers, day), company)
 }
 
+// The first day, from `start` on, when two companies have one owner. They never part, so a binary
+// search will do.
+pub fn first_day_joined(takeovers: [Takeover], a: Str, b: Str, start: Date) -> Date? {
+  claim every day: Date {
+    if start <= day {
+      (owner(takeovers, a, day) == owner(takeovers, b, day))
+        == (result is some(first) and first <= day)
+    }
+  }
+
+  claim if result is some(first) { start <= first }
+
+  days = ([start] + takeovers.map(sale => sale.date).filter(day => start < day)).sorted()
+  var low = 0, high = days.size
+  while low < high {
+    invariant 0 <= low <= high <= days.size
+    invariant low == 0 or owner(takeovers, a, days[low - 1]) != owner(takeovers, b, days[low - 1])
+    invariant high == days.size
+      or owner(takeovers, a, days[high]) == owner(takeovers, b, days[high])
+
+    middle = (low + high) / 2
+    if owner_on(takeovers, a, days[middle]) == owner_on(takeovers, b, days[middle]) {
+      high = middle
+    } else {
+      low = middle + 1
+    }
+  }
+
+  if low < days.size {
+    prove every day: Date {
+      if days[low] <= day { owner(takeovers, a, day) == owner(takeovers, b, day) }
+    } by {
+      groups_only_grow(takeovers, a, b, day)
+    }
+  }
+
+  if low > 0 {
+    // They're apart on the list's day before, and nothing happens between the two.
+    prove every sale in takeovers {
+      sale.date <= days[low - 1] or (low < days.size and days[low] <= sale.date)
+    } by {
+      if start < sale.date { prove days.has(sale.date) }
+    }
+
+    prove every day: Date {
+      if low == days.size or day < days[low] {
+        owner(takeovers, a, day) != owner(takeovers, b, day)
+      }
+    } by {
+      groups_only_grow(takeovers, a, b, days[low - 1])
+      if days[low - 1] <= day {
+        owners_change_only_by_takeovers(takeovers, days[low - 1], day)
+      }
+    }
+  }
+
+  prove days.has(start)
+  days.get(low)
+}
+
+proof fn owners_change_only_by_takeovers(takeovers: [Takeover], day: Date, later: Date) {
+  require every sale in takeovers { (sale.date <= day) == (sale.date <= later) }
+  claim every company: Text {
+    owner(takeovers, company, day) == owner(takeovers, company, later)
+  }
+
+  if takeovers.size > 0 {
+    owners_change_only_by_takeovers(takeovers[..takeovers.size - 1], day, later)
+  }
+}
+
 // From the day of a takeover, its two companies have one owner. Chains of any length follow.
 pub proof fn takeovers_are_followed(takeovers: [Takeover], day: Date) {
   claim every takeover in takeovers {
