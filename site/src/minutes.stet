@@ -1,4 +1,5 @@
 // The record of a complete panel: who covers what, and what was found between each pair.
+import ./rules/coming_ties { a_cause_names_both, coming_tie, will_come_into_conflict }
 import ./rules/declarations { nothing_names }
 import ./rules/directory { PersonId }
 import ./rules/near_misses { near_misses }
@@ -8,6 +9,7 @@ import ./wording
 
 pub table Finding | words: Str {
   clear           | "no conflict"
+  coming          | "no conflict yet"
   unchecked       | "not checked"
 }
 
@@ -22,10 +24,20 @@ pub fn clearances(panel: ClearedPanel) -> List<Clearance> {
 fn clearance_of(review: Review, a: PersonId, b: PersonId) -> Clearance {
   claim (result.finding == :unchecked)
     == (nothing_names(review.directory, a) or nothing_names(review.directory, b))
+  claim (result.finding == :coming) == will_come_into_conflict(review.directory, a, b, review.today)
   claim result.finding == :clear or not result.notes.is_empty()
 
   directory = review.directory
   pair = wording.names(directory, [a, b])
+  if coming_tie(review, a, b) is some(tie) {
+    proof a_cause_names_both(directory, a, b, tie.cause)
+    return Clearance {
+      pair,
+      finding: :coming,
+      notes: [wording.coming_tie(directory, tie)] + notes(review, a, b),
+    }
+  }
+
   undeclared = [a, b].filter(id => nothing_names(directory, id))
   if not undeclared.is_empty() {
     note = "Nothing has been declared for {wording.names(directory, undeclared)}."

@@ -1,5 +1,6 @@
 // Puts dates, lists and ties into words.
 import time { Date }
+import ./rules/coming_ties { ComingTie }
 import ./rules/declarations { Declaration }
 import ./rules/directory { Directory, PersonId, Policy, Subject }
 import ./rules/lineage
@@ -54,6 +55,22 @@ pub fn evidence(directory: Directory, tie: Tie) -> Text {
 pub fn outlook(tie: Tie, policy: Policy, today: Date) -> Text {
   last = tie.counts_through(policy) else return "Ongoing"
   if tie.counts(policy, today) { "Counts through {day(last)}" } else { "Lapsed after {day(last)}" }
+}
+
+pub fn coming_tie(directory: Directory, tie: ComingTie) -> Text {
+  cause = match tie.cause {
+    :employer(first, second) if first.employer == second.employer =>
+      "they will both be at {first.employer}"
+    :employer(first, second) => {
+      chain = lineage.joining_takeovers(directory.takeovers, first.employer, second.employer)
+      sales = chain.map(sale => "the takeover of {sale.bought} by {sale.buyer} on {day(sale.date)}")
+      "they will be colleagues at {first.employer} and {second.employer}, through {list(sales)}"
+    }
+    :joint_work(work) => "they will work together on “{work.title}”"
+    :mentoring(pair) => "{directory.name(pair.mentor)} will mentor {directory.name(pair.mentee)}"
+  }
+
+  "A tie begins on {day(tie.first_day)}: {cause}."
 }
 
 pub fn near_miss(miss: NearMiss) -> Text {

@@ -3,6 +3,7 @@ import time { Date }
 import ./conflict_rule {
   are_in_conflict, shared_an_employer, shared_mentoring, shared_work, still_counts,
 }
+import ./declarations { is_recorded, nothing_names }
 import ./directory { Directory, PersonId }
 import ./review { Review }
 import ./takeovers { Takeover, first_day_joined, owner }
@@ -55,6 +56,37 @@ pub fn coming_tie(review: Review, a: PersonId, b: PersonId) -> ComingTie? {
   }
 
   found.min_by(tie => tie.first_day)
+}
+
+// For a card: each author or seated reviewer with whom this person has one, and its first day.
+pub fn first_days(review: Review, id: PersonId) -> List<(PersonId, Date)> {
+  claim every other: PersonId {
+    result.any(it => it.0 == other)
+      == ((review.brief.authors.has(other) or review.seated.has(other))
+        and will_come_into_conflict(review.directory, id, other, review.today))
+  }
+
+  claim every it in result {
+    is_first_day_of_conflict(review.directory, id, it.0, review.today, it.1)
+  }
+
+  others = review.brief.authors + review.seated
+  var found = List<(PersonId, Date)>()
+  for at, other in others {
+    invariant every it in found {
+      is_first_day_of_conflict(review.directory, id, it.0, review.today, it.1)
+    }
+
+    invariant every done: PersonId {
+      found.any(it => it.0 == done)
+        == (others[..at].has(done)
+          and will_come_into_conflict(review.directory, id, done, review.today))
+    }
+
+    if coming_tie(review, id, other) is some(tie) { found.push((other, tie.first_day)) }
+  }
+
+  found
 }
 
 pub spec fn will_come_into_conflict(
@@ -232,5 +264,16 @@ proof fn a_new_conflict_has_a_new_cause(
         }
       }
     }
+  }
+}
+
+pub proof fn a_cause_names_both(directory: Directory, a: PersonId, b: PersonId, cause: Cause) {
+  require is_declared_between(directory, a, b, cause)
+  claim not nothing_names(directory, a) and not nothing_names(directory, b)
+
+  match cause {
+    :employer(first, second) => prove is_recorded(directory, :employer(first)) and is_recorded(directory, :employer(second))
+    :joint_work(work) => prove is_recorded(directory, :joint_work(work))
+    :mentoring(pair) => prove is_recorded(directory, :mentoring(pair))
   }
 }

@@ -2,10 +2,12 @@
 import avatar { Avatar }
 import ../desk
 import ../reasons
+import ../rules/coming_ties
 import ../rules/declarations { nothing_names }
 import ../rules/directory { PersonId }
 import ../rules/panels { Reason }
 import ../spotlight
+import ../wording
 import ./parts { Evidence, Expertise, Name }
 
 table seat_name(taken: Int) -> Str {
@@ -42,6 +44,8 @@ fn pick(id: PersonId) {
 }
 
 view Offer(id: PersonId) {
+  live coming = coming_ties.first_days(desk.review, id)
+
   name = desk.directory.name(id)
   share = 100 * desk.review.panels_with(id) / max(desk.review.panels.size, 1)
 
@@ -55,6 +59,11 @@ view Offer(id: PersonId) {
     <header><Avatar name={name}/><Name id={id}/></header>
     <Expertise id={id}/>
     if nothing_names(desk.directory, id) { <p class="notice caution">"Nothing declared"</p> }
+    for (other, day) in @coming key other {
+      <p class="notice caution">
+        "A tie with {desk.directory.name(other)} begins on {wording.day(day)}."
+      </p>
+    }
     <footer>
       <div>
         <small class="verdict">{reasons.verdict(desk.review, id)}</small>

@@ -1,5 +1,8 @@
 import test_tabs { css, in_row }
-import ./visits { add_volunteer, choose_person, january_clock, open_dossier, summary, visit }
+import ../rules/directory { Job, JointWork, Mentorship }
+import ../rules/period { between, since }
+import ../sample { Cast }
+import ./visits { add_volunteer, choose_person, january_clock, save_elsewhere, summary, visit }
 
 const expected_minutes = """
   Review panel for “Post-quantum handshake”
@@ -92,4 +95,51 @@ test "the record says that an author's ties couldn't be checked, too" with test_
   expect tab.texts(css(".record .notice")) == [unchecked_ada]
   expect tab.texts(css(".uncertain dt"))
     == ["Yuki Tanabe", "Kwame Boateng", "Greta Mori"].map(name => "{name} and Ada Nowak")
+}
+
+test "the record gives the day and the cause of a tie that's still to begin"
+    with test_tabs, Clock = january_clock() {
+  tab = visit(day: "2027-01-09")
+  for name in ["Noor Siddiqui", "Farid Haddad", "Hana Kovač"] { tab.click("Pick {name}") }
+  note =
+    "A tie begins on 1 Oct 2027: they will be colleagues at Oxbow Security and Ferrule Systems, "
+      + "through the takeover of Oxbow Security by Ferrule Systems on 1 Oct 2027."
+  expect summary(tab) == "Complete, with no conflicts"
+  expect tab.texts(css(".record dt"))[2..4]
+    == ["Noor Siddiqui and Farid Haddad", "Noor Siddiqui and Hana Kovač"]
+  expect tab.texts(css(".record dd"))[2..4] == [note, "No tie found."]
+
+  for control in ["Copy for the minutes", "Download"] { tab.click(control) }
+  text = tab.downloads()[0].text()
+  expect tab.copied() == text
+  expect text.contains("- Noor Siddiqui and Farid Haddad: no conflict yet.\n  {note}\n")
+}
+
+test "each kind of cause has its own words, however far off, and a lapsed tie is still told"
+    with test_tabs {
+  (amara, tomas, yuki, greta) = (Cast.amara.id(), Cast.tomas.id(), Cast.yuki.id(), Cast.greta.id())
+  tab = visit()
+  save_elsewhere(tab, (edit it) => {
+    edit records = it.directory
+    records.jobs.push(Job { person: greta, employer: "Kestrel Bank", period: since("9999-12-31") })
+    for period in [since("2031-01-01"), between("2030-05-06", "2030-05-06")] {
+      records.joint_work.push(JointWork { title: "Key audit", members: [amara, greta], period })
+    }
+
+    records.mentorships.push(Mentorship {
+      mentor: tomas,
+      mentee: greta,
+      period: since("2027-03-02"),
+    })
+
+    it.changes[0].picks = [yuki, Cast.kwame.id(), greta]
+  })
+
+  tab.reload()
+  expect tab.texts(css(".uncertain dd")) == [
+    "A tie begins on 31 Dec 9999: they will both be at Kestrel Bank.",
+    "A tie begins on 6 May 2030: they will work together on “Key audit”.",
+    "A tie begins on 2 Mar 2027: Tomas Lindqvist will mentor Greta Mori. "
+      + "Greta Mori mentored Tomas Lindqvist from 11 Jan 2016 to 21 Dec 2018. Lapsed after 21 Dec 2023.",
+  ]
 }

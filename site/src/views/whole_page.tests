@@ -2,16 +2,18 @@
 // records, and compares the screen with the model after every pick.
 import json
 import random
-import test_tabs { BrowserTab, css }
+import test_tabs { BrowserTab, css, in_row }
+import time { Date }
 import ../rules/changes { Change }
 import ../rules/declarations
 import ../rules/directory { Directory }
 import ../rules/edits
 import ../rules/helpers { declaring }
-import ../rules/model { model_panels, model_tied, random_day, random_directory }
+import ../rules/model { model_coming, model_panels, model_tied, random_day, random_directory }
 import ../rules/panels { Brief }
 import ../rules/period { date }
 import ../rules/workspace { Workspace }
+import ../wording
 import ./visits { offered, ruled_out, seated, summary, visit }
 
 with test_tabs
@@ -23,6 +25,7 @@ data Expected {
   directory: Directory,
   brief: Brief,
   tied: List<List<Bool>>,
+  coming: List<List<Date?>>,
   panels: List<List<Int>>,
   seated: List<Int> = [],
 }
@@ -49,6 +52,45 @@ fn Expected.all_in(self, place: Str) -> List<Int> {
   @directory.people.keys().filter(id => @place(id) == place)
 }
 
+fn Expected.has_declared(self, id: Int) -> Bool {
+  @directory.jobs.any(job => job.person == id)
+    or @directory.joint_work.any(work => work.members.has(id))
+    or @directory.mentorships.any(pair => pair.mentor == id or pair.mentee == id)
+}
+
+fn expect_cautions(tab: BrowserTab, expected: Expected) {
+  others = expected.brief.authors + expected.seated
+  for id in expected.all_in("offered") {
+    coming = others.filter_map(
+      other => "A tie with P{other} begins on {wording.day(try expected.coming[id][other])}."
+    )
+    expect tab.texts(in_row("P{id}", css(".caution")))
+      == if expected.has_declared(id) { coming } else { ["Nothing declared"] }
+  }
+}
+
+fn expect_record(tab: BrowserTab, expected: Expected) {
+  everyone = expected.seated + expected.brief.authors
+  expect tab.texts(css(".record .notice")).filter(it => it.contains("couldn’t be checked"))
+    == everyone
+      .filter(id => not expected.has_declared(id))
+      .map(id => "P{id} has declared nothing, so their ties couldn’t be checked.")
+
+  (pairs, notes) = (tab.texts(css(".record dt")), tab.texts(css(".record dd")))
+  for at, a in expected.seated {
+    for b in everyone[at + 1..] {
+      note = notes[pairs.find("P{a} and P{b}") else panic("the record has each pair")]
+      expect note.starts_with("Nothing has been declared")
+        == not (expected.has_declared(a) and expected.has_declared(b))
+      if expected.coming[a][b] is some(day) {
+        expect note.starts_with("A tie begins on {wording.day(day)}: ")
+      } else {
+        expect not note.contains("A tie begins")
+      }
+    }
+  }
+}
+
 fn names(people: [Int]) -> List<Text> { people.map(id => "P{id}") }
 
 fn expect_screen(tab: BrowserTab, expected: Expected) {
@@ -67,6 +109,8 @@ fn expect_screen(tab: BrowserTab, expected: Expected) {
   expect tab.texts(css(".record .duties b"))
     == if is_complete { names(expected.seated) } else { [] }
   expect tab.is_visible("No panel is possible") == expected.panels.is_empty()
+  expect_cautions(tab, expected)
+  if is_complete { expect_record(tab, expected) }
 }
 
 // The page would refuse some of what the model draws, such as someone who is their own mentor.
@@ -106,8 +150,16 @@ test "the screen agrees with the model, whatever was saved and whoever is picked
   workspace.changes.push(change)
   workspace.open_id = change.id
   (directory, brief) = (workspace.directory, change.brief)
-  tied = model_tied(directory, max(change.review_date else date(today), date(today)))
-  var expected = Expected { directory, brief, tied, panels: model_panels(directory, brief, tied) }
+  judged = max(change.review_date else date(today), date(today))
+  (tied, coming) = (model_tied(directory, judged), model_coming(directory, judged))
+  var expected = Expected {
+    directory,
+    brief,
+    tied,
+    coming,
+    panels: model_panels(directory, brief, tied),
+  }
+
   for id in change.picks { expected.pick(id) }
 
   tab = visit(day: today)
