@@ -58,37 +58,6 @@ pub fn coming_tie(review: Review, a: PersonId, b: PersonId) -> ComingTie? {
   found.min_by(tie => tie.first_day)
 }
 
-// For a card: each author or seated reviewer with whom this person has one, and its first day.
-pub fn first_days(review: Review, id: PersonId) -> List<(PersonId, Date)> {
-  claim every other: PersonId {
-    result.any(it => it.0 == other)
-      == ((review.brief.authors.has(other) or review.seated.has(other))
-        and will_come_into_conflict(review.directory, id, other, review.today))
-  }
-
-  claim every it in result {
-    is_first_day_of_conflict(review.directory, id, it.0, review.today, it.1)
-  }
-
-  others = review.brief.authors + review.seated
-  var found = List<(PersonId, Date)>()
-  for at, other in others {
-    invariant every it in found {
-      is_first_day_of_conflict(review.directory, id, it.0, review.today, it.1)
-    }
-
-    invariant every done: PersonId {
-      found.any(it => it.0 == done)
-        == (others[..at].has(done)
-          and will_come_into_conflict(review.directory, id, done, review.today))
-    }
-
-    if coming_tie(review, id, other) is some(tie) { found.push((other, tie.first_day)) }
-  }
-
-  found
-}
-
 pub spec fn will_come_into_conflict(
   directory: Directory,
   a: PersonId,
@@ -99,7 +68,7 @@ pub spec fn will_come_into_conflict(
     and any day: Date { today < day and are_in_conflict(directory, a, b, day) }
 }
 
-pub spec fn is_first_day_of_conflict(
+spec fn is_first_day_of_conflict(
   directory: Directory,
   a: PersonId,
   b: PersonId,

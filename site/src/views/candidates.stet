@@ -2,7 +2,7 @@
 import avatar { Avatar }
 import ../desk
 import ../reasons
-import ../rules/coming_ties
+import ../rules/coming_ties { coming_tie }
 import ../rules/declarations { nothing_names }
 import ../rules/directory { PersonId }
 import ../rules/panels { Reason }
@@ -44,8 +44,6 @@ fn pick(id: PersonId) {
 }
 
 view Offer(id: PersonId) {
-  live coming = coming_ties.first_days(desk.review, id)
-
   name = desk.directory.name(id)
   share = 100 * desk.review.panels_with(id) / max(desk.review.panels.size, 1)
 
@@ -59,10 +57,8 @@ view Offer(id: PersonId) {
     <header><Avatar name={name}/><Name id={id}/></header>
     <Expertise id={id}/>
     if nothing_names(desk.directory, id) { <p class="notice caution">"Nothing declared"</p> }
-    for (other, day) in @coming key other {
-      <p class="notice caution">
-        "A tie with {desk.directory.name(other)} begins on {wording.day(day)}."
-      </p>
+    for other in desk.review.brief.authors + desk.review.seated {
+      <ComingTie id={id} other={other}/>
     }
     <footer>
       <div>
@@ -72,6 +68,17 @@ view Offer(id: PersonId) {
       <button class="small pick" aria-label="Pick {name}" on.click={pick(id)}>"Pick"</button>
     </footer>
   </li>
+}
+
+view ComingTie(id: PersonId, other: PersonId) {
+  // This isn't worked out again for a pick or a new title, as it would be from `desk.review`.
+  live found = coming_tie(desk.before_picks, id, other)
+
+  tie = @found else return
+
+  <p class="notice caution">
+    "A tie with {desk.directory.name(other)} begins on {wording.day(tie.first_day)}."
+  </p>
 }
 
 pub view RuledOut() {
