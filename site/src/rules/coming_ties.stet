@@ -1,8 +1,6 @@
 // Ties that the records say are still to begin. They're mentioned, and exclude nobody.
 import time { Date }
-import ./conflict_rule {
-  are_in_conflict, shared_an_employer, shared_mentoring, shared_work, still_counts,
-}
+import ./conflict_rule { are_in_conflict, shared_an_employer, shared_mentoring, shared_work }
 import ./declarations { is_recorded, nothing_names }
 import ./directory { Directory, PersonId }
 import ./review { Review }
@@ -158,10 +156,6 @@ proof fn a_cause_makes_a_conflict(
     and is_declared_between(directory, a, b, cause)
     and holds_on(cause, directory.takeovers, day)
   claim are_in_conflict(directory, a, b, day)
-
-  prove still_counts(day, directory.policy.employer, day)
-  prove still_counts(day, directory.policy.joint_work, day)
-  prove still_counts(day, directory.policy.mentoring, day)
 
   match cause {
     :employer(_, _) => prove shared_an_employer(directory, a, b, day)

@@ -88,8 +88,6 @@ pub fn first_day_joined(takeovers: [Takeover], a: Str, b: Str, start: Date) -> D
     // They're apart on the list's day before, and nothing happens between the two.
     prove every sale in takeovers {
       sale.date <= days[low - 1] or (low < days.size and days[low] <= sale.date)
-    } by {
-      if start < sale.date { prove days.has(sale.date) }
     }
 
     prove every day: Date {
