@@ -3,7 +3,7 @@
 A web page for a council's secretary, who needs three security reviewers that cover a change's subjects and have no recent ties to its authors or to each other. It has no server, and keeps its records in the browser. Everyone in the sample directory is invented. It's written in Stet, whose pages are experimental.
 
 1. Under **Find a panel**, enter a change's authors and subjects, or open one of the three samples.
-2. Pick a reviewer. The list narrows to those who can still complete a panel, and everyone else is listed with the reason. Point at someone, or tab to them, to see their ties on the ring, or choose their name for a timeline.
+2. Pick a reviewer. The list narrows to those who can still complete a panel, and everyone else is listed with the reason. A card warns of a tie that's still to begin, or that nothing has been declared. Point at someone, or tab to them, to see their ties on the ring, or choose their name for a timeline.
 3. After the third pick, copy the record for the minutes. If no panel is possible, the page says why, and looks for a day by which enough ties will have lapsed.
 
 **Volunteers** is where people and their declarations are kept up to date. **Rules and records** has the lapse periods, the takeovers and backups.
@@ -48,7 +48,7 @@ Some smaller things that you may notice:
 - A company can't be spun off, or sold twice. Record the sale of its owner only if the whole group was sold. Otherwise end its staff's jobs, and enter new ones at the buyer, or under a new name for a spin-off.
 - The records are in the browser's plain storage. A browser that's killed can lose the last minute of saves, and if two tabs save within a few milliseconds, one save can be lost.
 - An older version of the page can't read what this one saves, so reload any open tabs after a release.
-- The search looks at every trio, which suits a council's directory. With 150 volunteers and 30 takeovers, opening a change or altering its authors, subjects or date takes about half a second, and a pick a tenth. With 90 takeovers, that half second is five.
+- The search looks at every trio, which suits a council's directory. With 150 volunteers and 30 takeovers, opening a change or altering its authors, subjects or date takes about half a second, and a pick a tenth. With 90 takeovers, that half second is five, and a pick takes up to a second.
 - The eight subjects are fixed. The page knows only what has been declared.
 
 ## What's proved
@@ -59,7 +59,8 @@ These hold for every directory, policy, change and date. The names in brackets a
 
 - Two people are found to be in conflict exactly when there's a day, not yet lapsed, on which they had one employer, worked together or were mentor and mentee (conflict_rule, ties). The rule takes its months from Stet's calendar, and the search counts them separately (period).
 - The day that a tie is said to count through is the last on which it does count (ties).
-- People who both work for a company on the review date are in conflict, whatever the lapse period, and two jobs that never overlapped never make a tie (ties).
+- A tie that's still to begin is found exactly when two people aren't in conflict on the day that's judged, and are on a later one. Its day is the first such, and its cause was declared and brings them together on that day (coming_ties).
+- People who both work for a company on the day that's judged are in conflict, whatever the lapse period, and two jobs that never overlapped never make a tie (ties).
 - Companies have one owner from the day of a takeover, they stay joined, and nothing but takeovers joins them (takeovers).
 
 **Offers and reasons**
@@ -73,16 +74,19 @@ These hold for every directory, policy, change and date. The names in brackets a
 **The verdict**
 
 - Saved picks are seated again in order, and each is kept exactly when some panel has them and those kept before. Picks that all belong to one panel are all kept (changes).
-- The summary is "Complete, with no conflicts" exactly when the three who are seated are a panel for the open change, in the saved directory, on its review date. The record for the minutes can be made just then, and at no other time (sitting).
-- The record clears each reviewer with each author and each other reviewer, and none of those pairs has a conflict (sitting).
+- The summary is "Complete, with no conflicts" exactly when the three who are seated are a panel for the open change, in the saved directory, on its review date or today, whichever is later. The record for the minutes can be made just then, and at no other time (sitting).
+- Those three are a panel today, or else the record is handed a later day to wait for, on which they are (sitting).
+- The record goes through each reviewer with each author and each other reviewer, and none of those pairs has a conflict in the records (sitting).
+- A pair is marked as having a tie to come exactly when it has one, and as not checked exactly when no declaration names one of the two. Either way it has a note, which the page shows in place of "No tie found" (minutes, declarations). The list of those who couldn't be checked has just the reviewers and authors who have declared nothing (sitting).
 
 **Edits and records**
 
 - An edit that's refused changes nothing. One that's accepted does what was asked, and leaves every other volunteer, declaration, takeover, lapse period and change as it was. Removing a volunteer also takes away what names them (edits, edit_rule).
 - Two people's conflict outlasts every edit, unless it removes one of them, withdraws or corrects a job of theirs or a declaration that names both, shortens a lapse period, or removes a takeover when both have declared jobs (kept_ties).
-- Records pass the check exactly when they're sound: everyone who's named is in the directory, each name has one spelling, no takeover loops or sells a company twice, and so on. Reading a backup or saved text gives only records that pass (problems, soundness).
+- Records pass the check exactly when they're sound: everyone who's named is in the directory, each name has one spelling, nobody has a subject twice, no takeover loops or sells a company twice, and so on. Reading a backup or saved text gives only records that pass (problems, soundness).
 - Edits of the directory, and starting, revising and deleting a change, keep the records sound (edits, workspace).
 - A volunteer, a declaration or a change is replaced or removed only if it's still as the step says it was shown (edits, workspace).
+- A declaration is accepted only if everyone that it names comes with a choice that still holds. Removing someone voids their earlier choices, and so does replacing the records with ones that don't have them. A volunteer who's added never gets the id of one who has left (edits, edit_rule, workspace).
 - In sound records, withdrawing a declaration and removing someone who isn't an author are never refused, unless another tab has altered them (removals).
 - No handler withdraws a declaration, removes a volunteer or a takeover, deletes a change, or replaces the records, unless it has asked and been told yes (app). That covers desk.stet's functions for these jobs, and not a new one that writes to the saved records by hand. It relies on Stet's experimental model of a page.
 
@@ -92,12 +96,13 @@ The search is kept between picks. That it was made for the open change's directo
 
 The proofs stop at the values that the rules return. These are only tested:
 
-- That the page hands the rules the saved records, today's date, what was typed and the version of a record that it showed, and draws what they return: the lists and counts, the ring and the timelines.
+- That the page hands the rules the saved records, today's date, what was typed, each person as they were chosen and the version of a record that it showed, and draws what they return: the lists and counts, the warnings on the cards and in the record, the ring and the timelines.
+- That an open tab notices midnight. That it notices a new day when it's shown again, or before the record is copied or downloaded, has only been checked by hand, since a test can't make a page's clock jump.
 - The words for each reason, for the evidence and for the minutes, and which message a refusal gets.
-- The day on which a tie through takeovers is said to begin, the takeovers that it cites, and "Close, but not a tie".
+- The day on which a present or lapsed tie through takeovers is said to have begun, the takeovers that any tie cites, and "Close, but not a tie".
 - The reason why a change has no panel at all, that the day to wait for is the first, and that there's none when the page gives none.
 - When two spellings count as one name. The claims on edits and records take that from the code.
-- That the other fair edits are accepted.
+- That the other fair edits are accepted, and that records with a repeated subject open and lose nothing else.
 - Writing and reading the JSON, the browser's storage, and what happens between tabs.
 
 A slow, plain model goes through the calendar a day at a time. On random directories, it's compared with the rules (rules/model.tests) and with the screen (views/whole_page.tests).

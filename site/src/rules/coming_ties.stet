@@ -25,6 +25,7 @@ pub fn coming_tie(review: Review, a: PersonId, b: PersonId) -> ComingTie? {
     first_day: try first_day_from(review.today, cause, directory.takeovers),
   })
 
+  // Each day that's found is a day of conflict.
   prove every tie in found {
     is_declared_between(directory, a, b, tie.cause)
       and holds_on(tie.cause, directory.takeovers, tie.first_day)
@@ -35,6 +36,7 @@ pub fn coming_tie(review: Review, a: PersonId, b: PersonId) -> ComingTie? {
     a_cause_makes_a_conflict(directory, a, b, tie.cause, tie.first_day)
   }
 
+  // And no day of conflict comes before them all.
   prove every cause: Cause {
     every day: Date {
       if is_declared_between(directory, a, b, cause)
@@ -230,12 +232,16 @@ proof fn a_new_conflict_has_a_new_cause(
   }
 }
 
+// So nobody who has declared nothing has a tie to come.
 pub proof fn a_cause_names_both(directory: Directory, a: PersonId, b: PersonId, cause: Cause) {
   require is_declared_between(directory, a, b, cause)
   claim not nothing_names(directory, a) and not nothing_names(directory, b)
 
   match cause {
-    :employer(first, second) => prove is_recorded(directory, :employer(first)) and is_recorded(directory, :employer(second))
+    :employer(first, second) => {
+      prove is_recorded(directory, :employer(first))
+      prove is_recorded(directory, :employer(second))
+    }
     :joint_work(work) => prove is_recorded(directory, :joint_work(work))
     :mentoring(pair) => prove is_recorded(directory, :mentoring(pair))
   }
