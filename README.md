@@ -18,17 +18,33 @@ A web page for a council's secretary, who needs three security reviewers that co
 - Two people are tied if they had one employer on the same day, were named on one piece of work, or one mentored the other. Both working there now is an overlap.
 - Takeovers are followed through any number of steps. They don't reach back, so someone who left before one isn't tied to the other company's staff.
 - A tie counts while it lasts, and through the last day of its lapse period. That's the same date so many months on, or the end of that month if it's too short. The periods are 24 months after a shared employer, 36 after joint work and 60 after mentoring, and the secretary can change all three.
-- Ties are judged on the review date or today, whichever is later, so no panel is called complete on the strength of a day that has gone by. If the review date is after today, the record says that the review mustn't begin before it.
-- A tie that's still to begin is mentioned, and excludes nobody. Two people have one if they aren't in conflict on the day that's judged, but the records put them in conflict on a later day, however far off. The card of anyone on offer names each author or seated reviewer with whom they have one, and its first day. The record gives that day and the cause.
+- A review begins on its date or today, whichever is later, so no panel is called complete on the strength of a day that has gone by. If the review date is after today, the record says that the review mustn't begin before it.
+- A review runs through its last day. Without one it takes one day, and a last day before the first is ignored, with a notice.
+- A conflict on any of the review's days excludes. One that begins in mid-review shows its first day.
+- A tie that's still to begin is mentioned, and excludes nobody. Two people have one if they aren't in conflict on any of the review's days, but the records put them in conflict on a later day, however far off. The card of anyone on offer names each author or seated reviewer with whom they have one, and its first day. The record gives that day and the cause.
 - Someone whom no job, joint work or mentoring names is still offered, and their card says "Nothing declared". The record names each such reviewer or author, and says that their ties couldn't be checked.
 - The record never says "No tie found" of a pair who have a tie still to begin, or one of whom has declared nothing.
-- A panel is three available people who together know every subject. None is an author, or is tied to an author or to another member.
+- A panel is three available people who together know every subject. None is an author, has declined the change, is busy, or is tied to an author or to another member.
 - Every reviewer knows at least one of the change's subjects, unless the change's box is ticked. That never relaxes a conflict.
 - Everyone on offer is in at least one such panel with those who are already picked.
-- Expertise never outweighs a conflict, and nobody can be seated in spite of one on the day that's judged.
-- Every exclusion shows a reason, and it's true.
+- Expertise never outweighs a conflict, and nobody can be seated in spite of one on any of the review's days.
+- Every exclusion shows a reason, and it's true. Declined and then busy come just after "Not available".
+- Anyone on offer or seated can be marked as having declined, and that can be undone. It rules them out of that change alone.
+- If there's no panel, the day to wait for is the first on which a review of the same length could begin with one. Its button moves both dates.
 - A declaration is saved only for the people whom the secretary chose.
 - An edit changes only what it's about, and the page never saves records that it would refuse to open.
+
+Appointments:
+
+- A complete panel that has a last day can be appointed, after a yes. It's refused if it has changed or no longer holds by then.
+- Nobody is appointed who has declined, or who has a conflict or would be over the limit on any day of the review.
+- The limit is two panels on any one day, and can be set from 1 to 9. Someone who's at it on some day of a review is busy. Picks and withdrawn appointments don't count, and lowering the limit undoes no appointment.
+- Cards show each person's number of appointments, past ones included. Those with fewest come first, and then those who are in most panels.
+- An appointed change has its days fixed, and can't be edited. It can't be deleted, nor its reviewers removed, until its last day has gone by. No edit unseats an appointed reviewer.
+- The register lists every appointment, newest first, as coming, sitting, over or withdrawn. A record in it never changes. Backups keep it, and only replacing all the records takes an entry away.
+- If an appointed panel has a conflict on any of its remaining days, every screen warns of it, with the change, the pair, the cause and the first such day. Only its kept record then calls it free of conflicts.
+- An appointment that isn't over can be withdrawn, after a yes. The register keeps it with that day, and it counts for nobody. The change can be edited again, and its picks are checked as any others are.
+- Records from before there was a register open with an empty one, and a limit of two.
 
 Some smaller things that you may notice:
 
