@@ -24,7 +24,7 @@ pub fn clearances(panel: ClearedPanel) -> List<Clearance> {
 fn clearance_of(review: Review, a: PersonId, b: PersonId) -> Clearance {
   claim (result.finding == :unchecked)
     == (nothing_names(review.directory, a) or nothing_names(review.directory, b))
-  claim (result.finding == :coming) == will_come_into_conflict(review.directory, a, b, review.today)
+  claim (result.finding == :coming) == will_come_into_conflict(review.directory, a, b, review.days)
   claim result.finding == :clear or not result.notes.is_empty()
 
   directory = review.directory
@@ -50,7 +50,7 @@ fn clearance_of(review: Review, a: PersonId, b: PersonId) -> Clearance {
 fn notes(review: Review, a: PersonId, b: PersonId) -> List<Text> {
   directory = review.directory
   ties = review.ties.filter(tie => tie.joins(a, b)).map(tie => {
-    "{wording.evidence(directory, tie)} {wording.outlook(tie, directory.policy, review.today)}."
+    "{wording.evidence(directory, tie)} {wording.outlook(tie, directory.policy, review.days)}."
   })
 
   ties + near_misses(review, a).filter(miss => miss.other.person == b).map(wording.near_miss)
@@ -82,7 +82,7 @@ pub fn as_text(panel: ClearedPanel) -> Text {
 
   for caution in cautions(panel) { text += "\n{caution}\n" }
 
-  text += "\nDeclared ties, as of {wording.day(review.today)}\n"
+  text += "\nDeclared ties, as of {wording.day(review.days.first)}\n"
   for clearance in clearances(panel) {
     text += "- {clearance.pair}: {clearance.finding.words}.\n"
     for note in clearance.notes { text += "  {note}\n" }

@@ -22,7 +22,7 @@ fn blockers(review: Review, id: PersonId) -> List<PersonId> {
   claim every other: PersonId {
     result.has(other)
       == ((review.brief.authors.has(other) or review.seated.has(other))
-        and are_in_conflict(review.directory, id, other, review.today))
+        and are_in_conflict(review.directory, id, other, review.days))
   }
 
   (review.brief.authors + review.seated).filter(other => review.tied.has((id, other)))
@@ -56,7 +56,7 @@ pub fn blocking_ties(review: Review, id: PersonId) -> List<Tie> {
 
 spec fn is_evidence_against(review: Review, id: PersonId, tie: Tie) -> Bool {
   is_declared(review.directory, tie)
-    and tie.counts(review.directory.policy, review.today)
+    and tie.counts(review.directory.policy, review.days)
     and any other in review.brief.authors + review.seated { tie.joins(id, other) }
 }
 

@@ -1,16 +1,17 @@
 import ./rules/changes { with_picks }
 import ./rules/period { date }
 import ./sample { Cast, sample_changes, sample_directory }
+import ./rules/days { one_day }
 
 fn handshake(picks: [Cast] = []) -> Review {
-  review = Review(sample_directory, sample_changes[0].brief, date("2027-01-08"))
+  review = Review(sample_directory, sample_changes[0].brief, one_day(date("2027-01-08")))
   with_picks(review, picks.map(who => who.id()))
 }
 
 fn story(a: Cast, b: Cast) -> List<Text> {
   review = handshake()
   review.ties.filter(tie => tie.joins(a.id(), b.id())).map(tie => {
-    outlook = wording.outlook(tie, review.directory.policy, review.today)
+    outlook = wording.outlook(tie, review.directory.policy, review.days)
     "{wording.evidence(review.directory, tie)} {outlook}"
   })
 }

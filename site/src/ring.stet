@@ -25,9 +25,9 @@ pub fn spots(review: Review) -> List<Spot> {
 
 fn present_group(review: Review, id: PersonId) -> Text {
   job = review.directory.jobs.first_where(
-    it => it.person == id and it.period.includes(review.today)
+    it => it.person == id and it.period.includes(review.days.first)
   ) else return ""
-  owner_on(review.directory.takeovers, job.employer, review.today)
+  owner_on(review.directory.takeovers, job.employer, review.days.first)
 }
 
 // A pair has one chord for each kind of tie that still counts between them.

@@ -1,8 +1,11 @@
 // The sample is meant to show off each rule, so these make sure that it goes on doing so.
 import ./rules/changes { with_picks }
 import ./rules/review { Review }
+import ./rules/days { one_day }
 
-fn handshake_on(day: Str) -> Review { Review(sample_directory, sample_changes[0].brief, date(day)) }
+fn handshake_on(day: Str) -> Review {
+  Review(sample_directory, sample_changes[0].brief, one_day(date(day)))
+}
 
 test "the best expert is out by two takeovers, and those who left in time are in" {
   review = handshake_on("2027-01-08")

@@ -7,6 +7,7 @@ import ./rules/lineage
 import ./rules/near_misses { NearMiss }
 import ./rules/takeovers { Takeover }
 import ./rules/ties { Tie }
+import ./rules/days { Days }
 
 const month_names: List<Text> = [
   "Jan", "Feb", "Mar", "Apr", "May", "Jun", "Jul", "Aug", "Sep", "Oct", "Nov", "Dec",
@@ -52,9 +53,9 @@ pub fn evidence(directory: Directory, tie: Tie) -> Text {
 }
 
 // Whether the tie still counts, and for how long.
-pub fn outlook(tie: Tie, policy: Policy, today: Date) -> Text {
+pub fn outlook(tie: Tie, policy: Policy, days: Days) -> Text {
   last = tie.counts_through(policy) else return "Ongoing"
-  if tie.counts(policy, today) { "Counts through {day(last)}" } else { "Lapsed after {day(last)}" }
+  if tie.counts(policy, days) { "Counts through {day(last)}" } else { "Lapsed after {day(last)}" }
 }
 
 pub fn coming_tie(directory: Directory, tie: ComingTie) -> Text {

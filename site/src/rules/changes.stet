@@ -4,6 +4,7 @@ import time { Date }
 import ./directory { Directory, PersonId }
 import ./panels { Brief, Panel, is_panel }
 import ./review { Review, has_all }
+import ./days { Days, one_day }
 
 pub data Change is Json {
   key id: Int,
@@ -18,9 +19,9 @@ pub fn Change.name(self) -> Text {
   if @title.is_blank() { "Untitled change" } else { @title.trim() }
 }
 
-// The day on which ties are judged.
-pub fn Change.review_day(self, today: Date) -> Date {
-  if @review_date is some(day) and today < day { day } else { today }
+// The days on which ties are judged.
+pub fn Change.days(self, today: Date) -> Days {
+  one_day(if @review_date is some(day) and today < day { day } else { today })
 }
 
 pub fn Change.has_gone_by(self, today: Date) -> Bool { @review_date is some(day) and day < today }
@@ -29,9 +30,9 @@ pub fn Change.has_gone_by(self, today: Date) -> Bool { @review_date is some(day)
 // again in its turn, and any that would no longer be offered is left out.
 pub fn with_picks(take review: Review, picks: [PersonId]) -> Review {
   claim identical(result.directory, (old review).directory)
-  claim result.brief == (old review).brief and result.today == (old review).today
+  claim result.brief == (old review).brief and result.days == (old review).days
   claim result.seated
-    == kept_picks(result.directory, result.brief, result.today, (old review).seated, picks)
+    == kept_picks(result.directory, result.brief, result.days, (old review).seated, picks)
 
   for id in picks { _ = review.seat(id) }
 
@@ -42,7 +43,7 @@ pub fn with_picks(take review: Review, picks: [PersonId]) -> Review {
 pub spec fn kept_picks(
   directory: Directory,
   brief: Brief,
-  day: Date,
+  days: Days,
   seated: [PersonId],
   picks: [PersonId],
 ) -> [PersonId] {
@@ -50,9 +51,9 @@ pub spec fn kept_picks(
   claim every id in result { seated.has(id) or picks.has(id) }
 
   last = picks.last() else return seated
-  kept = kept_picks(directory, brief, day, seated, picks[..picks.size - 1])
+  kept = kept_picks(directory, brief, days, seated, picks[..picks.size - 1])
   fits = any panel: Panel {
-    is_panel(directory, brief, day, panel) and panel.has(last) and has_all(panel, kept)
+    is_panel(directory, brief, days, panel) and panel.has(last) and has_all(panel, kept)
   }
 
   if fits and not kept.has(last) { kept + [last] } else { kept }
@@ -62,16 +63,16 @@ pub spec fn kept_picks(
 pub proof fn sound_picks_are_all_kept(
   directory: Directory,
   brief: Brief,
-  day: Date,
+  days: Days,
   picks: [PersonId],
   panel: Panel,
 ) {
-  require is_panel(directory, brief, day, panel)
+  require is_panel(directory, brief, days, panel)
     and has_all(panel, picks)
     and picks.all_distinct(id => id)
-  claim kept_picks(directory, brief, day, [], picks) == picks
+  claim kept_picks(directory, brief, days, [], picks) == picks
 
   if picks.size > 0 {
-    sound_picks_are_all_kept(directory, brief, day, picks[..picks.size - 1], panel)
+    sound_picks_are_all_kept(directory, brief, days, picks[..picks.size - 1], panel)
   }
 }

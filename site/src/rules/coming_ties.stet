@@ -1,4 +1,5 @@
-// Ties that the records say are still to begin. They're mentioned, and exclude nobody.
+// Ties that the records say will begin after a review's last day. They're mentioned, and exclude
+// nobody.
 import time { Date }
 import ./conflict_rule { are_in_conflict, shared_an_employer, shared_mentoring, shared_work }
 import ./declarations { is_recorded, nothing_names }
@@ -6,14 +7,15 @@ import ./directory { Directory, PersonId }
 import ./review { Review }
 import ./takeovers { Takeover, first_day_joined, owner }
 import ./ties { Cause }
+import ./days { Days, one_day }
 
 pub data ComingTie { cause: Cause, first_day: Date }
 
-// There's none for two people who are in conflict already.
+// There's none for two people who are in conflict during the review.
 pub fn coming_tie(review: Review, a: PersonId, b: PersonId) -> ComingTie? {
-  claim (result is not none) == will_come_into_conflict(review.directory, a, b, review.today)
+  claim (result is not none) == will_come_into_conflict(review.directory, a, b, review.days)
   claim if result is some(tie) {
-    is_first_day_of_conflict(review.directory, a, b, review.today, tie.first_day)
+    is_first_day_of_conflict(review.directory, a, b, review.days.last, tie.first_day)
       and is_declared_between(review.directory, a, b, tie.cause)
       and holds_on(tie.cause, review.directory.takeovers, tie.first_day)
   }
@@ -22,17 +24,17 @@ pub fn coming_tie(review: Review, a: PersonId, b: PersonId) -> ComingTie? {
   directory = review.directory
   found = causes_between(directory, a, b).filter_map(cause => ComingTie {
     cause,
-    first_day: try first_day_from(review.today, cause, directory.takeovers),
+    first_day: try first_day_from(review.days.last, cause, directory.takeovers),
   })
 
   // Each day that's found is a day of conflict.
   prove every tie in found {
     is_declared_between(directory, a, b, tie.cause)
       and holds_on(tie.cause, directory.takeovers, tie.first_day)
-      and review.today <= tie.first_day
+      and review.days.last <= tie.first_day
   }
 
-  prove every tie in found { are_in_conflict(directory, a, b, tie.first_day) } by {
+  prove every tie in found { are_in_conflict(directory, a, b, one_day(tie.first_day)) } by {
     a_cause_makes_a_conflict(directory, a, b, tie.cause, tie.first_day)
   }
 
@@ -40,7 +42,7 @@ pub fn coming_tie(review: Review, a: PersonId, b: PersonId) -> ComingTie? {
   prove every cause: Cause {
     every day: Date {
       if is_declared_between(directory, a, b, cause)
-          and review.today <= day
+          and review.days.last <= day
           and holds_on(cause, directory.takeovers, day) {
         any tie in found { tie.first_day <= day }
       }
@@ -48,11 +50,11 @@ pub fn coming_tie(review: Review, a: PersonId, b: PersonId) -> ComingTie? {
   }
 
   prove every day: Date {
-    if review.today <= day and are_in_conflict(directory, a, b, day) {
+    if review.days.last <= day and are_in_conflict(directory, a, b, one_day(day)) {
       any tie in found { tie.first_day <= day }
     }
   } by {
-    a_new_conflict_has_a_new_cause(directory, a, b, review.today, day)
+    a_new_conflict_has_a_new_cause(directory, a, b, review.days.last, day)
   }
 
   found.min_by(tie => tie.first_day)
@@ -62,10 +64,11 @@ pub spec fn will_come_into_conflict(
   directory: Directory,
   a: PersonId,
   b: PersonId,
-  today: Date,
+  days: Days,
 ) -> Bool {
-  not are_in_conflict(directory, a, b, today)
-    and any day: Date { today < day and are_in_conflict(directory, a, b, day) }
+  not are_in_conflict(directory, a, b, days) and any day: Date {
+    days.last < day and are_in_conflict(directory, a, b, one_day(day))
+  }
 }
 
 spec fn is_first_day_of_conflict(
@@ -75,8 +78,8 @@ spec fn is_first_day_of_conflict(
   today: Date,
   first: Date,
 ) -> Bool {
-  today < first and are_in_conflict(directory, a, b, first) and every day: Date {
-    if today <= day and day < first { not are_in_conflict(directory, a, b, day) }
+  today < first and are_in_conflict(directory, a, b, one_day(first)) and every day: Date {
+    if today <= day and day < first { not are_in_conflict(directory, a, b, one_day(day)) }
   }
 }
 
@@ -157,12 +160,12 @@ proof fn a_cause_makes_a_conflict(
   require a != b
     and is_declared_between(directory, a, b, cause)
     and holds_on(cause, directory.takeovers, day)
-  claim are_in_conflict(directory, a, b, day)
+  claim are_in_conflict(directory, a, b, one_day(day))
 
   match cause {
-    :employer(_, _) => prove shared_an_employer(directory, a, b, day)
-    :joint_work(_) => prove shared_work(directory, a, b, day)
-    :mentoring(_) => prove shared_mentoring(directory, a, b, day)
+    :employer(_, _) => prove shared_an_employer(directory, a, b, one_day(day))
+    :joint_work(_) => prove shared_work(directory, a, b, one_day(day))
+    :mentoring(_) => prove shared_mentoring(directory, a, b, one_day(day))
   }
 }
 
@@ -192,13 +195,13 @@ proof fn a_new_conflict_has_a_new_cause(
   later: Date,
 ) {
   claim if today <= later
-      and not are_in_conflict(directory, a, b, today)
-      and are_in_conflict(directory, a, b, later) {
+      and not are_in_conflict(directory, a, b, one_day(today))
+      and are_in_conflict(directory, a, b, one_day(later)) {
     meet_between(directory, a, b, today, later)
   }
 
-  if today <= later and not are_in_conflict(directory, a, b, today) {
-    prove if shared_an_employer(directory, a, b, later) {
+  if today <= later and not are_in_conflict(directory, a, b, one_day(today)) {
+    prove if shared_an_employer(directory, a, b, one_day(later)) {
       meet_between(directory, a, b, today, later)
     } by {
       prove every first in directory.jobs {
@@ -210,7 +213,7 @@ proof fn a_new_conflict_has_a_new_cause(
       }
     }
 
-    prove if shared_work(directory, a, b, later) {
+    prove if shared_work(directory, a, b, one_day(later)) {
       meet_between(directory, a, b, today, later)
     } by {
       prove every work in directory.joint_work {
@@ -220,7 +223,7 @@ proof fn a_new_conflict_has_a_new_cause(
       }
     }
 
-    prove if shared_mentoring(directory, a, b, later) {
+    prove if shared_mentoring(directory, a, b, one_day(later)) {
       meet_between(directory, a, b, today, later)
     } by {
       prove every pair in directory.mentorships {

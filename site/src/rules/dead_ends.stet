@@ -30,8 +30,8 @@ spec fn lists_missing(review: Review, people: [PersonId], missing: [Subject]) ->
 }
 
 spec fn could_join(review: Review, group: [PersonId], id: PersonId) -> Bool {
-  may_review(review.directory, review.brief, review.today, id) and every other in group {
-    id != other and not are_in_conflict(review.directory, id, other, review.today)
+  may_review(review.directory, review.brief, review.days, id) and every other in group {
+    id != other and not are_in_conflict(review.directory, id, other, review.days)
   }
 }
 
@@ -51,7 +51,7 @@ spec fn finishing_pairs_are_tied(review: Review, group: [PersonId]) -> Bool {
           and could_join(review, group, b)
           and a != b
           and finish(review, group, a, b) {
-        are_in_conflict(review.directory, a, b, review.today)
+        are_in_conflict(review.directory, a, b, review.days)
       }
     }
   }
@@ -68,7 +68,7 @@ spec fn is_true(review: Review, id: PersonId, group: [PersonId], cause: DeadEnd)
           == (could_join(review, review.seated, other)
             and has_subject(review.directory, other, subject))
       })
-      and every other in blocked { are_in_conflict(review.directory, other, id, review.today) }
+      and every other in blocked { are_in_conflict(review.directory, other, id, review.days) }
     :too_few_partners(partners) => group.size + partners.size < 3
       and every other: PersonId { partners.has(other) == could_join(review, group, other) }
     :too_much_to_cover(missing, seats) => group.size + seats == 3
@@ -180,7 +180,7 @@ proof fn the_last_seat_leaves_a_subject(review: Review, id: PersonId) {
 
   if is_dead_end(review, id) and review.seated is [a, b] {
     the_seated_are_independent(review)
-    conflicts_are_mutual(review.directory, review.today)
+    conflicts_are_mutual(review.directory, review.days)
     the_trio_misses_a_subject(review, id, a, b)
   }
 }
@@ -194,7 +194,7 @@ proof fn no_one_partner_finishes(review: Review, id: PersonId) {
     }
   } by {
     the_seated_are_independent(review)
-    conflicts_are_mutual(review.directory, review.today)
+    conflicts_are_mutual(review.directory, review.days)
     the_trio_misses_a_subject(review, id, review.seated[0], other)
   }
 }
@@ -224,8 +224,8 @@ proof fn the_trio_misses_a_subject(review: Review, id: PersonId, a: PersonId, b:
   require every other in review.seated { other == a or other == b }
   claim not finish(review, [id], a, b)
 
-  conflicts_are_mutual(review.directory, review.today)
-  prove not is_panel(review.directory, review.brief, review.today, Panel {
+  conflicts_are_mutual(review.directory, review.days)
+  prove not is_panel(review.directory, review.brief, review.days, Panel {
     first: id,
     second: a,
     third: b,

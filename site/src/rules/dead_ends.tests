@@ -1,10 +1,10 @@
-import ./helpers { directory_of, review_day }
+import ./helpers { directory_of, review_days }
 import ./panels { Brief }
 
 const brief = Brief { authors: [0], subjects: [:parsers, :privacy, :protocols] }
 
 fn dead_end_of_1(known: List<List<Subject>>, tied: [(Int, Int)], seated: [Int] = []) -> DeadEnd {
-  var review = Review(directory_of(known, tied), brief, review_day)
+  var review = Review(directory_of(known, tied), brief, review_days)
   for id in seated { expect review.seat(id) }
   expect review.standing(1) == :excluded(:dead_end)
   explain(review, 1)

@@ -2,7 +2,7 @@ import json
 import random
 import ../sample { Cast, sample_workspace }
 import ./directory { Mentorship }
-import ./helpers { chosen_in, declaring, review_day }
+import ./helpers { chosen_in, declaring, review_days }
 import ./panels { Brief }
 import ./period { between, date, since }
 import ./review { Review }
@@ -185,7 +185,7 @@ test "moving the staff of a company that's sold on ties them to the buyer's, and
       period: since("2026-12-01"),
     })),
   ])
-  (was, now) = (Review(sample, Brief {}, review_day), Review(moved, Brief {}, review_day))
+  (was, now) = (Review(sample, Brief {}, review_days), Review(moved, Brief {}, review_days))
   new_ties = Cast.all
     .flat_map(a => Cast.all.map(b => (a, b)))
     .filter(

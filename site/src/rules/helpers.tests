@@ -4,8 +4,10 @@ import ./directory { Directory, JointWork, Person, PersonId, Subject }
 import ./edits { Edit }
 import ./period { date, since }
 import ./workspace { Choice, Workspace }
+import ./days { one_day }
 
 pub const review_day = date("2027-01-08")
+pub const review_days = one_day(review_day)
 
 pub fn directory_of(subjects: List<List<Subject>>, tied: [(PersonId, PersonId)]) -> Directory {
   var directory = Directory {}

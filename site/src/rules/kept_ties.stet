@@ -1,19 +1,19 @@
 // The harm that an edit must never do: to clear a conflict that it wasn't about, and so put someone
 // on offer who shouldn't be. None of this runs.
-import time { Date }
 import ./conflict_rule { are_in_conflict, shared_an_employer, shared_mentoring, shared_work }
 import ./declarations { Declaration, is_recorded }
 import ./directory { Directory, PersonId }
 import ./edit_rule { is_carried_out }
 import ./edits { Edit }
 import ./workspace { Workspace }
+import ./days { Days }
 
 pub spec fn keeps_other_conflicts(was: Directory, wanted: Edit, now: Directory) -> Bool {
   every a: PersonId {
     every b: PersonId {
-      every day: Date {
-        if are_in_conflict(was, a, b, day) and not could_free(was, wanted, a, b) {
-          are_in_conflict(now, a, b, day)
+      every days: Days {
+        if are_in_conflict(was, a, b, days) and not could_free(was, wanted, a, b) {
+          are_in_conflict(now, a, b, days)
         }
       }
     }
@@ -49,17 +49,17 @@ pub proof fn edits_keep_other_conflicts(was: Workspace, wanted: Edit, now: Works
 
   prove every a: PersonId {
     every b: PersonId {
-      every day: Date {
-        if are_in_conflict(was.directory, a, b, day)
+      every days: Days {
+        if are_in_conflict(was.directory, a, b, days)
             and not could_free(was.directory, wanted, a, b) {
-          are_in_conflict(now.directory, a, b, day)
+          are_in_conflict(now.directory, a, b, days)
         }
       }
     }
   } by {
-    colleagues_stay_tied(was, wanted, now, a, b, day)
-    partners_stay_tied(was, wanted, now, a, b, day)
-    mentors_stay_tied(was, wanted, now, a, b, day)
+    colleagues_stay_tied(was, wanted, now, a, b, days)
+    partners_stay_tied(was, wanted, now, a, b, days)
+    mentors_stay_tied(was, wanted, now, a, b, days)
   }
 }
 
@@ -69,11 +69,11 @@ proof fn colleagues_stay_tied(
   now: Workspace,
   a: PersonId,
   b: PersonId,
-  day: Date,
+  days: Days,
 ) {
   require is_carried_out(was, wanted, now) and not could_free(was.directory, wanted, a, b)
-  claim if shared_an_employer(was.directory, a, b, day) {
-    shared_an_employer(now.directory, a, b, day)
+  claim if shared_an_employer(was.directory, a, b, days) {
+    shared_an_employer(now.directory, a, b, days)
   } by {
     prove every it in was.directory.jobs { is_recorded(was.directory, :employer(it)) }
   }
@@ -85,10 +85,10 @@ proof fn partners_stay_tied(
   now: Workspace,
   a: PersonId,
   b: PersonId,
-  day: Date,
+  days: Days,
 ) {
   require is_carried_out(was, wanted, now) and not could_free(was.directory, wanted, a, b)
-  claim if shared_work(was.directory, a, b, day) { shared_work(now.directory, a, b, day) } by {
+  claim if shared_work(was.directory, a, b, days) { shared_work(now.directory, a, b, days) } by {
     prove every it in was.directory.joint_work { is_recorded(was.directory, :joint_work(it)) }
     cases wanted
   }
@@ -100,11 +100,11 @@ proof fn mentors_stay_tied(
   now: Workspace,
   a: PersonId,
   b: PersonId,
-  day: Date,
+  days: Days,
 ) {
   require is_carried_out(was, wanted, now) and not could_free(was.directory, wanted, a, b)
-  claim if shared_mentoring(was.directory, a, b, day) {
-    shared_mentoring(now.directory, a, b, day)
+  claim if shared_mentoring(was.directory, a, b, days) {
+    shared_mentoring(now.directory, a, b, days)
   } by {
     prove every it in was.directory.mentorships { is_recorded(was.directory, :mentoring(it)) }
   }

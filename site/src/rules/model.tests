@@ -13,6 +13,7 @@ import ./period { Period, is_recent }
 import ./review { Review }
 import ./takeovers { Takeover }
 import ./waiting
+import ./days { Days, one_day }
 
 pub const people = 10
 pub const months = 24
@@ -38,6 +39,15 @@ const calendar: List<Date> = day_in(0, 1).through(day_in(months + 14, 31))
 // Most are at a month's ends, where they meet each other and where months differ.
 pub fn random_day(edit rng: random.Rng, month: Int) -> Date {
   day_in(month, [1, 2, 28, 29, 30, 31, 1 + rng.below(31)][rng.below(7)])
+}
+
+// A third take one day, and the rest up to two months.
+pub fn random_days(edit rng: random.Rng) -> Days {
+  month = rng.below(months)
+  first = random_day(edit rng, month)
+  length = rng.below(2)
+  last = max(first, random_day(edit rng, month + length))
+  Days { first, last: if rng.below(3) > 0 { last } else { first } }
 }
 
 fn random_period(edit rng: random.Rng) -> Period {
@@ -112,14 +122,19 @@ fn last_counting_day(day: Date, lapse: Int) -> Date {
   day_in((Int(day.year) - 2027) * 12 + day.month - 1 + lapse, day.day)
 }
 
-fn counting_days(lapse: Int, today: Date) -> List<Date> {
-  calendar.filter(day => day <= today and today <= last_counting_day(day, lapse))
+// Those that count on any day of the review.
+fn counting_days(lapse: Int, days: Days) -> List<Date> {
+  review = days.first.through(days.last)
+  calendar.filter(day => {
+    last = last_counting_day(day, lapse)
+    review.any(today => day <= today and today <= last)
+  })
 }
 
-// Whether each person is tied to each other, as `tied[a][b]`.
-pub fn model_tied(directory: Directory, today: Date) -> List<List<Bool>> {
+// Whether each person is tied to each other on some day of the review, as `tied[a][b]`.
+pub fn model_tied(directory: Directory, days: Days) -> List<List<Bool>> {
   var groups = Set<List<Int>>()
-  for day in counting_days(directory.policy.employer, today) {
+  for day in counting_days(directory.policy.employer, days) {
     jobs = directory.jobs.filter(job => is_on(job.period, day))
     for job in jobs {
       companies = group_of(directory, job.employer, day)
@@ -127,13 +142,13 @@ pub fn model_tied(directory: Directory, today: Date) -> List<List<Bool>> {
     }
   }
 
-  for day in counting_days(directory.policy.joint_work, today) {
+  for day in counting_days(directory.policy.joint_work, days) {
     for work in directory.joint_work.filter(it => is_on(it.period, day)) {
       groups.add(work.members)
     }
   }
 
-  for day in counting_days(directory.policy.mentoring, today) {
+  for day in counting_days(directory.policy.mentoring, days) {
     for pair in directory.mentorships.filter(it => is_on(it.period, day)) {
       groups.add([pair.mentor, pair.mentee])
     }
@@ -149,17 +164,17 @@ pub fn model_tied(directory: Directory, today: Date) -> List<List<Bool>> {
   tied
 }
 
-// The first day of conflict for each pair who have none today, as `coming[a][b]`. With no time to
-// lapse, the model ties people on just the days when they're together.
-pub fn model_coming(directory: Directory, today: Date) -> List<List<Date?>> {
-  tied_today = model_tied(directory, today)
+// The first day of conflict for each pair who have none in the review, as `coming[a][b]`. With no
+// time to lapse, the model ties people on just the days when they're together.
+pub fn model_coming(directory: Directory, days: Days) -> List<List<Date?>> {
+  tied_already = model_tied(directory, days)
   instant = Directory { ..directory, policy: Policy { employer: 0, joint_work: 0, mentoring: 0 } }
   var coming = List<List<Date?>>.filled(people, List<Date?>.filled(people, none))
-  for day in calendar.filter(it => today < it) {
-    tied = model_tied(instant, day)
+  for day in calendar.filter(it => days.last < it) {
+    tied = model_tied(instant, one_day(day))
     for a in 0..people {
       for b in 0..people {
-        if tied[a][b] and not tied_today[a][b] and coming[a][b] is none { coming[a][b] = day }
+        if tied[a][b] and not tied_already[a][b] and coming[a][b] is none { coming[a][b] = day }
       }
     }
   }
@@ -199,10 +214,9 @@ test "the offers agree with the model after every pick" (seed: u32) {
   var rng = random.new(seed)
   directory = random_directory(edit rng)
   brief = Brief { authors: [0, rng.below(2)], subjects, allows_generalists: rng.below(2) == 0 }
-  month = rng.below(months)
-  today = random_day(edit rng, month)
-  var review = Review(directory, brief, today)
-  var panels = model_panels(directory, brief, model_tied(directory, today))
+  days = random_days(edit rng)
+  var review = Review(directory, brief, days)
+  var panels = model_panels(directory, brief, model_tied(directory, days))
   everyone = directory.people.keys()
   loop {
     offered = everyone.filter(id => not review.seated.has(id) and panels.any(it => it.has(id)))
@@ -222,16 +236,16 @@ test "the offers agree with the model after every pick" (seed: u32) {
 test "the ties agree with the model on the day that one lapses, and the day after" (seed: u32) {
   var rng = random.new(seed)
   directory = random_directory(edit rng)
-  ends = Review(directory, Brief {}, day_in(months, 1)).ties.filter_map(tie => {
+  ends = Review(directory, Brief {}, one_day(day_in(months, 1))).ties.filter_map(tie => {
     last_counting_day(try tie.period.until, tie.kind().months(directory.policy))
   })
 
   if ends.is_empty() { return }
   last = ends[rng.below(ends.size)]
   for today in [last, day_after(last)] {
-    review = Review(directory, Brief {}, today)
+    review = Review(directory, Brief {}, one_day(today))
     found = List.filled_by(people, a => List.filled_by(people, b => review.tied.has((a, b))))
-    expect found == model_tied(directory, today)
+    expect found == model_tied(directory, one_day(today))
   }
 }
 
@@ -255,7 +269,7 @@ test "a tie between colleagues is dated from their first day as such, and cites 
 ) {
   var rng = random.new(seed)
   directory = random_directory(edit rng)
-  for tie in Review(directory, Brief {}, day_in(months, 1)).ties {
+  for tie in Review(directory, Brief {}, one_day(day_in(months, 1))).ties {
     :employer(first, second) = tie.cause else continue
     start = lineage.first_day(tie, directory.takeovers)
     expect calendar.first_where(day => are_colleagues_on(directory, first, second, day)) == start
@@ -274,7 +288,7 @@ test "those who are called close, but not a tie, have never been colleagues" (se
   var rng = random.new(seed)
   directory = random_directory(edit rng)
   today = day_in(rng.below(months), 15)
-  for miss in near_misses(Review(directory, Brief {}, today), 0) {
+  for miss in near_misses(Review(directory, Brief {}, one_day(today)), 0) {
     expect group_of(directory, miss.own.employer, today).has(miss.other.employer)
     expect not calendar.any(
       day => day <= today and are_colleagues_on(directory, miss.own, miss.other, day)
@@ -288,15 +302,22 @@ test "when no tie is still to begin, the day to wait for is the first that has a
   var rng = random.new(seed)
   directory = random_directory(edit rng)
   brief = Brief { authors: [0], subjects, allows_generalists: true }
-  review = Review(directory, brief, day_in(months, 1))
+  review = Review(directory, brief, one_day(day_in(months, 1)))
   if not review.panels.is_empty() { return }
 
   // From here on ties only lapse, so a day that has a panel is never followed by one that hasn't.
-  ahead = calendar.filter(day => review.today < day)
+  ahead = calendar.filter(day => review.days.first < day).map(one_day)
   first = ahead.partition_point(
-    day => model_panels(directory, brief, model_tied(directory, day)).is_empty()
+    days => model_panels(directory, brief, model_tied(directory, days)).is_empty()
   )
   expect waiting.next_opening(review) == ahead.get(first)
+}
+
+fn same_length(days: Days, first: Date) -> Days {
+  var last = first
+  for _ in days.first.through(days.last)[1..] { last = day_after(last) }
+
+  Days { first, last }
 }
 
 test "from any review date, the day to wait for is the first that has a panel" (seed: u32) {
@@ -316,8 +337,7 @@ test "from any review date, the day to wait for is the first that has a panel" (
   }
 
   brief = Brief { authors: [0], subjects }
-  month = rng.below(months)
-  review = Review(directory, brief, random_day(edit rng, month))
+  review = Review(directory, brief, random_days(edit rng))
   if not review.panels.is_empty() { return }
 
   // A panel can only appear on the day after something has stopped counting.
@@ -325,10 +345,12 @@ test "from any review date, the day to wait for is the first that has a panel" (
     day_after(last_counting_day(try it.period().until, it.kind().months(directory.policy)))
   })
 
-  first = lapses.sorted().first_where(
-    day => review.today < day
-      and not model_panels(directory, brief, model_tied(directory, day)).is_empty()
-  )
+  first = lapses.sorted()
+    .map(day => same_length(review.days, day))
+    .first_where(
+      days => review.days.first < days.first
+        and not model_panels(directory, brief, model_tied(directory, days)).is_empty()
+    )
   expect waiting.next_opening(review) == first
 }
 
@@ -337,9 +359,8 @@ test "a coming tie is found for just those whom the model ties later, with its f
 ) {
   var rng = random.new(seed)
   directory = random_directory(edit rng)
-  month = rng.below(months)
-  review = Review(directory, Brief {}, random_day(edit rng, month))
+  review = Review(directory, Brief {}, random_days(edit rng))
   found =
     List.filled_by(people, a => List.filled_by(people, b => coming_tie(review, a, b)?.first_day))
-  expect found == model_coming(directory, review.today)
+  expect found == model_coming(directory, review.days)
 }

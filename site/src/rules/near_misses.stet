@@ -7,7 +7,7 @@ pub data NearMiss { own: Job, other: Job }
 
 // Those who have worked for what's now one of this person's employers, but never as a colleague.
 pub fn near_misses(review: Review, id: PersonId) -> List<NearMiss> {
-  (takeovers, today) = (review.directory.takeovers, review.today)
+  (takeovers, today) = (review.directory.takeovers, review.days.first)
   begun = review.directory.jobs.filter(job => job.period.from <= today)
   colleagues =
     review.ties_of(id).filter(tie => tie.kind() == :employer).flat_map(tie => tie.people())

@@ -1,8 +1,8 @@
 // What a panel is, and the search for all of them.
 import json { Json }
-import time { Date }
 import ./conflict_rule { are_in_conflict, conflicts_are_mutual }
 import ./directory { Directory, PersonId, Subject }
+import ./days { Days }
 
 pub const panel_size = 3
 
@@ -49,9 +49,9 @@ pub spec fn has_subject(directory: Directory, id: PersonId, subject: Subject) ->
   directory.people.has(id) and directory.people[id].subjects.has(subject)
 }
 
-pub spec fn may_review(directory: Directory, brief: Brief, today: Date, id: PersonId) -> Bool {
+pub spec fn may_review(directory: Directory, brief: Brief, days: Days, id: PersonId) -> Bool {
   is_independent = every author in brief.authors {
-    id != author and not are_in_conflict(directory, id, author, today)
+    id != author and not are_in_conflict(directory, id, author, days)
   }
 
   brief.is_ready(directory)
@@ -61,17 +61,17 @@ pub spec fn may_review(directory: Directory, brief: Brief, today: Date, id: Pers
 }
 
 // A complete, conflict-free panel, with its members in any order.
-pub spec fn is_panel(directory: Directory, brief: Brief, today: Date, panel: Panel) -> Bool {
+pub spec fn is_panel(directory: Directory, brief: Brief, days: Days, panel: Panel) -> Bool {
   (a, b, c) = (panel.first, panel.second, panel.third)
   a != b
     and a != c
     and b != c
-    and may_review(directory, brief, today, a)
-    and may_review(directory, brief, today, b)
-    and may_review(directory, brief, today, c)
-    and not are_in_conflict(directory, a, b, today)
-    and not are_in_conflict(directory, a, c, today)
-    and not are_in_conflict(directory, b, c, today)
+    and may_review(directory, brief, days, a)
+    and may_review(directory, brief, days, b)
+    and may_review(directory, brief, days, c)
+    and not are_in_conflict(directory, a, b, days)
+    and not are_in_conflict(directory, a, c, days)
+    and not are_in_conflict(directory, b, c, days)
     and every subject in brief.subjects {
       has_subject(directory, a, subject)
         or has_subject(directory, b, subject)
@@ -82,18 +82,18 @@ pub spec fn is_panel(directory: Directory, brief: Brief, today: Date, panel: Pan
 pub proof fn order_is_irrelevant(
   directory: Directory,
   brief: Brief,
-  today: Date,
+  days: Days,
   panel: Panel,
   reordered: Panel,
 ) {
-  claim if is_panel(directory, brief, today, panel)
+  claim if is_panel(directory, brief, days, panel)
       and reordered.has(panel.first)
       and reordered.has(panel.second)
       and reordered.has(panel.third) {
-    is_panel(directory, brief, today, reordered)
+    is_panel(directory, brief, days, reordered)
   }
 
-  conflicts_are_mutual(directory, today)
+  conflicts_are_mutual(directory, days)
 }
 
 pub spec fn in_order(panel: Panel) -> Panel {
@@ -107,9 +107,9 @@ pub spec fn in_order(panel: Panel) -> Panel {
 
 pub type Conflicts = Set<(PersonId, PersonId)>
 
-pub spec fn lists_conflicts(tied: Conflicts, directory: Directory, today: Date) -> Bool {
+pub spec fn lists_conflicts(tied: Conflicts, directory: Directory, days: Days) -> Bool {
   every a: PersonId {
-    every b: PersonId { tied.has((a, b)) == are_in_conflict(directory, a, b, today) }
+    every b: PersonId { tied.has((a, b)) == are_in_conflict(directory, a, b, days) }
   }
 }
 
@@ -134,33 +134,23 @@ pub fn bar(directory: Directory, brief: Brief, tied: Conflicts, id: PersonId) ->
 }
 
 // Everyone who could sit on some panel for this change, as far as they alone are concerned.
-pub fn eligible(
-  directory: Directory,
-  brief: Brief,
-  tied: Conflicts,
-  today: Date,
-) -> List<PersonId> {
-  proved require lists_conflicts(tied, directory, today)
-  claim every id: PersonId { result.has(id) == may_review(directory, brief, today, id) }
+pub fn eligible(directory: Directory, brief: Brief, tied: Conflicts, days: Days) -> List<PersonId> {
+  proved require lists_conflicts(tied, directory, days)
+  claim every id: PersonId { result.has(id) == may_review(directory, brief, days, id) }
 
   if not brief.is_ready(directory) { return [] }
   directory.people.keys().filter(id => bar(directory, brief, tied, id) is none)
 }
 
 // Every panel, with its members in the order of their ids.
-pub fn find_panels(
-  directory: Directory,
-  brief: Brief,
-  tied: Conflicts,
-  today: Date,
-) -> List<Panel> {
-  proved require lists_conflicts(tied, directory, today)
+pub fn find_panels(directory: Directory, brief: Brief, tied: Conflicts, days: Days) -> List<Panel> {
+  proved require lists_conflicts(tied, directory, days)
   claim every panel: Panel {
     result.has(panel)
-      == (panel.first < panel.second < panel.third and is_panel(directory, brief, today, panel))
+      == (panel.first < panel.second < panel.third and is_panel(directory, brief, days, panel))
   }
 
-  trios = independent_trios(eligible(directory, brief, tied, today), tied)
+  trios = independent_trios(eligible(directory, brief, tied, days), tied)
   trios.filter(trio => covers(directory, trio, brief.subjects))
 }
 

@@ -1,11 +1,11 @@
-import ./helpers { directory_of, review_day }
+import ./helpers { directory_of, review_days }
 import ./ties { conflicts, find_ties }
 
 const two_subjects = Brief { authors: [0], subjects: [:parsers, :privacy] }
 
 fn found(directory: Directory, brief: Brief) -> List<List<PersonId>> {
-  tied = conflicts(find_ties(directory, review_day), directory.policy, review_day)
-  find_panels(directory, brief, tied, review_day).map(panel => panel.members())
+  tied = conflicts(find_ties(directory, review_days), directory.policy, review_days)
+  find_panels(directory, brief, tied, review_days).map(panel => panel.members())
 }
 
 test "a panel covers every subject, and has no tie inside it" {

@@ -1,5 +1,4 @@
 // A panel that's being chosen, one seat at a time.
-import time { Date }
 import ./conflict_rule { are_in_conflict, conflicts_are_mutual }
 import ./directory { Directory, PersonId }
 import ./panels {
@@ -7,6 +6,7 @@ import ./panels {
   lists_conflicts, may_review, order_is_irrelevant, panel_size,
 }
 import ./ties { Tie, any_counts, conflicts, find_ties, is_declared }
+import ./days { Days }
 
 pub type Standing = seated | offered | excluded(Reason)
 
@@ -14,7 +14,7 @@ pub type Standing = seated | offered | excluded(Reason)
 pub type Review {
   pub readonly directory: Directory,
   pub readonly brief: Brief,
-  pub readonly today: Date,
+  pub readonly days: Days,
   pub readonly ties: List<Tie>,
   pub readonly tied: Conflicts,
   pub readonly seated: List<PersonId>,
@@ -22,10 +22,10 @@ pub type Review {
   // Counted once, since there can be half a million panels and every card shows its share.
   tally: Map<PersonId, Int>,
 }
-  claim lists_conflicts(@tied, @directory, @today)
+  claim lists_conflicts(@tied, @directory, @days)
   claim every a: PersonId {
     every b: PersonId {
-      @tied.has((a, b)) == any_counts(@ties, a, b, @directory.policy, @today)
+      @tied.has((a, b)) == any_counts(@ties, a, b, @directory.policy, @days)
     }
   }
   claim every tie in @ties { is_declared(@directory, tie) }
@@ -33,7 +33,7 @@ pub type Review {
   claim every panel: Panel {
     @panels.has(panel)
       == (panel.first < panel.second < panel.third
-        and is_panel(@directory, @brief, @today, panel)
+        and is_panel(@directory, @brief, @days, panel)
         and has_all(panel, @seated))
   }
   claim every id: PersonId {
@@ -52,24 +52,24 @@ pub spec fn has_all(panel: Panel, people: [PersonId]) -> Bool {
 // Whether some complete, conflict-free panel has this person and all who are seated.
 spec fn can_complete(review: Review, id: PersonId) -> Bool {
   any panel: Panel {
-    is_panel(review.directory, review.brief, review.today, panel)
+    is_panel(review.directory, review.brief, review.days, panel)
       and panel.has(id)
       and has_all(panel, review.seated)
   }
 }
 
 spec fn conflicts_with_any(review: Review, id: PersonId, others: [PersonId]) -> Bool {
-  any other in others { are_in_conflict(review.directory, id, other, review.today) }
+  any other in others { are_in_conflict(review.directory, id, other, review.days) }
 }
 
-pub fn Review.new(directory: Directory, brief: Brief, today: Date) -> Review {
-  claim identical(result.directory, directory) and result.brief == brief and result.today == today
+pub fn Review.new(directory: Directory, brief: Brief, days: Days) -> Review {
+  claim identical(result.directory, directory) and result.brief == brief and result.days == days
   claim result.seated.is_empty()
 
-  ties = find_ties(directory, today)
-  tied = conflicts(ties, directory.policy, today)
-  panels = find_panels(directory, brief, tied, today)
-  Review { directory, brief, today, ties, tied, seated: [], tally: tally_of(panels), panels }
+  ties = find_ties(directory, days)
+  tied = conflicts(ties, directory.policy, days)
+  panels = find_panels(directory, brief, tied, days)
+  Review { directory, brief, days, ties, tied, seated: [], tally: tally_of(panels), panels }
 }
 
 fn tally_of(panels: [Panel]) -> Map<PersonId, Int> {
@@ -97,11 +97,11 @@ pub fn Review.is_offered(self, id: PersonId) -> Bool {
 
   // The list has each panel in just one order.
   prove every panel: Panel {
-    if is_panel(@directory, @brief, @today, panel) and has_all(panel, @seated) {
+    if is_panel(@directory, @brief, @days, panel) and has_all(panel, @seated) {
       @panels.has(in_order(panel)) and in_order(panel).has(id) == panel.has(id)
     }
   } by {
-    order_is_irrelevant(@directory, @brief, @today, panel, in_order(panel))
+    order_is_irrelevant(@directory, @brief, @days, panel, in_order(panel))
   }
 
   not @seated.has(id) and @panels_with(id) > 0
@@ -111,7 +111,7 @@ pub fn Review.is_offered(self, id: PersonId) -> Bool {
 pub fn Review.seat(edit self, id: PersonId) -> Bool {
   claim result == (old self).is_offered(id)
   claim @seated == if result { old @seated + [id] } else { old @seated }
-  claim identical(@directory, old @directory) and @brief == old @brief and @today == old @today
+  claim identical(@directory, old @directory) and @brief == old @brief and @days == old @days
 
   if not @is_offered(id) { return false }
   @panels = @panels.filter(panel => panel.has(id))
@@ -148,7 +148,7 @@ pub fn Review.standing(self, id: PersonId) -> Standing {
 
   // Those two blame the panel, so they're kept for people who have nothing else against them.
   claim if result is :excluded(:dead_end | :panel_is_full) and @brief.is_ready(@directory) {
-    may_review(@directory, @brief, @today, id)
+    may_review(@directory, @brief, @days, id)
   }
 
   // Nor is a conflict hidden behind a lesser reason.
@@ -182,44 +182,44 @@ pub fn Review.ties_of(self, id: PersonId) -> List<Tie> { @ties.filter(tie => tie
 
 // The evidence for a conflict. There's some whenever there is a conflict.
 pub fn Review.ties_between(self, a: PersonId, b: PersonId) -> List<Tie> {
-  claim result.is_empty() == not are_in_conflict(@directory, a, b, @today)
+  claim result.is_empty() == not are_in_conflict(@directory, a, b, @days)
   claim every tie in result {
-    is_declared(@directory, tie) and tie.joins(a, b) and tie.counts(@directory.policy, @today)
+    is_declared(@directory, tie) and tie.joins(a, b) and tie.counts(@directory.policy, @days)
   }
 
-  @ties.filter(tie => tie.joins(a, b) and tie.counts(@directory.policy, @today))
+  @ties.filter(tie => tie.joins(a, b) and tie.counts(@directory.policy, @days))
 }
 
 // Expertise never outweighs a conflict: this says nothing of what anyone knows.
 pub proof fn a_conflict_always_excludes(review: Review, id: PersonId, other: PersonId) {
   require review.brief.authors.has(other) or review.seated.has(other)
-  require are_in_conflict(review.directory, id, other, review.today) or review.brief.authors.has(id)
+  require are_in_conflict(review.directory, id, other, review.days) or review.brief.authors.has(id)
   claim review.standing(id) is :excluded(..)
 
-  conflicts_are_mutual(review.directory, review.today)
+  conflicts_are_mutual(review.directory, review.days)
   prove if not review.seated.is_empty() { has_all(review.panels[0], review.seated) }
 }
 
 // This holds from the first pick, and not only once the panel is complete.
 pub proof fn the_seated_are_independent(review: Review) {
   claim every id in review.seated {
-    may_review(review.directory, review.brief, review.today, id)
+    may_review(review.directory, review.brief, review.days, id)
       and not conflicts_with_any(review, id, review.seated)
   }
 
-  conflicts_are_mutual(review.directory, review.today)
+  conflicts_are_mutual(review.directory, review.days)
   prove if not review.seated.is_empty() { has_all(review.panels[0], review.seated) }
 }
 
 pub proof fn three_seats_make_a_panel(review: Review) {
   claim review.seated.size <= 3
   claim if review.seated is [first, second, third] {
-    is_panel(review.directory, review.brief, review.today, Panel { first, second, third })
+    is_panel(review.directory, review.brief, review.days, Panel { first, second, third })
   }
 
   if review.seated is [first, second, third] {
     seated = Panel { first, second, third }
     prove review.panels.has(review.panels[0])
-    order_is_irrelevant(review.directory, review.brief, review.today, review.panels[0], seated)
+    order_is_irrelevant(review.directory, review.brief, review.days, review.panels[0], seated)
   }
 }

@@ -1,4 +1,4 @@
-import ./helpers { directory_of, review_day }
+import ./helpers { directory_of, review_days }
 
 // 1 and 2 know privacy, and the rest know parsers. 3 is tied to both 1 and 2, and 6 to the author.
 fn fresh_review() -> Review {
@@ -6,7 +6,7 @@ fn fresh_review() -> Review {
     [[], [:privacy], [:privacy], [:parsers], [:parsers], [:parsers], [:parsers, :privacy], []],
     [(3, 1), (3, 2), (1, 4), (6, 0)],
   )
-  Review(directory, Brief { authors: [0], subjects: [:parsers, :privacy] }, review_day)
+  Review(directory, Brief { authors: [0], subjects: [:parsers, :privacy] }, review_days)
 }
 
 fn offered(review: Review) -> List<PersonId> {

@@ -7,33 +7,34 @@ import ./directory { Directory, PersonId }
 import ./panels { Brief, Panel, is_panel, may_review }
 import ./review { Review, three_seats_make_a_panel }
 import ./workspace { Workspace }
+import ./days { Days, one_day }
 
 pub type Sitting { pub readonly change: Change, pub readonly review: Review, today: Date }
   claim @review.brief == @change.brief
-  claim @review.today == max(@change.review_date else @today, @today)
+  claim @review.days == one_day(max(@change.review_date else @today, @today))
   claim @review.seated
-    == kept_picks(@review.directory, @change.brief, @review.today, [], @change.picks)
+    == kept_picks(@review.directory, @change.brief, @review.days, [], @change.picks)
 
 // `search` saves looking at every trio again after each pick. It's used only if it was made for
-// this very directory, brief and day, so a wrong one costs time and nothing else.
+// this very directory, brief and days, so a wrong one costs time and nothing else.
 pub fn Sitting.new(workspace: Workspace, today: Date, search: Review) -> Sitting {
   claim workspace.changes.is_empty() or result.change == workspace.open_change()
   claim result.review.directory == workspace.directory
   claim result.today == today
 
   change = workspace.open_change() else Change { id: 0 }
-  day = change.review_day(today)
+  days = change.days(today)
   fits = search.seated.is_empty()
     and search.brief == change.brief
-    and search.today == day
+    and search.days == days
     and search.directory == workspace.directory
-  start = if fits { search } else { Review(workspace.directory, change.brief, day) }
+  start = if fits { search } else { Review(workspace.directory, change.brief, days) }
   Sitting { change, review: with_picks(start, change.picks), today }
 }
 
 spec fn seats_a_panel(review: Review) -> Bool {
   review.seated is [first, second, third]
-    and is_panel(review.directory, review.brief, review.today, Panel { first, second, third })
+    and is_panel(review.directory, review.brief, review.days, Panel { first, second, third })
 }
 
 pub fn Sitting.summary(self) -> Text {
@@ -49,7 +50,7 @@ pub fn Sitting.summary(self) -> Text {
 pub type ClearedPanel {
   pub readonly title: Text,
   pub readonly review: Review,
-  // The day that was judged, if it hasn't come yet.
+  // The first day that was judged, if it hasn't come yet.
   pub readonly not_before: Date?,
 }
   claim seats_a_panel(@review)
@@ -62,14 +63,14 @@ pub fn Sitting.cleared_panel(self) -> ClearedPanel? {
 
   proof three_seats_make_a_panel(@review)
   if not @review.is_complete() { return none }
-  not_before = if @today < @review.today { some(@review.today) } else { none }
+  not_before = if @today < @review.days.first { some(@review.days.first) } else { none }
   ClearedPanel { title: @change.name(), review: @review, not_before }
 }
 
 // The pairs that the record clears: each reviewer with each author, and with each later reviewer.
 pub fn ClearedPanel.pairs(self) -> List<(PersonId, PersonId)> {
   claim every pair in result {
-    pair.0 != pair.1 and not are_in_conflict(@review.directory, pair.0, pair.1, @review.today)
+    pair.0 != pair.1 and not are_in_conflict(@review.directory, pair.0, pair.1, @review.days)
   }
 
   claim every id in @review.seated {
@@ -111,7 +112,7 @@ pub proof fn only_a_panel_of_the_open_change_is_cleared(
       and is_panel(
         workspace.directory,
         change.brief,
-        max(change.review_date else today, today),
+        one_day(max(change.review_date else today, today)),
         Panel { first, second, third },
       )
   } by {
@@ -126,11 +127,12 @@ pub proof fn no_panel_rests_on_a_day_gone_by(workspace: Workspace, today: Date, 
       and sitting.cleared_panel() is some(panel) {
     (if panel.not_before is some(day) { today < day })
       and panel.review.seated is [first, second, third]
-      and is_panel(workspace.directory, sitting.change.brief, panel.not_before else today, Panel {
-        first,
-        second,
-        third,
-      })
+      and is_panel(
+        workspace.directory,
+        sitting.change.brief,
+        one_day(panel.not_before else today),
+        Panel { first, second, third },
+      )
   } by {
     equal_directories_agree(Sitting(workspace, today, search).review.directory, workspace.directory)
   }
@@ -140,20 +142,20 @@ pub proof fn no_panel_rests_on_a_day_gone_by(workspace: Workspace, today: Date, 
 proof fn equal_directories_agree(one: Directory, other: Directory) {
   require one == other
   claim every brief: Brief {
-    every day: Date {
+    every days: Days {
       every panel: Panel {
-        is_panel(one, brief, day, panel) == is_panel(other, brief, day, panel)
+        is_panel(one, brief, days, panel) == is_panel(other, brief, days, panel)
       }
     }
   } by {
     prove every a: PersonId {
       every b: PersonId {
-        are_in_conflict(one, a, b, day) == are_in_conflict(other, a, b, day)
+        are_in_conflict(one, a, b, days) == are_in_conflict(other, a, b, days)
       }
     }
 
     prove every id: PersonId {
-      may_review(one, brief, day, id) == may_review(other, brief, day, id)
+      may_review(one, brief, days, id) == may_review(other, brief, days, id)
     }
   }
 }

@@ -6,6 +6,7 @@ import ./conflict_rule {
 import ./directory { Directory, Job, JointWork, Mentorship, Months, PersonId, Policy }
 import ./period { Period, is_recent }
 import ./takeovers { Takeover, groups_only_grow, owner, owner_on }
+import ./days { Days, one_day }
 
 pub table Kind | label: Str {
   employer     | "Employer"
@@ -48,33 +49,35 @@ pub fn Tie.joins(self, a: PersonId, b: PersonId) -> Bool {
   a != b and people.has(a) and people.has(b)
 }
 
-pub fn Tie.counts(self, policy: Policy, today: Date) -> Bool {
-  @period.last_day_by(today) is some(last) and is_recent(last, @kind().months(policy), today)
+// Whether it counts on any of these days.
+pub fn Tie.counts(self, policy: Policy, days: Days) -> Bool {
+  @period.last_day_by(days.last) is some(last)
+    and is_recent(last, @kind().months(policy), days.first)
 }
 
 // The last day on which it counts, or none if no end is in sight.
 pub fn Tie.counts_through(self, policy: Policy) -> Date? {
   // The day that's shown to the secretary is the one that the search goes by.
-  claim every today: Date {
-    @counts(policy, today) == (@period.from <= today and today <= (result else today))
+  claim every days: Days {
+    @counts(policy, days) == (@period.from <= days.last and days.first <= (result else days.first))
   }
 
   (try @period.until).plus_months(@kind().months(policy))
 }
 
 // Companies never part once they're joined, so it's enough to look at the last day of the overlap.
-pub fn employer_tie(first: Job, second: Job, takeovers: [Takeover], today: Date) -> Tie? {
+pub fn employer_tie(first: Job, second: Job, takeovers: [Takeover], days: Days) -> Tie? {
   claim if result is some(tie) {
     tie.cause == :employer(first, second) and first.period.overlap(second.period) == tie.period
   }
 
   claim every policy: Policy {
-    (result is some(tie) and tie.counts(policy, today))
-      == were_recently_colleagues(first, second, takeovers, policy.employer, today)
+    (result is some(tie) and tie.counts(policy, days))
+      == were_recently_colleagues(first, second, takeovers, policy.employer, days)
   }
 
   shared = try first.period.overlap(second.period)
-  last = try shared.last_day_by(today)
+  last = try shared.last_day_by(days.last)
   proof groups_only_grow(takeovers, first.employer, second.employer, last)
   if owner_on(takeovers, first.employer, last) != owner_on(takeovers, second.employer, last) {
     return none
@@ -83,8 +86,8 @@ pub fn employer_tie(first: Job, second: Job, takeovers: [Takeover], today: Date)
   Tie { cause: :employer(first, second), period: shared }
 }
 
-pub fn any_counts(ties: [Tie], a: PersonId, b: PersonId, policy: Policy, today: Date) -> Bool {
-  ties.any(tie => tie.joins(a, b) and tie.counts(policy, today))
+pub fn any_counts(ties: [Tie], a: PersonId, b: PersonId, policy: Policy, days: Days) -> Bool {
+  ties.any(tie => tie.joins(a, b) and tie.counts(policy, days))
 }
 
 // Whether all that a tie cites has been declared, with these dates.
@@ -98,24 +101,23 @@ pub spec fn is_declared(directory: Directory, tie: Tie) -> Bool {
   }
 }
 
-// Every tie that had begun by `today`, whether or not it still counts.
-pub fn find_ties(directory: Directory, today: Date) -> List<Tie> {
+// Every tie that had begun by the last of these days, whether or not it still counts.
+pub fn find_ties(directory: Directory, days: Days) -> List<Tie> {
   claim every tie in result { is_declared(directory, tie) }
   claim every a: PersonId {
     every b: PersonId {
-      any_counts(result, a, b, directory.policy, today) == are_in_conflict(directory, a, b, today)
+      any_counts(result, a, b, directory.policy, days) == are_in_conflict(directory, a, b, days)
     }
   }
 
-  employer_ties(directory, today) + work_ties(directory, today) + mentoring_ties(directory, today)
+  employer_ties(directory, days) + work_ties(directory, days) + mentoring_ties(directory, days)
 }
 
-fn employer_ties(directory: Directory, today: Date) -> List<Tie> {
+fn employer_ties(directory: Directory, days: Days) -> List<Tie> {
   claim every tie in result { is_declared(directory, tie) }
   claim every a: PersonId {
     every b: PersonId {
-      any_counts(result, a, b, directory.policy, today)
-        == shared_an_employer(directory, a, b, today)
+      any_counts(result, a, b, directory.policy, days) == shared_an_employer(directory, a, b, days)
     }
   }
 
@@ -123,33 +125,33 @@ fn employer_ties(directory: Directory, today: Date) -> List<Tie> {
   for at, job in directory.jobs {
     invariant every a: PersonId {
       every b: PersonId {
-        any_counts(ties, a, b, directory.policy, today) == any first in directory.jobs[..at] {
-          any second in directory.jobs { jobs_join(first, second, a, b, directory, today) }
+        any_counts(ties, a, b, directory.policy, days) == any first in directory.jobs[..at] {
+          any second in directory.jobs { jobs_join(first, second, a, b, directory, days) }
         }
       }
     }
 
-    ties.append(ties_of_job(job, directory, today))
+    ties.append(ties_of_job(job, directory, days))
   }
 
   ties
 }
 
 // So that a tie is found just once, it belongs to the job of the person whose id is lower.
-fn ties_of_job(first: Job, directory: Directory, today: Date) -> List<Tie> {
+fn ties_of_job(first: Job, directory: Directory, days: Days) -> List<Tie> {
   claim if directory.jobs.has(first) {
     every tie in result { is_declared(directory, tie) }
   }
 
   claim every a: PersonId {
     every b: PersonId {
-      any_counts(result, a, b, directory.policy, today)
-        == any second in directory.jobs { jobs_join(first, second, a, b, directory, today) }
+      any_counts(result, a, b, directory.policy, days)
+        == any second in directory.jobs { jobs_join(first, second, a, b, directory, days) }
     }
   }
 
   others = directory.jobs.filter(second => first.person < second.person)
-  others.filter_map(second => employer_tie(first, second, directory.takeovers, today))
+  others.filter_map(second => employer_tie(first, second, directory.takeovers, days))
 }
 
 spec fn jobs_join(
@@ -158,55 +160,55 @@ spec fn jobs_join(
   a: PersonId,
   b: PersonId,
   directory: Directory,
-  today: Date,
+  days: Days,
 ) -> Bool {
   a != b
     and first.person == min(a, b)
     and second.person == max(a, b)
     and were_recently_colleagues(
-      first, second, directory.takeovers, directory.policy.employer, today,
+      first, second, directory.takeovers, directory.policy.employer, days,
     )
 }
 
-fn work_ties(directory: Directory, today: Date) -> List<Tie> {
+fn work_ties(directory: Directory, days: Days) -> List<Tie> {
   claim every tie in result { is_declared(directory, tie) }
   claim every a: PersonId {
     every b: PersonId {
-      any_counts(result, a, b, directory.policy, today) == shared_work(directory, a, b, today)
+      any_counts(result, a, b, directory.policy, days) == shared_work(directory, a, b, days)
     }
   }
 
-  begun = directory.joint_work.filter(work => work.period.from <= today)
+  begun = directory.joint_work.filter(work => work.period.from <= days.last)
   begun.map(work => Tie { cause: :joint_work(work), period: work.period })
 }
 
-fn mentoring_ties(directory: Directory, today: Date) -> List<Tie> {
+fn mentoring_ties(directory: Directory, days: Days) -> List<Tie> {
   claim every tie in result { is_declared(directory, tie) }
   claim every a: PersonId {
     every b: PersonId {
-      any_counts(result, a, b, directory.policy, today) == shared_mentoring(directory, a, b, today)
+      any_counts(result, a, b, directory.policy, days) == shared_mentoring(directory, a, b, days)
     }
   }
 
-  begun = directory.mentorships.filter(pair => pair.period.from <= today)
+  begun = directory.mentorships.filter(pair => pair.period.from <= days.last)
   begun.map(pair => Tie { cause: :mentoring(pair), period: pair.period })
 }
 
 // Each pair of people that one of these ties still joins, in both orders.
-pub fn conflicts(ties: [Tie], policy: Policy, today: Date) -> Set<(PersonId, PersonId)> {
+pub fn conflicts(ties: [Tie], policy: Policy, days: Days) -> Set<(PersonId, PersonId)> {
   claim every a: PersonId {
-    every b: PersonId { result.has((a, b)) == any_counts(ties, a, b, policy, today) }
+    every b: PersonId { result.has((a, b)) == any_counts(ties, a, b, policy, days) }
   }
 
   var found = Set<(PersonId, PersonId)>()
   for at, tie in ties {
     invariant every a: PersonId {
       every b: PersonId {
-        found.has((a, b)) == any_counts(ties[..at], a, b, policy, today)
+        found.has((a, b)) == any_counts(ties[..at], a, b, policy, days)
       }
     }
 
-    if tie.counts(policy, today) { add_pairs(edit found, tie.people()) }
+    if tie.counts(policy, days) { add_pairs(edit found, tie.people()) }
   }
 
   found
@@ -251,7 +253,7 @@ pub proof fn present_colleagues_conflict(
   require directory.jobs.has(first) and directory.jobs.has(second)
   require first.person != second.person and first.employer == second.employer
   require first.period.includes(today) and second.period.includes(today)
-  claim are_in_conflict(directory, first.person, second.person, today)
+  claim are_in_conflict(directory, first.person, second.person, one_day(today))
 }
 
 // And no takeover makes a tie out of two jobs when one ended before the other began.
@@ -259,9 +261,9 @@ pub proof fn jobs_that_never_met_are_no_tie(
   first: Job,
   second: Job,
   takeovers: [Takeover],
-  today: Date,
+  days: Days,
 ) {
   require first.period.until is some(left) and left < second.period.from
-  claim employer_tie(first, second, takeovers, today) is none
-  claim employer_tie(second, first, takeovers, today) is none
+  claim employer_tie(first, second, takeovers, days) is none
+  claim employer_tie(second, first, takeovers, days) is none
 }

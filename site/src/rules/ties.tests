@@ -3,7 +3,8 @@ import ./period { between, date, since }
 fn job(person: PersonId, employer: Str, period: Period) -> Job { Job { person, employer, period } }
 
 fn conflict_on(directory: Directory, day: Str, a: PersonId = 1, b: PersonId = 2) -> Bool {
-  found = conflicts(find_ties(directory, date(day)), directory.policy, date(day))
+  days = one_day(date(day))
+  found = conflicts(find_ties(directory, days), directory.policy, days)
   expect found.has((a, b)) == found.has((b, a))
   found.has((a, b))
 }

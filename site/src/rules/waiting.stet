@@ -4,26 +4,30 @@ import ./directory { Directory, Months, PersonId }
 import ./panels { Panel, is_panel }
 import ./period { Period }
 import ./review { Review }
+import ./days { Days }
 
-// The first day that has a panel. A real review decides, since a tie may begin during the wait.
-pub fn next_opening(review: Review) -> Date? {
-  claim if result is some(day) {
-    any panel: Panel { is_panel(review.directory, review.brief, day, panel) }
+// The first days on which a review of this length has a panel. A real review decides, since a tie
+// may begin during the wait.
+pub fn next_opening(review: Review) -> Days? {
+  claim if result is some(days) {
+    days.count() == review.days.count()
+      and any panel: Panel { is_panel(review.directory, review.brief, days, panel) }
   }
 
-  later = Review(review.directory, review.brief, try earliest_hope(review))
+  later =
+    Review(review.directory, review.brief, try review.days.moved_to(try earliest_hope(review)))
   if later.panels.is_empty() { return next_opening(later) }
 
   // Naming the panel saves the prover a long search.
   prove later.panels.has(later.panels[0])
-    and is_panel(review.directory, review.brief, later.today, later.panels[0])
-  later.today
+    and is_panel(review.directory, review.brief, later.days, later.panels[0])
+  later.days
 }
 
 // The first day by which some trio's present ties will all have lapsed. No panel can form sooner.
 fn earliest_hope(review: Review) -> Date? {
   free_from = lapse_days(review)
-  trios = Review(lasting(review.directory), review.brief, review.today).panels
+  trios = Review(lasting(review.directory), review.brief, review.days).panels
   trios.map(trio => day_when_free(review, trio.members(), free_from)).min()
 }
 
@@ -61,7 +65,7 @@ fn lapse_days(review: Review) -> LapseDays {
 }
 
 fn day_when_free(review: Review, members: [PersonId], free_from: LapseDays) -> Date {
-  var latest = review.today
+  var latest = review.days.first
   for other in review.brief.authors + members {
     for id in members { latest = max(latest, free_from.get((id, other)) else latest) }
   }

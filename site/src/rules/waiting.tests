@@ -1,5 +1,5 @@
 import ./directory { JointWork, Subject }
-import ./helpers { directory_of, review_day }
+import ./helpers { directory_of, review_days }
 import ./panels { Brief }
 import ./period { between, date, since }
 
@@ -13,9 +13,9 @@ fn opening(joint_work: List<JointWork>) -> Date? {
     Review(
       Directory { ..people, joint_work },
       Brief { authors: [0], subjects: [:parsers] },
-      review_day,
+      review_days,
     )
-  )
+  )?.first
 }
 
 const with_author = work(0, 1, between("2024-01-01", "2025-03-31"))
@@ -43,7 +43,7 @@ test "a large directory isn't searched again for each tie that lapses" {
     directory.joint_work.push(work(n % 70, 70 + n / 70, period))
   }
 
-  expect next_opening(Review(directory, Brief { authors: [0], subjects: Subject.all }, review_day))
+  expect next_opening(Review(directory, Brief { authors: [0], subjects: Subject.all }, review_days))
     is none
 }
 

@@ -20,9 +20,9 @@ import ./timeline { Track, Years }
 pub view Dossier(id: PersonId) {
   live name = desk.directory.name(id)
   live ties = desk.review.ties_of(id)
-  live counting = @ties.filter(tie => tie.counts(desk.directory.policy, desk.review_day))
+  live counting = @ties.filter(tie => tie.counts(desk.directory.policy, desk.days))
   live axis = Axis.around(
-    desk.review_day,
+    desk.days.first,
     declarations.naming(desk.directory, id).map(it => it.period().from)
       + @ties.filter_map(tie => tie.counts_through(desk.directory.policy)),
   )
@@ -43,7 +43,7 @@ pub view Dossier(id: PersonId) {
       />
       <NearMisses id={id}/>
       <small class="muted">
-        "Hatching is the time that a tie takes to lapse. The upright line is {line}, {wording.day(desk.review_day)}."
+        "Hatching is the time that a tie takes to lapse. The upright line is {line}, {wording.day(desk.days.first)}."
       </small>
     </div>
   </dialog.Sheet>

@@ -25,8 +25,8 @@ pub view Expertise(id: PersonId) {
 pub view Evidence(tie: Tie) {
   policy = desk.directory.policy
 
-  <p class="evidence tie-{tie.kind().name}" class.lapsed={not tie.counts(policy, desk.review_day)}>
+  <p class="evidence tie-{tie.kind().name}" class.lapsed={not tie.counts(policy, desk.days)}>
     "{wording.evidence(desk.directory, tie)} "
-    <b>{wording.outlook(tie, policy, desk.review_day)}</b>
+    <b>{wording.outlook(tie, policy, desk.days)}</b>
   </p>
 }

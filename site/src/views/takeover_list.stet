@@ -42,13 +42,13 @@ pub view TakeoverList() {
 }
 
 view Sale(sale: Takeover) {
-  owner = owner_on(desk.directory.takeovers, sale.bought, desk.review_day)
+  owner = owner_on(desk.directory.takeovers, sale.bought, desk.days.first)
 
   <li>
     <span class="muted">{wording.day(sale.date)}</span>
     <p>
       <b>{sale.buyer}</b>" bought "<b>{sale.bought}</b>" "
-      if desk.review_day < sale.date {
+      if desk.days.first < sale.date {
         <span class="badge warning">"After the review date"</span>
       } else if owner != sale.buyer {
         <span class="badge">"Now part of {owner}"</span>

@@ -29,6 +29,6 @@ pub view Track(axis: Axis, from: Date, until: Date?, counts_through: Date? = non
         style.right="{(100.0 - axis.percent(last)).round_to(1)}%"
       ></div>
     }
-    <div class="now" style.left="{axis.percent(desk.review_day).round_to(1)}%"></div>
+    <div class="now" style.left="{axis.percent(desk.days.first).round_to(1)}%"></div>
   </div>
 }

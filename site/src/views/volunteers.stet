@@ -20,13 +20,13 @@ data Entry {
 pub Entry is fields.Fields
 
 fn with_owner(company: Str) -> Text {
-  owner = owner_on(desk.directory.takeovers, company, desk.review_day)
+  owner = owner_on(desk.directory.takeovers, company, desk.days.first)
   if owner == company { owner } else { "{company} (part of {owner})" }
 }
 
 fn entry_for(id: PersonId, person: Person) -> Entry {
   jobs =
-    desk.directory.jobs.filter(job => job.person == id and job.period.includes(desk.review_day))
+    desk.directory.jobs.filter(job => job.person == id and job.period.includes(desk.days.first))
   Entry {
     id,
     name: person.name,
@@ -56,7 +56,7 @@ pub view Volunteers() {
     <hgroup class="section-title">
       <h2>{@entries.size.with_noun("volunteer", "volunteers")}</h2>
       <p>
-        "As of {wording.day(desk.review_day)}. Choose a name to see or change what they’ve declared."
+        "As of {wording.day(desk.days.first)}. Choose a name to see or change what they’ve declared."
       </p>
     </hgroup>
     <DataTable table={@table} label="Directory" empty="Nobody has volunteered yet.">

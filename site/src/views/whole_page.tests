@@ -15,6 +15,7 @@ import ../rules/period { date }
 import ../rules/workspace { Workspace }
 import ../wording
 import ./visits { offered, ruled_out, seated, summary, visit }
+import ../rules/days { one_day }
 
 with test_tabs
 
@@ -150,7 +151,7 @@ test "the screen agrees with the model, whatever was saved and whoever is picked
   workspace.changes.push(change)
   workspace.open_id = change.id
   (directory, brief) = (workspace.directory, change.brief)
-  judged = max(change.review_date else date(today), date(today))
+  judged = one_day(max(change.review_date else date(today), date(today)))
   (tied, coming) = (model_tied(directory, judged), model_coming(directory, judged))
   var expected = Expected {
     directory,
