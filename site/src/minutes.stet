@@ -82,7 +82,7 @@ pub fn as_text(panel: ClearedPanel) -> Text {
 
   for caution in cautions(panel) { text += "\n{caution}\n" }
 
-  text += "\nDeclared ties, as of {wording.day(review.days.first)}\n"
+  text += "\nDeclared ties, {wording.judged(review.days)}\n"
   for clearance in clearances(panel) {
     text += "- {clearance.pair}: {clearance.finding.words}.\n"
     for note in clearance.notes { text += "  {note}\n" }

@@ -1,11 +1,12 @@
 // Says why someone is, or isn't, offered.
 import ./rules/conflict_rule { are_in_conflict }
-import ./rules/dead_ends { DeadEnd }
-import ./rules/directory { Directory, PersonId }
+import ./rules/dead_ends
+import ./rules/directory { PersonId }
 import ./rules/panels { Reason, panel_size }
 import ./rules/review { Review, a_conflict_always_excludes }
 import ./rules/ties { Tie, is_declared }
 import ./wording
+import ./rules/first_conflict { first_conflict }
 
 pub table heading(reason: Reason) -> Str {
   :tied_to_reviewer => "Tied to someone you picked"
@@ -69,29 +70,49 @@ pub fn verdict(review: Review, id: PersonId) -> Text {
     :seated => "On the panel."
     :offered => "In {review.panels_with(id)} of {review.panels.size.with_noun("panel", "panels")}."
     :excluded(:author) => "Wrote this change."
-    :excluded(:tied_to_author | :tied_to_reviewer) =>
-      "Tied to {wording.names(review.directory, blockers(review, id))}."
+    :excluded(:tied_to_author | :tied_to_reviewer) => "{tied_to(review, id, blockers(review, id))}."
     :excluded(:unavailable) => "Isn’t taking reviews at present."
     :excluded(:not_an_expert) => "Knows none of this change’s subjects."
     :excluded(:panel_is_full) => "Has no conflict, but all three seats are taken."
-    :excluded(:dead_end) => dead_end(review.directory, dead_ends.explain(review, id))
+    :excluded(:dead_end) => dead_end(review, id)
   }
 }
 
-fn dead_end(directory: Directory, cause: DeadEnd) -> Text {
-  match cause {
+// Empty, unless their conflict begins in mid-review.
+fn onset(review: Review, a: PersonId, b: PersonId) -> Text {
+  if review.days.count() == 1 { return "" }
+  match first_conflict(review.directory, a, b, review.days) {
+    some(it) if review.days.first < it.first_day => " from {wording.day(it.first_day)}"
+    else => ""
+  }
+}
+
+fn tied_to(review: Review, id: PersonId, others: [PersonId]) -> Text {
+  onsets = others.map(other => (other, onset(review, id, other)))
+  from_the_start = onsets.filter(it => it.1.is_empty()).map(it => it.0)
+  var parts = onsets.filter(it => not it.1.is_empty()).map(it => review.directory.name(it.0) + it.1)
+  if not from_the_start.is_empty() {
+    parts.insert(0, wording.names(review.directory, from_the_start))
+  }
+
+  "Tied to {parts.join(", and to ")}"
+}
+
+fn dead_end(review: Review, id: PersonId) -> Text {
+  directory = review.directory
+  match dead_ends.explain(review, id) {
     :last_seat(missing) =>
       "Would take the last seat and leave {wording.subjects(missing)} uncovered."
     :no_expert_left(subject, []) =>
       "Nobody who could join them knows {wording.subjects([subject])}."
-    :no_expert_left(subject, blocked) => "Tied to {wording.names(directory, blocked)}, and nobody else who’s left knows {wording.subjects([subject])}."
+    :no_expert_left(subject, blocked) => "{tied_to(review, id, blocked)}, and nobody else who’s left knows {wording.subjects([subject])}."
     :too_few_partners([]) => "Nobody who’s left could sit with them."
     :too_few_partners(partners) =>
       "Only {wording.names(directory, partners)} could sit with them, and a panel needs three."
     :too_much_to_cover(missing, 1) => "Would leave one seat for {wording.subjects(missing)}, and nobody who could take it knows that much."
     :too_much_to_cover(missing, _) =>
       "No two people who could join them cover {wording.subjects(missing)}."
-    :partners_are_tied(first, second) => "Every pair who could finish the panel is tied, as {wording.names(directory, [first, second])} are."
+    :partners_are_tied(first, second) => "Every pair who could finish the panel is tied, as {wording.names(directory, [first, second])} are{onset(review, first, second)}."
   }
 }
 

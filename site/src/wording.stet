@@ -19,6 +19,11 @@ pub fn span(from: Date, until: Date?) -> Text {
   if until is some(last) { "from {day(from)} to {day(last)}" } else { "since {day(from)}" }
 }
 
+// The days on which ties are judged.
+pub fn judged(days: Days) -> Text {
+  if days.count() == 1 { "as of {day(days.first)}" } else { span(days.first, days.last) }
+}
+
 pub fn list(items: [Text]) -> Text {
   if items.size <= 1 { return items.join("") }
   "{items[..items.size - 1].join(", ")} and {items[items.size - 1]}"

@@ -4,14 +4,15 @@ import time { Date }
 import ./directory { Directory, PersonId }
 import ./panels { Brief, Panel, is_panel }
 import ./review { Review, has_all }
-import ./days { Days, one_day }
+import ./days { Days }
 
 pub data Change is Json {
   key id: Int,
   title: Text = "",
   brief: Brief = Brief {},
-  // As the secretary entered it. If it's none, the review is always today.
+  // As the secretary entered it. If it's none, the review always begins today.
   review_date: Date? = none,
+  last_day: Date? = none,
   picks: List<PersonId> = [],
 }
 
@@ -21,7 +22,22 @@ pub fn Change.name(self) -> Text {
 
 // The days on which ties are judged.
 pub fn Change.days(self, today: Date) -> Days {
-  one_day(if @review_date is some(day) and today < day { day } else { today })
+  claim result.first == max(@review_date else today, today)
+  claim result.last == max(@last_day else result.first, result.first)
+
+  first = if @review_date is some(day) and today < day { day } else { today }
+  Days { first, last: if @last_day is some(last) and first <= last { last } else { first } }
+}
+
+// One that's before the first day is ignored, so it doesn't count.
+pub fn Change.has_last_day(self, today: Date) -> Bool { @last_day == @days(today).last }
+
+pub fn Change.moved_to(self, days: Days, today: Date) -> Change {
+  Change {
+    ..self,
+    review_date: days.first,
+    last_day: if @has_last_day(today) { days.last } else { @last_day },
+  }
 }
 
 pub fn Change.has_gone_by(self, today: Date) -> Bool { @review_date is some(day) and day < today }

@@ -21,17 +21,29 @@ pub fn coming_tie(review: Review, a: PersonId, b: PersonId) -> ComingTie? {
   }
 
   if a == b or review.tied.has((a, b)) { return none }
-  directory = review.directory
+  next_conflict(review.directory, a, b, review.days.last)
+}
+
+// The first conflict after today, for two people who have none today.
+pub fn next_conflict(directory: Directory, a: PersonId, b: PersonId, today: Date) -> ComingTie? {
+  proved require a != b and not are_in_conflict(directory, a, b, one_day(today))
+  claim (result is not none) == will_come_into_conflict(directory, a, b, one_day(today))
+  claim if result is some(tie) {
+    is_first_day_of_conflict(directory, a, b, today, tie.first_day)
+      and is_declared_between(directory, a, b, tie.cause)
+      and holds_on(tie.cause, directory.takeovers, tie.first_day)
+  }
+
   found = causes_between(directory, a, b).filter_map(cause => ComingTie {
     cause,
-    first_day: try first_day_from(review.days.last, cause, directory.takeovers),
+    first_day: try first_day_from(today, cause, directory.takeovers),
   })
 
   // Each day that's found is a day of conflict.
   prove every tie in found {
     is_declared_between(directory, a, b, tie.cause)
       and holds_on(tie.cause, directory.takeovers, tie.first_day)
-      and review.days.last <= tie.first_day
+      and today <= tie.first_day
   }
 
   prove every tie in found { are_in_conflict(directory, a, b, one_day(tie.first_day)) } by {
@@ -42,7 +54,7 @@ pub fn coming_tie(review: Review, a: PersonId, b: PersonId) -> ComingTie? {
   prove every cause: Cause {
     every day: Date {
       if is_declared_between(directory, a, b, cause)
-          and review.days.last <= day
+          and today <= day
           and holds_on(cause, directory.takeovers, day) {
         any tie in found { tie.first_day <= day }
       }
@@ -50,11 +62,11 @@ pub fn coming_tie(review: Review, a: PersonId, b: PersonId) -> ComingTie? {
   }
 
   prove every day: Date {
-    if review.days.last <= day and are_in_conflict(directory, a, b, one_day(day)) {
+    if today <= day and are_in_conflict(directory, a, b, one_day(day)) {
       any tie in found { tie.first_day <= day }
     }
   } by {
-    a_new_conflict_has_a_new_cause(directory, a, b, review.days.last, day)
+    a_new_conflict_has_a_new_cause(directory, a, b, today, day)
   }
 
   found.min_by(tie => tie.first_day)
@@ -83,7 +95,12 @@ spec fn is_first_day_of_conflict(
   }
 }
 
-spec fn is_declared_between(directory: Directory, a: PersonId, b: PersonId, cause: Cause) -> Bool {
+pub spec fn is_declared_between(
+  directory: Directory,
+  a: PersonId,
+  b: PersonId,
+  cause: Cause,
+) -> Bool {
   match cause {
     :employer(first, second) => directory.jobs.has(first)
       and directory.jobs.has(second)
@@ -108,7 +125,7 @@ spec fn holds_on(cause: Cause, takeovers: [Takeover], day: Date) -> Bool {
 }
 
 // Any two jobs could be a cause, since a takeover may join their companies.
-fn causes_between(directory: Directory, a: PersonId, b: PersonId) -> List<Cause> {
+pub fn causes_between(directory: Directory, a: PersonId, b: PersonId) -> List<Cause> {
   claim every cause: Cause {
     result.has(cause) == is_declared_between(directory, a, b, cause)
   }

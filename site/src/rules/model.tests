@@ -14,6 +14,7 @@ import ./review { Review }
 import ./takeovers { Takeover }
 import ./waiting
 import ./days { Days, one_day }
+import ./first_conflict { first_conflict }
 
 pub const people = 10
 pub const months = 24
@@ -363,4 +364,17 @@ test "a coming tie is found for just those whom the model ties later, with its f
   found =
     List.filled_by(people, a => List.filled_by(people, b => coming_tie(review, a, b)?.first_day))
   expect found == model_coming(directory, review.days)
+}
+
+test "a conflict is dated from the review's first day on which the model has it" (seed: u32) {
+  var rng = random.new(seed)
+  directory = random_directory(edit rng)
+  days = random_days(edit rng)
+  by_day = days.first.through(days.last).map(day => (day, model_tied(directory, one_day(day))))
+  for a in 0..people {
+    for b in 0..people {
+      expect first_conflict(directory, a, b, days)?.first_day
+        == by_day.first_where(it => it.1[a][b]).map(it => it.0)
+    }
+  }
 }

@@ -7,11 +7,11 @@ import ./directory { Directory, PersonId }
 import ./panels { Brief, Panel, is_panel, may_review }
 import ./review { Review, three_seats_make_a_panel }
 import ./workspace { Workspace }
-import ./days { Days, one_day }
+import ./days { Days }
 
 pub type Sitting { pub readonly change: Change, pub readonly review: Review, today: Date }
   claim @review.brief == @change.brief
-  claim @review.days == one_day(max(@change.review_date else @today, @today))
+  claim @review.days == @change.days(@today)
   claim @review.seated
     == kept_picks(@review.directory, @change.brief, @review.days, [], @change.picks)
 
@@ -109,28 +109,28 @@ pub proof fn only_a_panel_of_the_open_change_is_cleared(
         or sitting.cleared_panel() is not none) {
     sitting.review.seated is [first, second, third]
       and sitting.review.seated.all(id => change.picks.has(id))
-      and is_panel(
-        workspace.directory,
-        change.brief,
-        one_day(max(change.review_date else today, today)),
-        Panel { first, second, third },
-      )
+      and is_panel(workspace.directory, change.brief, change.days(today), Panel {
+        first,
+        second,
+        third,
+      })
   } by {
     equal_directories_agree(Sitting(workspace, today, search).review.directory, workspace.directory)
   }
 }
 
-// Whatever the review date, those whom the record clears are a panel today, or else the record
-// gives a later day to wait for, on which they are.
+// Whatever the review date, those whom the record clears are a panel from today, or else the record
+// gives a later day to wait for, from which they are. They stay one through the last day.
 pub proof fn no_panel_rests_on_a_day_gone_by(workspace: Workspace, today: Date, search: Review) {
   claim if Sitting(workspace, today, search) returns sitting
       and sitting.cleared_panel() is some(panel) {
+    first_day = panel.not_before else today
     (if panel.not_before is some(day) { today < day })
       and panel.review.seated is [first, second, third]
       and is_panel(
         workspace.directory,
         sitting.change.brief,
-        one_day(panel.not_before else today),
+        Days { first: first_day, last: max(sitting.change.last_day else first_day, first_day) },
         Panel { first, second, third },
       )
   } by {

@@ -1,4 +1,5 @@
 import ../sample { Cast, sample_workspace }
+import ./days { one_day }
 import ./directory { Directory }
 import ./helpers { review_day, review_days }
 import ./period { date }

@@ -5,8 +5,10 @@
 .entry { max-width: 100%; height: auto; white-space: normal; }
 .entry[aria-pressed="true"] { background: var(--foreground); color: var(--background); }
 
-.particulars { display: grid; grid-template-columns: minmax(0, 1fr); gap: 0.75rem; align-items: start; }
+.particulars { display: grid; grid-template-columns: repeat(2, minmax(0, 1fr)); gap: 0.75rem; align-items: start; }
+.particulars > :first-child { grid-column: 1 / -1; }
 
-@container (min-width: 42rem) {
-  .particulars { grid-template-columns: minmax(0, 1fr) minmax(0, 1.9fr) 8.75rem; }
+@container (min-width: 36rem) {
+  .particulars { grid-template-columns: minmax(0, 1fr) 9rem 9rem; }
+  .particulars > :first-child { grid-column: auto; }
 }

@@ -22,6 +22,7 @@ pub view ChangeForm() {
   <section class="paper change" aria-label="The change">
     <Docket/>
     <Fields key={desk.change.id} change={desk.change}/>
+    <DateNotices change={desk.change}/>
   </section>
 }
 
@@ -70,13 +71,6 @@ view Fields(change: Change) {
         on.input={desk.revise(Change { ..desk.change, title: value })}
       />
     </label>
-    <PeopleField
-      id="authors"
-      label="Authors"
-      chosen={brief.authors}
-      typed={edit @typed_author}
-      on.change={desk.set_brief(Brief { ..brief, authors: value })}
-    />
     <label>
       "Review date"
       <input
@@ -85,7 +79,22 @@ view Fields(change: Change) {
         on.change={desk.revise(Change { ..desk.change, review_date: value })}
       />
     </label>
+    <label>
+      "Last day"
+      <input
+        type="date"
+        value={change.last_day}
+        on.change={desk.revise(Change { ..desk.change, last_day: value })}
+      />
+    </label>
   </div>
+  <PeopleField
+    id="authors"
+    label="Authors"
+    chosen={brief.authors}
+    typed={edit @typed_author}
+    on.change={desk.set_brief(Brief { ..brief, authors: value })}
+  />
   <SubjectsField
     label="Subjects"
     chosen={brief.subjects}
@@ -99,12 +108,22 @@ view Fields(change: Change) {
     />
     "Allow reviewers who know none of these subjects"
   </label>
-  if change.review_date is some(day) {
+}
+
+view DateNotices(change: Change) {
+  if change.last_day is some(day) and not change.has_last_day(desk.today) {
+    <p class="notice ignored" role="status">
+      "The last day, {wording.day(day)}, is before the first, so it’s ignored. The review takes one day."
+    </p>
+  }
+  if change.review_date is not none {
     <p class="notice dated">
-      if change.has_gone_by(desk.today) {
+      if change.has_gone_by(desk.today) and desk.days.count() > 1 {
+        "The review date has gone by, so ties are judged from today to {wording.day(desk.days.last)}. "
+      } else if change.has_gone_by(desk.today) {
         "The review date has gone by, so ties are judged as of today, {wording.day(desk.today)}. "
       } else {
-        "Ties are judged as of {wording.day(day)}. "
+        "Ties are judged {wording.judged(desk.days)}. "
       }
       <button class="link" on.click={desk.revise(Change { ..desk.change, review_date: none })}>
         "Follow today’s date"

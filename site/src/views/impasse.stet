@@ -1,6 +1,5 @@
 import ../desk
 import ../reasons
-import ../rules/changes { Change }
 import ../rules/panels { Brief }
 import ../rules/review { Review }
 import ../rules/waiting
@@ -18,7 +17,7 @@ pub view Impasse() {
     if @opening is some(days) {
       <div class="way-out">
         <p>"By {wording.day(days.first)}, enough ties will have lapsed for a panel to form."</p>
-        <button on.click={desk.revise(Change { ..desk.change, review_date: days.first })}>
+        <button on.click={desk.revise(desk.change.moved_to(days, desk.today))}>
           "Move the review to that day"
         </button>
       </div>

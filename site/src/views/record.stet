@@ -46,7 +46,7 @@ pub view Record(panel: ClearedPanel) {
       }
     </ul>
     for caution in minutes.cautions(panel) { <p class="notice">{caution}</p> }
-    <h3>"{share} pairs cleared, as of {wording.day(review.days.first)}"</h3>
+    <h3>"{share} pairs cleared, {wording.judged(review.days)}"</h3>
     <dl>
       for clearance in @clearances {
         <div class.uncertain={clearance.finding != :clear}>

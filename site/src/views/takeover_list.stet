@@ -48,8 +48,10 @@ view Sale(sale: Takeover) {
     <span class="muted">{wording.day(sale.date)}</span>
     <p>
       <b>{sale.buyer}</b>" bought "<b>{sale.bought}</b>" "
-      if desk.days.first < sale.date {
+      if desk.days.last < sale.date {
         <span class="badge warning">"After the review date"</span>
+      } else if desk.days.first < sale.date {
+        <span class="badge warning">"During the review"</span>
       } else if owner != sale.buyer {
         <span class="badge">"Now part of {owner}"</span>
       }

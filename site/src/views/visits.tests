@@ -39,6 +39,15 @@ pub fn set_review_date(tab: BrowserTab, day: Str) {
   tab.press("enter")
 }
 
+pub fn set_last_day(tab: BrowserTab, day: Str) {
+  tab.type("Last day", day)
+  tab.press("enter")
+}
+
+pub fn pick_all(tab: BrowserTab, names: [Str]) {
+  for name in names { tab.click("Pick {name}") }
+}
+
 pub fn open_dossier(tab: BrowserTab, name: Str) { tab.click(css("main .name", text: name)) }
 
 pub fn choose_file(tab: BrowserTab, text: Str) {

@@ -56,7 +56,11 @@ pub view Volunteers() {
     <hgroup class="section-title">
       <h2>{@entries.size.with_noun("volunteer", "volunteers")}</h2>
       <p>
-        "As of {wording.day(desk.days.first)}. Choose a name to see or change what they’ve declared."
+        "As of {wording.day(desk.days.first)}. "
+        if desk.days.count() > 1 {
+          "Ties that begin by {wording.day(desk.days.last)} count too. "
+        }
+        "Choose a name to see or change what they’ve declared."
       </p>
     </hgroup>
     <DataTable table={@table} label="Directory" empty="Nobody has volunteered yet.">

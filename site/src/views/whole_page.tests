@@ -9,13 +9,13 @@ import ../rules/declarations
 import ../rules/directory { Directory }
 import ../rules/edits
 import ../rules/helpers { declaring }
-import ../rules/model { model_coming, model_panels, model_tied, random_day, random_directory }
+import ../rules/model { model_coming, model_panels, model_tied, random_days, random_directory }
 import ../rules/panels { Brief }
 import ../rules/period { date }
 import ../rules/workspace { Workspace }
 import ../wording
 import ./visits { offered, ruled_out, seated, summary, visit }
-import ../rules/days { one_day }
+import ../rules/days { Days }
 
 with test_tabs
 
@@ -135,8 +135,7 @@ test "the screen agrees with the model, whatever was saved and whoever is picked
   var rng = random.new(seed)
   var workspace = sound_workspace(edit rng), picks = workspace.directory.people.keys()
   rng.shuffle(edit picks)
-  month = rng.below(model.months)
-  day = random_day(edit rng, month)
+  entered = random_days(edit rng)
   change = Change {
     id: 7,
     brief: Brief {
@@ -144,14 +143,16 @@ test "the screen agrees with the model, whatever was saved and whoever is picked
       subjects: model.subjects,
       allows_generalists: rng.below(2) == 0,
     },
-    review_date: if rng.below(2) == 0 { day } else { none },
+    review_date: if rng.below(2) == 0 { entered.first } else { none },
+    last_day: if rng.below(3) > 0 { entered.last } else { none },
     picks: picks[..rng.below(5)],
   }
 
   workspace.changes.push(change)
   workspace.open_id = change.id
   (directory, brief) = (workspace.directory, change.brief)
-  judged = one_day(max(change.review_date else date(today), date(today)))
+  first = max(change.review_date else date(today), date(today))
+  judged = Days { first, last: max(change.last_day else first, first) }
   (tied, coming) = (model_tied(directory, judged), model_coming(directory, judged))
   var expected = Expected {
     directory,
