@@ -82,6 +82,17 @@ pub fn keep_picks(picks: List<PersonId>) { revise(Change { ..@change, picks }) }
 
 pub fn set_brief(revised: Brief) { revise(Change { ..@change, brief: revised }) }
 
+// A pick who declines is set aside as any other is, so undoing it gives them their seat back.
+pub fn decline(id: PersonId) {
+  if @review.standing(id) is :offered | :seated {
+    set_brief(Brief { ..@brief, declined: @brief.declined + [id] })
+  }
+}
+
+pub fn undo_decline(id: PersonId) {
+  set_brief(Brief { ..@brief, declined: @brief.declined.filter(other => other != id) })
+}
+
 pub fn open_change(id: Int) { @saved.change(it => it.open_id = id) }
 
 pub fn start_change() { @saved.change(it => it.start_change()) }

@@ -15,6 +15,7 @@ pub table heading(reason: Reason) -> Str {
   :tied_to_author   => "Tied to an author"
   :author           => "Authors"
   :unavailable      => "Not available"
+  :declined         => "Declined"
   :not_an_expert    => "Expert in other subjects"
 }
 
@@ -72,6 +73,7 @@ pub fn verdict(review: Review, id: PersonId) -> Text {
     :excluded(:author) => "Wrote this change."
     :excluded(:tied_to_author | :tied_to_reviewer) => "{tied_to(review, id, blockers(review, id))}."
     :excluded(:unavailable) => "Isn’t taking reviews at present."
+    :excluded(:declined) => "Has declined this change."
     :excluded(:not_an_expert) => "Knows none of this change’s subjects."
     :excluded(:panel_is_full) => "Has no conflict, but all three seats are taken."
     :excluded(:dead_end) => dead_end(review, id)
@@ -121,7 +123,17 @@ pub fn impasse(review: Review) -> Text {
   eligible = dead_ends.partners_for(review, [])
   missing = dead_ends.uncovered(review, eligible)
   if not missing.is_empty() {
-    return "Nobody who’s available and independent of the authors covers {wording.subjects(missing)}."
+    would_help = review.directory.people.keys().filter(
+      id => review.standing(id) == :excluded(:declined)
+        and missing.any(subject => review.directory.knows(id, subject))
+    )
+    others = if would_help.is_empty() {
+      ""
+    } else {
+      ", apart from {wording.names(review.directory, would_help)}"
+    }
+
+    return "Nobody who’s available and independent of the authors covers {wording.subjects(missing)}{others}."
   }
 
   if eligible.size < panel_size {

@@ -7,6 +7,7 @@ import ./spelling { key_of, look_of, tidy }
 import ./takeovers { Takeover }
 import ./ties { Kind }
 import ./workspace { Workspace }
+import ./panels { Brief }
 
 // The edit was made, and nothing else has changed.
 pub spec fn is_carried_out(was: Workspace, wanted: Edit, now: Workspace) -> Bool {
@@ -154,6 +155,8 @@ pub spec fn changes_follow(was: [Change], wanted: Edit, now: [Change]) -> Bool {
   :remove_person(id, _) = wanted else return now == was
   now.size == was.size and every at, change in was {
     now[at].picks == change.picks.filter(pick => pick != id)
-      and now[at] == Change { ..change, picks: now[at].picks }
+      and now[at].brief.declined == change.brief.declined.filter(other => other != id)
+      and now[at].brief == Brief { ..change.brief, declined: now[at].brief.declined }
+      and now[at] == Change { ..change, brief: now[at].brief, picks: now[at].picks }
   }
 }

@@ -110,7 +110,10 @@ fn make(edit workspace: Workspace, wanted: Edit) {
     :remove_person(id, _) => {
       forget(edit directory, id)
       workspace.departed.push(id)
-      for edit change in workspace.changes { change.picks.retain(pick => pick != id) }
+      for edit change in workspace.changes {
+        change.picks.retain(pick => pick != id)
+        change.brief.declined.retain(other => other != id)
+      }
     }
     :declare(declared, _) => declare(edit directory, declared)
     :correct(was, now, _) => {

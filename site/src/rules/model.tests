@@ -194,6 +194,7 @@ pub fn model_panels(directory: Directory, brief: Brief, tied: List<List<Bool>>) 
   trios.filter(trio => {
     members = trio.filter_map(id => directory.people.get(id))
     trio.all(a => not brief.authors.has(a) and (trio + brief.authors).all(b => not tied[a][b]))
+      and not trio.any(id => brief.declined.has(id))
       and members.all(
         it => it.is_available and (brief.allows_generalists or not it.subjects.is_empty())
       )
@@ -214,7 +215,13 @@ fn expect_true_explanation(review: Review, id: Int) {
 test "the offers agree with the model after every pick" (seed: u32) {
   var rng = random.new(seed)
   directory = random_directory(edit rng)
-  brief = Brief { authors: [0, rng.below(2)], subjects, allows_generalists: rng.below(2) == 0 }
+  brief = Brief {
+    authors: [0, rng.below(2)],
+    subjects,
+    allows_generalists: rng.below(2) == 0,
+    declined: [rng.below(2 * people)],
+  }
+
   days = random_days(edit rng)
   var review = Review(directory, brief, days)
   var panels = model_panels(directory, brief, model_tied(directory, days))

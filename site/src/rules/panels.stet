@@ -12,6 +12,7 @@ pub data Brief is Json {
   subjects: List<Subject> = [],
   // Whether someone who knows none of the subjects may take a seat, if the others cover them.
   allows_generalists: Bool = false,
+  declined: List<PersonId> = [],
 }
 
 // An author who isn't in the directory has declared nothing, so nobody could be cleared.
@@ -56,6 +57,7 @@ pub spec fn may_review(directory: Directory, brief: Brief, days: Days, id: Perso
 
   brief.is_ready(directory)
     and is_available(directory, id)
+    and not brief.declined.has(id)
     and is_independent
     and (is_expert(directory, brief, id) or brief.allows_generalists)
 }
@@ -121,6 +123,7 @@ pub type Reason =
   | tied_to_author
   | author
   | unavailable
+  | declined
   | not_an_expert
 
 // Why someone can't review this change, whoever else is on the panel.
@@ -129,6 +132,7 @@ pub fn bar(directory: Directory, brief: Brief, tied: Conflicts, id: PersonId) ->
   if brief.authors.has(id) { return :author }
   if brief.authors.any(author => tied.has((id, author))) { return :tied_to_author }
   if directory.people.get(id)?.is_available != true { return :unavailable }
+  if brief.declined.has(id) { return :declined }
   knows_any = brief.subjects.any(subject => directory.knows(id, subject))
   if knows_any or brief.allows_generalists { none } else { :not_an_expert }
 }

@@ -133,8 +133,10 @@ fn in_changes(workspace: Workspace) -> Problem? {
       return :muddled_changes
     }
 
+    if repeats(change.brief.declined) { return :muddled_changes }
     if not change.brief.authors.all(id => people.has(id)) { return :author_missing }
     if not change.picks.all(id => people.has(id)) { return :unknown_person }
+    if not change.brief.declined.all(id => people.has(id)) { return :unknown_person }
   }
 
   none

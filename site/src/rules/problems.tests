@@ -59,6 +59,7 @@ test "a backup is refused if anyone that it names isn't in the directory" {
 
   expect problem_after((edit it) => it.directory.jobs.push(job(stranger, "Ash"))) == :unknown_person
   expect problem_after((edit it) => it.changes[2].picks = [1, stranger]) == :unknown_person
+  expect problem_after((edit it) => it.changes[2].brief.declined = [stranger]) == :unknown_person
   expect problem_after((edit it) => it.changes[2].brief.authors.push(stranger)) == :author_missing
 }
 
@@ -87,6 +88,7 @@ test "a backup is refused if its changes are muddled" {
   expect problem_after((edit it) => it.changes.clear()) == :muddled_changes
   expect problem_after((edit it) => it.changes[2].id = 0) == :muddled_changes
   expect problem_after((edit it) => it.changes[2].picks = [5, 5]) == :muddled_changes
+  expect problem_after((edit it) => it.changes[2].brief.declined = [5, 5]) == :muddled_changes
   expect problem_after((edit it) => it.changes[2].brief.authors = [5, 5]) == :muddled_changes
   expect problem_after((edit it) => it.changes[2].brief.subjects.push(:privacy)) == :muddled_changes
 }

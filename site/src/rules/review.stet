@@ -139,6 +139,10 @@ pub fn Review.standing(self, id: PersonId) -> Standing {
   // Each of the other reasons is true too.
   claim (result == :excluded(:author)) == @brief.authors.has(id)
   claim if result == :excluded(:unavailable) { not is_available(@directory, id) }
+  claim if result == :excluded(:declined) {
+    @brief.declined.has(id) and is_available(@directory, id)
+  }
+
   claim if result == :excluded(:not_an_expert) {
     not @brief.allows_generalists and not is_expert(@directory, @brief, id)
   }
@@ -152,7 +156,8 @@ pub fn Review.standing(self, id: PersonId) -> Standing {
   }
 
   // Nor is a conflict hidden behind a lesser reason.
-  claim if result is :excluded(:dead_end | :panel_is_full | :unavailable | :not_an_expert) {
+  claim if result
+      is :excluded(:dead_end | :panel_is_full | :unavailable | :declined | :not_an_expert) {
     not conflicts_with_any(self, id, @brief.authors) and not conflicts_with_any(self, id, @seated)
   }
 

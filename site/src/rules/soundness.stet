@@ -72,6 +72,7 @@ pub spec fn changes_make_sense(changes: [Change], directory: Directory) -> Bool 
   not changes.is_empty() and changes.all_distinct(change => change.id) and every change in changes {
     are_listed_once(change.brief.authors, directory)
       and are_listed_once(change.picks, directory)
+      and are_listed_once(change.brief.declined, directory)
       and change.brief.subjects.all_distinct(subject => subject)
   }
 }

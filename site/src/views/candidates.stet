@@ -8,7 +8,7 @@ import ../rules/directory { PersonId }
 import ../rules/panels { Reason }
 import ../spotlight
 import ../wording
-import ./parts { Evidence, Expertise, Name }
+import ./parts { DeclineButton, Evidence, Expertise, Name }
 
 table seat_name(taken: Int) -> Str {
   0    => "first"
@@ -67,6 +67,7 @@ view Offer(id: PersonId) {
       </div>
       <button class="small pick" aria-label="Pick {name}" on.click={pick(id)}>"Pick"</button>
     </footer>
+    <div class="remarks"><DeclineButton id={id}/></div>
   </li>
 }
 
@@ -103,6 +104,11 @@ pub view RuledOut() {
 }
 
 view Exclusion(id: PersonId) {
+  fn undo_decline() {
+    spotlight.point_at(none)
+    desk.undo_decline(id)
+  }
+
   name = desk.directory.name(id)
 
   <li
@@ -117,6 +123,12 @@ view Exclusion(id: PersonId) {
     <div class="why">
       <p class="verdict">{reasons.verdict(desk.review, id)}</p>
       for at, tie in reasons.blocking_ties(desk.review, id) key at { <Evidence tie={tie}/> }
+      // Another reason may have come first since they declined.
+      if desk.change.brief.declined.has(id) {
+        <button class="small" aria-label="Undo decline: {name}" on.click={undo_decline()}>
+          "Undo decline"
+        </button>
+      }
     </div>
   </li>
 }

@@ -13,3 +13,5 @@
 
 .name { width: auto; min-height: 0; padding: 0; font-weight: 600; text-align: start; white-space: normal; cursor: pointer; text-decoration: underline dotted var(--input); text-underline-offset: 0.2em; }
 .name:hover { color: var(--primary-text); text-decoration: underline; }
+
+.decline { color: var(--muted-foreground); font-size: 0.78rem; font-weight: 400; }

@@ -10,6 +10,22 @@ pub view Name(id: PersonId) {
   <button class="plain name" on.click={spotlight.open(id)}>{desk.directory.name(id)}</button>
 }
 
+pub view DeclineButton(id: PersonId) {
+  // The card goes without hearing that the pointer has left it.
+  fn decline() {
+    spotlight.point_at(none)
+    desk.decline(id)
+  }
+
+  <button
+    class="link decline"
+    aria-label="Mark declined: {desk.directory.name(id)}"
+    on.click={decline()}
+  >
+    "Mark declined"
+  </button>
+}
+
 // What someone knows, with the open change's subjects first and marked.
 pub view Expertise(id: PersonId) {
   wanted = desk.change.brief.subjects

@@ -4,7 +4,7 @@ import ../desk
 import ../rules/directory { PersonId }
 import ../rules/panels { panel_size }
 import ../wording
-import ./parts { Name }
+import ./parts { DeclineButton, Name }
 
 pub view Seats() {
   <header>
@@ -31,6 +31,7 @@ view Seat(id: PersonId) {
   <li class="seat taken">
     <Avatar name={name}/>
     <Name id={id}/>
+    <DeclineButton id={id}/>
     <button class="ghost icon small leave" aria-label="Unseat {name}" on.click={desk.unpick(id)}>
       <Icon name={icons.x}/>
     </button>

@@ -45,6 +45,7 @@ fn Expected.place(self, id: Int) -> Str {
   if @brief.authors.any(author => @tied[id][author]) { return "tied_to_author" }
   if @seated.any(other => @tied[id][other]) { return "tied_to_reviewer" }
   if not person.is_available { return "unavailable" }
+  if @brief.declined.has(id) { return "declined" }
   if person.subjects.is_empty() and not @brief.allows_generalists { return "not_an_expert" }
   if @seated.size == 3 { "panel_is_full" } else { "dead_end" }
 }
@@ -99,7 +100,7 @@ fn expect_screen(tab: BrowserTab, expected: Expected) {
   expect offered(tab).sorted() == names(expected.all_in("offered"))
   for reason in [
     "author", "tied_to_author", "tied_to_reviewer", "unavailable", "not_an_expert", "panel_is_full",
-    "dead_end",
+    "dead_end", "declined",
   ] {
     expect ruled_out(tab, reason) == names(expected.all_in(reason))
   }
@@ -142,6 +143,7 @@ test "the screen agrees with the model, whatever was saved and whoever is picked
       authors: if rng.below(2) == 0 { [0] } else { [0, 1] },
       subjects: model.subjects,
       allows_generalists: rng.below(2) == 0,
+      declined: picks.filter(_ => rng.below(12) == 0),
     },
     review_date: if rng.below(2) == 0 { entered.first } else { none },
     last_day: if rng.below(3) > 0 { entered.last } else { none },
