@@ -47,13 +47,14 @@ task follow_the_calendar {
 }
 
 pub live directory = @saved.value.directory
+pub live register = @saved.value.register
 pub live changes = @saved.value.changes
 pub live change = @saved.value.open_change() else Change { id: 0 }
 pub live days = @change.days(@today)
 
 // The search has live values of its own, so that a pick or a new title doesn't run it again.
 live brief = @change.brief
-pub live before_picks = Review(@directory, @brief, @days)
+pub live before_picks = Review(@directory, @register, @brief, @days)
 pub live sitting = Sitting(@workspace, @today, @before_picks)
 pub live review = @sitting.review
 

@@ -7,6 +7,7 @@ import ./rules/review { Review, a_conflict_always_excludes }
 import ./rules/ties { Tie, is_declared }
 import ./wording
 import ./rules/first_conflict { first_conflict }
+import ./rules/workload { in_the_way }
 
 pub table heading(reason: Reason) -> Str {
   :tied_to_reviewer => "Tied to someone you picked"
@@ -16,6 +17,7 @@ pub table heading(reason: Reason) -> Str {
   :author           => "Authors"
   :unavailable      => "Not available"
   :declined         => "Declined"
+  :busy             => "Busy"
   :not_an_expert    => "Expert in other subjects"
 }
 
@@ -74,6 +76,10 @@ pub fn verdict(review: Review, id: PersonId) -> Text {
     :excluded(:tied_to_author | :tied_to_reviewer) => "{tied_to(review, id, blockers(review, id))}."
     :excluded(:unavailable) => "Isn’t taking reviews at present."
     :excluded(:declined) => "Has declined this change."
+    :excluded(:busy) => {
+      titles = in_the_way(review.register, id, review.days).map(it => "“{it.title}”")
+      "Busy with {wording.list(titles)}."
+    }
     :excluded(:not_an_expert) => "Knows none of this change’s subjects."
     :excluded(:panel_is_full) => "Has no conflict, but all three seats are taken."
     :excluded(:dead_end) => dead_end(review, id)
@@ -124,7 +130,7 @@ pub fn impasse(review: Review) -> Text {
   missing = dead_ends.uncovered(review, eligible)
   if not missing.is_empty() {
     would_help = review.directory.people.keys().filter(
-      id => review.standing(id) == :excluded(:declined)
+      id => review.standing(id) is :excluded(:declined | :busy)
         and missing.any(subject => review.directory.knows(id, subject))
     )
     others = if would_help.is_empty() {

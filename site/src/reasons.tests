@@ -2,9 +2,11 @@ import ./rules/changes { with_picks }
 import ./rules/period { date }
 import ./sample { Cast, sample_changes, sample_directory }
 import ./rules/days { one_day }
+import ./rules/register { Register }
 
 fn handshake(picks: [Cast] = []) -> Review {
-  review = Review(sample_directory, sample_changes[0].brief, one_day(date("2027-01-08")))
+  review =
+    Review(sample_directory, Register {}, sample_changes[0].brief, one_day(date("2027-01-08")))
   with_picks(review, picks.map(who => who.id()))
 }
 

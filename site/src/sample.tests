@@ -2,9 +2,10 @@
 import ./rules/changes { with_picks }
 import ./rules/review { Review }
 import ./rules/days { one_day }
+import ./rules/register { Register }
 
 fn handshake_on(day: Str) -> Review {
-  Review(sample_directory, sample_changes[0].brief, one_day(date(day)))
+  Review(sample_directory, Register {}, sample_changes[0].brief, one_day(date(day)))
 }
 
 test "the best expert is out by two takeovers, and those who left in time are in" {

@@ -5,6 +5,7 @@ import ./directory { Directory, PersonId }
 import ./panels { Brief, Panel, is_panel }
 import ./review { Review, has_all }
 import ./days { Days }
+import ./register { Register }
 
 pub data Change is Json {
   key id: Int,
@@ -46,9 +47,16 @@ pub fn Change.has_gone_by(self, today: Date) -> Bool { @review_date is some(day)
 // again in its turn, and any that would no longer be offered is left out.
 pub fn with_picks(take review: Review, picks: [PersonId]) -> Review {
   claim identical(result.directory, (old review).directory)
+  claim identical(result.register, (old review).register)
   claim result.brief == (old review).brief and result.days == (old review).days
-  claim result.seated
-    == kept_picks(result.directory, result.brief, result.days, (old review).seated, picks)
+  claim result.seated == kept_picks(
+    result.directory,
+    result.register,
+    result.brief,
+    result.days,
+    (old review).seated,
+    picks,
+  )
 
   for id in picks { _ = review.seat(id) }
 
@@ -58,6 +66,7 @@ pub fn with_picks(take review: Review, picks: [PersonId]) -> Review {
 // A pick is kept if some complete, conflict-free panel has them and all who were kept before them.
 pub spec fn kept_picks(
   directory: Directory,
+  register: Register,
   brief: Brief,
   days: Days,
   seated: [PersonId],
@@ -67,9 +76,9 @@ pub spec fn kept_picks(
   claim every id in result { seated.has(id) or picks.has(id) }
 
   last = picks.last() else return seated
-  kept = kept_picks(directory, brief, days, seated, picks[..picks.size - 1])
+  kept = kept_picks(directory, register, brief, days, seated, picks[..picks.size - 1])
   fits = any panel: Panel {
-    is_panel(directory, brief, days, panel) and panel.has(last) and has_all(panel, kept)
+    is_panel(directory, register, brief, days, panel) and panel.has(last) and has_all(panel, kept)
   }
 
   if fits and not kept.has(last) { kept + [last] } else { kept }
@@ -78,17 +87,18 @@ pub spec fn kept_picks(
 // Nor is a sound choice ever lost, whether it's a whole panel or a part of one.
 pub proof fn sound_picks_are_all_kept(
   directory: Directory,
+  register: Register,
   brief: Brief,
   days: Days,
   picks: [PersonId],
   panel: Panel,
 ) {
-  require is_panel(directory, brief, days, panel)
+  require is_panel(directory, register, brief, days, panel)
     and has_all(panel, picks)
     and picks.all_distinct(id => id)
-  claim kept_picks(directory, brief, days, [], picks) == picks
+  claim kept_picks(directory, register, brief, days, [], picks) == picks
 
   if picks.size > 0 {
-    sound_picks_are_all_kept(directory, brief, days, picks[..picks.size - 1], panel)
+    sound_picks_are_all_kept(directory, register, brief, days, picks[..picks.size - 1], panel)
   }
 }

@@ -9,6 +9,8 @@ pub fn one_day(day: Date) -> Days { Days { first: day, last: day } }
 
 pub fn Days.includes(self, day: Date) -> Bool { @first <= day and day <= @last }
 
+pub fn Days.overlaps(self, other: Days) -> Bool { @first <= other.last and other.first <= @last }
+
 // As many days again, from another first day. That's none if the calendar ends too soon.
 pub fn Days.moved_to(self, first: Date) -> Days? {
   claim if result is some(moved) { moved.first == first and moved.count() == @count() }

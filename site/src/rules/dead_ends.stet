@@ -30,9 +30,10 @@ spec fn lists_missing(review: Review, people: [PersonId], missing: [Subject]) ->
 }
 
 spec fn could_join(review: Review, group: [PersonId], id: PersonId) -> Bool {
-  may_review(review.directory, review.brief, review.days, id) and every other in group {
-    id != other and not are_in_conflict(review.directory, id, other, review.days)
-  }
+  may_review(review.directory, review.register, review.brief, review.days, id)
+    and every other in group {
+      id != other and not are_in_conflict(review.directory, id, other, review.days)
+    }
 }
 
 // Whether these two know all that the group doesn't. They may be the same person.
@@ -111,7 +112,7 @@ pub fn partners_for(review: Review, group: [PersonId]) -> List<PersonId> {
 fn is_partner(review: Review, group: [PersonId], id: PersonId) -> Bool {
   claim if review.brief.is_ready(review.directory) { result == could_join(review, group, id) }
 
-  is_eligible = bar(review.directory, review.brief, review.tied, id) is none
+  is_eligible = bar(review.directory, review.brief, review.tied, review.busy, id) is none
   is_eligible and not group.has(id) and not review.is_tied_to_any(id, group)
 }
 
@@ -225,7 +226,7 @@ proof fn the_trio_misses_a_subject(review: Review, id: PersonId, a: PersonId, b:
   claim not finish(review, [id], a, b)
 
   conflicts_are_mutual(review.directory, review.days)
-  prove not is_panel(review.directory, review.brief, review.days, Panel {
+  prove not is_panel(review.directory, review.register, review.brief, review.days, Panel {
     first: id,
     second: a,
     third: b,

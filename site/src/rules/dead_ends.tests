@@ -1,10 +1,11 @@
 import ./helpers { directory_of, review_days }
 import ./panels { Brief }
+import ./register { Register }
 
 const brief = Brief { authors: [0], subjects: [:parsers, :privacy, :protocols] }
 
 fn dead_end_of_1(known: List<List<Subject>>, tied: [(Int, Int)], seated: [Int] = []) -> DeadEnd {
-  var review = Review(directory_of(known, tied), brief, review_days)
+  var review = Review(directory_of(known, tied), Register {}, brief, review_days)
   for id in seated { expect review.seat(id) }
   expect review.standing(1) == :excluded(:dead_end)
   explain(review, 1)

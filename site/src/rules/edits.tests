@@ -6,6 +6,7 @@ import ./helpers { chosen_in, declaring, review_days }
 import ./panels { Brief }
 import ./period { between, date, since }
 import ./review { Review }
+import ./register { Register }
 
 fn outcome(wanted: Edit) -> Problem? {
   var workspace = copy sample_workspace
@@ -185,7 +186,10 @@ test "moving the staff of a company that's sold on ties them to the buyer's, and
       period: since("2026-12-01"),
     })),
   ])
-  (was, now) = (Review(sample, Brief {}, review_days), Review(moved, Brief {}, review_days))
+  (was, now) = (
+    Review(sample, Register {}, Brief {}, review_days),
+    Review(moved, Register {}, Brief {}, review_days),
+  )
   new_ties = Cast.all
     .flat_map(a => Cast.all.map(b => (a, b)))
     .filter(

@@ -4,7 +4,8 @@ import ./directory { Directory, JointWork, Person, PersonId, Subject }
 import ./edits { Edit }
 import ./period { date, since }
 import ./workspace { Choice, Workspace }
-import ./days { one_day }
+import ./days { Days, one_day }
+import ./register { Appointment }
 
 pub const review_day = date("2027-01-08")
 pub const review_days = one_day(review_day)
@@ -33,4 +34,18 @@ pub fn chosen_in(workspace: Workspace, declared: Declaration) -> List<Choice> {
 
 pub fn declaring(workspace: Workspace, declared: Declaration) -> Edit {
   :declare(declared, chosen_in(workspace, declared))
+}
+
+// For a change that has since been deleted.
+pub fn appointment(reviewers: List<PersonId>, first: Str, last: Str, id: Int = 100) -> Appointment {
+  Appointment {
+    change_id: id,
+    title: "Change {id}",
+    authors: [],
+    reviewers,
+    reviewer_names: "",
+    days: Days { first: date(first), last: date(last) },
+    appointed_on: date(first),
+    record: "",
+  }
 }

@@ -15,6 +15,9 @@ import ./takeovers { Takeover }
 import ./waiting
 import ./days { Days, one_day }
 import ./first_conflict { first_conflict }
+import ./register { Appointment, Register }
+import ./helpers { appointment }
+import ./workload { in_the_way }
 
 pub const people = 10
 pub const months = 24
@@ -100,6 +103,41 @@ pub fn random_directory(edit rng: random.Rng) -> Directory {
   made
 }
 
+// The appointments lie round these days, so that they often meet them and each other.
+pub fn random_register(edit rng: random.Rng, near: Days) -> Register {
+  var made = Register { limit: 1 + rng.below(3) }
+  for id in 100..100 + rng.below(6) {
+    var everyone = List.filled_by(people, it => it)
+    rng.shuffle(edit everyone)
+    first =
+      near.first.plus_days(rng.below(near.count() + 12) - 6) else panic("it's in the calendar")
+    last = first.plus_days(rng.below(12)) else panic("it's in the calendar")
+    made.appointments.push(Appointment {
+      ..appointment(everyone[..3], "{first}", "{last}", id: id),
+      withdrawn_on: if rng.below(5) == 0 { first } else { none },
+    })
+  }
+
+  made
+}
+
+// The titles of the panels that someone has on the days when they're at the limit.
+pub fn model_in_the_way(register: Register, id: Int, days: Days) -> List<Text> {
+  var titles = Set<Text>()
+  for day in days.first.through(days.last) {
+    own = register.appointments.filter(
+      it => it.withdrawn_on is none
+        and it.reviewers.has(id)
+        and it.days.first <= day
+        and day <= it.days.last
+    )
+    if own.size < register.limit { continue }
+    for it in own { titles.add(it.title) }
+  }
+
+  register.appointments.map(it => it.title).filter(title => titles.has(title))
+}
+
 fn group_of(directory: Directory, company: Str, day: Date) -> Set<Text> {
   var group = Set<Text>()
   group.add(company)
@@ -183,7 +221,14 @@ pub fn model_coming(directory: Directory, days: Days) -> List<List<Date?>> {
   coming
 }
 
-pub fn model_panels(directory: Directory, brief: Brief, tied: List<List<Bool>>) -> List<List<Int>> {
+pub fn model_panels(
+  directory: Directory,
+  register: Register,
+  brief: Brief,
+  days: Days,
+) -> List<List<Int>> {
+  tied = model_tied(directory, days)
+  busy = directory.people.keys().filter(id => not model_in_the_way(register, id, days).is_empty())
   var trios = List<List<Int>>()
   for a in 0..people {
     for b in a + 1..people {
@@ -194,7 +239,7 @@ pub fn model_panels(directory: Directory, brief: Brief, tied: List<List<Bool>>) 
   trios.filter(trio => {
     members = trio.filter_map(id => directory.people.get(id))
     trio.all(a => not brief.authors.has(a) and (trio + brief.authors).all(b => not tied[a][b]))
-      and not trio.any(id => brief.declined.has(id))
+      and not trio.any(id => brief.declined.has(id) or busy.has(id))
       and members.all(
         it => it.is_available and (brief.allows_generalists or not it.subjects.is_empty())
       )
@@ -223,8 +268,9 @@ test "the offers agree with the model after every pick" (seed: u32) {
   }
 
   days = random_days(edit rng)
-  var review = Review(directory, brief, days)
-  var panels = model_panels(directory, brief, model_tied(directory, days))
+  register = random_register(edit rng, days)
+  var review = Review(directory, register, brief, days)
+  var panels = model_panels(directory, register, brief, days)
   everyone = directory.people.keys()
   loop {
     offered = everyone.filter(id => not review.seated.has(id) and panels.any(it => it.has(id)))
@@ -244,14 +290,15 @@ test "the offers agree with the model after every pick" (seed: u32) {
 test "the ties agree with the model on the day that one lapses, and the day after" (seed: u32) {
   var rng = random.new(seed)
   directory = random_directory(edit rng)
-  ends = Review(directory, Brief {}, one_day(day_in(months, 1))).ties.filter_map(tie => {
-    last_counting_day(try tie.period.until, tie.kind().months(directory.policy))
-  })
+  ends = Review(directory, Register {}, Brief {}, one_day(day_in(months, 1))).ties
+    .filter_map(tie => {
+      last_counting_day(try tie.period.until, tie.kind().months(directory.policy))
+    })
 
   if ends.is_empty() { return }
   last = ends[rng.below(ends.size)]
   for today in [last, day_after(last)] {
-    review = Review(directory, Brief {}, one_day(today))
+    review = Review(directory, Register {}, Brief {}, one_day(today))
     found = List.filled_by(people, a => List.filled_by(people, b => review.tied.has((a, b))))
     expect found == model_tied(directory, one_day(today))
   }
@@ -277,7 +324,7 @@ test "a tie between colleagues is dated from their first day as such, and cites 
 ) {
   var rng = random.new(seed)
   directory = random_directory(edit rng)
-  for tie in Review(directory, Brief {}, one_day(day_in(months, 1))).ties {
+  for tie in Review(directory, Register {}, Brief {}, one_day(day_in(months, 1))).ties {
     :employer(first, second) = tie.cause else continue
     start = lineage.first_day(tie, directory.takeovers)
     expect calendar.first_where(day => are_colleagues_on(directory, first, second, day)) == start
@@ -296,7 +343,7 @@ test "those who are called close, but not a tie, have never been colleagues" (se
   var rng = random.new(seed)
   directory = random_directory(edit rng)
   today = day_in(rng.below(months), 15)
-  for miss in near_misses(Review(directory, Brief {}, one_day(today)), 0) {
+  for miss in near_misses(Review(directory, Register {}, Brief {}, one_day(today)), 0) {
     expect group_of(directory, miss.own.employer, today).has(miss.other.employer)
     expect not calendar.any(
       day => day <= today and are_colleagues_on(directory, miss.own, miss.other, day)
@@ -310,14 +357,13 @@ test "when no tie is still to begin, the day to wait for is the first that has a
   var rng = random.new(seed)
   directory = random_directory(edit rng)
   brief = Brief { authors: [0], subjects, allows_generalists: true }
-  review = Review(directory, brief, one_day(day_in(months, 1)))
+  review = Review(directory, Register {}, brief, one_day(day_in(months, 1)))
   if not review.panels.is_empty() { return }
 
   // From here on ties only lapse, so a day that has a panel is never followed by one that hasn't.
   ahead = calendar.filter(day => review.days.first < day).map(one_day)
-  first = ahead.partition_point(
-    days => model_panels(directory, brief, model_tied(directory, days)).is_empty()
-  )
+  first =
+    ahead.partition_point(days => model_panels(directory, review.register, brief, days).is_empty())
   expect waiting.next_opening(review) == ahead.get(first)
 }
 
@@ -345,7 +391,8 @@ test "from any review date, the day to wait for is the first that has a panel" (
   }
 
   brief = Brief { authors: [0], subjects }
-  review = Review(directory, brief, random_days(edit rng))
+  wanted = random_days(edit rng)
+  review = Review(directory, random_register(edit rng, wanted), brief, wanted)
   if not review.panels.is_empty() { return }
 
   // A panel can only appear on the day after something has stopped counting.
@@ -353,11 +400,12 @@ test "from any review date, the day to wait for is the first that has a panel" (
     day_after(last_counting_day(try it.period().until, it.kind().months(directory.policy)))
   })
 
-  first = lapses.sorted()
+  endings = review.register.appointments.map(it => day_after(it.days.last))
+  first = (lapses + endings).sorted()
     .map(day => same_length(review.days, day))
     .first_where(
       days => review.days.first < days.first
-        and not model_panels(directory, brief, model_tied(directory, days)).is_empty()
+        and not model_panels(directory, review.register, brief, days).is_empty()
     )
   expect waiting.next_opening(review) == first
 }
@@ -367,7 +415,7 @@ test "a coming tie is found for just those whom the model ties later, with its f
 ) {
   var rng = random.new(seed)
   directory = random_directory(edit rng)
-  review = Review(directory, Brief {}, random_days(edit rng))
+  review = Review(directory, Register {}, Brief {}, random_days(edit rng))
   found =
     List.filled_by(people, a => List.filled_by(people, b => coming_tie(review, a, b)?.first_day))
   expect found == model_coming(directory, review.days)
@@ -383,5 +431,15 @@ test "a conflict is dated from the review's first day on which the model has it"
       expect first_conflict(directory, a, b, days)?.first_day
         == by_day.first_where(it => it.1[a][b]).map(it => it.0)
     }
+  }
+}
+
+test "the changes in someone's way are those that the model finds" (seed: u32) {
+  var rng = random.new(seed)
+  days = random_days(edit rng)
+  register = random_register(edit rng, days)
+  for id in 0..people {
+    expect in_the_way(register, id, days).map(it => it.title)
+      == model_in_the_way(register, id, days)
   }
 }

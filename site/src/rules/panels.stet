@@ -3,6 +3,8 @@ import json { Json }
 import ./conflict_rule { are_in_conflict, conflicts_are_mutual }
 import ./directory { Directory, PersonId, Subject }
 import ./days { Days }
+import ./register { Register }
+import ./workload { Busy, is_busy, lists_busy }
 
 pub const panel_size = 3
 
@@ -50,7 +52,13 @@ pub spec fn has_subject(directory: Directory, id: PersonId, subject: Subject) ->
   directory.people.has(id) and directory.people[id].subjects.has(subject)
 }
 
-pub spec fn may_review(directory: Directory, brief: Brief, days: Days, id: PersonId) -> Bool {
+pub spec fn may_review(
+  directory: Directory,
+  register: Register,
+  brief: Brief,
+  days: Days,
+  id: PersonId,
+) -> Bool {
   is_independent = every author in brief.authors {
     id != author and not are_in_conflict(directory, id, author, days)
   }
@@ -58,19 +66,26 @@ pub spec fn may_review(directory: Directory, brief: Brief, days: Days, id: Perso
   brief.is_ready(directory)
     and is_available(directory, id)
     and not brief.declined.has(id)
+    and not is_busy(register, id, days)
     and is_independent
     and (is_expert(directory, brief, id) or brief.allows_generalists)
 }
 
 // A complete, conflict-free panel, with its members in any order.
-pub spec fn is_panel(directory: Directory, brief: Brief, days: Days, panel: Panel) -> Bool {
+pub spec fn is_panel(
+  directory: Directory,
+  register: Register,
+  brief: Brief,
+  days: Days,
+  panel: Panel,
+) -> Bool {
   (a, b, c) = (panel.first, panel.second, panel.third)
   a != b
     and a != c
     and b != c
-    and may_review(directory, brief, days, a)
-    and may_review(directory, brief, days, b)
-    and may_review(directory, brief, days, c)
+    and may_review(directory, register, brief, days, a)
+    and may_review(directory, register, brief, days, b)
+    and may_review(directory, register, brief, days, c)
     and not are_in_conflict(directory, a, b, days)
     and not are_in_conflict(directory, a, c, days)
     and not are_in_conflict(directory, b, c, days)
@@ -83,16 +98,17 @@ pub spec fn is_panel(directory: Directory, brief: Brief, days: Days, panel: Pane
 
 pub proof fn order_is_irrelevant(
   directory: Directory,
+  register: Register,
   brief: Brief,
   days: Days,
   panel: Panel,
   reordered: Panel,
 ) {
-  claim if is_panel(directory, brief, days, panel)
+  claim if is_panel(directory, register, brief, days, panel)
       and reordered.has(panel.first)
       and reordered.has(panel.second)
       and reordered.has(panel.third) {
-    is_panel(directory, brief, days, reordered)
+    is_panel(directory, register, brief, days, reordered)
   }
 
   conflicts_are_mutual(directory, days)
@@ -124,37 +140,62 @@ pub type Reason =
   | author
   | unavailable
   | declined
+  | busy
   | not_an_expert
 
 // Why someone can't review this change, whoever else is on the panel.
 // Conflicts are looked at first, so no amount of expertise gets past one.
-pub fn bar(directory: Directory, brief: Brief, tied: Conflicts, id: PersonId) -> Reason? {
+pub fn bar(
+  directory: Directory,
+  brief: Brief,
+  tied: Conflicts,
+  busy: Busy,
+  id: PersonId,
+) -> Reason? {
   if brief.authors.has(id) { return :author }
   if brief.authors.any(author => tied.has((id, author))) { return :tied_to_author }
   if directory.people.get(id)?.is_available != true { return :unavailable }
   if brief.declined.has(id) { return :declined }
+  if busy.has(id) { return :busy }
   knows_any = brief.subjects.any(subject => directory.knows(id, subject))
   if knows_any or brief.allows_generalists { none } else { :not_an_expert }
 }
 
 // Everyone who could sit on some panel for this change, as far as they alone are concerned.
-pub fn eligible(directory: Directory, brief: Brief, tied: Conflicts, days: Days) -> List<PersonId> {
-  proved require lists_conflicts(tied, directory, days)
-  claim every id: PersonId { result.has(id) == may_review(directory, brief, days, id) }
+pub fn eligible(
+  directory: Directory,
+  register: Register,
+  brief: Brief,
+  tied: Conflicts,
+  busy: Busy,
+  days: Days,
+) -> List<PersonId> {
+  proved require lists_conflicts(tied, directory, days) and lists_busy(busy, register, days)
+  claim every id: PersonId {
+    result.has(id) == may_review(directory, register, brief, days, id)
+  }
 
   if not brief.is_ready(directory) { return [] }
-  directory.people.keys().filter(id => bar(directory, brief, tied, id) is none)
+  directory.people.keys().filter(id => bar(directory, brief, tied, busy, id) is none)
 }
 
 // Every panel, with its members in the order of their ids.
-pub fn find_panels(directory: Directory, brief: Brief, tied: Conflicts, days: Days) -> List<Panel> {
-  proved require lists_conflicts(tied, directory, days)
+pub fn find_panels(
+  directory: Directory,
+  register: Register,
+  brief: Brief,
+  tied: Conflicts,
+  busy: Busy,
+  days: Days,
+) -> List<Panel> {
+  proved require lists_conflicts(tied, directory, days) and lists_busy(busy, register, days)
   claim every panel: Panel {
     result.has(panel)
-      == (panel.first < panel.second < panel.third and is_panel(directory, brief, days, panel))
+      == (panel.first < panel.second < panel.third
+        and is_panel(directory, register, brief, days, panel))
   }
 
-  trios = independent_trios(eligible(directory, brief, tied, days), tied)
+  trios = independent_trios(eligible(directory, register, brief, tied, busy, days), tied)
   trios.filter(trio => covers(directory, trio, brief.subjects))
 }
 

@@ -5,7 +5,7 @@ const two_subjects = Brief { authors: [0], subjects: [:parsers, :privacy] }
 
 fn found(directory: Directory, brief: Brief) -> List<List<PersonId>> {
   tied = conflicts(find_ties(directory, review_days), directory.policy, review_days)
-  find_panels(directory, brief, tied, review_days).map(panel => panel.members())
+  find_panels(directory, Register {}, brief, tied, Set(), review_days).map(panel => panel.members())
 }
 
 test "a panel covers every subject, and has no tie inside it" {

@@ -7,22 +7,27 @@ import ./panels {
 }
 import ./ties { Tie, any_counts, conflicts, find_ties, is_declared }
 import ./days { Days }
+import ./register { Register }
+import ./workload { Busy, find_busy, is_busy, lists_busy }
 
 pub type Standing = seated | offered | excluded(Reason)
 
 // Other files can only read these fields, so no handler can break the claims.
 pub type Review {
   pub readonly directory: Directory,
+  pub readonly register: Register,
   pub readonly brief: Brief,
   pub readonly days: Days,
   pub readonly ties: List<Tie>,
   pub readonly tied: Conflicts,
+  pub readonly busy: Busy,
   pub readonly seated: List<PersonId>,
   pub readonly panels: List<Panel>,
   // Counted once, since there can be half a million panels and every card shows its share.
   tally: Map<PersonId, Int>,
 }
   claim lists_conflicts(@tied, @directory, @days)
+  claim lists_busy(@busy, @register, @days)
   claim every a: PersonId {
     every b: PersonId {
       @tied.has((a, b)) == any_counts(@ties, a, b, @directory.policy, @days)
@@ -33,7 +38,7 @@ pub type Review {
   claim every panel: Panel {
     @panels.has(panel)
       == (panel.first < panel.second < panel.third
-        and is_panel(@directory, @brief, @days, panel)
+        and is_panel(@directory, @register, @brief, @days, panel)
         and has_all(panel, @seated))
   }
   claim every id: PersonId {
@@ -52,7 +57,7 @@ pub spec fn has_all(panel: Panel, people: [PersonId]) -> Bool {
 // Whether some complete, conflict-free panel has this person and all who are seated.
 spec fn can_complete(review: Review, id: PersonId) -> Bool {
   any panel: Panel {
-    is_panel(review.directory, review.brief, review.days, panel)
+    is_panel(review.directory, review.register, review.brief, review.days, panel)
       and panel.has(id)
       and has_all(panel, review.seated)
   }
@@ -62,14 +67,26 @@ spec fn conflicts_with_any(review: Review, id: PersonId, others: [PersonId]) -> 
   any other in others { are_in_conflict(review.directory, id, other, review.days) }
 }
 
-pub fn Review.new(directory: Directory, brief: Brief, days: Days) -> Review {
+pub fn Review.new(directory: Directory, register: Register, brief: Brief, days: Days) -> Review {
   claim identical(result.directory, directory) and result.brief == brief and result.days == days
-  claim result.seated.is_empty()
+  claim identical(result.register, register) and result.seated.is_empty()
 
   ties = find_ties(directory, days)
   tied = conflicts(ties, directory.policy, days)
-  panels = find_panels(directory, brief, tied, days)
-  Review { directory, brief, days, ties, tied, seated: [], tally: tally_of(panels), panels }
+  busy = find_busy(register, days)
+  panels = find_panels(directory, register, brief, tied, busy, days)
+  Review {
+    directory,
+    register,
+    brief,
+    days,
+    ties,
+    tied,
+    busy,
+    seated: [],
+    tally: tally_of(panels),
+    panels,
+  }
 }
 
 fn tally_of(panels: [Panel]) -> Map<PersonId, Int> {
@@ -97,11 +114,11 @@ pub fn Review.is_offered(self, id: PersonId) -> Bool {
 
   // The list has each panel in just one order.
   prove every panel: Panel {
-    if is_panel(@directory, @brief, @days, panel) and has_all(panel, @seated) {
+    if is_panel(@directory, @register, @brief, @days, panel) and has_all(panel, @seated) {
       @panels.has(in_order(panel)) and in_order(panel).has(id) == panel.has(id)
     }
   } by {
-    order_is_irrelevant(@directory, @brief, @days, panel, in_order(panel))
+    order_is_irrelevant(@directory, @register, @brief, @days, panel, in_order(panel))
   }
 
   not @seated.has(id) and @panels_with(id) > 0
@@ -112,6 +129,7 @@ pub fn Review.seat(edit self, id: PersonId) -> Bool {
   claim result == (old self).is_offered(id)
   claim @seated == if result { old @seated + [id] } else { old @seated }
   claim identical(@directory, old @directory) and @brief == old @brief and @days == old @days
+  claim identical(@register, old @register)
 
   if not @is_offered(id) { return false }
   @panels = @panels.filter(panel => panel.has(id))
@@ -143,6 +161,14 @@ pub fn Review.standing(self, id: PersonId) -> Standing {
     @brief.declined.has(id) and is_available(@directory, id)
   }
 
+  claim if result == :excluded(:busy) {
+    is_busy(@register, id, @days) and is_available(@directory, id) and not @brief.declined.has(id)
+  }
+
+  claim if result == :excluded(:not_an_expert) {
+    not @brief.declined.has(id) and not is_busy(@register, id, @days)
+  }
+
   claim if result == :excluded(:not_an_expert) {
     not @brief.allows_generalists and not is_expert(@directory, @brief, id)
   }
@@ -152,12 +178,12 @@ pub fn Review.standing(self, id: PersonId) -> Standing {
 
   // Those two blame the panel, so they're kept for people who have nothing else against them.
   claim if result is :excluded(:dead_end | :panel_is_full) and @brief.is_ready(@directory) {
-    may_review(@directory, @brief, @days, id)
+    may_review(@directory, @register, @brief, @days, id)
   }
 
   // Nor is a conflict hidden behind a lesser reason.
   claim if result
-      is :excluded(:dead_end | :panel_is_full | :unavailable | :declined | :not_an_expert) {
+      is :excluded(:dead_end | :panel_is_full | :unavailable | :declined | :busy | :not_an_expert) {
     not conflicts_with_any(self, id, @brief.authors) and not conflicts_with_any(self, id, @seated)
   }
 
@@ -170,7 +196,7 @@ pub fn Review.standing(self, id: PersonId) -> Standing {
 
 // Where there are several reasons, a conflict is the one that's given.
 fn Review.reason_against(self, id: PersonId) -> Reason {
-  match bar(@directory, @brief, @tied, id) {
+  match bar(@directory, @brief, @tied, @busy, id) {
     some(reason) if reason is :author | :tied_to_author => reason
     _ if @is_tied_to_any(id, @seated) => :tied_to_reviewer
     some(reason) => reason
@@ -208,7 +234,7 @@ pub proof fn a_conflict_always_excludes(review: Review, id: PersonId, other: Per
 // This holds from the first pick, and not only once the panel is complete.
 pub proof fn the_seated_are_independent(review: Review) {
   claim every id in review.seated {
-    may_review(review.directory, review.brief, review.days, id)
+    may_review(review.directory, review.register, review.brief, review.days, id)
       and not conflicts_with_any(review, id, review.seated)
   }
 
@@ -219,12 +245,23 @@ pub proof fn the_seated_are_independent(review: Review) {
 pub proof fn three_seats_make_a_panel(review: Review) {
   claim review.seated.size <= 3
   claim if review.seated is [first, second, third] {
-    is_panel(review.directory, review.brief, review.days, Panel { first, second, third })
+    is_panel(review.directory, review.register, review.brief, review.days, Panel {
+      first,
+      second,
+      third,
+    })
   }
 
   if review.seated is [first, second, third] {
     seated = Panel { first, second, third }
     prove review.panels.has(review.panels[0])
-    order_is_irrelevant(review.directory, review.brief, review.days, review.panels[0], seated)
+    order_is_irrelevant(
+      review.directory,
+      review.register,
+      review.brief,
+      review.days,
+      review.panels[0],
+      seated,
+    )
   }
 }

@@ -6,7 +6,12 @@ fn fresh_review() -> Review {
     [[], [:privacy], [:privacy], [:parsers], [:parsers], [:parsers], [:parsers, :privacy], []],
     [(3, 1), (3, 2), (1, 4), (6, 0)],
   )
-  Review(directory, Brief { authors: [0], subjects: [:parsers, :privacy] }, review_days)
+  Review(
+    directory,
+    Register {},
+    Brief { authors: [0], subjects: [:parsers, :privacy] },
+    review_days,
+  )
 }
 
 fn offered(review: Review) -> List<PersonId> {

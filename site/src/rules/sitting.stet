@@ -8,18 +8,26 @@ import ./panels { Brief, Panel, is_panel, may_review }
 import ./review { Review, three_seats_make_a_panel }
 import ./workspace { Workspace }
 import ./days { Days }
+import ./register { Register }
 
 pub type Sitting { pub readonly change: Change, pub readonly review: Review, today: Date }
   claim @review.brief == @change.brief
   claim @review.days == @change.days(@today)
-  claim @review.seated
-    == kept_picks(@review.directory, @change.brief, @review.days, [], @change.picks)
+  claim @review.seated == kept_picks(
+    @review.directory,
+    @review.register,
+    @change.brief,
+    @review.days,
+    [],
+    @change.picks,
+  )
 
 // `search` saves looking at every trio again after each pick. It's used only if it was made for
-// this very directory, brief and days, so a wrong one costs time and nothing else.
+// this very directory, register, brief and days, so a wrong one costs time and nothing else.
 pub fn Sitting.new(workspace: Workspace, today: Date, search: Review) -> Sitting {
   claim workspace.changes.is_empty() or result.change == workspace.open_change()
   claim result.review.directory == workspace.directory
+  claim result.review.register == workspace.register
   claim result.today == today
 
   change = workspace.open_change() else Change { id: 0 }
@@ -28,13 +36,23 @@ pub fn Sitting.new(workspace: Workspace, today: Date, search: Review) -> Sitting
     and search.brief == change.brief
     and search.days == days
     and search.directory == workspace.directory
-  start = if fits { search } else { Review(workspace.directory, change.brief, days) }
+    and search.register == workspace.register
+  start = if fits {
+    search
+  } else {
+    Review(workspace.directory, workspace.register, change.brief, days)
+  }
+
   Sitting { change, review: with_picks(start, change.picks), today }
 }
 
 spec fn seats_a_panel(review: Review) -> Bool {
   review.seated is [first, second, third]
-    and is_panel(review.directory, review.brief, review.days, Panel { first, second, third })
+    and is_panel(review.directory, review.register, review.brief, review.days, Panel {
+      first,
+      second,
+      third,
+    })
 }
 
 pub fn Sitting.summary(self) -> Text {
@@ -109,13 +127,19 @@ pub proof fn only_a_panel_of_the_open_change_is_cleared(
         or sitting.cleared_panel() is not none) {
     sitting.review.seated is [first, second, third]
       and sitting.review.seated.all(id => change.picks.has(id))
-      and is_panel(workspace.directory, change.brief, change.days(today), Panel {
-        first,
-        second,
-        third,
-      })
+      and is_panel(
+        workspace.directory,
+        workspace.register,
+        change.brief,
+        change.days(today),
+        Panel { first, second, third },
+      )
   } by {
-    equal_directories_agree(Sitting(workspace, today, search).review.directory, workspace.directory)
+    equal_directories_agree(
+      Sitting(workspace, today, search).review.directory,
+      workspace.directory,
+      workspace.register,
+    )
   }
 }
 
@@ -129,22 +153,27 @@ pub proof fn no_panel_rests_on_a_day_gone_by(workspace: Workspace, today: Date, 
       and panel.review.seated is [first, second, third]
       and is_panel(
         workspace.directory,
+        workspace.register,
         sitting.change.brief,
         Days { first: first_day, last: max(sitting.change.last_day else first_day, first_day) },
         Panel { first, second, third },
       )
   } by {
-    equal_directories_agree(Sitting(workspace, today, search).review.directory, workspace.directory)
+    equal_directories_agree(
+      Sitting(workspace, today, search).review.directory,
+      workspace.directory,
+      workspace.register,
+    )
   }
 }
 
 // Two directories are equal even if they list their people in different orders.
-proof fn equal_directories_agree(one: Directory, other: Directory) {
+proof fn equal_directories_agree(one: Directory, other: Directory, register: Register) {
   require one == other
   claim every brief: Brief {
     every days: Days {
       every panel: Panel {
-        is_panel(one, brief, days, panel) == is_panel(other, brief, days, panel)
+        is_panel(one, register, brief, days, panel) == is_panel(other, register, brief, days, panel)
       }
     }
   } by {
@@ -155,7 +184,7 @@ proof fn equal_directories_agree(one: Directory, other: Directory) {
     }
 
     prove every id: PersonId {
-      may_review(one, brief, days, id) == may_review(other, brief, days, id)
+      may_review(one, register, brief, days, id) == may_review(other, register, brief, days, id)
     }
   }
 }

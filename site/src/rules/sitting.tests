@@ -1,7 +1,7 @@
 import ../sample { Cast, sample_workspace }
 import ./days { one_day }
 import ./directory { Directory }
-import ./helpers { review_day, review_days }
+import ./helpers { appointment, review_day, review_days }
 import ./period { date }
 
 const trio: List<Int> = [Cast.yuki.id(), Cast.kwame.id(), Cast.greta.id()]
@@ -9,7 +9,7 @@ const trio: List<Int> = [Cast.yuki.id(), Cast.kwame.id(), Cast.greta.id()]
 fn sitting_with(picks: List<Int>, search: Review? = none) -> Sitting {
   var workspace = copy sample_workspace
   workspace.changes[0].picks = picks
-  fresh = Review(workspace.directory, workspace.changes[0].brief, review_days)
+  fresh = Review(workspace.directory, Register {}, workspace.changes[0].brief, review_days)
   Sitting(workspace, review_day, search else fresh)
 }
 
@@ -32,9 +32,15 @@ test "a search that was made for something else isn't used" {
   (directory, changes) = (sample_workspace.directory, sample_workspace.changes)
   brief = changes[0].brief
   for search in [
-    Review(Directory { ..directory, takeovers: [] }, brief, review_days),
-    Review(directory, changes[1].brief, review_days),
-    Review(directory, brief, one_day(date("2030-01-01"))),
+    Review(Directory { ..directory, takeovers: [] }, Register {}, brief, review_days),
+    Review(directory, Register {}, changes[1].brief, review_days),
+    Review(directory, Register {}, brief, one_day(date("2030-01-01"))),
+    Review(
+      directory,
+      Register { limit: 1, appointments: [appointment(trio, "2027-01-08", "2027-01-08")] },
+      brief,
+      review_days,
+    ),
     sitting_with(trio).review,
   ] {
     expect sitting_with([], search: search).summary() == "31 possible panels"

@@ -1,34 +1,60 @@
-// Whether a change that has no panel would get one by waiting for ties to lapse.
+// Whether a change that has no panel would get one by waiting for ties to lapse, or panels to end.
 import time { Date }
 import ./directory { Directory, Months, PersonId }
 import ./panels { Panel, is_panel }
 import ./period { Period }
 import ./review { Review }
 import ./days { Days }
+import ./register { Register }
+import ./workload { in_the_way }
 
 // The first days on which a review of this length has a panel. A real review decides, since a tie
 // may begin during the wait.
 pub fn next_opening(review: Review) -> Days? {
   claim if result is some(days) {
-    days.count() == review.days.count()
-      and any panel: Panel { is_panel(review.directory, review.brief, days, panel) }
+    days.count() == review.days.count() and any panel: Panel {
+      is_panel(review.directory, review.register, review.brief, days, panel)
+    }
   }
 
-  later =
-    Review(review.directory, review.brief, try review.days.moved_to(try earliest_hope(review)))
+  later = Review(
+    review.directory,
+    review.register,
+    review.brief,
+    try review.days.moved_to(try earliest_hope(review)),
+  )
   if later.panels.is_empty() { return next_opening(later) }
 
   // Naming the panel saves the prover a long search.
   prove later.panels.has(later.panels[0])
-    and is_panel(review.directory, review.brief, later.days, later.panels[0])
+    and is_panel(review.directory, review.register, review.brief, later.days, later.panels[0])
   later.days
 }
 
-// The first day by which some trio's present ties will all have lapsed. No panel can form sooner.
+// The first day by which some trio's present ties will all have lapsed, and each of them has had
+// room for the review. No panel can form sooner.
 fn earliest_hope(review: Review) -> Date? {
   free_from = lapse_days(review)
-  trios = Review(lasting(review.directory), review.brief, review.days).panels
-  trios.map(trio => day_when_free(review, trio.members(), free_from)).min()
+  room_from = Map.of(review.directory.people.keys(), id => (id, first_room(review, id)))
+  trios = Review(lasting(review.directory), Register {}, review.brief, review.days).panels
+  trios
+    .filter_map(trio => {
+      room =
+        max(try room_from[trio.first], max(try room_from[trio.second], try room_from[trio.third]))
+      max(room, day_when_free(review, trio.members(), free_from))
+    })
+    .min()
+}
+
+// The first day on which someone could begin a review of this length without being busy.
+fn first_room(review: Review, id: PersonId) -> Date? {
+  if not review.busy.has(id) { return review.days.first }
+  own = review.register.appointments.filter(it => it.counts_for(id))
+  starts = own.filter_map(it => it.days.last.plus_days(1)).filter(day => review.days.first < day)
+  starts.sorted().first_where(
+    day => review.days.moved_to(day) is some(days)
+      and in_the_way(review.register, id, days).is_empty()
+  )
 }
 
 // Keeps only the declarations whose ties will never lapse.

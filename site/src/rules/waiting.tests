@@ -1,5 +1,5 @@
 import ./directory { JointWork, Subject }
-import ./helpers { directory_of, review_days }
+import ./helpers { appointment, directory_of, review_days }
 import ./panels { Brief }
 import ./period { between, date, since }
 
@@ -12,6 +12,7 @@ fn opening(joint_work: List<JointWork>) -> Date? {
   next_opening(
     Review(
       Directory { ..people, joint_work },
+      Register {},
       Brief { authors: [0], subjects: [:parsers] },
       review_days,
     )
@@ -43,8 +44,9 @@ test "a large directory isn't searched again for each tie that lapses" {
     directory.joint_work.push(work(n % 70, 70 + n / 70, period))
   }
 
-  expect next_opening(Review(directory, Brief { authors: [0], subjects: Subject.all }, review_days))
-    is none
+  expect next_opening(
+    Review(directory, Register {}, Brief { authors: [0], subjects: Subject.all }, review_days)
+  ) is none
 }
 
 test "a tie that's still to begin puts the day off until it has lapsed too" {
@@ -55,4 +57,32 @@ test "a tie that's still to begin puts the day off until it has lapsed too" {
 test "a tie that outlasts the calendar is never waited for" {
   last_day = each("9999-12-31", "9996-12-31")
   expect opening([with_author, work(2, 3, between("2024-01-01", last_day))]) is none
+}
+
+test "a review waits for a gap between appointments that's long enough for it" {
+  (last, first_free) = each(("2027-01-12", "2027-01-21"), ("2027-01-13", "2027-02-01"))
+  appointments = [
+    appointment([1, 7, 8], "2027-01-01", "2027-01-20"),
+    appointment([2, 7, 8], "2027-01-26", "2027-01-31"),
+  ]
+  review = Review(
+    directory_of([[], [:parsers], [:parsers], [:parsers]], []),
+    Register { appointments, limit: 1 },
+    Brief { authors: [0], subjects: [:parsers] },
+    Days { first: date("2027-01-08"), last: date(last) },
+  )
+  expect next_opening(review)?.first == date(first_free)
+}
+
+test "there's no day to wait for if the review would outlast the calendar" {
+  review = Review(
+    directory_of([[], [:parsers], [:parsers], [:parsers]], []),
+    Register {
+      appointments: [appointment([1, 2, 3], "2027-01-01", each("9999-12-30", "9999-12-31"))],
+      limit: 1,
+    },
+    Brief { authors: [0], subjects: [:parsers] },
+    Days { first: date("2027-01-08"), last: date("2027-01-09") },
+  )
+  expect next_opening(review) is none
 }

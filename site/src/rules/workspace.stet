@@ -3,6 +3,7 @@ import json { Json }
 import ./changes { Change }
 import ./directory { Directory, PersonId }
 import ./soundness { is_sound }
+import ./register { Register }
 
 must only panic explicitly
 
@@ -12,6 +13,7 @@ pub data Workspace is Json {
   open_id: Int = 0,
   // An id for each time that someone has left the directory. Another tab may still be showing them.
   departed: List<PersonId> = [],
+  register: Register = Register {},
 }
 
 // Someone as the secretary chose them. An id alone won't do, since a backup can give it to another.

@@ -17,10 +17,10 @@ table seat_name(taken: Int) -> Str {
 }
 
 pub view Offered() {
-  // Those who leave the most choice come first.
+  // Those who have served least come first, and then those who leave the most choice.
   live offered = desk.everyone
     .filter(id => desk.review.is_offered(id))
-    .sorted_by(id => -desk.review.panels_with(id))
+    .sorted_by(id => (desk.register.times_appointed(id), -desk.review.panels_with(id)))
 
   if not @offered.is_empty() {
     <section aria-labelledby="offered">
@@ -67,7 +67,10 @@ view Offer(id: PersonId) {
       </div>
       <button class="small pick" aria-label="Pick {name}" on.click={pick(id)}>"Pick"</button>
     </footer>
-    <div class="remarks"><DeclineButton id={id}/></div>
+    <div class="remarks">
+      <small class="served">{desk.register.times_appointed(id).with_noun("appointment")}</small>
+      <DeclineButton id={id}/>
+    </div>
   </li>
 }
 

@@ -9,14 +9,19 @@ import ../wording
 pub view Impasse() {
   live opening = waiting.next_opening(desk.before_picks)
   live relaxed = Brief { ..desk.change.brief, allows_generalists: true }
-  live relaxed_count = Review(desk.directory, @relaxed, desk.days).panels.size
+  live relaxed_count = Review(desk.directory, desk.register, @relaxed, desk.days).panels.size
 
   <section class="paper impasse" aria-labelledby="impasse">
     <h2 id="impasse">"No panel is possible"</h2>
     <p>{reasons.impasse(desk.before_picks)}</p>
     if @opening is some(days) {
       <div class="way-out">
-        <p>"By {wording.day(days.first)}, enough ties will have lapsed for a panel to form."</p>
+        relief = if desk.review.busy.is_empty() {
+          "ties will have lapsed"
+        } else {
+          "people will be free"
+        }
+        <p>"By {wording.day(days.first)}, enough {relief} for a panel to form."</p>
         <button on.click={desk.revise(desk.change.moved_to(days, desk.today))}>
           "Move the review to that day"
         </button>

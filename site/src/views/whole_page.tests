@@ -9,13 +9,17 @@ import ../rules/declarations
 import ../rules/directory { Directory }
 import ../rules/edits
 import ../rules/helpers { declaring }
-import ../rules/model { model_coming, model_panels, model_tied, random_days, random_directory }
+import ../rules/model {
+  model_coming, model_in_the_way, model_panels, model_tied, random_register, random_days,
+  random_directory,
+}
 import ../rules/panels { Brief }
 import ../rules/period { date }
 import ../rules/workspace { Workspace }
 import ../wording
 import ./visits { offered, ruled_out, seated, summary, visit }
 import ../rules/days { Days }
+import ../rules/register { Register }
 
 with test_tabs
 
@@ -24,7 +28,9 @@ const today = "2027-10-31"
 // What the model makes of the open change.
 data Expected {
   directory: Directory,
+  register: Register,
   brief: Brief,
+  days: Days,
   tied: List<List<Bool>>,
   coming: List<List<Date?>>,
   panels: List<List<Int>>,
@@ -46,12 +52,17 @@ fn Expected.place(self, id: Int) -> Str {
   if @seated.any(other => @tied[id][other]) { return "tied_to_reviewer" }
   if not person.is_available { return "unavailable" }
   if @brief.declined.has(id) { return "declined" }
+  if not model_in_the_way(@register, id, @days).is_empty() { return "busy" }
   if person.subjects.is_empty() and not @brief.allows_generalists { return "not_an_expert" }
   if @seated.size == 3 { "panel_is_full" } else { "dead_end" }
 }
 
 fn Expected.all_in(self, place: Str) -> List<Int> {
   @directory.people.keys().filter(id => @place(id) == place)
+}
+
+fn Expected.served(self, id: Int) -> Int {
+  @register.appointments.count(it => it.withdrawn_on is none and it.reviewers.has(id))
 }
 
 fn Expected.has_declared(self, id: Int) -> Bool {
@@ -97,10 +108,14 @@ fn names(people: [Int]) -> List<Text> { people.map(id => "P{id}") }
 
 fn expect_screen(tab: BrowserTab, expected: Expected) {
   expect seated(tab) == names(expected.seated)
-  expect offered(tab).sorted() == names(expected.all_in("offered"))
+  in_order = expected.all_in("offered")
+    .sorted_by(id => (expected.served(id), -expected.panels.count(panel => panel.has(id))))
+  expect offered(tab) == names(in_order)
+  expect tab.texts(css(".served"))
+    == in_order.map(id => expected.served(id).with_noun("appointment"))
   for reason in [
     "author", "tied_to_author", "tied_to_reviewer", "unavailable", "not_an_expert", "panel_is_full",
-    "dead_end", "declined",
+    "dead_end", "declined", "busy",
   ] {
     expect ruled_out(tab, reason) == names(expected.all_in(reason))
   }
@@ -156,12 +171,15 @@ test "the screen agrees with the model, whatever was saved and whoever is picked
   first = max(change.review_date else date(today), date(today))
   judged = Days { first, last: max(change.last_day else first, first) }
   (tied, coming) = (model_tied(directory, judged), model_coming(directory, judged))
+  workspace.register = random_register(edit rng, judged)
   var expected = Expected {
     directory,
+    register: workspace.register,
     brief,
+    days: judged,
     tied,
     coming,
-    panels: model_panels(directory, brief, tied),
+    panels: model_panels(directory, workspace.register, brief, judged),
   }
 
   for id in change.picks { expected.pick(id) }
