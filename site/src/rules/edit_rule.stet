@@ -8,6 +8,7 @@ import ./takeovers { Takeover }
 import ./ties { Kind }
 import ./workspace { Workspace }
 import ./panels { Brief }
+import ./register { Register }
 
 // The edit was made, and nothing else has changed.
 pub spec fn is_carried_out(was: Workspace, wanted: Edit, now: Workspace) -> Bool {
@@ -16,6 +17,7 @@ pub spec fn is_carried_out(was: Workspace, wanted: Edit, now: Workspace) -> Bool
     and takeovers_follow(was.directory.takeovers, wanted, now.directory.takeovers)
     and policy_follows(was.directory.policy, wanted, now.directory.policy)
     and changes_follow(was.changes, wanted, now.changes)
+    and register_follows(was.register, wanted, now.register)
     and departures_follow(was, wanted, now)
     and now.open_id == was.open_id
 }
@@ -26,8 +28,8 @@ pub spec fn loses_only_what_was_shown(directory: Directory, wanted: Edit) -> Boo
   match wanted {
     :update_person(id, shown, _) | :remove_person(id, shown) => directory.people.get(id) == shown
     :correct(shown, _, _) | :withdraw(shown) => is_recorded(directory, shown)
-    // A takeover goes only if all of it matches, and a lapse period is one number, typed afresh.
-    :remove_takeover(_) | :set_months(_, _) => true
+    // A takeover goes only if all of it matches, and a setting is one number, typed afresh.
+    :remove_takeover(_) | :set_months(_, _) | :set_limit(_) => true
     :add_person(_) | :declare(_, _) | :add_takeover(_) => true
   }
 }
@@ -149,6 +151,12 @@ pub spec fn policy_follows(was: Policy, wanted: Edit, now: Policy) -> Bool {
   every kind: Kind {
     kind.months(now) == if kind == chosen { months } else { kind.months(was) }
   }
+}
+
+// No edit touches an appointment, even one that lowers the limit.
+pub spec fn register_follows(was: Register, wanted: Edit, now: Register) -> Bool {
+  now.appointments == was.appointments
+    and now.limit == if wanted is :set_limit(limit) { limit } else { was.limit }
 }
 
 pub spec fn changes_follow(was: [Change], wanted: Edit, now: [Change]) -> Bool {

@@ -14,6 +14,7 @@ import ./spelling { look_of }
 import ./takeovers { Takeover }
 import ./ties { Kind }
 import ./workspace { Choice, Workspace }
+import ./register { Limit }
 
 // An edit names all of a record that it replaces or removes, since another tab may have altered it.
 pub type Edit =
@@ -26,6 +27,7 @@ pub type Edit =
   | add_takeover(Takeover)
   | remove_takeover(Takeover)
   | set_months(Kind, Months)
+  | set_limit(Limit)
 
 // Returns the reason if the edit is refused.
 pub fn apply(edit workspace: Workspace, wanted: Edit) -> Problem? {
@@ -130,6 +132,7 @@ fn make(edit workspace: Workspace, wanted: Edit) {
     :set_months(:employer, months) => directory.policy.employer = months
     :set_months(:joint_work, months) => directory.policy.joint_work = months
     :set_months(:mentoring, months) => directory.policy.mentoring = months
+    :set_limit(limit) => workspace.register.limit = limit
   }
 }
 

@@ -22,7 +22,8 @@ pub spec fn keeps_other_conflicts(was: Directory, wanted: Edit, now: Directory) 
 
 pub spec fn could_free(was: Directory, wanted: Edit, a: PersonId, b: PersonId) -> Bool {
   match wanted {
-    :add_person(_) | :update_person(_, _, _) | :declare(_, _) | :add_takeover(_) => false
+    :add_person(_) | :update_person(_, _, _) | :declare(_, _) | :add_takeover(_) | :set_limit(_) =>
+      false
     :remove_person(id, _) => id == a or id == b
     :correct(wrong, _, _) | :withdraw(wrong) => is_about(wrong, a, b)
     // Only a tie through a job can rest on a takeover.

@@ -1,7 +1,10 @@
+import unicode
 import ../desk
 import ../rules/ties { Kind }
 import ./backup { Backup }
 import ./takeover_list { TakeoverList }
+import ../rules/directory { Months }
+import ../rules/register { Limit }
 
 table meaning(kind: Kind) -> Str {
   :employer   => "Their dates at one employer overlapped, or both work there now."
@@ -11,7 +14,7 @@ table meaning(kind: Kind) -> Str {
 
 pub view PolicyScreen() {
   <div class="policy">
-    <div class="stack"><LapsePeriods/><Backup/></div>
+    <div class="stack"><LapsePeriods/><Workload/><Backup/></div>
     <TakeoverList/>
   </div>
 }
@@ -22,17 +25,57 @@ view LapsePeriods() {
       <h2>"When ties lapse"</h2>
       <p>"A tie counts while it lasts, and for this long afterward."</p>
     </hgroup>
-    for kind in Kind.all {
-      <div class="period tie-{kind.name}">
-        <div><b>{kind.label}</b><p class="muted">{meaning(kind)}</p></div>
-        <input
-          inputmode="numeric"
-          aria-label="Months after {kind.label.lower_ascii()}"
-          value={kind.months(desk.directory.policy)}
-          on.change={_ = desk.amend(:set_months(kind, value))}
-        />
-        <span>"months"</span>
-      </div>
+    for kind in Kind.all { <LapsePeriod kind={kind}/> }
+  </section>
+}
+
+// A field that's given a number refuses bad text without saying what's allowed, so this reads it.
+// Like such a field, it takes the digits of any language, and "1,200".
+fn read_months(typed: Str) -> Months? {
+  var plain = ""
+  for c in unicode.trim(typed).chars {
+    plain += if unicode.digit_value(c) is some(digit) { "{digit}" } else { "{c}" }
+  }
+
+  months = try Months.of(try plain.replace(",", "").to_int())
+  if plain.has(',') and plain != months.with_commas() { none } else { months }
+}
+
+view LapsePeriod(kind: Kind) {
+  var is_refused = false
+
+  fn save(typed: Str) {
+    months = read_months(typed)
+    @is_refused = months is none
+    if months is some(allowed) { _ = desk.amend(:set_months(kind, allowed)) }
+  }
+
+  <div class="period tie-{kind.name}">
+    <div><b>{kind.label}</b><p class="muted">{meaning(kind)}</p></div>
+    <input
+      inputmode="numeric"
+      aria-label="Months after {kind.label.lower_ascii()}"
+      value="{kind.months(desk.directory.policy)}"
+      on.change={save(value)}
+    />
+    <span>"months"</span>
+    if @is_refused {
+      <p class="alert danger" role="alert">"Enter a whole number of months from 0 to 1200."</p>
     }
+  </div>
+}
+
+view Workload() {
+  <section class="paper">
+    <hgroup class="section-title">
+      <h2>"Workload"</h2>
+      <p>"Picks don’t count, and lowering the limit undoes no appointment."</p>
+    </hgroup>
+    <label class="limit">
+      "Most panels for one person on any one day"
+      <select value={desk.register.limit} on.change={_ = desk.amend(:set_limit(value))}>
+        for limit in 1..=9 { <option value="{limit}">{limit}</option> }
+      </select>
+    </label>
   </section>
 }

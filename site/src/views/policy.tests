@@ -27,6 +27,32 @@ test "a period that makes no sense isn't kept" {
   expect tab.value("Months after employer") == "24"
 }
 
+test "a period that's refused says what's allowed, until one is accepted" {
+  tab = visit()
+  tab.click("Rules and records")
+  tab.type("Months after employer", each("-3", "", "soon", "1201", "1.5", "1,5"))
+  tab.press("enter")
+  expect tab.texts(css(".period .alert")) == ["Enter a whole number of months from 0 to 1200."]
+  expect saved_records(tab) == sample_workspace
+
+  for (typed, months) in [("1,200", 1200), ("٣٠", 30), (" 0 ", 0)] {
+    tab.type("Months after employer", typed)
+    tab.press("enter")
+    expect saved_records(tab).directory.policy.employer == months
+    expect tab.count(css(".period .alert")) == 0
+  }
+}
+
+test "the limit starts at two, and can be set from 1 to 9" {
+  tab = visit()
+  tab.click("Rules and records")
+  expect tab.value(css(".limit select")) == "2"
+  for limit in 1..=9 {
+    tab.type(css(".limit select"), "{limit}")
+    expect saved_records(tab).register.limit == limit
+  }
+}
+
 test "takeovers make and break ties as they're recorded and removed" {
   tab = visit()
   tab.click("Rules and records")
