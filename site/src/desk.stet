@@ -99,12 +99,16 @@ pub fn open_change(id: Int) { @saved.change(it => it.open_id = id) }
 pub fn start_change() { @saved.change(it => it.start_change()) }
 
 pub fn remove_change(shown: Change) {
-  if not @saved.change(it => it.remove_change(shown)) {
+  day = @today
+  if not @saved.change(it => it.remove_change(shown, day)) {
     toasts.show(Problem.changed_elsewhere.message)
   }
 }
 
 // Returns the reason if the edit is refused.
-pub fn amend(wanted: Edit) -> Problem? { @saved.change(it => edits.apply(edit it, wanted)) }
+pub fn amend(wanted: Edit) -> Problem? {
+  day = @today
+  @saved.change(it => edits.apply(edit it, wanted, day))
+}
 
 pub fn replace_workspace(replacement: Workspace) { @saved.change(it => it.replace(replacement)) }

@@ -1,4 +1,5 @@
 // The record of a complete panel: who covers what, and what was found between each pair.
+import time { Date }
 import ./rules/coming_ties { a_cause_names_both, coming_tie, will_come_into_conflict }
 import ./rules/declarations { nothing_names }
 import ./rules/directory { PersonId }
@@ -73,11 +74,16 @@ pub fn cautions(panel: ClearedPanel) -> List<Text> {
   found
 }
 
-pub fn as_text(panel: ClearedPanel) -> Text {
+pub fn as_text(panel: ClearedPanel, appointed_on: Date? = none) -> Text {
   review = panel.review
   directory = review.directory
   var text = "Review panel for “{panel.title}”\n"
-  text += "Written by {wording.names(directory, review.brief.authors)}\n\nReviewers\n"
+  text += "Written by {wording.names(directory, review.brief.authors)}\n"
+  if appointed_on is some(day) {
+    text += "Appointed on {wording.day(day)}, for a review {wording.when(review.days)}\n"
+  }
+
+  text += "\nReviewers\n"
   for id in review.seated { text += "- {directory.name(id)} {duty(review, id)}\n" }
 
   for caution in cautions(panel) { text += "\n{caution}\n" }

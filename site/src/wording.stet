@@ -19,6 +19,10 @@ pub fn span(from: Date, until: Date?) -> Text {
   if until is some(last) { "from {day(from)} to {day(last)}" } else { "since {day(from)}" }
 }
 
+pub fn when(days: Days) -> Text {
+  if days.count() == 1 { "on {day(days.first)}" } else { span(days.first, days.last) }
+}
+
 // The days on which ties are judged.
 pub fn judged(days: Days) -> Text {
   if days.count() == 1 { "as of {day(days.first)}" } else { span(days.first, days.last) }

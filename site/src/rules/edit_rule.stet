@@ -1,4 +1,5 @@
 // What each edit does, and what it leaves alone. None of this runs: edits.stet is proved to agree.
+import time { Date }
 import ./changes { Change }
 import ./declarations { Declaration, is_recorded }
 import ./directory { Directory, JointWork, PersonId, Policy }
@@ -46,6 +47,17 @@ pub spec fn names_only_the_chosen(workspace: Workspace, wanted: Edit) -> Bool {
   }
 }
 
+// Nobody leaves the directory while they're on a panel that's coming or sitting.
+pub spec fn keeps_those_who_serve(was: Workspace, now: Workspace, today: Date) -> Bool {
+  every it in was.register.appointments {
+    if it.withdrawn_on is none and today <= it.days.last {
+      every id in it.reviewers {
+        now.directory.people.has(id) or not was.directory.people.has(id)
+      }
+    }
+  }
+}
+
 pub spec fn people_follow(was: Directory, wanted: Edit, now: Directory) -> Bool {
   match wanted {
     :add_person(person) => any id: PersonId {
@@ -57,12 +69,19 @@ pub spec fn people_follow(was: Directory, wanted: Edit, now: Directory) -> Bool 
   }
 }
 
-// Each removal is noted, and nobody is given the id of someone who has left.
+// Each removal is noted, and nobody is given the id of someone who has left or is in the register.
 pub spec fn departures_follow(was: Workspace, wanted: Edit, now: Workspace) -> Bool {
   match wanted {
     :remove_person(id, _) => now.departed == was.departed + [id]
     :add_person(_) => now.departed == was.departed
-      and every id in was.departed { now.directory.people.has(id) == was.directory.people.has(id) }
+      and (every id in was.departed {
+        now.directory.people.has(id) == was.directory.people.has(id)
+      })
+      and every it in was.register.appointments {
+        every id in it.reviewers + it.authors {
+          now.directory.people.has(id) == was.directory.people.has(id)
+        }
+      }
     else => now.departed == was.departed
   }
 }

@@ -4,8 +4,9 @@ import ./declarations { Declaration, is_recorded }
 import ./directory { Directory, Job, JointWork, Months, Person, PersonId }
 import ./edit_rule {
   is_as_typed, is_carried_out, is_forgotten, is_left_without, is_replaced, is_without,
-  loses_only_what_was_shown, names_only_the_chosen, others_stay,
+  keeps_those_who_serve, loses_only_what_was_shown, names_only_the_chosen, others_stay,
 }
+import time { Date }
 import ./kept_ties { edits_keep_other_conflicts, keeps_other_conflicts }
 import ./problems { Problem }
 import ./removals { must_be_accepted, removals_keep_it_sound }
@@ -14,7 +15,7 @@ import ./spelling { look_of }
 import ./takeovers { Takeover }
 import ./ties { Kind }
 import ./workspace { Choice, Workspace }
-import ./register { Limit }
+import ./register { Limit, Register, is_appointed }
 
 // An edit names all of a record that it replaces or removes, since another tab may have altered it.
 pub type Edit =
@@ -30,7 +31,7 @@ pub type Edit =
   | set_limit(Limit)
 
 // Returns the reason if the edit is refused.
-pub fn apply(edit workspace: Workspace, wanted: Edit) -> Problem? {
+pub fn apply(edit workspace: Workspace, wanted: Edit, today: Date) -> Problem? {
   claim result is none or identical(workspace, old workspace)
   claim if result is none {
     is_carried_out(old workspace, wanted, workspace) and is_sound(workspace)
@@ -38,15 +39,22 @@ pub fn apply(edit workspace: Workspace, wanted: Edit) -> Problem? {
 
   claim if result is none { loses_only_what_was_shown((old workspace).directory, wanted) }
   claim if result is none { names_only_the_chosen(old workspace, wanted) }
+  claim keeps_those_who_serve(old workspace, workspace, today)
   claim keeps_other_conflicts((old workspace).directory, wanted, workspace.directory)
-  claim if is_sound(old workspace) and must_be_accepted(old workspace, wanted) { result is none }
+  claim if is_sound(old workspace) and must_be_accepted(old workspace, wanted, today) {
+    result is none
+  }
 
   if is_stale(workspace.directory, wanted) { return :changed_elsewhere }
   if names_someone_who_left(workspace, wanted) { return :chosen_person_left }
   if adds_a_namesake(workspace.directory, wanted) { return :name_taken }
+  if wanted is :remove_person(id, _) and workspace.register.holds_person(id, today) {
+    return :still_appointed
+  }
+
   var draft = copy workspace
   make(edit draft, wanted)
-  proof removals_keep_it_sound(workspace, wanted, draft)
+  proof removals_keep_it_sound(workspace, wanted, draft, today)
   if problems.find(draft) is some(problem) { return problem }
   proof edits_keep_other_conflicts(workspace, wanted, draft)
   workspace = draft
@@ -54,19 +62,24 @@ pub fn apply(edit workspace: Workspace, wanted: Edit) -> Problem? {
 }
 
 // Returns false if another tab has altered the change, or removed someone whom it would name.
-// Saving it then would undo that tab's work, or leave records that can't be read back.
+// Saving it then would undo that tab's work, or leave records that can't be read back. It also
+// returns false for a change whose panel has been appointed.
 pub fn revise(edit workspace: Workspace, was: Change, now: Change) -> Bool {
   claim result or identical(workspace, old workspace)
   claim if result { (old workspace).changes.has(was) and is_sound(workspace) }
+  claim if is_appointed((old workspace).register, was.id) { not result }
   claim if result and is_sound(old workspace) {
     workspace.changes == (old workspace).changes.map(it => if it == was { now } else { it })
   }
 
   claim identical(workspace, Workspace { ..old workspace, changes: workspace.changes })
   claim if is_sound(old workspace) and (old workspace).changes.has(was) and now.id == was.id {
-    result == changes_make_sense([now], workspace.directory)
+    result
+      == (changes_make_sense([now], workspace.directory)
+        and not is_appointed(workspace.register, was.id))
   }
 
+  if workspace.register.appointment_for(was.id) is not none { return false }
   at = workspace.changes.find(was) else return false
   var draft = copy workspace
   draft.changes[at] = now
@@ -107,7 +120,8 @@ fn make(edit workspace: Workspace, wanted: Edit) {
 
   edit directory = workspace.directory
   match wanted {
-    :add_person(person) => directory.people[unused_id(directory, workspace.departed)] = person
+    :add_person(person) =>
+      directory.people[unused_id(directory, workspace.departed, workspace.register)] = person
     :update_person(id, _, person) => directory.people[id] = person
     :remove_person(id, _) => {
       forget(edit directory, id)
@@ -136,11 +150,12 @@ fn make(edit workspace: Workspace, wanted: Edit) {
   }
 }
 
-fn unused_id(directory: Directory, departed: [PersonId]) -> PersonId {
-  claim not directory.people.has(result) and not departed.has(result)
+// A backup's register can name people whose departure this browser never saw.
+fn unused_id(directory: Directory, departed: [PersonId], register: Register) -> PersonId {
+  claim not directory.people.has(result) and not departed.has(result) and not register.names(result)
 
   var id = 0
-  while directory.people.has(id) or departed.has(id) { id += 1 }
+  while directory.people.has(id) or departed.has(id) or register.names(id) { id += 1 }
 
   id
 }

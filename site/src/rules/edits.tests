@@ -2,7 +2,7 @@ import json
 import random
 import ../sample { Cast, sample_workspace }
 import ./directory { Mentorship }
-import ./helpers { chosen_in, declaring, review_days }
+import ./helpers { chosen_in, declaring, review_days, review_day }
 import ./panels { Brief }
 import ./period { between, date, since }
 import ./review { Review }
@@ -10,7 +10,7 @@ import ./register { Register }
 
 fn outcome(wanted: Edit) -> Problem? {
   var workspace = copy sample_workspace
-  apply(edit workspace, wanted)
+  apply(edit workspace, wanted, review_day)
 }
 
 fn sale(bought: Str, buyer: Str) -> Edit {
@@ -32,7 +32,7 @@ fn job_at(employer: Str) -> Declaration {
 test "a company is recognized however it's typed, and a repeated job is kept once" {
   var workspace = copy sample_workspace
   for typed in [" halcyon  CLOUD ", "Halcyon\u{a0}Cloud"] {
-    expect apply(edit workspace, declaring(workspace, job_at(typed))) is none
+    expect apply(edit workspace, declaring(workspace, job_at(typed)), review_day) is none
   }
 
   added = workspace.directory.jobs[sample_workspace.directory.jobs.size..]
@@ -65,7 +65,7 @@ test "an author can't be removed, since their conflicts would go with them" {
 test "someone who is removed leaves nothing behind, but their partners stay tied" {
   var workspace = copy sample_workspace
   workspace.changes[0].picks = [Cast.hana.id()]
-  expect apply(edit workspace, removal(:hana)) is none
+  expect apply(edit workspace, removal(:hana), review_day) is none
   expect declarations.naming(workspace.directory, Cast.hana.id()).is_empty()
   expect workspace.changes[0].picks.is_empty()
   expect workspace.directory.joint_work[1].members == [Cast.dmitri.id(), Cast.uma.id()]
@@ -74,7 +74,7 @@ test "someone who is removed leaves nothing behind, but their partners stay tied
 // The sample's directory after these edits, each of which has to be accepted.
 fn after(wanted: [Edit]) -> Directory {
   var workspace = copy sample_workspace
-  for each_edit in wanted { expect apply(edit workspace, each_edit) is none }
+  for each_edit in wanted { expect apply(edit workspace, each_edit, review_day) is none }
   workspace.directory
 }
 
@@ -135,7 +135,7 @@ fn fair_edit(edit rng: random.Rng, workspace: Workspace, step: Int) -> Edit {
   }
 
   recorded = one_of(edit rng, declarations.all(directory))
-  match rng.below(9) {
+  match rng.below(10) {
     0 => :add_person(Person { name: "Zoë {step}", subjects: [:privacy] })
     1 => :update_person(id, person, Person { ..person, is_available: false })
     2 => :remove_person(id, person)
@@ -145,6 +145,7 @@ fn fair_edit(edit rng: random.Rng, workspace: Workspace, step: Int) -> Edit {
     6 if not directory.takeovers.is_empty() =>
       :remove_takeover(one_of(edit rng, directory.takeovers))
     7 => :set_months(Kind.all[step % 3], rng.below(1201))
+    8 => :set_limit(1 + rng.below(9))
     else => sale("Startup {step}", company)
   }
 }
@@ -153,7 +154,7 @@ test "fair edits are accepted in any order, and what they leave can be read back
   var rng = random.new(seed), workspace = copy sample_workspace
   for step in 0..12 {
     wanted = fair_edit(edit rng, workspace, step)
-    expect apply(edit workspace, wanted) is none
+    expect apply(edit workspace, wanted, review_day) is none
   }
 
   expect problems.read_workspace(json.encode(workspace)) == workspace
@@ -209,5 +210,5 @@ test "a correction can't name someone who has left either, even if a backup has 
   var workspace = copy sample_workspace, backup = copy sample_workspace
   backup.directory.people[uma].name = "Ada Nowak"
   workspace.replace(backup)
-  expect apply(edit workspace, wanted) == :chosen_person_left
+  expect apply(edit workspace, wanted, review_day) == :chosen_person_left
 }

@@ -22,10 +22,13 @@ pub table Problem       | message: Str {
   unknown_person        | "It names someone who isn’t in the directory."
   chosen_person_left    | "Someone you chose has since been removed from the directory."
   author_missing        | "An author has to stay in the directory. Take them off their changes first."
+  still_appointed       | "They’re on an appointed panel, so they have to stay until its last day has gone by."
   already_one_employer  | "Those two are already one employer."
   bought_twice          | "That company has already been bought. Record the sale of its owner only if the whole group was sold. Otherwise, end its staff’s jobs and enter new ones at the buyer."
   muddled_changes       | "Its changes are missing, or something in them is listed twice."
   changed_elsewhere     | "That has been changed or removed in another tab."
+  panel_changed         | "The change, its panel or its days have changed since you were asked. Nobody was appointed."
+  panel_fails           | "That panel no longer holds. Nobody was appointed."
 }
 
 pub fn find(workspace: Workspace) -> Problem? {

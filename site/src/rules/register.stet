@@ -17,6 +17,11 @@ pub data Appointment is Json {
   appointed_on: Date,
   record: Text,
   withdrawn_on: Date? = none,
+} where @reviewers is [a, b, c] and a != b and a != c and b != c
+
+// Whether it's coming or sitting.
+pub fn Appointment.is_in_force(self, today: Date) -> Bool {
+  @withdrawn_on is none and today <= @days.last
 }
 
 pub fn Appointment.counts_for(self, id: PersonId) -> Bool {
@@ -28,4 +33,32 @@ pub data Register is Json { appointments: List<Appointment> = [], limit: Limit =
 
 pub fn Register.times_appointed(self, id: PersonId) -> Int {
   @appointments.count(it => it.counts_for(id))
+}
+
+// A change that has one is locked, even when it's over.
+pub fn Register.appointment_for(self, change_id: Int) -> Appointment? {
+  claim (result is not none) == is_appointed(self, change_id)
+  claim if result is some(it) {
+    @appointments.has(it) and it.change_id == change_id and it.withdrawn_on is none
+  }
+
+  @appointments.first_where(it => it.change_id == change_id and it.withdrawn_on is none)
+}
+
+pub spec fn is_appointed(register: Register, change_id: Int) -> Bool {
+  any it in register.appointments { it.change_id == change_id and it.withdrawn_on is none }
+}
+
+// Whether the change has a panel that's coming or sitting.
+pub fn Register.holds_change(self, change_id: Int, today: Date) -> Bool {
+  @appointments.any(it => it.change_id == change_id and it.is_in_force(today))
+}
+
+// Whether they're on a panel that's coming or sitting.
+pub fn Register.holds_person(self, id: PersonId, today: Date) -> Bool {
+  @appointments.any(it => it.reviewers.has(id) and it.is_in_force(today))
+}
+
+pub fn Register.names(self, id: PersonId) -> Bool {
+  @appointments.any(it => it.reviewers.has(id) or it.authors.has(id))
 }

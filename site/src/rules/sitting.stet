@@ -8,19 +8,28 @@ import ./panels { Brief, Panel, is_panel, may_review }
 import ./review { Review, three_seats_make_a_panel }
 import ./workspace { Workspace }
 import ./days { Days }
-import ./register { Register }
+import ./register { Appointment, Register }
 
-pub type Sitting { pub readonly change: Change, pub readonly review: Review, today: Date }
+pub type Sitting {
+  pub readonly change: Change,
+  // Once there is one, its reviewers have the seats, and the picks are no longer checked.
+  pub readonly appointment: Appointment?,
+  pub readonly review: Review,
+  today: Date,
+}
   claim @review.brief == @change.brief
   claim @review.days == @change.days(@today)
-  claim @review.seated == kept_picks(
-    @review.directory,
-    @review.register,
-    @change.brief,
-    @review.days,
-    [],
-    @change.picks,
-  )
+  claim if @appointment is not none { @review.seated.is_empty() }
+  claim if @appointment is none {
+    @review.seated == kept_picks(
+      @review.directory,
+      @review.register,
+      @change.brief,
+      @review.days,
+      [],
+      @change.picks,
+    )
+  }
 
 // `search` saves looking at every trio again after each pick. It's used only if it was made for
 // this very directory, register, brief and days, so a wrong one costs time and nothing else.
@@ -29,6 +38,7 @@ pub fn Sitting.new(workspace: Workspace, today: Date, search: Review) -> Sitting
   claim result.review.directory == workspace.directory
   claim result.review.register == workspace.register
   claim result.today == today
+  claim result.appointment == workspace.register.appointment_for(result.change.id)
 
   change = workspace.open_change() else Change { id: 0 }
   days = change.days(today)
@@ -43,7 +53,9 @@ pub fn Sitting.new(workspace: Workspace, today: Date, search: Review) -> Sitting
     Review(workspace.directory, workspace.register, change.brief, days)
   }
 
-  Sitting { change, review: with_picks(start, change.picks), today }
+  appointment = workspace.register.appointment_for(change.id)
+  review = if appointment is none { with_picks(start, change.picks) } else { start }
+  Sitting { change, appointment, review, today }
 }
 
 spec fn seats_a_panel(review: Review) -> Bool {
@@ -59,6 +71,7 @@ pub fn Sitting.summary(self) -> Text {
   claim (result == "Complete, with no conflicts") == seats_a_panel(@review)
 
   proof three_seats_make_a_panel(@review)
+  if @appointment is not none { return "Appointed" }
   if @review.is_complete() { return "Complete, with no conflicts" }
   if not @change.brief.is_ready(@review.directory) { return "Waiting for the change" }
   @review.panels.size.with_noun("possible panel", "possible panels")

@@ -2,7 +2,7 @@ import json
 import ../sample { Cast, sample_workspace }
 import ./directory { Job, Person }
 import ./edits { apply }
-import ./helpers { declaring }
+import ./helpers { declaring, review_day }
 import ./period { date, since }
 import ./problems
 import ./takeovers { Takeover }
@@ -29,9 +29,10 @@ test "a company is recognized in every disguise, wherever it's entered" {
     var workspace = copy sample_workspace
     job = Job { person: Cast.uma.id(), employer: typed, period: since("2026-01-01") }
     day = date("2026-01-01")
-    expect apply(edit workspace, declaring(workspace, :employer(job))) is none
+    expect apply(edit workspace, declaring(workspace, :employer(job)), review_day) is none
     for (bought, buyer) in [("Pinewright", typed[..]), (typed[..], "Kestrel Bank")] {
-      expect apply(edit workspace, :add_takeover(Takeover { bought, buyer, date: day })) is none
+      expect apply(edit workspace, :add_takeover(Takeover { bought, buyer, date: day }), review_day)
+        is none
     }
 
     expect companies(workspace.directory) == companies(sample_workspace.directory)
@@ -42,8 +43,9 @@ test "nobody can be entered again in disguise, and so leave their ties behind" {
   uma = sample_workspace.directory.people[Cast.uma.id()]
   for name in disguises("Amara", "Okafor") {
     var workspace = copy sample_workspace
-    expect apply(edit workspace, :add_person(Person { name })) == :name_taken
-    expect apply(edit workspace, :update_person(Cast.uma.id(), uma, Person { name })) == :name_taken
+    expect apply(edit workspace, :add_person(Person { name }), review_day) == :name_taken
+    expect apply(edit workspace, :update_person(Cast.uma.id(), uma, Person { name }), review_day)
+      == :name_taken
   }
 }
 
@@ -58,8 +60,11 @@ test "saved records that have two names which look alike can still be read and e
   workspace.directory.people[99] = twin
   workspace.directory.jobs[0].employer = "Cobalt\u{202f}Rail"
   expect problems.read_workspace(json.encode(workspace)) == workspace
-  expect apply(edit workspace, :update_person(99, twin, Person { ..twin, is_available: false }))
-    is none
+  expect apply(
+    edit workspace,
+    :update_person(99, twin, Person { ..twin, is_available: false }),
+    review_day,
+  ) is none
   for name in ["Cobalt\u{202f}Rail", "Cobalt Rail"] {
     expect company(workspace.directory, name) == name
   }

@@ -1,5 +1,6 @@
 // All that the page saves.
 import json { Json }
+import time { Date }
 import ./changes { Change }
 import ./directory { Directory, PersonId }
 import ./soundness { is_sound }
@@ -57,21 +58,32 @@ pub fn Workspace.start_change(edit self) {
   claim identical(@directory, old @directory)
     and @changes == old @changes + [Change { id: @open_id }]
   claim every change in old @changes { change.id != @open_id }
-  claim @departed == old @departed
+  claim @departed == old @departed and @register == old @register
+
+  // It doesn't inherit the appointment of a change that has been deleted.
+  claim every it in @register.appointments { it.change_id != @open_id }
   claim if is_sound(old self) { is_sound(self) }
 
   var id = 0
-  while @changes.any(change => change.id == id) { id += 1 }
+  while @changes.any(change => change.id == id)
+      or @register.appointments.any(it => it.change_id == id) {
+    id += 1
+  }
 
   @changes.push(Change { id })
   @open_id = id
 }
 
 // There's always a change to work on, so the last one gives way to a blank one.
-// Returns false if another tab has altered or deleted it.
-pub fn Workspace.remove_change(edit self, shown: Change) -> Bool {
+// Returns false if another tab has altered or deleted it, or its panel is coming or sitting.
+pub fn Workspace.remove_change(edit self, shown: Change, today: Date) -> Bool {
   spec others = (old @changes).filter(change => change != shown)
-  claim result == (old @changes).has(shown)
+  spec is_held = any it in (old @register).appointments {
+    it.change_id == shown.id and it.withdrawn_on is none and today <= it.days.last
+  }
+
+  claim result == ((old @changes).has(shown) and not is_held)
+  claim @register == old @register
   claim result or identical(self, old self)
   claim identical(@directory, old @directory) and @departed == old @departed
   claim if result {
@@ -80,7 +92,7 @@ pub fn Workspace.remove_change(edit self, shown: Change) -> Bool {
 
   claim if is_sound(old self) { is_sound(self) }
 
-  if not @changes.has(shown) { return false }
+  if not @changes.has(shown) or @register.holds_change(shown.id, today) { return false }
   @changes.retain(change => change != shown)
   if @changes.is_empty() { @start_change() }
   true

@@ -1,7 +1,7 @@
 import test_tabs { css, in_row, wait }
 import ../rules/directory { Person }
 import ../rules/edits
-import ../rules/helpers { directory_of }
+import ../rules/helpers { directory_of, review_day }
 import ../rules/period { date }
 import ../sample { Cast }
 import ./visits {
@@ -158,7 +158,8 @@ test "naming someone whom another tab has removed doesn't make the records unrea
   id = Cast.oskar.id()
   save_elsewhere(
     tab,
-    (edit it) => _ = edits.apply(edit it, :remove_person(id, copy it.directory.people[id])),
+    (edit it) => _ =
+      edits.apply(edit it, :remove_person(id, copy it.directory.people[id]), review_day),
   )
   if each(true, false) {
     tab.click("Pick Oskar Brandt")
@@ -177,8 +178,8 @@ test "naming someone whom another tab has removed doesn't name a newcomer" {
   id = Cast.oskar.id()
   save_elsewhere(tab, (edit it) => {
     oskar = copy it.directory.people[id]
-    _ = edits.apply(edit it, :remove_person(id, oskar))
-    _ = edits.apply(edit it, :add_person(Person { ..oskar, name: "Ada Nowak" }))
+    _ = edits.apply(edit it, :remove_person(id, oskar), review_day)
+    _ = edits.apply(edit it, :add_person(Person { ..oskar, name: "Ada Nowak" }), review_day)
   })
 
   if each(true, false) {

@@ -8,7 +8,7 @@ import ../rules/changes { Change }
 import ../rules/declarations
 import ../rules/directory { Directory }
 import ../rules/edits
-import ../rules/helpers { declaring }
+import ../rules/helpers { declaring, review_day }
 import ../rules/model {
   model_coming, model_in_the_way, model_panels, model_tied, random_register, random_days,
   random_directory,
@@ -139,10 +139,13 @@ fn sound_workspace(edit rng: random.Rng) -> Workspace {
   }
 
   for declared in declarations.all(drawn) {
-    _ = edits.apply(edit workspace, declaring(workspace, declared))
+    _ = edits.apply(edit workspace, declaring(workspace, declared), review_day)
   }
 
-  for sale in drawn.takeovers { _ = edits.apply(edit workspace, :add_takeover(sale)) }
+  for sale in drawn.takeovers {
+    _ = edits.apply(edit workspace, :add_takeover(sale), review_day)
+  }
+
   workspace
 }
 
