@@ -9,9 +9,10 @@ import ./views/dossier { Dossier }
 import ./views/finder { Finder }
 import ./views/policy { PolicyScreen }
 import ./views/volunteers { Volunteers }
+import ./rules/appointing
 
-// Nothing that a tie could rest on is removed, no change is deleted and no records are replaced,
-// without a yes.
+// Nothing that a tie could rest on is removed, no change is deleted, no panel is appointed and no
+// records are replaced, without a yes.
 claim before desk.amend(wanted) {
   if wanted is :withdraw(_) | :remove_person(_, _) | :remove_takeover(_) {
     dialog.confirm returned true
@@ -19,11 +20,13 @@ claim before desk.amend(wanted) {
 }
 
 claim before desk.remove_change(_) { dialog.confirm returned true }
+claim before desk.appoint(_) { dialog.confirm returned true }
 claim before desk.replace_workspace(_) { dialog.confirm returned true }
 
 // Nor can a handler reach those rules by another way.
 claim never uses edits.apply except [desk.amend]
 claim never uses Workspace.remove_change except [desk.remove_change]
+claim never uses appointing.appoint except [desk.appoint]
 claim never uses Workspace.replace except [desk.replace_workspace]
 
 table Screen | label: Str {

@@ -13,6 +13,7 @@ import ./rules/review { Review }
 import ./rules/sitting { Sitting }
 import ./rules/workspace { Workspace }
 import ./sample { sample_workspace }
+import ./rules/appointing { Proposal }
 
 const saved_key = "reviewer-finder"
 
@@ -57,6 +58,7 @@ live brief = @change.brief
 pub live before_picks = Review(@directory, @register, @brief, @days)
 pub live sitting = Sitting(@workspace, @today, @before_picks)
 pub live review = @sitting.review
+pub live proposal = appointing.propose(@workspace, @sitting, @today)
 
 pub live is_ready = @brief.is_ready(@directory)
 
@@ -103,6 +105,13 @@ pub fn remove_change(shown: Change) {
   if not @saved.change(it => it.remove_change(shown, day)) {
     toasts.show(Problem.changed_elsewhere.message)
   }
+}
+
+// Returns the reason if it's refused.
+pub fn appoint(shown: Proposal) -> Problem? {
+  check_the_calendar()
+  (day, search) = (@today, copy @before_picks)
+  @saved.change(it => appointing.appoint(edit it, shown, day, search))
 }
 
 // Returns the reason if the edit is refused.

@@ -8,6 +8,7 @@ import ./rules/ties { Tie, is_declared }
 import ./wording
 import ./rules/first_conflict { first_conflict }
 import ./rules/workload { in_the_way }
+import ./rules/sitting { Sitting }
 
 pub table heading(reason: Reason) -> Str {
   :tied_to_reviewer => "Tied to someone you picked"
@@ -83,6 +84,21 @@ pub fn verdict(review: Review, id: PersonId) -> Text {
     :excluded(:not_an_expert) => "Knows none of this change’s subjects."
     :excluded(:panel_is_full) => "Has no conflict, but all three seats are taken."
     :excluded(:dead_end) => dead_end(review, id)
+  }
+}
+
+// As `verdict`, for a change whose panel may have been appointed.
+pub fn verdict_in(sitting: Sitting, id: PersonId) -> Text {
+  review = sitting.review
+  if sitting.appointment is none { return verdict(review, id) }
+  match sitting.standing(id) {
+    :seated => "On the appointed panel."
+    :excluded(:author) => "Wrote this change."
+    :excluded(:tied_to_author | :tied_to_reviewer) => {
+      others = (review.brief.authors + sitting.seated()).filter(it => review.tied.has((id, it)))
+      "{tied_to(review, id, others)}."
+    }
+    else => "Its panel has been appointed."
   }
 }
 

@@ -19,6 +19,22 @@ pub data Appointment is Json {
   withdrawn_on: Date? = none,
 } where @reviewers is [a, b, c] and a != b and a != c and b != c
 
+pub table Status | label: Str {
+  coming         | "Coming"
+  sitting        | "Sitting"
+  over           | "Over"
+  withdrawn      | "Withdrawn"
+}
+
+pub fn Appointment.status(self, today: Date) -> Status {
+  claim (result == :withdrawn) == (@withdrawn_on is not none)
+  claim (result is :coming | :sitting) == @is_in_force(today)
+  claim (result == :sitting) == (@withdrawn_on is none and @days.includes(today))
+
+  if @withdrawn_on is not none { return :withdrawn }
+  if today < @days.first { :coming } else if today <= @days.last { :sitting } else { :over }
+}
+
 // Whether it's coming or sitting.
 pub fn Appointment.is_in_force(self, today: Date) -> Bool {
   @withdrawn_on is none and today <= @days.last

@@ -5,7 +5,7 @@ import ./conflict_rule { are_in_conflict }
 import ./declarations { nothing_names }
 import ./directory { Directory, PersonId }
 import ./panels { Brief, Panel, is_panel, may_review }
-import ./review { Review, three_seats_make_a_panel }
+import ./review { Review, Standing, three_seats_make_a_panel }
 import ./workspace { Workspace }
 import ./days { Days }
 import ./register { Appointment, Register }
@@ -56,6 +56,26 @@ pub fn Sitting.new(workspace: Workspace, today: Date, search: Review) -> Sitting
   appointment = workspace.register.appointment_for(change.id)
   review = if appointment is none { with_picks(start, change.picks) } else { start }
   Sitting { change, appointment, review, today }
+}
+
+pub fn Sitting.seated(self) -> List<PersonId> {
+  // Whatever the directory now says of them.
+  claim if @appointment is some(it) { result == it.reviewers }
+  claim if @appointment is none { result == @review.seated }
+
+  if @appointment is some(it) { it.reviewers } else { @review.seated }
+}
+
+// Once a panel is appointed, nobody is on offer.
+pub fn Sitting.standing(self, id: PersonId) -> Standing {
+  claim (result == :seated) == @seated().has(id)
+  claim if @appointment is none { result == @review.standing(id) } else { result != :offered }
+
+  standing = @review.standing(id)
+  if @appointment is none { return standing }
+  if @seated().has(id) { return :seated }
+  if standing is :excluded(:author | :tied_to_author) { return standing }
+  :excluded(if @review.is_tied_to_any(id, @seated()) { :tied_to_reviewer } else { :panel_is_full })
 }
 
 spec fn seats_a_panel(review: Review) -> Bool {

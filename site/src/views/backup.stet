@@ -15,7 +15,8 @@ const empty_workspace = Workspace { directory: Directory {}, changes: [Change { 
 action replace_all(question: Text, workspace: Workspace) {
   skip if running
 
-  detail = "This replaces all the volunteers, rules and changes that are saved here."
+  detail =
+    "This replaces all the volunteers, rules and changes that are saved here, and the register."
   if await dialog.confirm(question, detail: detail, accept: "Replace", is_destructive: true) {
     desk.replace_workspace(workspace)
     toasts.show(

@@ -5,6 +5,8 @@
 .entry { max-width: 100%; height: auto; white-space: normal; }
 .entry[aria-pressed="true"] { background: var(--foreground); color: var(--background); }
 
+.gist, .locked { margin: 0; }
+
 .particulars { display: grid; grid-template-columns: repeat(2, minmax(0, 1fr)); gap: 0.75rem; align-items: start; }
 .particulars > :first-child { grid-column: 1 / -1; }
 

@@ -5,6 +5,7 @@ import ../rules/changes { Change }
 import ../rules/panels { Brief }
 import ../wording
 import ./fields { PeopleField, SubjectsField }
+import ../rules/days { Days }
 
 action ask_to_delete(change: Change) {
   skip if running
@@ -21,8 +22,18 @@ action ask_to_delete(change: Change) {
 pub view ChangeForm() {
   <section class="paper change" aria-label="The change">
     <Docket/>
-    <Fields key={desk.change.id} change={desk.change}/>
-    <DateNotices change={desk.change}/>
+    if desk.sitting.appointment is some(appointment) {
+      <Gist change={desk.change} days={appointment.days}/>
+      <p class="muted locked">
+        "Its panel has been appointed, so this change can’t be edited. "
+        if appointment.is_in_force(desk.today) {
+          "It can be deleted once its last day has gone by."
+        }
+      </p>
+    } else {
+      <Fields key={desk.change.id} change={desk.change}/>
+      <DateNotices change={desk.change}/>
+    }
   </section>
 }
 
@@ -49,11 +60,19 @@ view Docket() {
     <button
       class="ghost icon small"
       aria-label="Delete this change"
+      disabled={desk.register.holds_change(desk.change.id, desk.today)}
       on.click={ask_to_delete(desk.change)}
     >
       <Icon name={icons.trash}/>
     </button>
   </div>
+}
+
+view Gist(change: Change, days: Days) {
+  <p class="gist">
+    "By {wording.names(desk.directory, change.brief.authors)}, on {wording.subjects(change.brief.subjects)}. "
+    "The review is {wording.when(days)}."
+  </p>
 }
 
 view Fields(change: Change) {

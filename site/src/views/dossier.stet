@@ -73,9 +73,9 @@ view Verdict(id: PersonId) {
     spotlight.open(none)
   }
 
-  <div class="standing" class.out={desk.review.standing(id) is :excluded(_)}>
-    <p><b>"{desk.change.name()}: "</b>{reasons.verdict(desk.review, id)}</p>
-    if desk.review.is_offered(id) {
+  <div class="standing" class.out={desk.sitting.standing(id) is :excluded(_)}>
+    <p><b>"{desk.change.name()}: "</b>{reasons.verdict_in(desk.sitting, id)}</p>
+    if desk.sitting.standing(id) == :offered {
       <button class="primary small" on.click={pick()}>"Pick for the panel"</button>
     }
   </div>

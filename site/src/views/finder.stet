@@ -6,13 +6,16 @@ import ./impasse { Impasse }
 import ./record { Record }
 import ./seats { Seats }
 import ./tie_map { TieMap }
+import ./appointed { Appointed }
 
 pub view Finder() {
   <div class="finder">
     <ChangeForm/>
     <aside class="paper" aria-label="The panel"><Seats/><TieMap/></aside>
     <div class="people" tabindex="-1">
-      if desk.is_ready {
+      if desk.sitting.appointment is some(appointment) {
+        <Appointed appointment={appointment}/>
+      } else if desk.is_ready {
         <SetAside/>
         if desk.review.panels.is_empty() { <Impasse/> }
         if desk.sitting.cleared_panel() is some(panel) { <Record panel={panel}/> }

@@ -11,3 +11,5 @@ dt :global(svg) { flex: none; margin-top: 0.15rem; color: var(--seated); }
 dd { flex: 1 1 16rem; color: var(--muted-foreground); }
 .uncertain dt :global(svg) { color: var(--warning); }
 .uncertain dd { color: var(--foreground); }
+
+.kept { padding: 0.8rem 1rem; border-radius: 0.6rem; background: var(--secondary); font-size: 0.85rem; white-space: pre-wrap; }

@@ -1,10 +1,12 @@
 import browser
 import icons { Icon }
+import widgets/dialog
 import widgets/toasts
 import ../desk
 import ../minutes
 import ../rules/sitting { ClearedPanel }
 import ../wording
+import ../rules/register { Appointment }
 
 // The day may have gone by since the record was drawn. If the panel has too, the page says why.
 fn current_text() -> Text? {
@@ -12,19 +14,41 @@ fn current_text() -> Text? {
   minutes.as_text(try desk.sitting.cleared_panel())
 }
 
-fn download() {
-  if current_text() is some(text) { Files.download(File([text], "review-panel.txt")) }
+fn download(record: Text?) {
+  if record is some(text) { Files.download(File([text], "review-panel.txt")) }
 }
 
-action copy_text() {
+action copy_text(record: Text?) {
   skip if running
 
-  text = current_text() else return
+  text = record else return
   if await Clipboard.write(text) {
     toasts.show("Copied for the minutes.", kind: :success)
   } else {
     toasts.show("This browser wouldn’t copy it. Try Download.", kind: :error)
   }
+}
+
+action ask_to_appoint() {
+  skip if running
+
+  desk.check_the_calendar()
+  shown = copy (desk.proposal else return)
+  names = wording.names(desk.directory, shown.reviewers.map(it => it.id))
+  detail = "{names} will review “{shown.change.name()}” {wording.when(shown.days)}. "
+    + "The change can’t be edited after that, and the register keeps its record."
+  if not await dialog.confirm("Appoint this panel?", detail: detail, accept: "Appoint") { return }
+  if desk.appoint(shown) is some(problem) { toasts.show(problem.message, kind: :error) }
+}
+
+// The words of an appointment, which are never worked out again.
+pub view KeptRecord(appointment: Appointment) {
+  <header class="row">
+    <h3>"The record, as kept on {wording.day(appointment.appointed_on)}"</h3>
+    <button class="ghost end" on.click={download(appointment.record)}>"Download"</button>
+    <button class="primary" on.click={copy_text(appointment.record)}>"Copy for the minutes"</button>
+  </header>
+  <div class="kept">{appointment.record}</div>
 }
 
 pub view Record(panel: ClearedPanel) {
@@ -37,14 +61,22 @@ pub view Record(panel: ClearedPanel) {
   <section class="paper record" aria-labelledby="record">
     <header class="row">
       <h2 id="record">"An independent panel"</h2>
-      <button class="ghost end" on.click={download()}>"Download"</button>
-      <button class="primary" on.click={copy_text()}>"Copy for the minutes"</button>
+      <button class="ghost end" on.click={download(current_text())}>"Download"</button>
+      <button class="primary" on.click={copy_text(current_text())}>"Copy for the minutes"</button>
     </header>
     <ul class="duties">
       for id in review.seated {
         <li><b>{review.directory.name(id)}</b>" {minutes.duty(review, id)}"</li>
       }
     </ul>
+    <div class="row">
+      <button disabled={desk.proposal is none} on.click={ask_to_appoint()}>
+        "Appoint this panel"
+      </button>
+      if desk.proposal is none {
+        <small class="muted">"To be appointed, it needs a last day, on or after the first."</small>
+      }
+    </div>
     for caution in minutes.cautions(panel) { <p class="notice">{caution}</p> }
     <h3>"{share} pairs cleared, {wording.judged(review.days)}"</h3>
     <dl>

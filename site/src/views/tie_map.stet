@@ -14,7 +14,8 @@ live spots = ring.spots(desk.before_picks)
 live chords = ring.chords(desk.before_picks, @spots)
 
 // Those who would stop being offered if the person under the pointer were picked.
-live would_go: List<PersonId> = if spotlight.pointed_at is some(id) and desk.review.is_offered(id) {
+live would_go: List<PersonId> = if spotlight.pointed_at is some(id)
+    and desk.sitting.standing(id) == :offered {
   after = with_picks(desk.review, [id])
   desk.everyone.filter(it => it != id and desk.review.is_offered(it) and not after.is_offered(it))
 } else {
@@ -37,7 +38,7 @@ pub view TieMap() {
       aria-label="A map of the ties that count"
       class.crowded={@spots.size > 45}
     >
-      <Triangle corners={@spots.filter(spot => desk.review.seated.has(spot.id))}/>
+      <Triangle corners={@spots.filter(spot => desk.sitting.seated().has(spot.id))}/>
       for chord in @chords key (chord.from.id, chord.to.id, chord.kind) { <Line chord={chord}/> }
       for spot in @spots { <Dot spot={spot}/> }
     </svg>
@@ -59,7 +60,7 @@ view Line(chord: Chord) {
   matters = if spotlight.pointed_at is some(id) {
     chord.touches(id)
   } else {
-    (desk.review.brief.authors + desk.review.seated).any(it => chord.touches(it))
+    (desk.review.brief.authors + desk.sitting.seated()).any(it => chord.touches(it))
   }
 
   <path
@@ -76,7 +77,7 @@ view Dot(spot: Spot) {
   // The click is only a shortcut, since every name is also a button in the lists.
   <g
     role="presentation"
-    class="dot {look(desk.review.standing(spot.id))}"
+    class="dot {look(desk.sitting.standing(spot.id))}"
     class.pointed={spotlight.pointed_at == spot.id}
     class.going={@would_go.has(spot.id)}
     on.click={spotlight.open(spot.id)}
@@ -97,7 +98,7 @@ view Dot(spot: Spot) {
 view Forecast(id: PersonId) {
   <p class="forecast">
     <b>"{desk.directory.name(id)}. "</b>
-    {reasons.verdict(desk.review, id)}
+    {reasons.verdict_in(desk.sitting, id)}
     if not @would_go.is_empty() { " This pick would rule out {@would_go.size} more." }
   </p>
 }

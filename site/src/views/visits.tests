@@ -48,6 +48,46 @@ pub fn pick_all(tab: BrowserTab, names: [Str]) {
   for name in names { tab.click("Pick {name}") }
 }
 
+pub const handshake_trio: List<Text> = ["Noor Siddiqui", "Farid Haddad", "Hana Kovač"]
+
+// This leaves the question open.
+pub fn begin_to_appoint(tab: BrowserTab, last_day: Str = "2027-02-05") {
+  set_last_day(tab, last_day)
+  pick_all(tab, handshake_trio)
+  tab.click("Appoint this panel")
+}
+
+pub fn appoint(tab: BrowserTab, last_day: Str = "2027-02-05") {
+  begin_to_appoint(tab, last_day: last_day)
+  tab.click("Appoint")
+  expect summary(tab) == "Appointed"
+}
+
+// It has the same authors and subjects as the sample's first.
+pub fn start_another_handshake(tab: BrowserTab) {
+  tab.click("New change")
+  tab.type("Change", "Second handshake")
+  for name in ["Amara Okafor", "Tomas Lindqvist"] { choose_person(tab, "Authors", name) }
+  for subject in ["Cryptography", "Protocols", "Authentication", "Memory safety"] {
+    tab.click(subject)
+  }
+}
+
+pub fn set_limit(tab: BrowserTab, limit: Int) {
+  tab.click("Rules and records")
+  tab.type(css(".limit select"), "{limit}")
+  tab.click("Find a panel")
+}
+
+// This leaves her dossier open.
+pub fn give_hana_a_job_at_halcyon(tab: BrowserTab, from: Str) {
+  open_dossier(tab, "Hana Kovač")
+  tab.click("Add employer")
+  tab.type("Company", "Halcyon Cloud")
+  tab.type("First day", from)
+  tab.click("Save")
+}
+
 pub fn open_dossier(tab: BrowserTab, name: Str) { tab.click(css("main .name", text: name)) }
 
 pub fn choose_file(tab: BrowserTab, text: Str) {

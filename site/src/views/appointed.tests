@@ -1,0 +1,116 @@
+import json
+import test_tabs { css, open_tab, wait }
+import ../rules/directory { Job }
+import ../rules/period { date, since }
+import ../sample { Cast }
+import ./visits {
+  appoint, begin_to_appoint, give_hana_a_job_at_halcyon, handshake_trio, january_clock, offered,
+  open_dossier, pick_all, remove_volunteer, saved_records, seated, set_last_day, summary, visit,
+}
+
+with test_tabs, Clock = january_clock()
+
+test "a complete panel needs a last day, and a yes" {
+  tab = visit(day: "2027-01-09")
+  pick_all(tab, handshake_trio)
+  expect summary(tab) == "Complete, with no conflicts" and tab.is_disabled("Appoint this panel")
+  set_last_day(tab, "2027-01-08")
+  expect tab.is_disabled("Appoint this panel")
+  set_last_day(tab, "2027-02-05")
+  tab.click("Appoint this panel")
+  expect tab.has_text(
+    css("dialog"),
+    "Noor Siddiqui, Farid Haddad and Hana Kovač will review “Post-quantum handshake” from 9 Jan 2027 to 5 Feb 2027.",
+  )
+  tab.click("Cancel")
+  expect saved_records(tab).register.appointments.is_empty()
+}
+
+test "an appointed change has its days fixed, and nothing to edit or pick" {
+  tab = visit(day: "2027-01-09")
+  appoint(tab)
+  wait(24h)
+  expect seated(tab) == handshake_trio and offered(tab).is_empty()
+  expect tab.texts(css(".gist"))[0].ends_with("The review is from 9 Jan 2027 to 5 Feb 2027.")
+  expect tab.count(css(".change input, .pills button, .leave, .decline, .set-aside")) == 0
+  expect not tab.is_visible("Start over") and tab.is_disabled("Delete this change")
+  expect tab.texts(css(".dot.seated")).sorted() == ["Farid", "Hana", "Noor"]
+  expect tab.count(css(".dot.offered")) == 0
+
+  tab.click("Volunteers")
+  for (name, verdict) in [
+    ("Hana Kovač", "On the appointed panel."),
+    ("Greta Mori", "Its panel has been appointed."),
+    ("Oskar Brandt", "Tied to Farid Haddad."),
+  ] {
+    open_dossier(tab, name)
+    expect tab.texts(css(".dossier .standing")) == ["Post-quantum handshake: {verdict}"]
+    tab.click("Close")
+  }
+
+  remove_volunteer(tab, "Hana Kovač")
+  expect tab.is_visible(
+    "They’re on an appointed panel, so they have to stay until its last day has gone by."
+  )
+}
+
+test "a reviewer who becomes unavailable keeps an appointed seat" {
+  tab = visit(day: "2027-01-09")
+  appoint(tab)
+  open_dossier(tab, "Hana Kovač")
+  for control in ["Edit details", "Available to review", "Save", "Close"] { tab.click(control) }
+  expect seated(tab) == handshake_trio and summary(tab) == "Appointed"
+}
+
+const no_longer_holds = "That panel no longer holds. Nobody was appointed."
+
+const has_changed =
+  "The change, its panel or its days have changed since you were asked. Nobody was appointed."
+
+test "a conflict that another tab declares while the question is open refuses the panel" {
+  (first, second) = (visit(day: "2027-01-09"), open_tab("/"))
+  begin_to_appoint(first)
+  give_hana_a_job_at_halcyon(second, "2027-02-01")
+  first.click("Appoint")
+  expect first.is_visible(no_longer_holds) and saved_records(first).register.appointments.is_empty()
+}
+
+test "so does one that this tab hasn't yet heard of" {
+  tab = visit(day: "2027-01-09")
+  begin_to_appoint(tab)
+  var records = saved_records(tab)
+  records.directory.jobs.push(Job {
+    person: Cast.hana.id(),
+    employer: "Halcyon Cloud",
+    period: since("2027-02-01"),
+  })
+
+  tab.store(:local, "reviewer-finder", json.encode(records), is_heard: false)
+  tab.click("Appoint")
+  expect tab.is_visible(no_longer_holds) and saved_records(tab).register.appointments.is_empty()
+}
+
+test "two tabs that both say yes appoint it once" {
+  (first, second) = (visit(day: "2027-01-09"), open_tab("/"))
+  begin_to_appoint(first)
+  for control in ["Appoint this panel", "Appoint"] { second.click(control) }
+  first.click("Appoint")
+  expect first.is_visible(has_changed) and saved_records(first).register.appointments.size == 1
+}
+
+test "a yes to deleting a change doesn't delete it once another tab has appointed its panel" {
+  (first, second) = (visit(day: "2027-01-09"), open_tab("/"))
+  begin_to_appoint(first)
+  second.click("Delete this change")
+  first.click("Appoint")
+  second.click("Delete")
+  expect saved_records(second).changes.size == 3
+}
+
+test "a yes that comes after midnight isn't for the days that were shown" {
+  tab = visit(day: "2027-01-09")
+  begin_to_appoint(tab)
+  wait(date("2027-01-10").start_of_day() - Clock.now() + 1s)
+  tab.click("Appoint")
+  expect tab.is_visible(has_changed) and saved_records(tab).register.appointments.is_empty()
+}
