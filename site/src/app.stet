@@ -10,9 +10,11 @@ import ./views/finder { Finder }
 import ./views/policy { PolicyScreen }
 import ./views/volunteers { Volunteers }
 import ./rules/appointing
+import ./rules/register { Register }
+import ./views/register_screen { RegisterScreen }
 
-// Nothing that a tie could rest on is removed, no change is deleted, no panel is appointed and no
-// records are replaced, without a yes.
+// Nothing that a tie could rest on is removed, no change is deleted, no panel is appointed or
+// withdrawn and no records are replaced, without a yes.
 claim before desk.amend(wanted) {
   if wanted is :withdraw(_) | :remove_person(_, _) | :remove_takeover(_) {
     dialog.confirm returned true
@@ -21,17 +23,20 @@ claim before desk.amend(wanted) {
 
 claim before desk.remove_change(_) { dialog.confirm returned true }
 claim before desk.appoint(_) { dialog.confirm returned true }
+claim before desk.withdraw(_) { dialog.confirm returned true }
 claim before desk.replace_workspace(_) { dialog.confirm returned true }
 
 // Nor can a handler reach those rules by another way.
 claim never uses edits.apply except [desk.amend]
 claim never uses Workspace.remove_change except [desk.remove_change]
 claim never uses appointing.appoint except [desk.appoint]
+claim never uses Register.withdraw except [desk.withdraw]
 claim never uses Workspace.replace except [desk.replace_workspace]
 
 table Screen | label: Str {
   finder     | "Find a panel"
   volunteers | "Volunteers"
+  register   | "Register"
   policy     | "Rules and records"
 }
 
@@ -70,6 +75,7 @@ view Page() {
       match @screen {
         :finder => <Finder/>
         :volunteers => <Volunteers/>
+        :register => <RegisterScreen/>
         :policy => <PolicyScreen/>
       }
     </tabs.Panel>

@@ -19,6 +19,6 @@ test "every screen fits a phone" {
 test "the page survives being used at random" {
   set_time_limit(120s)
   tab = visit()
-  tab.click(each("Find a panel", "Volunteers", "Rules and records"))
+  tab.click(each("Find a panel", "Volunteers", "Register", "Rules and records"))
   tab.run_random_steps(80)
 }

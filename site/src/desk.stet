@@ -14,6 +14,7 @@ import ./rules/sitting { Sitting }
 import ./rules/workspace { Workspace }
 import ./sample { sample_workspace }
 import ./rules/appointing { Proposal }
+import ./rules/register { Appointment }
 
 const saved_key = "reviewer-finder"
 
@@ -112,6 +113,13 @@ pub fn appoint(shown: Proposal) -> Problem? {
   check_the_calendar()
   (day, search) = (@today, copy @before_picks)
   @saved.change(it => appointing.appoint(edit it, shown, day, search))
+}
+
+// Returns false if it's over, or another tab has withdrawn it.
+pub fn withdraw(shown: Appointment) -> Bool {
+  check_the_calendar()
+  day = @today
+  @saved.change(it => it.register.withdraw(shown, day))
 }
 
 // Returns the reason if the edit is refused.

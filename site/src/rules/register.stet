@@ -51,6 +51,29 @@ pub fn Register.times_appointed(self, id: PersonId) -> Int {
   @appointments.count(it => it.counts_for(id))
 }
 
+// Returns false if it's over, or is no longer there as it was shown.
+pub fn Register.withdraw(edit self, shown: Appointment, today: Date) -> Bool {
+  claim result
+    == ((old @appointments).has(shown) and shown.withdrawn_on is none and today <= shown.days.last)
+  claim result or identical(self, old self)
+  claim @limit == old @limit
+  claim if result {
+    @appointments.size == (old @appointments).size and every at, was in old @appointments {
+      @appointments[at]
+        == if was == shown { Appointment { ..was, withdrawn_on: today } } else { was }
+    }
+  }
+
+  if not @appointments.has(shown) or not shown.is_in_force(today) { return false }
+  @appointments = @appointments.map(it => if it == shown {
+    Appointment { ..it, withdrawn_on: today }
+  } else {
+    it
+  })
+
+  true
+}
+
 // A change that has one is locked, even when it's over.
 pub fn Register.appointment_for(self, change_id: Int) -> Appointment? {
   claim (result is not none) == is_appointed(self, change_id)

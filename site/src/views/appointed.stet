@@ -1,3 +1,5 @@
+import widgets/dialog
+import widgets/toasts
 import ../desk
 import ../rules/register { Appointment, Status }
 import ../wording
@@ -13,10 +15,42 @@ table tone(status: Status) -> Literal {
 pub view StatusBadge(appointment: Appointment) {
   status = appointment.status(desk.today)
 
-  <span class="badge standing {tone(status)}">
+  <span class="badge {tone(status)}">
     {status.label}
     if appointment.withdrawn_on is some(day) { " on {wording.day(day)}" }
   </span>
+}
+
+action ask_to_withdraw(shown: Appointment) {
+  skip if running
+
+  if not await dialog.confirm(
+    "Withdraw the appointment for “{shown.title}”?",
+    detail: "The register keeps it and its record, but it no longer counts for anyone.",
+    accept: "Withdraw",
+    is_destructive: true,
+  ) {
+    return
+  }
+
+  if not desk.withdraw(shown) {
+    toasts.show(
+      "That appointment is over, or another tab has withdrawn or replaced it.",
+      kind: :error,
+    )
+  }
+}
+
+pub view WithdrawButton(appointment: Appointment) {
+  if appointment.is_in_force(desk.today) {
+    <button
+      class="small"
+      aria-label="Withdraw the appointment for {appointment.title}"
+      on.click={ask_to_withdraw(appointment)}
+    >
+      "Withdraw"
+    </button>
+  }
 }
 
 // This takes the place of the lists, once the open change has its panel.
@@ -25,6 +59,7 @@ pub view Appointed(appointment: Appointment) {
     <header class="row">
       <h2 id="appointed">"The appointed panel"</h2>
       <StatusBadge appointment={appointment}/>
+      <span class="end"><WithdrawButton appointment={appointment}/></span>
     </header>
     <KeptRecord appointment={appointment}/>
   </section>

@@ -1,6 +1,6 @@
 import test_tabs { css, in_row }
 import ../sample { Cast }
-import ./visits { choose_file, january_clock, offered, seated, visit }
+import ./visits { choose_file, january_clock, offered, seated, summary, visit }
 
 with test_tabs
 
@@ -107,4 +107,27 @@ test "a backup that lists a subject twice opens, and shows it once" with Clock =
   expect tab.texts(in_row("Hana Kovač", css(".verdict"))) == ["In 14 of 31 panels."]
   tab.click("Volunteers")
   expect tab.texts(in_row("Hana Kovač", css(".tag"))) == ["Cryptography", "Memory safety"]
+}
+
+// The page wrote this, before it had last days, declining or a register.
+const older_backup: [u8] = embed "backup_before_the_register.json"
+
+test "older records and backups open, with an empty register and a limit of two"
+    with Clock = january_clock() {
+  tab = visit(day: "2027-01-09")
+  for control in ["Rules and records", "Start empty", "Replace"] { tab.click(control) }
+  if each(true, false) {
+    choose_file(tab, older_backup.utf8_lossy())
+    tab.click("Replace")
+  } else {
+    tab.store(:local, "reviewer-finder", older_backup.utf8_lossy())
+  }
+
+  expect tab.value(css(".limit select")) == "2"
+    and not tab.has_text(css("main"), "couldn’t be read")
+  tab.click("Register")
+  expect tab.is_visible("No panel has been appointed yet.")
+  tab.click("Find a panel")
+  expect tab.value("Last day") == "" and summary(tab) == "31 possible panels"
+  expect offered(tab).size == 11 and offered(tab)[0] == "Noor Siddiqui"
 }

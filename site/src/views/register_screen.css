@@ -1,0 +1,2 @@
+.reading { width: 46rem; }
+.close { margin-inline-start: auto; }

@@ -1,0 +1,133 @@
+import test_tabs { BrowserTab, css, open_tab, wait }
+import ../rules/period { date }
+import ./visits {
+  appoint, choose_file, january_clock, open_dossier, remove_volunteer, saved_records,
+  set_review_date, start_another_handshake, visit,
+}
+
+with test_tabs, Clock = january_clock()
+
+const withdraw_handshake = "Withdraw the appointment for Post-quantum handshake"
+
+const kept_record = """
+  Review panel for “Post-quantum handshake”
+  Written by Amara Okafor and Tomas Lindqvist
+  Appointed on 9 Jan 2027, for a review from 9 Jan 2027 to 5 Feb 2027
+
+  Reviewers
+  - Noor Siddiqui covers protocols and authentication
+  - Farid Haddad covers protocols
+  - Hana Kovač covers cryptography and memory safety
+
+  Declared ties, from 9 Jan 2027 to 5 Feb 2027
+  - Noor Siddiqui and Amara Okafor: no conflict.
+  - Noor Siddiqui and Tomas Lindqvist: no conflict.
+    Quillon Labs and Norrvik Telecom are one employer now, but never were while both worked there.
+  - Noor Siddiqui and Farid Haddad: no conflict yet.
+    A tie begins on 1 Oct 2027: they will be colleagues at Oxbow Security and Ferrule Systems, through the takeover of Oxbow Security by Ferrule Systems on 1 Oct 2027.
+  - Noor Siddiqui and Hana Kovač: no conflict.
+  - Farid Haddad and Amara Okafor: no conflict.
+  - Farid Haddad and Tomas Lindqvist: no conflict.
+    Both at Ferrule Systems from 1 Oct 2019 to 31 Jan 2023. Lapsed after 31 Jan 2025.
+  - Farid Haddad and Hana Kovač: no conflict.
+  - Hana Kovač and Amara Okafor: no conflict.
+    Both at Marlowe University from 4 Sep 2017 to 31 Mar 2021. Lapsed after 31 Mar 2023.
+  - Hana Kovač and Tomas Lindqvist: no conflict.
+
+  Ties count for 24 months after a shared employer, 36 after joint work and 60 after mentoring.
+
+  """
+
+fn column(tab: BrowserTab, number: Int) -> List<Text> {
+  tab.click("Register")
+  tab.texts(css("tbody tr > :nth-child({number})"))
+}
+
+fn expect_kept_record(tab: BrowserTab) {
+  for control in ["Register", "Read the record for Post-quantum handshake"] { tab.click(control) }
+  expect tab.texts(css(".kept"))[0].words().list() == kept_record.words().list()
+  for control in ["Copy for the minutes", "Download", "Close"] { tab.click(control) }
+  expect tab.copied() == kept_record and tab.downloads().last()?.text() == kept_record
+}
+
+// The tab is closed meanwhile, so that it needn't follow the calendar for weeks.
+fn come_back(tab: BrowserTab, day: Str) -> BrowserTab {
+  tab.close()
+  wait(date(day).start_of_day() + 12h - Clock.now())
+  open_tab("/")
+}
+
+test "a record outlasts the review, every edit, its change and a backup" {
+  var tab = visit(day: "2027-01-09")
+  appoint(tab)
+  expect [1, 2, 3, 4, 5].flat_map(number => column(tab, number)) == [
+    "Post-quantum handshake",
+    "Sitting",
+    "Noor Siddiqui, Farid Haddad and Hana Kovač",
+    "from 9 Jan 2027 to 5 Feb 2027",
+    "9 Jan 2027",
+  ]
+  expect_kept_record(tab)
+
+  tab = come_back(tab, "2027-02-05")
+  expect tab.is_disabled("Delete this change")
+  expect column(tab, 2) == ["Sitting"] and tab.is_visible(withdraw_handshake)
+  remove_volunteer(tab, "Hana Kovač")
+  expect saved_records(tab).directory.people.size == 24
+
+  tab = come_back(tab, "2027-02-06")
+  expect column(tab, 2) == ["Over"] and not tab.is_visible(withdraw_handshake)
+  tab.click("Volunteers")
+  open_dossier(tab, "Noor Siddiqui")
+  tab.click("Edit details")
+  tab.type("Full name", "Noor Reid")
+  for control in ["Save", "Close", "Rules and records"] { tab.click(control) }
+  tab.type("Months after employer", "60")
+  remove_volunteer(tab, "Hana Kovač")
+  tab.click("Find a panel")
+  expect tab.texts(css(".seat"))[2] == "Someone who has left the directory"
+  expect tab.count(css(".change input")) == 0
+  for control in ["Delete this change", "Delete", "Rules and records", "Download a backup"] {
+    tab.click(control)
+  }
+
+  backup = tab.downloads().last()?.text() else panic("it was downloaded")
+  for control in ["Restore the sample", "Replace", "Register"] { tab.click(control) }
+  expect tab.is_visible("No panel has been appointed yet.")
+  tab.click("Rules and records")
+  choose_file(tab, backup)
+  tab.click("Replace")
+  records = saved_records(tab)
+  expect (records.changes.size, records.directory.people.size, records.directory.policy.employer)
+    == (2, 23, 60)
+  expect_kept_record(tab)
+}
+
+test "the register has the newest first, and keeps one that's withdrawn" {
+  tab = visit(day: "2027-01-09")
+  set_review_date(tab, "2027-01-20")
+  appoint(tab)
+  start_another_handshake(tab)
+  appoint(tab)
+  expect column(tab, 1) == ["Second handshake", "Post-quantum handshake"]
+  expect column(tab, 2) == ["Sitting", "Coming"]
+  for control in [withdraw_handshake, "Cancel"] { tab.click(control) }
+  expect column(tab, 2) == ["Sitting", "Coming"]
+  for control in [withdraw_handshake, "Withdraw"] { tab.click(control) }
+  expect column(tab, 2) == ["Sitting", "Withdrawn on 9 Jan 2027"]
+
+  for control in ["Find a panel", "Post-quantum handshake"] { tab.click(control) }
+  tab.type("Change", "Third handshake")
+  for control in ["Appoint this panel", "Appoint"] { tab.click(control) }
+  expect column(tab, 1) == ["Third handshake", "Second handshake", "Post-quantum handshake"]
+}
+
+test "a yes to withdrawing does nothing once the review is over" {
+  tab = visit(day: "2027-01-09")
+  appoint(tab, last_day: "2027-01-09")
+  tab.click(withdraw_handshake)
+  wait(date("2027-01-10").start_of_day() - Clock.now() + 1s)
+  tab.click("Withdraw")
+  expect tab.is_visible("That appointment is over, or another tab has withdrawn or replaced it.")
+  expect column(tab, 2) == ["Over"]
+}
