@@ -12,6 +12,7 @@ import ./views/volunteers { Volunteers }
 import ./rules/appointing
 import ./rules/register { Register }
 import ./views/register_screen { RegisterScreen }
+import ./views/late_warning { LateWarning }
 
 // Nothing that a tie could rest on is removed, no change is deleted, no panel is appointed or
 // withdrawn and no records are replaced, without a yes.
@@ -71,6 +72,7 @@ view Page() {
         " You can download them under Rules and records."
       </p>
     }
+    <LateWarning/>
     <tabs.Panel id="screens">
       match @screen {
         :finder => <Finder/>

@@ -2,12 +2,13 @@
 import time { Date }
 import ./rules/coming_ties { ComingTie }
 import ./rules/declarations { Declaration }
-import ./rules/directory { Directory, PersonId, Policy, Subject }
+import ./rules/directory { Directory, Job, PersonId, Policy, Subject }
 import ./rules/lineage
 import ./rules/near_misses { NearMiss }
 import ./rules/takeovers { Takeover }
 import ./rules/ties { Tie }
 import ./rules/days { Days }
+import ./rules/late_conflicts { LateConflict }
 
 const month_names: List<Text> = [
   "Jan", "Feb", "Mar", "Apr", "May", "Jun", "Jul", "Aug", "Sep", "Oct", "Nov", "Dec",
@@ -67,15 +68,29 @@ pub fn outlook(tie: Tie, policy: Policy, days: Days) -> Text {
   if tie.counts(policy, days) { "Counts through {day(last)}" } else { "Lapsed after {day(last)}" }
 }
 
+// Two companies, and what made them one employer.
+fn joined(directory: Directory, first: Job, second: Job) -> Text {
+  chain = lineage.joining_takeovers(directory.takeovers, first.employer, second.employer)
+  sales = chain.map(sale => "the takeover of {sale.bought} by {sale.buyer} on {day(sale.date)}")
+  "{first.employer} and {second.employer}, through {list(sales)}"
+}
+
+pub fn late_conflict(directory: Directory, late: LateConflict) -> Text {
+  cause = match late.conflict.cause {
+    :employer(first, second) if first.employer == second.employer => "jobs at {first.employer}"
+    :employer(first, second) => "jobs at {joined(directory, first, second)}"
+    :joint_work(work) => "work on “{work.title}”"
+    :mentoring(pair) => "{directory.name(pair.mentor)}’s mentoring of {directory.name(pair.mentee)}"
+  }
+
+  "{names(directory, [late.reviewer, late.other])} are tied from {day(late.conflict.first_day)}, by {cause}."
+}
+
 pub fn coming_tie(directory: Directory, tie: ComingTie) -> Text {
   cause = match tie.cause {
     :employer(first, second) if first.employer == second.employer =>
       "they will both be at {first.employer}"
-    :employer(first, second) => {
-      chain = lineage.joining_takeovers(directory.takeovers, first.employer, second.employer)
-      sales = chain.map(sale => "the takeover of {sale.bought} by {sale.buyer} on {day(sale.date)}")
-      "they will be colleagues at {first.employer} and {second.employer}, through {list(sales)}"
-    }
+    :employer(first, second) => "they will be colleagues at {joined(directory, first, second)}"
     :joint_work(work) => "they will work together on “{work.title}”"
     :mentoring(pair) => "{directory.name(pair.mentor)} will mentor {directory.name(pair.mentee)}"
   }

@@ -39,6 +39,13 @@ pub fn Panel.has(self, id: PersonId) -> Bool {
 
 pub fn Panel.members(self) -> List<PersonId> { [@first, @second, @third] }
 
+// Each reviewer with each author, and with each later reviewer.
+pub fn Panel.pairs(self, authors: [PersonId]) -> List<(PersonId, PersonId)> {
+  (authors + [@second, @third]).map(other => (@first, other))
+    + (authors + [@third]).map(other => (@second, other))
+    + authors.map(other => (@third, other))
+}
+
 pub spec fn is_available(directory: Directory, id: PersonId) -> Bool {
   directory.people.get(id) is some(person) and person.is_available
 }

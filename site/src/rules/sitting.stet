@@ -9,6 +9,7 @@ import ./review { Review, Standing, three_seats_make_a_panel }
 import ./workspace { Workspace }
 import ./days { Days }
 import ./register { Appointment, Register }
+import ./late_conflicts { late_conflicts }
 
 pub type Sitting {
   pub readonly change: Change,
@@ -87,10 +88,15 @@ spec fn seats_a_panel(review: Review) -> Bool {
     })
 }
 
+pub fn Sitting.has_late_conflict(self) -> Bool {
+  @appointment is some(it) and not late_conflicts(@review.directory, it, @today).is_empty()
+}
+
 pub fn Sitting.summary(self) -> Text {
   claim (result == "Complete, with no conflicts") == seats_a_panel(@review)
 
   proof three_seats_make_a_panel(@review)
+  if @has_late_conflict() { return "Appointed, with a conflict" }
   if @appointment is not none { return "Appointed" }
   if @review.is_complete() { return "Complete, with no conflicts" }
   if not @change.brief.is_ready(@review.directory) { return "Waiting for the change" }
@@ -118,7 +124,7 @@ pub fn Sitting.cleared_panel(self) -> ClearedPanel? {
   ClearedPanel { title: @change.name(), review: @review, not_before }
 }
 
-// The pairs that the record clears: each reviewer with each author, and with each later reviewer.
+// The pairs that the record clears.
 pub fn ClearedPanel.pairs(self) -> List<(PersonId, PersonId)> {
   claim every pair in result {
     pair.0 != pair.1 and not are_in_conflict(@review.directory, pair.0, pair.1, @review.days)
@@ -131,10 +137,7 @@ pub fn ClearedPanel.pairs(self) -> List<(PersonId, PersonId)> {
   }
 
   [first, second, third] = @review.seated else panic("a cleared panel has three seats")
-  authors = @review.brief.authors
-  (authors + [second, third]).map(other => (first, other))
-    + (authors + [third]).map(other => (second, other))
-    + authors.map(other => (third, other))
+  Panel { first, second, third }.pairs(@review.brief.authors)
 }
 
 // The reviewers and authors whose ties couldn't be checked.

@@ -16,6 +16,7 @@ import ./declaration_form { DeclarationForm }
 import ./parts { Evidence, Expertise, Name }
 import ./person_form { PersonForm }
 import ./timeline { Track, Years }
+import ./late_warning { LateWarning }
 
 pub view Dossier(id: PersonId) {
   live name = desk.directory.name(id)
@@ -33,6 +34,7 @@ pub view Dossier(id: PersonId) {
     <div class="pages">
       <Title id={id}/>
       <Verdict id={id}/>
+      <LateWarning about={id}/>
       <Declared id={id} axis={@axis}/>
       <Ties title="Ties that count" id={id} axis={@axis} ties={@counting}/>
       <Ties

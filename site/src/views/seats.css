@@ -2,6 +2,7 @@ header { display: flex; flex-wrap: wrap; align-items: baseline; gap: 0 0.7rem; }
 header h2 { margin: 0; }
 header p { flex: 1; margin: 0; color: var(--primary-text); font-weight: 600; }
 header p.idle { color: var(--muted-foreground); }
+header p.conflicted { color: var(--conflict); }
 
 .seats {
   display: grid;

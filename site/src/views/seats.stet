@@ -11,6 +11,7 @@ pub view Seats() {
     <h2>"The panel"</h2>
     <p
       id="summary"
+      class.conflicted={desk.sitting.has_late_conflict()}
       role="status"
       class.idle={desk.review.panels.is_empty() and desk.sitting.appointment is none}
     >
