@@ -16,3 +16,12 @@ main :global([role="tabpanel"]) { margin: 0; padding: 0; }
 .mark polygon { fill-opacity: 0.15; }
 
 .notice { margin-bottom: 1rem; }
+
+@media (max-width: 40rem) {
+  .masthead { gap: 0.25rem 0.75rem; padding-top: 0.6rem; }
+  .masthead h1 { font-size: 1.2rem; }
+  .masthead p { display: none; }
+  .masthead :global([role="tablist"]) { flex: 1 1 100%; justify-content: space-between; gap: 0; }
+  .masthead :global([role="tab"]) { font-size: 0.8rem; }
+  .mark { width: 2rem; height: 2rem; }
+}

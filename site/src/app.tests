@@ -1,5 +1,5 @@
 import test_tabs { css }
-import ./views/visits { open_dossier, visit }
+import ./views/visits { choose_person, open_dossier, visit }
 
 with test_tabs
 
@@ -14,6 +14,29 @@ test "every screen fits a phone" {
 
   open_dossier(tab, "Ingrid Halvorsen")
   expect not tab.overflows_horizontally(css(".dossier"))
+}
+
+test "the title shows whole at 1280 by 900" {
+  set_time_limit(120s)
+  tab = visit()
+  tab.resize(1280, 900)
+  expect not tab.overflows_horizontally(css("#title"))
+    and tab.bounding_box(css("#title")).width > 300.0
+}
+
+test "a phone's first screen has a whole card, and the change's fields are a press away" {
+  set_time_limit(120s)
+  tab = visit()
+  tab.resize(390, 800)
+  card = tab.bounding_box(css(".offer:first-child"))
+  expect card.y >= 0.0 and card.y + card.height <= 800.0
+
+  expect not tab.is_visible("Last day")
+  tab.click("Edit")
+  expect tab.is_visible("Last day")
+  for control in ["Done", "New change", "Privacy"] { tab.click(control) }
+  choose_person(tab, "Authors", "Amara Okafor")
+  expect tab.is_visible("Last day") and tab.is_visible("Done")
 }
 
 test "the page survives being used at random" {

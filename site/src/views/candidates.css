@@ -17,7 +17,7 @@ ul { margin: 0; padding: 0; list-style: none; }
 .offer header { display: flex; align-items: center; gap: 0.55rem; }
 .offer footer { display: grid; grid-template-columns: 1fr auto; align-items: center; gap: 0.9rem; margin-top: auto; }
 .offer small { color: var(--muted-foreground); }
-.remarks { display: flex; justify-content: space-between; align-items: baseline; gap: 0.5rem; margin-top: -0.2rem; }
+.remarks { display: flex; justify-content: space-between; align-items: baseline; gap: 0.5rem; }
 .caution { padding: 0.25rem 0.5rem; font-size: 0.8rem; }
 
 .pick { border-color: var(--seated); color: var(--primary-text); font-weight: 600; }

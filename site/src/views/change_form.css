@@ -7,6 +7,14 @@
 
 .gist, .locked { margin: 0; }
 
+.fields { display: grid; grid-template-columns: minmax(0, 1fr); gap: 0.75rem; }
+.cover { display: none; }
+
+@media screen and (max-width: 40rem) {
+  .cover { display: grid; grid-template-columns: minmax(0, 1fr) auto; align-items: start; gap: 0.75rem; font-size: 0.85rem; }
+  .folded { display: none; }
+}
+
 .particulars { display: grid; grid-template-columns: repeat(2, minmax(0, 1fr)); gap: 0.75rem; align-items: start; }
 .particulars > :first-child { grid-column: 1 / -1; }
 

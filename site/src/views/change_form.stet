@@ -31,7 +31,7 @@ pub view ChangeForm() {
         }
       </p>
     } else {
-      <Fields key={desk.change.id} change={desk.change}/>
+      <Folder key={desk.change.id} change={desk.change}/>
       <DateNotices change={desk.change}/>
     }
   </section>
@@ -73,6 +73,28 @@ view Gist(change: Change, days: Days) {
     "By {wording.names(desk.directory, change.brief.authors)}, on {wording.subjects(change.brief.subjects)}. "
     "The review is {wording.when(days)}."
   </p>
+}
+
+// On a phone the fields would fill the screen, so they start folded unless there's more to enter.
+view Folder(change: Change) {
+  var is_open = not desk.is_ready
+
+  if desk.is_ready {
+    <div class="cover">
+      <Gist change={change} days={desk.days}/>
+      <button
+        class="small"
+        aria-expanded={@is_open}
+        aria-controls="fields"
+        on.click={@is_open = not @is_open}
+      >
+        if @is_open { "Done" } else { "Edit" }
+      </button>
+    </div>
+  }
+  <div id="fields" class="fields" class.folded={desk.is_ready and not @is_open}>
+    <Fields change={change}/>
+  </div>
 }
 
 view Fields(change: Change) {

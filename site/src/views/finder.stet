@@ -11,7 +11,10 @@ import ./appointed { Appointed }
 pub view Finder() {
   <div class="finder">
     <ChangeForm/>
-    <aside class="paper" aria-label="The panel"><Seats/><TieMap/></aside>
+    <aside class="paper" aria-label="The panel">
+      <div class="paper part"><Seats/></div>
+      <div class="paper part ring"><TieMap/></div>
+    </aside>
     <div class="people" tabindex="-1">
       if desk.sitting.appointment is some(appointment) {
         <Appointed appointment={appointment}/>

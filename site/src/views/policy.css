@@ -14,4 +14,4 @@
 .period input { min-width: 0; width: 100%; text-align: end; }
 .period .alert { grid-column: 1 / -1; }
 
-.limit { grid-template-columns: 1fr auto; align-items: center; }
+.limit { display: grid; grid-template-columns: 1fr auto; align-items: center; }

@@ -2,6 +2,7 @@
 h2, h3, ul, dl, dd { margin: 0; padding: 0; }
 h2 { color: var(--primary-text); }
 h3 { margin-top: 0.4rem; font: 600 0.9rem var(--font-sans); }
+header h3 { margin-top: 0; }
 
 .duties { list-style: none; font-family: var(--font-heading); font-size: 1.15rem; }
 

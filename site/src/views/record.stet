@@ -69,6 +69,7 @@ pub view Record(panel: ClearedPanel) {
         <li><b>{review.directory.name(id)}</b>" {minutes.duty(review, id)}"</li>
       }
     </ul>
+    for caution in minutes.cautions(panel) { <p class="notice">{caution}</p> }
     <div class="row">
       <button disabled={desk.proposal is none} on.click={ask_to_appoint()}>
         "Appoint this panel"
@@ -77,7 +78,6 @@ pub view Record(panel: ClearedPanel) {
         <small class="muted">"To be appointed, it needs a last day, on or after the first."</small>
       }
     </div>
-    for caution in minutes.cautions(panel) { <p class="notice">{caution}</p> }
     <h3>"{share} pairs cleared, {wording.judged(review.days)}"</h3>
     <dl>
       for clearance in @clearances {

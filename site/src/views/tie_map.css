@@ -1,4 +1,4 @@
-figure { margin: 0.8rem 0 0; padding-top: 0.4rem; border-top: 1px solid var(--border); }
+figure { margin: 0; }
 svg { display: block; width: 100%; max-height: max(19rem, 100dvh - 23rem); overflow: visible; }
 
 .triangle { fill: var(--seated); fill-opacity: 0.14; stroke: var(--seated); stroke-opacity: 0.2; stroke-width: 9; stroke-linejoin: round; }
