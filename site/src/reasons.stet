@@ -72,7 +72,7 @@ pub fn verdict(review: Review, id: PersonId) -> Text {
 
   match review.standing(id) {
     :seated => "On the panel."
-    :offered => "In {review.panels_with(id)} of {review.panels.size.with_noun("panel", "panels")}."
+    :offered => "In {review.panels_with(id).with_commas()} of {review.panels.size.with_noun("panel", "panels")}."
     :excluded(:author) => "Wrote this change."
     :excluded(:tied_to_author | :tied_to_reviewer) => "{tied_to(review, id, blockers(review, id))}."
     :excluded(:unavailable) => "Isn’t taking reviews at present."

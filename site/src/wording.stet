@@ -109,7 +109,7 @@ pub fn near_miss(miss: NearMiss) -> Text {
 
 pub fn lapse_periods(policy: Policy) -> Text {
   "Ties count for {policy.employer.with_noun("month", "months")} after a shared employer, "
-    + "{policy.joint_work} after joint work and {policy.mentoring} after mentoring."
+    + "{policy.joint_work.with_commas()} after joint work and {policy.mentoring.with_commas()} after mentoring."
 }
 
 // A declaration's title, in the dossier of one of the people that it names.

@@ -226,7 +226,7 @@ test "a title can be typed without going through every panel for each person" {
   tab.reload()
   tab.type("Change", title)
   expect tab.value("Change") == title and summary(tab) == "540,274 possible panels"
-  expect tab.texts(css(".offer .verdict")) == List.filled(149, "In 10878 of 540,274 panels.")
+  expect tab.texts(css(".offer .verdict")) == List.filled(149, "In 10,878 of 540,274 panels.")
 }
 
 test "a change can be started, whatever ids a backup gave the others" {

@@ -63,6 +63,12 @@ pub view Volunteers() {
         "Choose a name to see or change what they’ve declared."
       </p>
     </hgroup>
+    if not desk.change.brief.subjects.is_empty() {
+      <p class="muted highlights">
+        <span class="tag wanted">"Highlighted"</span>
+        " subjects are those of the open change, “{desk.change.name()}”."
+      </p>
+    }
     <DataTable table={@table} label="Directory" empty="Nobody has volunteered yet.">
       view cell(entry, field) {
         match field {

@@ -85,3 +85,12 @@ test "a yes to removing one volunteer doesn't remove a newcomer who has their id
   tab.reload()
   expect ruled_out(tab, "not_an_expert").has("Ada Quill")
 }
+
+test "the table says whose subjects it highlights, if there are any" {
+  tab = visit()
+  for control in ["Image decoder sandbox", "Volunteers"] { tab.click(control) }
+  expect tab.texts(css(".highlights"))
+    == ["Highlighted subjects are those of the open change, “Image decoder sandbox”."]
+  for control in ["Find a panel", "New change", "Volunteers"] { tab.click(control) }
+  expect tab.count(css(".highlights, .wanted")) == 0
+}

@@ -1,0 +1,1 @@
+.highlights { margin: 0 0 0.6rem; }
