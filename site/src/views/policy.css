@@ -12,6 +12,5 @@
 
 .period p { margin: 0; }
 .period input { min-width: 0; width: 100%; text-align: end; }
-.period .alert { grid-column: 1 / -1; }
 
 .limit { display: grid; grid-template-columns: 1fr auto; align-items: center; }

@@ -1,4 +1,5 @@
 import unicode
+import widgets/toasts
 import ../desk
 import ../rules/ties { Kind }
 import ./backup { Backup }
@@ -41,27 +42,25 @@ fn read_months(typed: Str) -> Months? {
   if plain.has(',') and plain != months.with_commas() { none } else { months }
 }
 
-view LapsePeriod(kind: Kind) {
-  var is_refused = false
-
-  fn save(typed: Str) {
-    months = read_months(typed)
-    @is_refused = months is none
-    if months is some(allowed) { _ = desk.amend(:set_months(kind, allowed)) }
+// A message in the page would move the button that's being pressed as the field loses the focus.
+fn save_months(kind: Kind, typed: Str) {
+  match read_months(typed) {
+    some(months) => _ = desk.amend(:set_months(kind, months))
+    none =>
+      toasts.show("{kind.label}: enter a whole number of months from 0 to 1200.", kind: :error)
   }
+}
 
+view LapsePeriod(kind: Kind) {
   <div class="period tie-{kind.name}">
     <div><b>{kind.label}</b><p class="muted">{meaning(kind)}</p></div>
     <input
       inputmode="numeric"
       aria-label="Months after {kind.label.lower_ascii()}"
       value="{kind.months(desk.directory.policy)}"
-      on.change={save(value)}
+      on.change={save_months(kind, value)}
     />
     <span>"months"</span>
-    if @is_refused {
-      <p class="alert danger" role="alert">"Enter a whole number of months from 0 to 1200."</p>
-    }
   </div>
 }
 

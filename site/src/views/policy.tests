@@ -27,19 +27,33 @@ test "a period that makes no sense isn't kept" {
   expect tab.value("Months after employer") == "24"
 }
 
-test "a period that's refused says what's allowed, until one is accepted" {
+test "a period that's refused says what's allowed" {
   tab = visit()
   tab.click("Rules and records")
   tab.type("Months after employer", each("-3", "", "soon", "1201", "1.5", "1,5"))
   tab.press("enter")
-  expect tab.texts(css(".period .alert")) == ["Enter a whole number of months from 0 to 1200."]
+  expect tab.is_visible("Employer: enter a whole number of months from 0 to 1200.")
   expect saved_records(tab) == sample_workspace
+}
 
+test "saying so doesn't move the button that's being pressed" {
+  set_time_limit(120s)
+  tab = visit()
+  tab.click("Rules and records")
+  before = tab.bounding_box("Restore the sample").y
+  tab.type("Months after mentoring", "ann@example.com")
+  tab.click("Restore the sample")
+  tab.click("Cancel")
+  expect tab.bounding_box("Restore the sample").y == before
+}
+
+test "a period can be written as any number can" {
+  tab = visit()
+  tab.click("Rules and records")
   for (typed, months) in [("1,200", 1200), ("٣٠", 30), (" 0 ", 0)] {
     tab.type("Months after employer", typed)
     tab.press("enter")
     expect saved_records(tab).directory.policy.employer == months
-    expect tab.count(css(".period .alert")) == 0
   }
 }
 
