@@ -24,8 +24,15 @@ svg { display: block; width: 100%; max-height: max(19rem, 100dvh - 23rem); overf
 .dot.out circle { r: 3.5px; }
 .dot.going { opacity: 0.2; }
 
+/* In a crowd, all but the authors, the picks and their ties fall into the background. */
+.crowded .chord:not(.matters) { stroke: var(--muted-foreground); stroke-width: 0.6; stroke-dasharray: none; opacity: 0.07; }
+.crowded .chord.matters { stroke-width: 1.8; }
 .crowded .dot circle { r: 3px; stroke-width: 1; }
+.crowded .dot:is(.offered, .out) circle { r: 2px; }
+.crowded .dot:is(.author, .seated, .pointed) circle { r: 5px; }
 .crowded .dot text { font-size: 8px; }
+.crowded .dot:is(.offered, .out):not(.pointed) text { opacity: 0.25; }
+.crowded .dot:is(.author, .seated, .pointed) text { font-size: 12px; stroke: var(--card); stroke-width: 3; paint-order: stroke; }
 
 figcaption { display: grid; place-content: center; gap: 0.2rem; min-height: 2.8rem; font-size: 0.8rem; text-align: center; }
 figcaption p { margin: 0; }

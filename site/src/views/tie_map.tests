@@ -1,5 +1,9 @@
 import test_tabs { BrowserTab, css }
-import ./visits { seated, visit }
+import ./visits { save_elsewhere, seated, visit }
+import ../rules/changes { Change }
+import ../rules/helpers { directory_of }
+import ../rules/panels { Brief }
+import ../rules/directory { Subject }
 
 with test_tabs
 
@@ -75,4 +79,20 @@ test "the focus on any name in the lists shows what pointing at it does" {
     expect spotlit(tab) == pointed
     tab.focus("Change")
   }
+}
+
+test "a ring of 150 is drawn as a crowd, with the ties of its author and its pick marked" {
+  set_time_limit(120s)
+  tab = visit()
+  expect tab.count(css(".crowded")) == 0
+  save_elsewhere(tab, (edit it) => {
+    known: List<List<Subject>> = List.filled_by(150, id => [Subject.all[id % 8]])
+    it.directory = directory_of(known, List.filled_by(150, id => (id, (id + 50) % 150)))
+    it.changes = [
+      Change { id: 0, brief: Brief { authors: [0], subjects: [:protocols] }, picks: [1] },
+    ]
+  })
+
+  tab.reload()
+  expect tab.count(css(".crowded .chord")) == 150 and tab.count(css(".crowded .chord.matters")) == 4
 }
