@@ -3,15 +3,15 @@ import time { Date }
 import ../minutes
 import ../wording
 import ./changes { Change }
-import ./conflict_rule { are_in_conflict }
+import ./conflict_rule { any_one_day_makes_a_conflict, are_in_conflict, conflicts_are_mutual }
 import ./days { Days, one_day }
 import ./panels { Panel, is_panel }
 import ./problems { Problem }
 import ./register { Appointment, is_appointed }
 import ./review { Review }
-import ./sitting { Sitting }
+import ./sitting { Sitting, equal_directories_agree }
 import ./soundness { is_sound }
-import ./workload { load }
+import ./workload { is_busy, load }
 import ./workspace { Choice, Workspace }
 
 // What the secretary is asked to confirm.
@@ -63,11 +63,24 @@ pub fn appoint(
     record: minutes.as_text(panel, appointed_on: today),
   }
 
+  proof equal_directories_agree(sitting.review.directory, workspace.directory, workspace.register)
+  prove sitting.review.days == days
+    and sitting.review.brief == change.brief
+    and sitting.review.register == workspace.register
+  prove workspace.changes.has(change)
+  prove not is_appointed(workspace.register, change.id)
+  prove change.last_day == days.last and days.first == max(change.review_date else today, today)
+  prove shown.reviewers == made.reviewers.map(id => workspace.choose(id))
+  prove is_a_panel(workspace, change, made)
+  prove is_as_confirmed(workspace, shown, made, today)
+  spec entry = made
+
   fixed = Change { ..change, review_date: days.first, picks: reviewers }
   var draft = copy workspace
   draft.changes = workspace.changes.map(it => if it == change { fixed } else { it })
   draft.register.appointments.push(made)
   if problems.find(draft) is some(problem) { return problem }
+  proof a_panel_does_no_harm(workspace, change, entry, draft)
   workspace = draft
   none
 }
@@ -112,7 +125,11 @@ spec fn is_as_confirmed(was: Workspace, shown: Proposal, made: Appointment, toda
     and made.days.first == max(change.review_date else today, today)
     and change.last_day == made.days.last
     and shown.reviewers == made.reviewers.map(id => was.choose(id))
-    and made.reviewers is [first, second, third]
+    and is_a_panel(was, change, made)
+}
+
+spec fn is_a_panel(was: Workspace, change: Change, made: Appointment) -> Bool {
+  made.reviewers is [first, second, third]
     and is_panel(was.directory, was.register, change.brief, made.days, Panel {
       first,
       second,
@@ -131,5 +148,37 @@ spec fn does_no_harm(now: Workspace, change: Change, made: Appointment) -> Bool 
           }
       }
     }
+  }
+}
+
+proof fn a_panel_does_no_harm(was: Workspace, change: Change, made: Appointment, now: Workspace) {
+  require is_a_panel(was, change, made) and identical(now.directory, was.directory)
+  require now.register.appointments == was.register.appointments + [made]
+  require now.register.limit == was.register.limit
+  claim does_no_harm(now, change, made)
+
+  conflicts_are_mutual(was.directory, made.days)
+  prove every id in made.reviewers {
+    not change.brief.declined.has(id) and not is_busy(was.register, id, made.days)
+  }
+
+  prove every id in made.reviewers {
+    every day: Date {
+      if made.days.includes(day) { load(now.register, id, day) <= now.register.limit }
+    }
+  } by {
+    prove load(was.register, id, day) < was.register.limit
+    prove load(now.register, id, day) <= load(was.register, id, day) + 1
+  }
+
+  prove every id in made.reviewers {
+    every other in change.brief.authors + made.reviewers {
+      every day: Date {
+        if made.days.includes(day) { not are_in_conflict(was.directory, id, other, one_day(day)) }
+      }
+    }
+  } by {
+    prove not are_in_conflict(was.directory, id, other, made.days)
+    any_one_day_makes_a_conflict(was.directory, id, other, made.days)
   }
 }

@@ -1,7 +1,7 @@
 // When a conflict sets in during a review, and why. This looks at one pair, so it needs no search.
 import time { Date }
 import ./coming_ties { causes_between, is_declared_between, next_conflict }
-import ./conflict_rule { are_in_conflict }
+import ./conflict_rule { any_one_day_makes_a_conflict, are_in_conflict }
 import ./days { Days, one_day }
 import ./directory { Directory, PersonId }
 import ./ties { Cause, Tie, employer_tie }
@@ -15,6 +15,7 @@ pub fn first_conflict(directory: Directory, a: PersonId, b: PersonId, days: Days
       and is_declared_between(directory, a, b, conflict.cause)
   }
 
+  proof any_one_day_makes_a_conflict(directory, a, b, days)
   if a == b { return none }
   if cause_on(directory, a, b, days.first) is some(cause) {
     return Conflict { cause, first_day: days.first }
@@ -42,7 +43,24 @@ fn cause_on(directory: Directory, a: PersonId, b: PersonId, day: Date) -> Cause?
   claim (result is not none) == are_in_conflict(directory, a, b, one_day(day))
   claim if result is some(cause) { is_declared_between(directory, a, b, cause) }
 
-  causes_between(directory, a, b).first_where(cause => counts(cause, directory, one_day(day)))
+  causes = causes_between(directory, a, b)
+  prove every first in directory.jobs {
+    every second in directory.jobs {
+      if first.person == a and second.person == b { causes.has(:employer(first, second)) }
+    }
+  }
+
+  prove every work in directory.joint_work {
+    if work.members.has(a) and work.members.has(b) { causes.has(:joint_work(work)) }
+  }
+
+  prove every pair in directory.mentorships {
+    if (pair.mentor, pair.mentee) == (a, b) or (pair.mentor, pair.mentee) == (b, a) {
+      causes.has(:mentoring(pair))
+    }
+  }
+
+  causes.first_where(cause => counts(cause, directory, one_day(day)))
 }
 
 fn counts(cause: Cause, directory: Directory, days: Days) -> Bool {

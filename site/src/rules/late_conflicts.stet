@@ -1,7 +1,7 @@
 // Conflicts that an appointed panel has come to have. They're warned of, and unseat nobody.
 import time { Date }
 import ./coming_ties { is_declared_between }
-import ./conflict_rule { are_in_conflict }
+import ./conflict_rule { any_one_day_makes_a_conflict, are_in_conflict, conflicts_are_mutual }
 import ./days { Days, one_day }
 import ./directory { Directory, PersonId }
 import ./first_conflict { Conflict, first_conflict, is_first_conflict }
@@ -36,12 +36,35 @@ pub fn late_conflicts(
   if not appointment.is_in_force(today) { return [] }
   remaining = Days { first: max(today, appointment.days.first), last: appointment.days.last }
   [first, second, third] = appointment.reviewers else panic("an appointment has three reviewers")
-  Panel { first, second, third }.pairs(appointment.authors)
-    .filter_map(((reviewer, other)) => LateConflict {
-      reviewer,
-      other,
-      conflict: try first_conflict(directory, reviewer, other, remaining),
-    })
+  pairs = Panel { first, second, third }.pairs(appointment.authors)
+  found = pairs.filter_map(((reviewer, other)) => LateConflict {
+    reviewer,
+    other,
+    conflict: try first_conflict(directory, reviewer, other, remaining),
+  })
+
+  prove every pair in pairs {
+    if are_in_conflict(directory, pair.0, pair.1, remaining) {
+      any it in found { it.reviewer == pair.0 and it.other == pair.1 }
+    }
+  }
+
+  prove every id: PersonId {
+    every other: PersonId {
+      every day: Date {
+        if remaining.includes(day) and are_in_conflict(directory, id, other, one_day(day)) {
+          id != other
+            and are_in_conflict(directory, id, other, remaining)
+            and are_in_conflict(directory, other, id, remaining)
+        }
+      }
+    }
+  } by {
+    any_one_day_makes_a_conflict(directory, id, other, remaining)
+    conflicts_are_mutual(directory, remaining)
+  }
+
+  found
 }
 
 spec fn is_true(

@@ -41,6 +41,13 @@ pub fn Panel.members(self) -> List<PersonId> { [@first, @second, @third] }
 
 // Each reviewer with each author, and with each later reviewer.
 pub fn Panel.pairs(self, authors: [PersonId]) -> List<(PersonId, PersonId)> {
+  claim every pair in result { @has(pair.0) and (@has(pair.1) or authors.has(pair.1)) }
+  claim every id in @members() {
+    every other in authors + @members() {
+      id == other or result.has((id, other)) or result.has((other, id))
+    }
+  }
+
   (authors + [@second, @third]).map(other => (@first, other))
     + (authors + [@third]).map(other => (@second, other))
     + authors.map(other => (@third, other))

@@ -204,7 +204,7 @@ pub proof fn no_panel_rests_on_a_day_gone_by(workspace: Workspace, today: Date, 
 }
 
 // Two directories are equal even if they list their people in different orders.
-proof fn equal_directories_agree(one: Directory, other: Directory, register: Register) {
+pub proof fn equal_directories_agree(one: Directory, other: Directory, register: Register) {
   require one == other
   claim every brief: Brief {
     every days: Days {
