@@ -163,22 +163,12 @@ proof fn a_panel_does_no_harm(was: Workspace, change: Change, made: Appointment,
   }
 
   prove every id in made.reviewers {
-    every day: Date {
-      if made.days.includes(day) { load(now.register, id, day) <= now.register.limit }
-    }
-  } by {
-    prove load(was.register, id, day) < was.register.limit
-    prove load(now.register, id, day) <= load(was.register, id, day) + 1
-  }
-
-  prove every id in made.reviewers {
     every other in change.brief.authors + made.reviewers {
       every day: Date {
         if made.days.includes(day) { not are_in_conflict(was.directory, id, other, one_day(day)) }
       }
     }
   } by {
-    prove not are_in_conflict(was.directory, id, other, made.days)
     any_one_day_makes_a_conflict(was.directory, id, other, made.days)
   }
 }

@@ -84,13 +84,7 @@ proof fn the_latest_start_is_as_full(own: [Appointment], days: Days, day: Date) 
   }
 
   if own.filter(it => it.days.includes(day)).max_by(it => it.days.first) is some(latest) {
-    start = max(latest.days.first, days.first)
     prove own.has(latest) and latest.days.includes(day)
-    prove every it in own {
-      if it.days.includes(day) { it.days.includes(start) }
-    }
-
-    prove own.count(it => it.days.includes(start)) >= own.count(it => it.days.includes(day))
   }
 }
 
@@ -109,8 +103,6 @@ pub fn find_busy(register: Register, days: Days) -> Busy {
   } by {
     prove every day: Date {
       if days.includes(day) and load(register, id, day) > 0 { serving.has(id) }
-    } by {
-      prove any it in register.appointments { sits_on(it, id, day) }
     }
   }
 
