@@ -79,6 +79,11 @@ view Gist(change: Change, days: Days) {
 view Folder(change: Change) {
   var is_open = not desk.is_ready
 
+  <div id="fields" class="fields" class.folded={desk.is_ready and not @is_open}>
+    <Fields change={change}/>
+  </div>
+
+  // This is below the fields, so that they stay still as its words change.
   if desk.is_ready {
     <div class="cover">
       <Gist change={change} days={desk.days}/>
@@ -92,9 +97,6 @@ view Folder(change: Change) {
       </button>
     </div>
   }
-  <div id="fields" class="fields" class.folded={desk.is_ready and not @is_open}>
-    <Fields change={change}/>
-  </div>
 }
 
 view Fields(change: Change) {
