@@ -145,16 +145,11 @@ pub fn impasse(review: Review) -> Text {
   eligible = dead_ends.partners_for(review, [])
   missing = dead_ends.uncovered(review, eligible)
   if not missing.is_empty() {
-    would_help = review.directory.people.keys().filter(
+    some_would = review.directory.people.keys().any(
       id => review.standing(id) is :excluded(:declined | :busy)
         and missing.any(subject => review.directory.knows(id, subject))
     )
-    others = if would_help.is_empty() {
-      ""
-    } else {
-      ", apart from {wording.names(review.directory, would_help)}"
-    }
-
+    others = if some_would { ", apart from those who have declined or are busy" } else { "" }
     return "Nobody who’s available and independent of the authors covers {wording.subjects(missing)}{others}."
   }
 

@@ -56,5 +56,5 @@ test "the page doesn't say that nobody knows a subject when its experts have dec
   for name in ["Yuki Tanabe", "Kwame Boateng", "Hana Kovač"] { tab.click("Mark declined: {name}") }
   expect tab.texts(css(".impasse p"))[0]
     == "Nobody who’s available and independent of the authors covers cryptography, apart from "
-      + "Yuki Tanabe, Kwame Boateng and Hana Kovač."
+      + "those who have declined or are busy."
 }
