@@ -2,11 +2,11 @@
 
 A web page for a council's secretary, who needs three security reviewers that cover a change's subjects and have no recent ties to its authors or to each other. It has no server, and keeps its records in the browser. Everyone in the sample directory is invented. It's written in Stet, whose pages are experimental.
 
-1. Under **Find a panel**, enter a change's authors and subjects, or open one of the three samples.
-2. Pick a reviewer. The list narrows to those who can still complete a panel, and everyone else is listed with the reason. A card warns of a tie that's still to begin, or that nothing has been declared. Point at someone, or tab to them, to see their ties on the ring, or choose their name for a timeline.
-3. After the third pick, copy the record for the minutes. If no panel is possible, the page says why, and looks for a day by which enough ties will have lapsed.
+1. Under **Find a panel**, enter a change's authors, subjects and days, or open one of the three samples.
+2. Pick a reviewer. The list narrows to those who can still complete a panel, and everyone else is listed with the reason. A card warns of a tie that's still to begin, or that nothing has been declared. Point at someone, or tab to them, to see their ties on the ring, or choose their name for a timeline. If someone says no, mark them as having declined.
+3. After the third pick, copy the record for the minutes, or give the review a last day and appoint the panel. If no panel is possible, the page says why, and looks for a day to wait for.
 
-**Volunteers** is where people and their declarations are kept up to date. **Rules and records** has the lapse periods, the takeovers and backups.
+**Volunteers** is where people and their declarations are kept up to date. **Register** lists the appointments, with their records. **Rules and records** has the lapse periods, the limit on panels, the takeovers and backups.
 
     stet run --watch    # serves the page
     stet test           # runs the tests
@@ -48,11 +48,19 @@ Appointments:
 
 Some smaller things that you may notice:
 
-- The review date is today unless you set it. Once it has gone by, the field keeps it, and a notice says that ties are judged as of today. A tab that's left open follows the calendar.
+- The review date is today unless you set it. Once it has gone by, the field keeps it, and a notice says that ties are judged from today. A tab that's left open follows the calendar.
 - A tie doesn't pass through a third person, so sharing a mentor isn't one.
 - Nobody is offered until a change has an author and a subject. Authors have to be in the directory, and can't be removed from it.
 - A name that's typed under Authors or With counts only once it's chosen. Until then the field says so, and joint work can't be saved.
 - Picks are checked again, in order, whenever anything changes. One that no longer holds is unseated with a notice. It comes back if the cause goes, unless you've dismissed the notice or changed the picks since.
+- A pick who declines is unseated in the same way, so undoing it can give them the seat back. If they're also tied or unavailable, that's the reason shown, and the decline can still be undone there.
+- The ring, the dossiers and the counts under Volunteers show the ties that count on any day of the open change's review. A ring of more than 45 fades all but the authors, the picks and their ties.
+- A review whose last day is missing or ignored waits as a one-day review, and only its date is moved.
+- An appointment is refused if, since the question was asked, the change was edited, one of its people was removed or replaced, or midnight moved its first day. Any other edit that leaves the panel standing doesn't refuse it, and the record is written from the records as they are at the yes.
+- Appointing sets the review date to the first day, and drops any picks that were unseated. Withdrawing leaves both so.
+- A change stays locked when its appointment is over, so its authors can be removed only once it's deleted.
+- An appointed reviewer who becomes unavailable, or loses a subject, brings no warning. A late conflict is dated from today if it began earlier, and also shows in the dossiers of its two people.
+- On a phone, a change that has its authors and subjects starts with its fields folded behind Edit. On any narrow screen the ring comes after the lists.
 - All tabs show the same open change. If another tab has altered a change, a volunteer or a declaration since you were shown it, your edit or removal of it isn't saved, and the page says so. A pick is an edit of the change. Close the form to see the newer version.
 - A declaration is refused if anyone that it names has been removed since they were chosen. A newcomer of the same name is someone else, but an edit of someone's details doesn't count. Replacing the records removes everyone who isn't in the new ones with the same id and name.
 - A subject that a backup lists twice for one person is kept once.
@@ -62,38 +70,50 @@ Some smaller things that you may notice:
 ## Limits
 
 - A company can't be spun off, or sold twice. Record the sale of its owner only if the whole group was sold. Otherwise end its staff's jobs, and enter new ones at the buyer, or under a new name for a spin-off.
-- The records are in the browser's plain storage. A browser that's killed can lose the last minute of saves, and if two tabs save within a few milliseconds, one save can be lost.
+- The records are in the browser's plain storage. A browser that's killed can lose the last minute of saves, and if two tabs save within a few milliseconds, one save can be lost. It holds about 5 MB, and an appointment takes about 2 KB.
+- A backup's register is taken as it's written. Nothing shows whether its records were altered by hand.
 - An older version of the page can't read what this one saves, so reload any open tabs after a release.
-- The search looks at every trio, which suits a council's directory. With 150 volunteers and 30 takeovers, opening a change or altering its authors, subjects or date takes about half a second, and a pick a tenth. With 90 takeovers, that half second is five, and a pick takes up to a second.
+- The search looks at every trio, which suits a council's directory. With 150 volunteers and 30 takeovers, opening a change or altering its authors, subjects or dates, declining or appointing takes about half a second, and a pick a tenth. With 90 takeovers, that half second is five, and a pick takes up to a second.
 - The eight subjects are fixed. The page knows only what has been declared.
 
 ## What's proved
 
-These hold for every directory, policy, change and date. The names in brackets are the files, in or above site/src/rules, that have the claims.
+These hold for every directory, policy, register, change and date. The names in brackets are the files, in or above site/src/rules, that have the claims.
 
 **Ties**
 
-- Two people are found to be in conflict exactly when there's a day, not yet lapsed, on which they had one employer, worked together or were mentor and mentee (conflict_rule, ties). The rule takes its months from Stet's calendar, and the search counts them separately (period).
+- Two people are found to be in conflict exactly when there's a day, not yet lapsed, on which they had one employer, worked together or were mentor and mentee. They're in conflict during a review exactly when they are on one of its days (conflict_rule, ties). The rule takes its months from Stet's calendar, and the search counts them separately (period).
 - The day that a tie is said to count through is the last on which it does count (ties).
-- A tie that's still to begin is found exactly when two people aren't in conflict on the day that's judged, and are on a later one. Its day is the first such, and its cause was declared and brings them together on that day (coming_ties).
-- People who both work for a company on the day that's judged are in conflict, whatever the lapse period, and two jobs that never overlapped never make a tie (ties).
+- A tie that's still to begin is found exactly when two people aren't in conflict during the review, and are on a day after it. Its day is the first such, and its cause was declared and brings them together on that day (coming_ties).
+- The day from which two people are said to be tied is the review's first on which they are (first_conflict).
+- People who both work for a company on a day are in conflict on it, whatever the lapse period, and two jobs that never overlapped never make a tie (ties).
 - Companies have one owner from the day of a takeover, they stay joined, and nothing but takeovers joins them (takeovers).
 
 **Offers and reasons**
 
-- Someone who isn't seated is offered exactly when a complete, conflict-free panel has them and all who are seated. Nobody else can be seated, and the count of each person's panels is right (panels, review).
+- Someone who isn't seated is offered exactly when a complete, conflict-free panel has them and all who are seated. Nobody on such a panel has declined, or is at the limit on any day of the review. Nobody else can be seated, and the count of each person's panels is right (panels, review).
 - An author, or anyone in conflict with an author or a seated reviewer, is excluded whatever they know. Apart from an author, nobody with such a conflict is given a lesser reason (review).
-- Whichever reason is given is true: an author, tied to an author, tied to a pick, not available, expert in other subjects, no seat left, or can't complete a panel. Once a change has its authors and subjects, the last two go only to people who have nothing else against them (review).
+- Whichever reason is given is true: an author, tied to an author, tied to a pick, not available, declined, busy, expert in other subjects, no seat left, or can't complete a panel. Of the four in the middle, the first that applies is given. Once a change has its authors and subjects, the last two go only to people who have nothing else against them (review).
 - Anyone who's excluded for a tie has evidence to show. Each piece was declared, still counts, and joins them to an author or a pick (reasons).
-- The facts in the explanation of a person's dead end are true (dead_ends). If the page gives a day to wait for, it has a panel (waiting).
+- The facts in the explanation of a person's dead end are true (dead_ends). If the page gives a day to wait for, a review of the same length that begins then has a panel (waiting).
+- Someone is found to be busy exactly when they're at the limit on some day of the review, and each change that's named has them on such a day (workload).
 
 **The verdict**
 
-- Saved picks are seated again in order, and each is kept exactly when some panel has them and those kept before. Picks that all belong to one panel are all kept (changes).
-- The summary is "Complete, with no conflicts" exactly when the three who are seated are a panel for the open change, in the saved directory, on its review date or today, whichever is later. The record for the minutes can be made just then, and at no other time (sitting).
-- Those three are a panel today, or else the record is handed a later day to wait for, on which they are (sitting).
+- Until a change is appointed, its saved picks are seated again in order, and each is kept exactly when some panel has them and those kept before. Picks that all belong to one panel are all kept (changes).
+- The summary is "Complete, with no conflicts" exactly when the three who are seated are a panel for the open change, in the saved records, from its review date or today, whichever is later, through its last day. A new record for the minutes can be made just then, and at no other time. Neither happens once the change is appointed (sitting, changes).
+- Those three are a panel from today, or else the record is handed a later day to wait for, from which they are (sitting).
 - The record goes through each reviewer with each author and each other reviewer, and none of those pairs has a conflict in the records (sitting).
 - A pair is marked as having a tie to come exactly when it has one, and as not checked exactly when no declaration names one of the two. Either way it has a note, which the page shows in place of "No tie found" (minutes, declarations). The list of those who couldn't be checked has just the reviewers and authors who have declared nothing (sitting).
+
+**Appointments**
+
+- Nobody is appointed who has declined, or who has a conflict or would be over the limit on any day of the review (appointing).
+- An appointment is accepted only for the change, the days and the people that were put to the secretary, and only if the change has no other and its last day counts. It adds one entry to the register, fixes that change's days and picks, and alters nothing else. One that's refused alters nothing (appointing).
+- No edit of the directory or the limit, and no starting, revising or deleting of a change, alters an entry. Withdrawing sets its day of withdrawal and nothing else, and is accepted exactly when it's still there as shown, and is neither over nor withdrawn (edits, workspace, register).
+- An appointed change can't be revised. While its panel is coming or sitting, it can't be deleted, and no edit takes a reviewer out of the directory. Its seats are the appointment's, whatever the directory says (edits, workspace, sitting).
+- No new change or volunteer gets an id that's in the register (workspace, edits).
+- Every pair of an appointed panel who have a conflict on a remaining day is found, and no other, with the first such day (late_conflicts).
 
 **Edits and records**
 
@@ -103,22 +123,25 @@ These hold for every directory, policy, change and date. The names in brackets a
 - Edits of the directory, and starting, revising and deleting a change, keep the records sound (edits, workspace).
 - A volunteer, a declaration or a change is replaced or removed only if it's still as the step says it was shown (edits, workspace).
 - A declaration is accepted only if everyone that it names comes with a choice that still holds. Removing someone voids their earlier choices, and so does replacing the records with ones that don't have them. A volunteer who's added never gets the id of one who has left (edits, edit_rule, workspace).
-- In sound records, withdrawing a declaration and removing someone who isn't an author are never refused, unless another tab has altered them (removals).
-- No handler withdraws a declaration, removes a volunteer or a takeover, deletes a change, or replaces the records, unless it has asked and been told yes (app). That covers desk.stet's functions for these jobs, and not a new one that writes to the saved records by hand. It relies on Stet's experimental model of a page.
+- In sound records, withdrawing a declaration and removing someone who is neither an author nor on a coming or sitting panel are never refused, unless another tab has altered them (removals).
+- No handler withdraws a declaration, removes a volunteer or a takeover, deletes a change, appoints or withdraws a panel, or replaces the records, unless it has asked and been told yes (app). That covers desk.stet's functions for these jobs, and not a new one that writes to the saved records by hand. It relies on Stet's experimental model of a page.
 
-The search is kept between picks. That it was made for the open change's directory, brief and day is checked at run time before each use, and it's made again if not.
+The search is kept between picks. That it was made for the open change's directory, register, brief and days is checked at run time before each use, and it's made again if not.
 
 ## What's only tested
 
 The proofs stop at the values that the rules return. These are only tested:
 
-- That the page hands the rules the saved records, today's date, what was typed, each person as they were chosen and the version of a record that it showed, and draws what they return: the lists and counts, the warnings on the cards and in the record, the ring and the timelines.
-- That an open tab notices midnight. That it notices a new day when it's shown again, or before the record is copied or downloaded, has only been checked by hand, since a test can't make a page's clock jump.
+- That the page hands the rules the saved records, today's date, what was typed, each person as they were chosen and the version of a record that it showed, and draws what they return: the lists, their order and their counts, the register, the warnings on the cards, in the record and on each screen, the ring and the timelines.
+- That an open tab notices midnight. That it notices a new day when it's shown again, or before a record is copied or downloaded or a panel is appointed or withdrawn, has only been checked by hand, since a test can't make a page's clock jump.
 - The words for each reason, for the evidence and for the minutes, and which message a refusal gets.
 - The day on which a present or lapsed tie through takeovers is said to have begun, the takeovers that any tie cites, and "Close, but not a tie".
-- The reason why a change has no panel at all, that the day to wait for is the first, and that there's none when the page gives none.
+- The reason why a change has no panel at all, that the day to wait for is the first, that there's none when the page gives none, and that its button moves both dates.
+- That a fair appointment is accepted, the words that it keeps, and that a backup keeps them too.
+- That all the changes in a busy person's way are named, and that a late conflict's cause is the one that ties the two. It's proved only to be one that they declared.
 - When two spellings count as one name. The claims on edits and records take that from the code.
 - That the other fair edits are accepted, and that records with a repeated subject open and lose nothing else.
+- The looks at 1280 by 900 and on a phone. How a crowded ring fades has only been looked at.
 - Writing and reading the JSON, the browser's storage, and what happens between tabs.
 
 A slow, plain model goes through the calendar a day at a time. On random directories, it's compared with the rules (rules/model.tests) and with the screen (views/whole_page.tests).
@@ -127,4 +150,4 @@ A slow, plain model goes through the calendar a day at a time. On random directo
 
 In site/src, rules/ has no vars or views. Its conflict_rule, edit_rule, kept_ties, removals and soundness never run: they state what the code is proved to do, so keep them apart from it. desk.stet has the saved state, the files beside it work out words and layout, and views/ draws them.
 
-The page uses Stet's look, icons, avatars, tabs, dialogs, toasts, comboboxes, file button and data table. It leaves out tree_view, since takeovers are dated events that read best in order; tooltips, since reasons should be in plain sight; and zoomable, since the ring is only an overview of the lists.
+The page uses Stet's look, icons, avatars, tabs, dialogs, toasts, comboboxes, file button and data table. It leaves out tree_view, since takeovers are dated events that read best in order; tooltips, since reasons should be in plain sight; code_view, since a kept record is prose; and zoomable, since the ring is only an overview of the lists.
