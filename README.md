@@ -93,7 +93,7 @@ These hold for every directory, policy, register, change and date. The names in 
 
 - Someone who isn't seated is offered exactly when a complete, conflict-free panel has them and all who are seated. Nobody on such a panel has declined, or is at the limit on any day of the review. Nobody else can be seated, and the count of each person's panels is right (panels, review).
 - An author, or anyone in conflict with an author or a seated reviewer, is excluded whatever they know. Apart from an author, nobody with such a conflict is given a lesser reason (review).
-- Whichever reason is given is true: an author, tied to an author, tied to a pick, not available, declined, busy, expert in other subjects, no seat left, or can't complete a panel. Of the four in the middle, the first that applies is given. Once a change has its authors and subjects, the last two go only to people who have nothing else against them (review).
+- Whichever reason is given is true: an author, tied to an author, tied to a pick, not available, declined, busy, expert in other subjects, no seat left, or can't complete a panel. Once a change has its authors and subjects, the last two go only to people who have nothing else against them. Declined and then busy come after not available, and before expert in other subjects (review).
 - Anyone who's excluded for a tie has evidence to show. Each piece was declared, still counts, and joins them to an author or a pick (reasons).
 - The facts in the explanation of a person's dead end are true (dead_ends). If the page gives a day to wait for, a review of the same length that begins then has a panel (waiting).
 - Someone is found to be busy exactly when they're at the limit on some day of the review, and each change that's named has them on such a day (workload).
@@ -133,7 +133,7 @@ The search is kept between picks. That it was made for the open change's directo
 The proofs stop at the values that the rules return. These are only tested:
 
 - That the page hands the rules the saved records, today's date, what was typed, each person as they were chosen and the version of a record that it showed, and draws what they return: the lists, their order and their counts, the register, the warnings on the cards, in the record and on each screen, the ring and the timelines.
-- That an open tab notices midnight. That it notices a new day when it's shown again, or before a record is copied or downloaded or a panel is appointed or withdrawn, has only been checked by hand, since a test can't make a page's clock jump.
+- That an open tab notices midnight. That it notices a new day when it's shown again, or before the record is copied or downloaded, has only been checked by hand, since a test can't make a page's clock jump. Appointing and withdrawing look at the date in the same way, and are tested only across an ordinary midnight.
 - The words for each reason, for the evidence and for the minutes, and which message a refusal gets.
 - The day on which a present or lapsed tie through takeovers is said to have begun, the takeovers that any tie cites, and "Close, but not a tie".
 - The reason why a change has no panel at all, that the day to wait for is the first, that there's none when the page gives none, and that its button moves both dates.
