@@ -6,7 +6,7 @@ A web page for a council's secretary, who needs three security reviewers that co
 2. Pick a reviewer. The list narrows to those who can still complete a panel, and everyone else is listed with the reason. A card warns of a tie that's still to begin, or that nothing has been declared. Point at someone, or tab to them, to see their ties on the ring, or choose their name for a timeline. If someone says no, mark them as having declined.
 3. After the third pick, copy the record for the minutes, or give the review a last day and appoint the panel. If no panel is possible, the page says why, and looks for a day to wait for.
 
-**Volunteers** is where people and their declarations are kept up to date. **Register** lists the appointments, with their records. **Rules and records** has the lapse periods, the limit on panels, the takeovers and backups.
+**Volunteers** is where people and their declarations are kept up to date. **Register** lists the appointments, with their records, and one that's coming or sitting can be extended or withdrawn there or on its change. **Rules and records** has the lapse periods, the limit on panels, the takeovers and backups.
 
     stet run --watch    # serves the page
     stet test           # runs the tests
@@ -40,11 +40,19 @@ Appointments:
 - Nobody is appointed who has declined, or who has a conflict or would be over the limit on any day of the review.
 - The limit is two panels on any one day, and can be set from 1 to 9. Someone who's at it on some day of a review is busy. Picks and withdrawn appointments don't count, and lowering the limit undoes no appointment.
 - Cards show each person's number of appointments, past ones included. Those with fewest come first, and then those who are in most panels.
-- An appointed change has its days fixed, and can't be edited. It can't be deleted, nor its reviewers removed, until its last day has gone by. No edit unseats an appointed reviewer.
+- An appointed change can't be edited, and only an extension moves its last day. It can't be deleted, nor its reviewers removed, until its last day has gone by. No edit unseats an appointed reviewer.
 - The register lists every appointment, newest first, as coming, sitting, over or withdrawn. A record in it never changes. Backups keep it, and only replacing all the records takes an entry away.
 - If an appointed panel has a conflict on any of its remaining days, every screen warns of it, with the change, the pair, the cause and the first such day. Only its kept record then calls it free of conflicts.
 - An appointment that isn't over can be withdrawn, after a yes. The register keeps it with that day, and it counts for nobody. The change can be edited again, and its picks are checked as any others are.
-- Records from before there was a register open with an empty one, and a limit of two.
+- Records from before there was a register open with an empty one, and a limit of two. Those from before there were extensions open with none.
+
+Extensions:
+
+- An appointment that's coming or sitting can be given a later last day, any number of times. That day then counts wherever the old one did, and is the change's last day too.
+- An extension moves one appointment's last day later, and alters no other appointment. It keeps its place in the register, its first day and its reviewers, even one who has become unavailable.
+- Every extension stays in the register, with the day on which it was made. Each follows the kept record on a line of its own, oldest first, wherever that's shown, copied or downloaded. Backups and withdrawals keep these lines.
+- An extension is refused, with the reason, if it has no day, if the day isn't later than the present last day, or if the appointment has ended, or been withdrawn, extended or replaced, since the question was asked.
+- It's also refused if a reviewer would have a conflict, or be over the limit, on any day that it adds, since nobody is appointed for such a day. The days that the panel already has aren't judged again, so neither a late conflict that lapses within them nor a lowered limit on them stands in the way.
 
 Some smaller things that you may notice:
 
@@ -58,7 +66,9 @@ Some smaller things that you may notice:
 - A review whose last day is missing or ignored waits as a one-day review, and only its date is moved.
 - An appointment is refused if, since the question was asked, the change was edited, one of its people was removed or replaced, or midnight moved its first day. Any other edit that leaves the panel standing doesn't refuse it, and the record is written from the records as they are at the yes.
 - Appointing sets the review date to the first day, and drops any picks that were unseated. Withdrawing leaves both so.
-- A change stays locked when its appointment is over, so its authors can be removed only once it's deleted.
+- A change stays locked when its appointment is over, so its authors can be removed only once it's deleted. Before that, withdrawing the appointment frees the change too. The refusal says which she can do.
+- Changes whose appointments are over are in one menu, which gives their number. If one of them is open, it also shows in the row of titles.
+- A tie or a declaration that begins after today reads as still to come, whatever the review's days.
 - An appointed reviewer who becomes unavailable, or loses a subject, brings no warning. A late conflict is dated from today if it began earlier, and also shows in the dossiers of its two people.
 - On a phone, a change that has its authors and subjects starts with its fields folded behind Edit. On any narrow screen the ring comes after the lists.
 - All tabs show the same open change. If another tab has altered a change, a volunteer or a declaration since you were shown it, your edit or removal of it isn't saved, and the page says so. A pick is an edit of the change. Close the form to see the newer version.
