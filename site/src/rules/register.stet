@@ -6,6 +6,8 @@ import ./directory { PersonId }
 
 pub type Limit = Int where 1 <= it <= 9
 
+pub data Extension is Json { made_on: Date, last_day: Date }
+
 // This has its own words for all that it shows, since the change and the people may go later.
 pub data Appointment is Json {
   change_id: Int,
@@ -13,10 +15,13 @@ pub data Appointment is Json {
   authors: List<PersonId>,
   reviewers: List<PersonId>,
   reviewer_names: Text,
+  // The last of them is the latest extension's, if there is one.
   days: Days,
   appointed_on: Date,
   record: Text,
   withdrawn_on: Date? = none,
+  // The oldest is first.
+  extensions: List<Extension> = [],
 } where @reviewers is [a, b, c] and a != b and a != c and b != c
 
 pub table Status | label: Str {
@@ -46,6 +51,16 @@ pub fn Appointment.counts_for(self, id: PersonId) -> Bool {
 
 // The appointments are in the order in which they were made.
 pub data Register is Json { appointments: List<Appointment> = [], limit: Limit = 2 }
+
+// An appointment as it was shown. Its position tells it from one that was made again after a
+// withdrawal, which can have the very same words.
+pub data Listing { position: Int, appointment: Appointment }
+
+// That appointment as it is now, or none if the records have been replaced by ones without it.
+pub fn Register.latest(self, shown: Listing) -> Appointment? {
+  found = try @appointments.get(shown.position)
+  if found.record == shown.appointment.record { found } else { none }
+}
 
 pub fn Register.times_appointed(self, id: PersonId) -> Int {
   @appointments.count(it => it.counts_for(id))
