@@ -13,6 +13,8 @@ import ./rules/appointing
 import ./rules/register { Register }
 import ./views/register_screen { RegisterScreen }
 import ./views/late_warning { LateWarning }
+import ./rules/extending
+import ./views/extension_form { ExtensionQuestion }
 
 // Nothing that a tie could rest on is removed, no change is deleted, no panel is appointed or
 // withdrawn and no records are replaced, without a yes.
@@ -31,6 +33,7 @@ claim before desk.replace_workspace(_) { dialog.confirm returned true }
 claim never uses edits.apply except [desk.amend]
 claim never uses Workspace.remove_change except [desk.remove_change]
 claim never uses appointing.appoint except [desk.appoint]
+claim never uses extending.extend except [desk.extend]
 claim never uses Register.withdraw except [desk.withdraw]
 claim never uses Workspace.replace except [desk.replace_workspace]
 
@@ -83,6 +86,7 @@ view Page() {
     </tabs.Panel>
   </main>
   if spotlight.opened is some(id) and desk.directory.people.has(id) { <Dossier key={id} id={id}/> }
+  <ExtensionQuestion/>
   <dialog.ConfirmDialog/>
   <toasts.ToastList/>
 }

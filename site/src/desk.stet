@@ -14,7 +14,8 @@ import ./rules/sitting { Sitting }
 import ./rules/workspace { Workspace }
 import ./sample { sample_workspace }
 import ./rules/appointing { Proposal }
-import ./rules/register { Appointment }
+import ./rules/register { Appointment, Listing }
+import ./rules/extending { Refusal }
 
 const saved_key = "reviewer-finder"
 
@@ -115,7 +116,14 @@ pub fn appoint(shown: Proposal) -> Problem? {
   @saved.change(it => appointing.appoint(edit it, shown, day, search))
 }
 
-// Returns false if it's over, or another tab has withdrawn it.
+// Returns the reason if it's refused.
+pub fn extend(shown: Listing, last_day: Date?) -> Refusal? {
+  check_the_calendar()
+  day = @today
+  @saved.change(it => extending.extend(edit it, shown, last_day, day))
+}
+
+// Returns false if it's over, or another tab has withdrawn or extended it.
 pub fn withdraw(shown: Appointment) -> Bool {
   check_the_calendar()
   day = @today

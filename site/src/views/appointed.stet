@@ -3,6 +3,7 @@ import widgets/toasts
 import ../desk
 import ../rules/register { Appointment, Status }
 import ../wording
+import ./extension_form { ExtendButton }
 import ./record { KeptRecord }
 
 table tone(status: Status) -> Literal {
@@ -35,7 +36,7 @@ action ask_to_withdraw(shown: Appointment) {
 
   if not desk.withdraw(shown) {
     toasts.show(
-      "That appointment is over, or another tab has withdrawn or replaced it.",
+      "That appointment is over, or another tab has withdrawn, extended or replaced it.",
       kind: :error,
     )
   }
@@ -59,7 +60,10 @@ pub view Appointed(appointment: Appointment) {
     <header class="row">
       <h2 id="appointed">"The appointed panel"</h2>
       <StatusBadge appointment={appointment}/>
-      <span class="end"><WithdrawButton appointment={appointment}/></span>
+      <span class="row end">
+        <ExtendButton appointment={appointment}/>
+        <WithdrawButton appointment={appointment}/>
+      </span>
     </header>
     <KeptRecord appointment={appointment}/>
   </section>

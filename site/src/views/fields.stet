@@ -61,6 +61,7 @@ pub view SubjectsField(label: Str, chosen: List<Subject>, on.change: List<Subjec
 pub view FormDialog(
   title: Str,
   problem: Str?,
+  accept: Str = "Save",
   removal: Str? = none,
   children: view(),
   on.save,
@@ -77,7 +78,7 @@ pub view FormDialog(
           <button type="button" class="ghost removal" on.click={on.remove()}>{label}</button>
         }
         <button type="button" on.click={on.close()}>"Cancel"</button>
-        <button class="primary">"Save"</button>
+        <button class="primary">{accept}</button>
       </footer>
     </form>
   </dialog.AlertDialog>

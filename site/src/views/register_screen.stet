@@ -5,6 +5,7 @@ import ../desk
 import ../rules/register { Appointment }
 import ../wording
 import ./appointed { StatusBadge, WithdrawButton }
+import ./extension_form { ExtendButton }
 import ./record { KeptRecord }
 
 data Entry { position: Int, title: Text, reviewers: Text, days: Text, appointed_on: Text }
@@ -32,7 +33,7 @@ pub view RegisterScreen() {
     data_table.column("reviewers", "Reviewers", sortable: false),
     data_table.column("days", "Review", sortable: false),
     data_table.column("appointed_on", "Appointed", sortable: false),
-    data_table.actions_column("Record and withdrawal", width: 200),
+    data_table.actions_column("Record, extension and withdrawal", width: 270),
   ]
   live table = data_table.table(@entries, entry => "{entry.position}", @columns)
 
@@ -54,6 +55,7 @@ pub view RegisterScreen() {
             >
               "Record"
             </button>
+            <ExtendButton appointment={appointment}/>
             <WithdrawButton appointment={appointment}/>
           </span>
           else => "{@table.cell_text(entry, field)}"

@@ -1,8 +1,8 @@
-import test_tabs { BrowserTab, css, open_tab, wait }
+import test_tabs { BrowserTab, css, wait }
 import ../rules/period { date }
 import ./visits {
-  appoint, choose_file, january_clock, open_dossier, remove_volunteer, saved_records,
-  set_review_date, start_another_handshake, visit,
+  appoint, choose_file, column, come_back, january_clock, open_dossier, remove_volunteer,
+  saved_records, set_review_date, start_another_handshake, visit,
 }
 
 with test_tabs, Clock = january_clock()
@@ -38,23 +38,11 @@ const kept_record = """
 
   """
 
-fn column(tab: BrowserTab, number: Int) -> List<Text> {
-  tab.click("Register")
-  tab.texts(css("tbody tr > :nth-child({number})"))
-}
-
 fn expect_kept_record(tab: BrowserTab) {
   for control in ["Register", "Read the record for Post-quantum handshake"] { tab.click(control) }
   expect tab.texts(css(".kept"))[0].words().list() == kept_record.words().list()
   for control in ["Copy for the minutes", "Download", "Close"] { tab.click(control) }
   expect tab.copied() == kept_record and tab.downloads().last()?.text() == kept_record
-}
-
-// The tab is closed meanwhile, so that it needn't follow the calendar for weeks.
-fn come_back(tab: BrowserTab, day: Str) -> BrowserTab {
-  tab.close()
-  wait(date(day).start_of_day() + 12h - Clock.now())
-  open_tab("/")
 }
 
 test "a record outlasts the review, every edit, its change and a backup" {
@@ -128,6 +116,8 @@ test "a yes to withdrawing does nothing once the review is over" {
   tab.click(withdraw_handshake)
   wait(date("2027-01-10").start_of_day() - Clock.now() + 1s)
   tab.click("Withdraw")
-  expect tab.is_visible("That appointment is over, or another tab has withdrawn or replaced it.")
+  expect tab.is_visible(
+    "That appointment is over, or another tab has withdrawn, extended or replaced it."
+  )
   expect column(tab, 2) == ["Over"]
 }

@@ -2,7 +2,7 @@
 import clock { FakeClock }
 import json
 import tasks
-import test_tabs { BrowserTab, css, open_tab, role }
+import test_tabs { BrowserTab, css, open_tab, role, wait }
 import ../rules/period { date }
 import ../rules/workspace { Workspace }
 import ../sample { sample_workspace }
@@ -16,6 +16,19 @@ pub fn visit(day: Str = "2027-03-01") -> BrowserTab {
   tab = open_tab("/")
   expect tab.value("Review date") == day
   tab
+}
+
+// The tab is closed meanwhile, so that it needn't follow the calendar for weeks.
+pub fn come_back(tab: BrowserTab, day: Str) -> BrowserTab {
+  tab.close()
+  wait(date(day).start_of_day() + 12h - Clock.now())
+  open_tab("/")
+}
+
+// This leaves the tab on the register.
+pub fn column(tab: BrowserTab, number: Int) -> List<Text> {
+  tab.click("Register")
+  tab.texts(css("tbody tr > :nth-child({number})"))
 }
 
 pub fn offered(tab: BrowserTab) -> List<Text> { tab.texts(css(".offer .name")) }
@@ -61,6 +74,20 @@ pub fn appoint(tab: BrowserTab, last_day: Str = "2027-02-05") {
   begin_to_appoint(tab, last_day: last_day)
   tab.click("Appoint")
   expect summary(tab) == "Appointed"
+}
+
+pub const extend_handshake = "Extend the appointment for Post-quantum handshake"
+
+// This leaves the question open.
+pub fn begin_to_extend(tab: BrowserTab, last_day: Str) {
+  tab.click(extend_handshake)
+  tab.type("New last day", last_day)
+}
+
+pub fn extend(tab: BrowserTab, last_day: Str) {
+  begin_to_extend(tab, last_day)
+  tab.click("Extend")
+  expect not tab.is_visible("New last day")
 }
 
 // It has the same authors and subjects as the sample's first.
