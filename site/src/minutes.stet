@@ -6,6 +6,7 @@ import ./rules/directory { PersonId }
 import ./rules/near_misses { near_misses }
 import ./rules/review { Review }
 import ./rules/sitting { ClearedPanel }
+import ./rules/register { Appointment }
 import ./wording
 
 pub table Finding | words: Str {
@@ -95,4 +96,12 @@ pub fn as_text(panel: ClearedPanel, appointed_on: Date? = none) -> Text {
   }
 
   "{text}\n{wording.lapse_periods(directory.policy)}\n"
+}
+
+// The record as it was kept, which ends with a line break, and then a line for each extension.
+pub fn with_extensions(appointment: Appointment) -> Text {
+  lines = appointment.extensions.map(
+    it => "Extended on {wording.day(it.made_on)}: the last day is now {wording.day(it.last_day)}.\n"
+  )
+  appointment.record + lines.join("")
 }

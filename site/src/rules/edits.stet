@@ -48,8 +48,8 @@ pub fn apply(edit workspace: Workspace, wanted: Edit, today: Date) -> Problem? {
   if is_stale(workspace.directory, wanted) { return :changed_elsewhere }
   if names_someone_who_left(workspace, wanted) { return :chosen_person_left }
   if adds_a_namesake(workspace.directory, wanted) { return :name_taken }
-  if wanted is :remove_person(id, _) and workspace.register.holds_person(id, today) {
-    return :still_appointed
+  if wanted is :remove_person(id, _) and appointed_role(workspace, id, today) is some(problem) {
+    return problem
   }
 
   var draft = copy workspace
@@ -94,6 +94,16 @@ fn is_stale(directory: Directory, wanted: Edit) -> Bool {
     :correct(was, _, _) | :withdraw(was) => not declarations.all(directory).has(was)
     else => false
   }
+}
+
+// What an appointment has to do with someone, if that keeps them in the directory.
+fn appointed_role(workspace: Workspace, id: PersonId, today: Date) -> Problem? {
+  register = workspace.register
+  if register.holds_person(id, today) { return :still_appointed }
+  written = workspace.changes.filter(change => change.brief.authors.has(id))
+  if written.any(change => register.holds_change(change.id, today)) { return :author_appointed }
+  if written.any(change => register.is_finished(change.id, today)) { return :author_of_finished }
+  none
 }
 
 fn names_someone_who_left(workspace: Workspace, wanted: Edit) -> Bool {

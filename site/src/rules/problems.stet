@@ -22,6 +22,8 @@ pub table Problem       | message: Str {
   unknown_person        | "It names someone who isn’t in the directory."
   chosen_person_left    | "Someone you chose has since been removed from the directory."
   author_missing        | "An author has to stay in the directory. Take them off their changes first."
+  author_appointed      | "They wrote a change whose panel is appointed. Withdraw the appointment and take them off the change, or delete the change once its review is over."
+  author_of_finished    | "They wrote a change whose review is over, so it can’t be edited. Delete that change first."
   still_appointed       | "They’re on an appointed panel, so they have to stay until its last day has gone by."
   already_one_employer  | "Those two are already one employer."
   bought_twice          | "That company has already been bought. Record the sale of its owner only if the whole group was sold. Otherwise, end its staff’s jobs and enter new ones at the buyer."

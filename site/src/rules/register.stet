@@ -108,6 +108,11 @@ pub fn Register.holds_change(self, change_id: Int, today: Date) -> Bool {
   @appointments.any(it => it.change_id == change_id and it.is_in_force(today))
 }
 
+// Whether the change has an appointment that's over.
+pub fn Register.is_finished(self, change_id: Int, today: Date) -> Bool {
+  @appointments.any(it => it.change_id == change_id and it.status(today) == :over)
+}
+
 // Whether they're on a panel that's coming or sitting.
 pub fn Register.holds_person(self, id: PersonId, today: Date) -> Bool {
   @appointments.any(it => it.reviewers.has(id) and it.is_in_force(today))

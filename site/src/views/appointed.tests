@@ -4,8 +4,9 @@ import ../rules/directory { Job }
 import ../rules/period { date, since }
 import ../sample { Cast }
 import ./visits {
-  appoint, begin_to_appoint, give_hana_a_job_at_halcyon, handshake_trio, january_clock, offered,
-  open_dossier, pick_all, remove_volunteer, saved_records, seated, set_last_day, summary, visit,
+  appoint, begin_to_appoint, come_back, give_hana_a_job_at_halcyon, handshake_trio, january_clock,
+  offered, open_dossier, pick_all, remove_volunteer, saved_records, seated, set_last_day, summary,
+  visit,
 }
 
 with test_tabs, Clock = january_clock()
@@ -52,6 +53,43 @@ test "an appointed change has its days fixed, and nothing to edit or pick" {
   expect tab.is_visible(
     "They’re on an appointed panel, so they have to stay until its last day has gone by."
   )
+}
+
+test "an author of an appointed change stays, and the refusal says what would free them" {
+  tab = visit(day: "2027-01-09")
+  appoint(tab)
+  remove_volunteer(tab, "Tomas Lindqvist")
+  expect tab.is_visible(
+    "They wrote a change whose panel is appointed. Withdraw the appointment and take them off the change, "
+      + "or delete the change once its review is over."
+  )
+
+  for control in ["Cancel", "Close", "Register"] { tab.click(control) }
+  for control in ["Withdraw the appointment for Post-quantum handshake", "Withdraw"] {
+    tab.click(control)
+  }
+
+  remove_volunteer(tab, "Tomas Lindqvist")
+  expect tab.is_visible(
+    "An author has to stay in the directory. Take them off their changes first."
+  )
+}
+
+test "once its review is over, deleting the change frees its author" {
+  var tab = visit(day: "2027-01-09")
+  appoint(tab)
+  tab = come_back(tab, "2027-02-06")
+  remove_volunteer(tab, "Tomas Lindqvist")
+  expect tab.is_visible(
+    "They wrote a change whose review is over, so it can’t be edited. Delete that change first."
+  )
+
+  for control in ["Cancel", "Close", "Find a panel", "Delete this change", "Delete"] {
+    tab.click(control)
+  }
+
+  remove_volunteer(tab, "Tomas Lindqvist")
+  expect tab.is_visible("23 volunteers")
 }
 
 test "a reviewer who becomes unavailable keeps an appointed seat" {

@@ -43,12 +43,14 @@ action ask_to_appoint() {
 
 // The words of an appointment, which are never worked out again.
 pub view KeptRecord(appointment: Appointment) {
+  text = minutes.with_extensions(appointment)
+
   <header class="row">
     <h3>"The record, as kept on {wording.day(appointment.appointed_on)}"</h3>
-    <button class="ghost end" on.click={download(appointment.record)}>"Download"</button>
-    <button class="primary" on.click={copy_text(appointment.record)}>"Copy for the minutes"</button>
+    <button class="ghost end" on.click={download(text)}>"Download"</button>
+    <button class="primary" on.click={copy_text(text)}>"Copy for the minutes"</button>
   </header>
-  <div class="kept">{appointment.record}</div>
+  <div class="kept">{text}</div>
 }
 
 pub view Record(panel: ClearedPanel) {

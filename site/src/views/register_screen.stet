@@ -2,7 +2,7 @@ import fields
 import extra/data_table { DataTable }
 import widgets/dialog
 import ../desk
-import ../rules/register { Appointment }
+import ../rules/register { Appointment, Listing }
 import ../wording
 import ./appointed { StatusBadge, WithdrawButton }
 import ./extension_form { ExtendButton }
@@ -23,7 +23,7 @@ fn entry_for(position: Int, appointment: Appointment) -> Entry {
 }
 
 pub view RegisterScreen() {
-  var reading: Appointment? = none
+  var reading: Listing? = none
   live appointments = desk.register.appointments
   live entries =
     List.filled_by(@appointments.size, at => entry_for(at, @appointments[at])).reversed()
@@ -51,7 +51,7 @@ pub view RegisterScreen() {
             <button
               class="small"
               aria-label="Read the record for {entry.title}"
-              on.click={@reading = appointment}
+              on.click={@reading = Listing { position: entry.position, appointment }}
             >
               "Record"
             </button>
@@ -63,7 +63,9 @@ pub view RegisterScreen() {
       }
     </DataTable>
   </section>
-  if @reading is some(appointment) {
+  if @reading is some(shown) {
+    // Another tab may extend it while it's being read.
+    appointment = desk.register.latest(shown) else shown.appointment
     <dialog.Dialog class="reading" aria-label="The kept record" on.close={@reading = none}>
       <div class="stack">
         <KeptRecord appointment={appointment}/>

@@ -1,7 +1,7 @@
-import test_tabs { BrowserTab, css, wait }
+import test_tabs { BrowserTab, css, open_tab, wait }
 import ../rules/period { date }
 import ./visits {
-  appoint, choose_file, column, come_back, january_clock, open_dossier, remove_volunteer,
+  appoint, choose_file, column, come_back, extend, january_clock, open_dossier, remove_volunteer,
   saved_records, set_review_date, start_another_handshake, visit,
 }
 
@@ -38,11 +38,12 @@ const kept_record = """
 
   """
 
-fn expect_kept_record(tab: BrowserTab) {
+fn expect_kept_record(tab: BrowserTab, added: Str = "") {
+  text = kept_record + added
   for control in ["Register", "Read the record for Post-quantum handshake"] { tab.click(control) }
-  expect tab.texts(css(".kept"))[0].words().list() == kept_record.words().list()
+  expect tab.texts(css(".kept"))[0].words().list() == text.words().list()
   for control in ["Copy for the minutes", "Download", "Close"] { tab.click(control) }
-  expect tab.copied() == kept_record and tab.downloads().last()?.text() == kept_record
+  expect tab.copied() == text and tab.downloads().last()?.text() == text
 }
 
 test "a record outlasts the review, every edit, its change and a backup" {
@@ -120,4 +121,57 @@ test "a yes to withdrawing does nothing once the review is over" {
     "That appointment is over, or another tab has withdrawn, extended or replaced it."
   )
   expect column(tab, 2) == ["Over"]
+}
+
+const first_line = "Extended on 9 Jan 2027: the last day is now 19 Feb 2027.\n"
+const second_line = "Extended on 19 Feb 2027: the last day is now 5 Mar 2027.\n"
+
+test "each extension follows the record, and outlasts a backup and a withdrawal" {
+  var tab = visit(day: "2027-01-09")
+  appoint(tab)
+  extend(tab, "2027-02-19")
+  tab.click("Copy for the minutes")
+  expect tab.copied() == kept_record + first_line
+  expect_kept_record(tab, added: first_line)
+
+  tab = come_back(tab, "2027-02-19")
+  extend(tab, "2027-03-05")
+  for control in ["Rules and records", "Download a backup", "Restore the sample", "Replace"] {
+    tab.click(control)
+  }
+
+  choose_file(tab, tab.downloads().last()?.text() else panic("it was downloaded"))
+  tab.click("Replace")
+  expect_kept_record(tab, added: first_line + second_line)
+
+  for control in [withdraw_handshake, "Withdraw"] { tab.click(control) }
+  expect column(tab, 2) == ["Withdrawn on 19 Feb 2027"]
+  expect_kept_record(tab, added: first_line + second_line)
+}
+
+test "a record that's being read gains another tab's extension" {
+  (first, second) = (visit(day: "2027-01-09"), open_tab("/"))
+  appoint(first)
+  for control in ["Register", "Read the record for Post-quantum handshake"] { first.click(control) }
+  extend(second, "2027-02-19")
+  first.click("Copy for the minutes")
+  expect first.copied() == kept_record + first_line
+}
+
+// The page wrote this on 9 Jan 2027, before it had extensions.
+const older_backup: [u8] = embed "backup_before_extensions.json"
+
+test "an appointment from older records has no added line, and can be extended" {
+  tab = visit(day: "2027-01-09")
+  if each(true, false) {
+    tab.click("Rules and records")
+    choose_file(tab, older_backup.utf8_lossy())
+    tab.click("Replace")
+  } else {
+    tab.store(:local, "reviewer-finder", older_backup.utf8_lossy())
+  }
+
+  expect_kept_record(tab)
+  extend(tab, "2027-02-19")
+  expect_kept_record(tab, added: first_line)
 }
