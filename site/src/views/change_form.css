@@ -5,6 +5,8 @@
 .entry { max-width: 100%; height: auto; white-space: normal; }
 .entry[aria-pressed="true"] { background: var(--foreground); color: var(--background); }
 
+.docket :global(.finished) { color: var(--muted-foreground); }
+
 .gist, .locked { margin: 0; }
 
 .fields { display: grid; grid-template-columns: minmax(0, 1fr); gap: 0.75rem; }

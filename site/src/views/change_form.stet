@@ -1,5 +1,6 @@
 import icons { Icon }
 import widgets/dialog
+import widgets/menus
 import ../desk
 import ../rules/changes { Change }
 import ../rules/panels { Brief }
@@ -37,9 +38,11 @@ pub view ChangeForm() {
   </section>
 }
 
+fn is_finished(change: Change) -> Bool { desk.register.is_finished(change.id, desk.today) }
+
 view Docket() {
   <div class="docket" role="group" aria-label="Changes">
-    for change in desk.changes {
+    for change in desk.changes if change.id == desk.change.id or not is_finished(change) {
       <button
         class="ghost small entry"
         aria-pressed={change.id == desk.change.id}
@@ -48,6 +51,7 @@ view Docket() {
         {change.name()}
       </button>
     }
+    <Finished/>
     <button
       class="small end"
       on.click={
@@ -66,6 +70,23 @@ view Docket() {
       <Icon name={icons.trash}/>
     </button>
   </div>
+}
+
+view Finished() {
+  live finished = desk.changes.filter(it => is_finished(it))
+
+  if @finished.is_empty() { return }
+  <menus.Menu class="ghost small finished" popup_class="finished-changes">
+    view label() {
+      {@finished.size.with_noun("finished change")}
+      <Icon name={icons.chevron_down}/>
+    }
+    for change in @finished {
+      <menus.RadioItem checked={change.id == desk.change.id} on.click={desk.open_change(change.id)}>
+        {change.name()}
+      </menus.RadioItem>
+    }
+  </menus.Menu>
 }
 
 view Gist(change: Change, days: Days) {
