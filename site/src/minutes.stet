@@ -20,10 +20,10 @@ pub table Finding | words: Str {
 pub data Clearance { key pair: Text, finding: Finding, notes: List<Text> }
 
 pub fn clearances(panel: ClearedPanel) -> List<Clearance> {
-  panel.pairs().map(((a, b)) => clearance_of(panel.review, a, b))
+  panel.pairs().map(((a, b)) => clearance_of(panel.review, a, b, panel.today))
 }
 
-fn clearance_of(review: Review, a: PersonId, b: PersonId) -> Clearance {
+fn clearance_of(review: Review, a: PersonId, b: PersonId, today: Date) -> Clearance {
   claim (result.finding == :unchecked)
     == (nothing_names(review.directory, a) or nothing_names(review.directory, b))
   claim (result.finding == :coming) == will_come_into_conflict(review.directory, a, b, review.days)
@@ -36,7 +36,7 @@ fn clearance_of(review: Review, a: PersonId, b: PersonId) -> Clearance {
     return Clearance {
       pair,
       finding: :coming,
-      notes: [wording.coming_tie(directory, tie)] + notes(review, a, b),
+      notes: [wording.coming_tie(directory, tie)] + notes(review, a, b, today),
     }
   }
 
@@ -46,13 +46,14 @@ fn clearance_of(review: Review, a: PersonId, b: PersonId) -> Clearance {
     return Clearance { pair, finding: :unchecked, notes: [note] }
   }
 
-  Clearance { pair, finding: :clear, notes: notes(review, a, b) }
+  Clearance { pair, finding: :clear, notes: notes(review, a, b, today) }
 }
 
-fn notes(review: Review, a: PersonId, b: PersonId) -> List<Text> {
+fn notes(review: Review, a: PersonId, b: PersonId, today: Date) -> List<Text> {
   directory = review.directory
   ties = review.ties.filter(tie => tie.joins(a, b)).map(tie => {
-    "{wording.evidence(directory, tie)} {wording.outlook(tie, directory.policy, review.days)}."
+    outlook = wording.outlook(directory, tie, review.days, today)
+    "{wording.evidence(directory, tie, today)} {outlook}."
   })
 
   ties + near_misses(review, a).filter(miss => miss.other.person == b).map(wording.near_miss)

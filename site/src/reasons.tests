@@ -10,11 +10,11 @@ fn handshake(picks: [Cast] = []) -> Review {
   with_picks(review, picks.map(who => who.id()))
 }
 
-fn story(a: Cast, b: Cast) -> List<Text> {
+fn story(a: Cast, b: Cast, today: Str = "2027-01-08") -> List<Text> {
   review = handshake()
   review.ties.filter(tie => tie.joins(a.id(), b.id())).map(tie => {
-    outlook = wording.outlook(tie, review.directory.policy, review.days)
-    "{wording.evidence(review.directory, tie)} {outlook}"
+    outlook = wording.outlook(review.directory, tie, review.days, date(today))
+    "{wording.evidence(review.directory, tie, date(today))} {outlook}"
   })
 }
 
@@ -30,6 +30,21 @@ test "one tie may have lapsed while another still counts" {
     "Both at Marlowe University from 4 Sep 2017 to 31 Mar 2021. Lapsed after 31 Mar 2023",
     "Priya Raman mentored Amara Okafor from 4 Sep 2017 to 30 Jun 2022. Counts through 30 Jun 2027",
   ]
+}
+
+test "a tie of any kind is still to come until its first day" {
+  expect story(:amara, :ingrid, today: "2025-06-01") == [
+    "Will be colleagues at Halcyon Cloud and Brightkey from 2 Jun 2025: Tessellate bought Brightkey on "
+      + "1 Sep 2022 and Halcyon Cloud will buy Tessellate on 2 Jun 2025. Still to come",
+  ]
+  expect story(:amara, :ingrid, today: "2025-06-02") == story(:amara, :ingrid)
+  expect story(:amara, :priya, today: "2017-09-03") == [
+    "Both will be at Marlowe University from 4 Sep 2017 to 31 Mar 2021. Will lapse after 31 Mar 2023",
+    "Priya Raman will mentor Amara Okafor from 4 Sep 2017 to 30 Jun 2022. Will count through 30 Jun 2027",
+  ]
+  expect story(:amara, :priya, today: "2017-09-04") == story(:amara, :priya)
+  expect story(:dmitri, :kwame, today: "2026-05-03")
+    == ["Will work together on “Signed mirrors” from 4 May 2026. Still to come"]
 }
 
 test "a dead end names what's in the way" {

@@ -16,17 +16,20 @@ const month_names: List<Text> = [
 
 pub fn day(date: Date) -> Text { "{date.day} {month_names[date.month - 1]} {date.year}" }
 
-pub fn span(from: Date, until: Date?) -> Text {
-  if until is some(last) { "from {day(from)} to {day(last)}" } else { "since {day(from)}" }
+fn from_to(first: Date, last: Date) -> Text { "from {day(first)} to {day(last)}" }
+
+pub fn span(from: Date, until: Date?, today: Date) -> Text {
+  if until is some(last) { return from_to(from, last) }
+  if today < from { "from {day(from)}" } else { "since {day(from)}" }
 }
 
 pub fn when(days: Days) -> Text {
-  if days.count() == 1 { "on {day(days.first)}" } else { span(days.first, days.last) }
+  if days.count() == 1 { "on {day(days.first)}" } else { from_to(days.first, days.last) }
 }
 
 // The days on which ties are judged.
 pub fn judged(days: Days) -> Text {
-  if days.count() == 1 { "as of {day(days.first)}" } else { span(days.first, days.last) }
+  if days.count() == 1 { "as of {day(days.first)}" } else { from_to(days.first, days.last) }
 }
 
 pub fn list(items: [Text]) -> Text {
@@ -42,30 +45,58 @@ pub fn subjects(wanted: [Subject]) -> Text {
   list(wanted.map(subject => subject.label.lower_ascii()))
 }
 
-pub fn takeover(sale: Takeover) -> Text { "{sale.buyer} bought {sale.bought} on {day(sale.date)}" }
+pub fn takeover(sale: Takeover, is_to_come: Bool = false) -> Text {
+  verb = if is_to_come { "will buy" } else { "bought" }
+  "{sale.buyer} {verb} {sale.bought} on {day(sale.date)}"
+}
 
 // What the tie is, with its dates.
-pub fn evidence(directory: Directory, tie: Tie) -> Text {
-  dates = span(lineage.first_day(tie, directory.takeovers), tie.period.until)
+pub fn evidence(directory: Directory, tie: Tie, today: Date) -> Text {
+  first_day = lineage.first_day(tie, directory.takeovers)
+  (dates, is_to_come) = (span(first_day, tie.period.until, today), today < first_day)
   match tie.cause {
-    :employer(first, second) if first.employer == second.employer =>
-      "Both at {first.employer} {dates}."
+    :employer(first, second) if first.employer == second.employer => {
+      lead = if is_to_come { "Both will be" } else { "Both" }
+      "{lead} at {first.employer} {dates}."
+    }
     :employer(first, second) => {
       chain = lineage.joining_takeovers(directory.takeovers, first.employer, second.employer)
-      "Colleagues at {first.employer} and {second.employer} {dates}: {list(chain.map(takeover))}."
+      sales = chain.map(sale => takeover(sale, is_to_come: today < sale.date))
+      lead = if is_to_come { "Will be colleagues" } else { "Colleagues" }
+      "{lead} at {first.employer} and {second.employer} {dates}: {list(sales)}."
     }
-    :joint_work(work) => "Together on “{work.title}” {dates}."
+    :joint_work(work) => {
+      lead = if is_to_come { "Will work together" } else { "Together" }
+      "{lead} on “{work.title}” {dates}."
+    }
     :mentoring(pair) => {
-      verb = if pair.period.until is none { "has mentored" } else { "mentored" }
+      verb = mentoring_verb(is_to_come, pair.period.until is none)
       "{directory.name(pair.mentor)} {verb} {directory.name(pair.mentee)} {dates}."
     }
   }
 }
 
-// Whether the tie still counts, and for how long.
-pub fn outlook(tie: Tie, policy: Policy, days: Days) -> Text {
-  last = tie.counts_through(policy) else return "Ongoing"
-  if tie.counts(policy, days) { "Counts through {day(last)}" } else { "Lapsed after {day(last)}" }
+table mentoring_verb(is_to_come: Bool, has_no_end: Bool) -> Str {
+  true  | _     => "will mentor"
+  false | true  => "has mentored"
+  false | false => "mentored"
+}
+
+// Whether the tie has begun, whether it counts during the review, and for how long.
+pub fn outlook(directory: Directory, tie: Tie, days: Days, today: Date) -> Text {
+  is_to_come = lineage.is_to_come(tie, directory.takeovers, today)
+  last = tie.counts_through(directory.policy) else {
+    return if is_to_come { "Still to come" } else { "Ongoing" }
+  }
+
+  "{lapse_verb(is_to_come, tie.counts(directory.policy, days))} {day(last)}"
+}
+
+table lapse_verb(is_to_come: Bool, counts: Bool) -> Str {
+  false | true  => "Counts through"
+  false | false => "Lapsed after"
+  true  | true  => "Will count through"
+  true  | false => "Will lapse after"
 }
 
 // Two companies, and what made them one employer.

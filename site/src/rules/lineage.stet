@@ -20,6 +20,13 @@ pub fn joining_takeovers(takeovers: [Takeover], a: Str, b: Str) -> List<Takeover
   chain
 }
 
+// Whether its first day is after today. This needn't trace the takeovers, which is slow.
+pub fn is_to_come(tie: Tie, takeovers: [Takeover], today: Date) -> Bool {
+  today < tie.period.from
+    or (tie.cause is :employer(first, second)
+      and not are_joined(takeovers, first.employer, second.employer, today))
+}
+
 // A tie between two companies' staff begins no earlier than the takeover that joined them.
 pub fn first_day(tie: Tie, takeovers: [Takeover]) -> Date {
   :employer(first, second) = tie.cause else return tie.period.from

@@ -109,6 +109,7 @@ pub type ClearedPanel {
   pub readonly review: Review,
   // The first day that was judged, if it hasn't come yet.
   pub readonly not_before: Date?,
+  pub readonly today: Date,
 }
   claim seats_a_panel(@review)
 
@@ -121,7 +122,7 @@ pub fn Sitting.cleared_panel(self) -> ClearedPanel? {
   proof three_seats_make_a_panel(@review)
   if not @review.is_complete() { return none }
   not_before = if @today < @review.days.first { some(@review.days.first) } else { none }
-  ClearedPanel { title: @change.name(), review: @review, not_before }
+  ClearedPanel { title: @change.name(), review: @review, not_before, today: @today }
 }
 
 // The pairs that the record clears.

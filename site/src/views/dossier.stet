@@ -101,7 +101,8 @@ view Declared(id: PersonId, axis: Axis) {
       <div class="entry tie-{declaration.kind().name}">
         <div class="line">
           <p>
-            <b>{title}</b>" "<span class="muted">{wording.span(period.from, period.until)}</span>
+            <b>{title}</b>" "
+            <span class="muted">{wording.span(period.from, period.until, desk.today)}</span>
           </p>
           <button
             class="ghost icon small"

@@ -42,7 +42,7 @@ pub view Evidence(tie: Tie) {
   policy = desk.directory.policy
 
   <p class="evidence tie-{tie.kind().name}" class.lapsed={not tie.counts(policy, desk.days)}>
-    "{wording.evidence(desk.directory, tie)} "
-    <b>{wording.outlook(tie, policy, desk.days)}</b>
+    "{wording.evidence(desk.directory, tie, desk.today)} "
+    <b>{wording.outlook(desk.directory, tie, desk.days, desk.today)}</b>
   </p>
 }
