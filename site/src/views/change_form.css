@@ -4,8 +4,8 @@
 .docket .end { margin-inline-start: auto; }
 .entry { max-width: 100%; height: auto; white-space: normal; }
 .entry[aria-pressed="true"] { background: var(--foreground); color: var(--background); }
-
-.docket :global(.finished) { color: var(--muted-foreground); }
+.finished { color: var(--muted-foreground); }
+.finished-entry { max-width: 26rem; height: auto; text-align: start; white-space: normal; }
 
 .gist, .locked { margin: 0; }
 

@@ -76,13 +76,13 @@ view Finished() {
   live finished = desk.changes.filter(it => is_finished(it))
 
   if @finished.is_empty() { return }
-  <menus.Menu class="ghost small finished" popup_class="finished-changes">
+  <menus.Menu class="ghost small finished">
     view label() {
       {@finished.size.with_noun("finished change")}
       <Icon name={icons.chevron_down}/>
     }
     for change in @finished {
-      <menus.RadioItem checked={change.id == desk.change.id} on.click={desk.open_change(change.id)}>
+      <menus.RadioItem class="finished-entry" checked={change.id == desk.change.id} on.click={desk.open_change(change.id)}>
         {change.name()}
       </menus.RadioItem>
     }
