@@ -328,7 +328,8 @@ test "a tie between colleagues is dated from their first day as such, and cites 
     :employer(first, second) = tie.cause else continue
     start = lineage.first_day(tie, directory.takeovers)
     expect calendar.first_where(day => are_colleagues_on(directory, first, second, day)) == start
-    expect calendar.first_where(day => not lineage.is_to_come(tie, directory.takeovers, day)) == start
+    expect calendar.first_where(day => not lineage.is_to_come(tie, directory.takeovers, day))
+      == start
 
     cited = lineage.joining_takeovers(directory.takeovers, first.employer, second.employer)
     expect cited.all(sale => directory.takeovers.has(sale))

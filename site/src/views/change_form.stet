@@ -82,7 +82,11 @@ view Finished() {
       <Icon name={icons.chevron_down}/>
     }
     for change in @finished {
-      <menus.RadioItem class="finished-entry" checked={change.id == desk.change.id} on.click={desk.open_change(change.id)}>
+      <menus.RadioItem
+        class="finished-entry"
+        checked={change.id == desk.change.id}
+        on.click={desk.open_change(change.id)}
+      >
         {change.name()}
       </menus.RadioItem>
     }
