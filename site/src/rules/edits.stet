@@ -102,8 +102,8 @@ fn appointed_role(workspace: Workspace, id: PersonId, today: Date) -> Problem? {
   if register.holds_person(id, today) { return :still_appointed }
   written = workspace.changes.filter(change => change.brief.authors.has(id))
   if written.any(change => register.holds_change(change.id, today)) { return :author_appointed }
-  if written.any(change => register.is_finished(change.id, today)) { return :author_of_finished }
-  none
+  finished = register.finished_changes(today)
+  if written.any(change => finished.has(change.id)) { :author_of_finished } else { none }
 }
 
 fn names_someone_who_left(workspace: Workspace, wanted: Edit) -> Bool {

@@ -108,9 +108,9 @@ pub fn Register.holds_change(self, change_id: Int, today: Date) -> Bool {
   @appointments.any(it => it.change_id == change_id and it.is_in_force(today))
 }
 
-// Whether the change has an appointment that's over.
-pub fn Register.is_finished(self, change_id: Int, today: Date) -> Bool {
-  @appointments.any(it => it.change_id == change_id and it.status(today) == :over)
+// The ids of the changes whose appointments are over.
+pub fn Register.finished_changes(self, today: Date) -> Set<Int> {
+  Set.of(@appointments.filter(it => it.status(today) == :over).map(it => it.change_id))
 }
 
 // Whether they're on a panel that's coming or sitting.

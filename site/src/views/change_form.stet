@@ -38,11 +38,11 @@ pub view ChangeForm() {
   </section>
 }
 
-fn is_finished(change: Change) -> Bool { desk.register.is_finished(change.id, desk.today) }
+live finished_ids = desk.register.finished_changes(desk.today)
 
 view Docket() {
   <div class="docket" role="group" aria-label="Changes">
-    for change in desk.changes if change.id == desk.change.id or not is_finished(change) {
+    for change in desk.changes if change.id == desk.change.id or not @finished_ids.has(change.id) {
       <button
         class="ghost small entry"
         aria-pressed={change.id == desk.change.id}
@@ -73,7 +73,7 @@ view Docket() {
 }
 
 view Finished() {
-  live finished = desk.changes.filter(it => is_finished(it))
+  live finished = desk.changes.filter(it => @finished_ids.has(it.id))
 
   if @finished.is_empty() { return }
   <menus.Menu class="ghost small finished">
