@@ -174,4 +174,6 @@ test "an appointment from older records has no added line, and can be extended" 
   expect_kept_record(tab)
   extend(tab, "2027-02-19")
   expect_kept_record(tab, added: first_line)
+  remove_volunteer(tab, "Tomas Lindqvist")
+  expect tab.has_text(css("dialog .alert"), "Withdraw the appointment")
 }

@@ -3,8 +3,8 @@ import ../rules/directory { JointWork }
 import ../rules/period { between, since }
 import ../sample { Cast }
 import ./visits {
-  give_hana_a_job_at_halcyon, january_clock, pick_all, ruled_out, save_elsewhere, set_last_day,
-  set_review_date, summary, visit,
+  appoint, come_back, give_hana_a_job_at_halcyon, january_clock, pick_all, ruled_out,
+  save_elsewhere, set_last_day, set_review_date, summary, visit,
 }
 
 with test_tabs, Clock = january_clock()
@@ -42,7 +42,9 @@ test "a tie after the last day is mentioned, and one on it excludes" {
 }
 
 test "a tie that begins after today reads as still to come, even if the review begins later" {
-  tab = visit(day: "2027-01-09")
+  var tab = visit(day: "2027-01-09")
+  appoint(tab)
+  tab = come_back(tab, "2027-02-06")
   tab.click("Image decoder sandbox")
   set_review_date(tab, "2027-09-01")
   set_last_day(tab, "2027-10-01")
@@ -54,9 +56,9 @@ test "a tie that begins after today reads as still to come, even if the review b
 
   set_review_date(tab, "2027-11-01")
   expect tab.texts(in_row("Noor Siddiqui", css(".evidence"))) == [evidence]
-  give_hana_a_job_at_halcyon(tab, "2027-01-10")
-  expect tab.is_visible("Halcyon Cloud from 10 Jan 2027")
-  expect tab.is_visible("Both will be at Halcyon Cloud from 10 Jan 2027. Still to come")
+  give_hana_a_job_at_halcyon(tab, "2027-02-07")
+  expect tab.is_visible("Halcyon Cloud from 7 Feb 2027")
+  expect tab.is_visible("Both will be at Halcyon Cloud from 7 Feb 2027. Still to come")
 }
 
 test "so does one in the record, which will have lapsed by the review" {
