@@ -52,7 +52,7 @@ Extensions:
 - An extension moves one appointment's last day later, and alters no other appointment. It keeps its place in the register, its first day and its reviewers, even one who has become unavailable.
 - Every extension stays in the register, with the day on which it was made. Each follows the kept record on a line of its own, oldest first, wherever that's shown, copied or downloaded. Backups and withdrawals keep these lines.
 - An extension is refused, with the reason, if it has no day, if the day isn't later than the present last day, or if the appointment has ended, or been withdrawn, extended or replaced, since the question was asked.
-- It's also refused if a reviewer would have a conflict, or be over the limit, on any day that it adds, since nobody is appointed for such a day. The days that the panel already has aren't judged again, so neither a late conflict that lapses within them nor a lowered limit on them stands in the way.
+- It's also refused if a reviewer would have a conflict, or be over the limit, on any day that it adds, since nobody is appointed for such a day. The days that the panel already has aren't judged again, so neither a late conflict that lapses within them nor a lowered limit on them stands in the way. A conflict that began earlier is dated from the first added day.
 
 Some smaller things that you may notice:
 
@@ -66,6 +66,7 @@ Some smaller things that you may notice:
 - A review whose last day is missing or ignored waits as a one-day review, and only its date is moved.
 - An appointment is refused if, since the question was asked, the change was edited, one of its people was removed or replaced, or midnight moved its first day. Any other edit that leaves the panel standing doesn't refuse it, and the record is written from the records as they are at the yes.
 - Appointing sets the review date to the first day, and drops any picks that were unseated. Withdrawing leaves both so.
+- A yes to withdrawing is refused if another tab has extended the appointment meanwhile. An extension can't be undone.
 - A change stays locked when its appointment is over, so its authors can be removed only once it's deleted. Before that, withdrawing the appointment frees the change too. The refusal says which she can do.
 - Changes whose appointments are over are in one menu, which gives their number. If one of them is open, it also shows in the row of titles.
 - A tie or a declaration that begins after today reads as still to come, whatever the review's days.
@@ -83,7 +84,7 @@ Some smaller things that you may notice:
 - The records are in the browser's plain storage. A browser that's killed can lose the last minute of saves, and if two tabs save within a few milliseconds, one save can be lost. It holds about 5 MB, and an appointment takes about 2 KB.
 - A backup's register is taken as it's written. Nothing shows whether its records were altered by hand.
 - An older version of the page can't read what this one saves, so reload any open tabs after a release.
-- The search looks at every trio, which suits a council's directory. With 150 volunteers and 30 takeovers, opening a change or altering its authors, subjects or dates, declining or appointing takes about half a second, and a pick a tenth. With 90 takeovers, that half second is five, and a pick takes up to a second.
+- The search looks at every trio, which suits a council's directory. With 150 volunteers and 30 takeovers, opening a change or altering its authors, subjects or dates, declining or appointing takes about half a second, and a pick a tenth. With 90 takeovers, that half second is five, and a pick takes up to a second. Extending runs the same search.
 - The eight subjects are fixed. The page knows only what has been declared.
 
 ## What's proved
@@ -120,8 +121,10 @@ These hold for every directory, policy, register, change and date. The names in 
 
 - Nobody is appointed who has declined, or who has a conflict or would be over the limit on any day of the review (appointing).
 - An appointment is accepted only for the change, the days and the people that were put to the secretary, and only if the change has no other and its last day counts. It adds one entry to the register, fixes that change's days and picks, and alters nothing else. One that's refused alters nothing (appointing).
-- No edit of the directory or the limit, and no starting, revising or deleting of a change, alters an entry. Withdrawing sets its day of withdrawal and nothing else, and is accepted exactly when it's still there as shown, and is neither over nor withdrawn (edits, workspace, register).
+- No edit of the directory or the limit, and no starting, revising or deleting of a change, alters an entry or its extensions. Withdrawing sets its day of withdrawal and nothing else, and is accepted exactly when it's still there as shown, and is neither over nor withdrawn (edits, workspace, register).
 - An appointed change can't be revised. While its panel is coming or sitting, it can't be deleted, and no edit takes a reviewer out of the directory. Its seats are the appointment's, whatever the directory says (edits, workspace, sitting).
+- An extension is accepted exactly when the appointment is still in its place as it was shown, it's coming or sitting, the day is later than its last, and on no added day is a reviewer at the limit or in conflict with an author or another reviewer. One that's refused alters nothing (extending).
+- An extension gives that appointment and its change the new last day, and is kept after any earlier ones, with the day on which it was made. It alters nothing else, and keeps the records sound. No review loses a day by it, and nobody gains one on which they're over the limit or have a conflict (extending).
 - No new change or volunteer gets an id that's in the register (workspace, edits).
 - Every pair of an appointed panel who have a conflict on a remaining day is found, and no other, with the first such day (late_conflicts).
 
@@ -143,11 +146,13 @@ The search is kept between picks. That it was made for the open change's directo
 The proofs stop at the values that the rules return. These are only tested:
 
 - That the page hands the rules the saved records, today's date, what was typed, each person as they were chosen and the version of a record that it showed, and draws what they return: the lists, their order and their counts, the register, the warnings on the cards, in the record and on each screen, the ring and the timelines.
-- That an open tab notices midnight. That it notices a new day when it's shown again, or before the record is copied or downloaded, has only been checked by hand, since a test can't make a page's clock jump. Appointing and withdrawing look at the date in the same way, and are tested only across an ordinary midnight.
+- That an open tab notices midnight. That it notices a new day when it's shown again, or before the record is copied or downloaded, has only been checked by hand, since a test can't make a page's clock jump. Appointing, extending and withdrawing look at the date in the same way, and are tested only across an ordinary midnight.
 - The words for each reason, for the evidence and for the minutes, and which message a refusal gets.
 - The day on which a present or lapsed tie through takeovers is said to have begun, the takeovers that any tie cites, and "Close, but not a tie".
 - The reason why a change has no panel at all, that the day to wait for is the first, that there's none when the page gives none, and that its button moves both dates.
 - That a fair appointment is accepted, the words that it keeps, and that a backup keeps them too.
+- That an extension waits for her to confirm it, the reason that a refused one is given, and the lines that follow a record, in a backup too.
+- Which changes are folded as finished, and which ties read as still to come.
 - That all the changes in a busy person's way are named, and that a late conflict's cause is the one that ties the two. It's proved only to be one that they declared.
 - When two spellings count as one name. The claims on edits and records take that from the code.
 - That the other fair edits are accepted, and that records with a repeated subject open and lose nothing else.
@@ -160,4 +165,4 @@ A slow, plain model goes through the calendar a day at a time. On random directo
 
 In site/src, rules/ has no vars or views. Its conflict_rule, edit_rule, kept_ties, removals and soundness never run: they state what the code is proved to do, so keep them apart from it. desk.stet has the saved state, the files beside it work out words and layout, and views/ draws them.
 
-The page uses Stet's look, icons, avatars, tabs, dialogs, toasts, comboboxes, file button and data table. It leaves out tree_view, since takeovers are dated events that read best in order; tooltips, since reasons should be in plain sight; code_view, since a kept record is prose; and zoomable, since the ring is only an overview of the lists.
+The page uses Stet's look, icons, avatars, tabs, menus, dialogs, toasts, comboboxes, file button and data table. It leaves out tree_view, since takeovers are dated events that read best in order; tooltips, since reasons should be in plain sight; code_view, since a kept record is prose; and zoomable, since the ring is only an overview of the lists.
