@@ -89,21 +89,22 @@ Some smaller things that you may notice:
 
 ## What's proved
 
-These hold for every directory, policy, register, change and date. The names in brackets are the files, in or above site/src/rules, that have the claims.
+These hold for every directory, policy, register, change and date. They're about the answers that the page works out. Putting those on the screen, or into the words of a record, is only tested. The names in brackets are the files, in or above site/src/rules, that have the claims.
 
 **Ties**
 
-- Two people are found to be in conflict exactly when there's a day, not yet lapsed, on which they had one employer, worked together or were mentor and mentee. They're in conflict during a review exactly when they are on one of its days (conflict_rule, ties). The rule takes its months from Stet's calendar, and the search counts them separately (period).
+- Two people are found to be in conflict exactly when there's a day, not yet lapsed, on which they had one employer, worked together or were mentor and mentee. They're in conflict during a review exactly when they are on one of its days (conflict_rule, ties). Lapse periods go by calendar months (period).
 - The day that a tie is said to count through is the last on which it does count (ties).
 - A tie that's still to begin is found exactly when two people aren't in conflict during the review, and are on a day after it. Its day is the first such, and its cause was declared and brings them together on that day (coming_ties).
 - The day from which two people are said to be tied is the review's first on which they are (first_conflict).
 - People who both work for a company on a day are in conflict on it, whatever the lapse period, and two jobs that never overlapped never make a tie (ties).
 - Companies have one owner from the day of a takeover, they stay joined, and nothing but takeovers joins them (takeovers).
 
-**Offers and reasons**
+**Offers and reasons,** until a change is appointed
 
-- Someone who isn't seated is offered exactly when a complete, conflict-free panel has them and all who are seated. Nobody on such a panel has declined, or is at the limit on any day of the review. Nobody else can be seated, and the count of each person's panels is right (panels, review).
-- An author, or anyone in conflict with an author or a seated reviewer, is excluded whatever they know. Apart from an author, nobody with such a conflict is given a lesser reason (review).
+- Someone who isn't seated is offered exactly when a complete, conflict-free panel has them and all who are seated. Nobody on such a panel has declined, or is at the limit on any day of the review. Nobody else can be seated (panels, review).
+- The panels that are counted, in all and for each person, are just those that can still be completed (panels, review). That none is counted twice is only tested.
+- An author, or anyone in conflict with an author or a seated reviewer, is excluded whatever they know. For anyone but an author, the reason given is a tie (review).
 - Whichever reason is given is true: an author, tied to an author, tied to a pick, not available, declined, busy, expert in other subjects, no seat left, or can't complete a panel. Once a change has its authors and subjects, the last two go only to people who have nothing else against them. Declined and then busy come after not available, and before expert in other subjects (review).
 - Anyone who's excluded for a tie has evidence to show. Each piece was declared, still counts, and joins them to an author or a pick (reasons).
 - The facts in the explanation of a person's dead end are true (dead_ends). If the page gives a day to wait for, a review of the same length that begins then has a panel (waiting).
@@ -113,33 +114,34 @@ These hold for every directory, policy, register, change and date. The names in 
 
 - Until a change is appointed, its saved picks are seated again in order, and each is kept exactly when some panel has them and those kept before. Picks that all belong to one panel are all kept (changes).
 - The summary is "Complete, with no conflicts" exactly when the three who are seated are a panel for the open change, in the saved records, from its review date or today, whichever is later, through its last day. A new record for the minutes can be made just then, and at no other time. Neither happens once the change is appointed (sitting, changes).
-- Those three are a panel from today, or else the record is handed a later day to wait for, from which they are (sitting).
-- The record goes through each reviewer with each author and each other reviewer, and none of those pairs has a conflict in the records (sitting).
-- A pair is marked as having a tie to come exactly when it has one, and as not checked exactly when no declaration names one of the two. Either way it has a note, which the page shows in place of "No tie found" (minutes, declarations). The list of those who couldn't be checked has just the reviewers and authors who have declared nothing (sitting).
+- Those three are a panel from today, unless the record has a later day before which the review mustn't begin. Then they're a panel from that day (sitting).
+- The pairs to be cleared are each reviewer with each author and each other reviewer, and none of them has a conflict (sitting). That the record lists every one is only tested.
+- A pair is marked as having a tie to come exactly when it has one, and as not checked exactly when no declaration names one of the two. Either way it has a note (minutes, declarations). The list of those who couldn't be checked has just the reviewers and authors who have declared nothing (sitting).
 
 **Appointments**
 
 - Nobody is appointed who has declined, or who has a conflict or would be over the limit on any day of the review (appointing).
-- An appointment is accepted only for the change, the days and the people that were put to the secretary, and only if the change has no other and its last day counts. It adds one entry to the register, fixes that change's days and picks, and alters nothing else. One that's refused alters nothing (appointing).
-- No edit of the directory or the limit, and no starting, revising or deleting of a change, alters an entry or its extensions. Withdrawing sets its day of withdrawal and nothing else, and is accepted exactly when it's still there as shown, and is neither over nor withdrawn (edits, workspace, register).
+- An appointment is accepted only for the change, the days and the reviewers that were put to the secretary. The change has to have a last day, on or after its first, and no appointment that stands. It adds one entry to the register, fixes that change's days and picks, and alters nothing else. One that's refused alters nothing (appointing).
+- No edit of the directory or the limit, and no starting, revising or deleting of a change, alters an entry or its extensions (edits, workspace). Replacing all the records replaces the register too.
+- Withdrawing sets the day of withdrawal and nothing else. It's accepted exactly when the register has an appointment just like the one that was shown, and that's neither over nor withdrawn (register). It isn't proved to be the same entry, and may not be: see REVIEWS.md.
 - An appointed change can't be revised. While its panel is coming or sitting, it can't be deleted, and no edit takes a reviewer out of the directory. Its seats are the appointment's, whatever the directory says (edits, workspace, sitting).
 - An extension is accepted exactly when the appointment is still in its place as it was shown, it's coming or sitting, the day is later than its last, and on no added day is a reviewer at the limit or in conflict with an author or another reviewer. One that's refused alters nothing (extending).
 - An extension gives that appointment and its change the new last day, and is kept after any earlier ones, with the day on which it was made. It alters nothing else, and keeps the records sound. No review loses a day by it, and nobody gains one on which they're over the limit or have a conflict (extending).
-- No new change or volunteer gets an id that's in the register (workspace, edits).
+- A change that the secretary starts, or a volunteer whom she adds, never inherits an appointment from one that's gone (workspace, edits). That's neither proved nor tested of the blank change that appears when the last is deleted.
 - Every pair of an appointed panel who have a conflict on a remaining day is found, and no other, with the first such day (late_conflicts).
 
 **Edits and records**
 
 - An edit that's refused changes nothing. One that's accepted does what was asked, and leaves every other volunteer, declaration, takeover, lapse period and change as it was. Removing a volunteer also takes away what names them (edits, edit_rule).
 - Two people's conflict outlasts every edit, unless it removes one of them, withdraws or corrects a job of theirs or a declaration that names both, shortens a lapse period, or removes a takeover when both have declared jobs (kept_ties).
-- Records pass the check exactly when they're sound: everyone who's named is in the directory, each name has one spelling, nobody has a subject twice, no takeover loops or sells a company twice, and so on. Reading a backup or saved text gives only records that pass (problems, soundness).
+- A backup or saved records open only if they're sound: everyone whom a declaration or a change names is in the directory, each name has one spelling, nobody has a subject twice, no takeover loops or sells a company twice, and so on. The check passes exactly such records (problems, soundness). It doesn't look at the register, so what's proved of appointing and extending says nothing of entries that were altered by hand.
 - Edits of the directory, and starting, revising and deleting a change, keep the records sound (edits, workspace).
-- A volunteer, a declaration or a change is replaced or removed only if it's still as the step says it was shown (edits, workspace).
-- A declaration is accepted only if everyone that it names comes with a choice that still holds. Removing someone voids their earlier choices, and so does replacing the records with ones that don't have them. A volunteer who's added never gets the id of one who has left (edits, edit_rule, workspace).
+- Short of replacing all the records, a volunteer, a declaration or a change is overwritten or removed only if it's still as the secretary was shown it (edits, workspace).
+- A declaration is accepted only if everyone that it names was chosen, and hasn't left the directory since. Someone leaves when they're removed, or the records are replaced by ones without them. A volunteer who's added is never taken for one who has left (edits, edit_rule, workspace).
 - In sound records, withdrawing a declaration and removing someone who is neither an author nor on a coming or sitting panel are never refused, unless another tab has altered them (removals).
-- No handler withdraws a declaration, removes a volunteer or a takeover, deletes a change, appoints or withdraws a panel, or replaces the records, unless it has asked and been told yes (app). That covers desk.stet's functions for these jobs, and not a new one that writes to the saved records by hand. It relies on Stet's experimental model of a page.
+- The page never withdraws a declaration, removes a volunteer or a takeover, deletes a change, appoints or withdraws a panel, or replaces the records, without first getting a yes to a question (app). What the question says isn't covered, and nor is any new code that saves without desk.stet's functions for these jobs. This relies on Stet's experimental model of a page.
 
-The search is kept between picks. That it was made for the open change's directory, register, brief and days is checked at run time before each use, and it's made again if not.
+The search for panels is kept between picks. Before each use, the page checks that it's for the present records and the open change, and searches again if not.
 
 ## What's only tested
 
@@ -148,6 +150,7 @@ The proofs stop at the values that the rules return. These are only tested:
 - That the page hands the rules the saved records, today's date, what was typed, each person as they were chosen and the version of a record that it showed, and draws what they return: the lists, their order and their counts, the register, the warnings on the cards, in the record and on each screen, the ring and the timelines.
 - That an open tab notices midnight. That it notices a new day when it's shown again, or before the record is copied or downloaded, has only been checked by hand, since a test can't make a page's clock jump. Appointing, extending and withdrawing look at the date in the same way, and are tested only across an ordinary midnight.
 - The words for each reason, for the evidence and for the minutes, and which message a refusal gets.
+- The reason that someone's dossier gives once the change is appointed.
 - The day on which a present or lapsed tie through takeovers is said to have begun, the takeovers that any tie cites, and "Close, but not a tie".
 - The reason why a change has no panel at all, that the day to wait for is the first, that there's none when the page gives none, and that its button moves both dates.
 - That a fair appointment is accepted, the words that it keeps, and that a backup keeps them too.
