@@ -1,7 +1,9 @@
 // Whom Enter adds under Authors and With.
-import test_tabs { css, in_row }
+import test_tabs { BrowserTab, css, in_row, role }
+import unicode
+import ../rules/directory { Person }
 import ../sample { Cast }
-import ./visits { add_volunteer, january_clock, open_dossier, saved_records, visit }
+import ./visits { add_volunteer, january_clock, open_dossier, save_elsewhere, saved_records, visit }
 
 with test_tabs, Clock = january_clock()
 
@@ -49,4 +51,65 @@ test "a whole name under With adds that person, unless the form is their own" {
 
   tab.click("Save")
   expect tab.is_visible("Choose who else was involved.")
+}
+
+// A search for any of the shorter ones finds others too, before and after it. The last two only
+// look alike, as older records may have them.
+const close_names: List<Text> = [
+  "Ana Costa", "Adriana Costa", "Ána Costa", "Ana Costa-Lima", "Ana", "Ann O’Neill",
+  "Joann O'Neill", "Bo Li-Wu", "Bo Li–Wu",
+]
+
+fn visit_with_close_names() -> BrowserTab {
+  tab = visit()
+  save_elsewhere(tab, (edit it) => {
+    for at, name in close_names { it.directory.people[100 + at] = Person { name } }
+    it.changes[0].brief.authors = []
+  })
+
+  tab.reload()
+  tab
+}
+
+fn authors(tab: BrowserTab) -> List<Text> {
+  records = saved_records(tab)
+  records.changes[0].brief.authors.map(id => records.directory.name(id))
+}
+
+fn authors_after_entering(tab: BrowserTab, typed: Str) -> List<Text> {
+  tab.type("Authors", typed)
+  tab.press("enter")
+  authors(tab)
+}
+
+test "however a whole name is typed, and whoever else it matches, Enter adds its owner alone" {
+  set_time_limit(120s)
+  name = close_names[each(0..close_names.size)]
+  tab = visit_with_close_names()
+  var spellings: List<Text> = [name, unicode.upper(name), " {name.replace(" ", "  ")} "]
+  if not name.starts_with("Bo") { spellings.push("\u{200b}{name.replace("’", "'")}") }
+  for typed in spellings {
+    expect authors_after_entering(tab, typed) == [name]
+    expect authors_after_entering(tab, typed) == [name]
+    tab.type("Authors", "")
+    tab.press("backspace")
+    expect authors(tab).is_empty()
+  }
+}
+
+test "Enter doesn't guess between two people whose names both look like what's typed" {
+  tab = visit_with_close_names()
+  expect authors_after_entering(tab, "Bo Li—Wu").is_empty()
+  expect tab.texts(role(:option)).sorted() == ["Bo Li-Wu", "Bo Li–Wu"]
+}
+
+test "part of a name adds the first match, and the others can still be chosen" {
+  set_time_limit(120s)
+  tab = visit_with_close_names()
+  expect authors_after_entering(tab, "ana cost") == ["Adriana Costa"]
+  expect authors_after_entering(tab, "ana cost") == ["Adriana Costa", "Ana Costa"]
+
+  tab.type("Authors", "Ana Costa")
+  tab.click(role(:option, "Ana Costa-Lima"))
+  expect authors(tab) == ["Adriana Costa", "Ana Costa", "Ana Costa-Lima"]
 }
