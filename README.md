@@ -60,6 +60,7 @@ Some smaller things that you may notice:
 - A tie doesn't pass through a third person, so sharing a mentor isn't one.
 - Nobody is offered until a change has an author and a subject. Authors have to be in the directory, and can't be removed from it.
 - A name that's typed under Authors or With counts only once it's chosen. Until then the field says so, and joint work can't be saved.
+- Enter adds the first person in that field's list, while it's open. If the text is someone's whole name, as names are compared, that person is first. If they're already chosen, or the form is their own, the list says so and has nobody, so Enter adds nobody. Nor does it guess between two older names that both only look like the text.
 - Picks are checked again, in order, whenever anything changes. One that no longer holds is unseated with a notice. It comes back if the cause goes, unless you've dismissed the notice or changed the picks since.
 - A pick who declines is unseated in the same way, so undoing it can give them the seat back. If they're also tied or unavailable, that's the reason shown, and the decline can still be undone there.
 - The ring, the dossiers and the counts under Volunteers show the ties that count on any day of the open change's review. A ring of more than 45 fades all but the authors, the picks and their ties.
@@ -157,6 +158,7 @@ The proofs stop at the values that the rules return. These are only tested:
 - That an extension waits for her to confirm it, the reason that a refused one is given, and the lines that follow a record, in a backup too.
 - Which changes are folded as finished, and which ties read as still to come.
 - That all the changes in a busy person's way are named, and that a late conflict's cause is the one that ties the two. It's proved only to be one that they declared.
+- Whom Enter adds under Authors and With.
 - When two spellings count as one name. The claims on edits and records take that from the code.
 - That the other fair edits are accepted, and that records with a repeated subject open and lose nothing else.
 - The looks at 1280 by 900 and on a phone. How a crowded ring fades has only been looked at.

@@ -1,6 +1,6 @@
 // Ties are found by comparing companies' names, so each company has to be spelled in just one way.
 import unicode
-import ./directory { Directory }
+import ./directory { Directory, PersonId }
 
 pub fn tidy(typed: Str) -> Text {
   words = unicode.trim(typed).replace("\u{a0}", " ").replace("\t", " ").split(' ').list()
@@ -26,6 +26,14 @@ fn plainest(char: Char) -> Char {
     '\u{2010}'..='\u{2014}' => '-'
     else => if char.is_space() { ' ' } else { char }
   }
+}
+
+// Those whose whole name this is. Older records may have several whose names only look like it.
+pub fn people_named(directory: Directory, typed: Str) -> List<PersonId> {
+  (key, look) = (key_of(typed), look_of(typed))
+  everyone = directory.people.keys()
+  exact = everyone.filter(id => key_of(directory.name(id)) == key)
+  if exact.is_empty() { everyone.filter(id => look_of(directory.name(id)) == look) } else { exact }
 }
 
 pub spec fn names_company(directory: Directory, name: Str) -> Bool {

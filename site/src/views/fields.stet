@@ -17,9 +17,22 @@ pub view PeopleField(
   except: PersonId? = none,
   on.change: List<PersonId>,
 ) {
-  live matches = desk.everyone.filter(
-    it => it != except and text_search.contains(desk.directory.name(it), @typed)
+  live named = spelling.people_named(desk.directory, @typed)
+
+  // Enter adds the first option, so if a whole name can't be added, nobody else is listed.
+  live hindrance: Text? = match @named {
+    [] => none
+    [only] if only == except => "This form is their own, so they’re already on it."
+    [only] => if chosen.has(only) { "They’re already chosen." } else { none }
+    else => "Several names look like that. Type part of it, and choose one."
+  }
+
+  live partly_named = desk.everyone.filter(
+    it => it != except
+      and not @named.has(it)
+      and text_search.contains(desk.directory.name(it), @typed)
   )
+  live matches = if @hindrance is none { @named + @partly_named } else { [] }
 
   <div class="field">
     <div class="heading">
@@ -31,7 +44,7 @@ pub view PeopleField(
     <MultiSelect
       id={id}
       placeholder={if chosen.is_empty() { "Type a name" } else { "Add…" }}
-      no_options="Nobody by that name. Add them under Volunteers first."
+      no_options={@hindrance else "Nobody by that name. Add them under Volunteers first."}
       chosen={chosen.map(it => option_for(it))}
       options={@matches.map(it => option_for(it))}
       on.search={@typed = value}

@@ -98,18 +98,24 @@ test "however a whole name is typed, and whoever else it matches, Enter adds its
 }
 
 test "Enter doesn't guess between two people whose names both look like what's typed" {
+  set_time_limit(120s)
   tab = visit_with_close_names()
-  expect authors_after_entering(tab, "Bo Li—Wu").is_empty()
+  tab.type("Authors", "Bo Li—Wu")
+  expect tab.is_visible("Several names look like that. Type part of it, and choose one.")
+  tab.press("enter")
+  expect authors(tab).is_empty()
+  tab.type("Authors", "Bo Li")
   expect tab.texts(role(:option)).sorted() == ["Bo Li-Wu", "Bo Li–Wu"]
 }
 
-test "part of a name adds the first match, and the others can still be chosen" {
+test "part of a name adds the first match, and a whole one lists the others after its owner" {
   set_time_limit(120s)
   tab = visit_with_close_names()
+  tab.type("Authors", "Ana Costa")
+  expect tab.texts(role(:option)) == ["Ana Costa", "Adriana Costa", "Ána Costa", "Ana Costa-Lima"]
+
   expect authors_after_entering(tab, "ana cost") == ["Adriana Costa"]
   expect authors_after_entering(tab, "ana cost") == ["Adriana Costa", "Ana Costa"]
-
   tab.type("Authors", "Ana Costa")
-  tab.click(role(:option, "Ana Costa-Lima"))
-  expect authors(tab) == ["Adriana Costa", "Ana Costa", "Ana Costa-Lima"]
+  expect tab.is_visible("They’re already chosen.")
 }
