@@ -1,5 +1,5 @@
 // An author who's typed but not chosen.
-import test_tabs { BrowserTab, css }
+import test_tabs { BrowserTab }
 import ./visits {
   choose_person, handshake_trio, january_clock, pick_all, saved_records, set_last_day, summary,
   visit,
@@ -44,4 +44,55 @@ test "once the text is cleared, the panel can be appointed" {
   tab.press("tab")
   for control in ["Appoint this panel", "Appoint"] { tab.click(control) }
   expect summary(tab) == "Appointed"
+}
+
+// Returns whether each of the three got as far as a question, the clipboard or a file.
+fn try_everything(tab: BrowserTab) -> List<Bool> {
+  for control in ["Download", "Copy for the minutes", "Appoint this panel"] { tab.click(control) }
+  [not tab.downloads().is_empty(), tab.copied() is not none, tab.is_visible("Appoint this panel?")]
+}
+
+test "any text under Authors stands in the way, unless it's only spaces" {
+  set_time_limit(120s)
+  (typed, is_blank) = each(
+    ("dmi", false),
+    ("Nobody Known", false),
+    ("Amara Okafor", false),
+    ("   ", true),
+    ("\u{a0}\u{3000}", true),
+  )
+  tab = visit_with_a_panel()
+  tab.type("Authors", typed)
+  tab.press("tab")
+  expect try_everything(tab) == [is_blank; 3]
+}
+
+type Aftermath =
+  | press_escape
+  | choose_them
+  | pick_again
+  | visit_another_screen
+  | visit_another_change
+  | reload
+
+test "it stands in the way for just as long as the field has it, whatever she does next" {
+  set_time_limit(120s)
+  tab = visit_with_a_panel()
+  tab.type("Authors", "Zainab Musa")
+  match Aftermath.all[each(0..Aftermath.all.size)] {
+    :press_escape => for key in ["escape", "escape"] { tab.press(key) }
+    :choose_them => tab.press("enter")
+    :pick_again => {
+      tab.press("tab")
+      for control in ["Unseat Hana Kovač", "Pick Hana Kovač"] { tab.click(control) }
+    }
+    :visit_another_screen => for control in ["Register", "Find a panel"] { tab.click(control) }
+    :visit_another_change => for control in ["Image decoder sandbox", "Post-quantum handshake"] {
+      tab.click(control)
+    }
+    :reload => tab.reload()
+  }
+
+  is_empty = tab.value("Authors").is_empty()
+  expect try_everything(tab) == [is_empty; 3]
 }
