@@ -38,6 +38,7 @@ Appointments:
 
 - A complete panel that has a last day can be appointed, after a yes. It's refused if it has changed or no longer holds by then.
 - Nobody is appointed who has declined, or who has a conflict or would be over the limit on any day of the review.
+- No panel is appointed while an author is typed but not chosen, and no new record is copied or downloaded. The message quotes the text. Spaces alone don't count, and picking and the summary go on as usual.
 - The limit is two panels on any one day, and can be set from 1 to 9. Someone who's at it on some day of a review is busy. Picks and withdrawn appointments don't count, and lowering the limit undoes no appointment.
 - Cards show each person's number of appointments, past ones included. Those with fewest come first, and then those who are in most panels.
 - An appointed change can't be edited, and only an extension moves its last day. It can't be deleted, nor its reviewers removed, until its last day has gone by. No edit unseats an appointed reviewer.
@@ -59,7 +60,7 @@ Some smaller things that you may notice:
 - The review date is today unless you set it. Once it has gone by, the field keeps it, and a notice says that ties are judged from today. A tab that's left open follows the calendar.
 - A tie doesn't pass through a third person, so sharing a mentor isn't one.
 - Nobody is offered until a change has an author and a subject. Authors have to be in the directory, and can't be removed from it.
-- A name that's typed under Authors or With counts only once it's chosen. Until then the field says so, and joint work can't be saved.
+- A name that's typed under Authors or With counts only once it's chosen. Until then the field says so, and joint work can't be saved. The text belongs to its own tab, and goes when another screen or change is opened.
 - Enter adds the first person in that field's list, while it's open. If the text is someone's whole name, as names are compared, that person is first. If they're already chosen, or the form is their own, the list says so and has nobody, so Enter adds nobody. Nor does it guess between two older names that both only look like the text.
 - Picks are checked again, in order, whenever anything changes. One that no longer holds is unseated with a notice. It comes back if the cause goes, unless you've dismissed the notice or changed the picks since.
 - A pick who declines is unseated in the same way, so undoing it can give them the seat back. If they're also tied or unavailable, that's the reason shown, and the decline can still be undone there.
@@ -122,6 +123,7 @@ These hold for every directory, policy, register, change and date. They're about
 **Appointments**
 
 - Nobody is appointed who has declined, or who has a conflict or would be over the limit on any day of the review (appointing).
+- An appointment is refused if the text under Authors is anything but spaces (appointing). That the page hands over the field's text is only tested, and so is the refusal to copy or download.
 - An appointment is accepted only for the change, the days and the reviewers that were put to the secretary. The change has to have a last day, on or after its first, and no appointment that stands. It adds one entry to the register, fixes that change's days and picks, and alters nothing else. One that's refused alters nothing (appointing).
 - No edit of the directory or the limit, and no starting, revising or deleting of a change, alters an entry or its extensions (edits, workspace). Replacing all the records replaces the register too.
 - Withdrawing sets the day of withdrawal and nothing else. It's accepted exactly when the register has an appointment just like the one that was shown, and that's neither over nor withdrawn (register). It isn't proved to be the same entry, and may not be: see REVIEWS.md.

@@ -32,7 +32,7 @@ fn confirm(
 ) -> Problem? {
   (shown, search) = (proposal_for(workspace) else panic("it's ready"), search_of(workspace))
   meanwhile(edit workspace)
-  appoint(edit workspace, shown, day, search)
+  appoint(edit workspace, shown, day, search, "")
 }
 
 fn outcome(meanwhile: fn(edit Workspace), day: Date = jan_9) -> Problem? {
@@ -59,6 +59,13 @@ test "only a complete panel whose last day counts can be proposed" {
 
   workspace.changes[0].picks = trio[..2]
   expect proposal_for(workspace) is none and proposal_for(appointed()) is none
+}
+
+test "nobody is appointed while an author is typed but not chosen" {
+  var workspace = ready()
+  (shown, search) = (proposal_for(workspace) else panic("it's ready"), search_of(workspace))
+  expect appoint(edit workspace, shown, jan_9, search, "Dmitri") == :author_not_chosen
+  expect appoint(edit workspace, shown, jan_9, search, "  ") is none
 }
 
 test "a panel that no longer holds is refused" {

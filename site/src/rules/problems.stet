@@ -30,6 +30,7 @@ pub table Problem       | message: Str {
   muddled_changes       | "Its changes are missing, or something in them is listed twice."
   changed_elsewhere     | "That has been changed or removed in another tab."
   panel_changed         | "The change, its panel or its days have changed since you were asked. Nobody was appointed."
+  author_not_chosen     | "A name is typed under Authors, but not chosen. Nobody was appointed."
   panel_fails           | "That panel no longer holds. Nobody was appointed."
 }
 

@@ -20,6 +20,9 @@ pub fn look_of(name: Str) -> Text {
   key_of(plain)
 }
 
+// Spaces of any kind don't count as text, and nor do hidden characters.
+pub fn is_blank(typed: Str) -> Bool { look_of(typed).is_empty() }
+
 fn plainest(char: Char) -> Char {
   match char {
     '‘' | '’' => '\''

@@ -125,7 +125,8 @@ view Folder(change: Change) {
 }
 
 view Fields(change: Change) {
-  var typed_author = ""
+  // The field is empty whenever it appears.
+  task forget_earlier_typing { desk.type_author("") }
 
   brief = change.brief
 
@@ -160,7 +161,8 @@ view Fields(change: Change) {
     id="authors"
     label="Authors"
     chosen={brief.authors}
-    typed={edit @typed_author}
+    typed={desk.typed_author}
+    on.type={desk.type_author(value)}
     on.change={desk.set_brief(Brief { ..brief, authors: value })}
   />
   <SubjectsField

@@ -69,7 +69,7 @@ fn Answers.declaration(self, kind: Kind) -> Declaration {
   id = @person.id
   from = @from else fail Omission.no_start
   if (@until else from) < from { fail Omission.backwards }
-  if not @typed_partner.is_blank() { fail Omission.unchosen_name }
+  if not spelling.is_blank(@typed_partner) { fail Omission.unchosen_name }
   period = Period { from, until: @until }
   match kind {
     :employer => :employer(Job { person: id, employer: @name, period })
@@ -154,7 +154,8 @@ view Particulars(id: PersonId, kind: Kind, edit answers: Answers) {
         label="With"
         except={id}
         chosen={@answers.partners.map(it => it.id)}
-        typed={edit @answers.typed_partner}
+        typed={@answers.typed_partner}
+        on.type={@answers.typed_partner = value}
         on.change={@answers.partners = choose_all(value, @answers.partners)}
       />
     }

@@ -13,11 +13,12 @@ pub view PeopleField(
   id: HtmlName,
   label: Str,
   chosen: List<PersonId>,
-  edit typed: Text,
+  typed: Str,
   except: PersonId? = none,
+  on.type: Text,
   on.change: List<PersonId>,
 ) {
-  live named = spelling.people_named(desk.directory, @typed)
+  live named = spelling.people_named(desk.directory, typed)
 
   // Enter adds the first option, so if a whole name can't be added, nobody else is listed.
   live hindrance: Text? = match @named {
@@ -30,14 +31,14 @@ pub view PeopleField(
   live partly_named = desk.everyone.filter(
     it => it != except
       and not @named.has(it)
-      and text_search.contains(desk.directory.name(it), @typed)
+      and text_search.contains(desk.directory.name(it), typed)
   )
   live matches = if @hindrance is none { @named + @partly_named } else { [] }
 
   <div class="field">
     <div class="heading">
       <label for={id}>{label}</label>
-      if not @typed.is_blank() {
+      if not spelling.is_blank(typed) {
         <small class="warning">"Not added yet. Choose from the list."</small>
       }
     </div>
@@ -47,7 +48,7 @@ pub view PeopleField(
       no_options={@hindrance else "Nobody by that name. Add them under Volunteers first."}
       chosen={chosen.map(it => option_for(it))}
       options={@matches.map(it => option_for(it))}
-      on.search={@typed = value}
+      on.search={on.type(value)}
       on.change={on.change(value.filter_map(option => option.value.to_int()))}
     />
   </div>

@@ -5,11 +5,23 @@ import widgets/toasts
 import ../desk
 import ../minutes
 import ../rules/sitting { ClearedPanel }
+import ../rules/spelling
 import ../wording
 import ../rules/register { Appointment }
 
+// The panel could be tied to an author who's only typed. Returns true if there is one.
+fn refuse_unchosen_author() -> Bool {
+  if spelling.is_blank(desk.typed_author) { return false }
+  toasts.show(
+    "“{desk.typed_author.trim()}” is typed under Authors, but not chosen. Choose it from the list, or clear it.",
+    kind: :error,
+  )
+  true
+}
+
 // The day may have gone by since the record was drawn. If the panel has too, the page says why.
 fn current_text() -> Text? {
+  if refuse_unchosen_author() { return none }
   desk.check_the_calendar()
   minutes.as_text(try desk.sitting.cleared_panel())
 }
@@ -32,6 +44,7 @@ action copy_text(record: Text?) {
 action ask_to_appoint() {
   skip if running
 
+  if refuse_unchosen_author() { return }
   desk.check_the_calendar()
   shown = copy (desk.proposal else return)
   names = wording.names(desk.directory, shown.reviewers.map(it => it.id))

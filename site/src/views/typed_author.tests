@@ -59,7 +59,7 @@ test "any text under Authors stands in the way, unless it's only spaces" {
     ("Nobody Known", false),
     ("Amara Okafor", false),
     ("   ", true),
-    ("\u{a0}\u{3000}", true),
+    ("\u{a0}\u{3000}\u{200b}", true),
   )
   tab = visit_with_a_panel()
   tab.type("Authors", typed)
