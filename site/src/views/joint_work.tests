@@ -1,0 +1,58 @@
+// Withdrawing joint work, and taking one person off it.
+import test_tabs { BrowserTab, css, in_row }
+import ../rules/directory { JointWork }
+import ../rules/period { between }
+import ../sample { Cast }
+import ./visits { january_clock, offered, open_dossier, saved_records, visit }
+
+with test_tabs, Clock = january_clock()
+
+fn begin_to_correct_mixnet() -> BrowserTab {
+  tab = visit(day: "2027-01-09")
+  tab.click("Private crash reports")
+  open_dossier(tab, "Uma Farahani")
+  tab.click("Correct “Mixnet study” with Dmitri Volkov and Hana Kovač")
+  tab
+}
+
+// The question that's open, which comes after the dossier and the form.
+fn question(tab: BrowserTab) -> Text { tab.texts(css("dialog")).last() else "" }
+
+fn mixnet(tab: BrowserTab) -> List<JointWork> {
+  saved_records(tab).directory.joint_work.filter(it => it.title == "Mixnet study")
+}
+
+test "taking Uma off a piece of work leaves the others tied" {
+  tab = begin_to_correct_mixnet()
+  expect tab.is_visible("These dates apply to everyone on the work.")
+  for control in ["Take just Uma Farahani off it", "Take off", "Close"] { tab.click(control) }
+  expect mixnet(tab) == [
+    JointWork {
+      title: "Mixnet study",
+      members: [Cast.dmitri.id(), Cast.hana.id()],
+      period: between("2024-09-02", "2025-10-31"),
+    },
+  ]
+  expect tab.texts(in_row("Hana Kovač", css(".verdict"))) == ["Tied to Dmitri Volkov."]
+  expect tab.is_visible("No panel is possible")
+  open_dossier(tab, "Uma Farahani")
+  expect tab.texts(css("[aria-label='Ties that count'] .name")).is_empty()
+}
+
+test "the question about withdrawing the whole work names everyone on it" {
+  tab = begin_to_correct_mixnet()
+  tab.click("Withdraw it")
+  expect question(tab).contains("Dmitri Volkov, Hana Kovač and Uma Farahani")
+  for control in ["Withdraw", "Close"] { tab.click(control) }
+  expect offered(tab).sorted() == ["Hana Kovač", "Lucía Ferreira", "Uma Farahani", "Vusi Dlamini"]
+}
+
+test "neither of two people can be taken off alone" {
+  (name, other) = each(("Amara Okafor", "Elias Nyberg"), ("Elias Nyberg", "Amara Okafor"))
+  tab = visit(day: "2027-01-09")
+  open_dossier(tab, name)
+  tab.click("Correct “Passkey rollout” with {other}")
+  expect not tab.is_visible("Take just {name} off it")
+  tab.click("Withdraw it")
+  expect question(tab).contains("Amara Okafor and Elias Nyberg")
+}
