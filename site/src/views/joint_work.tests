@@ -1,9 +1,11 @@
 // Withdrawing joint work, and taking one person off it.
 import test_tabs { BrowserTab, css, in_row }
+import ../rules/days { one_day }
 import ../rules/directory { JointWork }
-import ../rules/period { between }
+import ../rules/period { between, date, since }
+import ../rules/ties
 import ../sample { Cast }
-import ./visits { january_clock, offered, open_dossier, saved_records, visit }
+import ./visits { january_clock, offered, open_dossier, save_elsewhere, saved_records, visit }
 
 with test_tabs, Clock = january_clock()
 
@@ -55,4 +57,39 @@ test "neither of two people can be taken off alone" {
   expect not tab.is_visible("Take just {name} off it")
   tab.click("Withdraw it")
   expect question(tab).contains("Amara Okafor and Elias Nyberg")
+}
+
+// No two of these have any other tie.
+const strangers: List<Cast> = [:ingrid, :wren, :lucia, :zainab]
+
+fn tied_strangers(tab: BrowserTab) -> List<(Cast, Cast)> {
+  (directory, days) = (saved_records(tab).directory, one_day(date("2027-03-01")))
+  found = ties.find_ties(directory, days)
+  pairs = strangers.flat_map(a => strangers.map(b => (a, b)))
+  pairs.filter(((a, b)) => ties.any_counts(found, a.id(), b.id(), directory.policy, days))
+}
+
+test "whichever way someone's work is removed, just the ties of those in the question end" {
+  set_time_limit(120s)
+  members = strangers[..each(2..=4)]
+  who = members[each(0..members.size)]
+  tab = visit()
+  save_elsewhere(tab, (edit it) => it.directory.joint_work.push(JointWork {
+    title: "Key audit",
+    members: members.map(member => member.id()),
+    period: since("2026-01-05"),
+  }))
+
+  tab.reload()
+  before = tied_strangers(tab)
+  open_dossier(tab, who.full_name)
+  tab.click(css("[aria-label^='Correct “Key audit”']"))
+  is_alone = members.size >= 3 and each(true, false)
+  tab.click(if is_alone { "Take just {who.full_name} off it" } else { "Withdraw it" })
+
+  leaving: List<Cast> = if is_alone { [who] } else { members }
+  expect leaving.all(it => question(tab).contains(it.full_name))
+  expect tied_strangers(tab) == before and before.size == members.size * (members.size - 1)
+  tab.click(if is_alone { "Take off" } else { "Withdraw" })
+  expect tied_strangers(tab) == before.filter(((a, b)) => not leaving.has(a) and not leaving.has(b))
 }
