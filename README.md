@@ -32,6 +32,7 @@ A web page for a council's secretary, who needs three security reviewers that co
 - Anyone on offer or seated can be marked as having declined, and that can be undone. It rules them out of that change alone.
 - If there's no panel, the day to wait for is the first on which a review of the same length could begin with one. Its button moves both dates.
 - A declaration is saved only for the people whom the secretary chose.
+- Withdrawing joint work withdraws it for everyone on it, and the question names them all. If it has three or more people, the one whose dossier it is can be taken off instead, after a yes. That ends no tie between the others, and the work keeps its title, dates and other people, whatever has been typed in the form. The form says that its dates apply to everyone.
 - An edit changes only what it's about, and the page never saves records that it would refuse to open.
 
 Appointments:
@@ -136,13 +137,14 @@ These hold for every directory, policy, register, change and date. They're about
 **Edits and records**
 
 - An edit that's refused changes nothing. One that's accepted does what was asked, and leaves every other volunteer, declaration, takeover, lapse period and change as it was. Removing a volunteer also takes away what names them (edits, edit_rule).
-- Two people's conflict outlasts every edit, unless it removes one of them, withdraws or corrects a job of theirs or a declaration that names both, shortens a lapse period, or removes a takeover when both have declared jobs (kept_ties).
+- Taking one person off a piece of work ends no tie between the others, and the work keeps its title, dates and other people (kept_ties, edit_rule).
+- Two people's conflict outlasts every edit, unless it removes one of them, takes one off work that they share, withdraws or corrects a job of theirs or a declaration that names both, shortens a lapse period, or removes a takeover when both have declared jobs (kept_ties).
 - A backup or saved records open only if they're sound: everyone whom a declaration or a change names is in the directory, each name has one spelling, nobody has a subject twice, no takeover loops or sells a company twice, and so on. The check passes exactly such records (problems, soundness). It doesn't look at the register, so what's proved of appointing and extending says nothing of entries that were altered by hand.
 - Edits of the directory, and starting, revising and deleting a change, keep the records sound (edits, workspace).
 - Short of replacing all the records, a volunteer, a declaration or a change is overwritten or removed only if it's still as the secretary was shown it (edits, workspace).
 - A declaration is accepted only if everyone that it names was chosen, and hasn't left the directory since. Someone leaves when they're removed, or the records are replaced by ones without them. A volunteer who's added is never taken for one who has left (edits, edit_rule, workspace).
 - In sound records, withdrawing a declaration and removing someone who is neither an author nor on a coming or sitting panel are never refused, unless another tab has altered them (removals).
-- The page never withdraws a declaration, removes a volunteer or a takeover, deletes a change, appoints or withdraws a panel, or replaces the records, without first getting a yes to a question (app). What the question says isn't covered, and nor is any new code that saves without desk.stet's functions for these jobs. This relies on Stet's experimental model of a page.
+- The page never withdraws a declaration, takes someone off work from their own dossier, removes a volunteer or a takeover, deletes a change, appoints or withdraws a panel, or replaces the records, without first getting a yes to a question (app). What the question says isn't covered, and nor is any new code that saves without desk.stet's functions for these jobs. This relies on Stet's experimental model of a page.
 
 The search for panels is kept between picks. Before each use, the page checks that it's for the present records and the open change, and searches again if not.
 

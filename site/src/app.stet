@@ -19,7 +19,7 @@ import ./views/extension_form { ExtensionQuestion }
 // Nothing that a tie could rest on is removed, no change is deleted, no panel is appointed or
 // withdrawn and no records are replaced, without a yes.
 claim before desk.amend(wanted) {
-  if wanted is :withdraw(_) | :remove_person(_, _) | :remove_takeover(_) {
+  if wanted is :withdraw(_) | :take_off(_, _) | :remove_person(_, _) | :remove_takeover(_) {
     dialog.confirm returned true
   }
 }

@@ -29,13 +29,15 @@ pub spec fn loses_only_what_was_shown(directory: Directory, wanted: Edit) -> Boo
   match wanted {
     :update_person(id, shown, _) | :remove_person(id, shown) => directory.people.get(id) == shown
     :correct(shown, _, _) | :withdraw(shown) => is_recorded(directory, shown)
+    :take_off(shown, _) => directory.joint_work.has(shown)
     // A takeover goes only if all of it matches, and a setting is one number, typed afresh.
     :remove_takeover(_) | :set_months(_, _) | :set_limit(_) => true
     :add_person(_) | :declare(_, _) | :add_takeover(_) => true
   }
 }
 
-// Everyone whom a new declaration names was chosen, and hasn't left the directory since.
+// Everyone whom a new declaration names, or who's taken off a piece of work, was chosen, and hasn't
+// left the directory since.
 pub spec fn names_only_the_chosen(workspace: Workspace, wanted: Edit) -> Bool {
   match wanted {
     :declare(declared, chosen) | :correct(_, declared, chosen) => every id in declared.people() {
@@ -43,6 +45,7 @@ pub spec fn names_only_the_chosen(workspace: Workspace, wanted: Edit) -> Bool {
         choice.id == id and choice.departures == workspace.departed.count(it => it == id)
       }
     }
+    :take_off(_, who) => who.departures == workspace.departed.count(it => it == who.id)
     else => true
   }
 }
@@ -98,6 +101,9 @@ pub spec fn declarations_follow(was: Directory, wanted: Edit, now: Directory) ->
     :correct(wrong, typed, _) => is_replaced(was, wrong, typed, now)
     :withdraw(wrong) => every it: Declaration {
       is_recorded(now, it) == (is_recorded(was, it) and it != wrong)
+    }
+    :take_off(work, who) => any kept: JointWork {
+      is_without(work, who.id, kept) and is_replaced(was, :joint_work(work), :joint_work(kept), now)
     }
     :remove_person(id, _) => is_forgotten(was, id, now)
     else => now.jobs == was.jobs

@@ -25,6 +25,7 @@ pub type Edit =
   | declare(declared: Declaration, chosen: List<Choice>)
   | correct(was: Declaration, now: Declaration, chosen: List<Choice>)
   | withdraw(Declaration)
+  | take_off(work: JointWork, who: Choice)
   | add_takeover(Takeover)
   | remove_takeover(Takeover)
   | set_months(Kind, Months)
@@ -92,6 +93,7 @@ fn is_stale(directory: Directory, wanted: Edit) -> Bool {
   match wanted {
     :update_person(id, was, _) | :remove_person(id, was) => directory.people.get(id) != was
     :correct(was, _, _) | :withdraw(was) => not declarations.all(directory).has(was)
+    :take_off(work, _) => not directory.joint_work.has(work)
     else => false
   }
 }
@@ -107,8 +109,12 @@ fn appointed_role(workspace: Workspace, id: PersonId, today: Date) -> Problem? {
 }
 
 fn names_someone_who_left(workspace: Workspace, wanted: Edit) -> Bool {
-  :declare(declared, chosen) | :correct(_, declared, chosen) = wanted else return false
-  declared.people().any(id => not chosen.has(workspace.choose(id)))
+  match wanted {
+    :declare(declared, chosen) | :correct(_, declared, chosen) =>
+      declared.people().any(id => not chosen.has(workspace.choose(id)))
+    :take_off(_, who) => who != workspace.choose(who.id)
+    else => false
+  }
 }
 
 // Saved records may have two names that only look alike, but no edit adds another.
@@ -147,6 +153,10 @@ fn make(edit workspace: Workspace, wanted: Edit) {
       declare(edit directory, now)
     }
     :withdraw(declared) => withdraw(edit directory, declared)
+    :take_off(work, who) => {
+      withdraw(edit directory, :joint_work(work))
+      declare(edit directory, :joint_work(without(work, who.id)))
+    }
     :add_takeover(sale) => {
       (bought, buyer) =
         (spelling.company(directory, sale.bought), spelling.company(directory, sale.buyer))
@@ -182,10 +192,14 @@ fn forget(edit directory: Directory, id: PersonId) {
   directory.joint_work = work_without(directory.joint_work, id)
 }
 
+fn without(work: JointWork, id: PersonId) -> JointWork {
+  JointWork { ..work, members: work.members.filter(it => it != id) }
+}
+
 fn work_without(joint_work: [JointWork], id: PersonId) -> List<JointWork> {
   claim is_left_without(joint_work, id, result)
 
-  rest = joint_work.map(work => JointWork { ..work, members: work.members.filter(it => it != id) })
+  rest = joint_work.map(work => without(work, id))
   prove every at, work in joint_work { is_without(work, id, rest[at]) }
   rest.filter(work => work.members.size >= 2)
 }

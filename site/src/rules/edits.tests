@@ -212,3 +212,16 @@ test "a correction can't name someone who has left either, even if a backup has 
   workspace.replace(backup)
   expect apply(edit workspace, wanted, review_day) == :chosen_person_left
 }
+
+test "nobody is taken off work for two, or in the place of someone who has left" {
+  works = sample_workspace.directory.joint_work
+  expect outcome(:take_off(works[0], sample_workspace.choose(Cast.amara.id())))
+    == :needs_another_person
+
+  wanted: Edit = :take_off(works[1], sample_workspace.choose(Cast.uma.id()))
+  expect outcome(wanted) is none
+  var workspace = copy sample_workspace, backup = copy sample_workspace
+  backup.directory.people[Cast.uma.id()].name = "Ada Nowak"
+  workspace.replace(backup)
+  expect apply(edit workspace, wanted, review_day) == :chosen_person_left
+}

@@ -26,6 +26,8 @@ pub spec fn could_free(was: Directory, wanted: Edit, a: PersonId, b: PersonId) -
       false
     :remove_person(id, _) => id == a or id == b
     :correct(wrong, _, _) | :withdraw(wrong) => is_about(wrong, a, b)
+    // Taking one person off a piece of work ends no tie between the others.
+    :take_off(work, who) => (who.id == a or who.id == b) and is_about(:joint_work(work), a, b)
     // Only a tie through a job can rest on a takeover.
     :remove_takeover(_) => has_job(was, a) and has_job(was, b)
     :set_months(kind, months) => months < kind.months(was.policy)

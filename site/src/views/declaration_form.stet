@@ -8,6 +8,7 @@ import ../rules/period { Period }
 import ../rules/spelling
 import ../rules/ties { Kind }
 import ../rules/workspace { Choice }
+import ../wording
 import ./fields { CompanyField, FormDialog, PeopleField }
 
 // What the form holds for any kind of declaration. `name` is the company or the work.
@@ -90,6 +91,11 @@ fn Answers.declaration(self, kind: Kind) -> Declaration {
 pub view DeclarationForm(id: PersonId, kind: Kind, original: Declaration? = none, on.close) {
   var answers = original.map(it => answers_for(it, id)) else Answers { person: choose(id) }
   var problem: Text? = none
+  live name = desk.directory.name(id)
+
+  // Work that would still have two people without this one.
+  live shared_work: JointWork? =
+    if original is some(:joint_work(work)) and work.members.size >= 3 { work } else { none }
 
   fn finish(wanted: Edit) {
     @problem = desk.amend(wanted)?.message
@@ -116,8 +122,14 @@ pub view DeclarationForm(id: PersonId, kind: Kind, original: Declaration? = none
     skip if running
 
     was = original else return
-    detail =
+    var detail =
       "Any tie that rests on it goes at once. If it has only ended, give it a last day instead."
+    if was is :joint_work(work) {
+      everyone = wording.names(desk.directory, work.members)
+      detail = "“{work.title}” goes for everyone on it: {everyone}. {detail}"
+    }
+
+    if @shared_work is not none { detail += " Or cancel, and take just {@name} off it." }
     if await dialog.confirm(
       "Withdraw this declaration?",
       detail: detail,
@@ -128,8 +140,23 @@ pub view DeclarationForm(id: PersonId, kind: Kind, original: Declaration? = none
     }
   }
 
+  action take_off() {
+    skip if running
+
+    work = copy (@shared_work else return)
+    others = wording.names(desk.directory, work.members.filter(it => it != id))
+    if await dialog.confirm(
+      "Take {@name} off “{work.title}”?",
+      detail: "Their ties through it go at once. It keeps its title and dates, and {others} stay on it.",
+      accept: "Take off",
+      is_destructive: true,
+    ) {
+      finish(:take_off(work, @answers.person))
+    }
+  }
+
   <FormDialog
-    title="{kind.label}: {desk.directory.name(id)}"
+    title="{kind.label}: {@name}"
     problem={@problem}
     removal={if original is none { none } else { "Withdraw it" }}
     on.save={save()}
@@ -141,6 +168,10 @@ pub view DeclarationForm(id: PersonId, kind: Kind, original: Declaration? = none
       <label>"First day" <input type="date" value={edit @answers.from}/></label>
       <label>"Last day, if any" <input type="date" value={edit @answers.until}/></label>
     </div>
+    if kind == :joint_work { <small class="muted">"These dates apply to everyone on the work."</small> }
+    if @shared_work is not none {
+      <button type="button" class="take-off" on.click={take_off()}>"Take just {@name} off it"</button>
+    }
   </FormDialog>
 }
 

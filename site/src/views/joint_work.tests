@@ -59,6 +59,40 @@ test "neither of two people can be taken off alone" {
   expect question(tab).contains("Amara Okafor and Elias Nyberg")
 }
 
+test "a no takes nobody off, and a yes saves nothing else from the form" {
+  tab = begin_to_correct_mixnet()
+  before = mixnet(tab)
+  tab.type("The work", "Another study")
+  tab.type("First day", "2020-01-01")
+  tab.click("Take just Uma Farahani off it")
+  tab.press("escape")
+  expect mixnet(tab) == before
+
+  for control in ["Take just Uma Farahani off it", "Take off"] { tab.click(control) }
+  expect mixnet(tab) == [JointWork { ..before[0], members: [Cast.dmitri.id(), Cast.hana.id()] }]
+}
+
+test "nobody is taken off work that another tab has altered since the question was asked" {
+  set_time_limit(120s)
+  first = begin_to_correct_mixnet()
+  first.click("Take just Uma Farahani off it")
+
+  second = visit(day: "2027-01-09")
+  open_dossier(second, "Hana Kovač")
+  second.click("Correct “Mixnet study” with Dmitri Volkov and Uma Farahani")
+  if each(true, false) {
+    second.type("Last day, if any", "2025-11-30")
+    second.click("Save")
+  } else {
+    for control in ["Take just Hana Kovač off it", "Take off"] { second.click(control) }
+  }
+
+  altered = saved_records(second)
+  first.click("Take off")
+  expect first.is_visible("That has been changed or removed in another tab.")
+  expect saved_records(first) == altered
+}
+
 // No two of these have any other tie.
 const strangers: List<Cast> = [:ingrid, :wren, :lucia, :zainab]
 
