@@ -1,0 +1,63 @@
+// One company, however it's typed.
+import json
+import test_tabs { BrowserTab, css, in_row }
+import ../rules/directory { Job }
+import ../rules/period { since }
+import ../sample { Cast, sample_workspace }
+import ./visits { choose_file, january_clock, offered, open_dossier, saved_records, visit }
+
+with test_tabs, Clock = january_clock()
+
+// Returns whether the form flagged the company as new.
+fn add_job(tab: BrowserTab, name: Str, company: Str) -> Bool {
+  open_dossier(tab, name)
+  tab.click("Add employer")
+  tab.type("Company", company)
+  is_flagged = tab.is_visible("New here. Check the spelling.")
+  tab.type("First day", "2025-01-06")
+  for control in ["Save", "Close"] { tab.click(control) }
+  is_flagged
+}
+
+test "Turkish capitals, another apostrophe or a minus don't make another company" {
+  set_time_limit(120s)
+  (first, second) = each(
+    ("Yapı Kredi", "YAPI KREDİ"),
+    ("O'Neill Labs", "O\u{2bc}Neill Labs"),
+    ("O'Neill Labs", "O\u{b4}Neill Labs"),
+    ("O'Neill Labs", "O`Neill Labs"),
+    ("Nord-Sec", "Nord\u{2212}Sec"),
+  )
+  tab = visit(day: "2027-01-09")
+  expect add_job(tab, "Amara Okafor", first)
+  expect not add_job(tab, "Hana Kovač", second)
+  expect saved_records(tab).directory.jobs.last()?.employer == first
+  expect tab.texts(in_row("Hana Kovač", css(".verdict"))) == ["Tied to Amara Okafor."]
+}
+
+test "an accent still does" {
+  set_time_limit(120s)
+  tab = visit(day: "2027-01-09")
+  expect add_job(tab, "Amara Okafor", "Müller") and add_job(tab, "Hana Kovač", "Muller")
+  expect offered(tab).has("Hana Kovač")
+}
+
+test "a backup that has both spellings opens, and they stay apart until one is corrected" {
+  set_time_limit(120s)
+  var backup = copy sample_workspace
+  for (who, employer) in [(Cast.amara, "Yapı Kredi"), (Cast.hana, "YAPI KREDİ")] {
+    backup.directory.jobs.push(Job { person: who.id(), employer, period: since("2025-01-06") })
+  }
+
+  tab = visit(day: "2027-01-09")
+  tab.click("Rules and records")
+  choose_file(tab, json.encode(backup))
+  for control in ["Replace", "Find a panel"] { tab.click(control) }
+  expect saved_records(tab) == backup and offered(tab).has("Hana Kovač")
+
+  open_dossier(tab, "Hana Kovač")
+  tab.click("Correct YAPI KREDİ")
+  tab.type("Company", "Yapı Kredi")
+  for control in ["Save", "Close"] { tab.click(control) }
+  expect tab.texts(in_row("Hana Kovač", css(".verdict"))) == ["Tied to Amara Okafor."]
+}
