@@ -69,3 +69,45 @@ test "saved records that have two names which look alike can still be read and e
     expect company(workspace.directory, name) == name
   }
 }
+
+// Each has the ways to write one character. Some are in two parts, or are another's wide form.
+const lookalikes: List<List<Text>> = [
+  ["i", "I", "ı", "İ", "I\u{307}", "i\u{307}", "ｉ"],
+  ["'", "‘", "’", "\u{2bc}", "\u{b4}", "\u{1ffd}", "`", "\u{ff40}", "\u{ff07}"],
+  ["-", "\u{2010}", "\u{2011}", "\u{2012}", "–", "—", "\u{2212}", "\u{207b}", "\u{ff0d}"],
+  ["í", "Í", "i\u{301}", "ı\u{301}", "İ\u{301}"],
+  ["ï", "Ï"],
+  ["u", "U"],
+  ["ü", "Ü", "u\u{308}"],
+  ["ż", "Ż", "z\u{307}"],
+  ["z", "Z"],
+]
+
+test "two names are one just when they differ only in how a character is written" {
+  marks = lookalikes.flat_map(ways => ways.map(way => (copy way, copy ways[0])))
+  for (first, first_means) in marks {
+    for (second, second_means) in marks {
+      for (before, after) in [("Ash", "Elm"), ("", "Elm"), ("Ash ", "")] {
+        is_same = look_of("{before}{first}{after}") == look_of("{before}{second}{after}")
+        expect (first, second, is_same) == (first, second, first_means == second_means)
+      }
+    }
+  }
+}
+
+test "no letter's capital or small form makes another name" {
+  for code in unicode.case_pairs() {
+    letter = "{Char.of(u32(code)) else panic("it's a character")}"
+    expect look_of(unicode.upper(letter)) == look_of(letter)
+    expect look_of(unicode.lower(letter)) == look_of(letter)
+  }
+}
+
+test "one takeover can't bring in a company under two spellings" {
+  ways = lookalikes[each(0..3)]
+  for way in ways {
+    var workspace = copy sample_workspace
+    sale = Takeover { bought: "Ash{ways[0]}Elm", buyer: "Ash{way}Elm", date: date("2030-01-01") }
+    expect apply(edit workspace, :add_takeover(sale), review_day) is not none
+  }
+}
