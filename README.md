@@ -78,12 +78,14 @@ Some smaller things that you may notice:
 - All tabs show the same open change. If another tab has altered a change, a volunteer or a declaration since you were shown it, your edit or removal of it isn't saved, and the page says so. A pick is an edit of the change. Close the form to see the newer version.
 - A declaration is refused if anyone that it names has been removed since they were chosen. A newcomer of the same name is someone else, but an edit of someone's details doesn't count. Replacing the records removes everyone who isn't in the new ones with the same id and name.
 - A subject that a backup lists twice for one person is kept once.
-- Names of companies and people are compared without regard to case, extra spaces, hidden characters, or the style of a space, an apostrophe or a dash. Any other spelling is another company, so the form flags a new one. If a backup or older records have two names that only look alike, they stay apart until you correct one to the other.
+- Names of companies and people are compared without regard to case, extra spaces, hidden characters, or the style of a space, an apostrophe or a dash. The letters i, I, ı and İ are one. The apostrophes are ', ‘, ’, ʼ, ´ and `, and the dashes are the hyphens, the figure, en and em dashes and the minus.
+- Any other spelling is another company, so the form flags a new one. If a backup or older records have two names that only look alike, they open, and stay apart until you correct one. Any correction of the last job under one spelling gives it the other, unless a takeover has that spelling too.
 - If the saved records can't be read, the page shows the sample. They're kept, and can be downloaded under **Rules and records**.
 
 ## Limits
 
 - A company can't be spun off, or sold twice. Record the sale of its owner only if the whole group was sold. Otherwise end its staff's jobs, and enter new ones at the buyer, or under a new name for a spin-off.
+- Apart from the dot on an i, an accent makes another name. "Muller" and "Müller" are two companies, and their staff aren't tied.
 - The records are in the browser's plain storage. A browser that's killed can lose the last minute of saves, and if two tabs save within a few milliseconds, one save can be lost. It holds about 5 MB, and an appointment takes about 2 KB.
 - A backup's register is taken as it's written. Nothing shows whether its records were altered by hand.
 - An older version of the page can't read what this one saves, so reload any open tabs after a release.

@@ -49,6 +49,7 @@ pub fn apply(edit workspace: Workspace, wanted: Edit, today: Date) -> Problem? {
   if is_stale(workspace.directory, wanted) { return :changed_elsewhere }
   if names_someone_who_left(workspace, wanted) { return :chosen_person_left }
   if adds_a_namesake(workspace.directory, wanted) { return :name_taken }
+  if spells_a_company_twice(workspace.directory, wanted) { return :company_spelled_twice }
   if wanted is :remove_person(id, _) and appointed_role(workspace, id, today) is some(problem) {
     return problem
   }
@@ -129,6 +130,14 @@ fn adds_a_namesake(directory: Directory, wanted: Edit) -> Bool {
 
 fn is_taken(directory: Directory, name: Str) -> Bool {
   directory.people.any((_, person) => look_of(person.name) == look_of(name))
+}
+
+// A takeover's two names may both be new, and look like each other.
+fn spells_a_company_twice(directory: Directory, wanted: Edit) -> Bool {
+  :add_takeover(sale) = wanted else return false
+  look_of(sale.bought) == look_of(sale.buyer)
+    and spelling.tidy(sale.bought) != spelling.tidy(sale.buyer)
+    and not spelling.companies(directory).has(spelling.company(directory, sale.bought))
 }
 
 fn make(edit workspace: Workspace, wanted: Edit) {

@@ -12,12 +12,15 @@ pub fn key_of(name: Str) -> Text { unicode.name_key(tidy(name)) }
 
 // What's typed is held to this too. It's the same for names that a reader couldn't tell apart.
 pub fn look_of(name: Str) -> Text {
+  // NFKC would split ´ into a space and an accent.
+  unsplit = unicode.nfc(name).replace("´", "'")
   var plain = ""
-  for char in unicode.nfkc(name).chars {
+  for char in unicode.nfkc(unsplit).chars {
     if not unicode.is_default_ignorable(char) { plain.push_char(plainest(char)) }
   }
 
-  key_of(plain)
+  // The key has İ as an i with a second dot.
+  unicode.nfc(key_of(plain).replace("i\u{307}", "i"))
 }
 
 // Spaces of any kind don't count as text, and nor do hidden characters.
@@ -25,8 +28,9 @@ pub fn is_blank(typed: Str) -> Bool { look_of(typed).is_empty() }
 
 fn plainest(char: Char) -> Char {
   match char {
-    '‘' | '’' => '\''
-    '\u{2010}'..='\u{2014}' => '-'
+    'ı' => 'i'
+    '‘' | '’' | '\u{2bc}' | '`' => '\''
+    '\u{2010}'..='\u{2014}' | '\u{2212}' => '-'
     else => if char.is_space() { ' ' } else { char }
   }
 }
