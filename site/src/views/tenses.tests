@@ -1,0 +1,179 @@
+// What's still ahead reads as still to come, whatever the review's days.
+import test_tabs { BrowserTab, css, in_row }
+import ../rules/directory { Job, Mentorship }
+import ../rules/period { between, date, since }
+import ../rules/takeovers { Takeover }
+import ../sample { Cast }
+import ./visits {
+  come_back, handshake_trio, january_clock, open_dossier, pick_all, save_elsewhere, saved_records,
+  set_last_day, set_review_date, visit,
+}
+
+with test_tabs, Clock = january_clock()
+
+// The sale of Oxbow in the list, and in the question about removing it.
+fn oxbow_sale(tab: BrowserTab) -> List<Text> {
+  tab.click("Rules and records")
+  listed = tab.texts(css(".takeovers p"))[3]
+  tab.click("Remove the sale of Oxbow Security")
+  asked = tab.texts(css("dialog p"))
+  tab.click("Cancel")
+  [listed] + asked
+}
+
+test "a record for October tells of what's still ahead as to come, and never changes" {
+  set_time_limit(120s)
+  var tab = visit(day: "2027-01-09")
+  set_review_date(tab, "2027-10-01")
+  set_last_day(tab, "2027-10-20")
+  pick_all(tab, ["Noor Siddiqui", "Hana Kovač", "Rafael Costa"])
+  for control in ["Appoint this panel", "Appoint"] { tab.click(control) }
+
+  record = saved_records(tab).register.appointments[0].record
+  expect record.lines().count(line => line.ends_with(": no conflict.")) == 9
+  expect record.lines().filter(line => line.starts_with("  ")).map(line => copy line.trim()) == [
+    "Quillon Labs and Norrvik Telecom are one employer now, but never were while both worked there.",
+    "Oxbow Security and Ferrule Systems will be one employer from 1 Oct 2027, but not while both work there.",
+    "Quillon Labs and Norrvik Telecom are one employer now, but never were while both worked there.",
+    "Both at Marlowe University from 4 Sep 2017 to 31 Mar 2021. Lapsed after 31 Mar 2023.",
+    "Both at Norrvik Telecom from 6 Feb 2023 to 29 Aug 2025. Will lapse after 29 Aug 2027.",
+  ]
+  expect oxbow_sale(tab) == [
+    "Ferrule Systems will buy Oxbow Security",
+    "Ferrule Systems will buy Oxbow Security on 1 Oct 2027. Any tie that rests on it goes at once.",
+  ]
+
+  tab = come_back(tab, "2027-10-01")
+  expect tab.has_text(css(".kept"), "Will lapse after 29 Aug 2027")
+  expect saved_records(tab).register.appointments[0].record == record
+  expect oxbow_sale(tab) == [
+    "Ferrule Systems bought Oxbow Security",
+    "Ferrule Systems bought Oxbow Security on 1 Oct 2027. Any tie that rests on it goes at once.",
+  ]
+}
+
+test "someone whose job starts next month hasn't worked there yet" {
+  set_time_limit(120s)
+  var tab = visit(day: "2027-01-09")
+  open_dossier(tab, "Farid Haddad")
+  tab.click("Add employer")
+  tab.type("Company", "Marlowe University")
+  tab.type("First day", "2027-02-01")
+  for control in ["Save", "Close"] { tab.click(control) }
+  set_review_date(tab, "2027-03-01")
+  set_last_day(tab, "2027-03-20")
+  pick_all(tab, handshake_trio)
+
+  ahead =
+    "Their jobs at Marlowe University won’t overlap. Farid Haddad’s job will begin on 1 Feb 2027."
+  begun = "Both have worked at Marlowe University, but never at the same time."
+  for (day, note) in [("2027-01-10", ahead), ("2027-01-31", ahead), ("2027-02-01", begun)] {
+    tab = come_back(tab, day)
+    tab.click("Copy for the minutes")
+    expect (tab.copied() else "").contains(
+      "- Farid Haddad and Amara Okafor: no conflict.\n  {note}\n"
+    )
+    open_dossier(tab, "Farid Haddad")
+    expect tab.has_text(css(".misses"), "Amara Okafor {note}")
+  }
+}
+
+test "a tie hasn't lapsed until its last counting day has gone by" {
+  set_time_limit(120s)
+  (day, heading, outlook) = each(
+    ("2027-01-09", "Ties that will lapse before the review", "Will lapse after"),
+    ("2028-10-31", "Ties that will lapse before the review", "Will lapse after"),
+    ("2028-11-01", "Ties that have lapsed", "Lapsed after"),
+  )
+  tab = visit(day: day)
+  tab.click("Image decoder sandbox")
+  set_review_date(tab, "2029-06-01")
+  open_dossier(tab, "Hana Kovač")
+  mixnet = "Together on “Mixnet study” from 2 Sep 2024 to 31 Oct 2025. {outlook} 31 Oct 2028"
+  expect tab.texts(css(".dossier .evidence")).filter(it => it.contains("Mixnet")) == [mixnet]
+  expect tab.texts(css("[aria-label='{heading}'] .evidence")).has(mixnet)
+}
+
+test "the directory and the takeovers tell of jobs and owners that are still ahead" {
+  tab = visit(day: "2027-01-09")
+  save_elsewhere(tab, (edit it) => {
+    edit records = it.directory
+    records.jobs.push(Job { person: Cast.hana.id(), employer: "Ash", period: since("2027-02-01") })
+    records.jobs.push(Job {
+      person: Cast.uma.id(),
+      employer: "Elm",
+      period: between("2026-01-05", "2027-02-01"),
+    })
+
+    records.takeovers.push(Takeover {
+      bought: "Norrvik Telecom",
+      buyer: "Elm",
+      date: date("2027-06-01"),
+    })
+
+    it.changes[0].review_date = date("2027-10-01")
+  })
+
+  tab.reload()
+  tab.click("Volunteers")
+  for (name, employer) in [
+    ("Hana Kovač", "Ash from 1 Feb 2027"),
+    ("Uma Farahani", "None on that day"),
+    ("Noor Siddiqui", "Oxbow Security (will be part of Ferrule Systems)"),
+    ("Ingrid Halvorsen", "Brightkey (part of Halcyon Cloud)"),
+  ] {
+    expect tab.texts(in_row(name, css("tbody tr > :nth-child(3)"))) == [employer]
+  }
+
+  tab.click("Rules and records")
+  expect tab.texts(css(".takeovers p"))[..4] == [
+    "Tessellate bought Brightkey Now part of Halcyon Cloud",
+    "Halcyon Cloud bought Tessellate",
+    "Norrvik Telecom bought Quillon Labs Will be part of Elm",
+    "Elm will buy Norrvik Telecom",
+  ]
+}
+
+test "mentoring isn't told of as over before its last day" {
+  (from, until, title, evidence) = each(
+    ("2027-01-10", "2027-06-30", "Will be mentored by", "will mentor"),
+    ("2027-01-09", "2027-01-10", "Being mentored by", "is mentoring"),
+    ("2026-01-05", "2027-01-09", "Mentored by", "mentored"),
+  )
+  tab = visit(day: "2027-01-09")
+  save_elsewhere(tab, (edit it) => it.directory.mentorships.push(Mentorship {
+    mentor: Cast.chen.id(),
+    mentee: Cast.uma.id(),
+    period: between(from, until),
+  }))
+
+  tab.reload()
+  set_review_date(tab, "2027-02-01")
+  open_dossier(tab, "Uma Farahani")
+  expect tab.texts(css(".declared b")).has("{title} Chen Meiling")
+  expect tab.has_text(css(".dossier"), "Chen Meiling {evidence} Uma Farahani from")
+}
+
+test "a refusal doesn't tell of a sale that's still ahead as made" {
+  (day, buyer, refusal) = each(
+    (
+      "2027-09-30",
+      "Ferrule Systems",
+      "Those two will be one employer, by a takeover that’s still to come.",
+    ),
+    (
+      "2027-09-30",
+      "Kestrel Bank",
+      "That company is due to be bought, by a takeover that’s still to come.",
+    ),
+    ("2027-10-01", "Ferrule Systems", "Those two are already one employer."),
+    ("2027-10-01", "Kestrel Bank", "That company has already been bought."),
+  )
+  tab = visit(day: day)
+  for control in ["Rules and records", "Record a takeover"] { tab.click(control) }
+  tab.type("Buyer", buyer)
+  tab.type("Company bought", "Oxbow Security")
+  tab.type("Day of the takeover", "2027-01-04")
+  tab.click("Save")
+  expect tab.texts(css("form .alert"))[0].starts_with(refusal)
+}
