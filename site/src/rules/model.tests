@@ -138,7 +138,7 @@ pub fn model_in_the_way(register: Register, id: Int, days: Days) -> List<Text> {
   register.appointments.map(it => it.title).filter(title => titles.has(title))
 }
 
-fn group_of(directory: Directory, company: Str, day: Date) -> Set<Text> {
+pub fn group_of(directory: Directory, company: Str, day: Date) -> Set<Text> {
   var group = Set<Text>()
   group.add(company)
   for _ in directory.takeovers {
@@ -157,7 +157,7 @@ fn is_on(period: Period, day: Date) -> Bool {
   not (day < period.from or (period.until is some(end) and end < day))
 }
 
-fn last_counting_day(day: Date, lapse: Int) -> Date {
+pub fn last_counting_day(day: Date, lapse: Int) -> Date {
   day_in((Int(day.year) - 2027) * 12 + day.month - 1 + lapse, day.day)
 }
 

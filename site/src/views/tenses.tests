@@ -1,13 +1,17 @@
 // What's still ahead reads as still to come, whatever the review's days.
+import clock { FakeClock }
+import json
+import random
 import test_tabs { BrowserTab, css, in_row }
 import ../rules/directory { Job, Mentorship }
 import ../rules/period { between, date, since }
 import ../rules/takeovers { Takeover }
 import ../sample { Cast }
 import ./visits {
-  come_back, handshake_trio, january_clock, open_dossier, pick_all, save_elsewhere, saved_records,
-  set_last_day, set_review_date, visit,
+  come_back, handshake_trio, january_clock, offered, open_dossier, pick_all, save_elsewhere,
+  saved_records, set_last_day, set_review_date, visit,
 }
+import ./whole_page { sound_workspace }
 
 with test_tabs, Clock = january_clock()
 
@@ -176,4 +180,38 @@ test "a refusal doesn't tell of a sale that's still ahead as made" {
   tab.type("Day of the takeover", "2027-01-04")
   tab.click("Save")
   expect tab.texts(css("form .alert"))[0].starts_with(refusal)
+}
+
+const past_words: List<Text> = [
+  "lapsed after", "have lapsed", "bought", "worked", "mentored", "since", "ongoing", " now",
+  "now part", "(part", "at present", "were",
+]
+
+fn expect_nothing_past(tab: BrowserTab, part: Literal) {
+  shown = tab.texts(css(part)).join(" ").lower_ascii().replace("will be mentored", "")
+  expect not shown.is_empty() and past_words.filter(word => shown.contains(word)) == []
+}
+
+// The model's calendar begins in 2027.
+test "on a day before all that's recorded, no screen tells of anything as past"
+    with Clock = FakeClock { ms: date("2026-12-01").start_of_day().ms() } {
+  set_time_limit(120s)
+  var rng = random.new(each(1..=4))
+  var workspace = sound_workspace(edit rng)
+  workspace.changes[0].review_date = date("2028-09-01")
+  workspace.changes[0].brief.allows_generalists = true
+  tab = visit(day: "2026-12-31")
+  tab.store(:local, "reviewer-finder", json.encode(workspace))
+  while offered(tab).first() is some(name) { tab.click("Pick {name}") }
+
+  expect_nothing_past(tab, "main")
+  tab.click("Rules and records")
+  expect_nothing_past(tab, ".takeovers")
+  tab.click("Volunteers")
+  expect_nothing_past(tab, "main")
+  for _, person in workspace.directory.people {
+    open_dossier(tab, person.name)
+    expect_nothing_past(tab, ".dossier")
+    tab.click("Close")
+  }
 }

@@ -131,7 +131,7 @@ fn expect_screen(tab: BrowserTab, expected: Expected) {
 }
 
 // The page would refuse some of what the model draws, such as someone who is their own mentor.
-fn sound_workspace(edit rng: random.Rng) -> Workspace {
+pub fn sound_workspace(edit rng: random.Rng) -> Workspace {
   drawn = random_directory(edit rng)
   var workspace = Workspace {
     directory: Directory { people: drawn.people, policy: drawn.policy },
