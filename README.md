@@ -31,6 +31,7 @@ A web page for a council's secretary, who needs three security reviewers that co
 - Every exclusion shows a reason, and it's true. Declined and then busy come just after "Not available".
 - Anyone on offer or seated can be marked as having declined, and that can be undone. It rules them out of that change alone.
 - If there's no panel, the day to wait for is the first on which a review of the same length could begin with one. Its button moves both dates.
+- Nothing newly written tells of a day after today as past. A tie, a declaration, a takeover or a lapse that's still ahead reads as still to come, wherever it's mentioned and whatever the review's days. A tie hasn't lapsed until its last counting day has gone by, so a dossier lists those that will lapse before the review apart.
 - A declaration is saved only for the people whom the secretary chose.
 - Withdrawing joint work withdraws it for everyone on it, and the question names them all. If it has three or more people, the one whose dossier it is can be taken off instead, after a yes. That ends no tie between the others, and the work keeps its title, dates and other people, whatever has been typed in the form. The form says that its dates apply to everyone.
 - An edit changes only what it's about, and the page never saves records that it would refuse to open.
@@ -72,7 +73,6 @@ Some smaller things that you may notice:
 - A yes to withdrawing is refused if another tab has extended the appointment meanwhile. An extension can't be undone.
 - A change stays locked when its appointment is over, so its authors can be removed only once it's deleted. Before that, withdrawing the appointment frees the change too. The refusal says which she can do.
 - Changes whose appointments are over are in one menu, which gives their number. If one of them is open, it also shows in the row of titles.
-- A tie or a declaration that begins after today reads as still to come, whatever the review's days.
 - An appointed reviewer who becomes unavailable, or loses a subject, brings no warning. A late conflict is dated from today if it began earlier, and also shows in the dossiers of its two people.
 - On a phone, a change that has its authors and subjects starts with its fields folded behind Edit. On any narrow screen the ring comes after the lists.
 - All tabs show the same open change. If another tab has altered a change, a volunteer or a declaration since you were shown it, your edit or removal of it isn't saved, and the page says so. A pick is an edit of the change. Close the form to see the newer version.
@@ -99,7 +99,7 @@ These hold for every directory, policy, register, change and date. They're about
 **Ties**
 
 - Two people are found to be in conflict exactly when there's a day, not yet lapsed, on which they had one employer, worked together or were mentor and mentee. They're in conflict during a review exactly when they are on one of its days (conflict_rule, ties). Lapse periods go by calendar months (period).
-- The day that a tie is said to count through is the last on which it does count (ties).
+- The day that a tie is said to count through is the last on which it does count. A tie that's found to have lapsed counts on no day from today on, and any other that has begun counts today (ties).
 - A tie that's still to begin is found exactly when two people aren't in conflict during the review, and are on a day after it. Its day is the first such, and its cause was declared and brings them together on that day (coming_ties).
 - The day from which two people are said to be tied is the review's first on which they are (first_conflict).
 - People who both work for a company on a day are in conflict on it, whatever the lapse period, and two jobs that never overlapped never make a tie (ties).
@@ -162,7 +162,7 @@ The proofs stop at the values that the rules return. These are only tested:
 - The reason why a change has no panel at all, that the day to wait for is the first, that there's none when the page gives none, and that its button moves both dates.
 - That a fair appointment is accepted, the words that it keeps, and that a backup keeps them too.
 - That an extension waits for her to confirm it, the reason that a refused one is given, and the lines that follow a record, in a backup too.
-- Which changes are folded as finished, and which ties read as still to come.
+- Which changes are folded as finished, and which ties, jobs, takeovers and lapses read as still to come.
 - That all the changes in a busy person's way are named, and that a late conflict's cause is the one that ties the two. It's proved only to be one that they declared.
 - Whom Enter adds under Authors and With.
 - When two spellings count as one name. The claims on edits and records take that from the code.

@@ -56,7 +56,8 @@ fn notes(review: Review, a: PersonId, b: PersonId, today: Date) -> List<Text> {
     "{wording.evidence(directory, tie, today)} {outlook}."
   })
 
-  ties + near_misses(review, a).filter(miss => miss.other.person == b).map(wording.near_miss)
+  misses = near_misses(review, a).filter(miss => miss.other.person == b)
+  ties + misses.map(miss => wording.near_miss(directory, miss, today))
 }
 
 pub fn duty(review: Review, id: PersonId) -> Text {

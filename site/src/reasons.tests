@@ -42,7 +42,10 @@ test "a tie of any kind is still to come until its first day" {
     "Both will be at Marlowe University from 4 Sep 2017 to 31 Mar 2021. Will lapse after 31 Mar 2023",
     "Priya Raman will mentor Amara Okafor from 4 Sep 2017 to 30 Jun 2022. Will count through 30 Jun 2027",
   ]
-  expect story(:amara, :priya, today: "2017-09-04") == story(:amara, :priya)
+  expect story(:amara, :priya, today: "2017-09-04") == [
+    "Both at Marlowe University from 4 Sep 2017 to 31 Mar 2021. Will lapse after 31 Mar 2023",
+    "Priya Raman is mentoring Amara Okafor from 4 Sep 2017 to 30 Jun 2022. Counts through 30 Jun 2027",
+  ]
   expect story(:dmitri, :kwame, today: "2026-05-03")
     == ["Will work together on “Signed mirrors” from 4 May 2026. Still to come"]
 }

@@ -5,7 +5,7 @@ import ./rules/declarations { Declaration }
 import ./rules/directory { Directory, Job, PersonId, Policy, Subject }
 import ./rules/lineage
 import ./rules/near_misses { NearMiss }
-import ./rules/takeovers { Takeover }
+import ./rules/takeovers { Takeover, first_day_joined }
 import ./rules/ties { Tie }
 import ./rules/days { Days }
 import ./rules/late_conflicts { LateConflict }
@@ -45,9 +45,12 @@ pub fn subjects(wanted: [Subject]) -> Text {
   list(wanted.map(subject => subject.label.lower_ascii()))
 }
 
-pub fn takeover(sale: Takeover, is_to_come: Bool = false) -> Text {
-  verb = if is_to_come { "will buy" } else { "bought" }
-  "{sale.buyer} {verb} {sale.bought} on {day(sale.date)}"
+pub fn buying_verb(sale: Takeover, today: Date) -> Str {
+  if today < sale.date { "will buy" } else { "bought" }
+}
+
+pub fn takeover(sale: Takeover, today: Date) -> Text {
+  "{sale.buyer} {buying_verb(sale, today)} {sale.bought} on {day(sale.date)}"
 }
 
 // What the tie is, with its dates.
@@ -61,7 +64,7 @@ pub fn evidence(directory: Directory, tie: Tie, today: Date) -> Text {
     }
     :employer(first, second) => {
       chain = lineage.joining_takeovers(directory.takeovers, first.employer, second.employer)
-      sales = chain.map(sale => takeover(sale, is_to_come: today < sale.date))
+      sales = chain.map(sale => takeover(sale, today))
       lead = if is_to_come { "Will be colleagues" } else { "Colleagues" }
       "{lead} at {first.employer} and {second.employer} {dates}: {list(sales)}."
     }
@@ -70,16 +73,17 @@ pub fn evidence(directory: Directory, tie: Tie, today: Date) -> Text {
       "{lead} on “{work.title}” {dates}."
     }
     :mentoring(pair) => {
-      verb = mentoring_verb(is_to_come, pair.period.until is none)
+      verb = mentoring_verb(is_to_come, pair.period.until is none, pair.period.ends_after(today))
       "{directory.name(pair.mentor)} {verb} {directory.name(pair.mentee)} {dates}."
     }
   }
 }
 
-table mentoring_verb(is_to_come: Bool, has_no_end: Bool) -> Str {
-  true  | _     => "will mentor"
-  false | true  => "has mentored"
-  false | false => "mentored"
+table mentoring_verb(is_to_come: Bool, has_no_end: Bool, ends_later: Bool) -> Str {
+  true  | _     | _     => "will mentor"
+  false | true  | _     => "has mentored"
+  false | false | true  => "is mentoring"
+  false | false | false => "mentored"
 }
 
 // Whether the tie has begun, whether it counts during the review, and for how long.
@@ -89,14 +93,14 @@ pub fn outlook(directory: Directory, tie: Tie, days: Days, today: Date) -> Text 
     return if is_to_come { "Still to come" } else { "Ongoing" }
   }
 
+  if tie.has_lapsed(directory.policy, today) { return "Lapsed after {day(last)}" }
   "{lapse_verb(is_to_come, tie.counts(directory.policy, days))} {day(last)}"
 }
 
 table lapse_verb(is_to_come: Bool, counts: Bool) -> Str {
   false | true  => "Counts through"
-  false | false => "Lapsed after"
   true  | true  => "Will count through"
-  true  | false => "Will lapse after"
+  _     | false => "Will lapse after"
 }
 
 // Two companies, and what made them one employer.
@@ -129,10 +133,26 @@ pub fn coming_tie(directory: Directory, tie: ComingTie) -> Text {
   "A tie begins on {day(tie.first_day)}: {cause}."
 }
 
-pub fn near_miss(miss: NearMiss) -> Text {
+pub fn near_miss(directory: Directory, miss: NearMiss, today: Date) -> Text {
+  ahead = [miss.own, miss.other].filter(job => today < job.period.from)
+  starts =
+    ahead.map(job => " {directory.name(job.person)}’s job will begin on {day(job.period.from)}.")
+  why_no_tie(directory, miss, today, have_begun: ahead.is_empty()) + starts.join("")
+}
+
+fn why_no_tie(directory: Directory, miss: NearMiss, today: Date, have_begun: Bool) -> Text {
   (own, other) = (miss.own.employer, miss.other.employer)
   if own == other {
+    if not have_begun { return "Their jobs at {own} won’t overlap before or during the review." }
     return "Both have worked at {own}, but never at the same time."
+  }
+
+  if first_day_joined(directory.takeovers, own, other, today) is some(first) and today < first {
+    return "{own} and {other} will be one employer from {day(first)}, but their jobs won’t overlap from then through the review."
+  }
+
+  if not have_begun {
+    return "{own} and {other} are one employer now, but their jobs won’t overlap before or during the review."
   }
 
   "{own} and {other} are one employer now, but never were while both worked there."
@@ -144,15 +164,14 @@ pub fn lapse_periods(policy: Policy) -> Text {
 }
 
 // A declaration's title, in the dossier of one of the people that it names.
-pub fn declaration(directory: Directory, declared: Declaration, id: PersonId) -> Text {
+pub fn declaration(directory: Directory, declared: Declaration, id: PersonId, today: Date) -> Text {
   others = names(directory, declared.people().filter(other => other != id))
   match declared {
     :employer(job) => job.employer
     :joint_work(work) => "“{work.title}” with {others}"
-    :mentoring(pair) => if pair.mentor == id {
-      "Mentor to {others}"
-    } else {
-      "Mentored by {others}"
-    }
+    :mentoring(pair) if pair.mentor == id => "Mentor to {others}"
+    :mentoring(pair) if today < pair.period.from => "Will be mentored by {others}"
+    :mentoring(pair) if pair.period.ends_after(today) => "Being mentored by {others}"
+    :mentoring(_) => "Mentored by {others}"
   }
 }

@@ -60,7 +60,7 @@ test "what's close to a tie is told of as past just when it all has happened" (s
     (own, other) = (miss.own, miss.other)
     is_joined = group_of(review.directory, own.employer, today).has(other.employer)
     have_begun = own.period.from <= today and other.period.from <= today
-    words = near_miss(miss)
+    words = near_miss(review.directory, miss, today)
     expect words.contains("worked") == (is_joined and have_begun)
     expect words.contains("one employer now") == (is_joined and own.employer != other.employer)
     expect words.contains("will be one employer") == not is_joined

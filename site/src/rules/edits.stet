@@ -12,7 +12,7 @@ import ./problems { Problem }
 import ./removals { must_be_accepted, removals_keep_it_sound }
 import ./soundness { changes_make_sense, is_sound }
 import ./spelling { look_of }
-import ./takeovers { Takeover }
+import ./takeovers { Takeover, owner_on }
 import ./ties { Kind }
 import ./workspace { Choice, Workspace }
 import ./register { Limit, Register, is_appointed }
@@ -57,7 +57,10 @@ pub fn apply(edit workspace: Workspace, wanted: Edit, today: Date) -> Problem? {
   var draft = copy workspace
   make(edit draft, wanted)
   proof removals_keep_it_sound(workspace, wanted, draft, today)
-  if problems.find(draft) is some(problem) { return problem }
+  if problems.find(draft) is some(problem) {
+    return as_of(today, problem, workspace.directory, wanted)
+  }
+
   proof edits_keep_other_conflicts(workspace, wanted, draft)
   workspace = draft
   none
@@ -138,6 +141,20 @@ fn spells_a_company_twice(directory: Directory, wanted: Edit) -> Bool {
   look_of(sale.bought) == look_of(sale.buyer)
     and spelling.tidy(sale.bought) != spelling.tidy(sale.buyer)
     and not spelling.companies(directory).has(spelling.company(directory, sale.bought))
+}
+
+// The check on the records has no calendar, so it tells of every takeover as past.
+fn as_of(today: Date, problem: Problem, directory: Directory, wanted: Edit) -> Problem {
+  :add_takeover(typed) = wanted else return problem
+  (bought, buyer) =
+    (spelling.company(directory, typed.bought), spelling.company(directory, typed.buyer))
+  sales = directory.takeovers
+  match problem {
+    :already_one_employer if owner_on(sales, bought, today) != owner_on(sales, buyer, today) =>
+      :one_employer_to_be
+    :bought_twice if sales.any(it => it.bought == bought and today < it.date) => :due_to_be_bought
+    else => problem
+  }
 }
 
 fn make(edit workspace: Workspace, wanted: Edit) {

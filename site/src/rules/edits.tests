@@ -165,7 +165,13 @@ test "whoever buys a company again, the owner's sale is only advised for a whole
   for first in directory.takeovers {
     for buyer in spelling.companies(directory) + ["Fernhill"] {
       problem = outcome(sale(first.bought, buyer)) else panic("a second sale was accepted")
-      expect problem == :already_one_employer
+      is_joined: Problem = if review_day < first.date and buyer != first.bought {
+        :one_employer_to_be
+      } else {
+        :already_one_employer
+      }
+
+      expect problem == is_joined
         or (problem.message.contains("only if the whole group was sold")
           and problem.message.contains("end its staff’s jobs and enter new ones at the buyer"))
     }

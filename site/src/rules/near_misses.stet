@@ -5,17 +5,18 @@ import ./takeovers { owner_on }
 
 pub data NearMiss { own: Job, other: Job }
 
-// Those who have worked for what's now one of this person's employers, but never as a colleague.
+// Those who, by the review's first day, have worked for what's then one of this person's employers,
+// but never as a colleague.
 pub fn near_misses(review: Review, id: PersonId) -> List<NearMiss> {
-  (takeovers, today) = (review.directory.takeovers, review.days.first)
-  begun = review.directory.jobs.filter(job => job.period.from <= today)
+  (takeovers, day) = (review.directory.takeovers, review.days.first)
+  begun = review.directory.jobs.filter(job => job.period.from <= day)
   colleagues =
     review.ties_of(id).filter(tie => tie.kind() == :employer).flat_map(tie => tie.people())
   others = begun.filter(job => job.person != id and not colleagues.has(job.person))
 
   begun.filter(job => job.person == id).flat_map(own => {
-    group = owner_on(takeovers, own.employer, today)
-    alike = others.filter(other => owner_on(takeovers, other.employer, today) == group)
+    group = owner_on(takeovers, own.employer, day)
+    alike = others.filter(other => owner_on(takeovers, other.employer, day) == group)
     alike.map(other => NearMiss { own, other })
   })
 }

@@ -26,7 +26,9 @@ pub table Problem       | message: Str {
   author_of_finished    | "They wrote a change whose review is over, so it can’t be edited. Delete that change first."
   still_appointed       | "They’re on an appointed panel, so they have to stay until its last day has gone by."
   already_one_employer  | "Those two are already one employer."
+  one_employer_to_be    | "Those two will be one employer, by a takeover that’s still to come. If its day has changed, remove it first."
   bought_twice          | "That company has already been bought. Record the sale of its owner only if the whole group was sold. Otherwise, end its staff’s jobs and enter new ones at the buyer."
+  due_to_be_bought      | "That company is due to be bought, by a takeover that’s still to come. If that has changed, remove it first. Record the sale of its owner only if the whole group was sold. Otherwise, end its staff’s jobs and enter new ones at the buyer."
   muddled_changes       | "Its changes are missing, or something in them is listed twice."
   changed_elsewhere     | "That has been changed or removed in another tab."
   panel_changed         | "The change, its panel or its days have changed since you were asked. Nobody was appointed."

@@ -65,6 +65,17 @@ pub fn Tie.counts_through(self, policy: Policy) -> Date? {
   (try @period.until).plus_months(@kind().months(policy))
 }
 
+// This goes by today, and not by a review, which may begin after a lapse that's still ahead.
+pub fn Tie.has_lapsed(self, policy: Policy, today: Date) -> Bool {
+  claim if result {
+    every day: Date { day < today or not @counts(policy, one_day(day)) }
+  }
+
+  claim result or today < @period.from or @counts(policy, one_day(today))
+
+  @counts_through(policy) is some(last) and last < today
+}
+
 // Companies never part once they're joined, so it's enough to look at the last day of the overlap.
 pub fn employer_tie(first: Job, second: Job, takeovers: [Takeover], days: Days) -> Tie? {
   claim if result is some(tie) {

@@ -22,6 +22,7 @@ pub view Dossier(id: PersonId) {
   live name = desk.directory.name(id)
   live ties = desk.review.ties_of(id)
   live counting = @ties.filter(tie => tie.counts(desk.directory.policy, desk.days))
+  live lapsed = @ties.filter(tie => tie.has_lapsed(desk.directory.policy, desk.today))
   live axis = Axis.around(
     desk.days.first,
     declarations.naming(desk.directory, id).map(it => it.period().from)
@@ -38,11 +39,12 @@ pub view Dossier(id: PersonId) {
       <Declared id={id} axis={@axis}/>
       <Ties title="Ties that count" id={id} axis={@axis} ties={@counting}/>
       <Ties
-        title="Ties that have lapsed"
+        title="Ties that will lapse before the review"
         id={id}
         axis={@axis}
-        ties={@ties.filter(tie => not @counting.has(tie))}
+        ties={@ties.filter(tie => not @counting.has(tie) and not @lapsed.has(tie))}
       />
+      <Ties title="Ties that have lapsed" id={id} axis={@axis} ties={@lapsed}/>
       <NearMisses id={id}/>
       <small class="muted">
         "Hatching is the time that a tie takes to lapse. The upright line is {line}, {wording.day(desk.days.first)}."
@@ -97,7 +99,7 @@ view Declared(id: PersonId, axis: Axis) {
     }
     for at, declaration in @declared key at {
       period = declaration.period()
-      title = wording.declaration(desk.directory, declaration, id)
+      title = wording.declaration(desk.directory, declaration, id, desk.today)
       <div class="entry tie-{declaration.kind().name}">
         <div class="line">
           <p>
@@ -163,7 +165,10 @@ view NearMisses(id: PersonId) {
   <section class="misses">
     <h3>"Close, but not a tie"</h3>
     for at, miss in @misses key at {
-      <div><Name id={miss.other.person}/><p class="muted">{wording.near_miss(miss)}</p></div>
+      <div>
+        <Name id={miss.other.person}/>
+        <p class="muted">{wording.near_miss(desk.directory, miss, desk.today)}</p>
+      </div>
     }
   </section>
 }

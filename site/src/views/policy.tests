@@ -74,7 +74,7 @@ test "takeovers make and break ties as they're recorded and removed" {
     "Tessellate bought Brightkey Now part of Halcyon Cloud",
     "Halcyon Cloud bought Tessellate",
     "Norrvik Telecom bought Quillon Labs",
-    "Ferrule Systems bought Oxbow Security After the review date",
+    "Ferrule Systems will buy Oxbow Security After the review date",
   ]
   for control in ["Remove the sale of Brightkey", "Remove", "Record a takeover"] {
     tab.click(control)

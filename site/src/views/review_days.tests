@@ -125,5 +125,5 @@ test "the other screens say which days they go by" {
   expect tab.has_text(css("main"), "As of 9 Jan 2027. Ties that begin by 1 Oct 2027 count too.")
   tab.click("Rules and records")
   expect tab.texts(css(".takeovers p"))[3]
-    == "Ferrule Systems bought Oxbow Security During the review"
+    == "Ferrule Systems will buy Oxbow Security During the review"
 }

@@ -9,7 +9,7 @@ import ./fields { CompanyField, FormDialog }
 action ask_to_remove(sale: Takeover) {
   skip if running
 
-  detail = "{wording.takeover(sale)}. Any tie that rests on it goes at once."
+  detail = "{wording.takeover(sale, desk.today)}. Any tie that rests on it goes at once."
   if await dialog.confirm(
     "Remove this takeover?",
     detail: detail,
@@ -47,13 +47,14 @@ view Sale(sale: Takeover) {
   <li>
     <span class="muted">{wording.day(sale.date)}</span>
     <p>
-      <b>{sale.buyer}</b>" bought "<b>{sale.bought}</b>" "
+      <b>{sale.buyer}</b>" {wording.buying_verb(sale, desk.today)} "<b>{sale.bought}</b>" "
       if desk.days.last < sale.date {
         <span class="badge warning">"After the review date"</span>
       } else if desk.days.first < sale.date {
         <span class="badge warning">"During the review"</span>
       } else if owner != sale.buyer {
-        <span class="badge">"Now part of {owner}"</span>
+        is_so_today = owner_on(desk.directory.takeovers, sale.bought, desk.today) == owner
+        <span class="badge">"{if is_so_today { "Now" } else { "Will be" }} part of {owner}"</span>
       }
     </p>
     <button

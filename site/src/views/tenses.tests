@@ -37,7 +37,7 @@ test "a record for October tells of what's still ahead as to come, and never cha
   expect record.lines().count(line => line.ends_with(": no conflict.")) == 9
   expect record.lines().filter(line => line.starts_with("  ")).map(line => copy line.trim()) == [
     "Quillon Labs and Norrvik Telecom are one employer now, but never were while both worked there.",
-    "Oxbow Security and Ferrule Systems will be one employer from 1 Oct 2027, but not while both work there.",
+    "Oxbow Security and Ferrule Systems will be one employer from 1 Oct 2027, but their jobs won’t overlap from then through the review.",
     "Quillon Labs and Norrvik Telecom are one employer now, but never were while both worked there.",
     "Both at Marlowe University from 4 Sep 2017 to 31 Mar 2021. Lapsed after 31 Mar 2023.",
     "Both at Norrvik Telecom from 6 Feb 2023 to 29 Aug 2025. Will lapse after 29 Aug 2027.",
@@ -68,8 +68,7 @@ test "someone whose job starts next month hasn't worked there yet" {
   set_last_day(tab, "2027-03-20")
   pick_all(tab, handshake_trio)
 
-  ahead =
-    "Their jobs at Marlowe University won’t overlap. Farid Haddad’s job will begin on 1 Feb 2027."
+  ahead = "Their jobs at Marlowe University won’t overlap before or during the review. Farid Haddad’s job will begin on 1 Feb 2027."
   begun = "Both have worked at Marlowe University, but never at the same time."
   for (day, note) in [("2027-01-10", ahead), ("2027-01-31", ahead), ("2027-02-01", begun)] {
     tab = come_back(tab, day)
@@ -78,7 +77,8 @@ test "someone whose job starts next month hasn't worked there yet" {
       "- Farid Haddad and Amara Okafor: no conflict.\n  {note}\n"
     )
     open_dossier(tab, "Farid Haddad")
-    expect tab.has_text(css(".misses"), "Amara Okafor {note}")
+    amara = tab.texts(css(".misses .name")).find("Amara Okafor") else panic("she's listed")
+    expect tab.texts(css(".misses p"))[amara] == note
   }
 }
 
@@ -184,7 +184,7 @@ test "a refusal doesn't tell of a sale that's still ahead as made" {
 
 const past_words: List<Text> = [
   "lapsed after", "have lapsed", "bought", "worked", "mentored", "since", "ongoing", " now",
-  "now part", "(part", "at present", "were",
+  "now part", "(part", "none at present", "were",
 ]
 
 fn expect_nothing_past(tab: BrowserTab, part: Literal) {

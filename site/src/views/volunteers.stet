@@ -2,7 +2,7 @@ import avatar { Avatar }
 import fields
 import extra/data_table { DataTable }
 import ../desk
-import ../rules/directory { Person, PersonId }
+import ../rules/directory { Job, Person, PersonId }
 import ../rules/takeovers { owner_on }
 import ../wording
 import ./parts { Expertise, Name }
@@ -21,7 +21,14 @@ pub Entry is fields.Fields
 
 fn with_owner(company: Str) -> Text {
   owner = owner_on(desk.directory.takeovers, company, desk.days.first)
-  if owner == company { owner } else { "{company} (part of {owner})" }
+  if owner == company { return owner }
+  is_so_today = owner_on(desk.directory.takeovers, company, desk.today) == owner
+  if is_so_today { "{company} (part of {owner})" } else { "{company} (will be part of {owner})" }
+}
+
+fn employer(job: Job) -> Text {
+  start = if desk.today < job.period.from { " from {wording.day(job.period.from)}" } else { "" }
+  with_owner(job.employer) + start
 }
 
 fn entry_for(id: PersonId, person: Person) -> Entry {
@@ -32,9 +39,9 @@ fn entry_for(id: PersonId, person: Person) -> Entry {
     name: person.name,
     subjects: person.subjects.map(subject => subject.label).join(", "),
     employer: if jobs.is_empty() {
-      "None at present"
+      if desk.today < desk.days.first { "None on that day" } else { "None at present" }
     } else {
-      wording.list(jobs.map(job => with_owner(job.employer)))
+      wording.list(jobs.map(job => employer(job)))
     },
     tied_to: desk.everyone.count(other => desk.review.tied.has((id, other))),
     is_available: person.is_available,
