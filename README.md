@@ -76,7 +76,8 @@ Some smaller things that you may notice:
 - An appointed reviewer who becomes unavailable, or loses a subject, brings no warning. A late conflict is dated from today if it began earlier, and also shows in the dossiers of its two people.
 - On a phone, a change that has its authors and subjects starts with its fields folded behind Edit. On any narrow screen the ring comes after the lists.
 - All tabs show the same open change. If another tab has altered a change, a volunteer or a declaration since you were shown it, your edit or removal of it isn't saved, and the page says so. A pick is an edit of the change. Close the form to see the newer version.
-- A declaration is refused if anyone that it names has been removed since they were chosen. A newcomer of the same name is someone else, but an edit of someone's details doesn't count. Replacing the records removes everyone who isn't in the new ones with the same id and name.
+- A declaration is refused if anyone that it names has been removed since they were chosen, and so is taking such a person off a piece of work. A newcomer of the same name is someone else, but an edit of someone's details doesn't count. Replacing the records removes everyone who isn't in the new ones with the same id and name.
+- Volunteers gives each person's employers on the review's first day, with the day on which a job begins if that's after today.
 - A subject that a backup lists twice for one person is kept once.
 - Names of companies and people are compared without regard to case, extra spaces, hidden characters, or the style of a space, an apostrophe or a dash. The letters i, I, ı and İ are one. The apostrophes are ', ‘, ’, ʼ, ´ and `, and the dashes are the hyphens, the figure, en and em dashes and the minus.
 - Any other spelling is another company, so the form flags a new one. If a backup or older records have two names that only look alike, they open, and stay apart until you correct one. Any correction of the last job under one spelling gives it the other, unless a takeover has that spelling too.
@@ -126,7 +127,7 @@ These hold for every directory, policy, register, change and date. They're about
 **Appointments**
 
 - Nobody is appointed who has declined, or who has a conflict or would be over the limit on any day of the review (appointing).
-- An appointment is refused if the text under Authors is anything but spaces (appointing). That the page hands over the field's text is only tested, and so is the refusal to copy or download.
+- An appointment is refused if the text under Authors is anything but spaces (appointing). What counts as spaces, that the page hands over the field's text, and the refusal to copy or download are only tested.
 - An appointment is accepted only for the change, the days and the reviewers that were put to the secretary. The change has to have a last day, on or after its first, and no appointment that stands. It adds one entry to the register, fixes that change's days and picks, and alters nothing else. One that's refused alters nothing (appointing).
 - No edit of the directory or the limit, and no starting, revising or deleting of a change, alters an entry or its extensions (edits, workspace). Replacing all the records replaces the register too.
 - Withdrawing sets the day of withdrawal and nothing else. It's accepted exactly when the register has an appointment just like the one that was shown, and that's neither over nor withdrawn (register). It isn't proved to be the same entry, and may not be: see REVIEWS.md.
@@ -164,7 +165,7 @@ The proofs stop at the values that the rules return. These are only tested:
 - That an extension waits for her to confirm it, the reason that a refused one is given, and the lines that follow a record, in a backup too.
 - Which changes are folded as finished, and which ties, jobs, takeovers and lapses read as still to come.
 - That all the changes in a busy person's way are named, and that a late conflict's cause is the one that ties the two. It's proved only to be one that they declared.
-- Whom Enter adds under Authors and With.
+- Whom Enter adds under Authors and With, and whom the questions about joint work name.
 - When two spellings count as one name. The claims on edits and records take that from the code.
 - That the other fair edits are accepted, and that records with a repeated subject open and lose nothing else.
 - The looks at 1280 by 900 and on a phone. How a crowded ring fades has only been looked at.
