@@ -143,7 +143,10 @@ pub fn near_miss(directory: Directory, miss: NearMiss, today: Date) -> Text {
 fn why_no_tie(directory: Directory, miss: NearMiss, today: Date, have_begun: Bool) -> Text {
   (own, other) = (miss.own.employer, miss.other.employer)
   if own == other {
-    if not have_begun { return "Their jobs at {own} won’t overlap before or during the review." }
+    if not have_begun {
+      return "Their jobs at {own} won’t overlap before or during the review."
+    }
+
     return "Both have worked at {own}, but never at the same time."
   }
 

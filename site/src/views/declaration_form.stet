@@ -94,8 +94,11 @@ pub view DeclarationForm(id: PersonId, kind: Kind, original: Declaration? = none
   live name = desk.directory.name(id)
 
   // Work that would still have two people without this one.
-  live shared_work: JointWork? =
-    if original is some(:joint_work(work)) and work.members.size >= 3 { work } else { none }
+  live shared_work: JointWork? = if original is some(:joint_work(work)) and work.members.size >= 3 {
+    work
+  } else {
+    none
+  }
 
   fn finish(wanted: Edit) {
     @problem = desk.amend(wanted)?.message
@@ -168,9 +171,13 @@ pub view DeclarationForm(id: PersonId, kind: Kind, original: Declaration? = none
       <label>"First day" <input type="date" value={edit @answers.from}/></label>
       <label>"Last day, if any" <input type="date" value={edit @answers.until}/></label>
     </div>
-    if kind == :joint_work { <small class="muted">"These dates apply to everyone on the work."</small> }
+    if kind == :joint_work {
+      <small class="muted">"These dates apply to everyone on the work."</small>
+    }
     if @shared_work is not none {
-      <button type="button" class="take-off" on.click={take_off()}>"Take just {@name} off it"</button>
+      <button type="button" class="take-off" on.click={take_off()}>
+        "Take just {@name} off it"
+      </button>
     }
   </FormDialog>
 }
