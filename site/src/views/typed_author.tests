@@ -1,5 +1,5 @@
 // An author who's typed but not chosen.
-import test_tabs { BrowserTab }
+import test_tabs { BrowserTab, css }
 import ./visits {
   choose_person, handshake_trio, january_clock, pick_all, saved_records, set_last_day, summary,
   visit,
@@ -70,6 +70,7 @@ test "any text under Authors stands in the way, unless it's only spaces" {
 type Aftermath =
   | press_escape
   | choose_them
+  | remove_an_author
   | pick_again
   | visit_another_screen
   | visit_another_change
@@ -82,6 +83,11 @@ test "it stands in the way for just as long as the field has it, whatever she do
   match Aftermath.all[each(0..Aftermath.all.size)] {
     :press_escape => for key in ["escape", "escape"] { tab.press(key) }
     :choose_them => tab.press("enter")
+    :remove_an_author => {
+      tab.press("tab")
+      tab.click(css(".chip + .chip .chip-remove"))
+      expect saved_records(tab).changes[0].brief.authors.size == 1
+    }
     :pick_again => {
       tab.press("tab")
       for control in ["Unseat Hana Kovač", "Pick Hana Kovač"] { tab.click(control) }
