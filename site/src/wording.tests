@@ -34,7 +34,8 @@ test "a tie's evidence has no day after today in the past tense" (seed: u32) {
   var rng = random.new(seed)
   (review, today) = random_review(edit rng)
   for tie in review.ties {
-    for clause in evidence(review.directory, tie, today).replace(":", " and").split_text(" and ") {
+    clauses = evidence(review.directory, tie, today).replace(":", ",").replace(" and ", ", ")
+    for clause in clauses.split(',') {
       is_past = ["bought", "mentored", "since"].any(word => clause.contains(word))
       if is_past { expect dates_in(clause).all(day => day <= today) }
       if clause.lower_ascii().contains("will") { expect dates_in(clause).all(day => today < day) }
