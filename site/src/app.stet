@@ -2,19 +2,19 @@ import widgets/dialog
 import widgets/tabs
 import widgets/toasts
 import ./desk
+import ./rules/appointing
 import ./rules/edits
+import ./rules/extending
+import ./rules/register { Register }
 import ./rules/workspace { Workspace }
 import ./spotlight
 import ./views/dossier { Dossier }
-import ./views/finder { Finder }
-import ./views/policy { PolicyScreen }
-import ./views/volunteers { Volunteers }
-import ./rules/appointing
-import ./rules/register { Register }
-import ./views/register_screen { RegisterScreen }
-import ./views/late_warning { LateWarning }
-import ./rules/extending
 import ./views/extension_form { ExtensionQuestion }
+import ./views/finder { Finder }
+import ./views/late_warning { LateWarning }
+import ./views/policy { PolicyScreen }
+import ./views/register_screen { RegisterScreen }
+import ./views/volunteers { Volunteers }
 
 // Nothing that a tie could rest on is removed, no change is deleted, no panel is appointed or
 // withdrawn and no records are replaced, without a yes.

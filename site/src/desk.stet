@@ -4,18 +4,18 @@ import storage
 import tab
 import time { Date }
 import widgets/toasts
+import ./rules/appointing { Proposal }
 import ./rules/changes { Change }
 import ./rules/directory { PersonId }
 import ./rules/edits { Edit }
+import ./rules/extending { Refusal }
 import ./rules/panels { Brief }
 import ./rules/problems { Problem }
+import ./rules/register { Appointment, Listing }
 import ./rules/review { Review }
 import ./rules/sitting { Sitting }
 import ./rules/workspace { Workspace }
 import ./sample { sample_workspace }
-import ./rules/appointing { Proposal }
-import ./rules/register { Appointment, Listing }
-import ./rules/extending { Refusal }
 
 const saved_key = "reviewer-finder"
 

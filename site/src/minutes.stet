@@ -4,9 +4,9 @@ import ./rules/coming_ties { a_cause_names_both, coming_tie, will_come_into_conf
 import ./rules/declarations { nothing_names }
 import ./rules/directory { PersonId }
 import ./rules/near_misses { near_misses }
+import ./rules/register { Appointment }
 import ./rules/review { Review }
 import ./rules/sitting { ClearedPanel }
-import ./rules/register { Appointment }
 import ./wording
 
 pub table Finding | words: Str {

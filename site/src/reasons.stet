@@ -2,14 +2,14 @@
 import ./rules/conflict_rule { are_in_conflict }
 import ./rules/dead_ends
 import ./rules/directory { Directory, PersonId }
+import ./rules/extending { Refusal }
+import ./rules/first_conflict { first_conflict }
 import ./rules/panels { Reason, panel_size }
 import ./rules/review { Review, a_conflict_always_excludes }
-import ./rules/ties { Tie, is_declared }
-import ./wording
-import ./rules/first_conflict { first_conflict }
-import ./rules/workload { in_the_way }
 import ./rules/sitting { Sitting }
-import ./rules/extending { Refusal }
+import ./rules/ties { Tie, is_declared }
+import ./rules/workload { in_the_way }
+import ./wording
 
 pub table heading(reason: Reason) -> Str {
   :tied_to_reviewer => "Tied to someone you picked"

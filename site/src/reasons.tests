@@ -1,8 +1,8 @@
 import ./rules/changes { with_picks }
-import ./rules/period { date }
-import ./sample { Cast, sample_changes, sample_directory }
 import ./rules/days { one_day }
+import ./rules/period { date }
 import ./rules/register { Register }
+import ./sample { Cast, sample_changes, sample_directory }
 
 fn handshake(picks: [Cast] = []) -> Review {
   review =

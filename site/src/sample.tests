@@ -1,8 +1,8 @@
 // The sample is meant to show off each rule, so these make sure that it goes on doing so.
 import ./rules/changes { with_picks }
-import ./rules/review { Review }
 import ./rules/days { one_day }
 import ./rules/register { Register }
+import ./rules/review { Review }
 
 fn handshake_on(day: Str) -> Review {
   Review(sample_directory, Register {}, sample_changes[0].brief, one_day(date(day)))

@@ -1,14 +1,14 @@
 // Puts dates, lists and ties into words.
 import time { Date }
 import ./rules/coming_ties { ComingTie }
+import ./rules/days { Days }
 import ./rules/declarations { Declaration }
 import ./rules/directory { Directory, Job, PersonId, Policy, Subject }
+import ./rules/late_conflicts { LateConflict }
 import ./rules/lineage
 import ./rules/near_misses { NearMiss }
 import ./rules/takeovers { Takeover, first_day_joined }
 import ./rules/ties { Tie }
-import ./rules/days { Days }
-import ./rules/late_conflicts { LateConflict }
 
 const month_names: List<Text> = [
   "Jan", "Feb", "Mar", "Apr", "May", "Jun", "Jul", "Aug", "Sep", "Oct", "Nov", "Dec",

@@ -1,11 +1,11 @@
 // A change that's before the council, with the picks that the secretary has made for it.
 import json { Json }
 import time { Date }
+import ./days { Days }
 import ./directory { Directory, PersonId }
 import ./panels { Brief, Panel, is_panel }
-import ./review { Review, has_all }
-import ./days { Days }
 import ./register { Register }
+import ./review { Review, has_all }
 
 pub data Change is Json {
   key id: Int,

@@ -2,12 +2,12 @@
 // nobody.
 import time { Date }
 import ./conflict_rule { are_in_conflict, shared_an_employer, shared_mentoring, shared_work }
+import ./days { Days, one_day }
 import ./declarations { is_recorded, nothing_names }
 import ./directory { Directory, PersonId }
 import ./review { Review }
 import ./takeovers { Takeover, first_day_joined, owner }
 import ./ties { Cause }
-import ./days { Days, one_day }
 
 pub data ComingTie { cause: Cause, first_day: Date }
 

@@ -1,9 +1,9 @@
 // What a conflict is. None of this runs: ties.stet is proved to agree with it.
 import time { Date }
+import ./days { Days, one_day }
 import ./directory { Directory, Job, Months, PersonId }
 import ./period { Period }
 import ./takeovers { Takeover, owner }
-import ./days { Days, one_day }
 
 // The rule, said a day at a time. Two people are in conflict during a review if, on some day that
 // counts then for that kind of tie, they had one employer, worked together, or one mentored the

@@ -4,12 +4,12 @@ import ./changes { Change }
 import ./declarations { Declaration, is_recorded }
 import ./directory { Directory, JointWork, PersonId, Policy }
 import ./edits { Edit }
+import ./panels { Brief }
+import ./register { Register }
 import ./spelling { key_of, look_of, tidy }
 import ./takeovers { Takeover }
 import ./ties { Kind }
 import ./workspace { Workspace }
-import ./panels { Brief }
-import ./register { Register }
 
 // The edit was made, and nothing else has changed.
 pub spec fn is_carried_out(was: Workspace, wanted: Edit, now: Workspace) -> Bool {

@@ -1,4 +1,5 @@
 // The ways to edit the directory. Each is tried on a copy, which is kept only if it has no problem.
+import time { Date }
 import ./changes { Change }
 import ./declarations { Declaration, is_recorded }
 import ./directory { Directory, Job, JointWork, Months, Person, PersonId }
@@ -6,16 +7,15 @@ import ./edit_rule {
   is_as_typed, is_carried_out, is_forgotten, is_left_without, is_replaced, is_without,
   keeps_those_who_serve, loses_only_what_was_shown, names_only_the_chosen, others_stay,
 }
-import time { Date }
 import ./kept_ties { edits_keep_other_conflicts, keeps_other_conflicts }
 import ./problems { Problem }
+import ./register { Limit, Register, is_appointed }
 import ./removals { must_be_accepted, removals_keep_it_sound }
 import ./soundness { changes_make_sense, is_sound }
 import ./spelling { look_of }
 import ./takeovers { Takeover, owner_on }
 import ./ties { Kind }
 import ./workspace { Choice, Workspace }
-import ./register { Limit, Register, is_appointed }
 
 // An edit names all of a record that it replaces or removes, since another tab may have altered it.
 pub type Edit =

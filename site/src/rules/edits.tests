@@ -2,11 +2,11 @@ import json
 import random
 import ../sample { Cast, sample_workspace }
 import ./directory { Mentorship }
-import ./helpers { chosen_in, declaring, review_days, review_day }
+import ./helpers { chosen_in, declaring, review_day, review_days }
 import ./panels { Brief }
 import ./period { between, date, since }
-import ./review { Review }
 import ./register { Register }
+import ./review { Review }
 
 fn outcome(wanted: Edit) -> Problem? {
   var workspace = copy sample_workspace

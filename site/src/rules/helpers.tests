@@ -1,11 +1,11 @@
 // Small directories for the rules' tests. People are numbered from 0.
+import ./days { Days, one_day }
 import ./declarations { Declaration }
 import ./directory { Directory, JointWork, Person, PersonId, Subject }
 import ./edits { Edit }
 import ./period { date, since }
-import ./workspace { Choice, Workspace }
-import ./days { Days, one_day }
 import ./register { Appointment }
+import ./workspace { Choice, Workspace }
 
 pub const review_day = date("2027-01-08")
 pub const review_days = one_day(review_day)

@@ -1,12 +1,12 @@
 // The harm that an edit must never do: to clear a conflict that it wasn't about, and so put someone
 // on offer who shouldn't be. None of this runs.
 import ./conflict_rule { are_in_conflict, shared_an_employer, shared_mentoring, shared_work }
+import ./days { Days }
 import ./declarations { Declaration, is_recorded }
 import ./directory { Directory, PersonId }
 import ./edit_rule { is_carried_out }
 import ./edits { Edit }
 import ./workspace { Workspace }
-import ./days { Days }
 
 pub spec fn keeps_other_conflicts(was: Directory, wanted: Edit, now: Directory) -> Bool {
   every a: PersonId {

@@ -3,20 +3,20 @@
 import random
 import time { Date }
 import ./coming_ties { coming_tie }
+import ./days { Days, one_day }
 import ./dead_ends
 import ./declarations
 import ./directory { Directory, Job, JointWork, Mentorship, Person, Policy, Subject }
+import ./first_conflict { first_conflict }
+import ./helpers { appointment }
 import ./lineage
 import ./near_misses { near_misses }
 import ./panels { Brief }
 import ./period { Period, is_recent }
+import ./register { Appointment, Register }
 import ./review { Review }
 import ./takeovers { Takeover }
 import ./waiting
-import ./days { Days, one_day }
-import ./first_conflict { first_conflict }
-import ./register { Appointment, Register }
-import ./helpers { appointment }
 import ./workload { in_the_way }
 
 pub const people = 10

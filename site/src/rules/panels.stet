@@ -1,8 +1,8 @@
 // What a panel is, and the search for all of them.
 import json { Json }
 import ./conflict_rule { are_in_conflict, conflicts_are_mutual }
-import ./directory { Directory, PersonId, Subject }
 import ./days { Days }
+import ./directory { Directory, PersonId, Subject }
 import ./register { Register }
 import ./workload { Busy, is_busy, lists_busy }
 

@@ -1,4 +1,5 @@
 // Edits that mustn't be refused, since all that they do is take something away. None of this runs.
+import time { Date }
 import ./declarations { Declaration, is_recorded }
 import ./edit_rule { is_carried_out }
 import ./edits { Edit }
@@ -6,7 +7,6 @@ import ./soundness {
   changes_make_sense, companies_have_one_spelling, declarations_make_sense, is_sound, makes_sense,
   people_have_own_names,
 }
-import time { Date }
 import ./spelling { names_company }
 import ./workspace { Workspace }
 

@@ -1,13 +1,13 @@
 // A panel that's being chosen, one seat at a time.
 import ./conflict_rule { are_in_conflict, conflicts_are_mutual }
+import ./days { Days }
 import ./directory { Directory, PersonId }
 import ./panels {
   Brief, Conflicts, Panel, Reason, bar, find_panels, in_order, is_available, is_expert, is_panel,
   lists_conflicts, may_review, order_is_irrelevant, panel_size,
 }
-import ./ties { Tie, any_counts, conflicts, find_ties, is_declared }
-import ./days { Days }
 import ./register { Register }
+import ./ties { Tie, any_counts, conflicts, find_ties, is_declared }
 import ./workload { Busy, find_busy, is_busy, lists_busy }
 
 pub type Standing = seated | offered | excluded(Reason)

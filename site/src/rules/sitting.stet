@@ -2,14 +2,14 @@
 import time { Date }
 import ./changes { Change, kept_picks, with_picks }
 import ./conflict_rule { are_in_conflict }
+import ./days { Days }
 import ./declarations { nothing_names }
 import ./directory { Directory, PersonId }
+import ./late_conflicts { late_conflicts }
 import ./panels { Brief, Panel, is_panel, may_review }
+import ./register { Appointment, Register }
 import ./review { Review, Standing, three_seats_make_a_panel }
 import ./workspace { Workspace }
-import ./days { Days }
-import ./register { Appointment, Register }
-import ./late_conflicts { late_conflicts }
 
 pub type Sitting {
   pub readonly change: Change,

@@ -3,10 +3,10 @@ import time { Date }
 import ./conflict_rule {
   are_in_conflict, shared_an_employer, shared_mentoring, shared_work, were_recently_colleagues,
 }
+import ./days { Days, one_day }
 import ./directory { Directory, Job, JointWork, Mentorship, Months, PersonId, Policy }
 import ./period { Period, is_recent }
 import ./takeovers { Takeover, groups_only_grow, owner, owner_on }
-import ./days { Days, one_day }
 
 pub table Kind | label: Str {
   employer     | "Employer"

@@ -1,11 +1,11 @@
 // Whether a change that has no panel would get one by waiting for ties to lapse, or panels to end.
 import time { Date }
+import ./days { Days }
 import ./directory { Directory, Months, PersonId }
 import ./panels { Panel, is_panel }
 import ./period { Period }
-import ./review { Review }
-import ./days { Days }
 import ./register { Register }
+import ./review { Review }
 import ./workload { in_the_way }
 
 // The first days on which a review of this length has a panel. A real review decides, since a tie

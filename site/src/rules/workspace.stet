@@ -3,8 +3,8 @@ import json { Json }
 import time { Date }
 import ./changes { Change }
 import ./directory { Directory, PersonId }
-import ./soundness { is_sound }
 import ./register { Register }
+import ./soundness { is_sound }
 
 must only panic explicitly
 

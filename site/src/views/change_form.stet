@@ -3,10 +3,10 @@ import widgets/dialog
 import widgets/menus
 import ../desk
 import ../rules/changes { Change }
+import ../rules/days { Days }
 import ../rules/panels { Brief }
 import ../wording
 import ./fields { PeopleField, SubjectsField }
-import ../rules/days { Days }
 
 action ask_to_delete(change: Change) {
   skip if running

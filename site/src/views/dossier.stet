@@ -13,10 +13,10 @@ import ../rules/ties { Kind, Tie }
 import ../spotlight
 import ../wording
 import ./declaration_form { DeclarationForm }
+import ./late_warning { LateWarning }
 import ./parts { Evidence, Expertise, Name }
 import ./person_form { PersonForm }
 import ./timeline { Track, Years }
-import ./late_warning { LateWarning }
 
 pub view Dossier(id: PersonId) {
   live name = desk.directory.name(id)

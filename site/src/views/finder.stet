@@ -1,12 +1,12 @@
 import ../desk
 import ../reasons
+import ./appointed { Appointed }
 import ./candidates { Offered, RuledOut }
 import ./change_form { ChangeForm }
 import ./impasse { Impasse }
 import ./record { Record }
 import ./seats { Seats }
 import ./tie_map { TieMap }
-import ./appointed { Appointed }
 
 pub view Finder() {
   <div class="finder">

@@ -1,11 +1,11 @@
 import unicode
 import widgets/toasts
 import ../desk
+import ../rules/directory { Months }
+import ../rules/register { Limit }
 import ../rules/ties { Kind }
 import ./backup { Backup }
 import ./takeover_list { TakeoverList }
-import ../rules/directory { Months }
-import ../rules/register { Limit }
 
 table meaning(kind: Kind) -> Str {
   :employer   => "Their dates at one employer overlapped, or both work there now."

@@ -4,10 +4,10 @@ import widgets/dialog
 import widgets/toasts
 import ../desk
 import ../minutes
+import ../rules/register { Appointment }
 import ../rules/sitting { ClearedPanel }
 import ../rules/spelling
 import ../wording
-import ../rules/register { Appointment }
 
 // The panel could be tied to an author who's only typed. Returns true if there is one.
 fn refuse_unchosen_author() -> Bool {

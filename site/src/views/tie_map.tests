@@ -1,9 +1,9 @@
 import test_tabs { BrowserTab, css }
-import ./visits { save_elsewhere, seated, visit }
 import ../rules/changes { Change }
+import ../rules/directory { Subject }
 import ../rules/helpers { directory_of }
 import ../rules/panels { Brief }
-import ../rules/directory { Subject }
+import ./visits { save_elsewhere, seated, visit }
 
 with test_tabs
 

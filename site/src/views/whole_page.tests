@@ -5,21 +5,21 @@ import random
 import test_tabs { BrowserTab, css, in_row }
 import time { Date }
 import ../rules/changes { Change }
+import ../rules/days { Days }
 import ../rules/declarations
 import ../rules/directory { Directory }
 import ../rules/edits
 import ../rules/helpers { declaring, review_day }
 import ../rules/model {
-  model_coming, model_in_the_way, model_panels, model_tied, random_register, random_days,
-  random_directory,
+  model_coming, model_in_the_way, model_panels, model_tied, random_days, random_directory,
+  random_register,
 }
 import ../rules/panels { Brief }
 import ../rules/period { date }
+import ../rules/register { Register }
 import ../rules/workspace { Workspace }
 import ../wording
 import ./visits { offered, ruled_out, seated, summary, visit }
-import ../rules/days { Days }
-import ../rules/register { Register }
 
 with test_tabs
 
