@@ -1,12 +1,11 @@
-import json
 import test_tabs { css, open_tab, wait }
 import ../rules/directory { Job }
 import ../rules/period { date, since }
 import ../sample { Cast }
 import ./visits {
   appoint, begin_to_appoint, come_back, give_hana_a_job_at_halcyon, handshake_trio, january_clock,
-  offered, open_dossier, pick_all, remove_volunteer, saved_records, seated, set_last_day, summary,
-  visit,
+  offered, open_dossier, pick_all, remove_volunteer, save_elsewhere, saved_records, seated,
+  set_last_day, summary, visit,
 }
 
 with test_tabs, Clock = january_clock()
@@ -116,14 +115,8 @@ test "a conflict that another tab declares while the question is open refuses th
 test "so does one that this tab hasn't yet heard of" {
   tab = visit(day: "2027-01-09")
   begin_to_appoint(tab)
-  var records = saved_records(tab)
-  records.directory.jobs.push(Job {
-    person: Cast.hana.id(),
-    employer: "Halcyon Cloud",
-    period: since("2027-02-01"),
-  })
-
-  tab.store(:local, "reviewer-finder", json.encode(records), is_heard: false)
+  job = Job { person: Cast.hana.id(), employer: "Halcyon Cloud", period: since("2027-02-01") }
+  save_elsewhere(tab, (edit it) => it.directory.jobs.push(job))
   tab.click("Appoint")
   expect tab.is_visible(no_longer_holds) and saved_records(tab).register.appointments.is_empty()
 }

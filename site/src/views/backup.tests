@@ -1,6 +1,6 @@
 import test_tabs { css, in_row }
 import ../sample { Cast }
-import ./visits { choose_file, january_clock, offered, seated, summary, visit }
+import ./visits { choose_file, january_clock, offered, seated, store_text, summary, visit }
 
 with test_tabs
 
@@ -41,18 +41,14 @@ test "a file that's damaged in a way that would hide ties is refused" {
 
 test "saved picks can't smuggle a conflict onto the panel" {
   tab = visit()
-  tab.store(
-    :local,
-    "reviewer-finder",
-    json.encode(sample_workspace).replace(`"picks":[]`, `"picks":[2,5]`),
-  )
+  store_text(tab, json.encode(sample_workspace).replace(`"picks":[]`, `"picks":[2,5]`))
   expect seated(tab) == ["Yuki Tanabe"]
   expect tab.is_visible("Ingrid Halvorsen has been unseated. Tied to Amara Okafor.")
 }
 
 test "the page says so if its saved records can't be read" {
   tab = visit()
-  tab.store(:local, "reviewer-finder", "[")
+  store_text(tab, "[")
   tab.reload()
   expect tab.is_visible("Your saved records couldn’t be read, so this is the sample.")
 }
@@ -64,7 +60,7 @@ test "the records that the page starts empty with can be read back" {
 test "records that can't be read can still be downloaded, after the sample has been saved over them" {
   damaged = json.encode(sample_workspace).replace(`"jobs"`, `"job"`)
   tab = visit()
-  tab.store(:local, "reviewer-finder", damaged)
+  store_text(tab, damaged)
   for control in ["Image decoder sandbox", "Rules and records", "Download the unreadable records"] {
     tab.click(control)
   }
@@ -86,7 +82,7 @@ test "every unreadable text can be had back, whatever is saved after it" {
 
   texts: List<Text> = if step.is_empty() { ["[first"] } else { ["[first", "[second"] }
   for text in texts {
-    tab.store(:local, "reviewer-finder", text)
+    store_text(tab, text)
     tab.reload()
     for control in step { tab.click(control) }
   }
@@ -120,7 +116,7 @@ test "older records and backups open, with an empty register and a limit of two"
     choose_file(tab, older_backup.utf8_lossy())
     tab.click("Replace")
   } else {
-    tab.store(:local, "reviewer-finder", older_backup.utf8_lossy())
+    store_text(tab, older_backup.utf8_lossy())
   }
 
   expect tab.value(css(".limit select")) == "2"

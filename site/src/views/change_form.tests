@@ -5,8 +5,8 @@ import ../rules/helpers { directory_of, review_day }
 import ../rules/period { date }
 import ../sample { Cast }
 import ./visits {
-  choose_person, january_clock, offered, open_dossier, ruled_out, save_elsewhere, seated,
-  set_review_date, summary, visit,
+  choose_person, edit_records, january_clock, offered, open_dossier, ruled_out, save_elsewhere,
+  seated, set_review_date, summary, visit,
 }
 
 with test_tabs
@@ -218,12 +218,11 @@ test "a title can be typed without going through every panel for each person" {
   set_time_limit(60s)
   title = "A title that’s long enough for a slow keystroke to add up. ".repeat(2)
   tab = visit()
-  save_elsewhere(tab, (edit it) => {
+  edit_records(tab, (edit it) => {
     it.directory = directory_of(List.filled(150, [:parsers]), [])
     it.changes = [Change { id: 0, brief: Brief { authors: [0], subjects: [:parsers] } }]
   })
 
-  tab.reload()
   tab.type("Change", title)
   expect tab.value("Change") == title and summary(tab) == "540,274 possible panels"
   expect tab.texts(css(".offer .verdict")) == List.filled(149, "In 10,878 of 540,274 panels.")
@@ -231,7 +230,7 @@ test "a title can be typed without going through every panel for each person" {
 
 test "a change can be started, whatever ids a backup gave the others" {
   tab = visit()
-  save_elsewhere(tab, (edit it) => it.changes[2].id = Int.max_value())
+  edit_records(tab, (edit it) => it.changes[2].id = Int.max_value())
   tab.click("New change")
   expect tab.count(css(".docket .entry")) == 4 and tab.value("Change") == ""
 }

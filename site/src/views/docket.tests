@@ -1,9 +1,8 @@
-import json
 import test_tabs { BrowserTab, css, role }
 import ../rules/changes { Change }
 import ../rules/helpers { appointment }
 import ../sample { sample_workspace }
-import ./visits { appoint, come_back, extend, january_clock, summary, visit }
+import ./visits { appoint, come_back, extend, january_clock, store_records, summary, visit }
 
 with test_tabs, Clock = january_clock()
 
@@ -53,7 +52,7 @@ test "after 40 reviews, a phone's first screen has a whole card, and the last ca
 
   tab = visit(day: "2027-01-09")
   tab.resize(390, 800)
-  tab.store(:local, "reviewer-finder", json.encode(workspace))
+  store_records(tab, workspace)
   expect titles(tab) == all_three + ["40 finished changes"]
   card = tab.bounding_box(css(".offer:first-child"))
   expect card.y + card.height <= 800.0

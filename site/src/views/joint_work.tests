@@ -5,7 +5,7 @@ import ../rules/directory { JointWork }
 import ../rules/period { between, date, since }
 import ../rules/ties
 import ../sample { Cast }
-import ./visits { january_clock, offered, open_dossier, save_elsewhere, saved_records, visit }
+import ./visits { edit_records, january_clock, offered, open_dossier, saved_records, visit }
 
 with test_tabs, Clock = january_clock()
 
@@ -108,13 +108,12 @@ test "whichever way someone's work is removed, just the ties of those in the que
   members = strangers[..each(2..=4)]
   who = members[each(0..members.size)]
   tab = visit()
-  save_elsewhere(tab, (edit it) => it.directory.joint_work.push(JointWork {
+  edit_records(tab, (edit it) => it.directory.joint_work.push(JointWork {
     title: "Key audit",
     members: members.map(member => member.id()),
     period: since("2026-01-05"),
   }))
 
-  tab.reload()
   before = tied_strangers(tab)
   open_dossier(tab, who.full_name)
   tab.click(css("[aria-label^='Correct “Key audit”']"))

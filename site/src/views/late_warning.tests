@@ -1,13 +1,11 @@
-import json
 import test_tabs { BrowserTab, css, in_row, wait }
 import ../rules/directory { JointWork, Mentorship }
 import ../rules/period { between, date, since }
 import ../rules/takeovers { Takeover }
-import ../rules/workspace { Workspace }
 import ../sample { Cast }
 import ./visits {
-  appoint, give_hana_a_job_at_halcyon, handshake_trio, january_clock, saved_records, seated,
-  summary, visit,
+  appoint, edit_records, give_hana_a_job_at_halcyon, handshake_trio, january_clock, seated, summary,
+  visit,
 }
 
 with test_tabs, Clock = january_clock()
@@ -15,12 +13,6 @@ with test_tabs, Clock = january_clock()
 const lead = "The panel for “Post-quantum handshake” has a conflict. "
 
 fn warnings(tab: BrowserTab) -> List<Text> { tab.texts(css("main .late p")) }
-
-fn edit_records(tab: BrowserTab, change: fn(edit Workspace)) {
-  var records = saved_records(tab)
-  change(edit records)
-  tab.store(:local, "reviewer-finder", json.encode(records))
-}
 
 test "a conflict on the last day is warned of everywhere, until the appointment is withdrawn" {
   tab = visit(day: "2027-01-09")

@@ -2,7 +2,7 @@ import test_tabs { css, in_row }
 import ../rules/directory { Job, JointWork, Mentorship }
 import ../rules/period { between, since }
 import ../sample { Cast }
-import ./visits { add_volunteer, choose_person, january_clock, save_elsewhere, summary, visit }
+import ./visits { add_volunteer, choose_person, edit_records, january_clock, summary, visit }
 
 const expected_minutes = """
   Review panel for “Post-quantum handshake”
@@ -119,7 +119,7 @@ test "each kind of cause has its own words, however far off, and a lapsed tie is
     with test_tabs {
   (amara, tomas, yuki, greta) = (Cast.amara.id(), Cast.tomas.id(), Cast.yuki.id(), Cast.greta.id())
   tab = visit()
-  save_elsewhere(tab, (edit it) => {
+  edit_records(tab, (edit it) => {
     edit records = it.directory
     records.jobs.push(Job { person: greta, employer: "Kestrel Bank", period: since("9999-12-31") })
     for period in [since("2031-01-01"), between("2030-05-06", "2030-05-06")] {
@@ -135,7 +135,6 @@ test "each kind of cause has its own words, however far off, and a lapsed tie is
     it.changes[0].picks = [yuki, Cast.kwame.id(), greta]
   })
 
-  tab.reload()
   expect tab.texts(css(".uncertain dd")) == [
     "A tie begins on 31 Dec 9999: they will both be at Kestrel Bank.",
     "A tie begins on 6 May 2030: they will work together on “Key audit”.",

@@ -2,7 +2,7 @@ import test_tabs { BrowserTab, css, open_tab, wait }
 import ../rules/period { date }
 import ./visits {
   appoint, choose_file, column, come_back, extend, january_clock, open_dossier, remove_volunteer,
-  saved_records, set_review_date, start_another_handshake, visit,
+  saved_records, set_review_date, start_another_handshake, store_text, visit,
 }
 
 with test_tabs, Clock = january_clock()
@@ -168,7 +168,7 @@ test "an appointment from older records has no added line, and can be extended" 
     choose_file(tab, older_backup.utf8_lossy())
     tab.click("Replace")
   } else {
-    tab.store(:local, "reviewer-finder", older_backup.utf8_lossy())
+    store_text(tab, older_backup.utf8_lossy())
   }
 
   expect_kept_record(tab)

@@ -3,8 +3,8 @@ import ../rules/directory { JointWork }
 import ../rules/period { between, since }
 import ../sample { Cast }
 import ./visits {
-  appoint, come_back, give_hana_a_job_at_halcyon, january_clock, pick_all, ruled_out,
-  save_elsewhere, set_last_day, set_review_date, summary, visit,
+  appoint, come_back, edit_records, give_hana_a_job_at_halcyon, january_clock, pick_all, ruled_out,
+  set_last_day, set_review_date, summary, visit,
 }
 
 with test_tabs, Clock = january_clock()
@@ -63,7 +63,7 @@ test "a tie that begins after today reads as still to come, even if the review b
 
 test "so does one in the record, which will have lapsed by the review" {
   tab = visit(day: "2027-01-09")
-  save_elsewhere(tab, (edit it) => {
+  edit_records(tab, (edit it) => {
     it.directory.policy.joint_work = 1
     it.directory.joint_work.push(JointWork {
       title: "Key audit",
@@ -72,7 +72,6 @@ test "so does one in the record, which will have lapsed by the review" {
     })
   })
 
-  tab.reload()
   set_review_date(tab, "2027-04-01")
   pick_all(tab, ["Noor Siddiqui", "Farid Haddad", "Hana Kovač"])
   expect tab.has_text(
@@ -83,13 +82,12 @@ test "so does one in the record, which will have lapsed by the review" {
 
 test "only a conflict that begins in mid-review is given a day" {
   tab = visit(day: "2027-01-09")
-  save_elsewhere(tab, (edit it) => it.directory.joint_work.push(JointWork {
+  edit_records(tab, (edit it) => it.directory.joint_work.push(JointWork {
     title: "Key audit",
     members: [Cast.amara.id(), Cast.priya.id(), Cast.mateo.id()],
     period: since("2027-07-10"),
   }))
 
-  tab.reload()
   set_last_day(tab, "2027-07-31")
   expect tab.texts(in_row("Priya Raman", css(".verdict"))) == ["Tied to Amara Okafor."]
   expect tab.texts(in_row("Mateo Quiroga", css(".verdict")))

@@ -1,6 +1,5 @@
 // What's still ahead reads as still to come, whatever the review's days.
 import clock { FakeClock }
-import json
 import random
 import test_tabs { BrowserTab, css, in_row }
 import ../rules/directory { Job, Mentorship }
@@ -8,10 +7,9 @@ import ../rules/period { between, date, since }
 import ../rules/takeovers { Takeover }
 import ../sample { Cast }
 import ./visits {
-  come_back, handshake_trio, january_clock, offered, open_dossier, pick_all, save_elsewhere,
-  saved_records, set_last_day, set_review_date, visit,
+  come_back, edit_records, handshake_trio, january_clock, offered, open_dossier, pick_all,
+  saved_records, set_last_day, set_review_date, sound_workspace, store_records, visit,
 }
-import ./whole_page { sound_workspace }
 
 with test_tabs, Clock = january_clock()
 
@@ -100,7 +98,7 @@ test "a tie hasn't lapsed until its last counting day has gone by" {
 
 test "the directory and the takeovers tell of jobs and owners that are still ahead" {
   tab = visit(day: "2027-01-09")
-  save_elsewhere(tab, (edit it) => {
+  edit_records(tab, (edit it) => {
     edit records = it.directory
     records.jobs.push(Job { person: Cast.hana.id(), employer: "Ash", period: since("2027-02-01") })
     records.jobs.push(Job {
@@ -118,7 +116,6 @@ test "the directory and the takeovers tell of jobs and owners that are still ahe
     it.changes[0].review_date = date("2027-10-01")
   })
 
-  tab.reload()
   tab.click("Volunteers")
   for (name, employer) in [
     ("Hana Kovač", "Ash from 1 Feb 2027"),
@@ -145,13 +142,12 @@ test "mentoring isn't told of as over before its last day" {
     ("2026-01-05", "2027-01-09", "Mentored by", "mentored"),
   )
   tab = visit(day: "2027-01-09")
-  save_elsewhere(tab, (edit it) => it.directory.mentorships.push(Mentorship {
+  edit_records(tab, (edit it) => it.directory.mentorships.push(Mentorship {
     mentor: Cast.chen.id(),
     mentee: Cast.uma.id(),
     period: between(from, until),
   }))
 
-  tab.reload()
   set_review_date(tab, "2027-02-01")
   open_dossier(tab, "Uma Farahani")
   expect tab.texts(css(".declared b")).has("{title} Chen Meiling")
@@ -201,7 +197,7 @@ test "on a day before all that's recorded, no screen tells of anything as past"
   workspace.changes[0].review_date = date("2028-09-01")
   workspace.changes[0].brief.allows_generalists = true
   tab = visit(day: "2026-12-31")
-  tab.store(:local, "reviewer-finder", json.encode(workspace))
+  store_records(tab, workspace)
   while offered(tab).first() is some(name) { tab.click("Pick {name}") }
 
   expect_nothing_past(tab, "main")

@@ -3,7 +3,7 @@ import ../rules/changes { Change }
 import ../rules/directory { Subject }
 import ../rules/helpers { directory_of }
 import ../rules/panels { Brief }
-import ./visits { save_elsewhere, seated, visit }
+import ./visits { edit_records, seated, visit }
 
 with test_tabs
 
@@ -85,7 +85,7 @@ test "a ring of 150 is drawn as a crowd, with the ties of its author and its pic
   set_time_limit(120s)
   tab = visit()
   expect tab.count(css(".crowded")) == 0
-  save_elsewhere(tab, (edit it) => {
+  edit_records(tab, (edit it) => {
     known: List<List<Subject>> = List.filled_by(150, id => [Subject.all[id % 8]])
     it.directory = directory_of(known, List.filled_by(150, id => (id, (id + 50) % 150)))
     it.changes = [
@@ -93,6 +93,5 @@ test "a ring of 150 is drawn as a crowd, with the ties of its author and its pic
     ]
   })
 
-  tab.reload()
   expect tab.count(css(".crowded .chord")) == 150 and tab.count(css(".crowded .chord.matters")) == 4
 }

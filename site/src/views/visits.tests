@@ -1,8 +1,16 @@
 // What the page tests share.
 import clock { FakeClock }
 import json
+import random
 import tasks
 import test_tabs { BrowserTab, css, open_tab, role, wait }
+import ../rules/changes { Change }
+import ../rules/declarations
+import ../rules/directory { Directory }
+import ../rules/edits
+import ../rules/helpers { declaring, review_day }
+import ../rules/model { random_directory }
+import ../rules/panels { Brief }
 import ../rules/period { date }
 import ../rules/workspace { Workspace }
 import ../sample { sample_workspace }
@@ -136,14 +144,49 @@ pub fn remove_volunteer(tab: BrowserTab, name: Str) {
   for control in ["Edit details", "Remove volunteer", "Remove"] { tab.click(control) }
 }
 
-// Another tab saves an edit of the sample, and this one hasn't heard of it yet.
-pub fn save_elsewhere(tab: BrowserTab, change: fn(edit Workspace)) {
-  var workspace = copy sample_workspace
-  change(edit workspace)
-  tab.store(:local, "reviewer-finder", json.encode(workspace), is_heard: false)
-}
+// This isn't taken from desk.stet, so the tests notice if the page stops finding older records.
+const storage_key = "reviewer-finder"
 
 pub fn saved_records(tab: BrowserTab) -> Workspace {
-  text = tab.stored(:local, "reviewer-finder") else return sample_workspace
+  text = tab.stored(:local, storage_key) else return sample_workspace
   json.try_decode<Workspace>(text) else panic("the page saved what can't be read")
+}
+
+// These three set up what's saved, and the tab shows it at once.
+pub fn store_text(tab: BrowserTab, text: Str) { tab.store(:local, storage_key, text) }
+
+pub fn store_records(tab: BrowserTab, records: Workspace) { store_text(tab, json.encode(records)) }
+
+pub fn edit_records(tab: BrowserTab, change: fn(edit Workspace)) {
+  store_records(tab, edited_records(tab, change))
+}
+
+// Another tab saves an edit, and this one hasn't heard of it yet.
+pub fn save_elsewhere(tab: BrowserTab, change: fn(edit Workspace)) {
+  tab.store(:local, storage_key, json.encode(edited_records(tab, change)), is_heard: false)
+}
+
+fn edited_records(tab: BrowserTab, change: fn(edit Workspace)) -> Workspace {
+  var records = saved_records(tab)
+  change(edit records)
+  records
+}
+
+// The page would refuse some of what the model draws, such as someone who is their own mentor.
+pub fn sound_workspace(edit rng: random.Rng) -> Workspace {
+  drawn = random_directory(edit rng)
+  var workspace = Workspace {
+    directory: Directory { people: drawn.people, policy: drawn.policy },
+    changes: [Change { id: 0, brief: Brief { authors: [9], subjects: [:parsers] }, picks: [3] }],
+  }
+
+  for declared in declarations.all(drawn) {
+    _ = edits.apply(edit workspace, declaring(workspace, declared), review_day)
+  }
+
+  for sale in drawn.takeovers {
+    _ = edits.apply(edit workspace, :add_takeover(sale), review_day)
+  }
+
+  workspace
 }

@@ -3,7 +3,7 @@ import test_tabs { BrowserTab, css, in_row, role }
 import unicode
 import ../rules/directory { Person }
 import ../sample { Cast }
-import ./visits { add_volunteer, january_clock, open_dossier, save_elsewhere, saved_records, visit }
+import ./visits { add_volunteer, edit_records, january_clock, open_dossier, saved_records, visit }
 
 with test_tabs, Clock = january_clock()
 
@@ -62,12 +62,11 @@ const close_names: List<Text> = [
 
 fn visit_with_close_names() -> BrowserTab {
   tab = visit()
-  save_elsewhere(tab, (edit it) => {
+  edit_records(tab, (edit it) => {
     for at, name in close_names { it.directory.people[100 + at] = Person { name } }
     it.changes[0].brief.authors = []
   })
 
-  tab.reload()
   tab
 }
 

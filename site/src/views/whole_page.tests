@@ -1,25 +1,19 @@
 // No claim says what a view draws, or what the page passes to the rules. So this saves random
 // records, and compares the screen with the model after every pick.
-import json
 import random
 import test_tabs { BrowserTab, css, in_row }
 import time { Date }
 import ../rules/changes { Change }
 import ../rules/days { Days }
-import ../rules/declarations
 import ../rules/directory { Directory }
-import ../rules/edits
-import ../rules/helpers { declaring, review_day }
 import ../rules/model {
-  model_coming, model_in_the_way, model_panels, model_tied, random_days, random_directory,
-  random_register,
+  model_coming, model_in_the_way, model_panels, model_tied, random_days, random_register,
 }
 import ../rules/panels { Brief }
 import ../rules/period { date }
 import ../rules/register { Register }
-import ../rules/workspace { Workspace }
 import ../wording
-import ./visits { offered, ruled_out, seated, summary, visit }
+import ./visits { offered, ruled_out, seated, sound_workspace, store_records, summary, visit }
 
 with test_tabs
 
@@ -130,25 +124,6 @@ fn expect_screen(tab: BrowserTab, expected: Expected) {
   if is_complete { expect_record(tab, expected) }
 }
 
-// The page would refuse some of what the model draws, such as someone who is their own mentor.
-pub fn sound_workspace(edit rng: random.Rng) -> Workspace {
-  drawn = random_directory(edit rng)
-  var workspace = Workspace {
-    directory: Directory { people: drawn.people, policy: drawn.policy },
-    changes: [Change { id: 0, brief: Brief { authors: [9], subjects: [:parsers] }, picks: [3] }],
-  }
-
-  for declared in declarations.all(drawn) {
-    _ = edits.apply(edit workspace, declaring(workspace, declared), review_day)
-  }
-
-  for sale in drawn.takeovers {
-    _ = edits.apply(edit workspace, :add_takeover(sale), review_day)
-  }
-
-  workspace
-}
-
 test "the screen agrees with the model, whatever was saved and whoever is picked" (seed: u32) {
   set_time_limit(120s)
   var rng = random.new(seed)
@@ -188,7 +163,7 @@ test "the screen agrees with the model, whatever was saved and whoever is picked
   for id in change.picks { expected.pick(id) }
 
   tab = visit(day: today)
-  tab.store(:local, "reviewer-finder", json.encode(workspace))
+  store_records(tab, workspace)
   expect tab.count(css(".set-aside p")) == change.picks.size - expected.seated.size
   loop {
     expect_screen(tab, expected)
