@@ -3,9 +3,9 @@ import ../rules/directory { Job }
 import ../rules/period { date, since }
 import ../sample { Cast }
 import ./visits {
-  appoint, begin_to_appoint, come_back, give_hana_a_job_at_halcyon, handshake_trio, january_clock,
+  add_job, appoint, begin_to_appoint, come_back, handshake_trio, january_clock, make_unavailable,
   offered, open_dossier, pick_all, remove_volunteer, save_elsewhere, saved_records, seated,
-  set_last_day, summary, visit,
+  set_last_day, summary, visit, withdraw,
 }
 
 with test_tabs, Clock = january_clock()
@@ -64,10 +64,7 @@ test "an author of an appointed change stays, and the refusal says what would fr
   )
 
   for control in ["Cancel", "Close", "Register"] { tab.click(control) }
-  for control in ["Withdraw the appointment for Post-quantum handshake", "Withdraw"] {
-    tab.click(control)
-  }
-
+  withdraw(tab)
   remove_volunteer(tab, "Tomas Lindqvist")
   expect tab.is_visible(
     "An author has to stay in the directory. Take them off their changes first."
@@ -94,8 +91,7 @@ test "once its review is over, deleting the change frees its author" {
 test "a reviewer who becomes unavailable keeps an appointed seat" {
   tab = visit(day: "2027-01-09")
   appoint(tab)
-  open_dossier(tab, "Hana Kovač")
-  for control in ["Edit details", "Available to review", "Save", "Close"] { tab.click(control) }
+  make_unavailable(tab, "Hana Kovač")
   expect seated(tab) == handshake_trio and summary(tab) == "Appointed"
 }
 
@@ -107,7 +103,7 @@ const has_changed =
 test "a conflict that another tab declares while the question is open refuses the panel" {
   (first, second) = (visit(day: "2027-01-09"), open_tab("/"))
   begin_to_appoint(first)
-  give_hana_a_job_at_halcyon(second, "2027-02-01")
+  add_job(second, "Hana Kovač", "Halcyon Cloud", "2027-02-01")
   first.click("Appoint")
   expect first.is_visible(no_longer_holds) and saved_records(first).register.appointments.is_empty()
 }

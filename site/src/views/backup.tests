@@ -1,6 +1,8 @@
 import test_tabs { css, in_row }
 import ../sample { Cast }
-import ./visits { choose_file, january_clock, offered, seated, store_text, summary, visit }
+import ./visits {
+  choose_file, january_clock, offered, open_backup, seated, store_text, summary, visit,
+}
 
 with test_tabs
 
@@ -17,9 +19,7 @@ test "a backup brings back what starting empty took away" {
   tab.click("Find a panel")
   expect offered(tab).is_empty()
 
-  tab.click("Rules and records")
-  choose_file(tab, tab.downloads()[0].text())
-  tab.click("Replace")
+  open_backup(tab, tab.downloads()[0].text())
   tab.click("Find a panel")
   expect seated(tab) == ["Yuki Tanabe"] and offered(tab).size == 9
 }
@@ -96,9 +96,8 @@ test "a backup that lists a subject twice opens, and shows it once" with Clock =
   var workspace = copy sample_workspace
   workspace.directory.people[Cast.hana.id()].subjects.push(:cryptography)
   tab = visit(day: "2027-01-09")
-  tab.click("Rules and records")
-  choose_file(tab, json.encode(workspace))
-  for control in ["Replace", "Find a panel"] { tab.click(control) }
+  open_backup(tab, json.encode(workspace))
+  tab.click("Find a panel")
   expect tab.texts(in_row("Hana Kovač", css(".tag"))) == ["Cryptography", "Memory safety"]
   expect tab.texts(in_row("Hana Kovač", css(".verdict"))) == ["In 14 of 31 panels."]
   tab.click("Volunteers")
@@ -113,8 +112,7 @@ test "older records and backups open, with an empty register and a limit of two"
   tab = visit(day: "2027-01-09")
   for control in ["Rules and records", "Start empty", "Replace"] { tab.click(control) }
   if each(true, false) {
-    choose_file(tab, older_backup.utf8_lossy())
-    tab.click("Replace")
+    open_backup(tab, older_backup.utf8_lossy())
   } else {
     store_text(tab, older_backup.utf8_lossy())
   }

@@ -1,5 +1,5 @@
 import test_tabs { BrowserTab, css, in_row }
-import ./visits { january_clock, open_dossier, summary, visit }
+import ./visits { add_job, january_clock, open_dossier, summary, visit }
 
 with test_tabs, Clock = january_clock()
 
@@ -19,11 +19,7 @@ test "a card names a seated reviewer with whom a takeover is still to make a tie
 
 test "a job that's still to begin makes a tie with an author only if they'll share a day" {
   tab = visit(day: "2027-01-09")
-  open_dossier(tab, "Hana Kovač")
-  tab.click("Add employer")
-  tab.type("Company", "Halcyon Cloud")
-  tab.type("First day", "2027-03-01")
-  for control in ["Save", "Close"] { tab.click(control) }
+  add_job(tab, "Hana Kovač", "Halcyon Cloud", "2027-03-01")
   marked: List<Text> = ["A tie with Amara Okafor begins on 1 Mar 2027.", "In 14 of 31 panels."]
   expect card(tab, "Hana Kovač") == marked
 

@@ -5,8 +5,8 @@ import ../rules/helpers { directory_of, review_day }
 import ../rules/period { date }
 import ../sample { Cast }
 import ./visits {
-  choose_person, edit_records, january_clock, offered, open_dossier, ruled_out, save_elsewhere,
-  seated, set_review_date, summary, visit,
+  choose_person, edit_records, handshake_trio, january_clock, offered, open_dossier, pick_all,
+  ruled_out, save_elsewhere, seated, set_review_date, summary, visit,
 }
 
 with test_tabs
@@ -69,7 +69,7 @@ test "a review date that has gone by clears nobody" with Clock = january_clock()
   expect summary(tab) == "31 possible panels"
   expect tab.texts(in_row("Ingrid Halvorsen", css(".verdict"))) == ["Tied to Amara Okafor."]
 
-  for name in ["Noor Siddiqui", "Farid Haddad", "Hana Kovač"] { tab.click("Pick {name}") }
+  pick_all(tab, handshake_trio)
   expect tab.is_visible("9 pairs cleared, as of 9 Jan 2027")
   tab.click("Copy for the minutes")
   minutes = tab.copied() else panic("the record was copied")
@@ -86,7 +86,7 @@ test "a later review date is a condition until it comes, and counts for nothing 
   condition = "The review mustn’t begin before 30 Sep 2027."
   tab = visit(day: "2027-09-29")
   set_review_date(tab, "2027-09-30")
-  for name in ["Noor Siddiqui", "Farid Haddad", "Hana Kovač"] { tab.click("Pick {name}") }
+  pick_all(tab, handshake_trio)
   expect summary(tab) == "Complete, with no conflicts" and tab.is_visible(condition)
   for control in ["Copy for the minutes", "Download"] { tab.click(control) }
   minutes = tab.downloads()[0].text()
@@ -108,7 +108,7 @@ test "a later review date is a condition until it comes, and counts for nothing 
 test "a day has gone by from its midnight, whenever the page was opened" {
   tab = visit(day: "2027-09-30")
   set_review_date(tab, "2027-09-30")
-  for name in ["Noor Siddiqui", "Farid Haddad", "Hana Kovač"] { tab.click("Pick {name}") }
+  pick_all(tab, handshake_trio)
   wait(30s)
   tab.reload()
   wait(date("2027-10-01").start_of_day() - Clock.now() - 1s)

@@ -4,18 +4,18 @@ import test_tabs { BrowserTab, css, in_row }
 import ../rules/directory { Job }
 import ../rules/period { since }
 import ../sample { Cast, sample_workspace }
-import ./visits { choose_file, january_clock, offered, open_dossier, saved_records, visit }
+import ./visits {
+  begin_job, finish_job, january_clock, offered, open_backup, open_dossier, saved_records, visit,
+}
 
 with test_tabs, Clock = january_clock()
 
 // Returns whether the form flagged the company as new.
-fn add_job(tab: BrowserTab, name: Str, company: Str) -> Bool {
-  open_dossier(tab, name)
-  tab.click("Add employer")
+fn add_job_at(tab: BrowserTab, name: Str, company: Str) -> Bool {
+  begin_job(tab, name)
   tab.type("Company", company)
   is_flagged = tab.is_visible("New here. Check the spelling.")
-  tab.type("First day", "2025-01-06")
-  for control in ["Save", "Close"] { tab.click(control) }
+  finish_job(tab, "2025-01-06")
   is_flagged
 }
 
@@ -29,8 +29,8 @@ test "Turkish capitals, another apostrophe or a minus don't make another company
     ("Nord-Sec", "Nord\u{2212}Sec"),
   )
   tab = visit(day: "2027-01-09")
-  expect add_job(tab, "Amara Okafor", first)
-  expect not add_job(tab, "Hana Kovač", second)
+  expect add_job_at(tab, "Amara Okafor", first)
+  expect not add_job_at(tab, "Hana Kovač", second)
   expect saved_records(tab).directory.jobs.last()?.employer == first
   expect tab.texts(in_row("Hana Kovač", css(".verdict"))) == ["Tied to Amara Okafor."]
 }
@@ -38,7 +38,7 @@ test "Turkish capitals, another apostrophe or a minus don't make another company
 test "an accent still does" {
   set_time_limit(120s)
   tab = visit(day: "2027-01-09")
-  expect add_job(tab, "Amara Okafor", "Müller") and add_job(tab, "Hana Kovač", "Muller")
+  expect add_job_at(tab, "Amara Okafor", "Müller") and add_job_at(tab, "Hana Kovač", "Muller")
   expect offered(tab).has("Hana Kovač")
 }
 
@@ -50,9 +50,8 @@ test "a backup that has both spellings opens, and they stay apart until one is c
   }
 
   tab = visit(day: "2027-01-09")
-  tab.click("Rules and records")
-  choose_file(tab, json.encode(backup))
-  for control in ["Replace", "Find a panel"] { tab.click(control) }
+  open_backup(tab, json.encode(backup))
+  tab.click("Find a panel")
   expect saved_records(tab) == backup and offered(tab).has("Hana Kovač")
 
   open_dossier(tab, "Hana Kovač")

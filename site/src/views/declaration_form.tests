@@ -3,8 +3,8 @@ import test_tabs { BrowserTab, css }
 import ../rules/declarations
 import ../sample { Cast, sample_workspace }
 import ./visits {
-  add_volunteer, choose_file, choose_person, january_clock, offered, open_dossier, remove_volunteer,
-  saved_records, seated, visit,
+  add_volunteer, begin_job, begin_joint_work, choose_person, finish_job, january_clock, offered,
+  open_backup, open_dossier, remove_volunteer, restore_the_sample, saved_records, seated, visit,
 }
 
 with test_tabs
@@ -12,15 +12,12 @@ with test_tabs
 test "a job that's declared after the pick unseats the reviewer" {
   tab = visit()
   tab.click("Pick Hana Kovač")
-  open_dossier(tab, "Hana Kovač")
-  tab.click("Add employer")
+  begin_job(tab, "Hana Kovač")
   tab.type("Company", "Briteky")
   expect tab.is_visible("New here. Check the spelling.")
   tab.type("Company", "brightkey")
   expect not tab.is_visible("New here. Check the spelling.")
-  tab.type("First day", "2027-02-01")
-  tab.click("Save")
-  tab.click("Close")
+  finish_job(tab, "2027-02-01")
   expect seated(tab).is_empty()
   expect tab.is_visible("Hana Kovač has been unseated. Tied to Amara Okafor.")
 }
@@ -48,11 +45,8 @@ test "a half-filled form says what's missing, and a canceled one leaves no trace
 
 test "work that an author declares rules out their partner" {
   tab = visit()
-  open_dossier(tab, "Tomas Lindqvist")
-  tab.click("Add joint work")
-  tab.type("The work", "Key audit")
+  begin_joint_work(tab, "Tomas Lindqvist", "Key audit", "2026-05-01")
   choose_person(tab, "With", "Noor Siddiqui")
-  tab.type("First day", "2026-05-01")
   tab.click("Save")
   tab.click("Close")
   expect not offered(tab).has("Noor Siddiqui")
@@ -100,10 +94,7 @@ test "when two tabs correct one declaration, the second is told" {
 
 test "joint work isn't saved without a partner whose name was typed but not chosen" {
   tab = visit()
-  open_dossier(tab, "Tomas Lindqvist")
-  tab.click("Add joint work")
-  tab.type("The work", "Key audit")
-  tab.type("First day", "2026-05-01")
+  begin_joint_work(tab, "Tomas Lindqvist", "Key audit", "2026-05-01")
   choose_person(tab, "With", "Noor Siddiqui")
   tab.type("With", "Yuki Tanabe")
   tab.click("Save")
@@ -117,12 +108,9 @@ test "joint work isn't saved without a partner whose name was typed but not chos
 
 test "a company that's pasted with a character that can't be seen is still that company" {
   tab = visit()
-  open_dossier(tab, "Hana Kovač")
-  tab.click("Add employer")
+  begin_job(tab, "Hana Kovač")
   tab.paste("Company", each("Halcyon Cloud\u{200b}", "Halcyon\u{202f}Cloud"))
-  tab.type("First day", "2027-02-01")
-  tab.click("Save")
-  tab.click("Close")
+  finish_job(tab, "2027-02-01")
   expect not offered(tab).has("Hana Kovač")
 }
 
@@ -169,16 +157,10 @@ table Meanwhile                     | keeps_both: Bool {
   open_a_backup_with_ada_for_hana   | false
 }
 
-fn restore_the_sample(tab: BrowserTab) {
-  for control in ["Rules and records", "Restore the sample", "Replace"] { tab.click(control) }
-}
-
 fn open_a_backup_with_ada_for(tab: BrowserTab, who: Cast) {
   var backup = copy sample_workspace
   backup.directory.people[who.id()].name = "Ada Nowak"
-  tab.click("Rules and records")
-  choose_file(tab, json.encode(backup))
-  tab.click("Replace")
+  open_backup(tab, json.encode(backup))
 }
 
 fn Meanwhile.happen_in(self, tab: BrowserTab) {

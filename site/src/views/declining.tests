@@ -1,7 +1,7 @@
 import test_tabs { css, in_row }
 import ./visits {
-  choose_person, offered, open_dossier, pick_all, remove_volunteer, ruled_out, saved_records,
-  seated, summary, visit,
+  choose_person, handshake_trio, make_unavailable, offered, pick_all, remove_volunteer, ruled_out,
+  saved_records, seated, summary, visit,
 }
 
 with test_tabs
@@ -23,7 +23,7 @@ test "someone who declines is out of that change alone, until it's undone" {
 
 test "a pick who declines is unseated, and undoing it gives the seat back" {
   tab = visit()
-  pick_all(tab, ["Noor Siddiqui", "Farid Haddad", "Hana Kovač"])
+  pick_all(tab, handshake_trio)
   tab.click("Mark declined: Farid Haddad")
   expect seated(tab) == ["Noor Siddiqui", "Hana Kovač"] and tab.count(css(".record")) == 0
   expect tab.texts(css(".set-aside p"))
@@ -36,8 +36,7 @@ test "a tie or being unavailable comes before having declined, which can still b
   tab = visit()
   for name in ["Wren Calloway", "Greta Mori"] { tab.click("Mark declined: {name}") }
   choose_person(tab, "Authors", "Oskar Brandt")
-  open_dossier(tab, "Greta Mori")
-  for control in ["Edit details", "Available to review", "Save", "Close"] { tab.click(control) }
+  make_unavailable(tab, "Greta Mori")
   expect ruled_out(tab, "tied_to_author").has("Wren Calloway")
   expect ruled_out(tab, "unavailable").has("Greta Mori") and ruled_out(tab, "declined").is_empty()
   for name in ["Wren Calloway", "Greta Mori"] { tab.click("Undo decline: {name}") }

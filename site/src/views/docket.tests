@@ -2,7 +2,9 @@ import test_tabs { BrowserTab, css, role }
 import ../rules/changes { Change }
 import ../rules/helpers { appointment }
 import ../sample { sample_workspace }
-import ./visits { appoint, come_back, extend, january_clock, store_records, summary, visit }
+import ./visits {
+  appoint, come_back, extend, january_clock, store_records, summary, visit, withdraw,
+}
 
 with test_tabs, Clock = january_clock()
 
@@ -30,13 +32,7 @@ test "a change is folded once its appointment is over, and shows while it's open
 test "one that was extended or withdrawn isn't folded by its first last day" {
   tab = visit(day: "2027-01-09")
   appoint(tab)
-  if each(true, false) {
-    extend(tab, "2027-02-06")
-  } else {
-    for control in ["Withdraw the appointment for Post-quantum handshake", "Withdraw"] {
-      tab.click(control)
-    }
-  }
+  if each(true, false) { extend(tab, "2027-02-06") } else { withdraw(tab) }
 
   tab.click("Image decoder sandbox")
   expect titles(come_back(tab, "2027-02-06")) == all_three

@@ -1,14 +1,12 @@
 import test_tabs { BrowserTab, css, in_row, open_tab, wait }
 import ../rules/period { date }
 import ./visits {
-  appoint, begin_to_extend, column, come_back, extend, extend_handshake, give_hana_a_job_at_halcyon,
-  handshake_trio, january_clock, open_dossier, remove_volunteer, ruled_out, saved_records, seated,
-  set_last_day, set_limit, set_review_date, start_another_handshake, summary, visit,
+  add_job, appoint, begin_to_extend, column, come_back, extend, extend_handshake, handshake_trio,
+  january_clock, make_unavailable, remove_volunteer, ruled_out, saved_records, seated, set_last_day,
+  set_limit, set_review_date, start_another_handshake, summary, visit, withdraw, withdraw_handshake,
 }
 
 with test_tabs, Clock = january_clock()
-
-const withdraw_handshake = "Withdraw the appointment for Post-quantum handshake"
 
 fn appointed() -> BrowserTab {
   tab = visit(day: "2027-01-09")
@@ -74,8 +72,7 @@ test "a missing or early day is refused, but a reviewer who's unavailable serves
     expect refusal(tab) == "The new last day has to be after the present one, 5 Feb 2027."
   }
 
-  open_dossier(tab, "Hana Kovač")
-  for control in ["Edit details", "Available to review", "Save", "Close"] { tab.click(control) }
+  make_unavailable(tab, "Hana Kovač")
   extend(tab, "2027-02-06")
   expect seated(tab) == handshake_trio and summary(tab) == "Appointed"
   expect tab.count(css(".late")) == 0 and column(tab, 4) == ["from 9 Jan 2027 to 6 Feb 2027"]
@@ -96,14 +93,13 @@ test "its reviewers are busy through the new last day" {
 test "a late conflict on an added day is warned of, and withdrawing leaves the new last day" {
   tab = appointed()
   extend(tab, "2027-02-19")
-  give_hana_a_job_at_halcyon(tab, "2027-02-19")
-  tab.click("Close")
+  add_job(tab, "Hana Kovač", "Halcyon Cloud", "2027-02-19")
   for screen in ["Volunteers", "Register", "Rules and records", "Find a panel"] {
     tab.click(screen)
     expect tab.has_text(css("main .late"), "Hana Kovač and Amara Okafor are tied from 19 Feb 2027")
   }
 
-  for control in [withdraw_handshake, "Withdraw"] { tab.click(control) }
+  withdraw(tab)
   expect tab.value("Last day") == "2027-02-19"
   expect column(tab, 2) == ["Withdrawn on 9 Jan 2027"] and not tab.is_visible(extend_handshake)
 }
@@ -141,7 +137,7 @@ test "of two tabs that both extend it, the second to confirm is refused" {
 test "so is one whose appointment another tab has withdrawn, even if it's then made again" {
   (first, second) = (appointed(), open_tab("/"))
   begin_to_extend(first, "2027-02-19")
-  for control in [withdraw_handshake, "Withdraw"] { second.click(control) }
+  withdraw(second)
   for control in each<List<Text>>([], ["Appoint this panel", "Appoint"]) { second.click(control) }
   expect refusal(first) == "That appointment has been withdrawn since you were asked."
 }

@@ -1,5 +1,5 @@
 import test_tabs { BrowserTab, css }
-import ./visits { choose_person, open_dossier, visit }
+import ./visits { begin_joint_work, choose_person, visit }
 
 with test_tabs
 
@@ -21,10 +21,7 @@ test "text in the Authors field is flagged for just as long as it's there" {
 test "joint work is saved just when no text is left among its partners" {
   set_time_limit(120s)
   tab = visit()
-  open_dossier(tab, "Tomas Lindqvist")
-  tab.click("Add joint work")
-  tab.type("First day", "2026-05-01")
-  tab.type("The work", "Key audit")
+  begin_joint_work(tab, "Tomas Lindqvist", "Key audit", "2026-05-01")
   choose_person(tab, "With", "Noor Siddiqui")
   is_left = leave_typing(tab, "With")
   tab.press_in("The work", "enter")

@@ -1,6 +1,6 @@
 // The counts here were worked out apart from the page, from the sample's declarations.
 import test_tabs { css }
-import ./visits { offered, ruled_out, seated, summary, visit }
+import ./visits { offered, pick_all, ruled_out, seated, summary, visit }
 
 with test_tabs
 
@@ -72,7 +72,7 @@ test "picks outlast a reload, and can be taken back in any order" {
 
 test "each reason has its own heading and its own words" {
   tab = visit()
-  for name in ["Yuki Tanabe", "Kwame Boateng", "Greta Mori"] { tab.click("Pick {name}") }
+  pick_all(tab, ["Yuki Tanabe", "Kwame Boateng", "Greta Mori"])
   for (reason, heading, verdict) in [
     ("tied_to_reviewer", "Tied to someone you picked 3", "Tied to Yuki Tanabe and Kwame Boateng."),
     ("panel_is_full", "No seat left 7", "Has no conflict, but all three seats are taken."),

@@ -4,8 +4,8 @@ import ../rules/period { between, date, since }
 import ../rules/takeovers { Takeover }
 import ../sample { Cast }
 import ./visits {
-  appoint, edit_records, give_hana_a_job_at_halcyon, handshake_trio, january_clock, seated, summary,
-  visit,
+  add_job, appoint, edit_records, handshake_trio, january_clock, open_dossier, seated, summary,
+  visit, withdraw,
 }
 
 with test_tabs, Clock = january_clock()
@@ -19,7 +19,8 @@ test "a conflict on the last day is warned of everywhere, until the appointment 
   appoint(tab)
   tab.click("Copy for the minutes")
   record = tab.copied()
-  give_hana_a_job_at_halcyon(tab, "2027-02-06")
+  add_job(tab, "Hana Kovač", "Halcyon Cloud", "2027-02-06")
+  open_dossier(tab, "Hana Kovač")
   expect tab.count(css(".late")) == 0
 
   tab.click("Correct Halcyon Cloud")
@@ -36,10 +37,7 @@ test "a conflict on the last day is warned of everywhere, until the appointment 
   expect seated(tab) == handshake_trio and summary(tab) == "Appointed, with a conflict"
   expect tab.count(css(".record, .set-aside")) == 0
 
-  for control in ["Withdraw the appointment for Post-quantum handshake", "Withdraw"] {
-    tab.click(control)
-  }
-
+  withdraw(tab)
   expect warnings(tab).is_empty() and seated(tab) == ["Noor Siddiqui"]
   expect summary(tab) == "8 possible panels"
   expect tab.texts(css(".set-aside b"))

@@ -1,6 +1,6 @@
 import test_tabs { css }
 import ../sample { sample_workspace }
-import ./visits { january_clock, offered, save_elsewhere, saved_records, visit }
+import ./visits { january_clock, offered, record_takeover, save_elsewhere, saved_records, visit }
 
 with test_tabs
 
@@ -105,11 +105,7 @@ test "setting one period doesn't undo another that was set in another tab" {
 test "a second sale is refused, with advice for a whole group and for one company"
     with Clock = january_clock() {
   tab = visit(day: "2027-01-09")
-  for control in ["Rules and records", "Record a takeover"] { tab.click(control) }
-  tab.type("Buyer", "Kestrel Bank")
-  tab.type("Company bought", "Quillon Labs")
-  tab.type("Day of the takeover", "2026-12-01")
-  tab.click("Save")
+  record_takeover(tab, "Kestrel Bank", "Quillon Labs", "2026-12-01")
   expect tab.texts(css("form .alert")) == [
     "That company has already been bought. "
       + "Record the sale of its owner only if the whole group was sold. "

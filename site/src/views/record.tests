@@ -2,7 +2,10 @@ import test_tabs { css, in_row }
 import ../rules/directory { Job, JointWork, Mentorship }
 import ../rules/period { between, since }
 import ../sample { Cast }
-import ./visits { add_volunteer, choose_person, edit_records, january_clock, summary, visit }
+import ./visits {
+  add_job, add_volunteer, choose_person, edit_records, handshake_trio, january_clock, pick_all,
+  summary, visit,
+}
 
 const expected_minutes = """
   Review panel for “Post-quantum handshake”
@@ -34,7 +37,7 @@ const expected_minutes = """
 
 test "a complete panel has a record of every pair, until a seat is emptied" with test_tabs {
   tab = visit()
-  for name in ["Yuki Tanabe", "Kwame Boateng", "Greta Mori"] { tab.click("Pick {name}") }
+  pick_all(tab, ["Yuki Tanabe", "Kwame Boateng", "Greta Mori"])
   expect tab.is_visible("9 pairs cleared, as of 1 Mar 2027")
   expect tab.texts(css(".duties li"))[1] == "Kwame Boateng covers cryptography"
   expect tab.texts(css(".record dd"))[..2]
@@ -60,7 +63,7 @@ test "someone who has declared nothing is offered, but marked until they do"
   expect tab.texts(in_row("Ada Nowak", css(".caution, .verdict")))
     == ["Nothing declared", "In 18 of 49 panels."]
 
-  for name in ["Ada Nowak", "Hana Kovač", "Farid Haddad"] { tab.click("Pick {name}") }
+  pick_all(tab, ["Ada Nowak", "Hana Kovač", "Farid Haddad"])
   expect summary(tab) == "Complete, with no conflicts"
   expect tab.texts(css(".record .notice")) == [unchecked_ada]
   expect tab.is_visible("5 of 9 pairs cleared, as of 9 Jan 2027")
@@ -75,11 +78,7 @@ test "someone who has declared nothing is offered, but marked until they do"
       name => "- Ada Nowak and {name}: not checked."
     )
 
-  tab.click(css(".seat .name", text: "Ada Nowak"))
-  tab.click("Add employer")
-  tab.type("Company", "Fernhill")
-  tab.type("First day", "2020-01-01")
-  for control in ["Save", "Close"] { tab.click(control) }
+  add_job(tab, "Ada Nowak", "Fernhill", "2020-01-01")
   expect tab.count(css(".record .notice")) == 0
   expect tab.texts(css(".record dd"))[..4] == List.filled(4, "No tie found.")
   tab.click("Unseat Ada Nowak")
@@ -91,7 +90,7 @@ test "the record says that an author's ties couldn't be checked, too" with test_
   add_volunteer(tab, "Ada Nowak")
   tab.click("Find a panel")
   choose_person(tab, "Authors", "Ada Nowak")
-  for name in ["Yuki Tanabe", "Kwame Boateng", "Greta Mori"] { tab.click("Pick {name}") }
+  pick_all(tab, ["Yuki Tanabe", "Kwame Boateng", "Greta Mori"])
   expect tab.texts(css(".record .notice")) == [unchecked_ada]
   expect tab.texts(css(".uncertain dt"))
     == ["Yuki Tanabe", "Kwame Boateng", "Greta Mori"].map(name => "{name} and Ada Nowak")
@@ -100,7 +99,7 @@ test "the record says that an author's ties couldn't be checked, too" with test_
 test "the record gives the day and the cause of a tie that's still to begin"
     with test_tabs, Clock = january_clock() {
   tab = visit(day: "2027-01-09")
-  for name in ["Noor Siddiqui", "Farid Haddad", "Hana Kovač"] { tab.click("Pick {name}") }
+  pick_all(tab, handshake_trio)
   note =
     "A tie begins on 1 Oct 2027: they will be colleagues at Oxbow Security and Ferrule Systems, "
       + "through the takeover of Oxbow Security by Ferrule Systems on 1 Oct 2027."

@@ -1,13 +1,12 @@
 import test_tabs { BrowserTab, css, open_tab, wait }
 import ../rules/period { date }
 import ./visits {
-  appoint, choose_file, column, come_back, extend, january_clock, open_dossier, remove_volunteer,
-  saved_records, set_review_date, start_another_handshake, store_text, visit,
+  appoint, column, come_back, extend, january_clock, open_backup, open_dossier, remove_volunteer,
+  restore_the_sample, saved_records, set_review_date, start_another_handshake, store_text, visit,
+  withdraw, withdraw_handshake,
 }
 
 with test_tabs, Clock = january_clock()
-
-const withdraw_handshake = "Withdraw the appointment for Post-quantum handshake"
 
 const kept_record = """
   Review panel for “Post-quantum handshake”
@@ -81,11 +80,10 @@ test "a record outlasts the review, every edit, its change and a backup" {
   }
 
   backup = tab.downloads().last()?.text() else panic("it was downloaded")
-  for control in ["Restore the sample", "Replace", "Register"] { tab.click(control) }
+  restore_the_sample(tab)
+  tab.click("Register")
   expect tab.is_visible("No panel has been appointed yet.")
-  tab.click("Rules and records")
-  choose_file(tab, backup)
-  tab.click("Replace")
+  open_backup(tab, backup)
   records = saved_records(tab)
   expect (records.changes.size, records.directory.people.size, records.directory.policy.employer)
     == (2, 23, 60)
@@ -102,7 +100,7 @@ test "the register has the newest first, and keeps one that's withdrawn" {
   expect column(tab, 2) == ["Sitting", "Coming"]
   for control in [withdraw_handshake, "Cancel"] { tab.click(control) }
   expect column(tab, 2) == ["Sitting", "Coming"]
-  for control in [withdraw_handshake, "Withdraw"] { tab.click(control) }
+  withdraw(tab)
   expect column(tab, 2) == ["Sitting", "Withdrawn on 9 Jan 2027"]
 
   for control in ["Find a panel", "Post-quantum handshake"] { tab.click(control) }
@@ -136,15 +134,12 @@ test "each extension follows the record, and outlasts a backup and a withdrawal"
 
   tab = come_back(tab, "2027-02-19")
   extend(tab, "2027-03-05")
-  for control in ["Rules and records", "Download a backup", "Restore the sample", "Replace"] {
-    tab.click(control)
-  }
-
-  choose_file(tab, tab.downloads().last()?.text() else panic("it was downloaded"))
-  tab.click("Replace")
+  for control in ["Rules and records", "Download a backup"] { tab.click(control) }
+  restore_the_sample(tab)
+  open_backup(tab, tab.downloads().last()?.text() else panic("it was downloaded"))
   expect_kept_record(tab, added: first_line + second_line)
 
-  for control in [withdraw_handshake, "Withdraw"] { tab.click(control) }
+  withdraw(tab)
   expect column(tab, 2) == ["Withdrawn on 19 Feb 2027"]
   expect_kept_record(tab, added: first_line + second_line)
 }
@@ -164,9 +159,7 @@ const older_backup: [u8] = embed "backup_before_extensions.json"
 test "an appointment from older records has no added line, and can be extended" {
   tab = visit(day: "2027-01-09")
   if each(true, false) {
-    tab.click("Rules and records")
-    choose_file(tab, older_backup.utf8_lossy())
-    tab.click("Replace")
+    open_backup(tab, older_backup.utf8_lossy())
   } else {
     store_text(tab, older_backup.utf8_lossy())
   }

@@ -3,8 +3,8 @@ import ../rules/directory { JointWork }
 import ../rules/period { between, since }
 import ../sample { Cast }
 import ./visits {
-  appoint, come_back, edit_records, give_hana_a_job_at_halcyon, january_clock, pick_all, ruled_out,
-  set_last_day, set_review_date, summary, visit,
+  add_job, appoint, come_back, edit_records, handshake_trio, january_clock, open_dossier, pick_all,
+  ruled_out, set_last_day, set_review_date, summary, visit,
 }
 
 with test_tabs, Clock = january_clock()
@@ -56,7 +56,8 @@ test "a tie that begins after today reads as still to come, even if the review b
 
   set_review_date(tab, "2027-11-01")
   expect tab.texts(in_row("Noor Siddiqui", css(".evidence"))) == [evidence]
-  give_hana_a_job_at_halcyon(tab, "2027-02-07")
+  add_job(tab, "Hana Kovač", "Halcyon Cloud", "2027-02-07")
+  open_dossier(tab, "Hana Kovač")
   expect tab.is_visible("Halcyon Cloud from 7 Feb 2027")
   expect tab.is_visible("Both will be at Halcyon Cloud from 7 Feb 2027. Still to come")
 }
@@ -73,7 +74,7 @@ test "so does one in the record, which will have lapsed by the review" {
   })
 
   set_review_date(tab, "2027-04-01")
-  pick_all(tab, ["Noor Siddiqui", "Farid Haddad", "Hana Kovač"])
+  pick_all(tab, handshake_trio)
   expect tab.has_text(
     css(".record"),
     "Will work together on “Key audit” from 1 Feb 2027 to 10 Feb 2027. Will lapse after 10 Mar 2027.",
@@ -101,7 +102,7 @@ test "the record gives the days that were judged, from today if the review date 
   expect tab.texts(css(".dated")) == [
     "The review date has gone by, so ties are judged from today to 5 Feb 2027. Follow today’s date",
   ]
-  pick_all(tab, ["Noor Siddiqui", "Farid Haddad", "Hana Kovač"])
+  pick_all(tab, handshake_trio)
   expect tab.is_visible("9 pairs cleared, from 9 Jan 2027 to 5 Feb 2027")
   tab.click("Download")
   expect tab.downloads()[0].text().contains("\nDeclared ties, from 9 Jan 2027 to 5 Feb 2027\n")

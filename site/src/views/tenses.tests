@@ -7,8 +7,9 @@ import ../rules/period { between, date, since }
 import ../rules/takeovers { Takeover }
 import ../sample { Cast }
 import ./visits {
-  come_back, edit_records, handshake_trio, january_clock, offered, open_dossier, pick_all,
-  saved_records, set_last_day, set_review_date, sound_workspace, store_records, visit,
+  add_job, come_back, edit_records, handshake_trio, january_clock, offered, open_dossier, pick_all,
+  record_takeover, saved_records, set_last_day, set_review_date, sound_workspace, store_records,
+  visit,
 }
 
 with test_tabs, Clock = january_clock()
@@ -57,11 +58,7 @@ test "a record for October tells of what's still ahead as to come, and never cha
 test "someone whose job starts next month hasn't worked there yet" {
   set_time_limit(120s)
   var tab = visit(day: "2027-01-09")
-  open_dossier(tab, "Farid Haddad")
-  tab.click("Add employer")
-  tab.type("Company", "Marlowe University")
-  tab.type("First day", "2027-02-01")
-  for control in ["Save", "Close"] { tab.click(control) }
+  add_job(tab, "Farid Haddad", "Marlowe University", "2027-02-01")
   set_review_date(tab, "2027-03-01")
   set_last_day(tab, "2027-03-20")
   pick_all(tab, handshake_trio)
@@ -170,11 +167,7 @@ test "a refusal doesn't tell of a sale that's still ahead as made" {
     ("2027-10-01", "Kestrel Bank", "That company has already been bought."),
   )
   tab = visit(day: day)
-  for control in ["Rules and records", "Record a takeover"] { tab.click(control) }
-  tab.type("Buyer", buyer)
-  tab.type("Company bought", "Oxbow Security")
-  tab.type("Day of the takeover", "2027-01-04")
-  tab.click("Save")
+  record_takeover(tab, buyer, "Oxbow Security", "2027-01-04")
   expect tab.texts(css("form .alert"))[0].starts_with(refusal)
 }
 

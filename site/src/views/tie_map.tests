@@ -3,7 +3,7 @@ import ../rules/changes { Change }
 import ../rules/directory { Subject }
 import ../rules/helpers { directory_of }
 import ../rules/panels { Brief }
-import ./visits { edit_records, seated, visit }
+import ./visits { edit_records, pick_all, seated, visit }
 
 with test_tabs
 
@@ -42,7 +42,7 @@ test "pointing at someone shows whom picking them would rule out" {
 
 test "the triangle's corners are the three who were picked" {
   tab = visit()
-  for name in ["Yuki Tanabe", "Kwame Boateng", "Greta Mori"] { tab.click("Pick {name}") }
+  pick_all(tab, ["Yuki Tanabe", "Kwame Boateng", "Greta Mori"])
   points = tab.attribute(css(".triangle"), "points") else ""
   for label in ["Yuki", "Kwame", "Greta"] {
     expect points.contains(center(tab, label).replace(" ", ","))

@@ -84,6 +84,12 @@ pub fn appoint(tab: BrowserTab, last_day: Str = "2027-02-05") {
   expect summary(tab) == "Appointed"
 }
 
+pub const withdraw_handshake = "Withdraw the appointment for Post-quantum handshake"
+
+pub fn withdraw(tab: BrowserTab) {
+  for control in [withdraw_handshake, "Withdraw"] { tab.click(control) }
+}
+
 pub const extend_handshake = "Extend the appointment for Post-quantum handshake"
 
 // This leaves the question open.
@@ -114,16 +120,56 @@ pub fn set_limit(tab: BrowserTab, limit: Int) {
   tab.click("Find a panel")
 }
 
-// This leaves her dossier open.
-pub fn give_hana_a_job_at_halcyon(tab: BrowserTab, from: Str) {
-  open_dossier(tab, "Hana Kovač")
+pub fn open_dossier(tab: BrowserTab, name: Str) { tab.click(css("main .name", text: name)) }
+
+// These leave a dossier open, with its form.
+pub fn begin_job(tab: BrowserTab, name: Str) {
+  open_dossier(tab, name)
   tab.click("Add employer")
-  tab.type("Company", "Halcyon Cloud")
+}
+
+pub fn begin_joint_work(tab: BrowserTab, name: Str, title: Str, from: Str) {
+  open_dossier(tab, name)
+  tab.click("Add joint work")
+  tab.type("The work", title)
   tab.type("First day", from)
+}
+
+// This closes the form and the dossier.
+pub fn finish_job(tab: BrowserTab, from: Str) {
+  tab.type("First day", from)
+  for control in ["Save", "Close"] { tab.click(control) }
+}
+
+pub fn add_job(tab: BrowserTab, name: Str, company: Str, from: Str) {
+  begin_job(tab, name)
+  tab.type("Company", company)
+  finish_job(tab, from)
+}
+
+pub fn make_unavailable(tab: BrowserTab, name: Str) {
+  open_dossier(tab, name)
+  for control in ["Edit details", "Available to review", "Save", "Close"] { tab.click(control) }
+}
+
+// These three leave the tab on Rules and records. A takeover that's refused leaves its form open.
+pub fn record_takeover(tab: BrowserTab, buyer: Str, bought: Str, day: Str) {
+  for control in ["Rules and records", "Record a takeover"] { tab.click(control) }
+  tab.type("Buyer", buyer)
+  tab.type("Company bought", bought)
+  tab.type("Day of the takeover", day)
   tab.click("Save")
 }
 
-pub fn open_dossier(tab: BrowserTab, name: Str) { tab.click(css("main .name", text: name)) }
+pub fn restore_the_sample(tab: BrowserTab) {
+  for control in ["Rules and records", "Restore the sample", "Replace"] { tab.click(control) }
+}
+
+pub fn open_backup(tab: BrowserTab, text: Str) {
+  tab.click("Rules and records")
+  choose_file(tab, text)
+  tab.click("Replace")
+}
 
 pub fn choose_file(tab: BrowserTab, text: Str) {
   tab.add_file("backup.json", "application/json", text.bytes)

@@ -1,6 +1,8 @@
 import test_tabs { becomes_true, css }
 import ../sample { Cast }
-import ./visits { offered, open_dossier, ruled_out, save_elsewhere, seated, visit }
+import ./visits {
+  make_unavailable, offered, open_dossier, ruled_out, save_elsewhere, seated, visit,
+}
 
 with test_tabs
 
@@ -39,8 +41,7 @@ test "a new volunteer needs a name of their own, and is then offered" {
 test "a reviewer who becomes unavailable is unseated" {
   tab = visit()
   tab.click("Pick Yuki Tanabe")
-  open_dossier(tab, "Yuki Tanabe")
-  for control in ["Edit details", "Available to review", "Save", "Close"] { tab.click(control) }
+  make_unavailable(tab, "Yuki Tanabe")
   expect seated(tab).is_empty()
   expect tab.is_visible("Yuki Tanabe has been unseated. Isn’t taking reviews at present.")
 }

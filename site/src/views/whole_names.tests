@@ -3,7 +3,10 @@ import test_tabs { BrowserTab, css, in_row, role }
 import unicode
 import ../rules/directory { Person }
 import ../sample { Cast }
-import ./visits { add_volunteer, edit_records, january_clock, open_dossier, saved_records, visit }
+import ./visits {
+  add_job, add_volunteer, begin_joint_work, edit_records, january_clock, open_dossier,
+  saved_records, visit,
+}
 
 with test_tabs, Clock = january_clock()
 
@@ -11,11 +14,8 @@ test "a whole name under Authors adds that person, and then nobody" {
   set_time_limit(120s)
   tab = visit(day: "2027-01-09")
   add_volunteer(tab, "Riya Raman", subjects: ["Protocols"])
-  open_dossier(tab, "Riya Raman")
-  tab.click("Add employer")
-  tab.type("Company", "Oxbow Security")
-  tab.type("First day", "2025-01-06")
-  for control in ["Save", "Close", "Find a panel"] { tab.click(control) }
+  add_job(tab, "Riya Raman", "Oxbow Security", "2025-01-06")
+  tab.click("Find a panel")
 
   for typed in ["riya raman", "Riya Raman"] {
     tab.type("Authors", typed)
@@ -31,10 +31,7 @@ test "a whole name under With adds that person, unless the form is their own" {
   set_time_limit(120s)
   tab = visit(day: "2027-01-09")
   add_volunteer(tab, "Riya Raman", subjects: ["Protocols"])
-  open_dossier(tab, "Amara Okafor")
-  tab.click("Add joint work")
-  tab.type("The work", "Parser audit")
-  tab.type("First day", "2026-01-05")
+  begin_joint_work(tab, "Amara Okafor", "Parser audit", "2026-01-05")
   tab.type("With", "Riya Raman")
   tab.press("enter")
   for control in ["Save", "Close", "Find a panel"] { tab.click(control) }
