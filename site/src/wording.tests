@@ -1,5 +1,6 @@
-// Whatever today and the review's days are, only what has happened is told of as past.
+// The words for ties. Whatever the review's days are, only what has happened is told of as past.
 import random
+import ./rules/helpers { review_days }
 import ./rules/model {
   group_of, last_counting_day, months, random_day, random_days, random_directory,
 }
@@ -8,6 +9,47 @@ import ./rules/panels { Brief }
 import ./rules/period { date }
 import ./rules/register { Register }
 import ./rules/review { Review }
+import ./sample { Cast, sample_directory }
+
+// The evidence for each tie between two of the sample's people, with its outlook.
+fn story(a: Cast, b: Cast, today: Str = "2027-01-08") -> List<Text> {
+  review = Review(sample_directory, Register {}, Brief {}, review_days)
+  (directory, on) = (review.directory, date(today))
+  ties = review.ties.filter(tie => tie.joins(a.id(), b.id()))
+  ties.map(tie => "{evidence(directory, tie, on)} {outlook(directory, tie, review.days, on)}")
+}
+
+test "a tie through takeovers names each of them, and begins with the last" {
+  expect story(:amara, :ingrid) == [
+    "Colleagues at Halcyon Cloud and Brightkey since 2 Jun 2025: Tessellate bought Brightkey on "
+      + "1 Sep 2022 and Halcyon Cloud bought Tessellate on 2 Jun 2025. Ongoing",
+  ]
+}
+
+test "one tie may have lapsed while another still counts" {
+  expect story(:amara, :priya) == [
+    "Both at Marlowe University from 4 Sep 2017 to 31 Mar 2021. Lapsed after 31 Mar 2023",
+    "Priya Raman mentored Amara Okafor from 4 Sep 2017 to 30 Jun 2022. Counts through 30 Jun 2027",
+  ]
+}
+
+test "a tie of any kind is still to come until its first day" {
+  expect story(:amara, :ingrid, today: "2025-06-01") == [
+    "Will be colleagues at Halcyon Cloud and Brightkey from 2 Jun 2025: Tessellate bought Brightkey on "
+      + "1 Sep 2022 and Halcyon Cloud will buy Tessellate on 2 Jun 2025. Still to come",
+  ]
+  expect story(:amara, :ingrid, today: "2025-06-02") == story(:amara, :ingrid)
+  expect story(:amara, :priya, today: "2017-09-03") == [
+    "Both will be at Marlowe University from 4 Sep 2017 to 31 Mar 2021. Will lapse after 31 Mar 2023",
+    "Priya Raman will mentor Amara Okafor from 4 Sep 2017 to 30 Jun 2022. Will count through 30 Jun 2027",
+  ]
+  expect story(:amara, :priya, today: "2017-09-04") == [
+    "Both at Marlowe University from 4 Sep 2017 to 31 Mar 2021. Will lapse after 31 Mar 2023",
+    "Priya Raman is mentoring Amara Okafor from 4 Sep 2017 to 30 Jun 2022. Counts through 30 Jun 2027",
+  ]
+  expect story(:dmitri, :kwame, today: "2026-05-03")
+    == ["Will work together on “Signed mirrors” from 4 May 2026. Still to come"]
+}
 
 fn dates_in(text: Str) -> List<Date> {
   words = text.replace(".", "").words().list()

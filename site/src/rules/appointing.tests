@@ -2,15 +2,14 @@ import json
 import ../sample { Cast, sample_workspace }
 import ./directory { Job, Person }
 import ./edits
-import ./helpers { appointment }
+import ./helpers { appointment, handshake_trio }
 import ./period { date, since }
 
 const jan_9 = date("2027-01-09")
-const trio: List<Int> = [Cast.noor.id(), Cast.farid.id(), Cast.hana.id()]
 
 fn ready() -> Workspace {
   var workspace = copy sample_workspace
-  workspace.changes[0].picks = trio
+  workspace.changes[0].picks = handshake_trio
   workspace.changes[0].last_day = date("2027-02-05")
   workspace
 }
@@ -57,7 +56,7 @@ test "only a complete panel whose last day counts can be proposed" {
     expect (proposal_for(workspace) is not none) == counts
   }
 
-  workspace.changes[0].picks = trio[..2]
+  workspace.changes[0].picks = handshake_trio[..2]
   expect proposal_for(workspace) is none and proposal_for(appointed()) is none
 }
 
@@ -71,15 +70,18 @@ test "nobody is appointed while an author is typed but not chosen" {
 test "a panel that no longer holds is refused" {
   expect outcome((edit it) => it.directory.jobs.push(hana_joins_halcyon("2027-02-05")))
     == :panel_fails
-  expect outcome((edit it) => it.directory.people[trio[0]].is_available = false) == :panel_fails
+  expect outcome((edit it) => it.directory.people[handshake_trio[0]].is_available = false)
+    == :panel_fails
   expect outcome((edit it) => {
     it.register.limit = 1
-    it.register.appointments.push(appointment([trio[1], 20, 21], "2027-02-05", "2027-03-01"))
+    it.register.appointments.push(
+      appointment([handshake_trio[1], 20, 21], "2027-02-05", "2027-03-01")
+    )
   }) == :panel_fails
 }
 
 test "so is one whose change, days or people aren't those that were shown" {
-  expect outcome((edit it) => it.changes[0].brief.declined = [trio[2]]) == :panel_changed
+  expect outcome((edit it) => it.changes[0].brief.declined = [handshake_trio[2]]) == :panel_changed
   expect outcome((edit it) => it.changes[0].last_day = date("2027-02-04")) == :panel_changed
   expect outcome((edit it) => _ = it.changes.remove(0)) == :panel_changed
   expect outcome((edit it) => it = appointed()) == :panel_changed
@@ -104,10 +106,10 @@ test "an edit that leaves the panel standing doesn't refuse it, and is in its re
 test "the change and its reviewers stay through the last day, and it's never edited" {
   (today, is_over) = each((jan_9, false), (date("2027-02-05"), false), (date("2027-02-06"), true))
   var workspace = appointed()
-  (change, hana) = (copy workspace.changes[0], copy workspace.directory.people[trio[2]])
+  (change, hana) = (copy workspace.changes[0], copy workspace.directory.people[handshake_trio[2]])
   expect not edits.revise(edit workspace, change, Change { ..change, title: "Another" })
   expect workspace.remove_change(change, today) == is_over
-  expect edits.apply(edit workspace, :remove_person(trio[2], hana), today)
+  expect edits.apply(edit workspace, :remove_person(handshake_trio[2], hana), today)
     == if is_over { none } else { some(Problem.still_appointed) }
   expect workspace.register == appointed().register
 }
@@ -118,7 +120,7 @@ test "neither a newcomer nor a new change inherits an appointment, even by way o
   expect backup.remove_change(copy backup.changes[0], later)
   expect edits.apply(
     edit backup,
-    :remove_person(trio[2], copy backup.directory.people[trio[2]]),
+    :remove_person(handshake_trio[2], copy backup.directory.people[handshake_trio[2]]),
     later,
   ) is none
 

@@ -2,7 +2,7 @@ import json
 import random
 import ../sample { Cast, sample_workspace }
 import ./directory { Mentorship }
-import ./helpers { chosen_in, declaring, review_day, review_days }
+import ./helpers { chosen_in, declaring, job, review_day, review_days, sale }
 import ./panels { Brief }
 import ./period { between, date, since }
 import ./register { Register }
@@ -13,10 +13,6 @@ fn outcome(wanted: Edit) -> Problem? {
   apply(edit workspace, wanted, review_day)
 }
 
-fn sale(bought: Str, buyer: Str) -> Edit {
-  :add_takeover(Takeover { bought, buyer, date: date("2026-01-01") })
-}
-
 fn removal(who: Cast) -> Edit {
   :remove_person(who.id(), sample_workspace.directory.people[who.id()])
 }
@@ -25,9 +21,7 @@ fn correcting(workspace: Workspace, was: Declaration, now: Declaration) -> Edit 
   :correct(was, now, chosen_in(workspace, now))
 }
 
-fn job_at(employer: Str) -> Declaration {
-  :employer(Job { person: Cast.uma.id(), employer, period: since("2026-01-01") })
-}
+fn job_at(employer: Str) -> Declaration { :employer(job(Cast.uma.id(), employer)) }
 
 test "a company is recognized however it's typed, and a repeated job is kept once" {
   var workspace = copy sample_workspace
@@ -40,11 +34,11 @@ test "a company is recognized however it's typed, and a repeated job is kept onc
 }
 
 test "takeovers can't loop, or sell a company twice" {
-  expect outcome(sale("Pinewright", "Cobalt Rail")) is none
-  expect outcome(sale("Pinewright", "pinewright")) == :already_one_employer
-  expect outcome(sale("Halcyon Cloud", "Brightkey")) == :already_one_employer
-  expect outcome(sale("Brightkey", "Pinewright")) == :bought_twice
-  expect outcome(sale(" ", "Pinewright")) == :nameless_company
+  expect outcome(:add_takeover(sale("Pinewright", "Cobalt Rail"))) is none
+  expect outcome(:add_takeover(sale("Pinewright", "pinewright"))) == :already_one_employer
+  expect outcome(:add_takeover(sale("Halcyon Cloud", "Brightkey"))) == :already_one_employer
+  expect outcome(:add_takeover(sale("Brightkey", "Pinewright"))) == :bought_twice
+  expect outcome(:add_takeover(sale(" ", "Pinewright"))) == :nameless_company
 }
 
 test "people and declarations that make no sense are refused" {
@@ -146,7 +140,7 @@ fn fair_edit(edit rng: random.Rng, workspace: Workspace, step: Int) -> Edit {
       :remove_takeover(one_of(edit rng, directory.takeovers))
     7 => :set_months(Kind.all[step % 3], rng.below(1201))
     8 => :set_limit(1 + rng.below(9))
-    else => sale("Startup {step}", company)
+    else => :add_takeover(sale("Startup {step}", company))
   }
 }
 
@@ -164,7 +158,8 @@ test "whoever buys a company again, the owner's sale is only advised for a whole
   directory = sample_workspace.directory
   for first in directory.takeovers {
     for buyer in spelling.companies(directory) + ["Fernhill"] {
-      problem = outcome(sale(first.bought, buyer)) else panic("a second sale was accepted")
+      problem =
+        outcome(:add_takeover(sale(first.bought, buyer))) else panic("a second sale was accepted")
       is_joined: Problem = if review_day < first.date and buyer != first.bought {
         :one_employer_to_be
       } else {

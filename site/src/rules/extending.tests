@@ -2,17 +2,16 @@ import json
 import random
 import ../sample { Cast, sample_workspace }
 import ./directory { Job, JointWork }
-import ./helpers { appointment }
+import ./helpers { appointment, handshake_trio }
 import ./model { model_in_the_way, model_tied, random_days, random_directory, random_register }
 import ./period { between, date, since }
 import ./problems
 
 const jan_9 = date("2027-01-09")
 const feb_5 = date("2027-02-05")
-const trio: List<Int> = [Cast.noor.id(), Cast.farid.id(), Cast.hana.id()]
 
 const handshake = Appointment {
-  ..appointment(trio, "2027-01-09", "2027-02-05", id: 0),
+  ..appointment(handshake_trio, "2027-01-09", "2027-02-05", id: 0),
   authors: [Cast.amara.id(), Cast.tomas.id()],
   record: "The handshake's record\n",
 }
@@ -25,7 +24,7 @@ fn appointed() -> Workspace {
     ..workspace.changes[0],
     review_date: jan_9,
     last_day: feb_5,
-    picks: trio,
+    picks: handshake_trio,
   }
 
   workspace.register.appointments = [handshake]
@@ -45,7 +44,7 @@ fn outcome(last_day: Str, meanwhile: fn(edit Workspace), today: Date = jan_9) ->
 test "each extension moves the last day of the appointment and its change, and is kept" {
   (feb_19, mar_5) = (date("2027-02-19"), date("2027-03-05"))
   var workspace = appointed()
-  workspace.register.appointments.push(appointment(trio, "2027-01-09", "2027-02-05"))
+  workspace.register.appointments.push(appointment(handshake_trio, "2027-01-09", "2027-02-05"))
   var expected = copy workspace
   expect extend(edit workspace, as_appointed, feb_19, jan_9) is none
   again = Listing { position: 0, appointment: workspace.register.appointments[0] }
@@ -80,7 +79,7 @@ test "it's refused once the appointment isn't as it was shown" {
     == :withdrawn
   expect outcome("2027-02-19", (edit it) => it.replace(sample_workspace)) == :replaced
   expect outcome("2027-02-19", (edit it) => {
-    it.register.appointments = [appointment(trio, "2027-01-09", "2027-03-01")]
+    it.register.appointments = [appointment(handshake_trio, "2027-01-09", "2027-03-01")]
   }) == :replaced
 }
 
@@ -112,11 +111,11 @@ test "a late conflict is in the way only if it lasts into the added days" {
 }
 
 test "it can't put anyone over the limit, but a lowered limit on the old days doesn't matter" {
-  earlier = appointment([trio[0], 20, 21], "2027-01-09", "2027-02-05")
-  later = appointment([trio[1], 20, 21], "2027-02-19", "2027-03-01", id: 101)
+  earlier = appointment([handshake_trio[0], 20, 21], "2027-01-09", "2027-02-05")
+  later = appointment([handshake_trio[1], 20, 21], "2027-02-19", "2027-03-01", id: 101)
   (last_day, limit, expected) = each<(Text, Int, Refusal?)>(
     ("2027-02-18", 1, none),
-    ("2027-02-19", 1, :busy([trio[1]], [later])),
+    ("2027-02-19", 1, :busy([handshake_trio[1]], [later])),
     ("2027-02-19", 2, none),
   )
   expect outcome(last_day, (edit it) => {

@@ -1,22 +1,11 @@
 import ../sample { Cast, sample_workspace }
-import ./directory { Job, JointWork, Mentorship, Subject }
-import ./period { date, since }
+import ./directory { Mentorship, Subject }
+import ./helpers { job, ongoing, sale, work }
 
 const stranger = 99
-const ongoing = since("2026-01-01")
-
-fn work(members: List<Int>, title: Str = "a paper") -> JointWork {
-  JointWork { title, members, period: ongoing }
-}
 
 fn mentoring(mentor: Int, mentee: Int) -> Mentorship {
   Mentorship { mentor, mentee, period: ongoing }
-}
-
-fn job(person: Int, employer: Str) -> Job { Job { person, employer, period: ongoing } }
-
-fn sale(bought: Str, buyer: Str) -> Takeover {
-  Takeover { bought, buyer, date: date("2026-01-01") }
 }
 
 // Says what's wrong with the sample once it's damaged, and expects its backup to be refused.

@@ -1,8 +1,5 @@
+import ./helpers { sale }
 import ./period { date }
-
-fn sale(bought: Str, buyer: Str, day: Str) -> Takeover {
-  Takeover { bought, buyer, date: date(day) }
-}
 
 test "a chain of takeovers is followed as far as it had gone, in whatever order it's listed" {
   chain: List<Takeover> = [sale("Ash", "Birch", "2020-03-01"), sale("Birch", "Cedar", "2023-07-01")]

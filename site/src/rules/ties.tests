@@ -1,6 +1,5 @@
+import ./helpers { job }
 import ./period { between, date, since }
-
-fn job(person: PersonId, employer: Str, period: Period) -> Job { Job { person, employer, period } }
 
 fn conflict_on(directory: Directory, day: Str, a: PersonId = 1, b: PersonId = 2) -> Bool {
   days = one_day(date(day))

@@ -1,11 +1,7 @@
 import ./directory { JointWork, Subject }
-import ./helpers { appointment, directory_of, review_days }
+import ./helpers { appointment, directory_of, review_days, work }
 import ./panels { Brief }
 import ./period { between, date, since }
-
-fn work(a: PersonId, b: PersonId, period: Period) -> JointWork {
-  JointWork { title: "a paper", members: [a, b], period }
-}
 
 fn opening(joint_work: List<JointWork>) -> Date? {
   people = directory_of([[], [:parsers], [:parsers], [:parsers]], [])
@@ -19,29 +15,29 @@ fn opening(joint_work: List<JointWork>) -> Date? {
   )?.first
 }
 
-const with_author = work(0, 1, between("2024-01-01", "2025-03-31"))
+const with_author = work([0, 1], between("2024-01-01", "2025-03-31"))
 
 test "the wait ends when the last tie in the way has lapsed" {
   expect opening([with_author]) == date("2028-04-01")
-  expect opening([work(3, 2, between("2024-01-01", "2026-05-31")), with_author])
+  expect opening([work([3, 2], between("2024-01-01", "2026-05-31")), with_author])
     == date("2029-06-01")
 }
 
 test "two people who have two ties wait for the later one, whichever is listed first" {
-  longer = work(0, 1, between("2024-01-01", "2026-05-31"))
+  longer = work([0, 1], between("2024-01-01", "2026-05-31"))
   expect opening(each([with_author, longer], [longer, with_author])) == date("2029-06-01")
 }
 
 test "waiting doesn't help if a tie has no end, or another will have begun" {
-  expect opening([with_author, work(2, 3, since("2024-01-01"))]) is none
-  expect opening([with_author, work(2, 3, since("2028-01-01"))]) is none
+  expect opening([with_author, work([2, 3], since("2024-01-01"))]) is none
+  expect opening([with_author, work([2, 3], since("2028-01-01"))]) is none
 }
 
 test "a large directory isn't searched again for each tie that lapses" {
   var directory = directory_of(List.filled_by(80, id => [Subject.all[id % 8]]), [])
   for n in 0..300 {
     period = Period { from: date("2026-01-01"), until: date("2026-01-01").plus_days(n) }
-    directory.joint_work.push(work(n % 70, 70 + n / 70, period))
+    directory.joint_work.push(work([n % 70, 70 + n / 70], period))
   }
 
   expect next_opening(
@@ -50,13 +46,13 @@ test "a large directory isn't searched again for each tie that lapses" {
 }
 
 test "a tie that's still to begin puts the day off until it has lapsed too" {
-  expect opening([with_author, work(2, 3, between("2028-01-01", "2028-02-29"))])
+  expect opening([with_author, work([2, 3], between("2028-01-01", "2028-02-29"))])
     == date("2031-03-01")
 }
 
 test "a tie that outlasts the calendar is never waited for" {
   last_day = each("9999-12-31", "9996-12-31")
-  expect opening([with_author, work(2, 3, between("2024-01-01", last_day))]) is none
+  expect opening([with_author, work([2, 3], between("2024-01-01", last_day))]) is none
 }
 
 test "a review waits for a gap between appointments that's long enough for it" {

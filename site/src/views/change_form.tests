@@ -203,15 +203,6 @@ test "a yes to deleting one change doesn't delete another that has taken its id"
   expect first.is_visible("That has been changed or removed in another tab.")
 }
 
-test "an author whose name was typed but not chosen is flagged" {
-  tab = visit()
-  tab.type("Authors", "Oskar Brandt")
-  tab.focus("Change")
-  expect tab.is_visible("Not added yet. Choose from the list.")
-  choose_person(tab, "Authors", "Oskar Brandt")
-  expect not tab.is_visible("Not added yet. Choose from the list.")
-}
-
 // The time limit is the check. With 150 volunteers, all of whose trios are panels, it allows about
 // half a second for a key.
 test "a title can be typed without going through every panel for each person" {

@@ -60,3 +60,11 @@ test "a backup that has both spellings opens, and they stay apart until one is c
   for control in ["Save", "Close"] { tab.click(control) }
   expect tab.texts(in_row("Hana Kovač", css(".verdict"))) == ["Tied to Amara Okafor."]
 }
+
+test "a company that's pasted with a character that can't be seen is still that company" {
+  tab = visit()
+  begin_job(tab, "Hana Kovač")
+  tab.paste("Company", each("Halcyon Cloud\u{200b}", "Halcyon\u{202f}Cloud"))
+  finish_job(tab, "2027-02-01")
+  expect not offered(tab).has("Hana Kovač")
+}

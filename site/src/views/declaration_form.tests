@@ -92,28 +92,6 @@ test "when two tabs correct one declaration, the second is told" {
   expect second.is_visible("That has been changed or removed in another tab.")
 }
 
-test "joint work isn't saved without a partner whose name was typed but not chosen" {
-  tab = visit()
-  begin_joint_work(tab, "Tomas Lindqvist", "Key audit", "2026-05-01")
-  choose_person(tab, "With", "Noor Siddiqui")
-  tab.type("With", "Yuki Tanabe")
-  tab.click("Save")
-  expect tab.is_visible("Choose the name that you typed from the list, or clear it.")
-
-  choose_person(tab, "With", "Yuki Tanabe")
-  tab.click("Save")
-  tab.click("Close")
-  expect not offered(tab).has("Noor Siddiqui") and not offered(tab).has("Yuki Tanabe")
-}
-
-test "a company that's pasted with a character that can't be seen is still that company" {
-  tab = visit()
-  begin_job(tab, "Hana Kovač")
-  tab.paste("Company", each("Halcyon Cloud\u{200b}", "Halcyon\u{202f}Cloud"))
-  finish_job(tab, "2027-02-01")
-  expect not offered(tab).has("Hana Kovač")
-}
-
 // Fills in a form of Hana's that names Uma, and doesn't save it.
 fn begin_with_uma(tab: BrowserTab, kind: Kind) {
   open_dossier(tab, "Hana Kovač")

@@ -59,6 +59,12 @@ test "each pick narrows the list, until the panel is complete" {
   expect tab.count(css(".coverage .covered")) == 4 and tab.is_visible("21 ruled out")
 }
 
+test "a double click picks one person" {
+  tab = visit()
+  tab.double_click("Pick Noor Siddiqui")
+  expect seated(tab) == ["Noor Siddiqui"]
+}
+
 test "picks outlast a reload, and can be taken back in any order" {
   tab = visit()
   tab.click("Pick Yuki Tanabe")

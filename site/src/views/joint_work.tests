@@ -1,11 +1,14 @@
-// Withdrawing joint work, and taking one person off it.
+// Choosing who is on joint work, withdrawing it, and taking one person off it.
 import test_tabs { BrowserTab, css, in_row }
 import ../rules/days { one_day }
 import ../rules/directory { JointWork }
 import ../rules/period { between, date, since }
 import ../rules/ties
 import ../sample { Cast }
-import ./visits { edit_records, january_clock, offered, open_dossier, saved_records, visit }
+import ./visits {
+  begin_joint_work, choose_person, edit_records, january_clock, leave_typing, offered, open_dossier,
+  saved_records, visit,
+}
 
 with test_tabs, Clock = january_clock()
 
@@ -125,4 +128,28 @@ test "whichever way someone's work is removed, just the ties of those in the que
   expect tied_strangers(tab) == before and before.size == members.size * (members.size - 1)
   tab.click(if is_alone { "Take off" } else { "Withdraw" })
   expect tied_strangers(tab) == before.filter(((a, b)) => not leaving.has(a) and not leaving.has(b))
+}
+
+test "joint work isn't saved without a partner whose name was typed but not chosen" {
+  tab = visit()
+  begin_joint_work(tab, "Tomas Lindqvist", "Key audit", "2026-05-01")
+  choose_person(tab, "With", "Noor Siddiqui")
+  tab.type("With", "Yuki Tanabe")
+  tab.click("Save")
+  expect tab.is_visible("Choose the name that you typed from the list, or clear it.")
+
+  choose_person(tab, "With", "Yuki Tanabe")
+  tab.click("Save")
+  tab.click("Close")
+  expect not offered(tab).has("Noor Siddiqui") and not offered(tab).has("Yuki Tanabe")
+}
+
+test "joint work is saved just when no text is left among its partners" {
+  set_time_limit(120s)
+  tab = visit()
+  begin_joint_work(tab, "Tomas Lindqvist", "Key audit", "2026-05-01")
+  choose_person(tab, "With", "Noor Siddiqui")
+  is_left = leave_typing(tab, "With")
+  tab.press_in("The work", "enter")
+  expect tab.has_text(css(".declared"), "Key audit") == not is_left
 }

@@ -1,10 +1,10 @@
 import test_tabs { css, in_row }
 import ../rules/directory { JointWork }
-import ../rules/period { between, since }
+import ../rules/period { since }
 import ../sample { Cast }
 import ./visits {
-  add_job, appoint, come_back, edit_records, handshake_trio, january_clock, open_dossier, pick_all,
-  ruled_out, set_last_day, set_review_date, summary, visit,
+  edit_records, handshake_trio, january_clock, pick_all, ruled_out, set_last_day, set_review_date,
+  summary, visit,
 }
 
 with test_tabs, Clock = january_clock()
@@ -39,46 +39,6 @@ test "a tie after the last day is mentioned, and one on it excludes" {
   ]
   set_last_day(tab, each("", "2027-09-01"))
   expect summary(tab) == "22 possible panels" and tab.count(css(".ignored")) == 0
-}
-
-test "a tie that begins after today reads as still to come, even if the review begins later" {
-  var tab = visit(day: "2027-01-09")
-  appoint(tab)
-  tab = come_back(tab, "2027-02-06")
-  tab.click("Image decoder sandbox")
-  set_review_date(tab, "2027-09-01")
-  set_last_day(tab, "2027-10-01")
-  tab.click("Pick Farid Haddad")
-  evidence = "Will be colleagues at Ferrule Systems and Oxbow Security from 1 Oct 2027: "
-    + "Ferrule Systems will buy Oxbow Security on 1 Oct 2027. Still to come"
-  expect tab.texts(in_row("Noor Siddiqui", css(".verdict, .evidence")))
-    == ["Tied to Farid Haddad from 1 Oct 2027.", evidence]
-
-  set_review_date(tab, "2027-11-01")
-  expect tab.texts(in_row("Noor Siddiqui", css(".evidence"))) == [evidence]
-  add_job(tab, "Hana Kovač", "Halcyon Cloud", "2027-02-07")
-  open_dossier(tab, "Hana Kovač")
-  expect tab.is_visible("Halcyon Cloud from 7 Feb 2027")
-  expect tab.is_visible("Both will be at Halcyon Cloud from 7 Feb 2027. Still to come")
-}
-
-test "so does one in the record, which will have lapsed by the review" {
-  tab = visit(day: "2027-01-09")
-  edit_records(tab, (edit it) => {
-    it.directory.policy.joint_work = 1
-    it.directory.joint_work.push(JointWork {
-      title: "Key audit",
-      members: [Cast.amara.id(), Cast.hana.id()],
-      period: between("2027-02-01", "2027-02-10"),
-    })
-  })
-
-  set_review_date(tab, "2027-04-01")
-  pick_all(tab, handshake_trio)
-  expect tab.has_text(
-    css(".record"),
-    "Will work together on “Key audit” from 1 Feb 2027 to 10 Feb 2027. Will lapse after 10 Mar 2027.",
-  )
 }
 
 test "only a conflict that begins in mid-review is given a day" {

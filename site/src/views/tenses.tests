@@ -2,17 +2,57 @@
 import clock { FakeClock }
 import random
 import test_tabs { BrowserTab, css, in_row }
-import ../rules/directory { Job, Mentorship }
+import ../rules/directory { Job, JointWork, Mentorship }
 import ../rules/period { between, date, since }
 import ../rules/takeovers { Takeover }
 import ../sample { Cast }
 import ./visits {
-  add_job, come_back, edit_records, handshake_trio, january_clock, offered, open_dossier, pick_all,
-  record_takeover, saved_records, set_last_day, set_review_date, sound_workspace, store_records,
-  visit,
+  add_job, appoint, come_back, edit_records, handshake_trio, january_clock, offered, open_dossier,
+  pick_all, record_takeover, saved_records, set_last_day, set_review_date, sound_workspace,
+  store_records, visit,
 }
 
 with test_tabs, Clock = january_clock()
+
+test "a tie that begins after today reads as still to come, even if the review begins later" {
+  var tab = visit(day: "2027-01-09")
+  appoint(tab)
+  tab = come_back(tab, "2027-02-06")
+  tab.click("Image decoder sandbox")
+  set_review_date(tab, "2027-09-01")
+  set_last_day(tab, "2027-10-01")
+  tab.click("Pick Farid Haddad")
+  evidence = "Will be colleagues at Ferrule Systems and Oxbow Security from 1 Oct 2027: "
+    + "Ferrule Systems will buy Oxbow Security on 1 Oct 2027. Still to come"
+  expect tab.texts(in_row("Noor Siddiqui", css(".verdict, .evidence")))
+    == ["Tied to Farid Haddad from 1 Oct 2027.", evidence]
+
+  set_review_date(tab, "2027-11-01")
+  expect tab.texts(in_row("Noor Siddiqui", css(".evidence"))) == [evidence]
+  add_job(tab, "Hana Kovač", "Halcyon Cloud", "2027-02-07")
+  open_dossier(tab, "Hana Kovač")
+  expect tab.is_visible("Halcyon Cloud from 7 Feb 2027")
+  expect tab.is_visible("Both will be at Halcyon Cloud from 7 Feb 2027. Still to come")
+}
+
+test "so does one in the record, which will have lapsed by the review" {
+  tab = visit(day: "2027-01-09")
+  edit_records(tab, (edit it) => {
+    it.directory.policy.joint_work = 1
+    it.directory.joint_work.push(JointWork {
+      title: "Key audit",
+      members: [Cast.amara.id(), Cast.hana.id()],
+      period: between("2027-02-01", "2027-02-10"),
+    })
+  })
+
+  set_review_date(tab, "2027-04-01")
+  pick_all(tab, handshake_trio)
+  expect tab.has_text(
+    css(".record"),
+    "Will work together on “Key audit” from 1 Feb 2027 to 10 Feb 2027. Will lapse after 10 Mar 2027.",
+  )
+}
 
 // The sale of Oxbow in the list, and in the question about removing it.
 fn oxbow_sale(tab: BrowserTab) -> List<Text> {

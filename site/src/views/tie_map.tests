@@ -3,7 +3,7 @@ import ../rules/changes { Change }
 import ../rules/directory { Subject }
 import ../rules/helpers { directory_of }
 import ../rules/panels { Brief }
-import ./visits { edit_records, pick_all, seated, visit }
+import ./visits { edit_records, pick_all, visit }
 
 with test_tabs
 
@@ -47,12 +47,6 @@ test "the triangle's corners are the three who were picked" {
   for label in ["Yuki", "Kwame", "Greta"] {
     expect points.contains(center(tab, label).replace(" ", ","))
   }
-}
-
-test "a double click picks one person" {
-  tab = visit()
-  tab.double_click("Pick Noor Siddiqui")
-  expect seated(tab) == ["Noor Siddiqui"]
 }
 
 test "the keyboard can find out whom a pick would rule out" {

@@ -1,8 +1,8 @@
 // An author who's typed but not chosen.
 import test_tabs { BrowserTab, css }
 import ./visits {
-  choose_person, handshake_trio, january_clock, pick_all, saved_records, set_last_day, summary,
-  visit,
+  choose_person, handshake_trio, january_clock, leave_typing, pick_all, saved_records, set_last_day,
+  summary, visit,
 }
 
 with test_tabs, Clock = january_clock()
@@ -16,6 +16,22 @@ fn visit_with_a_panel() -> BrowserTab {
 
 fn refusal(typed: Str) -> Text {
   "“{typed}” is typed under Authors, but not chosen. Choose it from the list, or clear it."
+}
+
+test "an author whose name was typed but not chosen is flagged" {
+  tab = visit()
+  tab.type("Authors", "Oskar Brandt")
+  tab.focus("Change")
+  expect tab.is_visible("Not added yet. Choose from the list.")
+  choose_person(tab, "Authors", "Oskar Brandt")
+  expect not tab.is_visible("Not added yet. Choose from the list.")
+}
+
+test "text in the Authors field is flagged for just as long as it's there" {
+  set_time_limit(120s)
+  tab = visit()
+  is_left = leave_typing(tab, "Authors")
+  expect tab.is_visible("Not added yet. Choose from the list.") == is_left
 }
 
 test "appointing, copying and downloading are each refused, and quote the text" {

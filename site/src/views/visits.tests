@@ -55,6 +55,14 @@ pub fn choose_person(tab: BrowserTab, field: Str, name: Str) {
   tab.click(role(:option, name))
 }
 
+// Types some of a name, or all, or nobody's, and goes on in any way but a click on an option.
+// Returns whether any text is left in the field.
+pub fn leave_typing(tab: BrowserTab, field: Str) -> Bool {
+  tab.type(field, each("Yuki Tanabe", "yuk", "Nobody Known"))
+  for key in each<List<Text>>([], ["tab"], ["down", "enter"], ["escape"]) { tab.press(key) }
+  not tab.value(field).is_empty()
+}
+
 pub fn set_review_date(tab: BrowserTab, day: Str) {
   tab.type("Review date", day)
   tab.press("enter")
