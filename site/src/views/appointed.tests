@@ -42,6 +42,9 @@ test "an appointed change has its days fixed, and nothing to edit or pick" {
     ("Hana Kovač", "On the appointed panel."),
     ("Greta Mori", "Its panel has been appointed."),
     ("Oskar Brandt", "Tied to Farid Haddad."),
+    ("Amara Okafor", "Wrote this change."),
+    ("Ingrid Halvorsen", "Tied to Amara Okafor and Noor Siddiqui."),
+    ("Bram Visser", "Tied to Noor Siddiqui."),
   ] {
     open_dossier(tab, name)
     expect tab.texts(css(".dossier .standing")) == ["Post-quantum handshake: {verdict}"]

@@ -5,7 +5,8 @@ import ../rules/directory { Job }
 import ../rules/period { since }
 import ../sample { Cast, sample_workspace }
 import ./visits {
-  begin_job, finish_job, january_clock, offered, open_backup, open_dossier, saved_records, visit,
+  add_job, begin_job, finish_job, january_clock, offered, open_backup, open_dossier,
+  record_takeover, saved_records, visit,
 }
 
 with test_tabs, Clock = january_clock()
@@ -67,4 +68,17 @@ test "a company that's pasted with a character that can't be seen is still that 
   tab.paste("Company", each("Halcyon Cloud\u{200b}", "Halcyon\u{202f}Cloud"))
   finish_job(tab, "2027-02-01")
   expect not offered(tab).has("Hana Kovač")
+}
+
+test "a takeover between two spellings is refused, whether or not the company is known" {
+  set_time_limit(120s)
+  tab = visit(day: "2027-01-09")
+  record_takeover(tab, "Yapı Kredi", "YAPI KREDİ", "2026-06-01")
+  expect tab.texts(css("form .alert")) == ["A company is spelled in two ways."]
+
+  for control in ["Cancel", "Find a panel"] { tab.click(control) }
+  add_job(tab, "Amara Okafor", "Yapı Kredi", "2025-01-06")
+  record_takeover(tab, "Yapı Kredi", "YAPI KREDİ", "2026-06-01")
+  expect tab.texts(css("form .alert")) == ["Those two are already one employer."]
+  expect saved_records(tab).directory.takeovers.size == 4
 }

@@ -3,7 +3,7 @@ import ../rules/changes { Change }
 import ../rules/helpers { appointment }
 import ../sample { sample_workspace }
 import ./visits {
-  appoint, come_back, extend, january_clock, store_records, summary, visit, withdraw,
+  appoint, column, come_back, extend, january_clock, store_records, summary, visit, withdraw,
 }
 
 with test_tabs, Clock = january_clock()
@@ -36,6 +36,23 @@ test "one that was extended or withdrawn isn't folded by its first last day" {
 
   tab.click("Image decoder sandbox")
   expect titles(come_back(tab, "2027-02-06")) == all_three
+}
+
+test "the blank change that follows the last one doesn't inherit its appointment" {
+  var tab = visit(day: "2027-01-09")
+  appoint(tab)
+  tab = come_back(tab, "2027-02-06")
+  for title in all_three[1..] {
+    for control in [title[..], "Delete this change", "Delete"] { tab.click(control) }
+  }
+
+  expect titles(tab) == ["Post-quantum handshake", "1 finished change"]
+  for control in ["Delete this change", "Delete"] { tab.click(control) }
+  expect titles(tab) == ["Untitled change"] and summary(tab) == "Waiting for the change"
+  expect tab.texts(css(".seat")) == ["Seat 1", "Seat 2", "Seat 3"]
+  tab.type("Change", "New ciphers")
+  expect titles(tab) == ["New ciphers"]
+  expect column(tab, 1) == ["Post-quantum handshake"] and column(tab, 2) == ["Over"]
 }
 
 test "after 40 reviews, a phone's first screen has a whole card, and the last can be opened" {

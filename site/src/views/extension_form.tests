@@ -2,8 +2,9 @@ import test_tabs { BrowserTab, css, in_row, open_tab, wait }
 import ../rules/period { date }
 import ./visits {
   add_job, appoint, begin_to_extend, column, come_back, extend, extend_handshake, handshake_trio,
-  january_clock, make_unavailable, remove_volunteer, ruled_out, saved_records, seated, set_last_day,
-  set_limit, set_review_date, start_another_handshake, summary, visit, withdraw, withdraw_handshake,
+  january_clock, make_unavailable, remove_volunteer, restore_the_sample, ruled_out, saved_records,
+  seated, set_last_day, set_limit, set_review_date, start_another_handshake, summary, visit,
+  withdraw, withdraw_handshake,
 }
 
 with test_tabs, Clock = january_clock()
@@ -140,6 +141,14 @@ test "so is one whose appointment another tab has withdrawn, even if it's then m
   withdraw(second)
   for control in each<List<Text>>([], ["Appoint this panel", "Appoint"]) { second.click(control) }
   expect refusal(first) == "That appointment has been withdrawn since you were asked."
+}
+
+test "so is one whose records another tab has replaced" {
+  (first, second) = (appointed(), open_tab("/"))
+  begin_to_extend(first, "2027-02-19")
+  restore_the_sample(second)
+  expect refusal(first) == "The records have been replaced since you were asked."
+  expect saved_records(first).register.appointments.is_empty()
 }
 
 test "a yes to withdrawing doesn't lose another tab's extension" {

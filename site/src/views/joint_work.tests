@@ -52,6 +52,27 @@ test "the question about withdrawing the whole work names everyone on it" {
   expect offered(tab).sorted() == ["Hana Kovač", "Lucía Ferreira", "Uma Farahani", "Vusi Dlamini"]
 }
 
+const usual_detail =
+  "Any tie that rests on it goes at once. If it has only ended, give it a last day instead."
+
+test "that question offers to take just one person off" {
+  tab = begin_to_correct_mixnet()
+  tab.click("Withdraw it")
+  expect tab.texts(css("dialog p")).last()
+    == "“Mixnet study” goes for everyone on it: Dmitri Volkov, Hana Kovač and Uma Farahani. "
+      + "{usual_detail} Or cancel, and take just Uma Farahani off it."
+}
+
+test "the forms for a job and for mentoring have none of this" {
+  tab = visit(day: "2027-01-09")
+  open_dossier(tab, "Amara Okafor")
+  tab.click(each("Correct Halcyon Cloud", "Correct Mentored by Priya Raman"))
+  expect not tab.is_visible("These dates apply to everyone on the work.")
+  expect not tab.is_visible("Take just Amara Okafor off it")
+  tab.click("Withdraw it")
+  expect tab.texts(css("dialog p")).last() == usual_detail
+}
+
 test "neither of two people can be taken off alone" {
   (name, other) = each(("Amara Okafor", "Elias Nyberg"), ("Elias Nyberg", "Amara Okafor"))
   tab = visit(day: "2027-01-09")

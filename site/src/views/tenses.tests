@@ -95,6 +95,12 @@ test "a record for October tells of what's still ahead as to come, and never cha
   ]
 }
 
+// What the open dossier says of this person under "Close, but not a tie".
+fn near_misses_with(tab: BrowserTab, name: Str) -> List<Text> {
+  (names, notes) = (tab.texts(css(".misses .name")), tab.texts(css(".misses p")))
+  List.filled_by(names.size, at => at).filter(at => names[at] == name).map(at => notes[at])
+}
+
 test "someone whose job starts next month hasn't worked there yet" {
   set_time_limit(120s)
   var tab = visit(day: "2027-01-09")
@@ -112,9 +118,26 @@ test "someone whose job starts next month hasn't worked there yet" {
       "- Farid Haddad and Amara Okafor: no conflict.\n  {note}\n"
     )
     open_dossier(tab, "Farid Haddad")
-    amara = tab.texts(css(".misses .name")).find("Amara Okafor") else panic("she's listed")
-    expect tab.texts(css(".misses p"))[amara] == note
+    expect near_misses_with(tab, "Amara Okafor") == [note]
   }
+}
+
+test "nor has someone whose job starts next month at a company that has been bought" {
+  set_time_limit(120s)
+  var tab = visit(day: "2027-01-09")
+  add_job(tab, "Jonas Weber", "Tessellate", "2027-02-01")
+  set_review_date(tab, "2027-03-01")
+  open_dossier(tab, "Jonas Weber")
+  expect near_misses_with(tab, "Yuki Tanabe") == [
+    "Tessellate and Halcyon Cloud are one employer now, but their jobs won’t overlap before or during the review. "
+      + "Jonas Weber’s job will begin on 1 Feb 2027.",
+  ]
+
+  tab = come_back(tab, "2027-02-01")
+  open_dossier(tab, "Jonas Weber")
+  expect near_misses_with(tab, "Yuki Tanabe") == [
+    "Tessellate and Halcyon Cloud are one employer now, but never were while both worked there.",
+  ]
 }
 
 test "a tie hasn't lapsed until its last counting day has gone by" {
@@ -170,6 +193,30 @@ test "the directory and the takeovers tell of jobs and owners that are still ahe
     "Norrvik Telecom bought Quillon Labs Will be part of Elm",
     "Elm will buy Norrvik Telecom",
   ]
+}
+
+// Ingrid's employer under Volunteers, and the sale of it among the takeovers.
+fn brightkey(tab: BrowserTab) -> List<Text> {
+  tab.click("Volunteers")
+  employer = tab.texts(in_row("Ingrid Halvorsen", css("tbody tr > :nth-child(3)")))
+  tab.click("Rules and records")
+  employer + tab.texts(css(".takeovers p"))[..1]
+}
+
+test "a company is part of its new owner from the day of the takeover, and no sooner" {
+  set_time_limit(120s)
+  var tab = visit(day: "2027-01-09")
+  set_review_date(tab, "2027-06-01")
+  record_takeover(tab, "Kestrel Bank", "Halcyon Cloud", "2027-06-01")
+  tab = come_back(tab, "2027-05-31")
+  expect brightkey(tab) == [
+    "Brightkey (will be part of Kestrel Bank)",
+    "Tessellate bought Brightkey Will be part of Kestrel Bank",
+  ]
+
+  tab = come_back(tab, "2027-06-01")
+  expect brightkey(tab)
+    == ["Brightkey (part of Kestrel Bank)", "Tessellate bought Brightkey Now part of Kestrel Bank"]
 }
 
 test "mentoring isn't told of as over before its last day" {

@@ -1,8 +1,9 @@
 // An author who's typed but not chosen.
-import test_tabs { BrowserTab, css }
+import test_tabs { BrowserTab, css, open_tab }
+import ../sample { Cast }
 import ./visits {
   choose_person, handshake_trio, january_clock, leave_typing, pick_all, saved_records, set_last_day,
-  summary, visit,
+  summary, visit, withdraw,
 }
 
 with test_tabs, Clock = january_clock()
@@ -60,6 +61,20 @@ test "once the text is cleared, the panel can be appointed" {
   tab.press("tab")
   for control in ["Appoint this panel", "Appoint"] { tab.click(control) }
   expect summary(tab) == "Appointed"
+}
+
+test "the text doesn't hold up another tab, and is gone once that appointment is withdrawn" {
+  (first, second) = (visit_with_a_panel(), open_tab("/"))
+  first.type("Authors", "Dmitri Volkov")
+  first.press("tab")
+  for control in ["Appoint this panel", "Appoint"] { second.click(control) }
+  expect summary(first) == "Appointed"
+  expect saved_records(first).changes[0].brief.authors == [Cast.amara.id(), Cast.tomas.id()]
+
+  withdraw(first)
+  expect first.value("Authors") == ""
+  first.click("Appoint this panel")
+  expect first.is_visible("Appoint this panel?")
 }
 
 // Returns whether each of the three got as far as a question, the clipboard or a file.
