@@ -1,9 +1,9 @@
 // Puts dates, lists and ties into words.
 import time { Date }
-import ./rules/coming_ties { ComingTie }
 import ./rules/days { Days }
 import ./rules/declarations { Declaration }
 import ./rules/directory { Directory, Job, PersonId, Policy, Subject }
+import ./rules/first_conflict { Conflict }
 import ./rules/late_conflicts { LateConflict }
 import ./rules/lineage
 import ./rules/near_misses { NearMiss }
@@ -121,7 +121,7 @@ pub fn late_conflict(directory: Directory, late: LateConflict) -> Text {
   "{names(directory, [late.reviewer, late.other])} are tied from {day(late.conflict.first_day)}, by {cause}."
 }
 
-pub fn coming_tie(directory: Directory, tie: ComingTie) -> Text {
+pub fn coming_tie(directory: Directory, tie: Conflict) -> Text {
   cause = match tie.cause {
     :employer(first, second) if first.employer == second.employer =>
       "they will both be at {first.employer}"

@@ -1,10 +1,9 @@
 // Conflicts that an appointed panel has come to have. They're warned of, and unseat nobody.
 import time { Date }
-import ./coming_ties { is_declared_between }
 import ./conflict_rule { any_one_day_makes_a_conflict, are_in_conflict, conflicts_are_mutual }
 import ./days { Days, one_day }
 import ./directory { Directory, PersonId }
-import ./first_conflict { Conflict, first_conflict, is_first_conflict }
+import ./first_conflict { Conflict, first_conflict, is_declared_between, is_first_conflict }
 import ./panels { Panel }
 import ./register { Appointment }
 
