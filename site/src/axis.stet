@@ -9,11 +9,12 @@ const most_labels = 7
 
 pub data Axis { first_year: Int, years: Int }
 
-pub fn Axis.around(today: Date, days: [Date]) -> Axis {
-  now = Int(today.year)
+// It always takes in the anchor, and as many of the other days as are near enough to that.
+pub fn Axis.around(anchor: Date, days: [Date]) -> Axis {
+  anchor_year = Int(anchor.year)
   years = days.map(day => Int(day.year))
-  first_year = (years.min() else now).clamp(now - most_years_back, now)
-  last_year = (years.max() else now).clamp(now, now + most_years_ahead)
+  first_year = (years.min() else anchor_year).clamp(anchor_year - most_years_back, anchor_year)
+  last_year = (years.max() else anchor_year).clamp(anchor_year, anchor_year + most_years_ahead)
   Axis { first_year, years: last_year - first_year + 1 }
 }
 

@@ -166,7 +166,7 @@ fn counting_days(lapse: Int, days: Days) -> List<Date> {
   review = days.first.through(days.last)
   calendar.filter(day => {
     last = last_counting_day(day, lapse)
-    review.any(today => day <= today and today <= last)
+    review.any(judged => day <= judged and judged <= last)
   })
 }
 
@@ -297,10 +297,10 @@ test "the ties agree with the model on the day that one lapses, and the day afte
 
   if ends.is_empty() { return }
   last = ends[rng.below(ends.size)]
-  for today in [last, day_after(last)] {
-    review = Review(directory, Register {}, Brief {}, one_day(today))
+  for day in [last, day_after(last)] {
+    review = Review(directory, Register {}, Brief {}, one_day(day))
     found = List.filled_by(people, a => List.filled_by(people, b => review.tied.has((a, b))))
-    expect found == model_tied(directory, one_day(today))
+    expect found == model_tied(directory, one_day(day))
   }
 }
 
@@ -344,11 +344,11 @@ test "a tie between colleagues is dated from their first day as such, and cites 
 test "those who are called close, but not a tie, have never been colleagues" (seed: u32) {
   var rng = random.new(seed)
   directory = random_directory(edit rng)
-  today = day_in(rng.below(months), 15)
-  for miss in near_misses(Review(directory, Register {}, Brief {}, one_day(today)), 0) {
-    expect group_of(directory, miss.own.employer, today).has(miss.other.employer)
+  judged = day_in(rng.below(months), 15)
+  for miss in near_misses(Review(directory, Register {}, Brief {}, one_day(judged)), 0) {
+    expect group_of(directory, miss.own.employer, judged).has(miss.other.employer)
     expect not calendar.any(
-      day => day <= today and are_colleagues_on(directory, miss.own, miss.other, day)
+      day => day <= judged and are_colleagues_on(directory, miss.own, miss.other, day)
     )
   }
 }

@@ -4,6 +4,7 @@ import ./conflict_rule { are_in_conflict, conflicts_are_mutual }
 import ./days { Days }
 import ./directory { Directory, PersonId, Subject }
 import ./register { Register }
+import ./ties { TiedPairs }
 import ./workload { Busy, is_busy, lists_busy }
 
 pub const panel_size = 3
@@ -137,9 +138,7 @@ pub spec fn in_order(panel: Panel) -> Panel {
   }
 }
 
-pub type Conflicts = Set<(PersonId, PersonId)>
-
-pub spec fn lists_conflicts(tied: Conflicts, directory: Directory, days: Days) -> Bool {
+pub spec fn lists_tied_pairs(tied: TiedPairs, directory: Directory, days: Days) -> Bool {
   every a: PersonId {
     every b: PersonId { tied.has((a, b)) == are_in_conflict(directory, a, b, days) }
   }
@@ -162,7 +161,7 @@ pub type Reason =
 pub fn bar(
   directory: Directory,
   brief: Brief,
-  tied: Conflicts,
+  tied: TiedPairs,
   busy: Busy,
   id: PersonId,
 ) -> Reason? {
@@ -180,11 +179,11 @@ pub fn eligible(
   directory: Directory,
   register: Register,
   brief: Brief,
-  tied: Conflicts,
+  tied: TiedPairs,
   busy: Busy,
   days: Days,
 ) -> List<PersonId> {
-  proved require lists_conflicts(tied, directory, days) and lists_busy(busy, register, days)
+  proved require lists_tied_pairs(tied, directory, days) and lists_busy(busy, register, days)
   claim every id: PersonId {
     result.has(id) == may_review(directory, register, brief, days, id)
   }
@@ -198,11 +197,11 @@ pub fn find_panels(
   directory: Directory,
   register: Register,
   brief: Brief,
-  tied: Conflicts,
+  tied: TiedPairs,
   busy: Busy,
   days: Days,
 ) -> List<Panel> {
-  proved require lists_conflicts(tied, directory, days) and lists_busy(busy, register, days)
+  proved require lists_tied_pairs(tied, directory, days) and lists_busy(busy, register, days)
   claim every panel: Panel {
     result.has(panel)
       == (panel.first < panel.second < panel.third
@@ -221,7 +220,7 @@ fn covers(directory: Directory, trio: Panel, subjects: [Subject]) -> Bool {
   )
 }
 
-spec fn is_independent_trio(people: [PersonId], tied: Conflicts, trio: Panel) -> Bool {
+spec fn is_independent_trio(people: [PersonId], tied: TiedPairs, trio: Panel) -> Bool {
   (a, b, c) = (trio.first, trio.second, trio.third)
   a < b < c
     and people.has(a)
@@ -232,7 +231,7 @@ spec fn is_independent_trio(people: [PersonId], tied: Conflicts, trio: Panel) ->
     and not tied.has((b, c))
 }
 
-fn independent_trios(people: [PersonId], tied: Conflicts) -> List<Panel> {
+fn independent_trios(people: [PersonId], tied: TiedPairs) -> List<Panel> {
   claim every trio: Panel { result.has(trio) == is_independent_trio(people, tied, trio) }
 
   var trios = List<Panel>()
@@ -249,7 +248,7 @@ fn independent_trios(people: [PersonId], tied: Conflicts) -> List<Panel> {
   trios
 }
 
-fn trios_led_by(first: PersonId, others: [PersonId], tied: Conflicts) -> List<Panel> {
+fn trios_led_by(first: PersonId, others: [PersonId], tied: TiedPairs) -> List<Panel> {
   claim every trio: Panel {
     result.has(trio)
       == (trio.first == first and others.has(trio.second) and ends_well(trio, others, tied))
@@ -269,6 +268,6 @@ fn trios_led_by(first: PersonId, others: [PersonId], tied: Conflicts) -> List<Pa
   trios
 }
 
-spec fn ends_well(trio: Panel, others: [PersonId], tied: Conflicts) -> Bool {
+spec fn ends_well(trio: Panel, others: [PersonId], tied: TiedPairs) -> Bool {
   others.has(trio.third) and trio.second < trio.third and not tied.has((trio.second, trio.third))
 }

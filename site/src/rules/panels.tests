@@ -1,10 +1,10 @@
 import ./helpers { directory_of, review_days }
-import ./ties { conflicts, find_ties }
+import ./ties { find_ties, tied_pairs }
 
 const two_subjects = Brief { authors: [0], subjects: [:parsers, :privacy] }
 
 fn found(directory: Directory, brief: Brief) -> List<List<PersonId>> {
-  tied = conflicts(find_ties(directory, review_days), directory.policy, review_days)
+  tied = tied_pairs(find_ties(directory, review_days), directory.policy, review_days)
   find_panels(directory, Register {}, brief, tied, Set(), review_days).map(panel => panel.members())
 }
 

@@ -9,15 +9,15 @@ pub fn Period.includes(self, day: Date) -> Bool { @from <= day and day <= (@unti
 
 pub fn Period.ends_after(self, day: Date) -> Bool { @until is some(last) and day < last }
 
-// The latest of its days that isn't after `today`, or none if it hasn't begun.
-pub fn Period.last_day_by(self, today: Date) -> Date? {
-  claim if result is some(last) { @includes(last) and last <= today }
+// The latest of its days that isn't after `cutoff`, or none if it hasn't begun.
+pub fn Period.last_day_by(self, cutoff: Date) -> Date? {
+  claim if result is some(last) { @includes(last) and last <= cutoff }
   claim every day: Date {
-    if @includes(day) and day <= today { result is some(last) and day <= last }
+    if @includes(day) and day <= cutoff { result is some(last) and day <= last }
   }
 
-  if today < @from { return none }
-  if @until is some(until) and until < today { until } else { today }
+  if cutoff < @from { return none }
+  if @until is some(until) and until < cutoff { until } else { cutoff }
 }
 
 // The days that are in both periods, or none if there are none.
@@ -36,16 +36,16 @@ pub fn Period.overlap(self, other: Period) -> Period? {
   if from <= (until else from) { Period { from, until } } else { none }
 }
 
-// Whether `today` is no more than so many calendar months after `day`.
-pub fn is_recent(day: Date, months: Int, today: Date) -> Bool {
-  claim if months >= 0 { result == (today <= (day.plus_months(months) else today)) }
+// Whether `as_of` is no more than so many calendar months after `day`.
+pub fn is_recent(day: Date, months: Int, as_of: Date) -> Bool {
+  claim if months >= 0 { result == (as_of <= (day.plus_months(months) else as_of)) }
 
-  elapsed = (Int(today.year) - Int(day.year)) * 12 + Int(today.month) - Int(day.month)
-  elapsed < months or (elapsed == months and today.day <= day.day)
+  elapsed = (Int(as_of.year) - Int(day.year)) * 12 + Int(as_of.month) - Int(day.month)
+  elapsed < months or (elapsed == months and as_of.day <= day.day)
 }
 
-pub proof fn later_days_are_recent_too(day: Date, later: Date, months: Int, today: Date) {
-  claim if day <= later and is_recent(day, months, today) { is_recent(later, months, today) }
+pub proof fn later_days_are_recent_too(day: Date, later: Date, months: Int, as_of: Date) {
+  claim if day <= later and is_recent(day, months, as_of) { is_recent(later, months, as_of) }
 }
 
 // For dates that are written in the source, as the sample's and the tests' are.

@@ -3,11 +3,11 @@ import ./conflict_rule { are_in_conflict, conflicts_are_mutual }
 import ./days { Days }
 import ./directory { Directory, PersonId }
 import ./panels {
-  Brief, Conflicts, Panel, Reason, bar, find_panels, in_order, is_available, is_expert, is_panel,
-  lists_conflicts, may_review, order_is_irrelevant, panel_size,
+  Brief, Panel, Reason, bar, find_panels, in_order, is_available, is_expert, is_panel,
+  lists_tied_pairs, may_review, order_is_irrelevant, panel_size,
 }
 import ./register { Register }
-import ./ties { Tie, any_counts, conflicts, find_ties, is_declared }
+import ./ties { Tie, TiedPairs, any_counts, find_ties, is_declared, tied_pairs }
 import ./workload { Busy, find_busy, is_busy, lists_busy }
 
 pub type Standing = seated | offered | excluded(Reason)
@@ -19,14 +19,14 @@ pub type Review {
   pub readonly brief: Brief,
   pub readonly days: Days,
   pub readonly ties: List<Tie>,
-  pub readonly tied: Conflicts,
+  pub readonly tied: TiedPairs,
   pub readonly busy: Busy,
   pub readonly seated: List<PersonId>,
   pub readonly panels: List<Panel>,
   // Counted once, since there can be half a million panels and every card shows its share.
   tally: Map<PersonId, Int>,
 }
-  claim lists_conflicts(@tied, @directory, @days)
+  claim lists_tied_pairs(@tied, @directory, @days)
   claim lists_busy(@busy, @register, @days)
   claim every a: PersonId {
     every b: PersonId {
@@ -72,7 +72,7 @@ pub fn Review.new(directory: Directory, register: Register, brief: Brief, days: 
   claim identical(result.register, register) and result.seated.is_empty()
 
   ties = find_ties(directory, days)
-  tied = conflicts(ties, directory.policy, days)
+  tied = tied_pairs(ties, directory.policy, days)
   busy = find_busy(register, days)
   panels = find_panels(directory, register, brief, tied, busy, days)
   Review {

@@ -205,13 +205,16 @@ fn mentoring_ties(directory: Directory, days: Days) -> List<Tie> {
   begun.map(pair => Tie { cause: :mentoring(pair), period: pair.period })
 }
 
-// Each pair of people that one of these ties still joins, in both orders.
-pub fn conflicts(ties: [Tie], policy: Policy, days: Days) -> Set<(PersonId, PersonId)> {
+// Each pair is there in both orders.
+pub type TiedPairs = Set<(PersonId, PersonId)>
+
+// The pairs of people that one of these ties still joins.
+pub fn tied_pairs(ties: [Tie], policy: Policy, days: Days) -> TiedPairs {
   claim every a: PersonId {
     every b: PersonId { result.has((a, b)) == any_counts(ties, a, b, policy, days) }
   }
 
-  var found = Set<(PersonId, PersonId)>()
+  var found: TiedPairs = Set()
   for at, tie in ties {
     invariant every a: PersonId {
       every b: PersonId {
@@ -225,7 +228,7 @@ pub fn conflicts(ties: [Tie], policy: Policy, days: Days) -> Set<(PersonId, Pers
   found
 }
 
-fn add_pairs(edit pairs: Set<(PersonId, PersonId)>, people: [PersonId]) {
+fn add_pairs(edit pairs: TiedPairs, people: [PersonId]) {
   claim every a: PersonId {
     every b: PersonId {
       pairs.has((a, b)) == ((old pairs).has((a, b)) or (a != b and people.has(a) and people.has(b)))
@@ -254,17 +257,12 @@ fn add_pairs(edit pairs: Set<(PersonId, PersonId)>, people: [PersonId]) {
   }
 }
 
-// No policy, however lenient, lets two people who work for one company today pass as independent.
-pub proof fn present_colleagues_conflict(
-  directory: Directory,
-  first: Job,
-  second: Job,
-  today: Date,
-) {
+// No policy, however lenient, clears two people on a day when they work for one company.
+pub proof fn present_colleagues_conflict(directory: Directory, first: Job, second: Job, day: Date) {
   require directory.jobs.has(first) and directory.jobs.has(second)
   require first.person != second.person and first.employer == second.employer
-  require first.period.includes(today) and second.period.includes(today)
-  claim are_in_conflict(directory, first.person, second.person, one_day(today))
+  require first.period.includes(day) and second.period.includes(day)
+  claim are_in_conflict(directory, first.person, second.person, one_day(day))
 }
 
 // And no takeover makes a tie out of two jobs when one ended before the other began.

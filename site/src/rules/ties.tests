@@ -3,7 +3,7 @@ import ./period { between, date, since }
 
 fn conflict_on(directory: Directory, day: Str, a: PersonId = 1, b: PersonId = 2) -> Bool {
   days = one_day(date(day))
-  found = conflicts(find_ties(directory, days), directory.policy, days)
+  found = tied_pairs(find_ties(directory, days), directory.policy, days)
   expect found.has((a, b)) == found.has((b, a))
   found.has((a, b))
 }
