@@ -13,6 +13,7 @@ import ./rules/panels { Brief }
 import ./rules/problems { Problem }
 import ./rules/register { Appointment, Listing }
 import ./rules/review { Review }
+import ./rules/revising
 import ./rules/sitting { Sitting }
 import ./rules/workspace { Workspace }
 import ./sample { sample_workspace }
@@ -77,7 +78,7 @@ pub fn type_author(text: Str) { @typed_author = text }
 
 pub fn revise(revised: Change) {
   shown = copy @change
-  if not @saved.change(it => edits.revise(edit it, shown, revised)) {
+  if not @saved.change(it => revising.revise(edit it, shown, revised)) {
     toasts.show(Problem.changed_elsewhere.message)
   }
 }

@@ -4,6 +4,7 @@ import ./directory { Job, Person }
 import ./edits
 import ./helpers { appointment, handshake_trio }
 import ./period { date, since }
+import ./revising
 
 const jan_9 = date("2027-01-09")
 
@@ -107,7 +108,7 @@ test "the change and its reviewers stay through the last day, and it's never edi
   (today, is_over) = each((jan_9, false), (date("2027-02-05"), false), (date("2027-02-06"), true))
   var workspace = appointed()
   (change, hana) = (copy workspace.changes[0], copy workspace.directory.people[handshake_trio[2]])
-  expect not edits.revise(edit workspace, change, Change { ..change, title: "Another" })
+  expect not revising.revise(edit workspace, change, Change { ..change, title: "Another" })
   expect workspace.remove_change(change, today) == is_over
   expect edits.apply(edit workspace, :remove_person(handshake_trio[2], hana), today)
     == if is_over { none } else { some(Problem.still_appointed) }

@@ -1,6 +1,6 @@
-// The ways to edit the directory. Each is tried on a copy, which is kept only if it has no problem.
+// The ways to edit the directory and the limit on panels. Each is tried on a copy, which is kept
+// only if it has no problem.
 import time { Date }
-import ./changes { Change }
 import ./declarations { Declaration, is_recorded }
 import ./directory { Directory, Job, JointWork, Months, Person, PersonId }
 import ./edit_rule {
@@ -9,9 +9,9 @@ import ./edit_rule {
 }
 import ./kept_ties { edits_keep_other_conflicts, keeps_other_conflicts }
 import ./problems { Problem }
-import ./register { Limit, Register, is_appointed }
+import ./register { Limit, Register }
 import ./removals { must_be_accepted, removals_keep_it_sound }
-import ./soundness { changes_make_sense, is_sound }
+import ./soundness { is_sound }
 import ./spelling { look_of }
 import ./takeovers { Takeover, owner_on }
 import ./ties { Kind }
@@ -64,33 +64,6 @@ pub fn apply(edit workspace: Workspace, wanted: Edit, today: Date) -> Problem? {
   proof edits_keep_other_conflicts(workspace, wanted, draft)
   workspace = draft
   none
-}
-
-// Returns false if another tab has altered the change, or removed someone whom it would name.
-// Saving it then would undo that tab's work, or leave records that can't be read back. It also
-// returns false for a change whose panel has been appointed.
-pub fn revise(edit workspace: Workspace, was: Change, now: Change) -> Bool {
-  claim result or identical(workspace, old workspace)
-  claim if result { (old workspace).changes.has(was) and is_sound(workspace) }
-  claim if is_appointed((old workspace).register, was.id) { not result }
-  claim if result and is_sound(old workspace) {
-    workspace.changes == (old workspace).changes.map(it => if it == was { now } else { it })
-  }
-
-  claim identical(workspace, Workspace { ..old workspace, changes: workspace.changes })
-  claim if is_sound(old workspace) and (old workspace).changes.has(was) and now.id == was.id {
-    result
-      == (changes_make_sense([now], workspace.directory)
-        and not is_appointed(workspace.register, was.id))
-  }
-
-  if workspace.register.appointment_for(was.id) is not none { return false }
-  at = workspace.changes.find(was) else return false
-  var draft = copy workspace
-  draft.changes[at] = now
-  if problems.find(draft) is not none { return false }
-  workspace = draft
-  true
 }
 
 fn is_stale(directory: Directory, wanted: Edit) -> Bool {
