@@ -4,13 +4,14 @@ import storage
 import tab
 import time { Date }
 import widgets/toasts
+import ./refusals
 import ./rules/appointing { Proposal }
 import ./rules/changes { Change }
 import ./rules/directory { PersonId }
 import ./rules/edits { Edit }
-import ./rules/extending { Refusal }
+import ./rules/extending
 import ./rules/panels { Brief }
-import ./rules/problems { Problem }
+import ./rules/problems
 import ./rules/register { Appointment, Listing }
 import ./rules/review { Review }
 import ./rules/revising
@@ -79,7 +80,7 @@ pub fn type_author(text: Str) { @typed_author = text }
 pub fn revise(revised: Change) {
   shown = copy @change
   if not @saved.change(it => revising.revise(edit it, shown, revised)) {
-    toasts.show(Problem.changed_elsewhere.message)
+    toasts.show(refusals.changed_elsewhere)
   }
 }
 
@@ -111,19 +112,19 @@ pub fn start_change() { @saved.change(it => it.start_change()) }
 pub fn remove_change(shown: Change) {
   day = @today
   if not @saved.change(it => it.remove_change(shown, day)) {
-    toasts.show(Problem.changed_elsewhere.message)
+    toasts.show(refusals.changed_elsewhere)
   }
 }
 
 // Returns the reason if it's refused.
-pub fn appoint(shown: Proposal) -> Problem? {
+pub fn appoint(shown: Proposal) -> appointing.Refusal? {
   check_the_calendar()
   (day, search, typed) = (@today, copy @before_picks, copy @typed_author)
   @saved.change(it => appointing.appoint(edit it, shown, day, search, typed))
 }
 
 // Returns the reason if it's refused.
-pub fn extend(shown: Listing, last_day: Date?) -> Refusal? {
+pub fn extend(shown: Listing, last_day: Date?) -> extending.Refusal? {
   check_the_calendar()
   day = @today
   @saved.change(it => extending.extend(edit it, shown, last_day, day))
@@ -137,7 +138,7 @@ pub fn withdraw(shown: Appointment) -> Bool {
 }
 
 // Returns the reason if the edit is refused.
-pub fn amend(wanted: Edit) -> Problem? {
+pub fn amend(wanted: Edit) -> edits.Refusal? {
   day = @today
   @saved.change(it => edits.apply(edit it, wanted, day))
 }

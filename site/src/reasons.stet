@@ -1,8 +1,7 @@
-// Says why someone is, or isn't, offered, and why an extension is refused.
+// Says why someone is, or isn't, offered.
 import ./rules/conflict_rule { are_in_conflict }
 import ./rules/dead_ends
-import ./rules/directory { Directory, PersonId }
-import ./rules/extending { Refusal }
+import ./rules/directory { PersonId }
 import ./rules/first_conflict { first_conflict }
 import ./rules/panels { Reason, panel_size }
 import ./rules/review { Review, a_conflict_always_excludes }
@@ -159,21 +158,4 @@ pub fn impasse(review: Review) -> Text {
   }
 
   "{eligible.size} people could review it, but any three of them have a tie or miss a subject."
-}
-
-pub fn not_extended(directory: Directory, refusal: Refusal) -> Text {
-  match refusal {
-    :replaced => "The records have been replaced since you were asked."
-    :withdrawn => "That appointment has been withdrawn since you were asked."
-    :extended(last) => "That appointment has been extended to {wording.day(last)} since you were asked. Cancel, and start again if it needs longer."
-    :ended(last) => "That appointment ended on {wording.day(last)}, so it can’t be extended."
-    :no_day => "Enter the new last day."
-    :not_later(last) => "The new last day has to be after the present one, {wording.day(last)}."
-    :in_conflict(conflicts) => "The panel would have a conflict on the added days. "
-      + conflicts.map(it => wording.late_conflict(directory, it)).join(" ")
-    :busy(reviewers, others) => {
-      reviews = others.map(it => "“{it.title}” {wording.when(it.days)}")
-      "That would put {wording.names(directory, reviewers)} over the limit on panels, because of {wording.list(reviews)}."
-    }
-  }
 }

@@ -18,6 +18,13 @@ import ./workspace { Choice, Workspace }
 // What the secretary is asked to confirm.
 pub data Proposal { change: Change, days: Days, reviewers: List<Choice>, authors: List<Choice> }
 
+pub type Refusal =
+  | author_not_chosen
+  | panel_changed
+  | panel_fails
+  // It would leave the records with this.
+  | problem(Problem)
+
 // There's one for a complete panel that has a last day.
 pub fn propose(workspace: Workspace, sitting: Sitting, today: Date) -> Proposal? {
   (change, review) = (sitting.change, sitting.review)
@@ -38,7 +45,7 @@ pub fn appoint(
   today: Date,
   search: Review,
   typed_author: Str,
-) -> Problem? {
+) -> Refusal? {
   claim result is none or identical(workspace, old workspace)
 
   // The change would be locked without an author whose ties were never checked.
@@ -85,7 +92,7 @@ pub fn appoint(
   var draft = copy workspace
   draft.changes = workspace.changes.map(it => if it == change { fixed } else { it })
   draft.register.appointments.push(made)
-  if problems.find(draft) is some(problem) { return problem }
+  if problems.find(draft) is some(problem) { return :problem(problem) }
   proof a_panel_does_no_harm(workspace, change, entry, draft)
   workspace = draft
   none

@@ -29,13 +29,13 @@ fn confirm(
   edit workspace: Workspace,
   meanwhile: fn(edit Workspace),
   day: Date = jan_9,
-) -> Problem? {
+) -> Refusal? {
   (shown, search) = (proposal_for(workspace) else panic("it's ready"), search_of(workspace))
   meanwhile(edit workspace)
   appoint(edit workspace, shown, day, search, "")
 }
 
-fn outcome(meanwhile: fn(edit Workspace), day: Date = jan_9) -> Problem? {
+fn outcome(meanwhile: fn(edit Workspace), day: Date = jan_9) -> Refusal? {
   var workspace = ready()
   confirm(edit workspace, meanwhile, day: day)
 }
@@ -111,7 +111,7 @@ test "the change and its reviewers stay through the last day, and it's never edi
   expect not revising.revise(edit workspace, change, Change { ..change, title: "Another" })
   expect workspace.remove_change(change, today) == is_over
   expect edits.apply(edit workspace, :remove_person(handshake_trio[2], hana), today)
-    == if is_over { none } else { some(Problem.still_appointed) }
+    == if is_over { none } else { some(edits.Refusal.still_appointed) }
   expect workspace.register == appointed().register
 }
 

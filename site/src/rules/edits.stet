@@ -31,8 +31,19 @@ pub type Edit =
   | set_months(Kind, Months)
   | set_limit(Limit)
 
+pub type Refusal =
+  | changed_elsewhere
+  | chosen_person_left
+  | still_appointed
+  | author_appointed
+  | author_of_finished
+  | one_employer_to_be
+  | due_to_be_bought
+  // It would leave the records with this.
+  | problem(Problem)
+
 // Returns the reason if the edit is refused.
-pub fn apply(edit workspace: Workspace, wanted: Edit, today: Date) -> Problem? {
+pub fn apply(edit workspace: Workspace, wanted: Edit, today: Date) -> Refusal? {
   claim result is none or identical(workspace, old workspace)
   claim if result is none {
     is_carried_out(old workspace, wanted, workspace) and is_sound(workspace)
@@ -48,10 +59,10 @@ pub fn apply(edit workspace: Workspace, wanted: Edit, today: Date) -> Problem? {
 
   if is_stale(workspace.directory, wanted) { return :changed_elsewhere }
   if names_someone_who_left(workspace, wanted) { return :chosen_person_left }
-  if adds_a_namesake(workspace.directory, wanted) { return :name_taken }
-  if spells_a_company_twice(workspace.directory, wanted) { return :company_spelled_twice }
-  if wanted is :remove_person(id, _) and appointed_role(workspace, id, today) is some(problem) {
-    return problem
+  if adds_a_namesake(workspace.directory, wanted) { return :problem(:name_taken) }
+  if spells_a_company_twice(workspace.directory, wanted) { return :problem(:company_spelled_twice) }
+  if wanted is :remove_person(id, _) and appointed_role(workspace, id, today) is some(refusal) {
+    return refusal
   }
 
   var draft = copy workspace
@@ -76,7 +87,7 @@ fn is_stale(directory: Directory, wanted: Edit) -> Bool {
 }
 
 // What an appointment has to do with someone, if that keeps them in the directory.
-fn appointed_role(workspace: Workspace, id: PersonId, today: Date) -> Problem? {
+fn appointed_role(workspace: Workspace, id: PersonId, today: Date) -> Refusal? {
   register = workspace.register
   if register.holds_person(id, today) { return :still_appointed }
   written = workspace.changes.filter(change => change.brief.authors.has(id))
@@ -117,8 +128,8 @@ fn spells_a_company_twice(directory: Directory, wanted: Edit) -> Bool {
 }
 
 // The check on the records has no calendar, so it tells of every takeover as past.
-fn as_of(today: Date, problem: Problem, directory: Directory, wanted: Edit) -> Problem {
-  :add_takeover(typed) = wanted else return problem
+fn as_of(today: Date, problem: Problem, directory: Directory, wanted: Edit) -> Refusal {
+  :add_takeover(typed) = wanted else return :problem(problem)
   (bought, buyer) =
     (spelling.company(directory, typed.bought), spelling.company(directory, typed.buyer))
   sales = directory.takeovers
@@ -126,7 +137,7 @@ fn as_of(today: Date, problem: Problem, directory: Directory, wanted: Edit) -> P
     :already_one_employer if owner_on(sales, bought, today) != owner_on(sales, buyer, today) =>
       :one_employer_to_be
     :bought_twice if sales.any(it => it.bought == bought and today < it.date) => :due_to_be_bought
-    else => problem
+    else => :problem(problem)
   }
 }
 

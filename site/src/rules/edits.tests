@@ -1,5 +1,6 @@
 import json
 import random
+import ../refusals
 import ../sample { Cast, sample_workspace }
 import ./directory { Mentorship }
 import ./helpers { chosen_in, declaring, job, review_day, review_days, sale }
@@ -8,7 +9,7 @@ import ./period { between, date, since }
 import ./register { Register }
 import ./review { Review }
 
-fn outcome(wanted: Edit) -> Problem? {
+fn outcome(wanted: Edit) -> Refusal? {
   var workspace = copy sample_workspace
   apply(edit workspace, wanted, review_day)
 }
@@ -35,25 +36,27 @@ test "a company is recognized however it's typed, and a repeated job is kept onc
 
 test "takeovers can't loop, or sell a company twice" {
   expect outcome(:add_takeover(sale("Pinewright", "Cobalt Rail"))) is none
-  expect outcome(:add_takeover(sale("Pinewright", "pinewright"))) == :already_one_employer
-  expect outcome(:add_takeover(sale("Halcyon Cloud", "Brightkey"))) == :already_one_employer
-  expect outcome(:add_takeover(sale("Brightkey", "Pinewright"))) == :bought_twice
-  expect outcome(:add_takeover(sale(" ", "Pinewright"))) == :nameless_company
+  expect outcome(:add_takeover(sale("Pinewright", "pinewright"))) == :problem(:already_one_employer)
+  expect outcome(:add_takeover(sale("Halcyon Cloud", "Brightkey")))
+    == :problem(:already_one_employer)
+  expect outcome(:add_takeover(sale("Brightkey", "Pinewright"))) == :problem(:bought_twice)
+  expect outcome(:add_takeover(sale(" ", "Pinewright"))) == :problem(:nameless_company)
 }
 
 test "people and declarations that make no sense are refused" {
-  expect outcome(:add_person(Person { name: "amara okafor" })) == :name_taken
-  expect outcome(:add_person(Person { name: " " })) == :nameless_person
+  expect outcome(:add_person(Person { name: "amara okafor" })) == :problem(:name_taken)
+  expect outcome(:add_person(Person { name: " " })) == :problem(:nameless_person)
   expect outcome(:update_person(99, Person { name: "Ada" }, Person { name: "Ida" }))
     == :changed_elsewhere
   expect outcome(correcting(sample_workspace, job_at("Ash"), job_at("Elm"))) == :changed_elsewhere
 
   own_mentor = Mentorship { mentor: 1, mentee: 1, period: since("2026-01-01") }
-  expect outcome(declaring(sample_workspace, :mentoring(own_mentor))) == :needs_another_person
+  expect outcome(declaring(sample_workspace, :mentoring(own_mentor)))
+    == :problem(:needs_another_person)
 }
 
 test "an author can't be removed, since their conflicts would go with them" {
-  expect outcome(removal(:amara)) == :author_missing
+  expect outcome(removal(:amara)) == :problem(:author_missing)
 }
 
 test "someone who is removed leaves nothing behind, but their partners stay tied" {
@@ -158,17 +161,18 @@ test "whoever buys a company again, the owner's sale is only advised for a whole
   directory = sample_workspace.directory
   for first in directory.takeovers {
     for buyer in spelling.companies(directory) + ["Fernhill"] {
-      problem =
+      refusal =
         outcome(:add_takeover(sale(first.bought, buyer))) else panic("a second sale was accepted")
-      is_joined: Problem = if review_day < first.date and buyer != first.bought {
+      is_joined: Refusal = if review_day < first.date and buyer != first.bought {
         :one_employer_to_be
       } else {
-        :already_one_employer
+        :problem(:already_one_employer)
       }
 
-      expect problem == is_joined
-        or (problem.message.contains("only if the whole group was sold")
-          and problem.message.contains("end its staff’s jobs and enter new ones at the buyer"))
+      message = refusals.not_saved(refusal)
+      expect refusal == is_joined
+        or (message.contains("only if the whole group was sold")
+          and message.contains("end its staff’s jobs and enter new ones at the buyer"))
     }
   }
 }
@@ -217,7 +221,7 @@ test "a correction can't name someone who has left either, even if a backup has 
 test "nobody is taken off work for two, or in the place of someone who has left" {
   works = sample_workspace.directory.joint_work
   expect outcome(:take_off(works[0], sample_workspace.choose(Cast.amara.id())))
-    == :needs_another_person
+    == :problem(:needs_another_person)
 
   wanted: Edit = :take_off(works[1], sample_workspace.choose(Cast.uma.id()))
   expect outcome(wanted) is none

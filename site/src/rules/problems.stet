@@ -11,30 +11,19 @@ import ./spelling
 import ./takeovers { Takeover, owner_on }
 import ./workspace { Workspace }
 
-pub table Problem       | message: Str {
-  nameless_person       | "Enter the volunteer’s name."
-  name_taken            | "Another volunteer has that name."
-  subject_listed_twice  | "A volunteer’s subject is listed twice."
-  nameless_company      | "Enter the company’s name."
-  company_spelled_twice | "A company is spelled in two ways."
-  untitled_work         | "Enter what the work was."
-  needs_another_person  | "Choose who else was involved."
-  unknown_person        | "It names someone who isn’t in the directory."
-  chosen_person_left    | "Someone you chose has since been removed from the directory."
-  author_missing        | "An author has to stay in the directory. Take them off their changes first."
-  author_appointed      | "They wrote a change whose panel is appointed. Withdraw the appointment and take them off the change, or delete the change once its review is over."
-  author_of_finished    | "They wrote a change whose review is over, so it can’t be edited. Delete that change first."
-  still_appointed       | "They’re on an appointed panel, so they have to stay until its last day has gone by."
-  already_one_employer  | "Those two are already one employer."
-  one_employer_to_be    | "Those two will be one employer, by a takeover that’s still to come. If its day has changed, remove it first."
-  bought_twice          | "That company has already been bought. Record the sale of its owner only if the whole group was sold. Otherwise, end its staff’s jobs and enter new ones at the buyer."
-  due_to_be_bought      | "That company is due to be bought, by a takeover that’s still to come. If that has changed, remove it first. Record the sale of its owner only if the whole group was sold. Otherwise, end its staff’s jobs and enter new ones at the buyer."
-  muddled_changes       | "Its changes are missing, or something in them is listed twice."
-  changed_elsewhere     | "That has been changed or removed in another tab."
-  panel_changed         | "The change, its panel or its days have changed since you were asked. Nobody was appointed."
-  author_not_chosen     | "A name is typed under Authors, but not chosen. Nobody was appointed."
-  panel_fails           | "That panel no longer holds. Nobody was appointed."
-}
+pub type Problem =
+  | nameless_person
+  | name_taken
+  | subject_listed_twice
+  | nameless_company
+  | company_spelled_twice
+  | untitled_work
+  | needs_another_person
+  | unknown_person
+  | author_missing
+  | already_one_employer
+  | bought_twice
+  | muddled_changes
 
 pub fn find(workspace: Workspace) -> Problem? {
   claim (result is none) == is_sound(workspace)

@@ -43,9 +43,9 @@ test "nobody can be entered again in disguise, and so leave their ties behind" {
   uma = sample_workspace.directory.people[Cast.uma.id()]
   for name in disguises("Amara", "Okafor") {
     var workspace = copy sample_workspace
-    expect apply(edit workspace, :add_person(Person { name }), review_day) == :name_taken
+    expect apply(edit workspace, :add_person(Person { name }), review_day) == :problem(:name_taken)
     expect apply(edit workspace, :update_person(Cast.uma.id(), uma, Person { name }), review_day)
-      == :name_taken
+      == :problem(:name_taken)
   }
 }
 

@@ -1,6 +1,7 @@
 import widgets/dialog
 import widgets/toasts
 import ../desk
+import ../refusals
 import ../rules/register { Appointment, Status }
 import ../wording
 import ./extension_form { ExtendButton }
@@ -34,12 +35,7 @@ action ask_to_withdraw(shown: Appointment) {
     return
   }
 
-  if not desk.withdraw(shown) {
-    toasts.show(
-      "That appointment is over, or another tab has withdrawn, extended or replaced it.",
-      kind: :error,
-    )
-  }
+  if not desk.withdraw(shown) { toasts.show(refusals.not_withdrawn, kind: :error) }
 }
 
 pub view WithdrawButton(appointment: Appointment) {

@@ -1,6 +1,7 @@
 import time { Date }
 import widgets/dialog
 import ../desk
+import ../refusals
 import ../rules/declarations { Declaration }
 import ../rules/directory { Job, JointWork, Mentorship, PersonId }
 import ../rules/edits { Edit }
@@ -101,7 +102,7 @@ pub view DeclarationForm(id: PersonId, kind: Kind, original: Declaration? = none
   }
 
   fn finish(wanted: Edit) {
-    @problem = desk.amend(wanted)?.message
+    @problem = desk.amend(wanted).map(refusals.not_saved)
     if @problem is none { on.close() }
   }
 

@@ -1,6 +1,6 @@
 import time { Date }
 import ../desk
-import ../reasons
+import ../refusals
 import ../rules/register { Appointment, Listing }
 import ../wording
 import ./fields { FormDialog }
@@ -34,7 +34,7 @@ view ExtensionForm(shown: Listing, on.close) {
   var problem: Text? = none
 
   fn extend() {
-    @problem = desk.extend(shown, @last_day).map(it => reasons.not_extended(desk.directory, it))
+    @problem = desk.extend(shown, @last_day).map(it => refusals.not_extended(desk.directory, it))
     if @problem is none { on.close() }
   }
 

@@ -1,7 +1,8 @@
 import widgets/dialog
 import ../desk
+import ../refusals
 import ../rules/directory { Person, PersonId }
-import ../rules/problems { Problem }
+import ../rules/edits { Refusal }
 import ../rules/spelling
 import ../spotlight
 import ./fields { FormDialog, SubjectsField }
@@ -11,14 +12,14 @@ pub view PersonForm(id: PersonId?, initial: Person, on.close) {
   // `initial` follows another tab's edits, which the form doesn't show.
   var shown = initial
   var draft = initial
-  var problem: Problem? = none
+  var refusal: Refusal? = none
 
   fn save() {
     person = Person { ..@draft, name: spelling.tidy(@draft.name) }
-    @problem = desk.amend(
+    @refusal = desk.amend(
       if id is some(known) { :update_person(known, @shown, person) } else { :add_person(person) }
     )
-    if @problem is not none { return }
+    if @refusal is not none { return }
     spotlight.open(desk.everyone.first_where(it => desk.directory.name(it) == person.name))
     on.close()
   }
@@ -34,14 +35,14 @@ pub view PersonForm(id: PersonId?, initial: Person, on.close) {
       accept: "Remove",
       is_destructive: true,
     ) {
-      @problem = desk.amend(:remove_person(known, @shown))
-      if @problem is none { spotlight.open(none) }
+      @refusal = desk.amend(:remove_person(known, @shown))
+      if @refusal is none { spotlight.open(none) }
     }
   }
 
   <FormDialog
     title={if id is none { "New volunteer" } else { "Volunteer’s details" }}
-    problem={@problem?.message}
+    problem={@refusal.map(refusals.not_saved)}
     removal={if id is none { none } else { "Remove volunteer" }}
     on.save={save()}
     on.remove={remove()}

@@ -4,6 +4,7 @@ import widgets/dialog
 import widgets/toasts
 import ../desk
 import ../minutes
+import ../refusals
 import ../rules/register { Appointment }
 import ../rules/sitting { ClearedPanel }
 import ../rules/spelling
@@ -51,7 +52,9 @@ action ask_to_appoint() {
   detail = "{names} will review “{shown.change.name()}” {wording.when(shown.days)}. "
     + "The change can’t be edited after that, and the register keeps its record."
   if not await dialog.confirm("Appoint this panel?", detail: detail, accept: "Appoint") { return }
-  if desk.appoint(shown) is some(problem) { toasts.show(problem.message, kind: :error) }
+  if desk.appoint(shown) is some(refusal) {
+    toasts.show(refusals.not_appointed(refusal), kind: :error)
+  }
 }
 
 // The words of an appointment, which are never worked out again.

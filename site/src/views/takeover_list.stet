@@ -2,6 +2,7 @@ import icons { Icon }
 import time { Date }
 import widgets/dialog
 import ../desk
+import ../refusals
 import ../rules/takeovers { Takeover, owner_on }
 import ../wording
 import ./fields { CompanyField, FormDialog }
@@ -79,7 +80,8 @@ view TakeoverForm(on.close) {
       return
     }
 
-    @problem = desk.amend(:add_takeover(Takeover { bought: @bought, buyer: @buyer, date }))?.message
+    sale = Takeover { bought: @bought, buyer: @buyer, date }
+    @problem = desk.amend(:add_takeover(sale)).map(refusals.not_saved)
     if @problem is none { on.close() }
   }
 
