@@ -22,7 +22,7 @@ pub type Refusal =
   | author_not_chosen
   | panel_changed
   | panel_fails
-  // It would leave the records with this.
+  // What would be wrong with the records.
   | problem(Problem)
 
 // There's one for a complete panel that has a last day.

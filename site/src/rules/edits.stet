@@ -12,8 +12,8 @@ import ./problems { Problem }
 import ./register { Limit, Register }
 import ./removals { must_be_accepted, removals_keep_it_sound }
 import ./soundness { is_sound }
-import ./spelling { look_of }
-import ./takeovers { Takeover, owner_on }
+import ./spelling { key_of, look_of, tidy }
+import ./takeovers { Takeover, first_day_joined }
 import ./ties { Kind }
 import ./workspace { Choice, Workspace }
 
@@ -39,7 +39,7 @@ pub type Refusal =
   | author_of_finished
   | one_employer_to_be
   | due_to_be_bought
-  // It would leave the records with this.
+  // What would be wrong with the records.
   | problem(Problem)
 
 // Returns the reason if the edit is refused.
@@ -57,24 +57,27 @@ pub fn apply(edit workspace: Workspace, wanted: Edit, today: Date) -> Refusal? {
     result is none
   }
 
-  if is_stale(workspace.directory, wanted) { return :changed_elsewhere }
-  if names_someone_who_left(workspace, wanted) { return :chosen_person_left }
-  if adds_a_namesake(workspace.directory, wanted) { return :problem(:name_taken) }
-  if spells_a_company_twice(workspace.directory, wanted) { return :problem(:company_spelled_twice) }
-  if wanted is :remove_person(id, _) and appointed_role(workspace, id, today) is some(refusal) {
-    return refusal
-  }
+  if objection(workspace, wanted, today) is some(refusal) { return refusal }
 
   var draft = copy workspace
   make(edit draft, wanted)
   proof removals_keep_it_sound(workspace, wanted, draft, today)
-  if problems.find(draft) is some(problem) {
-    return as_of(today, problem, workspace.directory, wanted)
-  }
-
+  if problems.find(draft) is some(problem) { return :problem(problem) }
   proof edits_keep_other_conflicts(workspace, wanted, draft)
   workspace = draft
   none
+}
+
+// What stands in an edit's way before it's tried.
+fn objection(workspace: Workspace, wanted: Edit, today: Date) -> Refusal? {
+  if is_stale(workspace.directory, wanted) { return :changed_elsewhere }
+  if names_someone_who_left(workspace, wanted) { return :chosen_person_left }
+  if adds_a_namesake(workspace.directory, wanted) { return :problem(:name_taken) }
+  match wanted {
+    :remove_person(id, _) => against_removal(workspace, id, today)
+    :add_takeover(typed) => against_takeover(workspace.directory, typed, today)
+    else => none
+  }
 }
 
 fn is_stale(directory: Directory, wanted: Edit) -> Bool {
@@ -84,16 +87,6 @@ fn is_stale(directory: Directory, wanted: Edit) -> Bool {
     :take_off(work, _) => not directory.joint_work.has(work)
     else => false
   }
-}
-
-// What an appointment has to do with someone, if that keeps them in the directory.
-fn appointed_role(workspace: Workspace, id: PersonId, today: Date) -> Refusal? {
-  register = workspace.register
-  if register.holds_person(id, today) { return :still_appointed }
-  written = workspace.changes.filter(change => change.brief.authors.has(id))
-  if written.any(change => register.holds_change(change.id, today)) { return :author_appointed }
-  finished = register.finished_changes(today)
-  if written.any(change => finished.has(change.id)) { :author_of_finished } else { none }
 }
 
 fn names_someone_who_left(workspace: Workspace, wanted: Edit) -> Bool {
@@ -119,26 +112,38 @@ fn is_taken(directory: Directory, name: Str) -> Bool {
   directory.people.any((_, person) => look_of(person.name) == look_of(name))
 }
 
-// A takeover's two names may both be new, and look like each other.
-fn spells_a_company_twice(directory: Directory, wanted: Edit) -> Bool {
-  :add_takeover(sale) = wanted else return false
-  look_of(sale.bought) == look_of(sale.buyer)
-    and spelling.tidy(sale.bought) != spelling.tidy(sale.buyer)
-    and not spelling.companies(directory).has(spelling.company(directory, sale.bought))
+// What an appointment has to do with someone, if that keeps them in the directory.
+fn against_removal(workspace: Workspace, id: PersonId, today: Date) -> Refusal? {
+  register = workspace.register
+  if register.holds_person(id, today) { return :still_appointed }
+  written = workspace.changes.filter(change => change.brief.authors.has(id))
+  if written.any(change => register.holds_change(change.id, today)) { return :author_appointed }
+  finished = register.finished_changes(today)
+  if written.any(change => finished.has(change.id)) { :author_of_finished } else { none }
 }
 
-// The check on the records has no calendar, so it tells of every takeover as past.
-fn as_of(today: Date, problem: Problem, directory: Directory, wanted: Edit) -> Refusal {
-  :add_takeover(typed) = wanted else return :problem(problem)
-  (bought, buyer) =
-    (spelling.company(directory, typed.bought), spelling.company(directory, typed.buyer))
-  sales = directory.takeovers
-  match problem {
-    :already_one_employer if owner_on(sales, bought, today) != owner_on(sales, buyer, today) =>
-      :one_employer_to_be
-    :bought_twice if sales.any(it => it.bought == bought and today < it.date) => :due_to_be_bought
-    else => :problem(problem)
+// Every reason to refuse a takeover. This isn't left to the check on the records, which lets
+// look-alike names open, and has no calendar to tell a sale that's made from one that's to come.
+fn against_takeover(directory: Directory, typed: Takeover, today: Date) -> Refusal? {
+  (sale, recorded) = (respelled_sale(directory, typed), directory.takeovers)
+
+  // Its two names may both be new, and look like each other.
+  if look_of(typed.bought) == look_of(typed.buyer)
+      and tidy(typed.bought) != tidy(typed.buyer)
+      and not spelling.companies(directory).has(sale.bought) {
+    return :problem(:company_spelled_twice)
   }
+
+  if key_of(sale.bought).is_empty() or key_of(sale.buyer).is_empty() {
+    return :problem(:nameless_company)
+  }
+
+  if first_day_joined(recorded, sale.bought, sale.buyer, today) is some(joined) {
+    return if today < joined { :one_employer_to_be } else { :problem(:already_one_employer) }
+  }
+
+  earlier = try recorded.first_where(it => it.bought == sale.bought)
+  if today < earlier.date { :due_to_be_bought } else { :problem(:bought_twice) }
 }
 
 fn make(edit workspace: Workspace, wanted: Edit) {
@@ -167,11 +172,7 @@ fn make(edit workspace: Workspace, wanted: Edit) {
       withdraw(edit directory, :joint_work(work))
       declare(edit directory, :joint_work(without(work, who.id)))
     }
-    :add_takeover(sale) => {
-      (bought, buyer) =
-        (spelling.company(directory, sale.bought), spelling.company(directory, sale.buyer))
-      directory.takeovers.push(Takeover { bought, buyer, date: sale.date })
-    }
+    :add_takeover(typed) => directory.takeovers.push(respelled_sale(directory, typed))
     :remove_takeover(sale) => directory.takeovers.retain(it => it != sale)
     :set_months(:employer, months) => directory.policy.employer = months
     :set_months(:joint_work, months) => directory.policy.joint_work = months
@@ -232,6 +233,14 @@ fn respelled(directory: Directory, typed: Declaration) -> Declaration {
 
   :employer(job) = typed else return typed
   :employer(Job { ..job, employer: spelling.company(directory, job.employer) })
+}
+
+fn respelled_sale(directory: Directory, typed: Takeover) -> Takeover {
+  Takeover {
+    ..typed,
+    bought: spelling.company(directory, typed.bought),
+    buyer: spelling.company(directory, typed.buyer),
+  }
 }
 
 fn withdraw(edit directory: Directory, declared: Declaration) {

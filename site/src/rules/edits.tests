@@ -43,6 +43,21 @@ test "takeovers can't loop, or sell a company twice" {
   expect outcome(:add_takeover(sale(" ", "Pinewright"))) == :problem(:nameless_company)
 }
 
+test "a takeover is refused before it's tried whenever the records couldn't hold it" {
+  names = spelling.companies(sample_workspace.directory) + ["Ash", "ASH", "Elm", " "]
+  for bought in names {
+    for buyer in names {
+      typed = sale(bought, buyer)
+      var draft = copy sample_workspace
+      make(edit draft, :add_takeover(typed))
+
+      // By then, each of the sample's takeovers has been made.
+      expect against_takeover(sample_workspace.directory, typed, date("2027-10-01"))
+        == problems.find(draft).map(problem => Refusal.problem(problem))
+    }
+  }
+}
+
 test "people and declarations that make no sense are refused" {
   expect outcome(:add_person(Person { name: "amara okafor" })) == :problem(:name_taken)
   expect outcome(:add_person(Person { name: " " })) == :problem(:nameless_person)
