@@ -25,7 +25,7 @@ claim before desk.amend(wanted) {
 }
 
 claim before desk.remove_change(_) { dialog.confirm returned true }
-claim before desk.appoint(_) { dialog.confirm returned true }
+claim before desk.appoint(_, _) { dialog.confirm returned true }
 claim before desk.withdraw(_) { dialog.confirm returned true }
 claim before desk.replace_workspace(_) { dialog.confirm returned true }
 

@@ -72,11 +72,6 @@ pub live everyone: List<PersonId> = {
   ids
 }
 
-// What the Authors field holds that hasn't been chosen. It isn't saved.
-pub var typed_author = ""
-
-pub fn type_author(text: Str) { @typed_author = text }
-
 pub fn revise(revised: Change) {
   shown = copy @change
   if not @saved.change(it => revising.revise(edit it, shown, revised)) {
@@ -117,10 +112,10 @@ pub fn remove_change(shown: Change) {
 }
 
 // Returns the reason if it's refused.
-pub fn appoint(shown: Proposal) -> appointing.Refusal? {
+pub fn appoint(shown: Proposal, typed_author: Str) -> appointing.Refusal? {
   check_the_calendar()
-  (day, search, typed) = (@today, copy @before_picks, copy @typed_author)
-  @saved.change(it => appointing.appoint(edit it, shown, day, search, typed))
+  (day, search) = (@today, copy @before_picks)
+  @saved.change(it => appointing.appoint(edit it, shown, day, search, typed_author))
 }
 
 // Returns the reason if it's refused.

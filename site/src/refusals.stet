@@ -43,6 +43,11 @@ fn describe(problem: Problem) -> Text {
   }
 }
 
+// The buttons say this first, so `:author_not_chosen` below is only a last resort.
+pub fn unchosen_author(typed: Str) -> Text {
+  "“{typed.trim()}” is typed under Authors, but not chosen. Choose it from the list, or clear it."
+}
+
 pub fn not_appointed(refusal: appointing.Refusal) -> Text {
   match refusal {
     :author_not_chosen => "A name is typed under Authors, but not chosen. Nobody was appointed."

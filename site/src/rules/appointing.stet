@@ -49,7 +49,7 @@ pub fn appoint(
   claim result is none or identical(workspace, old workspace)
 
   // The change would be locked without an author whose ties were never checked.
-  claim if result is none { spelling.is_blank(typed_author) }
+  claim if result is none { spelling.looks_empty(typed_author) }
   claim if result is none {
     workspace.register.appointments.last() is some(made)
       and is_entered(old workspace, shown, made, today, workspace)
@@ -58,7 +58,7 @@ pub fn appoint(
       and is_sound(workspace)
   }
 
-  if not spelling.is_blank(typed_author) { return :author_not_chosen }
+  if not spelling.looks_empty(typed_author) { return :author_not_chosen }
   sitting = Sitting(Workspace { ..workspace, open_id: shown.change.id }, today, search)
   if sitting.change != shown.change or sitting.appointment is not none { return :panel_changed }
   panel = sitting.cleared_panel() else return :panel_fails

@@ -23,8 +23,9 @@ pub fn look_of(name: Str) -> Text {
   unicode.nfc(key_of(plain).replace("i\u{307}", "i"))
 }
 
-// Spaces of any kind don't count as text, and nor do hidden characters.
-pub fn is_blank(typed: Str) -> Bool { look_of(typed).is_empty() }
+// Whether it has only spaces and hidden characters. The ordinary `is_blank` takes some of those for
+// text, such as a soft hyphen.
+pub fn looks_empty(typed: Str) -> Bool { look_of(typed).is_empty() }
 
 fn plainest(char: Char) -> Char {
   match char {

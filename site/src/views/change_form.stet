@@ -6,7 +6,8 @@ import ../rules/changes { Change }
 import ../rules/days { Days }
 import ../rules/panels { Brief }
 import ../wording
-import ./fields { PeopleField, SubjectsField }
+import ./fields { SubjectsField }
+import ./typed_author { AuthorsField }
 
 action ask_to_delete(change: Change) {
   skip if running
@@ -125,9 +126,6 @@ view Folder(change: Change) {
 }
 
 view Fields(change: Change) {
-  // The field is empty whenever it appears.
-  task forget_earlier_typing { desk.type_author("") }
-
   brief = change.brief
 
   <div class="particulars">
@@ -157,14 +155,7 @@ view Fields(change: Change) {
       />
     </label>
   </div>
-  <PeopleField
-    id="authors"
-    label="Authors"
-    chosen={brief.authors}
-    typed={desk.typed_author}
-    on.type={desk.type_author(value)}
-    on.change={desk.set_brief(Brief { ..brief, authors: value })}
-  />
+  <AuthorsField brief={brief}/>
   <SubjectsField
     label="Subjects"
     chosen={brief.subjects}

@@ -71,7 +71,7 @@ fn Answers.declaration(self, kind: Kind) -> Declaration {
   id = @person.id
   from = @from else fail Omission.no_start
   if (@until else from) < from { fail Omission.backwards }
-  if not spelling.is_blank(@typed_partner) { fail Omission.unchosen_name }
+  if not spelling.looks_empty(@typed_partner) { fail Omission.unchosen_name }
   period = Period { from, until: @until }
   match kind {
     :employer => :employer(Job { person: id, employer: @name, period })

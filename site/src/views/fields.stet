@@ -38,7 +38,7 @@ pub view PeopleField(
   <div class="field">
     <div class="heading">
       <label for={id}>{label}</label>
-      if not spelling.is_blank(typed) {
+      if not spelling.looks_empty(typed) {
         <small class="warning">"Not added yet. Choose from the list."</small>
       }
     </div>

@@ -7,22 +7,16 @@ import ../minutes
 import ../refusals
 import ../rules/register { Appointment }
 import ../rules/sitting { ClearedPanel }
-import ../rules/spelling
 import ../wording
-
-// The panel could be tied to an author who's only typed. Returns true if there is one.
-fn refuse_unchosen_author() -> Bool {
-  if spelling.is_blank(desk.typed_author) { return false }
-  toasts.show(
-    "“{desk.typed_author.trim()}” is typed under Authors, but not chosen. Choose it from the list, or clear it.",
-    kind: :error,
-  )
-  true
-}
+import ./typed_author
 
 // The day may have gone by since the record was drawn. If the panel has too, the page says why.
 fn current_text() -> Text? {
-  if refuse_unchosen_author() { return none }
+  if typed_author.is_unchosen() {
+    typed_author.warn()
+    return none
+  }
+
   desk.check_the_calendar()
   minutes.as_text(try desk.sitting.cleared_panel())
 }
@@ -45,14 +39,18 @@ action copy_text(record: Text?) {
 action ask_to_appoint() {
   skip if running
 
-  if refuse_unchosen_author() { return }
+  if typed_author.is_unchosen() {
+    typed_author.warn()
+    return
+  }
+
   desk.check_the_calendar()
   shown = copy (desk.proposal else return)
   names = wording.names(desk.directory, shown.reviewers.map(it => it.id))
   detail = "{names} will review “{shown.change.name()}” {wording.when(shown.days)}. "
     + "The change can’t be edited after that, and the register keeps its record."
   if not await dialog.confirm("Appoint this panel?", detail: detail, accept: "Appoint") { return }
-  if desk.appoint(shown) is some(refusal) {
+  if desk.appoint(shown, typed_author.text) is some(refusal) {
     toasts.show(refusals.not_appointed(refusal), kind: :error)
   }
 }

@@ -85,7 +85,7 @@ fn try_everything(tab: BrowserTab) -> List<Bool> {
 
 test "any text under Authors stands in the way, unless it's only spaces" {
   set_time_limit(120s)
-  (typed, is_blank) = each(
+  (typed, looks_empty) = each(
     ("dmi", false),
     ("Nobody Known", false),
     ("Amara Okafor", false),
@@ -95,7 +95,7 @@ test "any text under Authors stands in the way, unless it's only spaces" {
   tab = visit_with_a_panel()
   tab.type("Authors", typed)
   tab.press("tab")
-  expect try_everything(tab) == [is_blank; 3]
+  expect try_everything(tab) == [looks_empty; 3]
 }
 
 type Aftermath =
