@@ -7,7 +7,9 @@ import ./rules/first_conflict { Conflict }
 import ./rules/late_conflicts { LateConflict }
 import ./rules/lineage
 import ./rules/near_misses { NearMiss }
-import ./rules/takeovers { Takeover, first_day_joined }
+import ./rules/period { Period }
+import ./rules/takeovers { Takeover, first_day_joined, owner_on }
+import ./rules/tense { Tense }
 import ./rules/ties { Tie }
 
 const month_names: List<Text> = [
@@ -18,9 +20,13 @@ pub fn day(date: Date) -> Text { "{date.day} {month_names[date.month - 1]} {date
 
 fn from_to(first: Date, last: Date) -> Text { "from {day(first)} to {day(last)}" }
 
-pub fn span(from: Date, until: Date?, today: Date) -> Text {
+pub fn span(period: Period, today: Date) -> Text {
+  span_in(tense.of_period(period, today), period.from, period.until)
+}
+
+fn span_in(its_tense: Tense, from: Date, until: Date?) -> Text {
   if until is some(last) { return from_to(from, last) }
-  if today < from { "from {day(from)}" } else { "since {day(from)}" }
+  if its_tense == :to_come { "from {day(from)}" } else { "since {day(from)}" }
 }
 
 pub fn when(days: Days) -> Text {
@@ -46,25 +52,54 @@ pub fn subjects(wanted: [Subject]) -> Text {
 }
 
 pub fn buying_verb(sale: Takeover, today: Date) -> Str {
-  if today < sale.date { "will buy" } else { "bought" }
+  if tense.of_day(sale.date, today) == :to_come { "will buy" } else { "bought" }
 }
 
 pub fn takeover(sale: Takeover, today: Date) -> Text {
   "{sale.buyer} {buying_verb(sale, today)} {sale.bought} on {day(sale.date)}"
 }
 
+// For a company whose buyer is itself part of `owner` on the review's first day.
+pub fn part_of(takeovers: [Takeover], company: Str, owner: Str, today: Date) -> Text {
+  is_to_come = tense.of_owner(takeovers, company, owner, today) == :to_come
+  if is_to_come { "Will be part of {owner}" } else { "Now part of {owner}" }
+}
+
+// Where someone works on the review's first day.
+pub fn employers(directory: Directory, id: PersonId, days: Days, today: Date) -> Text {
+  jobs = directory.jobs.filter(job => job.person == id and job.period.includes(days.first))
+  if not jobs.is_empty() {
+    return list(jobs.map(job => employer(directory.takeovers, job, days, today)))
+  }
+
+  if tense.of_day(days.first, today) == :to_come { "None on that day" } else { "None at present" }
+}
+
+fn employer(takeovers: [Takeover], job: Job, days: Days, today: Date) -> Text {
+  var text = copy job.employer
+  owner = owner_on(takeovers, job.employer, days.first)
+  if owner != job.employer {
+    is_to_come = tense.of_owner(takeovers, job.employer, owner, today) == :to_come
+    text += if is_to_come { " (will be part of {owner})" } else { " (part of {owner})" }
+  }
+
+  if tense.of_period(job.period, today) == :to_come { text += " from {day(job.period.from)}" }
+  text
+}
+
 // What the tie is, with its dates.
 pub fn evidence(directory: Directory, tie: Tie, today: Date) -> Text {
-  first_day = lineage.first_day(tie, directory.takeovers)
-  (dates, is_to_come) = (span(first_day, tie.period.until, today), today < first_day)
+  its_tense = tense.of_tie(tie, directory.takeovers, today)
+  is_to_come = its_tense == :to_come
+  origin = lineage.origin(tie, directory.takeovers)
+  dates = span_in(its_tense, origin.first_day, tie.period.until)
   match tie.cause {
     :employer(first, second) if first.employer == second.employer => {
       lead = if is_to_come { "Both will be" } else { "Both" }
       "{lead} at {first.employer} {dates}."
     }
     :employer(first, second) => {
-      chain = lineage.joining_takeovers(directory.takeovers, first.employer, second.employer)
-      sales = chain.map(sale => takeover(sale, today))
+      sales = origin.takeovers.map(sale => takeover(sale, today))
       lead = if is_to_come { "Will be colleagues" } else { "Colleagues" }
       "{lead} at {first.employer} and {second.employer} {dates}: {list(sales)}."
     }
@@ -73,34 +108,29 @@ pub fn evidence(directory: Directory, tie: Tie, today: Date) -> Text {
       "{lead} on “{work.title}” {dates}."
     }
     :mentoring(pair) => {
-      verb = mentoring_verb(is_to_come, pair.period.until is none, pair.period.ends_after(today))
+      verb = mentoring_verb(its_tense)
       "{directory.name(pair.mentor)} {verb} {directory.name(pair.mentee)} {dates}."
     }
   }
 }
 
-table mentoring_verb(is_to_come: Bool, has_no_end: Bool, ends_later: Bool) -> Str {
-  true  | _     | _     => "will mentor"
-  false | true  | _     => "has mentored"
-  false | false | true  => "is mentoring"
-  false | false | false => "mentored"
+table mentoring_verb(its_tense: Tense) -> Str {
+  :to_come      => "will mentor"
+  :ongoing      => "has mentored"
+  :ending_later => "is mentoring"
+  :past         => "mentored"
 }
 
 // Whether the tie has begun, whether it counts during the review, and for how long.
 pub fn outlook(directory: Directory, tie: Tie, days: Days, today: Date) -> Text {
-  is_to_come = lineage.is_to_come(tie, directory.takeovers, today)
+  is_to_come = tense.of_tie(tie, directory.takeovers, today) == :to_come
   last = tie.counts_through(directory.policy) else {
     return if is_to_come { "Still to come" } else { "Ongoing" }
   }
 
   if tie.has_lapsed(directory.policy, today) { return "Lapsed after {day(last)}" }
-  "{lapse_verb(is_to_come, tie.counts(directory.policy, days))} {day(last)}"
-}
-
-table lapse_verb(is_to_come: Bool, counts: Bool) -> Str {
-  false | true  => "Counts through"
-  true  | true  => "Will count through"
-  _     | false => "Will lapse after"
+  if not tie.counts(directory.policy, days) { return "Will lapse after {day(last)}" }
+  if is_to_come { "Will count through {day(last)}" } else { "Counts through {day(last)}" }
 }
 
 // Two companies, and what made them one employer.
@@ -134,7 +164,7 @@ pub fn coming_tie(directory: Directory, tie: Conflict) -> Text {
 }
 
 pub fn near_miss(directory: Directory, miss: NearMiss, today: Date) -> Text {
-  ahead = [miss.own, miss.other].filter(job => today < job.period.from)
+  ahead = [miss.own, miss.other].filter(job => tense.of_period(job.period, today) == :to_come)
   starts =
     ahead.map(job => " {directory.name(job.person)}’s job will begin on {day(job.period.from)}.")
   why_no_tie(directory, miss, today, have_begun: ahead.is_empty()) + starts.join("")
@@ -150,7 +180,8 @@ fn why_no_tie(directory: Directory, miss: NearMiss, today: Date, have_begun: Boo
     return "Both have worked at {own}, but never at the same time."
   }
 
-  if first_day_joined(directory.takeovers, own, other, today) is some(first) and today < first {
+  if first_day_joined(directory.takeovers, own, other, today) is some(first)
+      and tense.of_day(first, today) == :to_come {
     return "{own} and {other} will be one employer from {day(first)}, but their jobs won’t overlap from then through the review."
   }
 
@@ -173,8 +204,12 @@ pub fn declaration(directory: Directory, declared: Declaration, id: PersonId, to
     :employer(job) => job.employer
     :joint_work(work) => "“{work.title}” with {others}"
     :mentoring(pair) if pair.mentor == id => "Mentor to {others}"
-    :mentoring(pair) if today < pair.period.from => "Will be mentored by {others}"
-    :mentoring(pair) if pair.period.ends_after(today) => "Being mentored by {others}"
-    :mentoring(_) => "Mentored by {others}"
+    :mentoring(pair) => "{mentored_by(tense.of_period(pair.period, today))} {others}"
   }
+}
+
+table mentored_by(its_tense: Tense) -> Str {
+  :to_come          => "Will be mentored by"
+  :ending_later     => "Being mentored by"
+  :ongoing or :past => "Mentored by"
 }

@@ -16,6 +16,7 @@ import ./period { Period, is_recent }
 import ./register { Appointment, Register }
 import ./review { Review }
 import ./takeovers { Takeover }
+import ./tense
 import ./waiting
 import ./workload { in_the_way }
 
@@ -326,12 +327,12 @@ test "a tie between colleagues is dated from their first day as such, and cites 
   directory = random_directory(edit rng)
   for tie in Review(directory, Register {}, Brief {}, one_day(day_in(months, 1))).ties {
     :employer(first, second) = tie.cause else continue
-    start = lineage.first_day(tie, directory.takeovers)
+    origin = lineage.origin(tie, directory.takeovers)
+    (start, cited) = (origin.first_day, origin.takeovers)
     expect calendar.first_where(day => are_colleagues_on(directory, first, second, day)) == start
-    expect calendar.first_where(day => not lineage.is_to_come(tie, directory.takeovers, day))
+    expect calendar.first_where(day => tense.of_tie(tie, directory.takeovers, day) != :to_come)
       == start
 
-    cited = lineage.joining_takeovers(directory.takeovers, first.employer, second.employer)
     expect cited.all(sale => directory.takeovers.has(sale))
     expect are_colleagues_on(Directory { takeovers: cited }, first, second, start)
     for sale in cited {

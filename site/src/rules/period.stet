@@ -7,8 +7,6 @@ pub data Period is Json { from: Date, until: Date? = none } where @from <= (@unt
 
 pub fn Period.includes(self, day: Date) -> Bool { @from <= day and day <= (@until else day) }
 
-pub fn Period.ends_after(self, day: Date) -> Bool { @until is some(last) and day < last }
-
 // The latest of its days that isn't after `cutoff`, or none if it hasn't begun.
 pub fn Period.last_day_by(self, cutoff: Date) -> Date? {
   claim if result is some(last) { @includes(last) and last <= cutoff }

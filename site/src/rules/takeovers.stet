@@ -48,6 +48,10 @@ pub fn owner_on(takeovers: [Takeover], company: Str, day: Date) -> Text {
   follow(handovers_by(takeovers, day), company)
 }
 
+pub fn are_joined(takeovers: [Takeover], a: Str, b: Str, day: Date) -> Bool {
+  a == b or owner_on(takeovers, a, day) == owner_on(takeovers, b, day)
+}
+
 // The first day, from `start` on, when two companies have one owner. They never part, so a binary
 // search will do.
 pub fn first_day_joined(takeovers: [Takeover], a: Str, b: Str, start: Date) -> Date? {

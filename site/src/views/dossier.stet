@@ -104,7 +104,7 @@ view Declared(id: PersonId, axis: Axis) {
         <div class="line">
           <p>
             <b>{title}</b>" "
-            <span class="muted">{wording.span(period.from, period.until, desk.today)}</span>
+            <span class="muted">{wording.span(period, desk.today)}</span>
           </p>
           <button
             class="ghost icon small"
@@ -149,7 +149,7 @@ view Ties(title: Str, id: PersonId, axis: Axis, ties: List<Tie>) {
         <Evidence tie={tie}/>
         <Track
           axis={axis}
-          from={lineage.first_day(tie, desk.directory.takeovers)}
+          from={lineage.origin(tie, desk.directory.takeovers).first_day}
           until={tie.period.until}
           counts_through={tie.counts_through(desk.directory.policy)}
         />

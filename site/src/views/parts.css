@@ -8,8 +8,8 @@
 }
 
 .evidence b { color: var(--tie); font-weight: 600; white-space: nowrap; }
-.evidence.lapsed { border-color: var(--border); }
-.evidence.lapsed b { color: inherit; }
+.evidence.uncounted { border-color: var(--border); }
+.evidence.uncounted b { color: inherit; }
 
 .name { width: auto; min-height: 0; padding: 0; font-weight: 600; text-align: start; white-space: normal; cursor: pointer; text-decoration: underline dotted var(--input); text-underline-offset: 0.2em; }
 .name:hover { color: var(--primary-text); text-decoration: underline; }

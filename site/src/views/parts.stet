@@ -38,10 +38,11 @@ pub view Expertise(id: PersonId) {
   </span>
 }
 
+// A tie that doesn't count during the review is muted, whether it has lapsed or is yet to.
 pub view Evidence(tie: Tie) {
   policy = desk.directory.policy
 
-  <p class="evidence tie-{tie.kind().name}" class.lapsed={not tie.counts(policy, desk.days)}>
+  <p class="evidence tie-{tie.kind().name}" class.uncounted={not tie.counts(policy, desk.days)}>
     "{wording.evidence(desk.directory, tie, desk.today)} "
     <b>{wording.outlook(desk.directory, tie, desk.days, desk.today)}</b>
   </p>

@@ -54,8 +54,9 @@ view Sale(sale: Takeover) {
       } else if desk.days.first < sale.date {
         <span class="badge warning">"During the review"</span>
       } else if owner != sale.buyer {
-        is_so_today = owner_on(desk.directory.takeovers, sale.bought, desk.today) == owner
-        <span class="badge">"{if is_so_today { "Now" } else { "Will be" }} part of {owner}"</span>
+        <span class="badge">
+          {wording.part_of(desk.directory.takeovers, sale.bought, owner, desk.today)}
+        </span>
       }
     </p>
     <button

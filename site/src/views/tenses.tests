@@ -153,7 +153,7 @@ test "a tie hasn't lapsed until its last counting day has gone by" {
   open_dossier(tab, "Hana Kovač")
   mixnet = "Together on “Mixnet study” from 2 Sep 2024 to 31 Oct 2025. {outlook} 31 Oct 2028"
   expect tab.texts(css(".dossier .evidence")).filter(it => it.contains("Mixnet")) == [mixnet]
-  expect tab.texts(css("[aria-label='{heading}'] .evidence")).has(mixnet)
+  expect tab.texts(css("[aria-label='{heading}'] .evidence.uncounted")).has(mixnet)
 }
 
 test "the directory and the takeovers tell of jobs and owners that are still ahead" {

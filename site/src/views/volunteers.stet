@@ -2,8 +2,7 @@ import avatar { Avatar }
 import fields
 import extra/data_table { DataTable }
 import ../desk
-import ../rules/directory { Job, Person, PersonId }
-import ../rules/takeovers { owner_on }
+import ../rules/directory { Person, PersonId }
 import ../wording
 import ./parts { Expertise, Name }
 import ./person_form { PersonForm }
@@ -19,30 +18,12 @@ data Entry {
 
 pub Entry is fields.Fields
 
-fn with_owner(company: Str) -> Text {
-  owner = owner_on(desk.directory.takeovers, company, desk.days.first)
-  if owner == company { return owner }
-  is_so_today = owner_on(desk.directory.takeovers, company, desk.today) == owner
-  if is_so_today { "{company} (part of {owner})" } else { "{company} (will be part of {owner})" }
-}
-
-fn employer(job: Job) -> Text {
-  start = if desk.today < job.period.from { " from {wording.day(job.period.from)}" } else { "" }
-  with_owner(job.employer) + start
-}
-
 fn entry_for(id: PersonId, person: Person) -> Entry {
-  jobs =
-    desk.directory.jobs.filter(job => job.person == id and job.period.includes(desk.days.first))
   Entry {
     id,
     name: person.name,
     subjects: person.subjects.map(subject => subject.label).join(", "),
-    employer: if jobs.is_empty() {
-      if desk.today < desk.days.first { "None on that day" } else { "None at present" }
-    } else {
-      wording.list(jobs.map(job => employer(job)))
-    },
+    employer: wording.employers(desk.directory, id, desk.days, desk.today),
     tied_to: desk.everyone.count(other => desk.review.tied.has((id, other))),
     is_available: person.is_available,
   }
