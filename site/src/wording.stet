@@ -213,3 +213,12 @@ table mentored_by(its_tense: Tense) -> Str {
   :ending_later     => "Being mentored by"
   :ongoing or :past => "Mentored by"
 }
+
+// What goes with a declaration that's withdrawn from this person's dossier.
+pub fn withdrawal(directory: Directory, declared: Declaration, id: PersonId) -> Text {
+  usual = "Any tie that rests on it goes at once. If it has only ended, give it a last day instead."
+  :joint_work(work) = declared else return usual
+  whole = "“{work.title}” goes for everyone on it: {names(directory, work.members)}. {usual}"
+  if not work.can_spare_one() { return whole }
+  "{whole} Or cancel, and take just {directory.name(id)} off it."
+}

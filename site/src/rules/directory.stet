@@ -25,6 +25,9 @@ pub data Job is Json { person: PersonId, employer: Text, period: Period }
 pub data JointWork is Json { title: Text, members: List<PersonId>, period: Period }
 pub data Mentorship is Json { mentor: PersonId, mentee: PersonId, period: Period }
 
+// Whether it would still have two people if one were taken off.
+pub fn JointWork.can_spare_one(self) -> Bool { @members.size >= 3 }
+
 pub type Months = Int where 0 <= it <= 1200, "Enter a whole number of months from 0 to 1200."
 
 // How long each kind of tie goes on counting after it has ended.

@@ -4,13 +4,14 @@ import ../desk
 import ../refusals
 import ../rules/declarations { Declaration }
 import ../rules/directory { Job, JointWork, Mentorship, PersonId }
-import ../rules/edits { Edit }
+import ../rules/edits { Edit, Refusal }
 import ../rules/period { Period }
 import ../rules/spelling
 import ../rules/ties { Kind }
 import ../rules/workspace { Choice }
 import ../wording
 import ./fields { CompanyField, FormDialog, PeopleField }
+import ./joint_work { TakeOffButton }
 
 // What the form holds for any kind of declaration. `name` is the company or the work.
 data Answers {
@@ -92,18 +93,10 @@ fn Answers.declaration(self, kind: Kind) -> Declaration {
 pub view DeclarationForm(id: PersonId, kind: Kind, original: Declaration? = none, on.close) {
   var answers = original.map(it => answers_for(it, id)) else Answers { person: choose(id) }
   var problem: Text? = none
-  live name = desk.directory.name(id)
 
-  // Work that would still have two people without this one.
-  live shared_work: JointWork? = if original is some(:joint_work(work)) and work.members.size >= 3 {
-    work
-  } else {
-    none
-  }
-
-  fn finish(wanted: Edit) {
-    @problem = desk.amend(wanted).map(refusals.not_saved)
-    if @problem is none { on.close() }
+  fn finish(refusal: Refusal?) {
+    @problem = refusal.map(refusals.not_saved)
+    if refusal is none { on.close() }
   }
 
   fn save() {
@@ -113,111 +106,114 @@ pub view DeclarationForm(id: PersonId, kind: Kind, original: Declaration? = none
     }
 
     chosen = @answers.chosen()
-    finish(
-      if original is some(was) {
-        :correct(was, declared, chosen)
-      } else {
-        :declare(declared, chosen)
-      }
-    )
+    wanted: Edit = match original {
+      some(was) => :correct(was, declared, chosen)
+      none => :declare(declared, chosen)
+    }
+
+    finish(desk.amend(wanted))
   }
 
   action withdraw() {
     skip if running
 
     was = original else return
-    var detail =
-      "Any tie that rests on it goes at once. If it has only ended, give it a last day instead."
-    if was is :joint_work(work) {
-      everyone = wording.names(desk.directory, work.members)
-      detail = "“{work.title}” goes for everyone on it: {everyone}. {detail}"
-    }
-
-    if @shared_work is not none { detail += " Or cancel, and take just {@name} off it." }
     if await dialog.confirm(
       "Withdraw this declaration?",
-      detail: detail,
+      detail: wording.withdrawal(desk.directory, was, id),
       accept: "Withdraw",
       is_destructive: true,
     ) {
-      finish(:withdraw(was))
-    }
-  }
-
-  action take_off() {
-    skip if running
-
-    work = copy (@shared_work else return)
-    others = wording.names(desk.directory, work.members.filter(it => it != id))
-    if await dialog.confirm(
-      "Take {@name} off “{work.title}”?",
-      detail: "Their ties through it go at once. It keeps its title and dates, and {others} stay on it.",
-      accept: "Take off",
-      is_destructive: true,
-    ) {
-      finish(:take_off(work, @answers.person))
+      finish(desk.amend(:withdraw(was)))
     }
   }
 
   <FormDialog
-    title="{kind.label}: {@name}"
+    title="{kind.label}: {desk.directory.name(id)}"
     problem={@problem}
     removal={if original is none { none } else { "Withdraw it" }}
     on.save={save()}
     on.remove={withdraw()}
     on.close={on.close()}
   >
-    <Particulars id={id} kind={kind} answers={edit @answers}/>
-    <div class="pair">
-      <label>"First day" <input type="date" value={edit @answers.from}/></label>
-      <label>"Last day, if any" <input type="date" value={edit @answers.until}/></label>
-    </div>
-    if kind == :joint_work {
-      <small class="muted">"These dates apply to everyone on the work."</small>
-    }
-    if @shared_work is not none {
-      <button type="button" class="take-off" on.click={take_off()}>
-        "Take just {@name} off it"
-      </button>
-    }
+    <Particulars
+      id={id}
+      kind={kind}
+      original={original}
+      answers={edit @answers}
+      on.outcome={finish(value)}
+    />
   </FormDialog>
 }
 
-view Particulars(id: PersonId, kind: Kind, edit answers: Answers) {
+// All that differs by kind. `on.outcome` tells of an edit that was made from here.
+view Particulars(
+  id: PersonId,
+  kind: Kind,
+  original: Declaration?,
+  edit answers: Answers,
+  on.outcome: Refusal?,
+) {
   match kind {
-    :employer => <CompanyField id="company" label="Company" name={edit @answers.name}/>
-    :joint_work => {
-      <label>"The work" <input autocomplete="off" value={edit @answers.name}/></label>
-      <PeopleField
-        id="partners"
-        label="With"
-        except={id}
-        chosen={@answers.partners.map(it => it.id)}
-        typed={@answers.typed_partner}
-        on.type={@answers.typed_partner = value}
-        on.change={@answers.partners = choose_all(value, @answers.partners)}
-      />
+    :employer => {
+      <CompanyField id="company" label="Company" name={edit @answers.name}/>
+      <Dates answers={edit @answers}/>
     }
-    :mentoring => <div class="pair">
-      <label>
-        "Role"
-        <select value={edit @answers.role}>
-          <option value="mentee">"Mentored by"</option>
-          <option value="mentor">"Mentor to"</option>
-        </select>
-      </label>
-      <label>
-        "The other person"
-        <select value={@answers.other?.id} on.change={@answers.other = value.map(it => choose(it))}>
-          <option value="">"Choose…"</option>
-          if @answers.other is some(gone) and not desk.directory.people.has(gone.id) {
-            <option value={gone.id}>{desk.directory.name(gone.id)}</option>
-          }
-          for other in desk.everyone if other != id {
-            <option value={other}>{desk.directory.name(other)}</option>
-          }
-        </select>
-      </label>
-    </div>
+    :joint_work => {
+      <WorkFields id={id} answers={edit @answers}/>
+      <Dates answers={edit @answers}/>
+      <small class="muted">"These dates apply to everyone on the work."</small>
+      if original is some(:joint_work(work)) and work.can_spare_one() {
+        <TakeOffButton work={work} who={@answers.person} on.outcome={on.outcome(value)}/>
+      }
+    }
+    :mentoring => {
+      <MentoringFields id={id} answers={edit @answers}/>
+      <Dates answers={edit @answers}/>
+    }
   }
+}
+
+view Dates(edit answers: Answers) {
+  <div class="pair">
+    <label>"First day" <input type="date" value={edit @answers.from}/></label>
+    <label>"Last day, if any" <input type="date" value={edit @answers.until}/></label>
+  </div>
+}
+
+view WorkFields(id: PersonId, edit answers: Answers) {
+  <label>"The work" <input autocomplete="off" value={edit @answers.name}/></label>
+  <PeopleField
+    id="partners"
+    label="With"
+    except={id}
+    chosen={@answers.partners.map(it => it.id)}
+    typed={@answers.typed_partner}
+    on.type={@answers.typed_partner = value}
+    on.change={@answers.partners = choose_all(value, @answers.partners)}
+  />
+}
+
+view MentoringFields(id: PersonId, edit answers: Answers) {
+  <div class="pair">
+    <label>
+      "Role"
+      <select value={edit @answers.role}>
+        <option value="mentee">"Mentored by"</option>
+        <option value="mentor">"Mentor to"</option>
+      </select>
+    </label>
+    <label>
+      "The other person"
+      <select value={@answers.other?.id} on.change={@answers.other = value.map(it => choose(it))}>
+        <option value="">"Choose…"</option>
+        if @answers.other is some(gone) and not desk.directory.people.has(gone.id) {
+          <option value={gone.id}>{desk.directory.name(gone.id)}</option>
+        }
+        for other in desk.everyone if other != id {
+          <option value={other}>{desk.directory.name(other)}</option>
+        }
+      </select>
+    </label>
+  </div>
 }
