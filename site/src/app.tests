@@ -1,7 +1,29 @@
-import test_tabs { css }
-import ./views/visits { choose_person, open_dossier, visit }
+import clock { FakeClock }
+import test_tabs { css, in_row }
+import ./rules/period { date }
+import ./views/visits {
+  choose_person, column, offered, open_dossier, pick_all, set_last_day, summary, visit,
+}
 
 with test_tabs
+
+test "README.md's example runs as shown, from the first of its days to the last"
+    with Clock = FakeClock { ms: date("2026-07-01").start_of_day().ms() } {
+  tab = visit(day: each("2026-07-01", "2027-01-09", "2027-06-30"))
+  set_last_day(tab, "2027-06-30")
+  expect summary(tab) == "31 possible panels" and offered(tab).size == 11
+  expect tab.texts(in_row("Ingrid Halvorsen", css(".verdict"))) == ["Tied to Amara Okafor."]
+
+  tab.click("Pick Noor Siddiqui")
+  expect summary(tab) == "16 possible panels"
+  expect tab.texts(in_row("Farid Haddad", css(".caution")))
+    == ["A tie with Noor Siddiqui begins on 1 Oct 2027."]
+
+  pick_all(tab, ["Farid Haddad", "Hana Kovač"])
+  expect summary(tab) == "Complete, with no conflicts"
+  for control in ["Appoint this panel", "Appoint"] { tab.click(control) }
+  expect summary(tab) == "Appointed" and column(tab, 2) == ["Sitting"]
+}
 
 test "every screen fits a phone" {
   set_time_limit(120s)
