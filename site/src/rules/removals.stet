@@ -1,13 +1,9 @@
 // Edits that mustn't be refused, since all that they do is take something away. None of this runs.
 import time { Date }
-import ./declarations { Declaration, is_recorded }
+import ./declarations { is_recorded }
 import ./edit_rule { is_carried_out }
 import ./edits { Edit }
-import ./soundness {
-  changes_make_sense, companies_have_one_spelling, declarations_make_sense, is_sound, makes_sense,
-  people_have_own_names,
-}
-import ./spelling { names_company }
+import ./soundness { changes_make_sense, is_sound, makes_sense }
 import ./workspace { Workspace }
 
 pub spec fn must_be_accepted(workspace: Workspace, wanted: Edit, today: Date) -> Bool {

@@ -6,7 +6,7 @@ import ./conflict_rule {
 import ./days { Days, one_day }
 import ./directory { Directory, Job, JointWork, Mentorship, Months, PersonId, Policy }
 import ./period { Period, is_recent }
-import ./takeovers { Takeover, groups_only_grow, owner, owner_on }
+import ./takeovers { Takeover, groups_only_grow, owner_on }
 
 pub table Kind | label: Str {
   employer     | "Employer"

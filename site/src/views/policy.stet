@@ -2,7 +2,6 @@ import unicode
 import widgets/toasts
 import ../desk
 import ../rules/directory { Months }
-import ../rules/register { Limit }
 import ../rules/ties { Kind }
 import ./backup { Backup }
 import ./takeover_list { TakeoverList }
