@@ -97,6 +97,7 @@ Point at someone, or tab to them, to see their ties on the ring. Choose a name t
 
 ### Editing the directory
 
+- Removing a volunteer also takes away their jobs and mentoring, and takes them off any joint work or picks.
 - An author can't be removed while a change names them. If that change is appointed, it has to be deleted once it's over, or the appointment withdrawn before then. The refusal says which is possible.
 - The dates of joint work apply to everyone on it, and the form says so. Withdrawing it withdraws it for everyone, and the question names them all.
 - If the work has three or more people, the one whose dossier it is can be taken off instead, after a yes. The work keeps its title, dates and other people, whatever has been typed in the form.
@@ -149,11 +150,11 @@ The proofs hold for all records and dates. They cover the answers that the page 
 - **Reasons.** Until then, each reason for an exclusion is true, and so are the facts given for a tie, a busy person or a panel that can't be completed. A conflict is never hidden behind a lesser reason, and always has evidence. If there's a day to wait for, it has a panel (review, reasons, dead_ends, workload, waiting).
 - **The verdict.** The summary is "Complete, with no conflicts", and a new record can be made, exactly when the change isn't appointed and the three who are seated are a panel for its days. Each pair is marked as having a tie to come, or as not checked, exactly when that's so (sitting, minutes).
 - **Appointing.** It's accepted only for the change, days and people that were put to the secretary, only if they're a panel on all those days, and never while the rule is given typed text. It adds one entry, fixes the change's days and picks, and alters nothing else (appointing).
-- **The register.** No edit alters an entry, an appointed change or its seats. Neither the change nor a reviewer can be removed while the panel is coming or sitting. A change that the secretary starts, or a volunteer whom she adds, inherits no appointment. Every conflict on a remaining day is found, and no other (edits, revising, workspace, sitting, late_conflicts).
+- **The register.** No edit alters an entry. An appointed change can't be edited, and keeps its seats. Neither the change nor a reviewer can be removed while the panel is coming or sitting. A change that the secretary starts, or a volunteer whom she adds, inherits no appointment. Every conflict on a remaining day is found, and no other (edits, revising, workspace, sitting, late_conflicts).
 - **Extending and withdrawing.** Each is accepted exactly when its rules allow, and alters only what they say. A withdrawal goes by how the appointment reads, so it isn't proved to take the very entry that was shown (extending, register).
 - **Edits.** One that's refused alters nothing. One that's accepted does just what was asked, to a record that's still as it was shown, and declares nothing for anyone who wasn't chosen or has left since. No edit clears a conflict unless it removes one of the two people or a takeover, takes one off work that they share, withdraws or corrects a job of theirs or a declaration that names both, or shortens a lapse period (edits, edit_rule, kept_ties, revising, workspace).
 - **Removals.** Unless another tab has altered them, a declaration can always be withdrawn, and a volunteer who is neither an author nor on a coming or sitting panel can always be removed (removals).
-- **Sound records.** Records open only if they pass a check, and edits, appointing and extending keep them passing it. It passes exactly those in which each name has one spelling, the takeovers make sense, everyone in a declaration or a change is in the directory, and so on. It doesn't look at the register, or notice a missing list (problems, soundness).
+- **Sound records.** Records open only if they pass a check, and edits, appointing and extending keep them passing it. It passes exactly those in which each name has one spelling, no takeover loops or sells a company twice, everyone in a declaration or a change is in the directory, and so on. It doesn't look at the register, or notice a missing list (problems, soundness).
 - **Asking first.** Without a yes, the page never withdraws a declaration, takes someone off work from their own dossier, removes a volunteer or a takeover, deletes a change, appoints or withdraws a panel, or replaces the records (app). This relies on Stet's experimental model of a page. It doesn't cover what the question says, or new code that saves without desk.stet's functions for these jobs.
 
 ## What's only tested
@@ -181,7 +182,7 @@ Two things have only been checked by hand. One is how a crowded ring looks. The 
 The code is in site/src.
 
 - rules/ has no vars or views. Its conflict_rule, edit_rule, kept_ties, removals and soundness never run. They state what the code is proved to do, so keep them, the other spec functions and the slow model apart from it.
-- edits, revising, appointing and extending are the rules that alter the records, along with methods in workspace and register. Each returns its own refusal, and refusals.stet has the words for them all.
+- edits, revising, appointing and extending are the rules that alter the records, along with methods in workspace and register. The words for all their refusals are in refusals.stet.
 - desk.stet has the saved state. It keeps the search for panels between picks, and the rules check before each use that it's for the present records and the open change.
 - The files beside desk.stet work out words and layout, and views/ draws them. The words take their tenses from rules/tense.stet.
 - Tests are filed by subject, and share views/visits.tests and rules/helpers.tests.
